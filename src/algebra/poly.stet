@@ -1,0 +1,178 @@
+// Polynomials in any number of symbols, with integer coefficients of any size.
+//
+// The claims describe each operation by its value at every *point*, which lists a whole number for
+// each symbol. Polynomials that agree at all of those are identical, so they agree at real numbers
+// too.
+import big { Integer }
+
+pub type Symbol = Size
+
+// `symbols` is in ascending order, and repeats a symbol for a power, so x²y is [x, x, y].
+pub data Term { coefficient: Integer, symbols: List<Symbol> }
+
+// The terms are in the order of `Term.rank`, with like terms collected and none that's zero. So
+// `==` tells whether two polynomials are the same.
+pub type Poly { pub readonly terms: List<Term> }
+
+pub spec fn symbol_at(symbol: Int, point: [Int]) -> Int { point.get(symbol) else 0 }
+
+pub spec fn product_at(symbols: [Symbol], point: [Int]) -> Int {
+  last = symbols.last() else return 1
+  product_at(symbols[..symbols.size - 1], point) * symbol_at(last, point)
+}
+
+pub spec fn Term.at(self, point: [Int]) -> Int {
+  @coefficient.value() * product_at(@symbols, point)
+}
+
+pub spec fn sum_at(terms: [Term], point: [Int]) -> Int { terms.sum(term => term.at(point)) }
+
+pub spec fn Poly.at(self, point: [Int]) -> Int { sum_at(@terms, point) }
+
+// Higher degrees come first. Multiplying two terms by a third keeps their order, which division
+// relies on.
+fn Term.rank(self) -> (Int, [Symbol]) { (-@symbols.size, @symbols[..]) }
+
+fn merge(left: [Symbol], right: [Symbol]) -> List<Symbol> {
+  claim every point: List<Int> {
+    product_at(result, point) == product_at(left, point) * product_at(right, point)
+  }
+
+  var merged = List<Symbol>(), i = 0, j = 0
+  while i < left.size or j < right.size {
+    invariant 0 <= i <= left.size and 0 <= j <= right.size
+    invariant every point: List<Int> {
+      product_at(merged, point) == product_at(left[..i], point) * product_at(right[..j], point)
+    }
+
+    if j == right.size or (i < left.size and left[i] <= right[j]) {
+      merged.push(left[i])
+      i += 1
+    } else {
+      merged.push(right[j])
+      j += 1
+    }
+  }
+
+  merged
+}
+
+fn Term.mul(self, other: Term) -> Term {
+  claim every point: List<Int> { result.at(point) == @at(point) * other.at(point) }
+
+  Term { coefficient: @coefficient.mul(other.coefficient), symbols: merge(@symbols, other.symbols) }
+}
+
+// Adds a term to the last one if they're alike, and otherwise puts it after that one.
+fn collect(edit terms: List<Term>, take term: Term) {
+  claim every point: List<Int> {
+    sum_at(terms, point) == sum_at(old terms, point) + (old term).at(point)
+  }
+
+  if terms.last() is some(last) and last.symbols == term.symbols {
+    term.coefficient = term.coefficient.add(last.coefficient)
+    terms.pop()
+  }
+
+  if not term.coefficient.is_zero() { terms.push(term) }
+}
+
+// Returns the sum of some terms, which may be in any order.
+pub fn Poly.of(take terms: List<Term>) -> Poly {
+  claim every point: List<Int> { result.at(point) == sum_at(old terms, point) }
+
+  terms.sort_by(term => term.rank())
+  spec sorted = terms
+  var collected = List<Term>()
+  for done, term in take terms {
+    invariant every point: List<Int> { sum_at(collected, point) == sum_at(sorted[..done], point) }
+
+    collect(edit collected, term)
+  }
+
+  Poly { terms: collected }
+}
+
+pub fn Poly.constant(number: Integer) -> Poly {
+  claim every point: List<Int> { result.at(point) == number.value() }
+
+  Poly.of([Term { coefficient: number, symbols: [] }])
+}
+
+pub fn Poly.zero() -> Poly {
+  claim every point: List<Int> { result.at(point) == 0 }
+
+  Poly { terms: [] }
+}
+
+pub fn Poly.one() -> Poly {
+  claim every point: List<Int> { result.at(point) == 1 }
+
+  Poly.constant(Integer.from_int(1))
+}
+
+pub fn Poly.symbol(symbol: Symbol) -> Poly {
+  claim every point: List<Int> { result.at(point) == symbol_at(symbol, point) }
+
+  Poly.of([Term { coefficient: Integer.from_int(1), symbols: [symbol] }])
+}
+
+pub fn Poly.is_zero(self) -> Bool { @terms.is_empty() }
+
+pub fn Poly.add(self, other: Poly) -> Poly {
+  claim every point: List<Int> { result.at(point) == @at(point) + other.at(point) }
+
+  Poly.of(@terms + other.terms)
+}
+
+// Appends the product of `factor` with each of `terms`.
+fn push_products(edit products: List<Term>, factor: Term, terms: [Term]) {
+  claim every point: List<Int> {
+    sum_at(products, point) == sum_at(old products, point) + factor.at(point) * sum_at(terms, point)
+  }
+
+  for done, term in terms {
+    invariant every point: List<Int> {
+      sum_at(products, point)
+        == sum_at(old products, point) + factor.at(point) * sum_at(terms[..done], point)
+    }
+
+    products.push(factor.mul(term))
+  }
+}
+
+pub fn Poly.mul(self, other: Poly) -> Poly {
+  claim every point: List<Int> { result.at(point) == @at(point) * other.at(point) }
+
+  var products = List<Term>()
+  for done, term in @terms {
+    invariant every point: List<Int> {
+      sum_at(products, point) == sum_at(@terms[..done], point) * other.at(point)
+    }
+
+    push_products(edit products, term, other.terms)
+  }
+
+  Poly.of(products)
+}
+
+pub fn Poly.neg(self) -> Poly {
+  claim every point: List<Int> { result.at(point) == -@at(point) }
+
+  Poly.constant(Integer.from_int(-1)).mul(self)
+}
+
+pub fn Poly.sub(self, other: Poly) -> Poly {
+  claim every point: List<Int> { result.at(point) == @at(point) - other.at(point) }
+
+  @add(other.neg())
+}
+
+pub fn Poly.pow(self, exponent: Int) -> Poly {
+  require exponent >= 0
+
+  if exponent == 0 { return Poly.one() }
+  root = @pow(exponent / 2)
+  square = root.mul(root)
+  if exponent % 2 == 0 { square } else { square.mul(self) }
+}
