@@ -119,10 +119,11 @@ pub fn Poly.symbol(symbol: Symbol) -> Poly {
 
 pub fn Poly.is_zero(self) -> Bool { @terms.is_empty() }
 
-pub fn Poly.add(self, other: Poly) -> Poly {
-  claim every point: List<Int> { result.at(point) == @at(point) + other.at(point) }
+pub fn Poly.add(take self, other: Poly) -> Poly {
+  claim every point: List<Int> { result.at(point) == (old self).at(point) + other.at(point) }
 
-  Poly.of(@terms + other.terms)
+  Poly { terms } = take self
+  Poly.of(terms + other.terms)
 }
 
 // Appends the product of `factor` with each of `terms`.
@@ -162,8 +163,8 @@ pub fn Poly.neg(self) -> Poly {
   Poly.constant(Integer.from_int(-1)).mul(self)
 }
 
-pub fn Poly.sub(self, other: Poly) -> Poly {
-  claim every point: List<Int> { result.at(point) == @at(point) - other.at(point) }
+pub fn Poly.sub(take self, other: Poly) -> Poly {
+  claim every point: List<Int> { result.at(point) == (old self).at(point) - other.at(point) }
 
   @add(other.neg())
 }
@@ -175,4 +176,35 @@ pub fn Poly.pow(self, exponent: Int) -> Poly {
   root = @pow(exponent / 2)
   square = root.mul(root)
   if exponent % 2 == 0 { square } else { square.mul(self) }
+}
+
+pub fn Poly.is_constant(self) -> Bool { @terms.all(term => term.symbols.is_empty()) }
+
+// Returns each symbol once, in ascending order.
+pub fn Poly.symbols(self) -> List<Symbol> {
+  var symbols = @terms.flat_map(term => term.symbols).sorted()
+  symbols.dedup()
+  symbols
+}
+
+pub fn Poly.has_symbol(self, symbol: Symbol) -> Bool {
+  @terms.any(term => term.symbols.has(symbol))
+}
+
+pub fn Term.degree_in(self, symbol: Symbol) -> Int { @symbols.count(each => each == symbol) }
+
+pub fn Poly.degree_in(self, symbol: Symbol) -> Int {
+  var degree = 0
+  for term in @terms { degree = max(degree, term.degree_in(symbol)) }
+  degree
+}
+
+// Returns what multiplies the highest power of `symbol`, so for x in 2ax² + bx it's 2a.
+pub fn Poly.leading_in(self, symbol: Symbol) -> Poly {
+  degree = @degree_in(symbol)
+  highest = @terms.filter(term => term.degree_in(symbol) == degree)
+  Poly.of(highest.map(term => Term {
+    ..term,
+    symbols: term.symbols.filter(each => each != symbol),
+  }))
 }

@@ -1,0 +1,137 @@
+// Common factors of polynomials.
+import big { Integer, Nat }
+import ./division { cofactor, divide, pseudo_divide }
+import ./poly { Poly, Symbol, Term }
+
+// Returns the largest number that divides every coefficient, with the sign of the first.
+pub fn numeric_factor(poly: Poly) -> Integer {
+  var common = Nat.zero()
+  for term in poly.terms { common = common.gcd(term.coefficient.magnitude) }
+  Integer.from_sign_and_magnitude(poly.terms.first()?.coefficient.negative == true, common)
+}
+
+// Divides out the numeric factor, which gives all multiples of a polynomial the same spelling.
+pub fn primitive(poly: Poly) -> Poly {
+  number = numeric_factor(poly)
+  if number.is_zero() or number.to_int() == 1 { return poly }
+
+  Poly.of(poly.terms.map(term => {
+    division = term.coefficient.div_rem_truncated(number) else panic("the number isn't zero")
+    Term { ..term, coefficient: division.quotient }
+  }))
+}
+
+// Reads `poly` as a polynomial in just `symbols`, and returns its coefficients, shortest first.
+fn coefficients(poly: Poly, symbols: [Symbol]) -> List<Poly> {
+  var groups = Map<List<Symbol>, List<Term>>()
+  for term in poly.terms {
+    rest = Term { ..term, symbols: term.symbols.filter(symbol => not symbols.has(symbol)) }
+    groups.get_or_insert(term.symbols.filter(symbol => symbols.has(symbol)), []).push(rest)
+  }
+
+  groups.map((_, terms) => Poly.of(terms)).sorted_by(each => each.terms.size)
+}
+
+fn gcd_of_all(take common: Poly, polys: [Poly]) -> Poly {
+  for poly in polys {
+    common = gcd(common, poly)
+    if common.is_constant() { break }
+  }
+
+  common
+}
+
+// Returns the largest factor that doesn't contain `symbol`.
+fn factor_without(poly: Poly, symbol: Symbol) -> Poly {
+  gcd_of_all(Poly.zero(), coefficients(poly, [symbol]))
+}
+
+// Divides out the factors that don't contain `symbol`.
+fn factor_with(poly: Poly, symbol: Symbol) -> Poly {
+  primitive(cofactor(poly, factor_without(poly, symbol)))
+}
+
+// Finds the common factors that contain `symbol`.
+fn euclid(a: Poly, b: Poly, symbol: Symbol) -> Poly {
+  var dividend = factor_with(a, symbol), divisor = factor_with(b, symbol)
+  while divisor.has_symbol(symbol) {
+    remainder = pseudo_divide(dividend, divisor, symbol).remainder
+    if remainder.is_zero() { return divisor }
+    dividend = replace(edit divisor, factor_with(remainder, symbol))
+  }
+
+  Poly.one()
+}
+
+// Puts an arbitrary number in place of every symbol but one.
+fn specialize(poly: Poly, kept: Symbol) -> Poly {
+  Poly.of(poly.terms.map(term => {
+    var coefficient = term.coefficient
+    for symbol in term.symbols {
+      if symbol != kept {
+        coefficient = coefficient.mul_int(symbol * symbol * 37 + 101)
+      }
+    }
+
+    Term { coefficient, symbols: term.symbols.filter(symbol => symbol == kept) }
+  }))
+}
+
+// Euclid's algorithm is slow in many symbols, and slowest when it finds nothing. But a common
+// factor survives any specialization that keeps the degree, so a run in one symbol can rule it out.
+fn plainly_coprime(a: Poly, b: Poly, symbol: Symbol) -> Bool {
+  (simple_a, simple_b) = (specialize(a, symbol), specialize(b, symbol))
+  simple_a.degree_in(symbol) == a.degree_in(symbol)
+    and not simple_b.is_zero()
+    and euclid(simple_a, simple_b, symbol).is_constant()
+}
+
+// Returns the greatest common divisor, without a numeric factor.
+pub fn gcd(a: Poly, b: Poly) -> Poly {
+  if a.is_zero() { return primitive(b) }
+  if b.is_zero() { return primitive(a) }
+
+  (a_symbols, b_symbols) = (a.symbols(), b.symbols())
+  common = a_symbols.filter(symbol => b_symbols.has(symbol))
+  if common.is_empty() { return Poly.one() }
+
+  // A common factor can't contain a symbol that only one of them has.
+  only_a = a_symbols.filter(symbol => not common.has(symbol))
+  if not only_a.is_empty() { return gcd_of_all(b, coefficients(a, only_a)) }
+  if b_symbols.size > common.size { return gcd(b, a) }
+
+  if divide(a, primitive(b)) is not none { return primitive(b) }
+  symbol = common.min_by(each => min(a.degree_in(each), b.degree_in(each))) else panic("not empty")
+  without = gcd(factor_without(a, symbol), factor_without(b, symbol))
+  if plainly_coprime(a, b, symbol) { without } else { without.mul(euclid(a, b, symbol)) }
+}
+
+fn derivative(poly: Poly, symbol: Symbol) -> Poly {
+  Poly.of(poly.terms.filter_map(term => {
+    var symbols = copy term.symbols
+    _ = symbols.remove(try symbols.find(symbol))
+    Term { coefficient: term.coefficient.mul_int(term.degree_in(symbol)), symbols }
+  }))
+}
+
+// Looks for a factor that lacks one of the symbols, or that's repeated.
+fn proper_factor(poly: Poly) -> Poly? {
+  symbols = poly.symbols()
+  for symbol in symbols {
+    factor = factor_without(poly, symbol)
+    if not factor.is_constant() { return factor }
+  }
+
+  repeated = gcd(poly, derivative(poly, try symbols.first()))
+  if repeated.is_constant() { none } else { repeated }
+}
+
+// Returns different factors of a polynomial that isn't zero, one of which is zero wherever it is.
+// Some may have factors of their own, since a² - b² is left whole.
+pub fn factors(poly: Poly) -> List<Poly> {
+  if poly.is_constant() { return [] }
+  factor = proper_factor(poly) else return [primitive(poly)]
+  var found = factors(cofactor(poly, factor))
+  for other in factors(factor) { _ = found.push_unique(other) }
+  found
+}
