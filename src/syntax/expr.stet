@@ -1,0 +1,82 @@
+// Expressions as the student wrote them, and how they're printed.
+import big { Integer }
+
+// The value is exactly digits * 10^exponent.
+pub data Number { spelling: Text, digits: Integer, exponent: Int }
+
+pub data Addend { is_negative: Bool, expr: Expr }
+pub data Factor { divides: Bool, expr: Expr }
+
+// A negation is a sum with one addend. A product's first factor never divides.
+pub type Expr =
+  | number(Number)
+  | name(Text)
+  | call(function: Text, arguments: List<Expr>)
+  | sum(List<Addend>)
+  | product(List<Factor>)
+  | power(base: Expr, exponent: Expr)
+
+pub data Equation { left: Expr, right: Expr }
+
+pub fn whole_number(value: Int) -> Expr {
+  require value >= 0
+
+  :number(Number { spelling: "{value}", digits: Integer.from_int(value), exponent: 0 })
+}
+
+pub fn negation(take expr: Expr) -> Expr { :sum([Addend { is_negative: true, expr }]) }
+
+// How tightly an expression holds together when it's printed.
+type Binding = sum | product | power | atom
+
+table binding_of(expr: Expr) -> Binding {
+  :sum(_)                               => :sum
+  :product(_)                           => :product
+  :power(_, _)                          => :power
+  :number(_) or :name(_) or :call(_, _) => :atom
+}
+
+fn Expr.text_binding(self, least: Binding) -> Text {
+  if Int(binding_of(self)) < Int(least) { "({@text()})" } else { @text() }
+}
+
+fn sum_text(addends: [Addend]) -> Text {
+  var text = ""
+  for at, addend in addends {
+    if at > 0 {
+      text.add(if addend.is_negative { " - " } else { " + " })
+    } else if addend.is_negative {
+      text.add("-")
+    }
+
+    text.add(addend.expr.text_binding(:product))
+  }
+
+  text
+}
+
+fn product_text(factors: [Factor]) -> Text {
+  var text = ""
+  for at, factor in factors {
+    if at > 0 {
+      text.add(if factor.divides { "/" } else { "*" })
+    }
+
+    text.add(factor.expr.text_binding(:power))
+  }
+
+  text
+}
+
+pub fn Expr.text(self) -> Text {
+  match self {
+    :number(number) => number.spelling
+    :name(name) => name
+    :call(function, arguments) => "{function}({arguments.map(each => each.text()).join(", ")})"
+    :sum(addends) => sum_text(addends)
+    :product(factors) => product_text(factors)
+    :power(base, exponent) => "{base.text_binding(:atom)}^{exponent.text_binding(:atom)}"
+  }
+}
+
+pub fn Equation.text(self) -> Text { "{@left.text()} = {@right.text()}" }
