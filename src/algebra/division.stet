@@ -19,7 +19,7 @@ pub fn divide(dividend: Poly, divisor: Poly) -> Poly? {
   }
 
   leading = try divisor.terms.first()
-  var quotient = Poly.zero(), rest = dividend
+  var quotient = Poly.zero(), rest = copy dividend
   while not rest.is_zero() {
     invariant every point: List<Int> {
       quotient.at(point) * divisor.at(point) + rest.at(point) == dividend.at(point)
@@ -48,7 +48,7 @@ pub fn pseudo_divide(dividend: Poly, divisor: Poly, symbol: Symbol) -> PseudoDiv
 
   degree = divisor.degree_in(symbol)
   leading = divisor.leading_in(symbol)
-  var scalings = 0, quotient = Poly.zero(), remainder = dividend
+  var scalings = 0, quotient = Poly.zero(), remainder = copy dividend
   while remainder.degree_in(symbol) >= degree {
     shift = Poly.symbol(symbol).pow(remainder.degree_in(symbol) - degree)
     step = remainder.leading_in(symbol).mul(shift)

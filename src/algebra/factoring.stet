@@ -32,7 +32,8 @@ fn coefficients(poly: Poly, symbols: [Symbol]) -> List<Poly> {
   groups.map((_, terms) => Poly.of(terms)).sorted_by(each => each.terms.size)
 }
 
-fn gcd_of_all(take common: Poly, polys: [Poly]) -> Poly {
+fn gcd_of_all(first: Poly, polys: [Poly]) -> Poly {
+  var common = copy first
   for poly in polys {
     common = gcd(common, poly)
     if common.is_constant() { break }

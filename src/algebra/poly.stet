@@ -208,3 +208,9 @@ pub fn Poly.leading_in(self, symbol: Symbol) -> Poly {
     symbols: term.symbols.filter(each => each != symbol),
   }))
 }
+
+// Returns the polynomial's value, or none if it has a symbol.
+pub fn Poly.number(self) -> Integer? {
+  if not @is_constant() { return none }
+  @terms.first()?.coefficient else Integer.from_int(0)
+}

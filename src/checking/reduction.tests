@@ -1,0 +1,48 @@
+import /src/syntax/written { equation_of, expr_of }
+
+fn is_identity(text: Str) -> Bool {
+  var symbols = Symbols()
+  symbols.reduce_equation(equation_of(text)).value.numerator.is_zero()
+}
+
+fn reduced(text: Str) -> Text {
+  var symbols = Symbols()
+  found = symbols.reduce(expr_of(text))
+  (top, bottom) = (symbols.write(found.value.numerator), symbols.write(found.value.denominator))
+  "{top} over {bottom}, dividing by {found.divisors.map(each => symbols.write(each)).join(", ")}"
+}
+
+test "an expression becomes a ratio in lowest terms" {
+  expect reduced("1/(1/h + L/k)") == "h*k over h*L + k, dividing by h, k, h*L + k"
+  expect reduced("(a^2 - b^2)/(2*b - 2*a)") == "-a - b over 2, dividing by -2*a + 2*b"
+}
+
+test "a divisor is noted even if it cancels, or is hidden in a power or a function" {
+  expect reduced("x/x") == "1 over 1, dividing by x"
+  expect reduced("0*ln(a/b)") == "0 over 1, dividing by b"
+  expect reduced("x^-2") == "1 over x^2, dividing by x"
+  expect reduced("x^-0.5") == "x^(-0.5) over 1, dividing by x"
+  expect reduced("1/(a - a)") fails DividesByZero { .. }
+}
+
+test "coefficients are exact fractions" {
+  expect is_identity("0.1 + 0.2 = 0.3")
+  expect is_identity("5.67e-8*1e10 = 567")
+  expect not is_identity("1/3 = 0.33333333333333333333333333")
+}
+
+test "functions and fractional powers are opaque" {
+  expect is_identity("ln(2*r2/(2*r1)) = ln(r2/r1)")
+  expect is_identity("Re^0.8 = Re^(4/5)")
+  expect is_identity("x^(4/2) = x*x")
+  expect not is_identity(
+    each(
+      "ln(a*b) = ln(a) + ln(b)",
+      "sqrt(x)^2 = x",
+      "(x^2)^0.5 = x",
+      "f(a, b) = f(b, a)",
+      "f(a) = g(a)",
+      "T(x) = T",
+    )
+  )
+}
