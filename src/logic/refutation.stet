@@ -1,0 +1,123 @@
+// Proofs that some facts can't all be true, and the check that decides whether one is right.
+//
+// Every question about a step is put this way. A line follows if it can't be false while the cited
+// lines are true, and a divisor is safe if it can't be zero. This module is all that has to be
+// trusted for those answers, however the proof was found.
+import /src/algebra/poly { Poly, Symbol, Term, product_at, sum_at, symbol_at }
+
+pub data Facts { zeros: List<Poly> = [], nonzeros: List<Poly> = [], positives: List<Symbol> = [] }
+
+pub spec fn Facts.hold_at(self, point: [Int]) -> Bool {
+  (every zero in @zeros { zero.at(point) == 0 })
+    and (every nonzero in @nonzeros { nonzero.at(point) != 0 })
+    and (every symbol in @positives { symbol_at(symbol, point) > 0 })
+}
+
+pub fn Facts.with_zero(self, poly: Poly) -> Facts { Facts { ..self, zeros: [poly] + @zeros } }
+
+pub fn Facts.with_nonzero(self, poly: Poly) -> Facts {
+  Facts { ..self, nonzeros: @nonzeros + [poly] }
+}
+
+pub data Multiple { times: Poly, zero: Poly }
+
+// An identity: the product of `nonzeros` equals the sum of `multiples`.
+pub data Clash { nonzeros: List<Poly>, multiples: List<Multiple> }
+
+pub type Refutation =
+  | clash(Clash)
+  | one_signed(Poly)  // This is said to be zero, but its terms are all positive, or all negative.
+  | split(on: Poly, if_zero: Refutation, if_nonzero: Refutation)
+
+pub fn Facts.lists_nonzero(self, poly: Poly) -> Bool {
+  claim if result {
+    every point: List<Int> {
+      if @hold_at(point) { poly.at(point) != 0 }
+    }
+  }
+
+  if poly.terms is [term] and term.symbols.is_empty() { return not term.coefficient.is_zero() }
+  @nonzeros.has(poly)
+}
+
+fn Facts.term_has_sign(self, term: Term, sign: Int) -> Bool {
+  claim if result {
+    every point: List<Int> {
+      if @hold_at(point) { term.at(point).sign() == sign }
+    }
+  }
+
+  for done, symbol in term.symbols {
+    invariant every point: List<Int> {
+      if @hold_at(point) { product_at(term.symbols[..done], point) > 0 }
+    }
+
+    if not @positives.has(symbol) { return false }
+  }
+
+  term.coefficient.sign() == sign
+}
+
+// Returns true if every term has the sign, which is 1 or -1, because all its symbols are positive.
+pub fn Facts.has_sign(self, poly: Poly, sign: Int) -> Bool {
+  require sign == 1 or sign == -1
+  claim if result {
+    every point: List<Int> {
+      if @hold_at(point) { poly.at(point).sign() == sign }
+    }
+  }
+
+  for done, term in poly.terms {
+    invariant every point: List<Int> {
+      if @hold_at(point) and done > 0 { sum_at(poly.terms[..done], point).sign() == sign }
+    }
+
+    if not @term_has_sign(term, sign) { return false }
+  }
+
+  not poly.is_zero()
+}
+
+pub fn Facts.is_one_signed(self, poly: Poly) -> Bool { @has_sign(poly, 1) or @has_sign(poly, -1) }
+
+fn Facts.is_refuted_by_clash(self, clash: Clash) -> Bool {
+  claim if result {
+    every point: List<Int> { not @hold_at(point) }
+  }
+
+  var product = Poly.one()
+  for nonzero in clash.nonzeros {
+    invariant every point: List<Int> {
+      if @hold_at(point) { product.at(point) != 0 }
+    }
+
+    if not @lists_nonzero(nonzero) { return false }
+    product = product.mul(nonzero)
+  }
+
+  var sum = Poly.zero()
+  for multiple in clash.multiples {
+    invariant every point: List<Int> {
+      if @hold_at(point) { sum.at(point) == 0 }
+    }
+
+    if not @zeros.has(multiple.zero) { return false }
+    sum = sum.add(multiple.times.mul(multiple.zero))
+  }
+
+  product == sum
+}
+
+pub fn Facts.is_refuted_by(self, refutation: Refutation) -> Bool {
+  claim if result {
+    every point: List<Int> { not @hold_at(point) }
+  }
+
+  match refutation {
+    :clash(clash) => @is_refuted_by_clash(clash)
+    :one_signed(poly) => @zeros.has(poly) and @is_one_signed(poly)
+    :split(on, if_zero, if_nonzero) => {
+      @with_zero(on).is_refuted_by(if_zero) and @with_nonzero(on).is_refuted_by(if_nonzero)
+    }
+  }
+}
