@@ -121,3 +121,27 @@ pub fn Facts.is_refuted_by(self, refutation: Refutation) -> Bool {
     }
   }
 }
+
+fn Refutation.add_mentions(self, edit found: Set<Poly>) {
+  match self {
+    :clash(clash) => {
+      found.extend(clash.nonzeros)
+      for multiple in clash.multiples { found.add(multiple.zero) }
+    }
+    :one_signed(poly) => {
+      found.add(poly)
+      for symbol in poly.symbols() { found.add(Poly.symbol(symbol)) }
+    }
+    :split(_, if_zero, if_nonzero) => {
+      if_zero.add_mentions(edit found)
+      if_nonzero.add_mentions(edit found)
+    }
+  }
+}
+
+// Returns each polynomial that the refutation takes to be zero, nonzero or positive.
+pub fn Refutation.mentions(self) -> Set<Poly> {
+  var found = Set<Poly>()
+  @add_mentions(edit found)
+  found
+}

@@ -1,0 +1,88 @@
+// Searches for a refutation by eliminating one symbol at a time.
+//
+// Solving for a symbol means dividing by its coefficient. Where that may be zero, the search tries
+// both cases, so it never divides without a reason either.
+import /src/algebra/poly { Poly, Symbol }
+import ./branch { Branch, Pivot, is_plainly_nonzero }
+import ./refutation { Facts, Refutation }
+
+pub type Outcome =
+  | refuted(Refutation)
+  | open(zeros: List<Poly>)  // A case with no conflict was found, in which these are zero.
+
+// Returns the possible pivots, easiest first. Positive symbols are kept for as long as possible,
+// since what takes their place isn't known to be positive.
+fn pivots(facts: Facts) -> List<Pivot> {
+  all = facts.zeros.flat_map(zero => zero.symbols().map(symbol => Pivot { zero, symbol }))
+  all.sorted_by(
+    pivot => (
+      pivot.degree(),
+      facts.positives.has(pivot.symbol),
+      pivot.zero.terms.size,
+      pivot.leading().terms.size,
+    )
+  )
+}
+
+// The best pivot removes its symbol outright, with no second case. Any other only lowers degrees,
+// so the search keeps to that symbol, its `focus`, until it's gone. That's why the search ends.
+fn choose_pivot(facts: Facts, focus: Symbol?) -> Pivot? {
+  choices = pivots(facts)
+  for pivot in choices {
+    if pivot.degree() == 1 and is_plainly_nonzero(pivot.leading(), facts) { return pivot }
+  }
+
+  choices.first_where(pivot => pivot.symbol == focus) else choices.first()
+}
+
+fn explore_generic(take facts: Facts, pivot: Pivot) -> Outcome {
+  var branch = Branch(facts)
+  branch.eliminate(pivot)
+  match explore(branch, pivot.symbol) {
+    :refuted(refutation) => :refuted(refutation)
+    :open(zeros) => :open(zeros + [pivot.zero])
+  }
+}
+
+fn explore_special(take facts: Facts, pivot: Pivot) -> Outcome {
+  var branch = Branch(facts)
+  branch.drop_leading(pivot)
+  explore(branch, pivot.symbol)
+}
+
+fn explore_cases(facts: Facts, focus: Symbol?) -> Outcome {
+  pivot = choose_pivot(facts, focus) else return :open([])
+  leading = pivot.leading()
+  if facts.lists_nonzero(leading) { return explore_generic(facts, pivot) }
+
+  generic = explore_generic(facts.with_nonzero(leading), pivot)
+  :refuted(if_nonzero) = generic else return generic
+  if not if_nonzero.mentions().has(leading) { return generic }
+
+  special = explore_special(facts.with_zero(leading), pivot)
+  :refuted(if_zero) = special else return special
+  :refuted(:split(leading, if_zero, if_nonzero))
+}
+
+fn explore(take branch: Branch, focus: Symbol?) -> Outcome {
+  if branch.simplify() is some(conflict) { return :refuted(branch.justify(conflict)) }
+  outcome = explore_cases(branch.facts, focus)
+  :refuted(refutation) = outcome else return outcome
+  :refuted(branch.justify(refutation))
+}
+
+// The search only proposes. No refutation leaves here without passing the check.
+pub fn refute(facts: Facts) -> Outcome {
+  claim if result is :refuted(_) {
+    every point: List<Int> { not facts.hold_at(point) }
+  }
+
+  outcome = explore(Branch(facts), none)
+  if outcome is :refuted(refutation) and not facts.is_refuted_by(refutation) {
+    panic("the search proposed a false refutation")
+  }
+
+  outcome
+}
+
+pub fn is_impossible(facts: Facts) -> Bool { refute(facts) is :refuted(_) }
