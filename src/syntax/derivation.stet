@@ -1,0 +1,27 @@
+// A derivation as the student wrote it.
+import ./expr { Equation, Expr }
+
+pub table Relation | sign: Str {
+  differs          | "!="
+  above            | ">"
+  below            | "<"
+}
+
+// One comparison from an `assume` line. `row` is where that is in the file, counted from 1.
+pub data Assumption { left: Expr, relation: Relation, right: Expr, reason: Text?, row: Int }
+
+pub fn Assumption.text(self) -> Text { "{@left.text()} {@relation.sign} {@right.text()}" }
+
+// `label` is the student's number for the line, and `cites` holds positions in the list of lines. A
+// given cites nothing.
+pub data Line { label: Int, equation: Equation, cites: List<Size> }
+
+pub data Derivation { assumptions: List<Assumption>, lines: List<Line> }
+  where every at, line in lines {
+    every cited in line.cites { cited < at }
+  }
+
+// Something in the file that keeps it from being checked.
+pub data Mistake { row: Int, column: Int?, message: Text }
+
+pub data Unreadable { mistakes: List<Mistake> }

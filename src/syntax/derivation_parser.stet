@@ -1,0 +1,158 @@
+// Reads a derivation, which has an `assume` line or a numbered equation on each row.
+import scan { Scanner }
+import ./derivation { Assumption, Derivation, Line, Mistake, Relation, Unreadable }
+import ./expr { Expr }
+import ./expr_parser { digits, letters, parse_equation, parse_expr }
+
+type Parser {
+  assumptions: List<Assumption> = [],
+  lines: List<Line> = [],
+  positions: Map<Int, Size> = Map(),  // where the line with each label is
+}
+
+fn eat_relation(edit input: Scanner) -> Relation? {
+  if ["<=", ">=", "≤", "≥"].any(sign => input.eat_token(sign)) {
+    fail input.error("this allows the sides to be equal: use !=, > or <")
+  }
+
+  if input.eat_token("≠") { return :differs }
+  Relation.all.first_where(relation => input.eat_token(relation.sign))
+}
+
+// Reads `k, A > 0` or `T1 > T2 > T3`, and returns each comparison that it makes.
+fn parse_comparisons(edit input: Scanner, row: Int) -> List<Assumption> {
+  var lefts: List<Expr> = [parse_expr(edit input)]
+  while input.eat_token(",") { lefts.push(parse_expr(edit input)) }
+  relation = eat_relation(edit input) else fail input.error("expected !=, > or <")
+
+  var comparisons = List<Assumption>()
+  loop {
+    right = parse_expr(edit input)
+    for left in lefts {
+      comparisons.push(Assumption { left, relation, right, reason: none, row })
+    }
+
+    next = eat_relation(edit input) else return comparisons
+    if next != relation or relation is :differs {
+      fail input.error("a chain has to be all > or all <")
+    }
+
+    lefts.push(right)
+  }
+}
+
+fn parse_assumptions(edit input: Scanner, row: Int) -> List<Assumption> {
+  var assumptions = parse_comparisons(edit input, row)
+  while input.eat_token(",") { assumptions.append(parse_comparisons(edit input, row)) }
+  if not input.eat_keyword("because", letters) {
+    input.expect_end()
+    return assumptions
+  }
+
+  reason = input.rest.trim()
+  if reason.is_empty() { fail input.error("expected a reason") }
+  assumptions.map(assumption => Assumption { ..assumption, reason })
+}
+
+// Reads 3 or (3).
+fn parse_label(edit input: Scanner) -> Int {
+  is_bracketed = input.eat_token("(")
+  label = input.eat_word(digits).to_int() else fail input.error("expected a line's number")
+  if is_bracketed { input.expect_token(")") }
+  label
+}
+
+fn Parser.parse_citation(self, edit input: Scanner) -> Size {
+  _ = input.skip_to_token()
+  start = input.offset()
+  label = parse_label(edit input)
+  @positions.get(label) else fail input.error_at(start, "there's no line {label} above this one")
+}
+
+fn Parser.parse_citations(self, edit input: Scanner) -> List<Size> {
+  var cites: List<Size> = [@parse_citation(edit input)]
+  loop {
+    has_comma = input.eat_token(",")
+    if not input.eat_keyword("and", letters) and not has_comma { return cites }
+    _ = cites.push_unique(@parse_citation(edit input))
+  }
+}
+
+fn Parser.parse_justification(self, edit input: Scanner) -> List<Size> {
+  if input.eat_keyword("given", letters) { return [] }
+  if not input.eat_keyword("by", letters) { fail input.error("expected given or by") }
+
+  if input.eat_keyword("rearranging", letters) {
+    cites = @parse_citations(edit input)
+    if cites.size > 1 {
+      fail input.error("rearranging takes one line: write combining")
+    }
+
+    cites
+  } else if input.eat_keyword("substituting", letters) {
+    var cites = @parse_citations(edit input)
+    if not input.eat_keyword("into", letters) { fail input.error("expected into") }
+    _ = cites.push_unique(@parse_citation(edit input))
+    cites
+  } else if input.eat_keyword("combining", letters) {
+    cites = @parse_citations(edit input)
+    if cites.size < 2 {
+      fail input.error("combining takes two lines or more: write rearranging")
+    }
+
+    cites
+  } else {
+    fail input.error("expected rearranging, substituting or combining")
+  }
+}
+
+fn Parser.parse_line(self, edit input: Scanner, label: Int) -> Line {
+  equation = parse_equation(edit input)
+  cites = @parse_justification(edit input)
+  input.expect_end()
+  Line { label, equation, cites }
+}
+
+fn Parser.read_row(edit self, text: Str, row: Int) {
+  var input = scan.new(text)
+  first = input.skip_to_token() else return
+  if input.eat_keyword("assume", letters) {
+    return @assumptions.append(parse_assumptions(edit input, row))
+  }
+
+  if first is not '(' | '0'..='9' { fail input.error("expected assume or a line's number") }
+  label = parse_label(edit input)
+
+  // Without the space, "1.5*x = y" would be line 1.
+  if first != '(' and not (input.eat(". ") or input.eat(".\t")) {
+    fail input.error("expected a period and a space after the line's number")
+  }
+
+  if @positions.has(label) { fail input.error_at(0, "there's already a line {label}") }
+
+  // A line with a mistake still gets its label, so that citing it isn't a second mistake.
+  line = @parse_line(edit input, label) catch e {
+    @positions[label] = @lines.size
+    fail e
+  }
+
+  @positions[label] = @lines.size
+  @lines.push(line)
+}
+
+// Fails with the first mistake on every row that has one.
+pub fn parse_derivation(text: Str) -> Derivation {
+  var parser = Parser {}, mistakes = List<Mistake>()
+  for index, written in text.trim_prefix("\u{feff}").lines() {
+    row = index + 1
+    parser.read_row(written.cut('#').0, row) catch e {
+      mistakes.push(match e {
+        scan.ParseError(error) => Mistake { row, column: error.column, message: error.message }
+        TooDeep(_) => Mistake { row, column: none, message: "this is nested too deeply" }
+      })
+    }
+  }
+
+  if not mistakes.is_empty() { fail Unreadable { mistakes } }
+  Derivation { assumptions: parser.assumptions, lines: parser.lines }
+}

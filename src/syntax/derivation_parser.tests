@@ -1,0 +1,69 @@
+const wall = """
+  # A plane wall
+  assume k, A > 0, L ≠ 0 because they're sizes
+  10. q = k*A*dT/L      given  # Fourier's law
+  (2) R = L/(k*A)       given
+  3. q = dT/R           by substituting (2) into 10
+  4. q*R = dT           by rearranging 3
+  5. dT = dT            by combining 2, 3, and 4
+  assume T1 > T2 > 0
+  """
+
+test "citations become positions" {
+  lines = parse_derivation(wall).lines
+  expect "{lines.map(line => (line.label, line.cites))}"
+    == "[(10, []), (2, []), (3, [1, 0]), (4, [2]), (5, [1, 2, 3])]"
+}
+
+test "lists and chains become single comparisons" {
+  assumptions = parse_derivation(wall).assumptions
+  expect assumptions.map(each => each.text()).join(", ")
+    == "k > 0, A > 0, L != 0, T1 > T2, T1 > 0, T2 > 0"
+  expect assumptions[0].reason == "they're sizes" and assumptions[3].reason is none
+}
+
+fn complaints(text: Str) -> Text {
+  _ = parse_derivation(text) catch e {
+    return e.mistakes.map(each => "{each.row}: {each.message}").join("; ")
+  }
+
+  "accepted"
+}
+
+test "a line can only cite one that's above it" {
+  expect complaints("1. x = y by rearranging 1") == "1: there's no line 1 above this one"
+  expect complaints("1. x = y by rearranging 2\n2. y = x given")
+    == "1: there's no line 2 above this one"
+  expect complaints("1. x = y given\n1. y = x given") == "2: there's already a line 1"
+}
+
+test "each row's mistake is reported once" {
+  expect complaints("1. x = y\n2. y = x by rearranging 1\n3. x = y by magic")
+    == "1: expected given or by; 3: expected rearranging, substituting or combining"
+  expect complaints("1.5*x = y given") == "1: expected a period and a space after the line's number"
+  expect complaints("x = y given") == "1: expected assume or a line's number"
+  expect complaints("1. x = {"-".repeat(999)}y given") == "1: this is nested too deeply"
+}
+
+test "a method takes its own number of lines" {
+  givens = "1. x = y given\n2. y = z given\n3. x = z by"
+  expect complaints("{givens} rearranging 1, 2") == "3: rearranging takes one line: write combining"
+  expect complaints("{givens} combining 1, 1")
+    == "3: combining takes two lines or more: write rearranging"
+  expect complaints("{givens} substituting 1") == "3: expected into"
+}
+
+test "an assumption has to keep its sides apart" {
+  expect complaints("assume k >= 0") == "1: this allows the sides to be equal: use !=, > or <"
+  expect complaints("assume a != b != c") == "1: a chain has to be all > or all <"
+  expect complaints("assume a > b < c") == "1: a chain has to be all > or all <"
+  expect complaints("assume k = 1") == "1: expected !=, > or <"
+}
+
+test "damaged input is read or refused, without a panic" (position: u16, inserted: Char?) {
+  var chars = wall.char_list(), text = ""
+  at = Int(position) % chars.size
+  if inserted is some(char) { chars[at] = char } else { chars.truncate(at) }
+  for char in chars { text.push_char(char) }
+  _ = complaints(text)
+}
