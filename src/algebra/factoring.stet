@@ -133,6 +133,6 @@ pub fn factors(poly: Poly) -> List<Poly> {
   if poly.is_constant() { return [] }
   factor = proper_factor(poly) else return [primitive(poly)]
   var found = factors(cofactor(poly, factor))
-  for other in factors(factor) { _ = found.push_unique(other) }
+  for other in factors(factor) { found.push_unique(other) }
   found
 }

@@ -36,6 +36,17 @@ fn Symbols.intern(edit self, meaning: Meaning, spelling: Expr) -> Ratio {
   Ratio.whole(Poly.symbol(symbol))
 }
 
+// Numbers an equation's variables first, so that `write` puts them in the order that they have
+// there.
+pub fn Symbols.ordered_like(equation: Equation) -> Symbols {
+  var symbols = Symbols()
+  for node in equation.nodes() {
+    if node is :name(name) { _ = symbols.intern(Meaning { name }, node) }
+  }
+
+  symbols
+}
+
 fn number_value(number: Number) -> Ratio {
   digits = Poly.constant(number.digits)
   scale = Poly.constant(Integer.from_int(10)).pow(number.exponent.abs())
@@ -45,7 +56,7 @@ fn number_value(number: Number) -> Ratio {
 // Every division comes through here, so none escapes the list, even if its divisor later cancels.
 fn invert(value: Ratio, written: Expr, edit divisors: List<Poly>) -> Ratio {
   if value.numerator.is_zero() { fail DividesByZero { divisor: written } }
-  _ = divisors.push_unique(value.numerator)
+  divisors.push_unique(value.numerator)
   value.reciprocal()
 }
 
@@ -127,7 +138,6 @@ fn Symbols.write_term(self, term: Term) -> Addend {
 }
 
 // Writes a polynomial in the student's own symbols.
-pub fn Symbols.write(self, poly: Poly) -> Text {
-  if poly.is_zero() { return "0" }
-  Expr.sum(poly.terms.map(term => @write_term(term))).text()
+pub fn Symbols.write(self, poly: Poly) -> Expr {
+  if poly.is_zero() { whole_number(0) } else { :sum(poly.terms.map(term => @write_term(term))) }
 }

@@ -9,7 +9,8 @@ fn reduced(text: Str) -> Text {
   var symbols = Symbols()
   found = symbols.reduce(expr_of(text))
   (top, bottom) = (symbols.write(found.value.numerator), symbols.write(found.value.denominator))
-  "{top} over {bottom}, dividing by {found.divisors.map(each => symbols.write(each)).join(", ")}"
+  divisors = found.divisors.map(each => symbols.write(each).text())
+  "{top.text()} over {bottom.text()}, dividing by {divisors.join(", ")}"
 }
 
 test "an expression becomes a ratio in lowest terms" {

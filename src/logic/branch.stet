@@ -72,7 +72,7 @@ pub fn Branch.simplify(edit self) -> Refutation? {
     if @facts.is_one_signed(zero) { return :one_signed(zero) }
     rest = @cancel(zero)
     if @facts.is_one_signed(rest) { return :one_signed(rest) }
-    _ = @facts.zeros.push_unique(rest)
+    @facts.zeros.push_unique(rest)
   }
 
   none

@@ -74,7 +74,7 @@ fn Parser.parse_citations(self, edit input: Scanner) -> List<Size> {
   loop {
     has_comma = input.eat_token(",")
     if not input.eat_keyword("and", letters) and not has_comma { return cites }
-    _ = cites.push_unique(@parse_citation(edit input))
+    cites.push_unique(@parse_citation(edit input))
   }
 }
 
@@ -92,7 +92,7 @@ fn Parser.parse_justification(self, edit input: Scanner) -> List<Size> {
   } else if input.eat_keyword("substituting", letters) {
     var cites = @parse_citations(edit input)
     if not input.eat_keyword("into", letters) { fail input.error("expected into") }
-    _ = cites.push_unique(@parse_citation(edit input))
+    cites.push_unique(@parse_citation(edit input))
     cites
   } else if input.eat_keyword("combining", letters) {
     cites = @parse_citations(edit input)

@@ -80,3 +80,23 @@ pub fn Expr.text(self) -> Text {
 }
 
 pub fn Equation.text(self) -> Text { "{@left.text()} = {@right.text()}" }
+
+pub fn difference(take left: Expr, take right: Expr) -> Expr {
+  :sum([Addend { is_negative: false, expr: left }, Addend { is_negative: true, expr: right }])
+}
+
+// Returns the expressions that are directly inside this one.
+pub fn Expr.parts(self) -> List<Expr> {
+  match self {
+    :number(_) | :name(_) => []
+    :call(_, arguments) => arguments
+    :sum(addends) => addends.map(addend => addend.expr)
+    :product(factors) => factors.map(factor => factor.expr)
+    :power(base, exponent) => [base, exponent]
+  }
+}
+
+// Returns this expression and all that are inside it, from left to right.
+pub fn Expr.nodes(self) -> List<Expr> { [self] + @parts().flat_map(part => part.nodes()) }
+
+pub fn Equation.nodes(self) -> List<Expr> { @left.nodes() + @right.nodes() }

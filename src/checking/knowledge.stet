@@ -1,0 +1,95 @@
+// What a step may rely on: the lines that it cites, and the reasons that things aren't zero.
+import /src/algebra/factoring { factors }
+import /src/algebra/poly { Poly }
+import /src/logic/refutation { Facts }
+import /src/logic/search { is_impossible, refute }
+import /src/syntax/expr { Equation, Expr }
+import ./reasons { Reason }
+import ./reduction { Reduced, Symbols }
+
+pub type Knowledge {
+  pub readonly symbols: Symbols,
+  pub readonly facts: Facts = Facts {},
+  sources: Map<Poly, List<Size>> = Map(),  // the assumptions that each fact rests on, if any
+}
+
+pub fn Knowledge.reduce(edit self, expr: Expr) -> Reduced { @symbols.reduce(expr) }
+
+pub fn Knowledge.reduce_equation(edit self, equation: Equation) -> Reduced {
+  @symbols.reduce_equation(equation)
+}
+
+pub fn Knowledge.add_zero(edit self, poly: Poly) { @facts.zeros.push(poly) }
+
+pub fn Knowledge.add_nonzero(edit self, poly: Poly, sources: [Size] = []) {
+  if @facts.nonzeros.has(poly) { return }
+  @facts.nonzeros.push(poly)
+  @sources[poly] = sources
+}
+
+fn Knowledge.add_reason(edit self, reason: Reason) {
+  value = @reduce(reason.expr).value
+  for factor in factors(value.numerator) { @add_nonzero(factor, reason.sources) }
+
+  if reason.is_positive
+      and value.denominator == Poly.one()
+      and value.numerator.symbols() is [symbol]
+      and value.numerator == Poly.symbol(symbol) {
+    @facts.positives.push_unique(symbol)
+    @sources[value.numerator] = reason.sources
+  }
+}
+
+// A cited line is taken to be true, so what it divides by isn't zero. If it lacked a reason for
+// that, the fault is its own.
+pub fn Knowledge.new(take symbols: Symbols, reasons: [Reason], cited: [Equation]) -> Knowledge {
+  var knowledge = Knowledge { symbols }
+  lines = cited.map(equation => knowledge.reduce_equation(equation))
+  for reason in reasons { knowledge.add_reason(reason) }
+  for line in lines {
+    knowledge.add_zero(line.value.numerator)
+    for factor in line.divisors.flat_map(divisor => factors(divisor)) {
+      knowledge.add_nonzero(factor)
+    }
+  }
+
+  knowledge
+}
+
+pub fn Knowledge.is_contradictory(self) -> Bool { is_impossible(@facts) }
+
+// Returns the assumptions that were used to refute the facts, or none if they weren't refuted.
+fn Knowledge.sources_against(self, facts: Facts) -> List<Size>? {
+  claim if result is not none {
+    every point: List<Int> { not facts.hold_at(point) }
+  }
+
+  :refuted(refutation) = refute(facts) else return none
+  var used = Set<Size>()
+  for poly in refutation.mentions() {
+    if @sources.get(poly) is some(sources) { used.extend(sources) }
+  }
+
+  used.keys()
+}
+
+// Returns the assumptions that were used to show that `poly` is zero, or none if it wasn't shown.
+pub fn Knowledge.why_zero(self, poly: Poly) -> List<Size>? {
+  claim if result is not none {
+    every point: List<Int> {
+      if @facts.hold_at(point) { poly.at(point) == 0 }
+    }
+  }
+
+  @sources_against(@facts.with_nonzero(poly))
+}
+
+pub fn Knowledge.why_nonzero(self, poly: Poly) -> List<Size>? {
+  claim if result is not none {
+    every point: List<Int> {
+      if @facts.hold_at(point) { poly.at(point) != 0 }
+    }
+  }
+
+  @sources_against(@facts.with_zero(poly))
+}

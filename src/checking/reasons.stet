@@ -1,0 +1,93 @@
+// The recorded reasons that expressions aren't zero.
+import /src/syntax/derivation { Assumption, Mistake, Unreadable }
+import /src/syntax/expr { Equation, Expr, difference }
+import ./reduction { Symbols }
+
+// Says that `expr` isn't zero, or is even positive, because of the assumptions at `sources`.
+pub data Reason { expr: Expr, is_positive: Bool, sources: List<Size> }
+
+pub type Reasons { all: List<(Reason, Set<Text>)> }  // each with the names in it
+
+// Returns the sides of a comparison with the larger one first, or none if it doesn't order them.
+fn larger_and_smaller(assumption: Assumption) -> (Expr, Expr)? {
+  match assumption.relation {
+    :differs => none
+    :above => (assumption.left, assumption.right)
+    :below => (assumption.right, assumption.left)
+  }
+}
+
+// Returns what's wrong with an assumption that no values could make true.
+fn impossibility(assumption: Assumption) -> Text? {
+  (larger, smaller) = larger_and_smaller(assumption) else (assumption.left, assumption.right)
+  var symbols = Symbols()
+  gap = symbols.reduce(difference(larger, smaller)).value catch _ { return "divides by zero" }
+  number = try gap.numerator.number()
+  is_ordered = assumption.relation is not :differs and gap.denominator.is_constant()
+  if number.is_zero() or (is_ordered and number.negative) { "is false" } else { none }
+}
+
+// Returns the assumptions that show `expr` isn't negative, or none if that isn't plain to see.
+fn never_negative(expr: Expr, positives: Map<Expr, List<Size>>) -> List<Size>? {
+  if positives.get(expr) is some(known) { return known }
+  is_built_from_parts = match expr {
+    :number(_) | :product(_) => true
+    :sum(addends) => addends.all(addend => not addend.is_negative)
+    :name(_) | :call(_, _) | :power(_, _) => false
+  }
+
+  if not is_built_from_parts { return none }
+  var sources = Set<Size>()
+  for part in expr.parts() { sources.extend(try never_negative(part, positives)) }
+  sources.keys()
+}
+
+// Whatever is above a number that isn't negative is positive, as r2 is if r2 > r1 and r1 > 0.
+fn find_positives(assumptions: [Assumption]) -> Map<Expr, List<Size>> {
+  var positives = Map<Expr, List<Size>>()
+  loop {
+    known = positives.size
+    for at, assumption in assumptions {
+      (larger, smaller) = larger_and_smaller(assumption) else continue
+      sources = never_negative(smaller, positives) else continue
+      if positives.get(larger) is some(other) and other.size <= sources.size + 1 { continue }
+      positives[larger] = sources + [at]
+    }
+
+    if positives.size == known { return positives }
+  }
+}
+
+fn names_in(nodes: [Expr]) -> Set<Text> {
+  var names = Set<Text>()
+  for node in nodes {
+    if node is :name(name) | :call(name, _) { names.add(name) }
+  }
+
+  names
+}
+
+// Fails if an assumption is false in itself, since anything would follow from that.
+pub fn Reasons.new(assumptions: [Assumption]) -> Reasons {
+  mistakes = assumptions.filter_map(each => {
+    Mistake { row: each.row, column: none, message: "{each.text()} {try impossibility(each)}" }
+  })
+
+  if not mistakes.is_empty() { fail Unreadable { mistakes } }
+
+  var all =
+    find_positives(assumptions).map((expr, sources) => Reason { expr, is_positive: true, sources })
+  for at, each in assumptions {
+    all.push(Reason { expr: difference(each.left, each.right), is_positive: false, sources: [at] })
+  }
+
+  Reasons { all: all.map(reason => (reason, names_in(reason.expr.nodes()))) }
+}
+
+// Returns the reasons that could bear on some equations.
+pub fn Reasons.about(self, equations: [Equation]) -> List<Reason> {
+  names = names_in(equations.flat_map(equation => equation.nodes()))
+  @all.filter_map(((reason, own_names)) => {
+    if own_names.is_empty() or names.has_any(own_names) { reason } else { none }
+  })
+}

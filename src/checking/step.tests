@@ -1,0 +1,76 @@
+import /src/syntax/derivation { Unreadable }
+import /src/syntax/derivation_parser { parse_derivation }
+import /src/syntax/written { equation_of }
+
+// Judges the last of some equations against the others.
+fn judged(assumed: Str, equations: Str) -> Text {
+  assumptions =
+    parse_derivation(if assumed.is_empty() { "" } else { "assume {assumed}" }).assumptions
+  var cited = equations.split(';').map(text => equation_of(text))
+  last = cited.pop() else panic("there's an equation")
+  match judge(Reasons(assumptions), cited, last) {
+    :sound(uses) => "sound {uses.map(at => assumptions[at].text()).join(", ")}".trim()
+    :needs(nonzeros) => "needs {nonzeros.map(expr => expr.text()).sorted().join(", ")}"
+    :doubtful(:divides_by_zero(divisor)) => "{divisor.text()} is zero"
+    :doubtful(:does_not_follow) => "doesn't follow"
+    :doubtful(:impossible_given) => "impossible"
+    :unusable_citations => "unusable"
+  }
+}
+
+test "a rearrangement needs a reason for each new divisor" {
+  step = "q*L = k*A*dT; dT = q*L/(k*A)"
+  expect judged("k, A, q > 0", step) == "sound k > 0, A > 0"
+  expect judged("k*A != 0", step) == "sound k*A != 0"
+  expect judged("k > 0", step) == "needs A"
+  expect judged("", step) == "needs A, k"
+}
+
+test "a given needs its reasons too, even for a divisor that cancels" {
+  expect judged("", "y = x/x") == "needs x"
+  expect judged("T1 > T2", "R = q/(T2 - T1)") == "sound T1 > T2"
+  expect judged("a/b != 0", "y = 1/b") == "needs b"
+}
+
+test "a sum isn't zero if its terms are positive" {
+  given = "U = 1/(1/h + L/k)"
+  expect judged("h, L, k > 0", given) == "sound h > 0, L > 0, k > 0"
+  expect judged("h, L, k != 0", given) == "needs h*L + k"
+  expect judged("r2 > r1, 0 < r1", "y = 1/(r1 + r2)") == "sound r2 > r1, 0 < r1"
+  expect judged("r2 > -1, r1 > 0", "y = 1/(r1 + r2)") == "needs r1 + r2"
+  expect judged("a, b < 0, c > 0", "y = 1/(a + c)") == "needs a + c"
+  expect judged("a/b > 0, c > 0", "y = 1/(a + c)") == "needs a + c"
+}
+
+test "a cited line can be the reason" {
+  expect judged("R != 0", "R = a + b; q*R = dT; q = dT/(a + b)") == "sound R != 0"
+  expect judged("", "x*y = 1; y = 1/x") == "sound"
+}
+
+test "lines are substituted and combined" {
+  expect judged("", "a = b + c; y = a^2; y = b^2 + 2*b*c + c^2") == "sound"
+  expect judged("", "q*L1 = k1*(T1 - T2); q*L2 = k2*(T2 - T3); q*(L1*k2 + L2*k1) = k1*k2*(T1 - T3)")
+    == "sound"
+  expect judged("", "m^2 = h/k; y = m^4; y = h^2/k^2") == "sound"
+}
+
+test "agreeing at many values isn't enough" {
+  roots = "x*(x^2 - 1)*(x^2 - 4)*(x^2 - 9)*(2*x - 1)"
+  expect judged("", "y = x; y = x + {roots}") == "doesn't follow"
+  expect judged("", "y = x; y = x + 1e-300") == "doesn't follow"
+}
+
+test "no assumption can excuse a division by zero" {
+  expect judged("", "y = 1/(x - x)") == "x - x is zero"
+  expect judged("", "a = b; 1 = (a - b)/(a - b)") == "a - b is zero"
+}
+
+test "nothing is accepted from lines that can't be true" {
+  expect judged("k > 0", "k = 0") == "impossible"
+  expect judged("", "x = 1; x = 2; y = 3") == "unusable"
+  expect judged("", "x = 1/0; y = 3") == "unusable"
+}
+
+test "an assumption that's false in itself is refused" {
+  expect judged(each("x != x", "1 > 2", "x + 1 < x", "1/0 != x"), "x = y") fails Unreadable { .. }
+}
