@@ -1,0 +1,103 @@
+// These tests run the real main on a simulated machine.
+import server/scenarios { CommandResult, run_command, write_file }
+
+fn with_tool(scene: fn()) { scenarios.run(main, autostart: false, scene) }
+
+fn expect_report(input: Str, exit_code: u8, expected: Str) {
+  with_tool(() => {
+    expect run_command("", input: input) == CommandResult { exit_code, stdout: "{expected}\n" }
+  })
+}
+
+test "a right derivation is valid, and says what it relies on" with scenarios {
+  input = """
+    assume k, A > 0 because they're sizes
+    assume L != 0
+    1. q = k*A*(T1-T2)/L   given
+    2. R = L/(k*A)         given
+    3. q = (T1-T2)/R       by substituting 2 into 1
+    4. T2 = T1 - q*R       by rearranging 3
+    """
+  expected = """
+    1. q = k*A*(T1 - T2)/L
+       given, using L != 0
+    2. R = L/(k*A)
+       given, using k > 0, A > 0 (they're sizes)
+    3. q = (T1 - T2)/R
+       valid, using k > 0, A > 0 (they're sizes), L != 0
+    4. T2 = T1 - q*R
+       valid
+
+    Every step is valid.
+    """
+  expect_report(input, 0, expected)
+}
+
+test "each fault is located, and right steps from it only inherit it" with scenarios {
+  input = """
+    1. q*R = dT         given
+    2. q = dT/R         by rearranging 1
+    3. q*R = dT^2 + 7   by rearranging 1
+    10. 2*q = 2*dT/R    by rearranging 2
+    11. dT = dT^2 + 7   by combining 10, 3
+    12. 0 = dT - q*R    by rearranging 1
+    """
+  expected = """
+    1. q*R = dT
+       given
+    2. q = dT/R
+       NEEDS AN ASSUMPTION: R != 0
+    3. q*R = dT^2 + 7
+       UNPROVEN: it wasn't found to follow from line 1
+    10. 2*q = 2*dT/R
+        inherits the fault in line 2
+    11. dT = dT^2 + 7
+        inherits the fault in lines 2 and 3
+    12. 0 = dT - q*R
+        valid
+
+    The first step that fails is line 2. Also see line 3.
+    """
+  expect_report(input, 1, expected)
+}
+
+test "lines that can't be true prove nothing" with scenarios {
+  input = """
+    1. x = 1      given
+    2. x = 2      given
+    3. y = 3      by combining 1, 2
+    4. y = 1/0    given
+    5. y = 4      by rearranging 4
+    """
+  expected = """
+    1. x = 1
+       given
+    2. x = 2
+       given
+    3. y = 3
+       UNPROVEN: no values satisfy lines 1 and 2 and the assumptions
+    4. y = 1/0
+       UNPROVEN: it divides by 0, which is zero here
+    5. y = 4
+       inherits the fault in line 4, and can't be checked until that's mended
+
+    The first step that fails is line 3. Also see line 4.
+    """
+  expect_report(input, 1, expected)
+}
+
+fn refusal(message: Str) -> CommandResult {
+  CommandResult { exit_code: 2, stderr: "stepcheck: {message}\n" }
+}
+
+test "input that can't be checked exits with 2" with scenarios {
+  with_tool(() => {
+    write_file("page", "\n1. y = 2x given\n")
+    write_file("binary", [u8(255)])
+    expect run_command("page") == refusal("page:2:9: expected an operator: write * to multiply")
+    expect run_command("binary") == refusal("the input isn't UTF-8")
+    expect run_command("missing") == refusal(`"missing": no such file or folder`)
+    expect run_command("-", input: "# nothing") == refusal("there are no numbered lines to check")
+    expect run_command("", input: "assume 0 > 1\n1. x = y given") == refusal("-:1: 0 > 1 is false")
+  })
+}
