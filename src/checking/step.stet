@@ -2,6 +2,7 @@
 import /src/algebra/factoring { factors }
 import /src/algebra/poly { Poly }
 import /src/syntax/expr { Equation, Expr }
+import ./canceling { canceled_factors }
 import ./knowledge { Knowledge }
 import ./reasons { Reasons }
 import ./reduction { DividesByZero, Symbols }
@@ -49,6 +50,17 @@ fn Step.judge_given(take self, equation: Equation) -> Finding {
 
 fn Step.judge_derived(take self, equation: Equation) -> Finding {
   goal = @admit(equation)
+  if @knowledge.why_zero(goal) is some(sources) {
+    @uses.extend(sources)
+    return @finding()
+  }
+
+  terms = (equation.left.addends() + equation.right.addends()).map(addend => {
+    @knowledge.reduce(addend.expr).value.numerator
+  })
+
+  canceled = canceled_factors(@knowledge.facts, goal, terms) else return :doubtful(:does_not_follow)
+  for factor in canceled { @divide_by(factor) }
   @uses.extend(@knowledge.why_zero(goal) else return :doubtful(:does_not_follow))
   @finding()
 }

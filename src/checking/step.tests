@@ -74,3 +74,25 @@ test "nothing is accepted from lines that can't be true" {
 test "an assumption that's false in itself is refused" {
   expect judged(each("x != x", "1 > 2", "x + 1 < x", "1/0 != x"), "x = y") fails Unreadable { .. }
 }
+
+test "a canceled factor needs a reason, though it's no longer written" {
+  expect judged("", "a*x = a*y; x = y") == "needs a"
+  expect judged("a != 0", "a*x = a*y; x = y") == "sound a != 0"
+  expect judged("", "x^2 = x; x = 1") == "needs x"
+  expect judged("", "x^2 = y^2; x = y") == "needs x + y"
+  expect judged("", "(a + b)*(a - b) = b*(a - b); a + b = b") == "needs a - b"
+  expect judged("h != 0", "h*A*(T - S)*x = h*A*(T - S); x = 1") == "needs A, T - S"
+}
+
+test "a factor may be canceled between two lines" {
+  lines = "q = h*A*(T1 - T2); q = k*A*(T2 - T3)/L; h*(T1 - T2) = k*(T2 - T3)/L"
+  expect judged("", lines) == "needs A"
+  expect judged("", "dT = q*R; dT = q*(a + b); R = a + b") == "needs q"
+}
+
+test "no assumption is offered for a step that's simply wrong" {
+  expect judged("", "a*x = b; a*x = -b") == "doesn't follow"
+  expect judged("", "q = a*d; q = b*d; q = -a*d") == "doesn't follow"
+  expect judged("", "q*L = k*(T1 - T2); q*M = h*(T2 - T3); q*(L*h - M*k) = k*h*(T1 - T3)")
+    == "doesn't follow"
+}

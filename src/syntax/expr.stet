@@ -100,3 +100,8 @@ pub fn Expr.parts(self) -> List<Expr> {
 pub fn Expr.nodes(self) -> List<Expr> { [self] + @parts().flat_map(part => part.nodes()) }
 
 pub fn Equation.nodes(self) -> List<Expr> { @left.nodes() + @right.nodes() }
+
+// Returns the terms of a sum, or else the expression as the only term.
+pub fn Expr.addends(self) -> List<Addend> {
+  if self is :sum(addends) { addends } else { [Addend { is_negative: false, expr: self }] }
+}

@@ -1,0 +1,41 @@
+// Finds the divisions that a step made without showing them, as in going from a*x = a*y to x = y.
+import /src/algebra/factoring { factors }
+import /src/algebra/poly { Poly }
+import /src/logic/refutation { Facts }
+import /src/logic/search { is_impossible, refute }
+
+fn implies(facts: Facts, nonzeros: [Poly], goal: Poly) -> Bool {
+  is_impossible(Facts { ..facts, nonzeros: facts.nonzeros + nonzeros + [goal] })
+}
+
+// Each case in which the goal fails has something that's zero. This assumes that the simplest such
+// thing isn't, until no case is left. It gives up if they all have to be zero.
+fn rule_out_failures(facts: Facts, goal: Poly) -> List<Poly>? {
+  var assumed = copy facts
+  while refute(assumed.with_nonzero(goal)) is :open(zeros) {
+    suspects = Set.of(zeros.flat_map(zero => factors(zero))).keys()
+    simplest_first = suspects.sorted_by(each => (each.terms.size, each.terms[0].symbols.size))
+    factor = try simplest_first.first_where(each => {
+      not assumed.nonzeros.has(each) and not implies(assumed, [], each)
+    })
+
+    assumed.nonzeros.push(factor)
+  }
+
+  copy assumed.nonzeros[facts.nonzeros.size..]
+}
+
+// Returns factors that make `goal` zero if they aren't, with none to spare. `terms` are the terms
+// of the line as it's written.
+pub fn canceled_factors(facts: Facts, goal: Poly, terms: [Poly]) -> List<Poly>? {
+  var needed = try rule_out_failures(facts, goal)
+  for factor in copy needed {
+    others = needed.filter(each => each != factor)
+    if implies(facts, others, goal) { needed = others }
+  }
+
+  // From q = a*d and q = b*d, even q = -a*d follows if a != b, because q is then 0. That's a slip,
+  // and the student isn't helped by an assumption that wipes out the term with the slip in it.
+  wipes_out_term = terms.any(term => implies(facts, needed, term) and not implies(facts, [], term))
+  if goal.terms.size > 1 and wipes_out_term { none } else { needed }
+}
