@@ -5,7 +5,7 @@ import /src/logic/refutation { Facts }
 import /src/logic/search { is_impossible, refute }
 import /src/syntax/expr { Equation, Expr }
 import ./reasons { Reason }
-import ./reduction { Reduced, Symbols }
+import ./reduction { Meaning, Reduced, Symbols }
 
 pub type Knowledge {
   pub readonly symbols: Symbols,
@@ -53,6 +53,7 @@ pub fn Knowledge.new(take symbols: Symbols, reasons: [Reason], cited: [Equation]
     }
   }
 
+  knowledge.equate_calls()
   knowledge
 }
 
@@ -92,4 +93,47 @@ pub fn Knowledge.why_nonzero(self, poly: Poly) -> List<Size>? {
   }
 
   @sources_against(@facts.with_zero(poly))
+}
+
+// Returns the assumptions that were used to show that two calls have equal arguments.
+fn Knowledge.why_same_arguments(self, first: Meaning, second: Meaning) -> List<Size>? {
+  if first.name != second.name or first.arguments.size != second.arguments.size { return none }
+
+  var used = List<Size>()
+  for at, a in first.arguments {
+    b = second.arguments[at]
+    gap = a.sub(b).numerator
+    if gap.is_zero() { continue }
+
+    // This only saves a search: the gap can't be zero unless an equation says something about it.
+    if not gap.symbols().any(symbol => @facts.zeros.any(zero => zero.has_symbol(symbol))) {
+      return none
+    }
+
+    used.append(try @why_zero(gap))
+    used.append(try @why_nonzero(a.denominator.mul(b.denominator)))
+  }
+
+  used
+}
+
+// Adds the one thing that's known about functions: equal arguments give equal values. That's what
+// lets a substitution reach inside a call.
+pub fn Knowledge.equate_calls(edit self) {
+  loop {
+    known = @facts.zeros.size
+    for later in 0..@symbols.meanings.size {
+      if @symbols.meanings[later].arguments.is_empty() { continue }
+      for earlier in 0..later {
+        equality = Poly.symbol(later).sub(Poly.symbol(earlier))
+        if @facts.zeros.has(equality) { continue }
+        sources =
+          @why_same_arguments(@symbols.meanings[earlier], @symbols.meanings[later]) else continue
+        @add_zero(equality)
+        @sources[equality] = sources
+      }
+    }
+
+    if @facts.zeros.size == known { return }
+  }
 }

@@ -20,20 +20,23 @@ type Step { knowledge: Knowledge, uses: Set<Size> = Set(), missing: List<Poly> =
 
 // Finds a reason that a factor isn't zero, or else notes that one is missing.
 fn Step.divide_by(edit self, factor: Poly) {
-  if @knowledge.why_nonzero(factor) is some(sources) {
+  reason = @knowledge.why_nonzero(factor)
+  @knowledge.add_nonzero(factor)
+  @knowledge.equate_calls()  // An argument that divides by the factor now has a value.
+
+  if reason is some(sources) {
     @uses.extend(sources)
-  } else if @knowledge.why_zero(factor) is not none {
+  } else if @knowledge.is_contradictory() {
     fail DividesByZero { divisor: @knowledge.symbols.write(factor) }
   } else {
     @missing.push(factor)
   }
-
-  @knowledge.add_nonzero(factor)
 }
 
 // Accounts for an equation's divisors, and returns the polynomial that's zero where it holds.
 fn Step.admit(edit self, equation: Equation) -> Poly {
   reduced = @knowledge.reduce_equation(equation)
+  @knowledge.equate_calls()
   for factor in reduced.divisors.flat_map(divisor => factors(divisor)) { @divide_by(factor) }
   reduced.value.numerator
 }
@@ -45,6 +48,7 @@ fn Step.finding(self) -> Finding {
 
 fn Step.judge_given(take self, equation: Equation) -> Finding {
   @knowledge.add_zero(@admit(equation))
+  @knowledge.equate_calls()
   if @knowledge.is_contradictory() { :doubtful(:impossible_given) } else { @finding() }
 }
 
