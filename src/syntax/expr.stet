@@ -96,6 +96,19 @@ pub fn Expr.parts(self) -> List<Expr> {
   }
 }
 
+// Replaces one of the expression's `parts`.
+pub fn Expr.with_part(take self, at: Size, take part: Expr) -> Expr {
+  match edit self {
+    :number(_) | :name(_) => panic("it has no parts")
+    :call(_, arguments) => arguments[at] = part
+    :sum(addends) => addends[at].expr = part
+    :product(factors) => factors[at].expr = part
+    :power(base, exponent) => if at == 0 { base = part } else { exponent = part }
+  }
+
+  self
+}
+
 // Returns this expression and all that are inside it, from left to right.
 pub fn Expr.nodes(self) -> List<Expr> { [self] + @parts().flat_map(part => part.nodes()) }
 
@@ -104,4 +117,14 @@ pub fn Equation.nodes(self) -> List<Expr> { @left.nodes() + @right.nodes() }
 // Returns the terms of a sum, or else the expression as the only term.
 pub fn Expr.addends(self) -> List<Addend> {
   if self is :sum(addends) { addends } else { [Addend { is_negative: false, expr: self }] }
+}
+
+// This is the reverse of `addends`.
+pub fn sum_of(take addends: List<Addend>) -> Expr {
+  if addends.is_empty() { return whole_number(0) }
+  if addends.size == 1 and not addends[0].is_negative {
+    addends.remove(0).expr
+  } else {
+    :sum(addends)
+  }
 }

@@ -2,7 +2,7 @@
 import big { Integer }
 import scan { Scanner }
 import unicode
-import ./expr { Addend, Equation, Expr, Factor, Number, negation }
+import ./expr { Addend, Equation, Expr, Factor, Number, negation, sum_of }
 
 pub const digits = ascii_set("0123456789")
 pub const letters = ascii_set_where(c => c is 'a'..='z' | 'A'..='Z')
@@ -102,11 +102,7 @@ pub fn parse_expr(edit input: Scanner) -> Expr {
     addends.push(Addend { is_negative, expr: parse_product(edit input) })
   }
 
-  if addends.size == 1 and not addends[0].is_negative {
-    addends.remove(0).expr
-  } else {
-    :sum(addends)
-  }
+  sum_of(addends)
 }
 
 pub fn parse_equation(edit input: Scanner) -> Equation {
