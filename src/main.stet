@@ -5,8 +5,8 @@
 import cli
 import io
 import system
-import ./checking/review { review }
 import ./report { report }
+import ./review { review }
 import ./syntax/derivation { Mistake, Unreadable }
 import ./syntax/derivation_parser { parse_derivation }
 

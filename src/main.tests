@@ -101,3 +101,29 @@ test "input that can't be checked exits with 2" with scenarios {
     expect run_command("", input: "assume 0 > 1\n1. x = y given") == refusal("-:1: 0 > 1 is false")
   })
 }
+
+test "a slip comes with its correction, and a function with a reminder" with scenarios {
+  input = """
+    1. q*R = T1 - T2       given
+    2. q = (T1 + T2)/R     by rearranging 1
+    3. y = ln(a*b)         given
+    4. y = ln(a) + ln(b)   by rearranging 3
+    """
+  expected = """
+    1. q*R = T1 - T2
+       given
+    2. q = (T1 + T2)/R
+       UNPROVEN: it wasn't found to follow from line 1
+       likely slip: a flipped sign on T2
+       this would follow: q = (T1 - T2)/R, assuming R != 0
+    3. y = ln(a*b)
+       given
+    4. y = ln(a) + ln(b)
+       UNPROVEN: it wasn't found to follow from line 3
+       nothing is known about ln(a*b), ln(a) and ln(b)
+       if the step uses a rule about a function, write that rule as a given and cite it
+
+    The first step that fails is line 2. Also see line 4.
+    """
+  expect_report(input, 1, expected)
+}

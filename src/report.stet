@@ -1,7 +1,8 @@
 // Words a review for the student.
 import printf
-import ./checking/review { Review }
+import ./review { Review }
 import ./checking/step { Doubt }
+import ./slips/advice { Advice }
 import ./syntax/derivation { Assumption, Line }
 import ./syntax/expr { Expr }
 
@@ -63,6 +64,19 @@ fn verdict_text(review: Review, at: Size) -> Text {
   }
 }
 
+fn advice_rows(advice: Advice) -> List<Text> {
+  match advice {
+    :slip(slip) => {
+      proviso = if slip.needs.is_empty() { "" } else { ", assuming {nonzero_text(slip.needs)}" }
+      ["likely slip: {slip.description}", "this would follow: {slip.mended.text()}{proviso}"]
+    }
+    :opaque(calls) => [
+      "nothing is known about {listed(calls.map(call => call.text()))}",
+      "if the step uses a rule about a function, write that rule as a given and cite it",
+    ]
+  }
+}
+
 fn summary_text(review: Review) -> Text {
   lines = review.derivation.lines
   var blamed = List<Size>()
@@ -80,7 +94,9 @@ pub fn report(review: Review) -> Text {
   for at, line in review.derivation.lines {
     label = "{line.label}. "
     text.add("{label}{line.equation.text()}\n")
-    for row in verdict_text(review, at).lines() { text.add("{" ".repeat(label.size)}{row}\n") }
+    var rows: List<Text> = [verdict_text(review, at)]
+    if review.advice[at] is some(advice) { rows.append(advice_rows(advice)) }
+    for row in rows { text.add("{" ".repeat(label.size)}{row}\n") }
   }
 
   "{text}\n{summary_text(review)}\n"

@@ -16,8 +16,9 @@ data Fraction { above: List<Expr> = [], below: List<Expr> = [] }
 
 fn Fraction.flipped(self) -> Fraction { Fraction { above: @below, below: @above } }
 
-fn Fraction.times(self, other: Fraction) -> Fraction {
-  Fraction { above: @above + other.above, below: @below + other.below }
+fn Fraction.multiply(edit self, other: Fraction) {
+  @above.extend(other.above)
+  @below.extend(other.below)
 }
 
 fn Fraction.of(term: Expr) -> Fraction {
@@ -26,7 +27,7 @@ fn Fraction.of(term: Expr) -> Fraction {
   var fraction = Fraction {}
   for factor in factors {
     part = Fraction.of(factor.expr)
-    fraction = fraction.times(if factor.divides { part.flipped() } else { part })
+    fraction.multiply(if factor.divides { part.flipped() } else { part })
   }
 
   fraction

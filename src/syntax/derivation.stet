@@ -21,6 +21,10 @@ pub data Derivation { assumptions: List<Assumption>, lines: List<Line> }
     every cited in line.cites { cited < at }
   }
 
+pub fn Derivation.cited_by(self, at: Size) -> List<Equation> {
+  @lines[at].cites.map(cited => @lines[cited].equation)
+}
+
 // Something in the file that keeps it from being checked.
 pub data Mistake { row: Int, column: Int?, message: Text }
 

@@ -1,0 +1,75 @@
+// Explains why a step failed. Advice never changes a mark.
+import /src/checking/knowledge { Knowledge }
+import /src/checking/reasons { Reasons }
+import /src/checking/reduction { DividesByZero, Symbols }
+import /src/checking/step { Finding, judge }
+import /src/syntax/derivation { Derivation }
+import /src/syntax/expr { Equation, Expr }
+import ./edits { SlipKind, Vocabulary, edits }
+
+pub type Advice =
+  | slip(Slip)
+  | opaque(List<Expr>)  // The step may rest on a rule about these calls.
+
+// `mended` follows from the cited lines, as long as nothing in `needs` is zero.
+pub data Slip { description: Text, mended: Equation, needs: List<Expr> }
+
+// This is a quick filter, which takes the equation's divisors on trust. It turns away an identity,
+// such as x = x, which follows from anything and so says nothing about the slip.
+fn could_follow(take knowledge: Knowledge, equation: Equation) -> Bool {
+  reduced = knowledge.reduce_equation(equation) catch DividesByZero(_) { return false }
+  if reduced.value.numerator.is_zero() { return false }
+  for divisor in reduced.divisors { knowledge.add_nonzero(divisor) }
+  knowledge.equate_calls()
+  knowledge.why_zero(reduced.value.numerator) is not none
+}
+
+fn find_slip(reasons: Reasons, cited: [Equation], equation: Equation) -> Slip? {
+  knowledge = Knowledge(
+    Symbols(),
+    reasons.about(cited + [equation]),
+    cited,
+  ) catch DividesByZero(_) {
+    panic("the cited lines were reduced when the step was judged")
+  }
+
+  vocabulary = Vocabulary.of(cited)
+  for kind in SlipKind.all {
+    for each in edits(equation, kind, vocabulary) {
+      if not could_follow(copy knowledge, each.mended) { continue }
+      needs: List<Expr> = match judge(reasons, cited, each.mended) {
+        :sound(_) => []
+        :needs(nonzeros) => nonzeros
+        :doubtful(_) | :unusable_citations => continue
+      }
+
+      return Slip { description: each.slip, mended: each.mended, needs }
+    }
+  }
+
+  none
+}
+
+fn explain_gap(reasons: Reasons, cited: [Equation], equation: Equation) -> Advice? {
+  if find_slip(reasons, cited, equation) is some(slip) { return :slip(slip) }
+
+  var symbols = Symbols()
+  for each in cited + [equation] {
+    _ = symbols.reduce_equation(each) catch DividesByZero(_) {
+      panic("the lines were reduced when the step was judged")
+    }
+  }
+
+  calls = symbols.spellings.filter(spelling => spelling is not :name(_))
+  if calls.is_empty() { none } else { :opaque(calls) }
+}
+
+// `finding` is what was found for the line at this position.
+pub fn advise(derivation: Derivation, reasons: Reasons, at: Size, finding: Finding) -> Advice? {
+  match finding {
+    :doubtful(:does_not_follow) => {
+      explain_gap(reasons, derivation.cited_by(at), derivation.lines[at].equation)
+    }
+    :sound(_) | :needs(_) | :doubtful(_) | :unusable_citations => none
+  }
+}
