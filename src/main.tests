@@ -127,3 +127,27 @@ test "a slip comes with its correction, and a function with a reminder" with sce
     """
   expect_report(input, 1, expected)
 }
+
+test "the old proof that 1 = 2 fails where it divides by zero" with scenarios {
+  input = """
+    assume b != 0
+    1. a = b                        given
+    2. (a + b)*(a - b) = b*(a - b)  by rearranging 1
+    3. a + b = b                    by rearranging 2
+    4. 2 = 1                        by substituting 1 into 3
+    """
+  expected = """
+    1. a = b
+       given
+    2. (a + b)*(a - b) = b*(a - b)
+       valid
+    3. a + b = b
+       NEEDS AN ASSUMPTION: a - b != 0
+       but the givens make a - b zero, so this step divides by zero
+    4. 2 = 1
+       inherits the fault in line 3, and can't be checked until that's mended
+
+    The first step that fails is line 3.
+    """
+  expect_report(input, 1, expected)
+}

@@ -74,6 +74,9 @@ fn advice_rows(advice: Advice) -> List<Text> {
       "nothing is known about {listed(calls.map(call => call.text()))}",
       "if the step uses a rule about a function, write that rule as a given and cite it",
     ]
+    :zero_by_givens(divisor) => [
+      "but the givens make {divisor.text()} zero, so this step divides by zero",
+    ]
   }
 }
 

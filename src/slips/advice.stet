@@ -9,7 +9,8 @@ import ./edits { SlipKind, Vocabulary, edits }
 
 pub type Advice =
   | slip(Slip)
-  | opaque(List<Expr>)  // The step may rest on a rule about these calls.
+  | opaque(List<Expr>)    // The step may rest on a rule about these calls.
+  | zero_by_givens(Expr)  // The step needs this not to be zero, but it is.
 
 // `mended` follows from the cited lines, as long as nothing in `needs` is zero.
 pub data Slip { description: Text, mended: Equation, needs: List<Expr> }
@@ -64,12 +65,33 @@ fn explain_gap(reasons: Reasons, cited: [Equation], equation: Equation) -> Advic
   if calls.is_empty() { none } else { :opaque(calls) }
 }
 
+// A step is judged only by the lines that it cites, and they may have lost the fact that a divisor
+// is zero. That's how one "proves" that 1 = 2.
+fn find_zero_by_givens(reasons: Reasons, givens: [Equation], nonzeros: [Expr]) -> Advice? {
+  var knowledge = Knowledge(Symbols(), reasons.about(givens), givens)
+  if knowledge.is_contradictory() { return none }
+
+  for expr in nonzeros {
+    poly = knowledge.reduce(expr).value.numerator
+    knowledge.equate_calls()
+    if knowledge.why_zero(poly) is not none { return :zero_by_givens(expr) }
+  }
+
+  none
+}
+
 // `finding` is what was found for the line at this position.
 pub fn advise(derivation: Derivation, reasons: Reasons, at: Size, finding: Finding) -> Advice? {
   match finding {
     :doubtful(:does_not_follow) => {
       explain_gap(reasons, derivation.cited_by(at), derivation.lines[at].equation)
     }
-    :sound(_) | :needs(_) | :doubtful(_) | :unusable_citations => none
+    :needs(nonzeros) => {
+      // A given that divides by zero has its own mark, and says nothing about these divisors.
+      find_zero_by_givens(reasons, derivation.givens_behind(at), nonzeros) catch DividesByZero(_) {
+        none
+      }
+    }
+    :sound(_) | :doubtful(_) | :unusable_citations => none
   }
 }

@@ -25,6 +25,18 @@ pub fn Derivation.cited_by(self, at: Size) -> List<Equation> {
   @lines[at].cites.map(cited => @lines[cited].equation)
 }
 
+// Returns the givens that a line rests on, through any number of citations.
+pub fn Derivation.givens_behind(self, at: Size) -> List<Equation> {
+  var reached = Set.of(@lines[at].cites), givens = List<Equation>()
+  for earlier in reverse 0..at {
+    if not reached.has(earlier) { continue }
+    line = @lines[earlier]
+    if line.cites.is_empty() { givens.push(line.equation) } else { reached.extend(line.cites) }
+  }
+
+  givens
+}
+
 // Something in the file that keeps it from being checked.
 pub data Mistake { row: Int, column: Int?, message: Text }
 
