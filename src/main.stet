@@ -6,7 +6,7 @@ import cli
 import io
 import system
 import ./report { report }
-import ./review { review }
+import ./review { TooCostly, review }
 import ./syntax/derivation { Mistake, Unreadable }
 import ./syntax/derivation_parser { parse_derivation }
 
@@ -19,7 +19,12 @@ import ./syntax/derivation_parser { parse_derivation }
 //   3. q = (T1 - T2)/R       by substituting 2 into 1
 //   4. T2 = T1 - q*R         by rearranging 3
 //   5. T2 = T1 - q*L/(k*A)   by combining 2, 4
-data Options { file: cli.FileOrDash? }
+data Options {
+  file: cli.FileOrDash?,
+  time_limit: TimeLimit = 10s,  // give up on a line after this much computing
+}
+
+type TimeLimit = Duration where it >= 1s, "must be at least 1s"
 
 Options is cli.Cli { file as "FILE" }
 
@@ -33,11 +38,14 @@ fn mistake_text(source: Str, mistake: Mistake) -> Text {
   "{source}:{mistake.row}{column}: {mistake.message}"
 }
 
-fn check(text: Str) -> u8 {
+fn check(text: Str, time_limit: Duration) -> u8 {
   derivation = parse_derivation(text)
   if derivation.lines.is_empty() { return complain(2, "there are no numbered lines to check") }
 
-  result = review(derivation)
+  result = review(derivation, time_limit) catch TooCostly(_) {
+    return complain(2, "reducing the assumptions ran out of time or memory")
+  }
+
   io.write_stdout(report(result)) catch e { return complain(3, "the report is incomplete: {e}") }
   if result.is_clean() { 0 } else { 1 }
 }
@@ -47,7 +55,7 @@ fn main() -> u8 {
   bytes = io.reader_or_stdin(options.file?.path()).read_all() catch e { return complain(2, "{e}") }
   text = bytes.utf8() else return complain(2, "the input isn't UTF-8")
 
-  check(text) catch Unreadable(e) {
+  check(text, options.time_limit) catch Unreadable(e) {
     source = options.file?.text() else "-"
     for mistake in e.mistakes { _ = complain(2, mistake_text(source, mistake)) }
     2

@@ -40,6 +40,8 @@ fn doubt_text(doubt: Doubt, cited: Str) -> Text {
     :does_not_follow => "it wasn't found to follow from {cited}"
     :divides_by_zero(divisor) => "it divides by {divisor.text()}, which is zero here"
     :impossible_given => "it's false in itself, or contradicts the assumptions"
+    :too_costly =>
+      "checking it ran out of time or memory: take smaller steps, or raise --time-limit"
   }
 }
 
@@ -74,6 +76,7 @@ fn advice_rows(advice: Advice) -> List<Text> {
       "nothing is known about {listed(calls.map(call => call.text()))}",
       "if the step uses a rule about a function, write that rule as a given and cite it",
     ]
+    :unfinished => ["the search for an explanation ran out of time or memory"]
     :zero_by_givens(divisor) => [
       "but the givens make {divisor.text()} zero, so this step divides by zero",
     ]

@@ -1,4 +1,6 @@
 // Checks a whole derivation.
+import runtime
+import tasks
 import ./checking/marks { Mark, mark_lines }
 import ./checking/reasons { Reasons }
 import ./checking/step { Finding, judge }
@@ -15,12 +17,44 @@ pub data Review {
 
 pub fn Review.is_clean(self) -> Bool { @marks.all(mark => mark.is_trusted()) }
 
-pub fn review(take derivation: Derivation) -> Review {
-  reasons = Reasons(derivation.assumptions)
+// A short line such as (a + b + c)^9999 can take any amount of work, and mustn't hold up the rest.
+pub data TooCostly {}
+
+const max_memory = 2 << 30
+
+fn within_limits<R: Copy + Owned, E: Copy>(
+  time_limit: Duration,
+  work: concurrent fn() -> R fails E,
+) -> R {
+  limits = tasks.Limits { cpu: :total(time_limit), memory: max_memory }
+  tasks.isolated(limits: limits, work) catch tasks.StopReport(stop) {
+    if stop.reason is :cpu | :memory { fail TooCostly {} }
+    if runtime.last_stop() is some(details) {
+      Log.line("{details.file}:{details.line}: {details.message}")
+    }
+
+    panic("the check was stopped by a bug")
+  }
+}
+
+// `time_limit` is for each line's check, and again for its advice. This fails with TooCostly only
+// if the assumptions are.
+pub fn review(take derivation: Derivation, time_limit: Duration) -> Review {
+  reasons = within_limits(time_limit, () => Reasons(derivation.assumptions))
   var findings = List<Finding>(), advice = List<Advice?>()
   for at, line in derivation.lines {
-    finding = judge(reasons, derivation.cited_by(at), line.equation)
-    advice.push(advise(derivation, reasons, at, finding))
+    finding: Finding = within_limits(
+      time_limit,
+      () => judge(reasons, derivation.cited_by(at), line.equation),
+    ) catch TooCostly(_) {
+      :doubtful(:too_costly)
+    }
+
+    advice.push(
+      within_limits(time_limit, () => advise(derivation, reasons, at, finding)) catch TooCostly(_) {
+        some(:unfinished)
+      }
+    )
     findings.push(finding)
   }
 

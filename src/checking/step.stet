@@ -13,7 +13,7 @@ pub type Finding =
   | doubtful(Doubt)
   | unusable_citations  // They can't all be true, so anything at all would follow from them.
 
-pub type Doubt = does_not_follow | divides_by_zero(Expr) | impossible_given
+pub type Doubt = does_not_follow | divides_by_zero(Expr) | impossible_given | too_costly
 
 // A step that's being judged. `knowledge` includes the `missing` assumptions.
 type Step { knowledge: Knowledge, uses: Set<Size> = Set(), missing: List<Poly> = [] }

@@ -14,6 +14,7 @@ fn judged(assumed: Str, equations: Str) -> Text {
     :doubtful(:divides_by_zero(divisor)) => "{divisor.text()} is zero"
     :doubtful(:does_not_follow) => "doesn't follow"
     :doubtful(:impossible_given) => "impossible"
+    :doubtful(:too_costly) => "too costly"
     :unusable_citations => "unusable"
   }
 }

@@ -11,6 +11,7 @@ pub type Advice =
   | slip(Slip)
   | opaque(List<Expr>)    // The step may rest on a rule about these calls.
   | zero_by_givens(Expr)  // The step needs this not to be zero, but it is.
+  | unfinished            // The search for advice ran out of time or memory.
 
 // `mended` follows from the cited lines, as long as nothing in `needs` is zero.
 pub data Slip { description: Text, mended: Equation, needs: List<Expr> }
