@@ -12,8 +12,8 @@ fn implies(facts: Facts, nonzeros: [Poly], goal: Poly) -> Bool {
 // thing isn't, until no case is left. It gives up if they all have to be zero.
 fn rule_out_failures(facts: Facts, goal: Poly) -> List<Poly>? {
   var assumed = copy facts
-  while refute(assumed.with_nonzero(goal)) is :open(zeros) {
-    suspects = Set.of(zeros.flat_map(zero => factors(zero))).keys()
+  while refute(assumed.with_nonzero(goal)) is :open(pivots) {
+    suspects = Set.of(pivots.flat_map(pivot => factors(pivot.zero))).keys()
     simplest_first = suspects.sorted_by(each => (each.terms.size, each.terms[0].symbols.size))
     factor = try simplest_first.first_where(each => {
       not assumed.nonzeros.has(each) and not implies(assumed, [], each)

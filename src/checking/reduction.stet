@@ -9,7 +9,7 @@ import /src/syntax/expr { Addend, Equation, Expr, Factor, Number, whole_number }
 pub data Meaning { name: Text, arguments: List<Ratio> = [] }
 
 // A power whose exponent isn't a whole number is a call of this function.
-const power_function = "^"
+pub const power_function = "^"
 
 // Both lists are indexed by symbol. A call comes after every symbol in its arguments.
 pub type Symbols {

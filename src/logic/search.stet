@@ -2,13 +2,13 @@
 //
 // Solving for a symbol means dividing by its coefficient. Where that may be zero, the search tries
 // both cases, so it never divides without a reason either.
-import /src/algebra/poly { Poly, Symbol }
+import /src/algebra/poly { Symbol }
 import ./branch { Branch, Pivot, is_plainly_nonzero }
 import ./refutation { Facts, Refutation }
 
 pub type Outcome =
   | refuted(Refutation)
-  | open(zeros: List<Poly>)  // A case with no conflict was found, in which these are zero.
+  | open(pivots: List<Pivot>)  // These led to a case with no conflict. The last one used is first.
 
 // Returns the possible pivots, easiest first. Positive symbols are kept for as long as possible,
 // since what takes their place isn't known to be positive.
@@ -40,7 +40,7 @@ fn explore_generic(take facts: Facts, pivot: Pivot) -> Outcome {
   branch.eliminate(pivot)
   match explore(branch, pivot.symbol) {
     :refuted(refutation) => :refuted(refutation)
-    :open(zeros) => :open(zeros + [pivot.zero])
+    :open(later) => :open(later + [pivot])
   }
 }
 

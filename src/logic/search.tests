@@ -1,3 +1,4 @@
+import /src/algebra/poly { Poly }
 import /src/algebra/samples { Sample, number, poly_of, xyz }
 
 fn follows(goal: Poly, facts: Facts) -> Bool { is_impossible(facts.with_nonzero(goal)) }

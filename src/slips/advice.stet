@@ -6,6 +6,7 @@ import /src/checking/step { Finding, judge }
 import /src/syntax/derivation { Derivation }
 import /src/syntax/expr { Equation, Expr }
 import ./edits { SlipKind, Vocabulary, edits }
+import ./sample { Sample }
 
 pub type Advice =
   | slip(Slip)
@@ -16,7 +17,7 @@ pub type Advice =
 // `mended` follows from the cited lines, as long as nothing in `needs` is zero.
 pub data Slip { description: Text, mended: Equation, needs: List<Expr> }
 
-// This is a quick filter, which takes the equation's divisors on trust. It turns away an identity,
+// This filter takes the equation's divisors on trust. It turns away an identity,
 // such as x = x, which follows from anything and so says nothing about the slip.
 fn could_follow(take knowledge: Knowledge, equation: Equation) -> Bool {
   reduced = knowledge.reduce_equation(equation) catch DividesByZero(_) { return false }
@@ -36,8 +37,10 @@ fn find_slip(reasons: Reasons, cited: [Equation], equation: Equation) -> Slip? {
   }
 
   vocabulary = Vocabulary.of(cited)
+  var sample = Sample.satisfying(knowledge)
   for kind in SlipKind.all {
     for each in edits(equation, kind, vocabulary) {
+      if edit sample is some(numbers) and numbers.contradicts(each.mended) { continue }
       if not could_follow(copy knowledge, each.mended) { continue }
       needs: List<Expr> = match judge(reasons, cited, each.mended) {
         :sound(_) => []
