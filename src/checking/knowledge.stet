@@ -1,11 +1,13 @@
 // What a step may rely on: the lines that it cites, and the reasons that things aren't zero.
+import big { Integer }
 import /src/algebra/factoring { factors }
-import /src/algebra/poly { Poly }
+import /src/algebra/poly { Poly, Symbol }
+import /src/algebra/ratio { Ratio }
 import /src/logic/refutation { Facts }
 import /src/logic/search { is_impossible, refute }
 import /src/syntax/expr { Equation, Expr }
 import ./reasons { Reason }
-import ./reduction { Meaning, Reduced, Symbols }
+import ./reduction { Meaning, Reduced, Symbols, power_function }
 
 pub type Knowledge {
   pub readonly symbols: Symbols,
@@ -95,26 +97,56 @@ pub fn Knowledge.why_nonzero(self, poly: Poly) -> List<Size>? {
   @sources_against(@facts.with_zero(poly))
 }
 
-// Returns the assumptions that were used to show that two calls have equal arguments.
+// Returns the assumptions that were used to show that two ratios have values, and the same ones.
+fn Knowledge.why_equal(self, a: Ratio, b: Ratio) -> List<Size>? {
+  if a == b { return [] }
+
+  // This only saves a search: the gap can't be zero unless an equation says something about it.
+  gap = a.sub(b).numerator
+  if not gap.symbols().any(symbol => @facts.zeros.any(zero => zero.has_symbol(symbol))) {
+    return none
+  }
+
+  (try @why_zero(gap)) + (try @why_nonzero(a.denominator.mul(b.denominator)))
+}
+
 fn Knowledge.why_same_arguments(self, first: Meaning, second: Meaning) -> List<Size>? {
   if first.name != second.name or first.arguments.size != second.arguments.size { return none }
 
   var used = List<Size>()
-  for at, a in first.arguments {
-    b = second.arguments[at]
-    gap = a.sub(b).numerator
-    if gap.is_zero() { continue }
-
-    // This only saves a search: the gap can't be zero unless an equation says something about it.
-    if not gap.symbols().any(symbol => @facts.zeros.any(zero => zero.has_symbol(symbol))) {
-      return none
-    }
-
-    used.append(try @why_zero(gap))
-    used.append(try @why_nonzero(a.denominator.mul(b.denominator)))
+  for at, argument in first.arguments {
+    used.append(try @why_equal(argument, second.arguments[at]))
   }
 
   used
+}
+
+fn Knowledge.add_equality(edit self, equality: Poly, sources: [Size]) {
+  if @facts.zeros.has(equality) { return }
+  @add_zero(equality)
+  @sources[equality] = sources
+}
+
+fn Knowledge.equate_with_earlier(edit self, call: Symbol) {
+  for earlier in 0..call {
+    sources = @why_same_arguments(@symbols.meanings[earlier], @symbols.meanings[call]) else continue
+    @add_equality(Poly.symbol(call).sub(Poly.symbol(earlier)), sources)
+  }
+}
+
+// r^n is opaque only until n turns out to be a whole number.
+fn Knowledge.expand_power(edit self, power: Symbol) {
+  parts = copy @symbols.meanings[power].arguments
+  [base, exponent] = parts else panic("a power has two parts")
+  for whole in copy @symbols.whole_exponents {
+    sources =
+      @why_equal(exponent, Ratio.whole(Poly.constant(Integer.from_int(whole)))) else continue
+    divisor = if whole < 0 { base.numerator.mul(base.denominator) } else { base.denominator }
+    if divisor.is_zero() { continue }
+    defined = @why_nonzero(divisor) else continue
+    value = if whole < 0 { base.reciprocal().pow(-whole) } else { base.pow(whole) }
+    @add_equality(Ratio.whole(Poly.symbol(power)).sub(value).numerator, sources + defined)
+  }
 }
 
 // Adds the one thing that's known about functions: equal arguments give equal values. That's what
@@ -122,16 +154,10 @@ fn Knowledge.why_same_arguments(self, first: Meaning, second: Meaning) -> List<S
 pub fn Knowledge.equate_calls(edit self) {
   loop {
     known = @facts.zeros.size
-    for later in 0..@symbols.meanings.size {
-      if @symbols.meanings[later].arguments.is_empty() { continue }
-      for earlier in 0..later {
-        equality = Poly.symbol(later).sub(Poly.symbol(earlier))
-        if @facts.zeros.has(equality) { continue }
-        sources =
-          @why_same_arguments(@symbols.meanings[earlier], @symbols.meanings[later]) else continue
-        @add_zero(equality)
-        @sources[equality] = sources
-      }
+    for symbol in 0..@symbols.meanings.size {
+      if @symbols.meanings[symbol].arguments.is_empty() { continue }
+      @equate_with_earlier(symbol)
+      if @symbols.meanings[symbol].name == power_function { @expand_power(symbol) }
     }
 
     if @facts.zeros.size == known { return }

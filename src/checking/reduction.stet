@@ -11,10 +11,12 @@ pub data Meaning { name: Text, arguments: List<Ratio> = [] }
 // A power whose exponent isn't a whole number is a call of this function.
 pub const power_function = "^"
 
-// Both lists are indexed by symbol. A call comes after every symbol in its arguments.
+// `meanings` and `spellings` are indexed by symbol. A call comes after every symbol in its
+// arguments.
 pub type Symbols {
   pub readonly meanings: List<Meaning> = [],
   pub readonly spellings: List<Expr> = [],
+  pub readonly whole_exponents: List<Int> = [0, 1],  // and any others that have been written
   numbers: Map<Meaning, Symbol> = Map(),
 }
 
@@ -67,6 +69,7 @@ fn Symbols.power_value(edit self, base: Expr, exponent: Expr, edit divisors: Lis
   if exponent_value.numerator.number() is some(top) and exponent_value.denominator.is_constant() {
     raised = if top.negative { invert(base_value, base, edit divisors) } else { base_value }
     if exponent_value.denominator == Poly.one() and top.abs().to_int() is some(times) {
+      @whole_exponents.push_unique(if top.negative { -times } else { times })
       return raised.pow(times)
     }
   }

@@ -123,3 +123,11 @@ test "an argument with no value can't help to justify its own divisor" {
 test "no assumption is offered that a function's values contradict" {
   expect judged("f(m) != f(1)", "k*m = k; y = 1/k") == "k is zero"
 }
+
+test "a whole number can be substituted for an exponent" {
+  expect judged("", "n = 2; A = c*r^n; A = c*r^2") == "sound"
+  expect judged("", "n = 1; A = r^n + r^(n - 1); A = r + 1") == "sound"
+  expect judged("", "n = -1; y = r^n; y = r^-1") == "needs r"
+  expect judged("", "n = 3; A = r^n; A = r^2") == "doesn't follow"
+  expect judged("", "n = -1; n = 2; y = 0^n; y = r^-1") == "unusable"
+}
