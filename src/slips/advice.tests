@@ -33,6 +33,11 @@ test "a wrong symbol, a lost factor and a lost term are found" {
   expect slip_in("y = a + b + c*d; a = y - b") == "a dropped term c*d: a = y - b - c*d"
 }
 
+test "a wrong number is found" {
+  expect slip_in("E = s*(T^4 - S^4); E/s = T^3 - S^4") == "3 in place of 4: E/s = T^4 - S^4"
+  expect slip_in("Q = 2*pi*k*d; d = Q/(pi*k)") == "a dropped divisor 2: d = Q/(2*pi*k)"
+}
+
 test "no slip is named if no small edit would mend the line" {
   expect slip_in("{fourier}; q = k^3 + L^5") == "none"
   expect slip_in("a + b = c*c*c + 7; a = b") == "none"

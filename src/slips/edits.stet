@@ -9,7 +9,7 @@ pub type SlipKind = sign | inversion | symbol | factor | term
 pub data Edit<T> { slip: Text, mended: T }
 
 // What the cited lines have, and so what may have been lost or mixed up on the way from them.
-pub data Vocabulary { names: List<Expr>, factors: List<Expr>, terms: List<Expr> }
+pub data Vocabulary { leaves: List<Expr>, factors: List<Expr>, terms: List<Expr> }
 
 // A term's factors, sorted by which side of the fraction bar they're on.
 data Fraction { above: List<Expr> = [], below: List<Expr> = [] }
@@ -54,13 +54,18 @@ pub fn Vocabulary.of(cited: [Equation]) -> Vocabulary {
   terms = sums.flat_map(sum => sum.addends().map(addend => addend.expr))
   factors = terms.map(term => Fraction.of(term)).flat_map(each => each.above + each.below)
   Vocabulary {
-    names: Set.of(nodes.filter(node => node is :name(_))).keys(),
+    leaves: Set.of(nodes.filter(node => node is :name(_) | :number(_))).keys(),
     factors: Set.of(factors + [whole_number(2)]).keys().filter(factor => factor != whole_number(0)),
     terms: Set.of(terms).keys(),
   }
 }
 
 fn without<T: Copy>(items: [T], at: Size) -> List<T> { copy items[..at] + items[at + 1..] }
+
+// A number is written first.
+fn including(factors: [Expr], factor: Expr) -> List<Expr> {
+  if factor is :number(_) { [factor] + copy factors } else { copy factors + [factor] }
+}
 
 fn negated(addend: Addend) -> Addend { Addend { ..addend, is_negative: not addend.is_negative } }
 
@@ -142,15 +147,14 @@ fn factor_edits(term: Expr, vocabulary: Vocabulary) -> List<Edit<Fraction>> {
   }
 
   for factor in vocabulary.factors {
-    multiplied: List<Expr> = if factor is :number(_) { [factor] + above } else { above + [factor] }
     edits.push(Edit {
       slip: "a dropped factor {factor.text()}",
-      mended: Fraction { above: multiplied, below },
+      mended: Fraction { above: including(above, factor), below },
     })
 
     edits.push(Edit {
       slip: "a dropped divisor {factor.text()}",
-      mended: Fraction { above, below: below + [factor] },
+      mended: Fraction { above, below: including(below, factor) },
     })
   }
 
@@ -171,10 +175,12 @@ fn in_each_term(addends: [Addend], edits_of: fn(Expr) -> List<Edit<Fraction>>) -
   edits
 }
 
+// Puts another name for a name, or another number for a number.
 fn symbol_edits(expr: Expr, vocabulary: Vocabulary) -> List<Edit<Expr>> {
-  :name(name) = expr else return []
-  others = vocabulary.names.filter(other => other != expr)
-  others.map(other => Edit { slip: "{name} in place of {other.text()}", mended: other })
+  if expr is not :name(_) | :number(_) { return [] }
+  others =
+    vocabulary.leaves.filter(other => other != expr and (other is :name(_)) == (expr is :name(_)))
+  others.map(other => Edit { slip: "{expr.text()} in place of {other.text()}", mended: other })
 }
 
 // A side, an argument or a part of a power stands alone, and is read as a sum even if it has only
