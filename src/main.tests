@@ -151,3 +151,16 @@ test "the old proof that 1 = 2 fails where it divides by zero" with scenarios {
     """
   expect_report(input, 1, expected)
 }
+
+test "a product that was read as a function is pointed out" with scenarios {
+  expected = """
+    1. q = k(T1 - T2)
+       given
+    2. q = k*T1 - k*T2
+       UNPROVEN: it wasn't found to follow from line 1
+       k(...) is read as a function: to multiply, write k*(...)
+
+    The first step that fails is line 2.
+    """
+  expect_report("1. q = k(T1 - T2) given\n2. q = k*T1 - k*T2 by rearranging 1", 1, expected)
+}

@@ -76,6 +76,7 @@ fn advice_rows(advice: Advice) -> List<Text> {
       "nothing is known about {listed(calls.map(call => call.text()))}",
       "if the step uses a rule about a function, write that rule as a given and cite it",
     ]
+    :read_as_call(name) => ["{name}(...) is read as a function: to multiply, write {name}*(...)"]
     :unfinished => ["the search for an explanation ran out of time or memory"]
     :zero_by_givens(divisor) => [
       "but the givens make {divisor.text()} zero, so this step divides by zero",

@@ -11,6 +11,7 @@ import ./sample { Sample }
 pub type Advice =
   | slip(Slip)
   | opaque(List<Expr>)    // The step may rest on a rule about these calls.
+  | read_as_call(Text)    // This variable is also called, as in k(T1 - T2).
   | zero_by_givens(Expr)  // The step needs this not to be zero, but it is.
   | unfinished            // The search for advice ran out of time or memory.
 
@@ -66,6 +67,12 @@ fn explain_gap(reasons: Reasons, cited: [Equation], equation: Equation) -> Advic
   }
 
   calls = symbols.spellings.filter(spelling => spelling is not :name(_))
+  for call in calls {
+    if call is :call(name, [:sum(_)]) and symbols.spellings.has(:name(name)) {
+      return :read_as_call(name)
+    }
+  }
+
   if calls.is_empty() { none } else { :opaque(calls) }
 }
 
