@@ -1,0 +1,37 @@
+#!/bin/sh
+# Derivations that are far larger than a student's.
+set -eu
+
+# A fault near the top of 5,000 lines is inherited by all the rest.
+awk 'BEGIN {
+  print "1. y = x given"
+  print "2. y = -x by rearranging 1"
+  for (i = 3; i <= 5000; i++) {
+    print "assume k" i " > 0"
+    print i ". (y + " i ")/k" i " = (" i " - x)/k" i " by rearranging " i - 1
+  }
+}' > long
+code=0
+"$PROGRAM" long > out || code=$?
+test "$code" = 1
+test "$(grep -c 'inherits the fault in line 2$' out)" = 4998
+tail -n 1 out | grep -qx 'The first step that fails is line 2.'
+
+# One step combines a wall of 20 layers. The argument is the sign of the seventh.
+wall() {
+  awk -v sign="$1" 'BEGIN {
+    for (i = 1; i <= 20; i++) {
+      print "assume A, k" i ", L" i " > 0"
+      print i ". q = k" i "*A*(T" i - 1 " - T" i ")/L" i " given"
+      sum = sum (i == 7 ? sign : "+") "L" i "/(k" i "*A)"
+      cited = cited (i > 1 ? ", " : "") i
+    }
+    print "21. q = (T0 - T20)/(" sum ") by combining " cited
+  }'
+}
+
+wall + | "$PROGRAM" > out
+code=0
+wall - | "$PROGRAM" > out || code=$?
+test "$code" = 1
+grep -qF 'likely slip: a flipped sign on L7/(k7*A)' out
