@@ -15,3 +15,23 @@
    valid, and never blamed. The line that I'm sent to is one whose own step failed.
 4. Nothing is believed about a function, except that equal arguments give equal values.
 5. A correction or an assumption that I'm offered really makes the line follow.
+
+## Other rules
+- An assumption covers the whole page, wherever it's written.
+- An assumption that's false in itself, such as `x != x` or `1 > 2`, stops the check with exit code 2,
+  as a page with no numbered lines does. Assumptions aren't compared with each other.
+- What an assumption divides by isn't thereby assumed: `assume a/b != 0` is no reason to divide by b.
+- A sum needs no assumption of its own if all its terms have one sign and all its symbols are
+  positive. Other reasoning about order isn't done, so `1 + x^2` needs one, and so does `T1 - T3` if
+  `T1 > T2` and `T2 > T3` aren't written as one chain.
+- A cited line can be the reason for a division, but a line that isn't cited can't.
+- A constant negative exponent is a division. A symbolic one, as in `e^(-m*x)`, isn't. `x^0` is 1.
+- `pi` and `e` are ordinary symbols, and nothing checks that a function's argument is in its domain.
+- Givens may contradict each other, as `x = 0` and `x = L` do. A step that cites contradictory lines
+  is unproven, unless one of them is faulty. Then it inherits that fault, and is said to be unchecked.
+- A line with a fault of its own is marked for that, even if it also cites a faulty line.
+- No assumption is offered that would only rescue a line by making one of its terms zero.
+- The assumptions shown after "using" are enough for the step, but may be more than it needs.
+- Lines can be numbered in any order, and can only cite lines above them. A mistake in how a row is
+  written is reported as FILE:ROW:COLUMN, and then nothing is checked.
+- An expression can be nested 200 deep, and a line's check can use 2 GiB of memory.

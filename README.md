@@ -1,3 +1,98 @@
 # stepcheck
 
-Checks a written algebraic derivation line by line, and says where it went wrong.
+Checks a written algebraic derivation line by line, and says where it went wrong. It was made for
+heat transfer: layered walls, fins and the like.
+
+    stet build
+    tmp/main examples/wall.txt     # with no file, it reads standard input
+    tmp/main examples/fin.txt      # a right one, with functions in it
+
+It exits with 0 if every step is valid, 1 if one isn't, 2 if the input can't be checked, and 3 if the
+report couldn't be written. The first example is this page:
+
+```text
+# Heat flow through a wall of two layers. A sign is lost on the way.
+assume k1, k2, L1, L2, A > 0 because they're sizes
+
+1. q = k1*A*(T1 - T2)/L1                   given
+2. q = -k2*A*(T3 - T2)/L2                  given
+3. T1 - T2 = q*L1/(k1*A)                   by rearranging 1
+4. T2 - T3 = -q*L2/(k2*A)                  by rearranging 2
+5. T1 - T3 = q*(L1/(k1*A) - L2/(k2*A))     by combining 3, 4
+6. (T1 - T2)/q = L1/(k1*A)                 by rearranging 3
+```
+
+```output
+1. q = k1*A*(T1 - T2)/L1
+   given, using L1 > 0 (they're sizes)
+2. q = -k2*A*(T3 - T2)/L2
+   given, using L2 > 0 (they're sizes)
+3. T1 - T2 = q*L1/(k1*A)
+   valid, using k1 > 0, A > 0 (they're sizes)
+4. T2 - T3 = -q*L2/(k2*A)
+   UNPROVEN: it wasn't found to follow from line 2
+   likely slip: a flipped sign on q*L2/(k2*A)
+   this would follow: T2 - T3 = q*L2/(k2*A)
+5. T1 - T3 = q*(L1/(k1*A) - L2/(k2*A))
+   inherits the fault in line 4
+6. (T1 - T2)/q = L1/(k1*A)
+   NEEDS AN ASSUMPTION: q != 0
+
+The first step that fails is line 4. Also see line 6.
+```
+
+## Writing a derivation
+Each row is an assumption or a numbered equation, and `#` starts a comment.
+
+| Write | To |
+|-|-|
+| `assume k, A > 0, q != 0` | record what isn't zero. `because ...` may follow |
+| `assume r2 > r1 > 0` | order several things, all with `>` or all with `<` |
+| `1. q = h*A*dT  given` | state a law, a definition or a condition. `(1)` works too |
+| `by rearranging 1` | justify a line by one earlier line |
+| `by substituting 1 and 2 into 3` | justify it by two or more |
+| `by combining 1, 2, 3` | do the same |
+
+Expressions have `+ - * / ^` and parentheses, and every product needs its `*`. Names may be like `T1`,
+`θ_b`, `T∞` or `q''`. Numbers such as `0.023` and `5.67e-8` are exact fractions.
+
+Functions such as `ln(r2/r1)`, and powers that aren't whole, such as `Re^0.8`, are opaque: equal
+arguments give equal values, and nothing else is known. To use a rule about one, write it as a given
+and cite it, as examples/fin.txt does.
+
+## The marks
+| Mark | Meaning |
+|-|-|
+| given | It's taken on trust, and there's a reason for all that it divides by. |
+| valid | It follows from the cited lines, using the assumptions that are shown. |
+| NEEDS AN ASSUMPTION | It divides by or cancels something that may be zero, and is otherwise right. |
+| UNPROVEN | It wasn't found to follow, or it divides by zero, or it rests on a contradiction. |
+| inherits | The step is right, but it rests on a line with one of those two faults. |
+
+For an unproven line, it looks for one small edit that would mend it: a flipped sign, an inverted
+fraction, a wrong symbol or number, or a dropped or extra factor or term.
+
+A line is given up on after 10 seconds, or what `--time-limit 1m` says. Most take a few milliseconds,
+and one step that combines a wall of 30 layers takes about half a second.
+
+## What's proved, and what's tested
+Proved, for all whole-number values of the symbols:
+- Adding, subtracting and multiplying polynomials is exact, and so is adding and multiplying their
+  ratios, with the canceling that follows.
+- The check of a proof never accepts a false one: if it passes, no values make the cited polynomials
+  zero and meet the assumptions while the conclusion fails. The same check decides whether a divisor
+  can be zero. It uses only identities, signs and case splits, which hold for real numbers too, but
+  that last step isn't machine-proved.
+
+Proved, given what was found for each single step:
+- A line is marked given or valid exactly when its own step is sound and so is every line behind it.
+- A sound step is never blamed, and a failed one is never excused by an earlier fault. An inherited
+  fault always names an earlier line that failed by itself.
+
+Checked at run time: the search for a proof isn't trusted, and each proof that it finds goes through
+that check. Sample values are only ever used to discard guesses at a slip.
+
+Only tested: reading the page, turning its lines and assumptions into polynomials, collecting and
+factoring the divisors, the handling of functions, the assumptions and corrections that are offered,
+the wording of the report, and that right steps are found to be valid. The main test evaluates random
+derivations at actual numbers, and compares that with what was said about them.

@@ -1,0 +1,12 @@
+#!/bin/sh
+# The examples give what README.md says that they do.
+set -eu
+project=$(dirname "$0")/..
+
+"$PROGRAM" "$project/examples/fin.txt" > out
+tail -n 1 out | grep -qx 'Every step is valid.'
+
+code=0
+"$PROGRAM" < "$project/examples/wall.txt" > out || code=$?
+test "$code" = 1
+sed -n '/^```output$/,/^```$/p' "$project/README.md" | sed '1d;$d' | diff - out
