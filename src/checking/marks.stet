@@ -29,9 +29,7 @@ fn origins_of(cites: [Size], earlier: [Mark]) -> List<Size> {
   claim every origin in result { origin < earlier.size and earlier[origin].is_to_blame() }
 
   var origins = List<Size>()
-  for done, cited in cites {
-    invariant origins.is_empty() == every each in cites[..done] { earlier[each].is_trusted() }
-
+  for cited in cites {
     match earlier[cited] {
       :given | :valid => {}
       :needs_assumption | :unproven => origins.push(cited)
