@@ -76,7 +76,7 @@ A line is given up on after 10 seconds, or what `--time-limit 1m` says. Most tak
 and one step that combines a wall of 30 layers takes about half a second.
 
 ## What's proved, and what's tested
-Proved, for all whole-number values of the symbols:
+Proved, for all whole-number values of the symbols that fit in 64 bits:
 - Adding, subtracting and multiplying polynomials is exact, and so is adding and multiplying their
   ratios, with the canceling that follows.
 - The check of a proof never accepts a false one: if it passes, no values make the cited polynomials
