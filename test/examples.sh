@@ -10,3 +10,10 @@ code=0
 "$PROGRAM" < "$project/examples/wall.txt" > out || code=$?
 test "$code" = 1
 sed -n '/^```output$/,/^```$/p' "$project/README.md" | sed '1d;$d' | diff - out
+
+# A report that's lost doesn't pass for a valid derivation.
+if [ -w /dev/full ]; then
+  code=0
+  "$PROGRAM" "$project/examples/fin.txt" > /dev/full 2> err || code=$?
+  test "$code" = 3
+fi
