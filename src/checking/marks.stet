@@ -1,5 +1,5 @@
 // Turns the findings about single steps into marks, by following faults through the citations.
-import /src/syntax/derivation { Derivation }
+import /src/syntax/derivation { Derivation, Line }
 import ./step { Finding }
 
 pub type Mark =
@@ -21,15 +21,27 @@ pub spec fn blames_rightly(mark: Mark, earlier: [Mark]) -> Bool {
   }
 }
 
+// Says that citing the line at `cited`, which has this mark, passes on the fault in `origin`.
+pub spec fn passes_on(cited: Int, mark: Mark, origin: Size) -> Bool {
+  (mark.is_to_blame() and origin == cited) or (mark is :inherits(origins) and origins.has(origin))
+}
+
 // Returns the lines to blame for any faults in the cited ones.
 fn origins_of(cites: [Size], earlier: [Mark]) -> List<Size> {
   require every cited in cites { cited < earlier.size }
   proved require every mark in earlier { blames_rightly(mark, earlier) }
   claim result.is_empty() == every cited in cites { earlier[cited].is_trusted() }
   claim every origin in result { origin < earlier.size and earlier[origin].is_to_blame() }
+  claim every origin: Size {
+    result.has(origin) == any cited in cites { passes_on(cited, earlier[cited], origin) }
+  }
 
   var origins = List<Size>()
-  for cited in cites {
+  for done, cited in cites {
+    invariant every origin: Size {
+      origins.has(origin) == any each in cites[..done] { passes_on(each, earlier[each], origin) }
+    }
+
     match earlier[cited] {
       :given | :valid => {}
       :needs_assumption | :unproven => origins.push(cited)
@@ -52,10 +64,34 @@ fn mark_line(finding: Finding, cites: [Size], take origins: List<Size>) -> Mark 
   }
 }
 
+// Says when a line gets each mark, and which lines an inherited fault names.
+pub spec fn is_right_mark(mark: Mark, finding: Finding, cites: [Size], earlier: [Mark]) -> Bool {
+  if any cited in cites { cited >= earlier.size } { return false }
+  has_good_grounds = every cited in cites { earlier[cited].is_trusted() }
+  match mark {
+    :given => finding is :sound(_) and cites.is_empty()
+    :valid => finding is :sound(_) and not cites.is_empty() and has_good_grounds
+    :needs_assumption => finding is :needs(_)
+    :unproven => finding is :doubtful(_) or (finding is :unusable_citations and has_good_grounds)
+    :inherits(origins) => finding is :sound(_) | :unusable_citations
+      and not has_good_grounds
+      and every origin: Size {
+        origins.has(origin) == any cited in cites { passes_on(cited, earlier[cited], origin) }
+      }
+  }
+}
+
+pub spec fn are_right_marks(marks: [Mark], lines: [Line], findings: [Finding]) -> Bool {
+  marks.size <= lines.size and marks.size <= findings.size and every at, mark in marks {
+    is_right_mark(mark, findings[at], lines[at].cites, marks[..at])
+  }
+}
+
 // `findings` has one finding for each line.
 pub fn mark_lines(derivation: Derivation, findings: [Finding]) -> List<Mark> {
   require findings.size == derivation.lines.size
   claim result.size == derivation.lines.size
+  claim are_right_marks(result, derivation.lines, findings)
 
   // A line is trusted exactly when its own step is sound and all that it cites is trusted.
   claim every at, line in derivation.lines {
@@ -78,4 +114,66 @@ pub fn mark_lines(derivation: Derivation, findings: [Finding]) -> List<Mark> {
   }
 
   marks
+}
+
+// Says that the line at `at` cites the one at `other`, directly or through other lines.
+pub spec fn rests_on(lines: [Line], at: Int, other: Int) -> Bool {
+  decreases at
+
+  0 <= at < lines.size and any cited in lines[at].cites {
+    cited < at and (cited == other or rests_on(lines, cited, other))
+  }
+}
+
+// I'm never sent to a line that has nothing to do with mine.
+pub proof fn named_lines_are_behind(
+  marks: [Mark],
+  lines: [Line],
+  findings: [Finding],
+  at: Size,
+  origin: Size,
+) {
+  require are_right_marks(marks, lines, findings), at < marks.size
+  require marks[at] is :inherits(origins) and origins.has(origin)
+  decreases at
+  claim rests_on(lines, at, origin)
+
+  prove is_right_mark(marks[at], findings[at], lines[at].cites, marks[..at])
+
+  if lines[at].cites.first_where(each => each < at and passes_on(each, marks[each], origin))
+      is some(cited) {
+    if cited != origin or not marks[cited].is_to_blame() {
+      named_lines_are_behind(marks, lines, findings, cited, origin)
+    }
+  }
+}
+
+// No fault behind my line is hidden from me. Unless my line has a fault of its own, it names that
+// one, or else a later one that rests on it.
+pub proof fn no_fault_is_left_out(
+  marks: [Mark],
+  lines: [Line],
+  findings: [Finding],
+  at: Size,
+  faulty: Size,
+) {
+  require are_right_marks(marks, lines, findings), faulty < marks.size, at < marks.size
+  require rests_on(lines, at, faulty), marks[faulty].is_to_blame()
+  decreases at
+  claim marks[at].is_to_blame()
+    or (marks[at] is :inherits(origins)
+      and any origin in origins { origin == faulty or rests_on(lines, origin, faulty) })
+
+  prove is_right_mark(marks[at], findings[at], lines[at].cites, marks[..at])
+
+  if lines[at].cites.first_where(
+    each => each < at and (each == faulty or rests_on(lines, each, faulty))
+  ) is some(cited) {
+    if cited != faulty { no_fault_is_left_out(marks, lines, findings, cited, faulty) }
+    if marks[cited] is :inherits(inherited) {
+      prove every origin in inherited { passes_on(cited, marks[..at][cited], origin) }
+    } else {
+      prove passes_on(cited, marks[..at][cited], cited)
+    }
+  }
 }
