@@ -1,6 +1,7 @@
 // Words a review for the student.
 import printf
 import ./review { Review }
+import ./checking/marks { Mark }
 import ./checking/step { Doubt }
 import ./slips/advice { Advice }
 import ./syntax/derivation { Assumption, Line }
@@ -45,25 +46,45 @@ fn doubt_text(doubt: Doubt, cited: Str) -> Text {
   }
 }
 
-fn verdict_text(review: Review, at: Size) -> Text {
+table mark_word(mark: Mark) -> Str {
+  :given            => "given"
+  :valid            => "valid"
+  :needs_assumption => "NEEDS AN ASSUMPTION"
+  :unproven         => "UNPROVEN"
+  :inherits(_)      => "inherits"
+}
+
+// Returns what follows the mark's word.
+fn grounds_text(review: Review, at: Size) -> Text {
   lines = review.derivation.lines
   cited = name_lines(lines[at].cites, lines)
   finding = review.findings[at]
 
   if review.marks[at] is :inherits(origins) {
     caveat = if finding is :sound(_) { "" } else { ", and can't be checked until that's mended" }
-    return "inherits the fault in {name_lines(origins, lines)}{caveat}"
+    return " the fault in {name_lines(origins, lines)}{caveat}"
   }
 
   match finding {
-    :sound(uses) => {
-      word = if review.marks[at] is :given { "given" } else { "valid" }
-      "{word}{using_text(uses, review.derivation.assumptions)}"
-    }
-    :needs(nonzeros) => "NEEDS AN ASSUMPTION: {nonzero_text(nonzeros)}"
-    :doubtful(doubt) => "UNPROVEN: {doubt_text(doubt, cited)}"
-    :unusable_citations => "UNPROVEN: no values satisfy {cited} and the assumptions"
+    :sound(uses) => using_text(uses, review.derivation.assumptions)
+    :needs(nonzeros) => ": {nonzero_text(nonzeros)}"
+    :doubtful(doubt) => ": {doubt_text(doubt, cited)}"
+    :unusable_citations => ": no values satisfy {cited} and the assumptions"
   }
+}
+
+fn verdict_text(review: Review, at: Size) -> Text {
+  require at < review.marks.size
+  claim match review.marks[at] {
+    :given => result.starts_with("given")
+    :valid => result.starts_with("valid")
+    :needs_assumption => result.starts_with("NEEDS AN ASSUMPTION")
+    :unproven => result.starts_with("UNPROVEN")
+    :inherits(origins) =>
+      result.starts_with("inherits the fault in {name_lines(origins, review.derivation.lines)}")
+  }
+
+  "{mark_word(review.marks[at])}{grounds_text(review, at)}"
 }
 
 fn advice_rows(advice: Advice) -> List<Text> {
@@ -85,6 +106,11 @@ fn advice_rows(advice: Advice) -> List<Text> {
 }
 
 fn summary_text(review: Review) -> Text {
+  claim (result == "Every step is valid.") == every mark in review.marks { mark.is_trusted() }
+  claim if review.marks.find_where(mark => not mark.is_trusted()) is some(at) {
+    result.starts_with("The first step that fails is line {review.derivation.lines[at].label}.")
+  }
+
   lines = review.derivation.lines
   var blamed = List<Size>()
   for at, mark in review.marks {
@@ -96,15 +122,31 @@ fn summary_text(review: Review) -> Text {
   "The first step that fails is line {lines[first].label}.{others}"
 }
 
-pub fn report(review: Review) -> Text {
-  var text = ""
-  for at, line in review.derivation.lines {
-    label = "{line.label}. "
-    text.add("{label}{line.equation.text()}\n")
-    var rows: List<Text> = [verdict_text(review, at)]
-    if review.advice[at] is some(advice) { rows.append(advice_rows(advice)) }
-    for row in rows { text.add("{" ".repeat(label.size)}{row}\n") }
+// Returns a line of the derivation, with its verdict and any advice below it.
+fn entry_text(review: Review, at: Size) -> Text {
+  require at < review.marks.size
+  spec written = review.derivation.lines[at]
+  claim result.starts_with(
+    "{written.label}. {written.equation.text()}\n{indent(written)}{verdict_text(review, at)}\n"
+  )
+
+  line = review.derivation.lines[at]
+  var text = "{line.label}. {line.equation.text()}\n{indent(line)}{verdict_text(review, at)}\n"
+  if review.advice[at] is some(advice) {
+    for row in advice_rows(advice) { text.add("{indent(line)}{row}\n") }
   }
 
+  text
+}
+
+fn indent(line: Line) -> Text { " ".repeat("{line.label}. ".size) }
+
+pub fn report(review: Review) -> Text {
+  claim result
+    == range_list(0, review.marks.size).flat_map(at => entry_text(review, Size(at)).bytes)
+      + "\n{summary_text(review)}\n"
+
+  var text = ""
+  for at in 0..review.marks.size { text.add(entry_text(review, at)) }
   "{text}\n{summary_text(review)}\n"
 }

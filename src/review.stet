@@ -1,19 +1,21 @@
 // Checks a whole derivation.
 import runtime
 import tasks
-import ./checking/marks { Mark, mark_lines }
+import ./checking/marks { Mark, are_right_marks, mark_lines }
 import ./checking/reasons { Reasons }
 import ./checking/step { Finding, judge }
 import ./slips/advice { Advice, advise }
 import ./syntax/derivation { Derivation }
 
 // Each list has an item for each line.
-pub data Review {
-  derivation: Derivation,
-  findings: List<Finding>,
-  marks: List<Mark>,
-  advice: List<Advice?>,
+pub type Review {
+  pub readonly derivation: Derivation,
+  pub readonly findings: List<Finding>,
+  pub readonly marks: List<Mark>,
+  pub readonly advice: List<Advice?>,
 }
+  claim @marks.size == @derivation.lines.size and @advice.size == @marks.size
+  claim are_right_marks(@marks, @derivation.lines, @findings)
 
 pub fn Review.is_clean(self) -> Bool { @marks.all(mark => mark.is_trusted()) }
 
@@ -40,6 +42,8 @@ fn within_limits<R: Copy + Owned, E: Copy>(
 // `time_limit` is for each line's check, and again for its advice. This fails with TooCostly only
 // if the assumptions are.
 pub fn review(take derivation: Derivation, time_limit: Duration) -> Review {
+  claim if succeeds { result.derivation == derivation }
+
   reasons = within_limits(time_limit, () => Reasons(derivation.assumptions))
   var findings = List<Finding>(), advice = List<Advice?>()
   for at, line in derivation.lines {
