@@ -131,3 +131,9 @@ test "a whole number can be substituted for an exponent" {
   expect judged("", "n = 3; A = r^n; A = r^2") == "doesn't follow"
   expect judged("", "n = -1; n = 2; y = 0^n; y = r^-1") == "unusable"
 }
+
+test "one line can rule out the roots of another" {
+  expect judged("", "c^4 = 4; a^2 = c^4 - 4; a = 0") == "sound"
+  expect judged("", "x^3 = z^3; (a - b)^2 = x^3 - z^3; a = b") == "sound"
+  expect judged("", "(0.5/a)^2 = (c^-2/a)^2; (0.5/a)^2 = (c^-2/a)^2 + c; c = 0") == "unusable"
+}

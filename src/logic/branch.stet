@@ -7,7 +7,17 @@ import ./refutation { Clash, Facts, Multiple, Refutation }
 // A derived fact. `clash` refutes its opposite.
 data Lemma { poly: Poly, is_zero: Bool, clash: Clash }
 
-pub type Branch { pub readonly facts: Facts, lemmas: List<Lemma> = [] }
+// Each symbol in `solved` is a root of an equation, and is in no unsolved one.
+pub type Branch {
+  pub readonly facts: Facts,
+  pub readonly solved: List<Symbol>,
+  lemmas: List<Lemma> = [],
+}
+
+// An equation that has been solved is still simplified, but it's never a pivot again.
+pub fn is_solved(zero: Poly, solved: [Symbol]) -> Bool {
+  solved.any(symbol => zero.has_symbol(symbol))
+}
 
 // An equation, and the symbol that it's used to remove from the other facts.
 pub data Pivot { zero: Poly, symbol: Symbol }
@@ -44,7 +54,9 @@ pub fn is_plainly_nonzero(poly: Poly, facts: Facts) -> Bool {
   facts.is_one_signed(strip(poly, facts.nonzeros).rest)
 }
 
-pub fn Branch.new(take facts: Facts) -> Branch { Branch { facts } }
+pub fn Branch.new(take facts: Facts, take solved: List<Symbol>) -> Branch {
+  Branch { facts, solved }
+}
 
 fn Branch.derive_zero(edit self, poly: Poly, take clash: Clash) {
   @lemmas.push(Lemma { poly, is_zero: true, clash })
@@ -107,17 +119,24 @@ fn Branch.reduce_nonzero(edit self, nonzero: Poly, pivot: Pivot) {
 }
 
 // Replaces every other fact with its remainder by the pivot, whose leading coefficient has to be
-// listed as nonzero. If no other equation then has the symbol, the pivot fixes its value and says
-// nothing more, so it's dropped.
+// listed as nonzero. If no unsolved equation then has the symbol, the pivot fixes its value. It's
+// dropped unless a nonzero fact still has the symbol too, since the other equations may yet rule
+// out its roots: a² = c⁴ - 4 leaves a nothing but 0 once c⁴ = 4.
 pub fn Branch.eliminate(edit self, pivot: Pivot) {
   others = @facts.zeros.filter(zero => zero != pivot.zero)
   @facts.zeros = others.map(zero => @reduce_zero(zero, pivot))
-  if @facts.zeros.any(zero => zero.has_symbol(pivot.symbol)) { @facts.zeros.push(pivot.zero) }
 
   degree = pivot.degree()
   reducible = @facts.nonzeros.filter(nonzero => nonzero.degree_in(pivot.symbol) >= degree)
   @facts.nonzeros.retain(nonzero => nonzero.degree_in(pivot.symbol) < degree)
   for nonzero in reducible { @reduce_nonzero(nonzero, pivot) }
+
+  if @facts.zeros.any(zero => zero.has_symbol(pivot.symbol) and not is_solved(zero, @solved)) {
+    @facts.zeros.push(pivot.zero)
+  } else if @facts.nonzeros.any(nonzero => nonzero.has_symbol(pivot.symbol)) {
+    @facts.zeros.push(pivot.zero)
+    @solved.push(pivot.symbol)
+  }
 }
 
 // Drops the pivot's highest power. Its leading coefficient has to be listed as zero.

@@ -3,7 +3,7 @@
 // Solving for a symbol means dividing by its coefficient. Where that may be zero, the search tries
 // both cases, so it never divides without a reason either.
 import /src/algebra/poly { Symbol }
-import ./branch { Branch, Pivot, is_plainly_nonzero }
+import ./branch { Branch, Pivot, is_plainly_nonzero, is_solved }
 import ./refutation { Facts, Refutation }
 
 pub type Outcome =
@@ -12,8 +12,9 @@ pub type Outcome =
 
 // Returns the possible pivots, easiest first. Positive symbols are kept for as long as possible,
 // since what takes their place isn't known to be positive.
-fn pivots(facts: Facts) -> List<Pivot> {
-  all = facts.zeros.flat_map(zero => zero.symbols().map(symbol => Pivot { zero, symbol }))
+fn pivots(facts: Facts, solved: [Symbol]) -> List<Pivot> {
+  unsolved = facts.zeros.filter(zero => not is_solved(zero, solved))
+  all = unsolved.flat_map(zero => zero.symbols().map(symbol => Pivot { zero, symbol }))
   all.sorted_by(
     pivot => (
       pivot.degree(),
@@ -26,8 +27,8 @@ fn pivots(facts: Facts) -> List<Pivot> {
 
 // The best pivot removes its symbol outright, with no second case. Any other only lowers degrees,
 // so the search keeps to that symbol, its `focus`, until it's gone. That's why the search ends.
-fn choose_pivot(facts: Facts, focus: Symbol?) -> Pivot? {
-  choices = pivots(facts)
+fn choose_pivot(facts: Facts, solved: [Symbol], focus: Symbol?) -> Pivot? {
+  choices = pivots(facts, solved)
   for pivot in choices {
     if pivot.degree() == 1 and is_plainly_nonzero(pivot.leading(), facts) { return pivot }
   }
@@ -35,8 +36,8 @@ fn choose_pivot(facts: Facts, focus: Symbol?) -> Pivot? {
   choices.first_where(pivot => pivot.symbol == focus) else choices.first()
 }
 
-fn explore_generic(take facts: Facts, pivot: Pivot) -> Outcome {
-  var branch = Branch(facts)
+fn explore_generic(take facts: Facts, solved: [Symbol], pivot: Pivot) -> Outcome {
+  var branch = Branch(facts, solved)
   branch.eliminate(pivot)
   match explore(branch, pivot.symbol) {
     :refuted(refutation) => :refuted(refutation)
@@ -44,29 +45,29 @@ fn explore_generic(take facts: Facts, pivot: Pivot) -> Outcome {
   }
 }
 
-fn explore_special(take facts: Facts, pivot: Pivot) -> Outcome {
-  var branch = Branch(facts)
+fn explore_special(take facts: Facts, solved: [Symbol], pivot: Pivot) -> Outcome {
+  var branch = Branch(facts, solved)
   branch.drop_leading(pivot)
   explore(branch, pivot.symbol)
 }
 
-fn explore_cases(facts: Facts, focus: Symbol?) -> Outcome {
-  pivot = choose_pivot(facts, focus) else return :open([])
+fn explore_cases(facts: Facts, solved: [Symbol], focus: Symbol?) -> Outcome {
+  pivot = choose_pivot(facts, solved, focus) else return :open([])
   leading = pivot.leading()
-  if facts.lists_nonzero(leading) { return explore_generic(facts, pivot) }
+  if facts.lists_nonzero(leading) { return explore_generic(facts, solved, pivot) }
 
-  generic = explore_generic(facts.with_nonzero(leading), pivot)
+  generic = explore_generic(facts.with_nonzero(leading), solved, pivot)
   :refuted(if_nonzero) = generic else return generic
   if not if_nonzero.mentions().has(leading) { return generic }
 
-  special = explore_special(facts.with_zero(leading), pivot)
+  special = explore_special(facts.with_zero(leading), solved, pivot)
   :refuted(if_zero) = special else return special
   :refuted(:split(leading, if_zero, if_nonzero))
 }
 
 fn explore(take branch: Branch, focus: Symbol?) -> Outcome {
   if branch.simplify() is some(conflict) { return :refuted(branch.justify(conflict)) }
-  outcome = explore_cases(branch.facts, focus)
+  outcome = explore_cases(branch.facts, branch.solved, focus)
   :refuted(refutation) = outcome else return outcome
   :refuted(branch.justify(refutation))
 }
@@ -77,7 +78,7 @@ pub fn refute(facts: Facts) -> Outcome {
     every point: List<Int> { not facts.hold_at(point) }
   }
 
-  outcome = explore(Branch(facts), none)
+  outcome = explore(Branch(facts, []), none)
   if outcome is :refuted(refutation) and not facts.is_refuted_by(refutation) {
     panic("the search proposed a false refutation")
   }
