@@ -1,0 +1,203 @@
+// Evaluates written formulas in a small world of actual numbers. It has a reader of its own, and
+// knows nothing of polynomials, so it shares no code with the program.
+import big { Integer }
+
+pub data Value { top: Integer, bottom: Integer }
+
+fn value(top: Int, bottom: Int = 1) -> Value {
+  Value { top: Integer.from_int(top), bottom: Integer.from_int(bottom) }
+}
+
+fn plus(x: Value, y: Value) -> Value {
+  Value { top: x.top.mul(y.bottom).add(y.top.mul(x.bottom)), bottom: x.bottom.mul(y.bottom) }
+}
+
+fn minus(x: Value, y: Value) -> Value { plus(x, times(value(-1), y)) }
+
+fn times(x: Value, y: Value) -> Value {
+  Value { top: x.top.mul(y.top), bottom: x.bottom.mul(y.bottom) }
+}
+
+fn over(x: Value, y: Value) -> Value? {
+  if y.top.is_zero() { none } else { times(x, Value { top: y.bottom, bottom: y.top }) }
+}
+
+fn sign(x: Value) -> Int { x.top.sign() * x.bottom.sign() }
+
+// Returns none unless the exponent is whole and the power has a value.
+fn whole_power(base: Value, exponent: Value) -> Value? {
+  division = try exponent.top.div_rem_floor(exponent.bottom)
+  if not division.remainder.is_zero() { return none }
+  count = division.quotient.to_int() else panic("the tests' exponents are small")
+  raised = Value { top: base.top.pow(count.abs()), bottom: base.bottom.pow(count.abs()) }
+  if count < 0 { over(value(1), raised) } else { raised }
+}
+
+// An operator is applied as a function is.
+pub type Formula = number(Value) | name(Text) | apply(Text, List<Formula>)
+
+type Reader { rest: Str }
+
+fn Reader.eat(edit self, token: Str) -> Bool {
+  @rest = @rest.trim_start().strip_prefix(token) else return false
+  true
+}
+
+fn Reader.run_of(edit self, set: AsciiSet) -> Text {
+  @rest = @rest.trim_start()
+  end = @rest.skip(0, set)
+  run = copy @rest[..end]
+  @rest = @rest[end..]
+  run
+}
+
+const digits = ascii_set("0123456789")
+const letters = ascii_set("abcfg")
+
+fn Reader.number(edit self) -> Formula {
+  whole = @run_of(digits)
+  fraction = if @eat(".") { @run_of(digits) } else { "" }
+  shift = if @eat("e-") { @run_of(digits).to_int() else panic("it has digits") } else { 0 }
+  top = Integer.parse_decimal(whole + fraction) else panic("no number before {@rest}")
+  :number(Value { top, bottom: Integer.from_int(10).pow(fraction.size + shift) })
+}
+
+fn Reader.atom(edit self) -> Formula {
+  name = @run_of(letters)
+  if not @eat("(") {
+    return if name.is_empty() { @number() } else { :name(name) }
+  }
+
+  var inside: List<Formula> = [@sum()]
+  while @eat(",") { inside.push(@sum()) }
+  expect @eat(")")
+  if name.is_empty() { inside[0] } else { :apply(name, inside) }
+}
+
+fn Reader.factor(edit self) -> Formula {
+  if @eat("-") { return :apply("-", [:number(value(0)), @factor()]) }
+  base = @atom()
+  if @eat("^") { :apply("^", [base, @factor()]) } else { base }
+}
+
+fn Reader.product(edit self) -> Formula {
+  var left = @factor()
+  while ["*", "/"].first_where(each => @rest.trim_start().starts_with(each)) is some(operator)
+      and @eat(operator) {
+    left = :apply(operator, [left, @factor()])
+  }
+
+  left
+}
+
+fn Reader.sum(edit self) -> Formula {
+  var left = @product()
+  while ["+", "-"].first_where(each => @rest.trim_start().starts_with(each)) is some(operator)
+      and @eat(operator) {
+    left = :apply(operator, [left, @product()])
+  }
+
+  left
+}
+
+pub data World { a: Value, b: Value, c: Value }
+
+pub fn worlds() -> List<World> {
+  values = [value(-2), value(-1), value(0), value(1, 2), value(1), value(2)]
+  values.flat_map(a => values.flat_map(b => values.map(c => World { a, b, c })))
+}
+
+fn Formula.is_symbolic(self) -> Bool {
+  match self {
+    :number(_) => false
+    :name(_) => true
+    :apply(_, parts) => parts.any(part => part.is_symbolic())
+  }
+}
+
+// Returns none after a division by zero. A negative power of zero is one, but with `is_lenient` it
+// isn't if the exponent is symbolic, since NOTES.md asks no reason for that.
+fn Formula.evaluate(self, world: World, is_lenient: Bool) -> Value? {
+  (operator, parts) = match self {
+    :number(number) => return number
+    :name(name) => return if name == "a" {
+      world.a
+    } else if name == "b" {
+      world.b
+    } else {
+      world.c
+    }
+    :apply(operator, parts) => (operator, parts)
+  }
+
+  var values = List<Value>()
+  for part in parts { values.push(try part.evaluate(world, is_lenient)) }
+
+  // The opaque ones all differ, have zeros, aren't one-to-one and obey none of the usual rules.
+  match (operator[..], values) {
+    ("+", [x, y]) => plus(x, y)
+    ("-", [x, y]) => minus(x, y)
+    ("*", [x, y]) => times(x, y)
+    ("/", [x, y]) => over(x, y)
+    ("^", [x, y]) => {
+      if sign(x) == 0 and sign(y) < 0 and not (is_lenient and parts[1].is_symbolic()) {
+        return none
+      }
+
+      whole_power(x, y) else minus(times(x, x), times(value(2), y))
+    }
+    ("f", [x]) => minus(times(x, x), value(1))
+    ("f", [x, y]) => minus(x, times(y, y))
+    ("g", [x]) => times(x, minus(x, value(1)))
+    ("g", [x, y]) => plus(times(x, y), x)
+    else => panic("the tests don't write {operator}")
+  }
+}
+
+// An equation or an assumption. It's true where left - right has one of `signs`.
+pub data Statement { left: Formula, right: Formula, signs: List<Int> }
+
+pub fn Statement.new(text: Str) -> Statement {
+  var reader = Reader { rest: text }
+  left = reader.sum()
+  signs: List<Int> = if reader.eat("=") {
+    [0]
+  } else if reader.eat("!=") {
+    [-1, 1]
+  } else if reader.eat(">") {
+    [1]
+  } else {
+    expect reader.eat("<")
+    [-1]
+  }
+
+  right = reader.sum()
+  expect reader.rest.is_blank()
+  Statement { left, right, signs }
+}
+
+// Returns the sign of left - right, or none if a side divides by zero.
+pub fn Statement.order(self, world: World, is_lenient: Bool = false) -> Int? {
+  sign(minus(try @left.evaluate(world, is_lenient), try @right.evaluate(world, is_lenient)))
+}
+
+pub fn Statement.holds(self, world: World, is_lenient: Bool = false) -> Bool {
+  @order(world, is_lenient) is some(order) and @signs.has(order)
+}
+
+// Returns the worlds in which all of these are true.
+pub fn worlds_where(statements: [Statement]) -> List<World> {
+  worlds().filter(world => statements.all(each => each.holds(world)))
+}
+
+test "the model reads formulas as they're read on paper" {
+  world = World { a: value(2), b: value(-1), c: value(0) }
+  truths = [
+    "-a^2 = 0 - 4", "a^b^a = 2", "8/a/a*3 = 6", "a - b - 1 = 20e-1", "a^-2*a = 0.5", "c^0 > b",
+  ]
+  expect truths.all(text => Statement(text).holds(world))
+  expect ["a/c = 1", "c^-0.5 = 1", "0*f(a, 1/c) = 0"].all(
+    text => Statement(text).order(world, true) is none
+  )
+  expect Statement("c^b = c^b").holds(world, true) and not Statement("c^b = c^b").holds(world)
+}

@@ -1,0 +1,224 @@
+// Checks random pages, reads the printed report as a student would, and holds each thing that it
+// says against the model.
+import ./model { Statement, worlds, worlds_where }
+import ./pages { Move, Page, PageLine, any_page, label_of }
+import ./review { review }
+import ./syntax/derivation_parser { parse_derivation }
+
+fn printed(page: Page) -> Text { report(review(parse_derivation(page.text()), 1m)) }
+
+// What's printed about one line.
+data Entry { equation: Text, verdict: Text = "", advice: List<Text> = [] }
+
+fn Entry.is_trusted(self) -> Bool {
+  @verdict.starts_with("given") or @verdict.starts_with("valid")
+}
+
+fn Entry.is_blamed(self) -> Bool { not @is_trusted() and not @verdict.starts_with("inherits") }
+
+fn entries_in(text: Str) -> List<Entry> {
+  var entries = List<Entry>()
+  for row in text.cut_text("\n\n").0.lines() {
+    if row.strip_prefix("{label_of(entries.size)}. ") is some(equation) {
+      entries.push(Entry { equation })
+      continue
+    }
+
+    edit entry = entries[entries.size - 1]
+    if entry.verdict.is_empty() {
+      entry.verdict = row.trim()
+    } else {
+      entry.advice.push(row.trim())
+    }
+  }
+
+  entries
+}
+
+// Splits a list at the commas that aren't inside a call.
+fn items_in(list: Str) -> List<Text> {
+  var items = List<Text>(), item = ""
+  for piece in list.split(',') {
+    item = if item.is_empty() { copy piece.trim() } else { "{item},{piece}" }
+    if item.count("(") == item.count(")") { items.push(replace(edit item, "")) }
+  }
+
+  items.filter(each => not each.is_empty())
+}
+
+fn statements(texts: [Text]) -> List<Statement> { texts.map(text => Statement(text)) }
+
+fn lines_named(positions: [Size]) -> Text {
+  labels = positions.map(at => "{label_of(at)}")
+  if labels.size == 1 { return "line {labels[0]}" }
+  "lines {labels[..labels.size - 1].join(", ")} and {labels[labels.size - 1]}"
+}
+
+// Returns the first blamed line on each path back through the citations.
+fn faults_behind(page: Page, entries: [Entry], at: Size) -> List<Size> {
+  faults = page.lines[at].cites.flat_map(cited => {
+    if entries[cited].is_blamed() {
+      List.filled(1, cited)
+    } else {
+      faults_behind(page, entries, cited)
+    }
+  })
+
+  Set.of(faults).keys().sorted()
+}
+
+fn givens_behind(page: Page, at: Size) -> List<Text> {
+  line = page.lines[at]
+  if line.cites.is_empty() { return [line.equation()] }
+  line.cites.flat_map(cited => givens_behind(page, cited))
+}
+
+fn cited_by(page: Page, at: Size) -> List<Text> {
+  page.lines[at].cites.map(cited => page.lines[cited].equation())
+}
+
+// Wherever the cited lines and `assumed` are true, a given has a value, and another line is true.
+fn expect_to_follow(equation: Str, cited: List<Text>, assumed: List<Text>) {
+  statement = Statement(equation)
+  for world in worlds_where(statements(assumed + cited)) {
+    expect statement.order(world, true) is some(order) and (cited.is_empty() or order == 0)
+  }
+}
+
+// A student who takes an offer, by writing this equation and assuming `needs`, has mended the step.
+fn expect_offer_to_work(page: Page, at: Size, equation: Str, needs: Str) {
+  (cited, needed) = (cited_by(page, at), items_in(needs))
+  expect_to_follow(equation, cited, page.assumed + needed)
+
+  // An assumption is only true where it has a value, so one that lacked it would be a trap.
+  for world in worlds_where(statements(page.assumed + cited)) {
+    unmet = statements(needed).first_where(each => not each.holds(world, true)) else continue
+    expect unmet.order(world, true) == 0
+  }
+
+  (left, some(right)) = equation.cut('=') else panic("it's an equation")
+  var mended = Page { assumed: page.assumed + needed, lines: copy page.lines[..=at] }
+  mended.lines[at] = PageLine { left, right, cites: page.lines[at].cites }
+  expect not entries_in(printed(mended))[at].is_blamed()
+}
+
+fn expect_true_doubt(page: Page, at: Size, doubt: Str) {
+  line = page.lines[at]
+  statement = Statement(line.equation())
+  possible = worlds_where(statements(page.assumed + cited_by(page, at)))
+  if doubt.strip_prefix("it divides by ") is some(rest) {
+    // The divisor may be one that the step canceled, and so isn't written in the line.
+    is_zero = Statement("{rest.trim_suffix(", which is zero here")} = 0")
+    expect possible.all(world => is_zero.holds(world) or statement.order(world) is none)
+  } else if doubt == "it's false in itself, or contradicts the assumptions" {
+    expect line.cites.is_empty() and not possible.any(world => statement.holds(world))
+  } else if doubt.starts_with("no values satisfy ") {
+    expect possible.is_empty()
+  } else {
+    expect doubt == "it wasn't found to follow from {lines_named(line.cites)}" and not line.is_right
+  }
+}
+
+fn expect_true_verdict(page: Page, entries: [Entry], at: Size) {
+  (equation, verdict) = (page.lines[at].equation(), entries[at].verdict)
+  (cited, faults) = (cited_by(page, at), faults_behind(page, entries, at))
+  if verdict.strip_prefix("NEEDS AN ASSUMPTION: ") is some(needs) {
+    expect not needs.is_empty()
+    expect_offer_to_work(page, at, equation, needs)
+  } else if verdict.strip_prefix("UNPROVEN: ") is some(doubt) {
+    expect_true_doubt(page, at, doubt)
+  } else if faults.is_empty() {
+    // The assumptions that are named have to be enough, without the others.
+    (word, using) = verdict.cut_text(", using ")
+    used = items_in(using else "")
+    expect word == if cited.is_empty() { "given" } else { "valid" }
+    expect used.all(each => page.assumed.has(each))
+    expect_to_follow(equation, cited, used)
+  } else if verdict == "inherits the fault in {lines_named(faults)}" {
+    expect_to_follow(equation, cited, page.assumed)
+  } else {
+    expect verdict
+      == "inherits the fault in {lines_named(faults)}, and can't be checked until that's mended"
+    expect worlds_where(statements(page.assumed + cited)).is_empty()
+  }
+}
+
+fn expect_true_advice(page: Page, at: Size, row: Str) {
+  if row.strip_prefix("this would follow: ") is some(offer) {
+    (equation, needs) = offer.cut_text(", assuming ")
+    expect_offer_to_work(page, at, equation, needs else "")
+  } else if row.strip_prefix("but the givens make ") is some(rest) {
+    is_zero = Statement("{rest.cut_text(" zero, so").0} = 0")
+    for world in worlds_where(statements(page.assumed + givens_behind(page, at))) {
+      expect is_zero.order(world) is none | some(0)
+    }
+  }
+}
+
+fn expect_true_report(page: Page) {
+  text = printed(page)
+  Console.print(text)  // This is only shown if the test fails.
+  entries = entries_in(text)
+  expect entries.size == page.lines.size
+
+  var blamed = List<Size>()
+  for at, entry in entries {
+    (written, shown) = (Statement(page.lines[at].equation()), Statement(entry.equation))
+    expect written == shown or worlds().all(world => written.order(world) == shown.order(world))
+    expect_true_verdict(page, entries, at)
+    for row in entry.advice { expect_true_advice(page, at, row) }
+    if entry.is_blamed() { blamed.push(at) }
+  }
+
+  summary = match blamed {
+    [] => "Every step is valid."
+    [only] => "The first step that fails is {lines_named([only])}."
+    else => "The first step that fails is {lines_named(blamed[..1])}. Also see {lines_named(blamed[1..])}."
+  }
+
+  expect text.ends_with("\n\n{summary}\n")
+}
+
+test "all that's said about one step is true" (seed: u32, move: Move) {
+  set_time_limit(120s)
+  expect_true_report(any_page(seed, [move]))
+}
+
+test "all that's said about a longer page is true" (
+  seed: u32,
+  first: Move,
+  second: Move,
+  third: Move,
+) {
+  set_time_limit(120s)
+  expect_true_report(any_page(seed, [first, second, third]))
+}
+
+// Without this, a program that doubted every line, or gave no advice, could pass the tests above.
+test "the random pages reach each thing that a report can say" {
+  set_time_limit(120s)
+  var entries = List<Entry>()
+  for seed in 0..150 {
+    for move in [Move.divide, :cancel, :slip] {
+      entries.append(entries_in(printed(any_page(seed, [move, Move.all[seed % Move.all.size]]))))
+    }
+  }
+
+  rows = entries.flat_map(entry => [entry.verdict] + entry.advice)
+  for (words, least) in [
+    ("given, using", 20),
+    ("valid, using", 20),
+    ("NEEDS AN ASSUMPTION", 100),
+    ("inherits", 100),
+    ("can't be checked", 5),
+    ("wasn't found to follow", 50),
+    ("it divides by", 5),
+    ("false in itself", 5),
+    ("no values satisfy", 1),
+    ("this would follow", 50),
+    (", assuming", 5),
+    ("but the givens make", 1),
+  ] {
+    expect rows.count(row => row.contains(words)) >= least
+  }
+}
