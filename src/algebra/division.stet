@@ -1,5 +1,6 @@
 // Dividing one polynomial by another.
-import ./poly { Poly, Symbol, Term }
+import ./poly { Point, Poly, Symbol, Term }
+import ./rational { distributes, subtraction_undoes_addition, sums_regroup }
 
 fn divide_terms(dividend: Term, divisor: Term) -> Term? {
   var symbols = List<Symbol>(), matched = 0
@@ -15,17 +16,27 @@ fn divide_terms(dividend: Term, divisor: Term) -> Term? {
 // Returns the quotient, or none unless it's a polynomial with integer coefficients.
 pub fn divide(dividend: Poly, divisor: Poly) -> Poly? {
   claim if result is some(found) {
-    every point: List<Int> { found.at(point) * divisor.at(point) == dividend.at(point) }
+    every point: Point { found.at(point).mul(divisor.at(point)) == dividend.at(point) }
   }
 
   leading = try divisor.terms.first()
   var quotient = Poly.zero(), rest = copy dividend
   while not rest.is_zero() {
-    invariant every point: List<Int> {
-      quotient.at(point) * divisor.at(point) + rest.at(point) == dividend.at(point)
+    invariant every point: Point {
+      quotient.at(point).mul(divisor.at(point)).add(rest.at(point)) == dividend.at(point)
     }
 
     step = Poly.of([try divide_terms(rest.terms[0], leading)])
+    prove every point: Point {
+      (q, s, d) = (quotient.at(point), step.at(point), divisor.at(point))
+      q.add(s).mul(d).add(rest.at(point).sub(s.mul(d))) == dividend.at(point)
+    } by {
+      (q, s, d) = (quotient.at(point), step.at(point), divisor.at(point))
+      distributes(d, q, s)
+      sums_regroup(q.mul(d), s.mul(d), rest.at(point).sub(s.mul(d)))
+      subtraction_undoes_addition(rest.at(point), s.mul(d))
+    }
+
     quotient = quotient.add(step)
     rest = rest.sub(step.mul(divisor))
   }
@@ -35,6 +46,8 @@ pub fn divide(dividend: Poly, divisor: Poly) -> Poly? {
 
 // Divides by something that's known to be a factor.
 pub fn cofactor(product: Poly, factor: Poly) -> Poly {
+  claim every point: Point { result.at(point).mul(factor.at(point)) == product.at(point) }
+
   divide(product, factor) else panic("a factor divides its product")
 }
 

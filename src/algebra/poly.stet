@@ -1,9 +1,13 @@
 // Polynomials in any number of symbols, with integer coefficients of any size.
 //
-// The claims describe each operation by its value at every *point*, which lists a whole number for
-// each symbol. Polynomials that agree at all of those are identical, so they agree at real numbers
-// too.
+// The claims describe each operation by its value at every *point*, which lists a fraction for each
+// symbol.
+part poly_lemmas
+
 import big { Integer }
+import ./rational {
+  Rational, distributes, exponents_add, products_interchange, products_regroup, sums_regroup, whole,
+}
 
 pub type Symbol = Size
 
@@ -14,41 +18,48 @@ pub data Term { coefficient: Integer, symbols: List<Symbol> }
 // `==` tells whether two polynomials are the same.
 pub type Poly { pub readonly terms: List<Term> }
 
-pub spec fn symbol_at(symbol: Int, point: [Int]) -> Int { point.get(symbol) else 0 }
+pub type Point = List<Rational>
 
-pub spec fn product_at(symbols: [Symbol], point: [Int]) -> Int {
-  last = symbols.last() else return 1
-  product_at(symbols[..symbols.size - 1], point) * symbol_at(last, point)
+pub spec fn symbol_at(symbol: Int, point: Point) -> Rational { point.get(symbol) else whole(0) }
+
+pub spec fn product_at(symbols: [Symbol], point: Point) -> Rational {
+  last = symbols.last() else return whole(1)
+  product_at(symbols[..symbols.size - 1], point).mul(symbol_at(last, point))
 }
 
-pub spec fn Term.at(self, point: [Int]) -> Int {
-  @coefficient.value() * product_at(@symbols, point)
+pub spec fn Term.at(self, point: Point) -> Rational {
+  whole(@coefficient.value()).mul(product_at(@symbols, point))
 }
 
-pub spec fn sum_at(terms: [Term], point: [Int]) -> Int { terms.sum(term => term.at(point)) }
+pub spec fn sum_at(terms: [Term], point: Point) -> Rational {
+  last = terms.last() else return whole(0)
+  sum_at(terms[..terms.size - 1], point).add(last.at(point))
+}
 
-pub spec fn Poly.at(self, point: [Int]) -> Int { sum_at(@terms, point) }
+pub spec fn Poly.at(self, point: Point) -> Rational { sum_at(@terms, point) }
 
 // Higher degrees come first. Multiplying two terms by a third keeps their order, which division
 // relies on.
 fn Term.rank(self) -> (Int, [Symbol]) { (-@symbols.size, @symbols[..]) }
 
 fn merge(left: [Symbol], right: [Symbol]) -> List<Symbol> {
-  claim every point: List<Int> {
-    product_at(result, point) == product_at(left, point) * product_at(right, point)
+  claim every point: Point {
+    product_at(result, point) == product_at(left, point).mul(product_at(right, point))
   }
 
   var merged = List<Symbol>(), i = 0, j = 0
   while i < left.size or j < right.size {
     invariant 0 <= i <= left.size and 0 <= j <= right.size
-    invariant every point: List<Int> {
-      product_at(merged, point) == product_at(left[..i], point) * product_at(right[..j], point)
+    invariant every point: Point {
+      product_at(merged, point) == product_at(left[..i], point).mul(product_at(right[..j], point))
     }
 
     if j == right.size or (i < left.size and left[i] <= right[j]) {
+      proof either_factor_grows(left[..i], right[..j], left[i])
       merged.push(left[i])
       i += 1
     } else {
+      proof either_factor_grows(left[..i], right[..j], right[j])
       merged.push(right[j])
       j += 1
     }
@@ -58,18 +69,26 @@ fn merge(left: [Symbol], right: [Symbol]) -> List<Symbol> {
 }
 
 fn Term.mul(self, other: Term) -> Term {
-  claim every point: List<Int> { result.at(point) == @at(point) * other.at(point) }
+  claim every point: Point { result.at(point) == @at(point).mul(other.at(point)) } by {
+    products_interchange(
+      whole(@coefficient.value()),
+      product_at(@symbols, point),
+      whole(other.coefficient.value()),
+      product_at(other.symbols, point),
+    )
+  }
 
   Term { coefficient: @coefficient.mul(other.coefficient), symbols: merge(@symbols, other.symbols) }
 }
 
 // Adds a term to the last one if they're alike, and otherwise puts it after that one.
 fn collect(edit terms: List<Term>, take term: Term) {
-  claim every point: List<Int> {
-    sum_at(terms, point) == sum_at(old terms, point) + (old term).at(point)
+  claim every point: Point {
+    sum_at(terms, point) == sum_at(old terms, point).add((old term).at(point))
   }
 
   if terms.last() is some(last) and last.symbols == term.symbols {
+    proof like_terms_collect(terms, term)
     term.coefficient = term.coefficient.add(last.coefficient)
     terms.pop()
   }
@@ -79,13 +98,17 @@ fn collect(edit terms: List<Term>, take term: Term) {
 
 // Returns the sum of some terms, which may be in any order.
 pub fn Poly.of(take terms: List<Term>) -> Poly {
-  claim every point: List<Int> { result.at(point) == sum_at(old terms, point) }
+  claim every point: Point { result.at(point) == sum_at(old terms, point) }
 
   terms.sort_by(term => term.rank())
   spec sorted = terms
+  prove every point: Point { sum_at(sorted, point) == sum_at(old terms, point) } by {
+    order_is_ignored(sorted, old terms, point)
+  }
+
   var collected = List<Term>()
   for done, term in take terms {
-    invariant every point: List<Int> { sum_at(collected, point) == sum_at(sorted[..done], point) }
+    invariant every point: Point { sum_at(collected, point) == sum_at(sorted[..done], point) }
 
     collect(edit collected, term)
   }
@@ -94,25 +117,25 @@ pub fn Poly.of(take terms: List<Term>) -> Poly {
 }
 
 pub fn Poly.constant(number: Integer) -> Poly {
-  claim every point: List<Int> { result.at(point) == number.value() }
+  claim every point: Point { result.at(point) == whole(number.value()) }
 
   Poly.of([Term { coefficient: number, symbols: [] }])
 }
 
 pub fn Poly.zero() -> Poly {
-  claim every point: List<Int> { result.at(point) == 0 }
+  claim every point: Point { result.at(point) == whole(0) }
 
   Poly { terms: [] }
 }
 
 pub fn Poly.one() -> Poly {
-  claim every point: List<Int> { result.at(point) == 1 }
+  claim every point: Point { result.at(point) == whole(1) }
 
   Poly.constant(Integer.from_int(1))
 }
 
 pub fn Poly.symbol(symbol: Symbol) -> Poly {
-  claim every point: List<Int> { result.at(point) == symbol_at(symbol, point) }
+  claim every point: Point { result.at(point) == symbol_at(symbol, point) }
 
   Poly.of([Term { coefficient: Integer.from_int(1), symbols: [symbol] }])
 }
@@ -120,7 +143,11 @@ pub fn Poly.symbol(symbol: Symbol) -> Poly {
 pub fn Poly.is_zero(self) -> Bool { @terms.is_empty() }
 
 pub fn Poly.add(take self, other: Poly) -> Poly {
-  claim every point: List<Int> { result.at(point) == (old self).at(point) + other.at(point) }
+  claim every point: Point {
+    result.at(point) == (old self).at(point).add(other.at(point))
+  } by {
+    sums_join((old self).terms, other.terms, point)
+  }
 
   Poly { terms } = take self
   Poly.of(terms + other.terms)
@@ -128,14 +155,27 @@ pub fn Poly.add(take self, other: Poly) -> Poly {
 
 // Appends the product of `factor` with each of `terms`.
 fn push_products(edit products: List<Term>, factor: Term, terms: [Term]) {
-  claim every point: List<Int> {
-    sum_at(products, point) == sum_at(old products, point) + factor.at(point) * sum_at(terms, point)
+  claim every point: Point {
+    sum_at(products, point)
+      == sum_at(old products, point).add(factor.at(point).mul(sum_at(terms, point)))
   }
 
   for done, term in terms {
-    invariant every point: List<Int> {
+    invariant every point: Point {
       sum_at(products, point)
-        == sum_at(old products, point) + factor.at(point) * sum_at(terms[..done], point)
+        == sum_at(old products, point).add(factor.at(point).mul(sum_at(terms[..done], point)))
+    }
+
+    prove every point: Point {
+      sum_at(products, point).add(factor.at(point).mul(term.at(point)))
+        == sum_at(old products, point).add(factor.at(point).mul(sum_at(terms[..=done], point)))
+    } by {
+      distributes(factor.at(point), sum_at(terms[..done], point), term.at(point))
+      sums_regroup(
+        sum_at(old products, point),
+        factor.at(point).mul(sum_at(terms[..done], point)),
+        factor.at(point).mul(term.at(point)),
+      )
     }
 
     products.push(factor.mul(term))
@@ -143,12 +183,19 @@ fn push_products(edit products: List<Term>, factor: Term, terms: [Term]) {
 }
 
 pub fn Poly.mul(self, other: Poly) -> Poly {
-  claim every point: List<Int> { result.at(point) == @at(point) * other.at(point) }
+  claim every point: Point { result.at(point) == @at(point).mul(other.at(point)) }
 
   var products = List<Term>()
   for done, term in @terms {
-    invariant every point: List<Int> {
-      sum_at(products, point) == sum_at(@terms[..done], point) * other.at(point)
+    invariant every point: Point {
+      sum_at(products, point) == sum_at(@terms[..done], point).mul(other.at(point))
+    }
+
+    prove every point: Point {
+      sum_at(products, point).add(term.at(point).mul(other.at(point)))
+        == sum_at(@terms[..=done], point).mul(other.at(point))
+    } by {
+      distributes(other.at(point), sum_at(@terms[..done], point), term.at(point))
     }
 
     push_products(edit products, term, other.terms)
@@ -158,19 +205,24 @@ pub fn Poly.mul(self, other: Poly) -> Poly {
 }
 
 pub fn Poly.neg(self) -> Poly {
-  claim every point: List<Int> { result.at(point) == -@at(point) }
+  claim every point: Point { result.at(point) == @at(point).neg() }
 
   Poly.constant(Integer.from_int(-1)).mul(self)
 }
 
 pub fn Poly.sub(take self, other: Poly) -> Poly {
-  claim every point: List<Int> { result.at(point) == (old self).at(point) - other.at(point) }
+  claim every point: Point {
+    result.at(point) == (old self).at(point).sub(other.at(point))
+  }
 
   @add(other.neg())
 }
 
 pub fn Poly.pow(self, exponent: Int) -> Poly {
   require exponent >= 0
+  claim every point: Point { result.at(point) == @at(point).pow(exponent) } by {
+    exponents_add(@at(point), exponent / 2, exponent / 2)
+  }
 
   if exponent == 0 { return Poly.one() }
   root = @pow(exponent / 2)

@@ -2,17 +2,24 @@
 import big { Integer }
 import ./division { cofactor }
 import ./factoring { gcd, numeric_factor }
-import ./poly { Poly }
+import ./poly { Point, Poly }
+import ./rational {
+  Rational, common_factors_cancel, products_regroup, quotients_add, quotients_invert,
+  quotients_multiply, quotients_raise,
+}
 
 // It's in lowest terms, and the denominator's first coefficient is positive. So `==` tells whether
 // two ratios are the same.
 pub type Ratio { pub readonly numerator: Poly, pub readonly denominator: Poly }
 
-// Says that the ratio has the value top / bottom at this point, unless that's a division by zero.
-pub spec fn Ratio.has_value(self, top: Int, bottom: Int, point: [Int]) -> Bool {
-  if bottom != 0 {
-    @denominator.at(point) != 0 and @numerator.at(point) * bottom == top * @denominator.at(point)
-  }
+pub spec fn Ratio.is_defined_at(self, point: Point) -> Bool { not @denominator.at(point).is_zero() }
+
+pub spec fn Ratio.at(self, point: Point) -> Rational {
+  @numerator.at(point).over(@denominator.at(point))
+}
+
+pub spec fn Ratio.has_value(self, value: Rational, point: Point) -> Bool {
+  @is_defined_at(point) and @at(point) == value
 }
 
 fn common_factor(top: Poly, bottom: Poly) -> Poly {
@@ -24,26 +31,51 @@ fn common_factor(top: Poly, bottom: Poly) -> Poly {
 
 pub fn Ratio.new(top: Poly, bottom: Poly) -> Ratio {
   require not bottom.is_zero()
-  claim every point: List<Int> { result.has_value(top.at(point), bottom.at(point), point) }
+  claim every point: Point {
+    if not bottom.at(point).is_zero() {
+      result.has_value(top.at(point).over(bottom.at(point)), point)
+    }
+  }
 
   common = common_factor(top, bottom)
   if common == Poly.one() { return Ratio { numerator: top, denominator: bottom } }
-  Ratio { numerator: cofactor(top, common), denominator: cofactor(bottom, common) }
+  ratio = Ratio { numerator: cofactor(top, common), denominator: cofactor(bottom, common) }
+  prove every point: Point {
+    if not bottom.at(point).is_zero() { ratio.at(point) == top.at(point).over(bottom.at(point)) }
+  } by {
+    common_factors_cancel(ratio.numerator.at(point), ratio.denominator.at(point), common.at(point))
+  }
+
+  ratio
 }
 
-pub fn Ratio.whole(take poly: Poly) -> Ratio { Ratio { numerator: poly, denominator: Poly.one() } }
+pub fn Ratio.whole(take poly: Poly) -> Ratio {
+  claim every point: Point { result.has_value(poly.at(point), point) }
+
+  Ratio { numerator: poly, denominator: Poly.one() }
+}
 
 pub fn Ratio.neg(self) -> Ratio {
+  claim every point: Point {
+    if @is_defined_at(point) { result.has_value(@at(point).neg(), point) }
+  } by {
+    products_regroup(rational.whole(-1), @numerator.at(point), @denominator.at(point).inverse())
+  }
+
   Ratio { numerator: @numerator.neg(), denominator: @denominator }
 }
 
 pub fn Ratio.add(self, other: Ratio) -> Ratio {
-  claim every point: List<Int> {
-    result.has_value(
-      @numerator.at(point) * other.denominator.at(point)
-        + other.numerator.at(point) * @denominator.at(point),
-      @denominator.at(point) * other.denominator.at(point),
-      point,
+  claim every point: Point {
+    if @is_defined_at(point) and other.is_defined_at(point) {
+      result.has_value(@at(point).add(other.at(point)), point)
+    }
+  } by {
+    quotients_add(
+      @numerator.at(point),
+      @denominator.at(point),
+      other.numerator.at(point),
+      other.denominator.at(point),
     )
   }
 
@@ -51,14 +83,27 @@ pub fn Ratio.add(self, other: Ratio) -> Ratio {
   Ratio(top, @denominator.mul(other.denominator))
 }
 
-pub fn Ratio.sub(self, other: Ratio) -> Ratio { @add(other.neg()) }
+pub fn Ratio.sub(self, other: Ratio) -> Ratio {
+  claim every point: Point {
+    if @is_defined_at(point) and other.is_defined_at(point) {
+      result.has_value(@at(point).sub(other.at(point)), point)
+    }
+  }
+
+  @add(other.neg())
+}
 
 pub fn Ratio.mul(self, other: Ratio) -> Ratio {
-  claim every point: List<Int> {
-    result.has_value(
-      @numerator.at(point) * other.numerator.at(point),
-      @denominator.at(point) * other.denominator.at(point),
-      point,
+  claim every point: Point {
+    if @is_defined_at(point) and other.is_defined_at(point) {
+      result.has_value(@at(point).mul(other.at(point)), point)
+    }
+  } by {
+    quotients_multiply(
+      @numerator.at(point),
+      @denominator.at(point),
+      other.numerator.at(point),
+      other.denominator.at(point),
     )
   }
 
@@ -67,12 +112,22 @@ pub fn Ratio.mul(self, other: Ratio) -> Ratio {
 
 pub fn Ratio.reciprocal(self) -> Ratio {
   require not @numerator.is_zero()
+  claim every point: Point {
+    if not @at(point).is_zero() { result.has_value(@at(point).inverse(), point) }
+  } by {
+    quotients_invert(@numerator.at(point), @denominator.at(point))
+  }
 
   Ratio(@denominator, @numerator)
 }
 
 pub fn Ratio.pow(self, exponent: Int) -> Ratio {
   require exponent >= 0
+  claim every point: Point {
+    if @is_defined_at(point) { result.has_value(@at(point).pow(exponent), point) }
+  } by {
+    quotients_raise(@numerator.at(point), @denominator.at(point), exponent)
+  }
 
   Ratio { numerator: @numerator.pow(exponent), denominator: @denominator.pow(exponent) }
 }

@@ -86,3 +86,7 @@ pub spec fn Rational.is_zero(self) -> Bool { @top == 0 }
 pub spec fn Rational.is_positive(self) -> Bool { @top > 0 }
 
 pub spec fn Rational.is_negative(self) -> Bool { @top < 0 }
+
+pub spec fn Rational.sign(self) -> Int {
+  if @is_positive() { 1 } else if @is_negative() { -1 } else { 0 }
+}

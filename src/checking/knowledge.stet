@@ -1,7 +1,7 @@
 // What a step may rely on: the lines that it cites, and the reasons that things aren't zero.
 import big { Integer }
 import /src/algebra/factoring { factors }
-import /src/algebra/poly { Poly, Symbol }
+import /src/algebra/poly { Point, Poly, Symbol }
 import /src/algebra/ratio { Ratio }
 import /src/logic/refutation { Facts }
 import /src/logic/search { is_impossible, refute }
@@ -64,7 +64,7 @@ pub fn Knowledge.is_contradictory(self) -> Bool { is_impossible(@facts) }
 // Returns the assumptions that were used to refute the facts, or none if they weren't refuted.
 fn Knowledge.sources_against(self, facts: Facts) -> List<Size>? {
   claim if result is not none {
-    every point: List<Int> { not facts.hold_at(point) }
+    every point: Point { not facts.hold_at(point) }
   }
 
   :refuted(refutation) = refute(facts) else return none
@@ -79,8 +79,8 @@ fn Knowledge.sources_against(self, facts: Facts) -> List<Size>? {
 // Returns the assumptions that were used to show that `poly` is zero, or none if it wasn't shown.
 pub fn Knowledge.why_zero(self, poly: Poly) -> List<Size>? {
   claim if result is not none {
-    every point: List<Int> {
-      if @facts.hold_at(point) { poly.at(point) == 0 }
+    every point: Point {
+      if @facts.hold_at(point) { poly.at(point).is_zero() }
     }
   }
 
@@ -89,8 +89,8 @@ pub fn Knowledge.why_zero(self, poly: Poly) -> List<Size>? {
 
 pub fn Knowledge.why_nonzero(self, poly: Poly) -> List<Size>? {
   claim if result is not none {
-    every point: List<Int> {
-      if @facts.hold_at(point) { poly.at(point) != 0 }
+    every point: Point {
+      if @facts.hold_at(point) { not poly.at(point).is_zero() }
     }
   }
 

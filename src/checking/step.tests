@@ -137,3 +137,10 @@ test "one line can rule out the roots of another" {
   expect judged("", "x^3 = z^3; (a - b)^2 = x^3 - z^3; a = b") == "sound"
   expect judged("", "(0.5/a)^2 = (c^-2/a)^2; (0.5/a)^2 = (c^-2/a)^2 + c; c = 0") == "unusable"
 }
+
+// The claims cover fractions, so only this test stands up for the irrational numbers.
+test "a line that no whole number satisfies is still possible" {
+  line = each("2*x = 1", "x^2 = 2", "x^3 = x + 1")
+  expect judged("x > 0", line) == "sound"
+  expect judged("x > 0", "{line}; x = 1") == "doesn't follow"
+}

@@ -3,14 +3,14 @@
 // Every question about a step is put this way. A line follows if it can't be false while the cited
 // lines are true, and a divisor is safe if it can't be zero. This module is all that has to be
 // trusted for those answers, however the proof was found.
-import /src/algebra/poly { Poly, Symbol, Term, product_at, sum_at, symbol_at }
+import /src/algebra/poly { Point, Poly, Symbol, Term, product_at, sum_at, symbol_at }
 
 pub data Facts { zeros: List<Poly> = [], nonzeros: List<Poly> = [], positives: List<Symbol> = [] }
 
-pub spec fn Facts.hold_at(self, point: [Int]) -> Bool {
-  (every zero in @zeros { zero.at(point) == 0 })
-    and (every nonzero in @nonzeros { nonzero.at(point) != 0 })
-    and (every symbol in @positives { symbol_at(symbol, point) > 0 })
+pub spec fn Facts.hold_at(self, point: Point) -> Bool {
+  (every zero in @zeros { zero.at(point).is_zero() })
+    and (every nonzero in @nonzeros { not nonzero.at(point).is_zero() })
+    and (every symbol in @positives { symbol_at(symbol, point).is_positive() })
 }
 
 pub fn Facts.with_zero(self, poly: Poly) -> Facts { Facts { ..self, zeros: [poly] + @zeros } }
@@ -31,8 +31,8 @@ pub type Refutation =
 
 pub fn Facts.lists_nonzero(self, poly: Poly) -> Bool {
   claim if result {
-    every point: List<Int> {
-      if @hold_at(point) { poly.at(point) != 0 }
+    every point: Point {
+      if @hold_at(point) { not poly.at(point).is_zero() }
     }
   }
 
@@ -42,14 +42,14 @@ pub fn Facts.lists_nonzero(self, poly: Poly) -> Bool {
 
 fn Facts.term_has_sign(self, term: Term, sign: Int) -> Bool {
   claim if result {
-    every point: List<Int> {
+    every point: Point {
       if @hold_at(point) { term.at(point).sign() == sign }
     }
   }
 
   for done, symbol in term.symbols {
-    invariant every point: List<Int> {
-      if @hold_at(point) { product_at(term.symbols[..done], point) > 0 }
+    invariant every point: Point {
+      if @hold_at(point) { product_at(term.symbols[..done], point).is_positive() }
     }
 
     if not @positives.has(symbol) { return false }
@@ -62,13 +62,13 @@ fn Facts.term_has_sign(self, term: Term, sign: Int) -> Bool {
 pub fn Facts.has_sign(self, poly: Poly, sign: Int) -> Bool {
   require sign == 1 or sign == -1
   claim if result {
-    every point: List<Int> {
+    every point: Point {
       if @hold_at(point) { poly.at(point).sign() == sign }
     }
   }
 
   for done, term in poly.terms {
-    invariant every point: List<Int> {
+    invariant every point: Point {
       if @hold_at(point) and done > 0 { sum_at(poly.terms[..done], point).sign() == sign }
     }
 
@@ -82,13 +82,13 @@ pub fn Facts.is_one_signed(self, poly: Poly) -> Bool { @has_sign(poly, 1) or @ha
 
 fn Facts.is_refuted_by_clash(self, clash: Clash) -> Bool {
   claim if result {
-    every point: List<Int> { not @hold_at(point) }
+    every point: Point { not @hold_at(point) }
   }
 
   var product = Poly.one()
   for nonzero in clash.nonzeros {
-    invariant every point: List<Int> {
-      if @hold_at(point) { product.at(point) != 0 }
+    invariant every point: Point {
+      if @hold_at(point) { not product.at(point).is_zero() }
     }
 
     if not @lists_nonzero(nonzero) { return false }
@@ -97,8 +97,8 @@ fn Facts.is_refuted_by_clash(self, clash: Clash) -> Bool {
 
   var sum = Poly.zero()
   for multiple in clash.multiples {
-    invariant every point: List<Int> {
-      if @hold_at(point) { sum.at(point) == 0 }
+    invariant every point: Point {
+      if @hold_at(point) { sum.at(point).is_zero() }
     }
 
     if not @zeros.has(multiple.zero) { return false }
@@ -110,7 +110,7 @@ fn Facts.is_refuted_by_clash(self, clash: Clash) -> Bool {
 
 pub fn Facts.is_refuted_by(self, refutation: Refutation) -> Bool {
   claim if result {
-    every point: List<Int> { not @hold_at(point) }
+    every point: Point { not @hold_at(point) }
   }
 
   match refutation {

@@ -2,7 +2,7 @@
 //
 // Solving for a symbol means dividing by its coefficient. Where that may be zero, the search tries
 // both cases, so it never divides without a reason either.
-import /src/algebra/poly { Symbol }
+import /src/algebra/poly { Point, Symbol }
 import ./branch { Branch, Pivot, is_plainly_nonzero, is_solved }
 import ./refutation { Facts, Refutation }
 
@@ -75,7 +75,7 @@ fn explore(take branch: Branch, focus: Symbol?) -> Outcome {
 // The search only proposes. No refutation leaves here without passing the check.
 pub fn refute(facts: Facts) -> Outcome {
   claim if result is :refuted(_) {
-    every point: List<Int> { not facts.hold_at(point) }
+    every point: Point { not facts.hold_at(point) }
   }
 
   outcome = explore(Branch(facts, []), none)
