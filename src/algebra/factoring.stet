@@ -1,7 +1,8 @@
 // Common factors of polynomials.
 import big { Integer, Nat }
 import ./division { cofactor, divide, pseudo_divide }
-import ./poly { Poly, Symbol, Term }
+import ./poly { Point, Poly, Symbol, Term, are_nonzero, product_at, sum_at }
+import ./rational { distributes, products_regroup, whole }
 
 // Returns the largest number that divides every coefficient, with the sign of the first.
 pub fn numeric_factor(poly: Poly) -> Integer {
@@ -12,13 +13,45 @@ pub fn numeric_factor(poly: Poly) -> Integer {
 
 // Divides out the numeric factor, which gives all multiples of a polynomial the same spelling.
 pub fn primitive(poly: Poly) -> Poly {
+  claim every point: Point { result.at(point).is_zero() == poly.at(point).is_zero() }
+
   number = numeric_factor(poly)
   if number.is_zero() or number.to_int() == 1 { return poly }
 
-  Poly.of(poly.terms.map(term => {
-    division = term.coefficient.div_rem_truncated(number) else panic("the number isn't zero")
-    Term { ..term, coefficient: division.quotient }
-  }))
+  terms =
+    poly.terms.map(term => Term { ..term, coefficient: exact_quotient(term.coefficient, number) })
+  prove every point: Point {
+    whole(number.value()).mul(sum_at(terms, point)) == poly.at(point)
+  } by {
+    scaling_terms_scales_their_sum(terms, poly.terms, number.value(), point)
+  }
+
+  Poly.of(terms)
+}
+
+fn exact_quotient(dividend: Integer, divisor: Integer) -> Integer {
+  claim divisor.value() * result.value() == dividend.value()
+
+  division = dividend.div_rem_truncated(divisor) else panic("the divisor isn't zero")
+  if not division.remainder.is_zero() { panic("the divisor is a factor") }
+  division.quotient
+}
+
+proof fn scaling_terms_scales_their_sum(terms: [Term], scaled: [Term], scale: Int, point: Point) {
+  require scaled.size == terms.size
+  require every at, term in terms {
+    scaled[at].symbols == term.symbols
+      and scaled[at].coefficient.value() == scale * term.coefficient.value()
+  }
+
+  claim whole(scale).mul(sum_at(terms, point)) == sum_at(scaled, point)
+
+  if terms.last() is some(last) {
+    rest = terms.size - 1
+    scaling_terms_scales_their_sum(terms[..rest], scaled[..rest], scale, point)
+    distributes(whole(scale), sum_at(terms[..rest], point), last.at(point))
+    products_regroup(whole(scale), whole(last.coefficient.value()), product_at(last.symbols, point))
+  }
 }
 
 // Reads `poly` as a polynomial in just `symbols`, and returns its coefficients, shortest first.
@@ -130,9 +163,22 @@ fn proper_factor(poly: Poly) -> Poly? {
 // Returns different factors of a polynomial that isn't zero, one of which is zero wherever it is.
 // Some may have factors of their own, since a² - b² is left whole.
 pub fn factors(poly: Poly) -> List<Poly> {
+  require not poly.is_zero()
+  claim every point: Point { are_nonzero(result, point) == not poly.at(point).is_zero() }
+
   if poly.is_constant() { return [] }
   factor = proper_factor(poly) else return [primitive(poly)]
   var found = factors(cofactor(poly, factor))
-  for other in factors(factor) { found.push_unique(other) }
+  spec first = found
+  others = factors(factor)
+  for done, other in others {
+    invariant every point: Point {
+      are_nonzero(found, point)
+        == (are_nonzero(first, point) and are_nonzero(others[..done], point))
+    }
+
+    found.push_unique(other)
+  }
+
   found
 }

@@ -17,6 +17,12 @@ pub data Term { coefficient: Integer, symbols: List<Symbol> }
 // The terms are in the order of `Term.rank`, with like terms collected and none that's zero. So
 // `==` tells whether two polynomials are the same.
 pub type Poly { pub readonly terms: List<Term> }
+  claim is_collected(@terms)
+
+spec fn is_collected(terms: [Term]) -> Bool {
+  (every term in terms { term.coefficient.value() != 0 })
+    and every at in 1..terms.size { terms[at - 1].symbols != terms[at].symbols }
+}
 
 pub type Point = List<Rational>
 
@@ -37,6 +43,10 @@ pub spec fn sum_at(terms: [Term], point: Point) -> Rational {
 }
 
 pub spec fn Poly.at(self, point: Point) -> Rational { sum_at(@terms, point) }
+
+pub spec fn are_nonzero(polys: [Poly], point: Point) -> Bool {
+  every poly in polys { not poly.at(point).is_zero() }
+}
 
 // Higher degrees come first. Multiplying two terms by a third keeps their order, which division
 // relies on.
@@ -83,6 +93,7 @@ fn Term.mul(self, other: Term) -> Term {
 
 // Adds a term to the last one if they're alike, and otherwise puts it after that one.
 fn collect(edit terms: List<Term>, take term: Term) {
+  claim if is_collected(old terms) { is_collected(terms) }
   claim every point: Point {
     sum_at(terms, point) == sum_at(old terms, point).add((old term).at(point))
   }
@@ -108,6 +119,7 @@ pub fn Poly.of(take terms: List<Term>) -> Poly {
 
   var collected = List<Term>()
   for done, term in take terms {
+    invariant is_collected(collected)
     invariant every point: Point { sum_at(collected, point) == sum_at(sorted[..done], point) }
 
     collect(edit collected, term)
@@ -230,7 +242,13 @@ pub fn Poly.pow(self, exponent: Int) -> Poly {
   if exponent % 2 == 0 { square } else { square.mul(self) }
 }
 
-pub fn Poly.is_constant(self) -> Bool { @terms.all(term => term.symbols.is_empty()) }
+pub fn Poly.is_constant(self) -> Bool {
+  claim if result and not @is_zero() {
+    @terms.size == 1 and every point: Point { @at(point) == whole(@terms[0].coefficient.value()) }
+  }
+
+  @terms.all(term => term.symbols.is_empty())
+}
 
 // Returns each symbol once, in ascending order.
 pub fn Poly.symbols(self) -> List<Symbol> {
@@ -263,6 +281,11 @@ pub fn Poly.leading_in(self, symbol: Symbol) -> Poly {
 
 // Returns the polynomial's value, or none if it has a symbol.
 pub fn Poly.number(self) -> Integer? {
+  claim (result is not none) == @is_constant()
+  claim if result is some(number) {
+    every point: Point { @at(point) == whole(number.value()) }
+  }
+
   if not @is_constant() { return none }
   @terms.first()?.coefficient else Integer.from_int(0)
 }
