@@ -3,6 +3,8 @@ import ./poly { Point, Poly, Symbol, Term }
 import ./rational { distributes, subtraction_undoes_addition, sums_regroup }
 
 fn divide_terms(dividend: Term, divisor: Term) -> Term? {
+  claim if result is some(found) { found.symbols.size <= dividend.symbols.size }
+
   var symbols = List<Symbol>(), matched = 0
   for symbol in dividend.symbols {
     if divisor.symbols.get(matched) == symbol { matched += 1 } else { symbols.push(symbol) }
@@ -15,6 +17,10 @@ fn divide_terms(dividend: Term, divisor: Term) -> Term? {
 
 // Returns the quotient, or none unless it's a polynomial with integer coefficients.
 pub fn divide(dividend: Poly, divisor: Poly) -> Poly? {
+  claim if result is some(found) and dividend.is_constant() and divisor.is_constant() {
+    found.is_constant()
+  }
+
   claim if result is some(found) {
     every point: Point { found.at(point).mul(divisor.at(point)) == dividend.at(point) }
   }
@@ -22,11 +28,16 @@ pub fn divide(dividend: Poly, divisor: Poly) -> Poly? {
   leading = try divisor.terms.first()
   var quotient = Poly.zero(), rest = copy dividend
   while not rest.is_zero() {
+    invariant if dividend.is_constant() and divisor.is_constant() {
+      quotient.is_constant() and rest.is_constant()
+    }
+
     invariant every point: Point {
       quotient.at(point).mul(divisor.at(point)).add(rest.at(point)) == dividend.at(point)
     }
 
     step = Poly.of([try divide_terms(rest.terms[0], leading)])
+    prove if rest.is_constant() { step.is_constant() }
     prove every point: Point {
       (q, s, d) = (quotient.at(point), step.at(point), divisor.at(point))
       q.add(s).mul(d).add(rest.at(point).sub(s.mul(d))) == dividend.at(point)

@@ -13,6 +13,7 @@ pub fn numeric_factor(poly: Poly) -> Integer {
 
 // Divides out the numeric factor, which gives all multiples of a polynomial the same spelling.
 pub fn primitive(poly: Poly) -> Poly {
+  claim if poly.is_constant() { result.is_constant() }
   claim every point: Point { result.at(point).is_zero() == poly.at(point).is_zero() }
 
   number = numeric_factor(poly)
@@ -122,6 +123,8 @@ fn plainly_coprime(a: Poly, b: Poly, symbol: Symbol) -> Bool {
 
 // Returns the greatest common divisor, without a numeric factor.
 pub fn gcd(a: Poly, b: Poly) -> Poly {
+  claim if a.is_constant() and b.is_constant() { result.is_constant() }
+
   if a.is_zero() { return primitive(b) }
   if b.is_zero() { return primitive(a) }
 

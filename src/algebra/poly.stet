@@ -44,6 +44,10 @@ pub spec fn sum_at(terms: [Term], point: Point) -> Rational {
 
 pub spec fn Poly.at(self, point: Point) -> Rational { sum_at(@terms, point) }
 
+pub spec fn are_constant(terms: [Term]) -> Bool {
+  every term in terms { term.symbols.is_empty() }
+}
+
 pub spec fn are_nonzero(polys: [Poly], point: Point) -> Bool {
   every poly in polys { not poly.at(point).is_zero() }
 }
@@ -53,13 +57,14 @@ pub spec fn are_nonzero(polys: [Poly], point: Point) -> Bool {
 fn Term.rank(self) -> (Int, [Symbol]) { (-@symbols.size, @symbols[..]) }
 
 fn merge(left: [Symbol], right: [Symbol]) -> List<Symbol> {
+  claim result.size == left.size + right.size
   claim every point: Point {
     product_at(result, point) == product_at(left, point).mul(product_at(right, point))
   }
 
   var merged = List<Symbol>(), i = 0, j = 0
   while i < left.size or j < right.size {
-    invariant 0 <= i <= left.size and 0 <= j <= right.size
+    invariant 0 <= i <= left.size and 0 <= j <= right.size and merged.size == i + j
     invariant every point: Point {
       product_at(merged, point) == product_at(left[..i], point).mul(product_at(right[..j], point))
     }
@@ -109,6 +114,7 @@ fn collect(edit terms: List<Term>, take term: Term) {
 
 // Returns the sum of some terms, which may be in any order.
 pub fn Poly.of(take terms: List<Term>) -> Poly {
+  claim if are_constant(terms) { are_constant(result.terms) }
   claim every point: Point { result.at(point) == sum_at(old terms, point) }
 
   terms.sort_by(term => term.rank())
@@ -120,6 +126,7 @@ pub fn Poly.of(take terms: List<Term>) -> Poly {
   var collected = List<Term>()
   for done, term in take terms {
     invariant is_collected(collected)
+    invariant if are_constant(sorted) { are_constant(collected) }
     invariant every point: Point { sum_at(collected, point) == sum_at(sorted[..done], point) }
 
     collect(edit collected, term)
@@ -155,6 +162,7 @@ pub fn Poly.symbol(symbol: Symbol) -> Poly {
 pub fn Poly.is_zero(self) -> Bool { @terms.is_empty() }
 
 pub fn Poly.add(take self, other: Poly) -> Poly {
+  claim if @is_constant() and other.is_constant() { result.is_constant() }
   claim every point: Point {
     result.at(point) == (old self).at(point).add(other.at(point))
   } by {
@@ -167,6 +175,10 @@ pub fn Poly.add(take self, other: Poly) -> Poly {
 
 // Appends the product of `factor` with each of `terms`.
 fn push_products(edit products: List<Term>, factor: Term, terms: [Term]) {
+  claim if are_constant(old products) and factor.symbols.is_empty() and are_constant(terms) {
+    are_constant(products)
+  }
+
   claim every point: Point {
     sum_at(products, point)
       == sum_at(old products, point).add(factor.at(point).mul(sum_at(terms, point)))
@@ -195,6 +207,7 @@ fn push_products(edit products: List<Term>, factor: Term, terms: [Term]) {
 }
 
 pub fn Poly.mul(self, other: Poly) -> Poly {
+  claim if @is_constant() and other.is_constant() { result.is_constant() }
   claim every point: Point { result.at(point) == @at(point).mul(other.at(point)) }
 
   var products = List<Term>()
@@ -223,6 +236,7 @@ pub fn Poly.neg(self) -> Poly {
 }
 
 pub fn Poly.sub(take self, other: Poly) -> Poly {
+  claim if @is_constant() and other.is_constant() { result.is_constant() }
   claim every point: Point {
     result.at(point) == (old self).at(point).sub(other.at(point))
   }
@@ -232,6 +246,7 @@ pub fn Poly.sub(take self, other: Poly) -> Poly {
 
 pub fn Poly.pow(self, exponent: Int) -> Poly {
   require exponent >= 0
+  claim if @is_constant() { result.is_constant() }
   claim every point: Point { result.at(point) == @at(point).pow(exponent) } by {
     exponents_add(@at(point), exponent / 2, exponent / 2)
   }
@@ -252,6 +267,8 @@ pub fn Poly.is_constant(self) -> Bool {
 
 // Returns each symbol once, in ascending order.
 pub fn Poly.symbols(self) -> List<Symbol> {
+  claim if @is_constant() { result.is_empty() }
+
   var symbols = @terms.flat_map(term => term.symbols).sorted()
   symbols.dedup()
   symbols

@@ -2,7 +2,7 @@
 import big { Integer }
 import ./division { cofactor }
 import ./factoring { gcd, numeric_factor }
-import ./poly { Point, Poly }
+import ./poly { Point, Poly, are_constant }
 import ./rational {
   Rational, common_factors_cancel, products_regroup, quotients_add, quotients_invert,
   quotients_multiply, quotients_raise,
@@ -22,6 +22,10 @@ pub spec fn Ratio.has_value(self, value: Rational, point: Point) -> Bool {
   @is_defined_at(point) and @at(point) == value
 }
 
+pub spec fn Ratio.is_constant(self) -> Bool {
+  are_constant(@numerator.terms) and are_constant(@denominator.terms)
+}
+
 fn common_factor(top: Poly, bottom: Poly) -> Poly {
   (top_number, bottom_number) = (numeric_factor(top), numeric_factor(bottom))
   magnitude = top_number.magnitude.gcd(bottom_number.magnitude)
@@ -31,6 +35,7 @@ fn common_factor(top: Poly, bottom: Poly) -> Poly {
 
 pub fn Ratio.new(top: Poly, bottom: Poly) -> Ratio {
   require not bottom.is_zero()
+  claim if top.is_constant() and bottom.is_constant() { result.is_constant() }
   claim every point: Point {
     if not bottom.at(point).is_zero() {
       result.has_value(top.at(point).over(bottom.at(point)), point)
@@ -66,6 +71,7 @@ pub fn Ratio.neg(self) -> Ratio {
 }
 
 pub fn Ratio.add(self, other: Ratio) -> Ratio {
+  claim if @is_constant() and other.is_constant() { result.is_constant() }
   claim every point: Point {
     if @is_defined_at(point) and other.is_defined_at(point) {
       result.has_value(@at(point).add(other.at(point)), point)
@@ -94,6 +100,7 @@ pub fn Ratio.sub(self, other: Ratio) -> Ratio {
 }
 
 pub fn Ratio.mul(self, other: Ratio) -> Ratio {
+  claim if @is_constant() and other.is_constant() { result.is_constant() }
   claim every point: Point {
     if @is_defined_at(point) and other.is_defined_at(point) {
       result.has_value(@at(point).mul(other.at(point)), point)
@@ -130,4 +137,26 @@ pub fn Ratio.pow(self, exponent: Int) -> Ratio {
   }
 
   Ratio { numerator: @numerator.pow(exponent), denominator: @denominator.pow(exponent) }
+}
+
+pub fn Ratio.is_negative_number(self) -> Bool {
+  claim every point: Point {
+    if result or @is_constant() { result == @at(point).is_negative() }
+  }
+
+  top = @numerator.number() else return false
+  bottom = @denominator.number() else return false
+  top.sign() * bottom.sign() < 0
+}
+
+// Returns the ratio's value if that's a whole number whose size fits in an Int.
+pub fn Ratio.to_int(self) -> Int? {
+  claim if result is some(n) {
+    @is_constant() and every point: Point { @has_value(rational.whole(n), point) }
+  }
+
+  top = try @numerator.number()
+  if @denominator != Poly.one() { return none }
+  size = try top.abs().to_int()
+  if top.negative { -size } else { size }
 }

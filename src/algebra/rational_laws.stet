@@ -230,3 +230,10 @@ pub proof fn quotients_raise(a: Rational, b: Rational, n: Int) {
     quotients_multiply(a.pow(n - 1), b.pow(n - 1), a, b)
   }
 }
+
+pub proof fn powers_of_one(n: Int) {
+  decreases n
+  claim whole(1).pow(n) == whole(1)
+
+  if n > 0 { powers_of_one(n - 1) }
+}

@@ -1,7 +1,9 @@
 // Reduces written expressions to ratios of polynomials, and notes what they divide by.
 import big { Integer }
-import /src/algebra/poly { Poly, Symbol, Term }
+import /src/algebra/poly { Point, Poly, Symbol, Term, are_nonzero, symbol_at }
 import /src/algebra/ratio { Ratio }
+import /src/algebra/rational { powers_of_one, quotients_raise, subtraction_undoes_addition, whole }
+import /src/syntax/truth { World, is_numeric, whole_power }
 import /src/syntax/expr { Addend, Equation, Expr, Factor, Number, whole_number }
 
 // What a symbol stands for. A variable has no arguments. A function's value is opaque, so two calls
@@ -19,9 +21,52 @@ pub type Symbols {
   pub readonly whole_exponents: List<Int> = [0, 1],  // and any others that have been written
   numbers: Map<Meaning, Symbol> = Map(),
 }
+  claim every meaning, symbol in @numbers { @meanings.get(symbol) == meaning }
+
+pub spec fn Meaning.value(self, world: World, point: Point) -> rational.Rational {
+  world.apply(@name, @arguments.map(argument => argument.at(point)))
+}
+
+// Says that the point gives each symbol the value that its meaning has in this world.
+pub spec fn Symbols.fit(self, world: World, point: Point) -> Bool {
+  every symbol, meaning in @meanings { symbol_at(symbol, point) == meaning.value(world, point) }
+}
+
+// Says that `value` is right for an expression, and that `after` adds its divisors to `before`: if
+// none of those is zero, nothing that's written divides by zero, and the other way around.
+spec fn is_reduction(
+  value: Ratio,
+  expr: Expr,
+  before: [Poly],
+  after: [Poly],
+  world: World,
+  point: Point,
+) -> Bool {
+  is_right = value.has_value(world.value(expr), point)
+  (if are_nonzero(after, point) {
+    are_nonzero(before, point) and world.defines(expr, :numeric) and is_right
+  })
+    and (if world.defines(expr, :all) {
+      is_right and are_nonzero(after, point) == are_nonzero(before, point)
+    })
+}
 
 // The expression has `value` wherever no divisor is zero. Inner divisors come before outer ones.
 pub data Reduced { value: Ratio, divisors: List<Poly> }
+
+pub spec fn Reduced.stands_for(self, expr: Expr, world: World, point: Point) -> Bool {
+  is_reduction(@value, expr, [], @divisors, world, point)
+}
+
+// Says that the divisors are the equation's, and that the numerator is zero just where it holds.
+pub spec fn Reduced.decides(self, equation: Equation, world: World, point: Point) -> Bool {
+  if are_nonzero(@divisors, point) {
+    world.defines_sides(equation, :numeric)
+      and @value.numerator.at(point).is_zero() == world.balances(equation)
+  } else {
+    not world.defines_sides(equation, :all)
+  }
+}
 
 // The divisor is zero whatever its symbols stand for.
 pub data DividesByZero { divisor: Expr }
@@ -29,6 +74,12 @@ pub data DividesByZero { divisor: Expr }
 pub fn Symbols.new() -> Symbols { Symbols {} }
 
 fn Symbols.intern(edit self, meaning: Meaning, spelling: Expr) -> Ratio {
+  claim every world: World, point: Point {
+    if @fit(world, point) {
+      (old self).fit(world, point) and result.has_value(meaning.value(world, point), point)
+    }
+  }
+
   symbol = @numbers.get_or_insert(meaning, @meanings.size)
   if symbol == @meanings.size {
     @meanings.push(meaning)
@@ -50,6 +101,17 @@ pub fn Symbols.ordered_like(equation: Equation) -> Symbols {
 }
 
 fn number_value(number: Number) -> Ratio {
+  claim result.is_constant()
+  claim every point: Point {
+    result.has_value(
+      whole(number.digits.value()).mul(whole_power(whole(10), number.exponent)),
+      point,
+    )
+  } by {
+    quotients_raise(whole(1), whole(10), -number.exponent)
+    powers_of_one(-number.exponent)
+  }
+
   digits = Poly.constant(number.digits)
   scale = Poly.constant(Integer.from_int(10)).pow(number.exponent.abs())
   if number.exponent < 0 { Ratio(digits, scale) } else { Ratio.whole(digits.mul(scale)) }
@@ -57,60 +119,187 @@ fn number_value(number: Number) -> Ratio {
 
 // Every division comes through here, so none escapes the list, even if its divisor later cancels.
 fn invert(value: Ratio, written: Expr, edit divisors: List<Poly>) -> Ratio {
+  claim if succeeds and value.is_constant() { result.is_constant() }
+  claim if succeeds {
+    every point: Point {
+      are_nonzero(divisors, point)
+          == (are_nonzero(old divisors, point) and not value.numerator.at(point).is_zero())
+        and if not value.at(point).is_zero() { result.has_value(value.at(point).inverse(), point) }
+    }
+  }
+
   if value.numerator.is_zero() { fail DividesByZero { divisor: written } }
   divisors.push_unique(value.numerator)
   value.reciprocal()
 }
 
 fn Symbols.power_value(edit self, base: Expr, exponent: Expr, edit divisors: List<Poly>) -> Ratio {
+  claim if succeeds {
+    every world: World, point: Point {
+      if @fit(world, point) {
+        (old self).fit(world, point)
+          and is_reduction(result, :power(base, exponent), old divisors, divisors, world, point)
+      }
+    }
+  }
+
   base_value = @value_of(base, edit divisors)
   exponent_value = @value_of(exponent, edit divisors)
 
-  if exponent_value.numerator.number() is some(top) and exponent_value.denominator.is_constant() {
-    raised = if top.negative { invert(base_value, base, edit divisors) } else { base_value }
-    if exponent_value.denominator == Poly.one() and top.abs().to_int() is some(times) {
-      @whole_exponents.push_unique(if top.negative { -times } else { times })
-      return raised.pow(times)
-    }
+  divides = exponent_value.is_negative_number()
+  raised = if divides { invert(base_value, base, edit divisors) } else { base_value }
+  if exponent_value.to_int() is some(times) {
+    @whole_exponents.push_unique(times)
+    return raised.pow(times.abs())
   }
 
   meaning = Meaning { name: power_function, arguments: [base_value, exponent_value] }
   @intern(meaning, :power(base, exponent))
 }
 
+fn Symbols.call_value(
+  edit self,
+  name: Text,
+  written: List<Expr>,
+  edit divisors: List<Poly>,
+) -> Ratio {
+  claim if succeeds {
+    every world: World, point: Point {
+      if @fit(world, point) {
+        (old self).fit(world, point)
+          and is_reduction(result, :call(name, written), old divisors, divisors, world, point)
+      }
+    }
+  }
+
+  var arguments = List<Ratio>()
+  for done, argument in written {
+    invariant arguments.size == done
+    invariant every world: World, point: Point {
+      if @fit(world, point) {
+        is_right = every at in 0..done { arguments[at].at(point) == world.value(written[at]) }
+        (old self).fit(world, point)
+          and (if are_nonzero(divisors, point) {
+            are_nonzero(old divisors, point)
+              and is_right
+              and every at in 0..done { world.defines(written[at], :numeric) }
+          })
+          and (if world.defines(:call(name, written), :all) {
+            is_right and are_nonzero(divisors, point) == are_nonzero(old divisors, point)
+          })
+      }
+    }
+
+    arguments.push(@value_of(argument, edit divisors))
+  }
+
+  @intern(Meaning { name, arguments }, :call(name, written))
+}
+
+fn Symbols.sum_value(edit self, addends: List<Addend>, edit divisors: List<Poly>) -> Ratio {
+  claim if succeeds and is_numeric(:sum(addends)) { result.is_constant() }
+  claim if succeeds {
+    every world: World, point: Point {
+      if @fit(world, point) {
+        (old self).fit(world, point)
+          and is_reduction(result, :sum(addends), old divisors, divisors, world, point)
+      }
+    }
+  }
+
+  var sum = Ratio.whole(Poly.zero())
+  for done, addend in addends {
+    invariant if is_numeric(:sum(addends)) { sum.is_constant() }
+    invariant every world: World, point: Point {
+      if @fit(world, point) {
+        is_right = sum.has_value(world.sum(addends, done), point)
+        (old self).fit(world, point)
+          and (if are_nonzero(divisors, point) {
+            are_nonzero(old divisors, point)
+              and is_right
+              and every at in 0..done { world.defines(addends[at].expr, :numeric) }
+          })
+          and (if world.defines(:sum(addends), :all) {
+            is_right and are_nonzero(divisors, point) == are_nonzero(old divisors, point)
+          })
+      }
+    }
+
+    value = @value_of(addend.expr, edit divisors)
+    sum = if addend.is_negative { sum.sub(value) } else { sum.add(value) }
+  }
+
+  sum
+}
+
+fn Symbols.product_value(edit self, factors: List<Factor>, edit divisors: List<Poly>) -> Ratio {
+  claim if succeeds and is_numeric(:product(factors)) { result.is_constant() }
+  claim if succeeds {
+    every world: World, point: Point {
+      if @fit(world, point) {
+        (old self).fit(world, point)
+          and is_reduction(result, :product(factors), old divisors, divisors, world, point)
+      }
+    }
+  }
+
+  var product = Ratio.whole(Poly.one())
+  for done, factor in factors {
+    invariant if is_numeric(:product(factors)) { product.is_constant() }
+    invariant every world: World, point: Point {
+      if @fit(world, point) {
+        is_right = product.has_value(world.product(factors, done), point)
+        (old self).fit(world, point)
+          and (if are_nonzero(divisors, point) {
+            are_nonzero(old divisors, point) and is_right and every at in 0..done {
+              world.defines(factors[at].expr, :numeric)
+                and not (factors[at].divides and world.value(factors[at].expr).is_zero())
+            }
+          })
+          and (if world.defines(:product(factors), :all) {
+            is_right and are_nonzero(divisors, point) == are_nonzero(old divisors, point)
+          })
+      }
+    }
+
+    value = @value_of(factor.expr, edit divisors)
+    product =
+      product.mul(if factor.divides { invert(value, factor.expr, edit divisors) } else { value })
+  }
+
+  product
+}
+
 fn Symbols.value_of(edit self, expr: Expr, edit divisors: List<Poly>) -> Ratio {
+  claim if succeeds and is_numeric(expr) { result.is_constant() }
+  claim if succeeds {
+    every world: World, point: Point {
+      if @fit(world, point) {
+        (old self).fit(world, point)
+          and is_reduction(result, expr, old divisors, divisors, world, point)
+      }
+    }
+  }
+
   match expr {
     :number(number) => number_value(number)
     :name(name) => @intern(Meaning { name }, expr)
-    :call(name, written) => {
-      arguments = written.map(argument => @value_of(argument, edit divisors))
-      @intern(Meaning { name, arguments }, expr)
-    }
-    :sum(addends) => {
-      var sum = Ratio.whole(Poly.zero())
-      for addend in addends {
-        value = @value_of(addend.expr, edit divisors)
-        sum = if addend.is_negative { sum.sub(value) } else { sum.add(value) }
-      }
-
-      sum
-    }
-    :product(factors) => {
-      var product = Ratio.whole(Poly.one())
-      for factor in factors {
-        value = @value_of(factor.expr, edit divisors)
-        product = product.mul(
-          if factor.divides { invert(value, factor.expr, edit divisors) } else { value }
-        )
-      }
-
-      product
-    }
+    :call(name, arguments) => @call_value(name, arguments, edit divisors)
+    :sum(addends) => @sum_value(addends, edit divisors)
+    :product(factors) => @product_value(factors, edit divisors)
     :power(base, exponent) => @power_value(base, exponent, edit divisors)
   }
 }
 
 pub fn Symbols.reduce(edit self, expr: Expr) -> Reduced {
+  claim if succeeds {
+    every world: World, point: Point {
+      if @fit(world, point) {
+        (old self).fit(world, point) and result.stands_for(expr, world, point)
+      }
+    }
+  }
+
   var divisors = List<Poly>()
   value = @value_of(expr, edit divisors)
   Reduced { value, divisors }
@@ -118,9 +307,23 @@ pub fn Symbols.reduce(edit self, expr: Expr) -> Reduced {
 
 // Reduces the left side minus the right, so the equation holds where the value is zero.
 pub fn Symbols.reduce_equation(edit self, equation: Equation) -> Reduced {
+  claim if succeeds {
+    every world: World, point: Point {
+      if @fit(world, point) {
+        (old self).fit(world, point) and result.decides(equation, world, point)
+      }
+    }
+  }
+
   var divisors = List<Poly>()
   left = @value_of(equation.left, edit divisors)
   right = @value_of(equation.right, edit divisors)
+  prove every point: Point {
+    left.at(point).sub(right.at(point)).is_zero() == (left.at(point) == right.at(point))
+  } by {
+    subtraction_undoes_addition(left.at(point), right.at(point))
+  }
+
   Reduced { value: left.sub(right), divisors }
 }
 

@@ -1,0 +1,98 @@
+// What written expressions mean, in the words that the claims use. None of this runs, and it calls
+// none of the program's code, so it's what a reader has to agree with to believe those claims.
+import /src/algebra/rational { Rational, whole }
+import ./expr { Addend, Equation, Expr, Factor }
+
+pub spec data Entry { name: Text, arguments: List<Rational>, value: Rational }
+
+// A value for each variable, and for each function at any arguments. Those that aren't listed are
+// 0. A claim about every world can believe nothing of a function, except that it is one.
+pub spec data World { entries: List<Entry> }
+
+spec fn World.look_up(self, name: Str, arguments: [Rational]) -> Rational {
+  opaque
+
+  entry = @entries.first_where(each => each.name == name and each.arguments == arguments)
+  entry?.value else whole(0)
+}
+
+pub spec fn whole_power(base: Rational, exponent: Int) -> Rational {
+  if exponent < 0 { base.inverse().pow(-exponent) } else { base.pow(exponent) }
+}
+
+// A variable is a function of no arguments. A power is the function "^", of which one thing is
+// known: a whole exponent means repeated multiplication or division.
+pub spec fn World.apply(self, name: Str, arguments: [Rational]) -> Rational {
+  if name == "^"
+      and arguments is [base, exponent]
+      and exponent.bottom == 1
+      and not (base.is_zero() and exponent.is_negative()) {
+    whole_power(base, exponent.top)
+  } else {
+    @look_up(name, arguments)
+  }
+}
+
+pub spec fn World.value(self, expr: Expr) -> Rational {
+  match expr {
+    :number(number) => whole(number.digits.value()).mul(whole_power(whole(10), number.exponent))
+    :name(name) => @apply(name, [])
+    :call(name, arguments) => @apply(name, arguments.map(argument => @value(argument)))
+    :sum(addends) => @sum(addends, addends.size)
+    :product(factors) => @product(factors, factors.size)
+    :power(base, exponent) => @apply("^", [@value(base), @value(exponent)])
+  }
+}
+
+// The sum of the first `count` addends.
+pub spec fn World.sum(self, addends: [Addend], count: Int) -> Rational {
+  if not (0 < count <= addends.size) { return whole(0) }
+  (rest, last) = (@sum(addends, count - 1), @value(addends[count - 1].expr))
+  if addends[count - 1].is_negative { rest.sub(last) } else { rest.add(last) }
+}
+
+pub spec fn World.product(self, factors: [Factor], count: Int) -> Rational {
+  if not (0 < count <= factors.size) { return whole(1) }
+  (rest, last) = (@product(factors, count - 1), @value(factors[count - 1].expr))
+  if factors[count - 1].divides { rest.over(last) } else { rest.mul(last) }
+}
+
+// Says that it's made of numbers and + - * / alone, as -2 and -1/3 are.
+pub spec fn is_numeric(expr: Expr) -> Bool {
+  match expr {
+    :number(_) => true
+    :sum(addends) => every addend in addends { is_numeric(addend.expr) }
+    :product(factors) => every factor in factors { is_numeric(factor.expr) }
+    :name(_) | :call(_, _) | :power(_, _) => false
+  }
+}
+
+// Which negative exponents count as a division. NOTES.md asks no reason for the one in e^(-m*x).
+pub spec type Exponents = all | numeric
+
+// Says that nothing in the expression is a division by zero, however deep it is, and even if it
+// would cancel.
+pub spec fn World.defines(self, expr: Expr, counted: Exponents) -> Bool {
+  match expr {
+    :number(_) | :name(_) => true
+    :call(_, arguments) => every argument in arguments { @defines(argument, counted) }
+    :sum(addends) => every addend in addends { @defines(addend.expr, counted) }
+    :product(factors) => every factor in factors {
+      @defines(factor.expr, counted) and not (factor.divides and @value(factor.expr).is_zero())
+    }
+    :power(base, exponent) => {
+      divides = @value(exponent).is_negative() and (counted is :all or is_numeric(exponent))
+      @defines(base, counted)
+        and @defines(exponent, counted)
+        and not (divides and @value(base).is_zero())
+    }
+  }
+}
+
+pub spec fn World.defines_sides(self, equation: Equation, counted: Exponents) -> Bool {
+  @defines(equation.left, counted) and @defines(equation.right, counted)
+}
+
+pub spec fn World.balances(self, equation: Equation) -> Bool {
+  @value(equation.left) == @value(equation.right)
+}
