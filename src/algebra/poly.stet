@@ -48,6 +48,12 @@ pub spec fn are_constant(terms: [Term]) -> Bool {
   every term in terms { term.symbols.is_empty() }
 }
 
+pub spec fn have_symbols_below(terms: [Term], limit: Int) -> Bool {
+  every term in terms {
+    every symbol in term.symbols { symbol < limit }
+  }
+}
+
 pub spec fn are_nonzero(polys: [Poly], point: Point) -> Bool {
   every poly in polys { not poly.at(point).is_zero() }
 }
@@ -272,6 +278,12 @@ pub fn Poly.symbols(self) -> List<Symbol> {
   var symbols = @terms.flat_map(term => term.symbols).sorted()
   symbols.dedup()
   symbols
+}
+
+pub fn Poly.has_symbols_below(self, limit: Int) -> Bool {
+  claim result == have_symbols_below(@terms, limit)
+
+  @terms.all(term => term.symbols.all(symbol => symbol < limit))
 }
 
 pub fn Poly.has_symbol(self, symbol: Symbol) -> Bool {

@@ -64,3 +64,22 @@ proof fn order_is_ignored(terms: [Term], others: [Term], point: Point) {
     }
   }
 }
+
+proof fn products_ignore_later_symbols(symbols: [Symbol], point: Point, later: Point) {
+  require every symbol in symbols { symbol < point.size }
+  claim product_at(symbols, point + later) == product_at(symbols, point)
+
+  if symbols.size > 0 {
+    products_ignore_later_symbols(symbols[..symbols.size - 1], point, later)
+  }
+}
+
+pub proof fn sums_ignore_later_symbols(terms: [Term], point: Point, later: Point) {
+  require have_symbols_below(terms, point.size)
+  claim sum_at(terms, point + later) == sum_at(terms, point)
+
+  if terms.last() is some(last) {
+    sums_ignore_later_symbols(terms[..terms.size - 1], point, later)
+    products_ignore_later_symbols(last.symbols, point, later)
+  }
+}

@@ -1,8 +1,15 @@
 // Reduces written expressions to ratios of polynomials, and notes what they divide by.
+part reduction_lemmas
+
 import big { Integer }
-import /src/algebra/poly { Point, Poly, Symbol, Term, are_nonzero, symbol_at }
+import /src/algebra/poly {
+  Point, Poly, Symbol, Term, are_nonzero, have_symbols_below, product_at, sum_at,
+  sums_ignore_later_symbols, symbol_at,
+}
 import /src/algebra/ratio { Ratio }
-import /src/algebra/rational { powers_of_one, quotients_raise, subtraction_undoes_addition, whole }
+import /src/algebra/rational {
+  Rational, powers_of_one, products_regroup, quotients_raise, subtraction_undoes_addition, whole,
+}
 import /src/syntax/truth { World, is_numeric, whole_power }
 import /src/syntax/expr { Addend, Equation, Expr, Factor, Number, whole_number }
 
@@ -22,14 +29,49 @@ pub type Symbols {
   numbers: Map<Meaning, Symbol> = Map(),
 }
   claim every meaning, symbol in @numbers { @meanings.get(symbol) == meaning }
+  claim every symbol, meaning in @meanings { meaning.is_built_below(symbol) }
+  claim @spellings.size == @meanings.size and are_spelled_by(@meanings, @spellings)
 
-pub spec fn Meaning.value(self, world: World, point: Point) -> rational.Rational {
+spec fn Meaning.is_built_below(self, limit: Int) -> Bool {
+  every argument in @arguments {
+    have_symbols_below(argument.numerator.terms, limit)
+      and have_symbols_below(argument.denominator.terms, limit)
+  }
+}
+
+pub spec fn Meaning.value(self, world: World, point: Point) -> Rational {
   world.apply(@name, @arguments.map(argument => argument.at(point)))
 }
 
 // Says that the point gives each symbol the value that its meaning has in this world.
+spec fn meanings_fit(meanings: [Meaning], world: World, point: Point) -> Bool {
+  every symbol, meaning in meanings { symbol_at(symbol, point) == meaning.value(world, point) }
+}
+
 pub spec fn Symbols.fit(self, world: World, point: Point) -> Bool {
-  every symbol, meaning in @meanings { symbol_at(symbol, point) == meaning.value(world, point) }
+  meanings_fit(@meanings, world, point)
+}
+
+// Every world has a point that fits, so what's true at all such points is true in all worlds.
+pub spec fn Symbols.point_in(self, world: World) -> Point {
+  opaque
+
+  claim @fit(world, result)
+
+  point_of(@meanings, world)
+}
+
+// A spelling may divide by zero where its symbol has a value, as f(x/x) does for f(1).
+spec fn are_spelled_by(meanings: [Meaning], spellings: [Expr]) -> Bool {
+  opaque
+
+  every world: World, point: Point {
+    if meanings_fit(meanings, world, point) {
+      every symbol, spelling in spellings {
+        if world.defines(spelling, :all) { world.value(spelling) == symbol_at(symbol, point) }
+      }
+    }
+  }
 }
 
 // Says that `value` is right for an expression, and that `after` adds its divisors to `before`: if
@@ -74,6 +116,17 @@ pub data DividesByZero { divisor: Expr }
 pub fn Symbols.new() -> Symbols { Symbols {} }
 
 fn Symbols.intern(edit self, meaning: Meaning, spelling: Expr) -> Ratio {
+  require every argument in meaning.arguments {
+    argument.numerator.has_symbols_below(@meanings.size)
+      and argument.denominator.has_symbols_below(@meanings.size)
+  }
+
+  proved require every world: World, point: Point {
+    if @fit(world, point) and world.defines(spelling, :all) {
+      meaning.value(world, point) == world.value(spelling)
+    }
+  }
+
   claim every world: World, point: Point {
     if @fit(world, point) {
       (old self).fit(world, point) and result.has_value(meaning.value(world, point), point)
@@ -82,8 +135,10 @@ fn Symbols.intern(edit self, meaning: Meaning, spelling: Expr) -> Ratio {
 
   symbol = @numbers.get_or_insert(meaning, @meanings.size)
   if symbol == @meanings.size {
+    proof unfold are_spelled_by(@meanings, @spellings)
     @meanings.push(meaning)
     @spellings.push(spelling)
+    proof unfold are_spelled_by(@meanings, @spellings)
   }
 
   Ratio.whole(Poly.symbol(symbol))
@@ -327,23 +382,105 @@ pub fn Symbols.reduce_equation(edit self, equation: Equation) -> Reduced {
   Reduced { value: left.sub(right), divisors }
 }
 
+fn Symbols.write_power(self, symbol: Symbol, exponent: Int) -> Factor {
+  require exponent > 0
+  claim not result.divides
+  claim every world: World, point: Point {
+    if @fit(world, point) and world.defines(result.expr, :all) {
+      world.value(result.expr) == symbol_at(symbol, point).pow(exponent)
+    }
+  } by {
+    unfold are_spelled_by(@meanings, @spellings)
+  }
+
+  base = @spellings[symbol]
+  Factor {
+    divides: false,
+    expr: if exponent == 1 { base } else { :power(base, whole_number(exponent)) },
+  }
+}
+
 fn Symbols.write_term(self, term: Term) -> Addend {
-  var factors = List<Expr>()
+  claim every world: World, point: Point {
+    if @fit(world, point) and world.defines(result.expr, :all) {
+      value = world.value(result.expr)
+      term.at(point) == if result.is_negative { value.neg() } else { value }
+    }
+  } by {
+    products_regroup(
+      whole(-1),
+      whole(term.coefficient.magnitude.value()),
+      product_at(term.symbols, point),
+    )
+  }
+
+  var factors = List<Factor>()
   size = term.coefficient.abs()
   if size.to_int() != 1 or term.symbols.is_empty() {
-    factors.push(:number(Number { spelling: size.decimal(), digits: size, exponent: 0 }))
+    number = Number { spelling: size.decimal(), digits: size, exponent: 0 }
+    factors.push(Factor { divides: false, expr: :number(number) })
   }
 
-  for run in term.symbols.chunks_by(symbol => symbol) {
-    base = @spellings[run[0]]
-    factors.push(if run.size == 1 { base } else { :power(base, whole_number(run.size)) })
+  var repeats = 0
+  for at, symbol in term.symbols {
+    invariant repeats >= 0 and (repeats == 0 or at < term.symbols.size)
+    invariant every world: World, point: Point {
+      if @fit(world, point) and world.defines(:product(factors), :all) {
+        pending = if repeats == 0 {
+          whole(1)
+        } else {
+          symbol_at(term.symbols[at], point).pow(repeats)
+        }
+
+        world.product(factors, factors.size).mul(pending)
+          == whole(term.coefficient.magnitude.value()).mul(product_at(term.symbols[..at], point))
+      }
+    }
+
+    prove every world: World, point: Point {
+      if @fit(world, point) and world.defines(:product(factors), :all) {
+        world.product(factors, factors.size).mul(symbol_at(symbol, point).pow(repeats + 1))
+          == whole(term.coefficient.magnitude.value()).mul(product_at(term.symbols[..=at], point))
+      }
+    } by {
+      products_regroup(
+        world.product(factors, factors.size),
+        symbol_at(symbol, point).pow(repeats),
+        symbol_at(symbol, point),
+      )
+      products_regroup(
+        whole(term.coefficient.magnitude.value()),
+        product_at(term.symbols[..at], point),
+        symbol_at(symbol, point),
+      )
+    }
+
+    repeats += 1
+    if term.symbols.get(at + 1) != symbol {
+      factor = @write_power(symbol, replace(edit repeats, 0))
+      proof products_ignore_later_factors(factors, factor, factors.size)
+      factors.push(factor)
+    }
   }
 
-  product: Expr = :product(factors.map(expr => Factor { divides: false, expr }))
-  Addend { is_negative: term.coefficient.negative, expr: product }
+  Addend { is_negative: term.coefficient.negative, expr: :product(factors) }
 }
 
 // Writes a polynomial in the student's own symbols.
 pub fn Symbols.write(self, poly: Poly) -> Expr {
-  if poly.is_zero() { whole_number(0) } else { :sum(poly.terms.map(term => @write_term(term))) }
+  claim every world: World, point: Point {
+    if @fit(world, point) and world.defines(result, :all) { world.value(result) == poly.at(point) }
+  }
+
+  if poly.is_zero() { return whole_number(0) }
+  addends = poly.terms.map(term => @write_term(term))
+  prove every world: World, point: Point {
+    if @fit(world, point) and world.defines(:sum(addends), :all) {
+      world.sum(addends, addends.size) == poly.at(point)
+    }
+  } by {
+    addends_add_up(addends, poly.terms, addends.size, world, point)
+  }
+
+  :sum(addends)
 }
