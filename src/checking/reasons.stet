@@ -1,12 +1,30 @@
 // The recorded reasons that expressions aren't zero.
+part reasons_lemmas
+
+import /src/algebra/rational { Rational, subtraction_undoes_addition, whole }
 import /src/syntax/derivation { Assumption, Mistake, Unreadable }
-import /src/syntax/expr { Equation, Expr, difference }
+import /src/syntax/expr { Addend, Equation, Expr, Factor, difference }
+import /src/syntax/truth { World }
 import ./reduction { Symbols }
 
 // Says that `expr` isn't zero, or is even positive, because of the assumptions at `sources`.
 pub data Reason { expr: Expr, is_positive: Bool, sources: List<Size> }
 
 pub type Reasons { all: List<(Reason, Set<Text>)> }  // each with the names in it
+
+pub spec fn Reason.holds_in(self, world: World) -> Bool {
+  world.is_nonzero(@expr) and if @is_positive { world.value(@expr).is_positive() }
+}
+
+pub spec fn Reasons.hold_in(self, world: World) -> Bool {
+  every entry in @all { entry.0.holds_in(world) }
+}
+
+spec fn are_positive(positives: Map<Expr, List<Size>>, world: World) -> Bool {
+  every expr, _ in positives {
+    world.defines(expr, :all) and world.value(expr).is_positive()
+  }
+}
 
 // Returns the sides of a comparison with the larger one first, or none if it doesn't order them.
 fn larger_and_smaller(assumption: Assumption) -> (Expr, Expr)? {
@@ -29,6 +47,14 @@ fn impossibility(assumption: Assumption) -> Text? {
 
 // Returns the assumptions that show `expr` isn't negative, or none if that isn't plain to see.
 fn never_negative(expr: Expr, positives: Map<Expr, List<Size>>) -> List<Size>? {
+  claim if result is not none {
+    every world: World {
+      if are_positive(positives, world) { not world.value(expr).is_negative() }
+    }
+  } by {
+    parts_give_sign(expr, world)
+  }
+
   if positives.get(expr) is some(known) { return known }
   is_built_from_parts = match expr {
     :number(_) | :product(_) => true
@@ -38,12 +64,26 @@ fn never_negative(expr: Expr, positives: Map<Expr, List<Size>>) -> List<Size>? {
 
   if not is_built_from_parts { return none }
   var sources = Set<Size>()
-  for part in expr.parts() { sources.extend(try never_negative(part, positives)) }
+  parts = expr.parts()
+  for done, part in parts {
+    invariant every world: World {
+      if are_positive(positives, world) {
+        every each in parts[..done] { not world.value(each).is_negative() }
+      }
+    }
+
+    sources.extend(try never_negative(part, positives))
+  }
+
   sources.keys()
 }
 
 // Whatever is above a number that isn't negative is positive, as r2 is if r2 > r1 and r1 > 0.
 fn find_positives(assumptions: [Assumption]) -> Map<Expr, List<Size>> {
+  claim every world: World {
+    if world.meets_all(assumptions) { are_positive(result, world) }
+  }
+
   var positives = Map<Expr, List<Size>>()
   loop {
     known = positives.size
@@ -51,6 +91,14 @@ fn find_positives(assumptions: [Assumption]) -> Map<Expr, List<Size>> {
       (larger, smaller) = larger_and_smaller(assumption) else continue
       sources = never_negative(smaller, positives) else continue
       if positives.get(larger) is some(other) and other.size <= sources.size + 1 { continue }
+      prove every world: World {
+        if world.meets(assumption) and not world.value(smaller).is_negative() {
+          world.value(larger).is_positive()
+        }
+      } by {
+        subtraction_undoes_addition(world.value(larger), world.value(smaller))
+      }
+
       positives[larger] = sources + [at]
     }
 
@@ -69,6 +117,12 @@ fn names_in(nodes: [Expr]) -> Set<Text> {
 
 // Fails if an assumption is false in itself, since anything would follow from that.
 pub fn Reasons.new(assumptions: [Assumption]) -> Reasons {
+  claim if succeeds {
+    every world: World {
+      if world.meets_all(assumptions) { result.hold_in(world) }
+    }
+  }
+
   mistakes = assumptions.filter_map(each => {
     Mistake { row: each.row, column: none, message: "{each.text()} {try impossibility(each)}" }
   })
@@ -78,6 +132,13 @@ pub fn Reasons.new(assumptions: [Assumption]) -> Reasons {
   var all =
     find_positives(assumptions).map((expr, sources) => Reason { expr, is_positive: true, sources })
   for at, each in assumptions {
+    invariant every world: World {
+      if world.meets_all(assumptions) {
+        every reason in all { reason.holds_in(world) }
+      }
+    }
+
+    proof sides_differ(each)
     all.push(Reason { expr: difference(each.left, each.right), is_positive: false, sources: [at] })
   }
 
@@ -86,6 +147,12 @@ pub fn Reasons.new(assumptions: [Assumption]) -> Reasons {
 
 // Returns the reasons that could bear on some equations.
 pub fn Reasons.about(self, equations: [Equation]) -> List<Reason> {
+  claim every world: World {
+    if @hold_in(world) {
+      every reason in result { reason.holds_in(world) }
+    }
+  }
+
   names = names_in(equations.flat_map(equation => equation.nodes()))
   @all.filter_map(((reason, own_names)) => {
     if own_names.is_empty() or names.has_any(own_names) { reason } else { none }

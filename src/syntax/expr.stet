@@ -2,7 +2,7 @@
 import big { Integer }
 
 // The value is exactly digits * 10^exponent.
-pub data Number { spelling: Text, digits: Integer, exponent: Int }
+pub data Number { spelling: Text, digits: Integer, exponent: Int } where not digits.negative
 
 pub data Addend { is_negative: Bool, expr: Expr }
 pub data Factor { divides: Bool, expr: Expr }

@@ -1,6 +1,7 @@
 // What written expressions mean, in the words that the claims use. None of this runs, and it calls
 // none of the program's code, so it's what a reader has to agree with to believe those claims.
 import /src/algebra/rational { Rational, whole }
+import ./derivation { Assumption }
 import ./expr { Addend, Equation, Expr, Factor }
 
 pub spec data Entry { name: Text, arguments: List<Rational>, value: Rational }
@@ -95,4 +96,31 @@ pub spec fn World.defines_sides(self, equation: Equation, counted: Exponents) ->
 
 pub spec fn World.balances(self, equation: Equation) -> Bool {
   @value(equation.left) == @value(equation.right)
+}
+
+pub spec fn World.satisfies(self, equation: Equation) -> Bool {
+  @defines_sides(equation, :all) and @balances(equation)
+}
+
+pub spec fn World.satisfies_all(self, equations: [Equation]) -> Bool {
+  every equation in equations { @satisfies(equation) }
+}
+
+pub spec fn World.is_nonzero(self, expr: Expr) -> Bool {
+  @defines(expr, :all) and not @value(expr).is_zero()
+}
+
+pub spec fn World.meets(self, assumption: Assumption) -> Bool {
+  (left, right) = (@value(assumption.left), @value(assumption.right))
+  @defines(assumption.left, :all)
+    and @defines(assumption.right, :all)
+    and match assumption.relation {
+      :differs => left != right
+      :above => left.sub(right).is_positive()
+      :below => right.sub(left).is_positive()
+    }
+}
+
+pub spec fn World.meets_all(self, assumptions: [Assumption]) -> Bool {
+  every assumption in assumptions { @meets(assumption) }
 }
