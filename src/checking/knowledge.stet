@@ -1,11 +1,13 @@
 // What a step may rely on: the lines that it cites, and the reasons that things aren't zero.
 import big { Integer }
 import /src/algebra/factoring { factors }
-import /src/algebra/poly { Point, Poly, Symbol }
+import /src/algebra/poly { Point, Poly, Symbol, are_nonzero, symbol_at }
 import /src/algebra/ratio { Ratio }
+import /src/algebra/rational { subtraction_undoes_addition }
 import /src/logic/refutation { Facts }
 import /src/logic/search { is_impossible, refute }
 import /src/syntax/expr { Equation, Expr }
+import /src/syntax/truth { World, whole_power }
 import ./reasons { Reason }
 import ./reduction { Meaning, Reduced, Symbols, power_function }
 
@@ -13,6 +15,11 @@ pub type Knowledge {
   pub readonly symbols: Symbols,
   pub readonly facts: Facts = Facts {},
   sources: Map<Poly, List<Size>> = Map(),  // the assumptions that each fact rests on, if any
+}
+
+// Says that the point gives the symbols their values in this world, and that the facts hold there.
+pub spec fn Knowledge.is_true_at(self, world: World, point: Point) -> Bool {
+  @symbols.fit(world, point) and @facts.hold_at(point)
 }
 
 pub fn Knowledge.reduce(edit self, expr: Expr) -> Reduced { @symbols.reduce(expr) }
@@ -24,14 +31,41 @@ pub fn Knowledge.reduce_equation(edit self, equation: Equation) -> Reduced {
 pub fn Knowledge.add_zero(edit self, poly: Poly) { @facts.zeros.push(poly) }
 
 pub fn Knowledge.add_nonzero(edit self, poly: Poly, sources: [Size] = []) {
+  claim identical(@symbols, old @symbols)
+  claim every point: Point {
+    @facts.hold_at(point) == ((old @facts).hold_at(point) and not poly.at(point).is_zero())
+  }
+
   if @facts.nonzeros.has(poly) { return }
   @facts.nonzeros.push(poly)
   @sources[poly] = sources
 }
 
+fn Knowledge.add_nonzeros(edit self, polys: [Poly], sources: [Size] = []) {
+  claim identical(@symbols, old @symbols)
+  claim every point: Point {
+    if (old @facts).hold_at(point) and are_nonzero(polys, point) { @facts.hold_at(point) }
+  }
+
+  for poly in polys { @add_nonzero(poly, sources) }
+}
+
 fn Knowledge.add_reason(edit self, reason: Reason) {
+  claim every world: World {
+    if fails { not reason.holds_in(world) }
+  }
+
+  claim if succeeds {
+    every world: World, point: Point {
+      if @symbols.fit(world, point) {
+        (old @symbols).fit(world, point)
+          and if (old @facts).hold_at(point) and reason.holds_in(world) { @facts.hold_at(point) }
+      }
+    }
+  }
+
   value = @reduce(reason.expr).value
-  for factor in factors(value.numerator) { @add_nonzero(factor, reason.sources) }
+  @add_nonzeros(factors(value.numerator), reason.sources)
 
   if reason.is_positive
       and value.denominator == Poly.one()
@@ -42,24 +76,65 @@ fn Knowledge.add_reason(edit self, reason: Reason) {
   }
 }
 
+pub spec fn are_true_in(world: World, reasons: [Reason], cited: [Equation]) -> Bool {
+  world.satisfies_all(cited) and every reason in reasons { reason.holds_in(world) }
+}
+
 // A cited line is taken to be true, so what it divides by isn't zero. If it lacked a reason for
 // that, the fault is its own.
 pub fn Knowledge.new(take symbols: Symbols, reasons: [Reason], cited: [Equation]) -> Knowledge {
-  var knowledge = Knowledge { symbols }
-  lines = cited.map(equation => knowledge.reduce_equation(equation))
-  for reason in reasons { knowledge.add_reason(reason) }
-  for line in lines {
-    knowledge.add_zero(line.value.numerator)
-    for factor in line.divisors.flat_map(divisor => factors(divisor)) {
-      knowledge.add_nonzero(factor)
+  claim every world: World {
+    if are_true_in(world, reasons, cited) {
+      succeeds and every point: Point {
+        if result.symbols.fit(world, point) { result.facts.hold_at(point) }
+      }
     }
+  }
+
+  var knowledge = Knowledge { symbols }, lines = List<Reduced>()
+  for done, equation in cited {
+    invariant lines.size == done and knowledge.facts == Facts {}
+    invariant every world: World, point: Point {
+      if knowledge.symbols.fit(world, point) and world.satisfies_all(cited) {
+        every line in lines { line.is_zero_at(point) }
+      }
+    }
+
+    lines.push(knowledge.reduce_equation(equation))
+  }
+
+  for reason in reasons {
+    invariant every world: World, point: Point {
+      if knowledge.symbols.fit(world, point) and are_true_in(world, reasons, cited) {
+        knowledge.facts.hold_at(point) and every line in lines { line.is_zero_at(point) }
+      }
+    }
+
+    knowledge.add_reason(reason)
+  }
+
+  for line in lines {
+    invariant every world: World, point: Point {
+      if knowledge.symbols.fit(world, point) and are_true_in(world, reasons, cited) {
+        knowledge.facts.hold_at(point) and every each in lines { each.is_zero_at(point) }
+      }
+    }
+
+    knowledge.add_zero(line.value.numerator)
+    knowledge.add_nonzeros(line.divisor_factors())
   }
 
   knowledge.equate_calls()
   knowledge
 }
 
-pub fn Knowledge.is_contradictory(self) -> Bool { is_impossible(@facts) }
+pub fn Knowledge.is_contradictory(self) -> Bool {
+  claim if result {
+    every point: Point { not @facts.hold_at(point) }
+  }
+
+  is_impossible(@facts)
+}
 
 // Returns the assumptions that were used to refute the facts, or none if they weren't refuted.
 fn Knowledge.sources_against(self, facts: Facts) -> List<Size>? {
@@ -99,6 +174,14 @@ pub fn Knowledge.why_nonzero(self, poly: Poly) -> List<Size>? {
 
 // Returns the assumptions that were used to show that two ratios have values, and the same ones.
 fn Knowledge.why_equal(self, a: Ratio, b: Ratio) -> List<Size>? {
+  claim if result is not none {
+    every point: Point {
+      if @facts.hold_at(point) { a.at(point) == b.at(point) }
+    }
+  } by {
+    subtraction_undoes_addition(a.at(point), b.at(point))
+  }
+
   if a == b { return [] }
 
   // This only saves a search: the gap can't be zero unless an equation says something about it.
@@ -111,50 +194,110 @@ fn Knowledge.why_equal(self, a: Ratio, b: Ratio) -> List<Size>? {
 }
 
 fn Knowledge.why_same_arguments(self, first: Meaning, second: Meaning) -> List<Size>? {
+  claim if result is not none {
+    every world: World, point: Point {
+      if @facts.hold_at(point) { first.value(world, point) == second.value(world, point) }
+    }
+  }
+
   if first.name != second.name or first.arguments.size != second.arguments.size { return none }
 
   var used = List<Size>()
   for at, argument in first.arguments {
+    invariant every point: Point {
+      if @facts.hold_at(point) {
+        every i in 0..at {
+          first.arguments[i].at(point) == second.arguments[i].at(point)
+        }
+      }
+    }
+
     used.append(try @why_equal(argument, second.arguments[at]))
   }
 
   used
 }
 
-fn Knowledge.add_equality(edit self, equality: Poly, sources: [Size]) {
+fn Knowledge.add_equality(edit self, symbol: Symbol, value: Ratio, sources: [Size]) {
+  claim identical(@symbols, old @symbols)
+  claim every point: Point {
+    if (old @facts).hold_at(point) and value.has_value(symbol_at(symbol, point), point) {
+      @facts.hold_at(point)
+    }
+  } by {
+    subtraction_undoes_addition(value.at(point), value.at(point))
+  }
+
+  equality = Ratio.whole(Poly.symbol(symbol)).sub(value).numerator
   if @facts.zeros.has(equality) { return }
   @add_zero(equality)
   @sources[equality] = sources
 }
 
 fn Knowledge.equate_with_earlier(edit self, call: Symbol) {
+  claim identical(@symbols, old @symbols)
+  claim every world: World, point: Point {
+    if (old self).is_true_at(world, point) { @facts.hold_at(point) }
+  }
+
   for earlier in 0..call {
+    invariant identical(@symbols, old @symbols)
+    invariant every world: World, point: Point {
+      if (old self).is_true_at(world, point) { @facts.hold_at(point) }
+    }
+
     sources = @why_same_arguments(@symbols.meanings[earlier], @symbols.meanings[call]) else continue
-    @add_equality(Poly.symbol(call).sub(Poly.symbol(earlier)), sources)
+    @add_equality(call, Ratio.whole(Poly.symbol(earlier)), sources)
   }
 }
 
 // r^n is opaque only until n turns out to be a whole number.
 fn Knowledge.expand_power(edit self, power: Symbol) {
+  require power < @symbols.meanings.size and @symbols.meanings[power].name == power_function
+  claim identical(@symbols, old @symbols)
+  claim every world: World, point: Point {
+    if (old self).is_true_at(world, point) { @facts.hold_at(point) }
+  }
+
   parts = copy @symbols.meanings[power].arguments
   [base, exponent] = parts else panic("a power has two parts")
   for whole in copy @symbols.whole_exponents {
+    invariant identical(@symbols, old @symbols)
+    invariant every world: World, point: Point {
+      if (old self).is_true_at(world, point) { @facts.hold_at(point) }
+    }
+
     sources =
       @why_equal(exponent, Ratio.whole(Poly.constant(Integer.from_int(whole)))) else continue
     divisor = if whole < 0 { base.numerator.mul(base.denominator) } else { base.denominator }
     if divisor.is_zero() { continue }
     defined = @why_nonzero(divisor) else continue
     value = if whole < 0 { base.reciprocal().pow(-whole) } else { base.pow(whole) }
-    @add_equality(Ratio.whole(Poly.symbol(power)).sub(value).numerator, sources + defined)
+    @add_equality(power, value, sources + defined)
   }
 }
 
 // Adds the one thing that's known about functions: equal arguments give equal values. That's what
 // lets a substitution reach inside a call.
 pub fn Knowledge.equate_calls(edit self) {
+  claim identical(@symbols, old @symbols)
+  claim every world: World, point: Point {
+    if (old self).is_true_at(world, point) { @facts.hold_at(point) }
+  }
+
   loop {
+    invariant identical(@symbols, old @symbols)
+    invariant every world: World, point: Point {
+      if (old self).is_true_at(world, point) { @facts.hold_at(point) }
+    }
+
     known = @facts.zeros.size
     for symbol in 0..@symbols.meanings.size {
+      invariant identical(@symbols, old @symbols)
+      invariant every world: World, point: Point {
+        if (old self).is_true_at(world, point) { @facts.hold_at(point) }
+      }
+
       if @symbols.meanings[symbol].arguments.is_empty() { continue }
       @equate_with_earlier(symbol)
       if @symbols.meanings[symbol].name == power_function { @expand_power(symbol) }

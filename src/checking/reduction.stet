@@ -2,6 +2,7 @@
 part reduction_lemmas
 
 import big { Integer }
+import /src/algebra/factoring
 import /src/algebra/poly {
   Point, Poly, Symbol, Term, are_nonzero, have_symbols_below, product_at, sum_at,
   sums_ignore_later_symbols, symbol_at,
@@ -100,6 +101,10 @@ pub spec fn Reduced.stands_for(self, expr: Expr, world: World, point: Point) -> 
   is_reduction(@value, expr, [], @divisors, world, point)
 }
 
+pub spec fn Reduced.is_zero_at(self, point: Point) -> Bool {
+  are_nonzero(@divisors, point) and @value.numerator.at(point).is_zero()
+}
+
 // Says that the divisors are the equation's, and that the numerator is zero just where it holds.
 pub spec fn Reduced.decides(self, equation: Equation, world: World, point: Point) -> Bool {
   if are_nonzero(@divisors, point) {
@@ -108,6 +113,21 @@ pub spec fn Reduced.decides(self, equation: Equation, world: World, point: Point
   } else {
     not world.defines_sides(equation, :all)
   }
+}
+
+pub fn Reduced.divisor_factors(self) -> List<Poly> {
+  claim every point: Point { are_nonzero(result, point) == are_nonzero(@divisors, point) }
+
+  var all = List<Poly>()
+  for done, divisor in @divisors {
+    invariant every point: Point {
+      are_nonzero(all, point) == are_nonzero(@divisors[..done], point)
+    }
+
+    all.append(factoring.factors(divisor))
+  }
+
+  all
 }
 
 // The divisor is zero whatever its symbols stand for.
@@ -174,6 +194,7 @@ fn number_value(number: Number) -> Ratio {
 
 // Every division comes through here, so none escapes the list, even if its divisor later cancels.
 fn invert(value: Ratio, written: Expr, edit divisors: List<Poly>) -> Ratio {
+  claim fails == value.numerator.is_zero()
   claim if succeeds and value.is_constant() { result.is_constant() }
   claim if succeeds {
     every point: Point {
@@ -189,12 +210,14 @@ fn invert(value: Ratio, written: Expr, edit divisors: List<Poly>) -> Ratio {
 }
 
 fn Symbols.power_value(edit self, base: Expr, exponent: Expr, edit divisors: List<Poly>) -> Ratio {
-  claim if succeeds {
-    every world: World, point: Point {
-      if @fit(world, point) {
-        (old self).fit(world, point)
-          and is_reduction(result, :power(base, exponent), old divisors, divisors, world, point)
-      }
+  claim every world: World, point: Point {
+    if @fit(world, point) {
+      (old self).fit(world, point)
+        and if succeeds {
+          is_reduction(result, :power(base, exponent), old divisors, divisors, world, point)
+        } else {
+          not world.defines(:power(base, exponent), :all)
+        }
     }
   }
 
@@ -218,12 +241,14 @@ fn Symbols.call_value(
   written: List<Expr>,
   edit divisors: List<Poly>,
 ) -> Ratio {
-  claim if succeeds {
-    every world: World, point: Point {
-      if @fit(world, point) {
-        (old self).fit(world, point)
-          and is_reduction(result, :call(name, written), old divisors, divisors, world, point)
-      }
+  claim every world: World, point: Point {
+    if @fit(world, point) {
+      (old self).fit(world, point)
+        and if succeeds {
+          is_reduction(result, :call(name, written), old divisors, divisors, world, point)
+        } else {
+          not world.defines(:call(name, written), :all)
+        }
     }
   }
 
@@ -253,12 +278,14 @@ fn Symbols.call_value(
 
 fn Symbols.sum_value(edit self, addends: List<Addend>, edit divisors: List<Poly>) -> Ratio {
   claim if succeeds and is_numeric(:sum(addends)) { result.is_constant() }
-  claim if succeeds {
-    every world: World, point: Point {
-      if @fit(world, point) {
-        (old self).fit(world, point)
-          and is_reduction(result, :sum(addends), old divisors, divisors, world, point)
-      }
+  claim every world: World, point: Point {
+    if @fit(world, point) {
+      (old self).fit(world, point)
+        and if succeeds {
+          is_reduction(result, :sum(addends), old divisors, divisors, world, point)
+        } else {
+          not world.defines(:sum(addends), :all)
+        }
     }
   }
 
@@ -289,12 +316,14 @@ fn Symbols.sum_value(edit self, addends: List<Addend>, edit divisors: List<Poly>
 
 fn Symbols.product_value(edit self, factors: List<Factor>, edit divisors: List<Poly>) -> Ratio {
   claim if succeeds and is_numeric(:product(factors)) { result.is_constant() }
-  claim if succeeds {
-    every world: World, point: Point {
-      if @fit(world, point) {
-        (old self).fit(world, point)
-          and is_reduction(result, :product(factors), old divisors, divisors, world, point)
-      }
+  claim every world: World, point: Point {
+    if @fit(world, point) {
+      (old self).fit(world, point)
+        and if succeeds {
+          is_reduction(result, :product(factors), old divisors, divisors, world, point)
+        } else {
+          not world.defines(:product(factors), :all)
+        }
     }
   }
 
@@ -327,12 +356,14 @@ fn Symbols.product_value(edit self, factors: List<Factor>, edit divisors: List<P
 
 fn Symbols.value_of(edit self, expr: Expr, edit divisors: List<Poly>) -> Ratio {
   claim if succeeds and is_numeric(expr) { result.is_constant() }
-  claim if succeeds {
-    every world: World, point: Point {
-      if @fit(world, point) {
-        (old self).fit(world, point)
-          and is_reduction(result, expr, old divisors, divisors, world, point)
-      }
+  claim every world: World, point: Point {
+    if @fit(world, point) {
+      (old self).fit(world, point)
+        and if succeeds {
+          is_reduction(result, expr, old divisors, divisors, world, point)
+        } else {
+          not world.defines(expr, :all)
+        }
     }
   }
 
@@ -347,6 +378,12 @@ fn Symbols.value_of(edit self, expr: Expr, edit divisors: List<Poly>) -> Ratio {
 }
 
 pub fn Symbols.reduce(edit self, expr: Expr) -> Reduced {
+  claim every world: World {
+    if fails { not world.defines(expr, :all) }
+  } by {
+    prove @fit(world, @point_in(world))
+  }
+
   claim if succeeds {
     every world: World, point: Point {
       if @fit(world, point) {
@@ -362,6 +399,12 @@ pub fn Symbols.reduce(edit self, expr: Expr) -> Reduced {
 
 // Reduces the left side minus the right, so the equation holds where the value is zero.
 pub fn Symbols.reduce_equation(edit self, equation: Equation) -> Reduced {
+  claim every world: World {
+    if fails { not world.defines_sides(equation, :all) }
+  } by {
+    prove @fit(world, @point_in(world))
+  }
+
   claim if succeeds {
     every world: World, point: Point {
       if @fit(world, point) {
