@@ -1,7 +1,7 @@
 // Judges one line against the lines that it cites, whether or not those are right.
-import /src/algebra/factoring { factors }
-import /src/algebra/poly { Poly }
+import /src/algebra/poly { Point, Poly, are_nonzero }
 import /src/syntax/expr { Equation, Expr }
+import /src/syntax/truth { World }
 import ./canceling { canceled_factors }
 import ./knowledge { Knowledge }
 import ./reasons { Reasons }
@@ -15,11 +15,50 @@ pub type Finding =
 
 pub type Doubt = does_not_follow | divides_by_zero(Expr) | impossible_given | too_costly
 
+// Says that a finding is right about this world. One that doubts the step says nothing of it.
+pub spec fn Finding.is_right_in(self, world: World, cited: [Equation], equation: Equation) -> Bool {
+  match self {
+    :sound(_) => world.supports(equation, cited, [])
+    :needs(nonzeros) => nonzeros.size > 0 and world.supports(equation, cited, nonzeros)
+    :unusable_citations => not world.satisfies_all(cited)
+    :doubtful(:impossible_given) => not world.satisfies(equation)
+    :doubtful(_) => true
+  }
+}
+
 // A step that's being judged. `knowledge` includes the `missing` assumptions.
 type Step { knowledge: Knowledge, uses: Set<Size> = Set(), missing: List<Poly> = [] }
 
+spec fn Step.fits(self, world: World, point: Point) -> Bool { @knowledge.symbols.fit(world, point) }
+
+spec fn Step.holds_at(self, point: Point) -> Bool { @knowledge.facts.hold_at(point) }
+
+spec fn Step.is_true_in(self, world: World) -> Bool {
+  every point: Point {
+    if @fits(world, point) { @holds_at(point) }
+  }
+}
+
 // Finds a reason that a factor isn't zero, or else notes that one is missing.
 fn Step.divide_by(edit self, factor: Poly) {
+  claim identical(@knowledge.symbols, old @knowledge.symbols)
+  claim if succeeds {
+    every world: World, point: Point {
+      if @fits(world, point) and (old self).holds_at(point) and not factor.at(point).is_zero() {
+        @holds_at(point)
+      }
+    }
+  }
+
+  claim if succeeds {
+    every point: Point {
+      if are_nonzero(@missing, point) {
+        are_nonzero(old @missing, point)
+          and if (old self).holds_at(point) { not factor.at(point).is_zero() }
+      }
+    }
+  }
+
   reason = @knowledge.why_nonzero(factor)
   @knowledge.add_nonzero(factor)
   @knowledge.equate_calls()  // An argument that divides by the factor now has a value.
@@ -33,51 +72,142 @@ fn Step.divide_by(edit self, factor: Poly) {
   }
 }
 
+fn Step.divide_by_all(edit self, factors: [Poly]) {
+  claim identical(@knowledge.symbols, old @knowledge.symbols)
+  claim if succeeds {
+    every world: World, point: Point {
+      if @fits(world, point) { @has_divided(old self, factors, point) }
+    }
+  }
+
+  for done, factor in factors {
+    invariant identical(@knowledge.symbols, old @knowledge.symbols)
+    invariant every world: World, point: Point {
+      if @fits(world, point) { @has_divided(old self, factors[..done], point) }
+    }
+
+    @divide_by(factor)
+  }
+}
+
+// Says that a factor can only be zero if a missing assumption fails, and that what's known stays
+// true if none is zero.
+spec fn Step.has_divided(self, before: Step, factors: [Poly], point: Point) -> Bool {
+  (if are_nonzero(@missing, point) { are_nonzero(before.missing, point) })
+    and if before.holds_at(point) {
+      if are_nonzero(factors, point) { @holds_at(point) } else { not are_nonzero(@missing, point) }
+    }
+}
+
 // Accounts for an equation's divisors, and returns the polynomial that's zero where it holds.
 fn Step.admit(edit self, equation: Equation) -> Poly {
+  claim if succeeds {
+    every world: World, point: Point {
+      if @fits(world, point)
+          and (old self).is_true_in(world)
+          and (are_nonzero(@missing, point) or world.defines_sides(equation, :all)) {
+        @holds_at(point)
+          and world.defines_sides(equation, :numeric)
+          and result.at(point).is_zero() == world.balances(equation)
+      }
+    }
+  }
+
   reduced = @knowledge.reduce_equation(equation)
   @knowledge.equate_calls()
-  for factor in reduced.divisors.flat_map(divisor => factors(divisor)) { @divide_by(factor) }
+  @divide_by_all(reduced.divisor_factors())
   reduced.value.numerator
 }
 
 fn Step.finding(self) -> Finding {
+  claim result is :sound(_) | :needs(_)
+  claim if result is :sound(_) { @missing.is_empty() }
+  claim if result is :needs(nonzeros) {
+    nonzeros.size > 0 and every world: World, point: Point {
+      if @fits(world, point) and every nonzero in nonzeros { world.is_nonzero(nonzero) } {
+        are_nonzero(@missing, point)
+      }
+    }
+  }
+
   if @missing.is_empty() { return :sound(@uses.keys().sorted()) }
   :needs(@missing.map(poly => @knowledge.symbols.write(poly)))
 }
 
-fn Step.judge_given(take self, equation: Equation) -> Finding {
+fn Step.judge_given(edit self, equation: Equation) -> Finding {
+  claim every world: World {
+    if succeeds and (old self).is_true_in(world) { result.is_right_in(world, [], equation) }
+  } by {
+    prove @fits(world, @knowledge.symbols.point_in(world))
+  }
+
   @knowledge.add_zero(@admit(equation))
   @knowledge.equate_calls()
   if @knowledge.is_contradictory() { :doubtful(:impossible_given) } else { @finding() }
 }
 
-fn Step.judge_derived(take self, equation: Equation) -> Finding {
+// Returns the numerator of each term that's written in an equation.
+fn Step.terms_of(edit self, equation: Equation) -> List<Poly> {
+  claim @missing == old @missing and @knowledge.facts == old @knowledge.facts
+  claim if succeeds {
+    every world: World, point: Point {
+      if @fits(world, point) { (old self).fits(world, point) }
+    }
+  }
+
+  (equation.left.addends() + equation.right.addends()).map(addend => {
+    invariant @missing == old @missing and @knowledge.facts == old @knowledge.facts
+    invariant every world: World, point: Point {
+      if @fits(world, point) { (old self).fits(world, point) }
+    }
+
+    @knowledge.reduce(addend.expr).value.numerator
+  })
+}
+
+fn Step.judge_derived(edit self, equation: Equation) -> Finding {
+  claim if succeeds {
+    result is :sound(_) | :needs(_) | :doubtful(:does_not_follow)
+  }
+
+  claim every world: World, cited: List<Equation> {
+    if succeeds and (if world.satisfies_all(cited) { (old self).is_true_in(world) }) {
+      result.is_right_in(world, cited, equation)
+    }
+  } by {
+    prove @fits(world, @knowledge.symbols.point_in(world))
+  }
+
   goal = @admit(equation)
   if @knowledge.why_zero(goal) is some(sources) {
     @uses.extend(sources)
     return @finding()
   }
 
-  terms = (equation.left.addends() + equation.right.addends()).map(addend => {
-    @knowledge.reduce(addend.expr).value.numerator
-  })
-
+  terms = @terms_of(equation)
   canceled = canceled_factors(@knowledge.facts, goal, terms) else return :doubtful(:does_not_follow)
-  for factor in canceled { @divide_by(factor) }
+  @divide_by_all(canceled)
   @uses.extend(@knowledge.why_zero(goal) else return :doubtful(:does_not_follow))
   @finding()
 }
 
 pub fn judge(reasons: Reasons, cited: [Equation], equation: Equation) -> Finding {
+  claim every world: World {
+    if reasons.hold_in(world) { result.is_right_in(world, cited, equation) }
+  }
+
   relevant = reasons.about(cited + [equation])
   knowledge = Knowledge(Symbols.ordered_like(equation), relevant, cited) catch DividesByZero(_) {
     return :unusable_citations
   }
 
+  prove every world: World {
+    knowledge.symbols.fit(world, knowledge.symbols.point_in(world))
+  }
+
   if knowledge.is_contradictory() { return :unusable_citations }
 
-  step = Step { knowledge }
+  var step = Step { knowledge }
   (if cited.is_empty() {
     step.judge_given(equation)
   } else {

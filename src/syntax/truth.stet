@@ -124,3 +124,11 @@ pub spec fn World.meets(self, assumption: Assumption) -> Bool {
 pub spec fn World.meets_all(self, assumptions: [Assumption]) -> Bool {
   every assumption in assumptions { @meets(assumption) }
 }
+
+// Says that the cited lines give an equation, in this world, unless one of `nonzeros` is zero. It
+// divides by nothing that's zero, and it's true, unless it cites nothing and so is a given.
+pub spec fn World.supports(self, equation: Equation, cited: [Equation], nonzeros: [Expr]) -> Bool {
+  if @satisfies_all(cited) and every nonzero in nonzeros { @is_nonzero(nonzero) } {
+    @defines_sides(equation, :numeric) and (cited.is_empty() or @balances(equation))
+  }
+}
