@@ -42,7 +42,8 @@ fn check(text: Str, time_limit: Duration) -> u8 {
   // What's printed is the review's report, and only a page of given and valid lines passes.
   claim if succeeds and result <= 1 {
     any review(_, _) returned reviewed {
-      io.printed() == report(reviewed)
+      reviewed.derivation == parse_derivation(text)
+        and io.printed() == report(reviewed)
         and (result == 0) == every mark in reviewed.marks { mark is :given | :valid }
     }
   }

@@ -1,4 +1,6 @@
 // Checks a whole derivation.
+part promises
+
 import runtime
 import tasks
 import ./checking/marks { Mark, are_right_marks, mark_lines }
@@ -6,6 +8,7 @@ import ./checking/reasons { Reasons }
 import ./checking/step { Finding, judge }
 import ./slips/advice { Advice, advise }
 import ./syntax/derivation { Derivation }
+import ./syntax/truth { World }
 
 // Each list has an item for each line.
 pub type Review {
@@ -16,6 +19,20 @@ pub type Review {
 }
   claim @marks.size == @derivation.lines.size and @advice.size == @marks.size
   claim are_right_marks(@marks, @derivation.lines, @findings)
+  claim @findings.size == @marks.size
+  claim every at in 0..@marks.size { is_right_about(@derivation, at, @findings[at], @advice[at]) }
+
+// Says that a line's finding, and any correction, are right wherever the assumptions are met.
+spec fn is_right_about(derivation: Derivation, at: Int, finding: Finding, advice: Advice?) -> Bool {
+  line = derivation.lines.get(at) else return false
+  cited = derivation.equations_at(line.cites)
+  every world: World {
+    if world.meets_all(derivation.assumptions) {
+      finding.is_right_in(world, cited, line.equation)
+        and if advice is some(:slip(slip)) { slip.is_right_in(world, cited) }
+    }
+  }
+}
 
 pub fn Review.is_clean(self) -> Bool { @marks.all(mark => mark.is_trusted()) }
 
@@ -47,6 +64,11 @@ pub fn review(take derivation: Derivation, time_limit: Duration) -> Review {
   reasons = within_limits(time_limit, () => Reasons(derivation.assumptions))
   var findings = List<Finding>(), advice = List<Advice?>()
   for at, line in derivation.lines {
+    invariant findings.size == at and advice.size == at
+    invariant every done in 0..at {
+      is_right_about(derivation, done, findings[done], advice[done])
+    }
+
     finding: Finding = within_limits(
       time_limit,
       () => judge(reasons, derivation.cited_by(at), line.equation),

@@ -5,6 +5,7 @@ import /src/checking/reduction { DividesByZero, Symbols }
 import /src/checking/step { Finding, judge }
 import /src/syntax/derivation { Derivation }
 import /src/syntax/expr { Equation, Expr }
+import /src/syntax/truth { World }
 import ./edits { SlipKind, Vocabulary, edits }
 import ./sample { Sample }
 
@@ -18,6 +19,10 @@ pub type Advice =
 // `mended` follows from the cited lines, as long as nothing in `needs` is zero.
 pub data Slip { description: Text, mended: Equation, needs: List<Expr> }
 
+pub spec fn Slip.is_right_in(self, world: World, cited: [Equation]) -> Bool {
+  world.supports(@mended, cited, @needs)
+}
+
 // This filter takes the equation's divisors on trust. It turns away an identity,
 // such as x = x, which follows from anything and so says nothing about the slip.
 fn could_follow(take knowledge: Knowledge, equation: Equation) -> Bool {
@@ -29,6 +34,12 @@ fn could_follow(take knowledge: Knowledge, equation: Equation) -> Bool {
 }
 
 fn find_slip(reasons: Reasons, cited: [Equation], equation: Equation) -> Slip? {
+  claim if result is some(slip) {
+    every world: World {
+      if reasons.hold_in(world) { slip.is_right_in(world, cited) }
+    }
+  }
+
   knowledge = Knowledge(
     Symbols(),
     reasons.about(cited + [equation]),
@@ -93,6 +104,15 @@ fn find_zero_by_givens(reasons: Reasons, givens: [Equation], nonzeros: [Expr]) -
 
 // `finding` is what was found for the line at this position.
 pub fn advise(derivation: Derivation, reasons: Reasons, at: Size, finding: Finding) -> Advice? {
+  require at < derivation.lines.size
+  claim if result is some(:slip(slip)) {
+    every world: World {
+      if reasons.hold_in(world) {
+        slip.is_right_in(world, derivation.equations_at(derivation.lines[at].cites))
+      }
+    }
+  }
+
   match finding {
     :doubtful(:does_not_follow) => {
       explain_gap(reasons, derivation.cited_by(at), derivation.lines[at].equation)

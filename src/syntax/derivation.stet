@@ -21,7 +21,16 @@ pub data Derivation { assumptions: List<Assumption>, lines: List<Line> }
     every cited in line.cites { cited < at }
   }
 
+pub spec fn Derivation.equations_at(self, positions: [Size]) -> List<Equation> {
+  require every at in positions { at < @lines.size }
+
+  positions.map(at => @lines[at].equation)
+}
+
 pub fn Derivation.cited_by(self, at: Size) -> List<Equation> {
+  require at < @lines.size
+  claim result == @equations_at(@lines[at].cites)
+
   @lines[at].cites.map(cited => @lines[cited].equation)
 }
 
