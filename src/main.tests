@@ -164,3 +164,19 @@ test "a product that was read as a function is pointed out" with scenarios {
     """
   expect_report("1. q = k(T1 - T2) given\n2. q = k*T1 - k*T2 by rearranging 1", 1, expected)
 }
+
+test "a divisor is said to be zero by all the givens behind it, unless they conflict"
+    with scenarios {
+  steps = """
+    3. (a - c)*x = (a - c)*y   by combining 1, 2
+    4. x = y                   by rearranging 3
+    """
+  warning = "but the givens make a - c zero"
+  with_tool(() => {
+    expect run_command("", input: "1. a = b given\n2. b = c given\n{steps}").stdout
+      .contains(warning)
+    conflicting = run_command("", input: "1. a = 1 given\n2. a = 2 given\n{steps}").stdout
+    expect conflicting.contains("NEEDS AN ASSUMPTION: a - c != 0")
+      and not conflicting.contains(warning)
+  })
+}

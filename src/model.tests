@@ -100,6 +100,22 @@ fn Reader.sum(edit self) -> Formula {
   left
 }
 
+// Writes it with every operation in parentheses, so that there's only one way to read it.
+pub fn Formula.bracketed(self) -> Text {
+  match self {
+    :number(number) => "({number.top}/{number.bottom})"
+    :name(name) => name
+    :apply(operator, parts) => {
+      texts = parts.map(part => part.bracketed())
+      if "+-*/^".contains(operator) {
+        "({texts.join(operator)})"
+      } else {
+        "{operator}({texts.join(", ")})"
+      }
+    }
+  }
+}
+
 pub data World { a: Value, b: Value, c: Value }
 
 pub fn worlds() -> List<World> {

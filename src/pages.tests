@@ -12,9 +12,14 @@ pub fn PageLine.equation(self) -> Text { "{@left} = {@right}" }
 pub fn Page.text(self) -> Text {
   var text = @assumed.map(each => "assume {each}\n").join("")
   for at, line in @lines {
-    labels = line.cites.map(cited => "{label_of(cited)}").join(", ")
-    method = ["given", "by rearranging", "by combining"][min(line.cites.size, 2)]
-    text.add("{label_of(at)}. {line.equation()} {method} {labels}\n")
+    method = match line.cites.map(cited => label_of(cited)) {
+      [] => "given"
+      [only] => "by rearranging {only}"
+      [first, second] if at % 2 == 0 => "by substituting {second} into {first}"
+      labels => "by combining {labels.map(label => "{label}").join(", ")}"
+    }
+
+    text.add("{label_of(at)}. {line.equation()} {method}\n")
   }
 
   text

@@ -1,3 +1,4 @@
+import /src/model { Statement }
 import /src/syntax/written { equation_of, expr_of }
 
 fn is_identity(text: Str) -> Bool {
@@ -46,4 +47,25 @@ test "functions and fractional powers are opaque" {
       "T(x) = T",
     )
   )
+}
+
+test "any three operators bind as the model says that they do" {
+  operators: List<Text> = ["+", "-", "*", "/", "^", "+-", "--", "*-", "/-", "^-"]
+  sign = each("", "-")
+  for first in operators {
+    for second in operators {
+      for third in operators {
+        text = "{sign}a{first}b{second}c{third}f(a, b)"
+        expect is_identity("{text} = {Statement("{text} = 0").left.bracketed()}")
+      }
+    }
+  }
+}
+
+test "a number is worth what its digits say" (whole: u32, fraction: u64, zeros: u8, power: i8) {
+  decimals = "{"0".repeat(zeros % 8)}{fraction}"
+  worth = "({whole} + {fraction}/10^{decimals.size})"
+  expect is_identity("{whole}.{decimals} = {worth}")
+  expect is_identity("{whole}.{decimals}e{power} = {worth}*10^{power}")
+  expect is_identity("{whole}E+{zeros} = {whole}*10^{zeros}")
 }

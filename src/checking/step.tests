@@ -144,3 +144,13 @@ test "a line that no whole number satisfies is still possible" {
   expect judged("x > 0", line) == "sound"
   expect judged("x > 0", "{line}; x = 1") == "doesn't follow"
 }
+
+test "every assumption that a step rests on is named, however far back it's used" {
+  expect judged("r != 0", "n = -1; y = r^n; z = s^-1; y*r = 1") == "sound r != 0"
+  expect judged("a*b > 0, a > 0, c > 0", "y = 1/(a + c)") == "sound a > 0, c > 0"
+  expect judged("a, b > 0, c > a + 2*b", "y = 1/c") == "sound a > 0, b > 0, c > a + 2*b"
+}
+
+test "an assumption that some values meet isn't refused" {
+  expect judged(each("-1/x > 0", "x - 1 != x", "x^2 < x"), "y = z") == "sound"
+}
