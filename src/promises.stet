@@ -41,6 +41,7 @@ pub proof fn valid_lines_are_true(review: Review, at: Size, world: World) {
     valid_lines_are_true(review, cited, world)
   }
 
+  // The cited lines are true, so this one is.
   trusted_lines_follow(review, at, world)
 }
 

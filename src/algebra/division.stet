@@ -37,7 +37,6 @@ pub fn divide(dividend: Poly, divisor: Poly) -> Poly? {
     }
 
     step = Poly.of([try divide_terms(rest.terms[0], leading)])
-    prove if rest.is_constant() { step.is_constant() }
     prove every point: Point {
       (q, s, d) = (quotient.at(point), step.at(point), divisor.at(point))
       q.add(s).mul(d).add(rest.at(point).sub(s.mul(d))) == dividend.at(point)

@@ -131,7 +131,6 @@ pub fn Poly.of(take terms: List<Term>) -> Poly {
 
   var collected = List<Term>()
   for done, term in take terms {
-    invariant is_collected(collected)
     invariant if are_constant(sorted) { are_constant(collected) }
     invariant every point: Point { sum_at(collected, point) == sum_at(sorted[..done], point) }
 

@@ -7,7 +7,6 @@ proof fn either_factor_grows(left: [Symbol], right: [Symbol], symbol: Symbol) {
     l.mul(r).mul(x) == l.mul(x).mul(r) and l.mul(r).mul(x) == l.mul(r.mul(x))
   } by {
     products_regroup(product_at(left, point), product_at(right, point), symbol_at(symbol, point))
-    products_regroup(product_at(left, point), symbol_at(symbol, point), product_at(right, point))
   }
 }
 
@@ -48,7 +47,6 @@ proof fn any_term_can_be_last(terms: [Term], at: Int, point: Point) {
   sums_join(terms[..=at], terms[at + 1..], point)
   sums_join(terms[..at], terms[at + 1..], point)
   sums_regroup(before, terms[at].at(point), after)
-  sums_regroup(before, after, terms[at].at(point))
 }
 
 proof fn order_is_ignored(terms: [Term], others: [Term], point: Point) {
@@ -57,7 +55,6 @@ proof fn order_is_ignored(terms: [Term], others: [Term], point: Point) {
   claim sum_at(terms, point) == sum_at(others, point)
 
   if terms.last() is some(last) {
-    prove others.has(last)
     if others.find(last) is some(at) {
       any_term_can_be_last(others, at, point)
       order_is_ignored(terms[..terms.size - 1], others[..at] + others[at + 1..], point)

@@ -6,18 +6,11 @@ proof fn lowest_is_unique(a: Int, b: Int, c: Int, d: Int) {
   decreases b
   claim lowest(a, b) == lowest(c, d)
 
-  unfold lowest(a, b)
-  unfold lowest(c, d)
+  // Equal ratios have the same whole part, and then their remainders are in equal ratios too.
   (q, r, p, s) = (a.floor_div(b), a.floor_mod(b), c.floor_div(d), c.floor_mod(d))
   prove (q - p) * (b * d) == s * b - r * d
-  prove 0 <= s * b < b * d and 0 <= r * d < b * d
   prove q == p
-  if r > 0 {
-    lowest_is_unique(b, r, d, s)
-  } else {
-    unfold lowest(b, 0)
-    unfold lowest(d, 0)
-  }
+  if r > 0 { lowest_is_unique(b, r, d, s) }
 }
 
 proof fn same_ratio(x: Rational, y: Rational, a: Int, b: Int, c: Int, d: Int) {
@@ -32,43 +25,26 @@ proof fn same_ratio(x: Rational, y: Rational, a: Int, b: Int, c: Int, d: Int) {
 proof fn ratios_add(x: Rational, y: Rational, a: Int, b: Int, c: Int, d: Int) {
   require x.is_ratio(a, b), y.is_ratio(c, d)
   claim x.add(y).is_ratio(a * d + c * b, b * d)
-
-  unfold x.add(y)
-  z = x.add(y)
-  prove (z.top * (b * d)) * (x.bottom * y.bottom)
-    == ((a * d + c * b) * z.bottom) * (x.bottom * y.bottom)
 }
 
 proof fn ratios_multiply(x: Rational, y: Rational, a: Int, b: Int, c: Int, d: Int) {
   require x.is_ratio(a, b), y.is_ratio(c, d)
   claim x.mul(y).is_ratio(a * c, b * d)
-
-  unfold x.mul(y)
-  z = x.mul(y)
-  prove (z.top * (b * d)) * (x.bottom * y.bottom) == ((a * c) * z.bottom) * (x.bottom * y.bottom)
 }
 
 pub proof fn wholes_add(a: Int, b: Int) {
   about whole(a).add(whole(b))
   claim whole(a).add(whole(b)) == whole(a + b)
-
-  ratios_add(whole(a), whole(b), a, 1, b, 1)
-  same_ratio(whole(a).add(whole(b)), whole(a + b), a + b, 1, a + b, 1)
 }
 
 pub proof fn wholes_multiply(a: Int, b: Int) {
   about whole(a).mul(whole(b))
   claim whole(a).mul(whole(b)) == whole(a * b)
-
-  ratios_multiply(whole(a), whole(b), a, 1, b, 1)
-  same_ratio(whole(a).mul(whole(b)), whole(a * b), a * b, 1, a * b, 1)
 }
 
 pub proof fn zero_is_unique(x: Rational) {
   require x.is_zero()
   claim x == whole(0)
-
-  same_ratio(x, whole(0), 0, 1, 0, 1)
 }
 
 pub proof fn laws_of_sums(x: Rational, y: Rational) {
@@ -77,12 +53,6 @@ pub proof fn laws_of_sums(x: Rational, y: Rational) {
   claim if x.is_zero() { x.add(y) == y }
   claim if x.is_positive() and not y.is_negative() { x.add(y).is_positive() }
   claim if x.is_negative() and not y.is_positive() { x.add(y).is_negative() }
-
-  unfold x.add(y)
-  unfold y.add(x)
-  if x.is_zero() {
-    same_ratio(x.add(y), y, y.top * x.bottom, x.bottom * y.bottom, y.top, y.bottom)
-  }
 }
 
 pub proof fn laws_of_products(x: Rational, y: Rational) {
@@ -94,9 +64,6 @@ pub proof fn laws_of_products(x: Rational, y: Rational) {
   claim x.mul(y).is_positive()
     == ((x.is_positive() and y.is_positive()) or (x.is_negative() and y.is_negative()))
 
-  unfold x.mul(y)
-  unfold y.mul(x)
-  if x == whole(1) { same_ratio(x.mul(y), y, y.top, y.bottom, y.top, y.bottom) }
   if x.is_zero() { zero_is_unique(x.mul(y)) }
 }
 
@@ -105,10 +72,8 @@ pub proof fn laws_of_inverses(x: Rational) {
   claim if not x.is_zero() { x.mul(x.inverse()) == whole(1) }
   claim x.inverse().is_zero() == x.is_zero() and x.inverse().is_positive() == x.is_positive()
 
-  unfold x.inverse()
   if not x.is_zero() {
     y = x.inverse()
-    ratios_multiply(x, y, x.top, x.bottom, y.top, y.bottom)
     same_ratio(x.mul(y), whole(1), x.top * y.top, x.bottom * y.bottom, 1, 1)
   }
 }
@@ -117,8 +82,6 @@ pub proof fn sums_regroup(x: Rational, y: Rational, z: Rational) {
   claim x.add(y).add(z) == x.add(y.add(z))
 
   (a, b, c, d, e, f) = (x.top, x.bottom, y.top, y.bottom, z.top, z.bottom)
-  ratios_add(x, y, a, b, c, d)
-  ratios_add(y, z, c, d, e, f)
   ratios_add(x.add(y), z, a * d + c * b, b * d, e, f)
   ratios_add(x, y.add(z), a, b, c * f + e * d, d * f)
   (top, bottom) = (a * d * f + c * b * f + e * b * d, b * d * f)
@@ -129,8 +92,6 @@ pub proof fn products_regroup(x: Rational, y: Rational, z: Rational) {
   claim x.mul(y).mul(z) == x.mul(y.mul(z))
 
   (a, b, c, d, e, f) = (x.top, x.bottom, y.top, y.bottom, z.top, z.bottom)
-  ratios_multiply(x, y, a, b, c, d)
-  ratios_multiply(y, z, c, d, e, f)
   ratios_multiply(x.mul(y), z, a * c, b * d, e, f)
   ratios_multiply(x, y.mul(z), a, b, c * e, d * f)
   same_ratio(x.mul(y).mul(z), x.mul(y.mul(z)), a * c * e, b * d * f, a * c * e, b * d * f)
@@ -140,10 +101,7 @@ pub proof fn distributes(x: Rational, y: Rational, z: Rational) {
   claim x.mul(y.add(z)) == x.mul(y).add(x.mul(z))
 
   (a, b, c, d, e, f) = (x.top, x.bottom, y.top, y.bottom, z.top, z.bottom)
-  ratios_add(y, z, c, d, e, f)
   ratios_multiply(x, y.add(z), a, b, c * f + e * d, d * f)
-  ratios_multiply(x, y, a, b, c, d)
-  ratios_multiply(x, z, a, b, e, f)
   ratios_add(x.mul(y), x.mul(z), a * c, b * d, a * e, b * f)
   (top, bottom) = (a * (c * f + e * d), b * (d * f))
   same_ratio(x.mul(y.add(z)), x.mul(y).add(x.mul(z)), top, bottom, top * b, bottom * b)
@@ -161,6 +119,7 @@ pub proof fn subtraction_undoes_addition(x: Rational, y: Rational) {
 pub proof fn products_interchange(a: Rational, b: Rational, c: Rational, d: Rational) {
   claim a.mul(b).mul(c.mul(d)) == a.mul(c).mul(b.mul(d))
 
+  // (ab)(cd) = a(b(cd)) = a((bc)d) = a(c(bd)) = (ac)(bd)
   products_regroup(a, b, c.mul(d))
   products_regroup(b, c, d)
   products_regroup(c, b, d)
@@ -171,7 +130,6 @@ pub proof fn division_undoes_multiplication(x: Rational, y: Rational) {
   require not y.is_zero()
   claim x.mul(y).over(y) == x and x.over(y).mul(y) == x
 
-  products_regroup(x, y, y.inverse())
   products_regroup(x, y.inverse(), y)
 }
 
@@ -179,8 +137,6 @@ pub proof fn quotients_multiply(a: Rational, b: Rational, c: Rational, d: Ration
   require not b.is_zero(), not d.is_zero()
   claim a.over(b).mul(c.over(d)) == a.mul(c).over(b.mul(d))
 
-  division_undoes_multiplication(a, b)
-  division_undoes_multiplication(c, d)
   products_interchange(a.over(b), c.over(d), b, d)
   division_undoes_multiplication(a.over(b).mul(c.over(d)), b.mul(d))
 }

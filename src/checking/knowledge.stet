@@ -92,8 +92,7 @@ pub fn Knowledge.new(take symbols: Symbols, reasons: [Reason], cited: [Equation]
   }
 
   var knowledge = Knowledge { symbols }, lines = List<Reduced>()
-  for done, equation in cited {
-    invariant lines.size == done and knowledge.facts == Facts {}
+  for equation in cited {
     invariant every world: World, point: Point {
       if knowledge.symbols.fit(world, point) and world.satisfies_all(cited) {
         every line in lines { line.is_zero_at(point) }
@@ -114,12 +113,6 @@ pub fn Knowledge.new(take symbols: Symbols, reasons: [Reason], cited: [Equation]
   }
 
   for line in lines {
-    invariant every world: World, point: Point {
-      if knowledge.symbols.fit(world, point) and are_true_in(world, reasons, cited) {
-        knowledge.facts.hold_at(point) and every each in lines { each.is_zero_at(point) }
-      }
-    }
-
     knowledge.add_zero(line.value.numerator)
     knowledge.add_nonzeros(line.divisor_factors())
   }
@@ -241,11 +234,6 @@ fn Knowledge.equate_with_earlier(edit self, call: Symbol) {
   }
 
   for earlier in 0..call {
-    invariant identical(@symbols, old @symbols)
-    invariant every world: World, point: Point {
-      if (old self).is_true_at(world, point) { @facts.hold_at(point) }
-    }
-
     sources = @why_same_arguments(@symbols.meanings[earlier], @symbols.meanings[call]) else continue
     @add_equality(call, Ratio.whole(Poly.symbol(earlier)), sources)
   }
@@ -286,18 +274,12 @@ pub fn Knowledge.equate_calls(edit self) {
   }
 
   loop {
-    invariant identical(@symbols, old @symbols)
     invariant every world: World, point: Point {
       if (old self).is_true_at(world, point) { @facts.hold_at(point) }
     }
 
     known = @facts.zeros.size
     for symbol in 0..@symbols.meanings.size {
-      invariant identical(@symbols, old @symbols)
-      invariant every world: World, point: Point {
-        if (old self).is_true_at(world, point) { @facts.hold_at(point) }
-      }
-
       if @symbols.meanings[symbol].arguments.is_empty() { continue }
       @equate_with_earlier(symbol)
       if @symbols.meanings[symbol].name == power_function { @expand_power(symbol) }

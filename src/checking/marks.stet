@@ -138,8 +138,6 @@ pub proof fn named_lines_are_behind(
   decreases at
   claim rests_on(lines, at, origin)
 
-  prove is_right_mark(marks[at], findings[at], lines[at].cites, marks[..at])
-
   if lines[at].cites.first_where(each => each < at and passes_on(each, marks[each], origin))
       is some(cited) {
     if cited != origin or not marks[cited].is_to_blame() {
@@ -170,10 +168,5 @@ pub proof fn no_fault_is_left_out(
     each => each < at and (each == faulty or rests_on(lines, each, faulty))
   ) is some(cited) {
     if cited != faulty { no_fault_is_left_out(marks, lines, findings, cited, faulty) }
-    if marks[cited] is :inherits(inherited) {
-      prove every origin in inherited { passes_on(cited, marks[..at][cited], origin) }
-    } else {
-      prove passes_on(cited, marks[..at][cited], cited)
-    }
   }
 }

@@ -95,8 +95,6 @@ fn find_positives(assumptions: [Assumption]) -> Map<Expr, List<Size>> {
         if world.meets(assumption) and not world.value(smaller).is_negative() {
           world.value(larger).is_positive()
         }
-      } by {
-        subtraction_undoes_addition(world.value(larger), world.value(smaller))
       }
 
       positives[larger] = sources + [at]

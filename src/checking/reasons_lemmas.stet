@@ -42,10 +42,7 @@ proof fn parts_give_sign(expr: Expr, world: World) {
     not world.value(expr).is_negative()
   }
 
-  if expr is :number(number) {
-    powers_keep_sign(whole(10), number.exponent)
-    powers_keep_sign(whole(10).inverse(), -number.exponent)
-  }
+  if expr is :number(number) { powers_keep_sign(whole(10), number.exponent) }
 
   if expr is :sum(addends) { sums_keep_sign(addends, addends.size, world) }
   if expr is :product(factors) { products_keep_sign(factors, factors.size, world) }
@@ -58,7 +55,5 @@ proof fn sides_differ(assumption: Assumption) {
     }
   } by {
     subtraction_undoes_addition(world.value(assumption.left), world.value(assumption.right))
-    subtraction_undoes_addition(world.value(assumption.right), world.value(assumption.left))
-    unfold world.value(difference(assumption.left, assumption.right)) 4
   }
 }

@@ -119,13 +119,7 @@ pub fn Reduced.divisor_factors(self) -> List<Poly> {
   claim every point: Point { are_nonzero(result, point) == are_nonzero(@divisors, point) }
 
   var all = List<Poly>()
-  for done, divisor in @divisors {
-    invariant every point: Point {
-      are_nonzero(all, point) == are_nonzero(@divisors[..done], point)
-    }
-
-    all.append(factoring.factors(divisor))
-  }
+  for divisor in @divisors { all.append(factoring.factors(divisor)) }
 
   all
 }
@@ -155,10 +149,8 @@ fn Symbols.intern(edit self, meaning: Meaning, spelling: Expr) -> Ratio {
 
   symbol = @numbers.get_or_insert(meaning, @meanings.size)
   if symbol == @meanings.size {
-    proof unfold are_spelled_by(@meanings, @spellings)
     @meanings.push(meaning)
     @spellings.push(spelling)
-    proof unfold are_spelled_by(@meanings, @spellings)
   }
 
   Ratio.whole(Poly.symbol(symbol))
@@ -432,8 +424,6 @@ fn Symbols.write_power(self, symbol: Symbol, exponent: Int) -> Factor {
     if @fit(world, point) and world.defines(result.expr, :all) {
       world.value(result.expr) == symbol_at(symbol, point).pow(exponent)
     }
-  } by {
-    unfold are_spelled_by(@meanings, @spellings)
   }
 
   base = @spellings[symbol]

@@ -28,6 +28,7 @@ proof fn meanings_ignore_later_symbols(meaning: Meaning, world: World, point: Po
   prove every argument in meaning.arguments {
     argument.at(point + later) == argument.at(point)
   } by {
+    // Neither part of the argument reads a later symbol.
     sums_ignore_later_symbols(argument.numerator.terms, point, later)
     sums_ignore_later_symbols(argument.denominator.terms, point, later)
   }

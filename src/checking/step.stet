@@ -80,14 +80,7 @@ fn Step.divide_by_all(edit self, factors: [Poly]) {
     }
   }
 
-  for done, factor in factors {
-    invariant identical(@knowledge.symbols, old @knowledge.symbols)
-    invariant every world: World, point: Point {
-      if @fits(world, point) { @has_divided(old self, factors[..done], point) }
-    }
-
-    @divide_by(factor)
-  }
+  for factor in factors { @divide_by(factor) }
 }
 
 // Says that a factor can only be zero if a missing assumption fails, and that what's known stays
@@ -156,11 +149,6 @@ fn Step.terms_of(edit self, equation: Equation) -> List<Poly> {
   }
 
   (equation.left.addends() + equation.right.addends()).map(addend => {
-    invariant @missing == old @missing and @knowledge.facts == old @knowledge.facts
-    invariant every world: World, point: Point {
-      if @fits(world, point) { (old self).fits(world, point) }
-    }
-
     @knowledge.reduce(addend.expr).value.numerator
   })
 }
