@@ -163,7 +163,7 @@ fn proper_factor(poly: Poly) -> Poly? {
   if repeated.is_constant() { none } else { repeated }
 }
 
-// Returns different factors of a polynomial that isn't zero, one of which is zero wherever it is.
+// Returns different factors of a polynomial that isn't zero, which are zero just where it is.
 // Some may have factors of their own, since a² - b² is left whole.
 pub fn factors(poly: Poly) -> List<Poly> {
   require not poly.is_zero()

@@ -44,6 +44,7 @@ pub spec fn sum_at(terms: [Term], point: Point) -> Rational {
 
 pub spec fn Poly.at(self, point: Point) -> Rational { sum_at(@terms, point) }
 
+// The claims that constants stay constant show that the -1/2 of x^(-1/2) is seen to be a number.
 pub spec fn are_constant(terms: [Term]) -> Bool {
   every term in terms { term.symbols.is_empty() }
 }

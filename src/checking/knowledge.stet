@@ -7,7 +7,7 @@ import /src/algebra/rational { subtraction_undoes_addition }
 import /src/logic/refutation { Facts }
 import /src/logic/search { is_impossible, refute }
 import /src/syntax/expr { Equation, Expr }
-import /src/syntax/truth { World, whole_power }
+import /src/syntax/truth { World }
 import ./reasons { Reason }
 import ./reduction { Meaning, Reduced, Symbols, power_function }
 
@@ -18,7 +18,7 @@ pub type Knowledge {
 }
 
 // Says that the point gives the symbols their values in this world, and that the facts hold there.
-pub spec fn Knowledge.is_true_at(self, world: World, point: Point) -> Bool {
+spec fn Knowledge.is_true_at(self, world: World, point: Point) -> Bool {
   @symbols.fit(world, point) and @facts.hold_at(point)
 }
 
@@ -76,7 +76,7 @@ fn Knowledge.add_reason(edit self, reason: Reason) {
   }
 }
 
-pub spec fn are_true_in(world: World, reasons: [Reason], cited: [Equation]) -> Bool {
+spec fn are_true_in(world: World, reasons: [Reason], cited: [Equation]) -> Bool {
   world.satisfies_all(cited) and every reason in reasons { reason.holds_in(world) }
 }
 

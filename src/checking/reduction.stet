@@ -11,8 +11,8 @@ import /src/algebra/ratio { Ratio }
 import /src/algebra/rational {
   Rational, powers_of_one, products_regroup, quotients_raise, subtraction_undoes_addition, whole,
 }
-import /src/syntax/truth { World, is_numeric, whole_power }
 import /src/syntax/expr { Addend, Equation, Expr, Factor, Number, whole_number }
+import /src/syntax/truth { World, is_numeric, whole_power }
 
 // What a symbol stands for. A variable has no arguments. A function's value is opaque, so two calls
 // share a symbol only if their arguments reduce to the same ratios.
@@ -120,7 +120,6 @@ pub fn Reduced.divisor_factors(self) -> List<Poly> {
 
   var all = List<Poly>()
   for divisor in @divisors { all.append(factoring.factors(divisor)) }
-
   all
 }
 
@@ -454,6 +453,7 @@ fn Symbols.write_term(self, term: Term) -> Addend {
     factors.push(Factor { divides: false, expr: :number(number) })
   }
 
+  // This counts the uses of the current symbol that haven't been written yet.
   var repeats = 0
   for at, symbol in term.symbols {
     invariant repeats >= 0 and (repeats == 0 or at < term.symbols.size)

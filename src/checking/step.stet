@@ -15,7 +15,7 @@ pub type Finding =
 
 pub type Doubt = does_not_follow | divides_by_zero(Expr) | impossible_given | too_costly
 
-// Says that a finding is right about this world. One that doubts the step says nothing of it.
+// Says that a finding is right about this world. Most doubts say nothing of it.
 pub spec fn Finding.is_right_in(self, world: World, cited: [Equation], equation: Equation) -> Bool {
   match self {
     :sound(_) => world.supports(equation, cited, [])
@@ -33,6 +33,7 @@ spec fn Step.fits(self, world: World, point: Point) -> Bool { @knowledge.symbols
 
 spec fn Step.holds_at(self, point: Point) -> Bool { @knowledge.facts.hold_at(point) }
 
+// Says that all that's known is true in this world.
 spec fn Step.is_true_in(self, world: World) -> Bool {
   every point: Point {
     if @fits(world, point) { @holds_at(point) }
