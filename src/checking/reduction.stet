@@ -128,6 +128,7 @@ pub data DividesByZero { divisor: Expr }
 
 pub fn Symbols.new() -> Symbols { Symbols {} }
 
+// allow(slow-guard): looking the meaning up goes through its arguments anyway
 fn Symbols.intern(edit self, meaning: Meaning, spelling: Expr) -> Ratio {
   require every argument in meaning.arguments {
     argument.numerator.has_symbols_below(@meanings.size)
