@@ -6,6 +6,8 @@
 - **Does a given need a reason for what it divides by?** Here it does, like any other line.
 - **Must a step use the method that it names?** Here it needn't. The method decides how many lines
   may be cited, and the step is judged by whether it follows from them.
+- **Is `x^(-n)` a division?** Here it isn't, even after `assume n > 0`, so that `e^(-m*x)` needs no
+  reason. So a line with such a power can be valid though it has no value where x is 0.
 
 ## Rules that must always hold
 1. A step that's marked valid really follows from the lines it cites and my assumptions, for all
@@ -25,7 +27,8 @@
   positive. Other reasoning about order isn't done, so `1 + x^2` needs one, and so does `T1 - T3` if
   `T1 > T2` and `T2 > T3` aren't written as one chain.
 - A cited line can be the reason for a division, but a line that isn't cited can't.
-- A constant negative exponent is a division. A symbolic one, as in `e^(-m*x)`, isn't. `x^0` is 1.
+- An exponent that works out to a negative fraction is a division. One that's symbolic or opaque, as
+  in `e^(-m*x)` or `x^(-2^0.5)`, isn't. `x^0` is 1.
 - `pi` and `e` are ordinary symbols, and nothing checks that a function's argument is in its domain.
 - Givens may contradict each other, as `x = 0` and `x = L` do. A step that cites contradictory lines
   is unproven, unless one of them is faulty. Then it inherits that fault, and is said to be unchecked.

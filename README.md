@@ -76,23 +76,47 @@ A line is given up on after 10 seconds, or what `--time-limit 1m` says. Most tak
 and one step that combines a wall of 30 layers takes about half a second.
 
 ## What's proved, and what's tested
-Proved, for all whole-number values of the symbols that fit in 64 bits:
-- Adding, subtracting and multiplying polynomials is exact, and so is adding and multiplying their
-  ratios, with the canceling that follows.
-- The check of a proof never accepts a false one: if it passes, no values make the cited polynomials
-  zero and meet the assumptions while the conclusion fails. The same check decides whether a divisor
-  can be zero. It uses only identities, signs and case splits, which hold for real numbers too, but
-  that last step isn't machine-proved.
+The proofs begin with the page as it has been read. src/syntax/truth.stet says what its lines mean,
+and src/promises.stet has the main results.
 
-Proved, given what was found for each single step:
-- A line is marked given or valid exactly when its own step is sound and so is every line behind it.
-- A sound step is never blamed, and a failed one is never excused by an earlier fault. An inherited
-  fault always names an earlier line that failed by itself.
+**Proved about a step,** for all exact fractions as values, and whatever the functions stand for, as
+long as the page's assumptions are met:
+- A valid line is true wherever the lines that it cites are. So it's true wherever the givens are.
+- There, a given or valid line never divides by zero, even inside a function, by a negative exponent
+  such as `-2` or `-1/2`, or where the divisor would cancel.
+- The assumptions that a line is said to need are enough for it, and a correction follows from the
+  cited lines and what it says that it assumes.
+- When cited lines are said to contradict each other, or a given is said to be false, no values
+  satisfy them.
 
-Checked at run time: the search for a proof isn't trusted, and each proof that it finds goes through
-that check. Sample values are only ever used to discard guesses at a slip.
+**Proved about the marks and the report:**
+- Each mark is given exactly when it should be, going by what was found for the line's own step and
+  the marks of the lines that it cites. A sound step is never blamed, and a failed one is never
+  excused by an earlier fault.
+- An inherited fault names exactly the first failed line on each path back through the citations.
+- Each line is printed in order, with its mark's word below it. The summary says that every step is
+  valid only if each is given or valid, and otherwise names the first that isn't. Once the report is
+  written, the exit code is 0 in just that case.
 
-Only tested: reading the page, turning its lines and assumptions into polynomials, collecting and
-factoring the divisors, the handling of functions, the assumptions and corrections that are offered,
-the wording of the report, and that right steps are found to be valid. The main test evaluates random
-derivations at actual numbers, and compares that with what was said about them.
+**Where the proofs stop:**
+- They don't cover irrational values, such as the x of `x^2 = 2`. The program uses only identities,
+  signs and case splits, which hold for those too, but that step isn't machine-proved.
+- They don't cover values at which a line raises 0 to a negative symbolic exponent (NOTES.md).
+- They say that what's accepted is right. A program that called every line unproven would keep them.
+- They don't rule out a panic, and they rely on the claims of Stet's own libraries.
+
+**Checked at run time,** where a failure would stop the program before it prints a report: each proof
+that the search finds goes through the proved check, each common factor has to divide exactly, and a
+function's arguments can only have earlier symbols. Sample values are only ever used to discard
+guesses at a slip.
+
+**Only tested:**
+- Reading the page, and printing formulas, line numbers and the rest of the report's words.
+- That right steps are found to be valid. With several nonlinear lines, the search may miss one.
+- That the assumptions shown after "using" are enough without the others, and that an assumption
+  that's offered can be met.
+- That a divisor is zero when it's said to be, which slip is named, and the limits on time and memory.
+
+The main test writes random pages of several steps, with decimals, powers and functions. It reads each
+printed report back, and holds every mark, assumption and correction against a model that evaluates
+the text at actual numbers. It also takes each offer, and expects the step to pass.
