@@ -180,3 +180,10 @@ test "a divisor is said to be zero by all the givens behind it, unless they conf
       and not conflicting.contains(warning)
   })
 }
+
+test "assumptions that give something both signs are refused" with scenarios {
+  with_tool(() => {
+    expect run_command("", input: "assume q > 0\nassume q < 0\n1. y = z given")
+      == refusal("-:2: these can't all be true: q > 0, q < 0")
+  })
+}
