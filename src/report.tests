@@ -3,6 +3,7 @@
 import ./model { Statement, worlds, worlds_where }
 import ./pages { Move, Page, PageLine, any_page, label_of }
 import ./review { review }
+import ./syntax/derivation { Unreadable }
 import ./syntax/derivation_parser { parse_derivation }
 
 fn printed(page: Page) -> Text { report(review(parse_derivation(page.text()), 1m)) }
@@ -192,6 +193,22 @@ test "all that's said about a longer page is true" (
 ) {
   set_time_limit(120s)
   expect_true_report(any_page(seed, [first, second, third]))
+}
+
+test "any two assumptions get a true report, or are refused because no values meet them" {
+  set_time_limit(120s)
+  sides: List<Text> = ["a", "a*b", "0", "1", "-1", "b - b"]
+  comparisons = sides.flat_map(left => sides.map(right => "{left} > {right}"))
+    + sides.map(side => "{side} != 0")
+  lines: List<PageLine> = [PageLine { left: "c", right: "1/a" }]
+  for first in comparisons {
+    for second in comparisons {
+      page = Page { assumed: [first, second], lines }
+      expect_true_report(page) catch Unreadable(_) {
+        expect worlds_where(statements(page.assumed)).is_empty()
+      }
+    }
+  }
 }
 
 // Without this, a program that doubted every line, or gave no advice, could pass the tests above.
