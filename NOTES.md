@@ -8,6 +8,8 @@
   may be cited, and the step is judged by whether it follows from them.
 - **Is `x^(-n)` a division?** Here it isn't, even after `assume n > 0`, so that `e^(-m*x)` needs no
   reason. So a line with such a power can be valid though it has no value where x is 0.
+- **Should all conflicting assumptions be refused?** Here `a > b` with `b > a` isn't, and each is
+  still a reason to divide by `a - b`. Refusing them all would take full reasoning about order.
 
 ## Rules that must always hold
 1. A step that's marked valid really follows from the lines it cites and my assumptions, for all
@@ -21,7 +23,8 @@
 ## Other rules
 - An assumption covers the whole page, wherever it's written.
 - An assumption that's false in itself, such as `x != x` or `1 > 2`, stops the check with exit code 2,
-  as a page with no numbered lines does. Assumptions aren't compared with each other.
+  as a page with no numbered lines does. So do assumptions that put something positive below zero,
+  such as `q > 0` and `q < 0`.
 - What an assumption divides by isn't thereby assumed: `assume a/b != 0` is no reason to divide by b.
 - A sum needs no assumption of its own if all its terms have one sign and all its symbols are
   positive. Other reasoning about order isn't done, so `1 + x^2` needs one, and so does `T1 - T3` if

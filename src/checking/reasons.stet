@@ -3,7 +3,7 @@ part reasons_lemmas
 
 import /src/algebra/rational { Rational, subtraction_undoes_addition, whole }
 import /src/syntax/derivation { Assumption, Mistake, Unreadable }
-import /src/syntax/expr { Addend, Equation, Expr, Factor, difference }
+import /src/syntax/expr { Addend, Equation, Expr, Factor, difference, whole_number }
 import /src/syntax/truth { World }
 import ./reduction { Symbols }
 
@@ -104,6 +104,17 @@ fn find_positives(assumptions: [Assumption]) -> Map<Expr, List<Size>> {
   }
 }
 
+// Returns the mistake in assumptions that make `expr` positive, if it's a number that isn't. That's
+// what q > 0 and 0 > q do to 0. The last of `sources` is the assumption that has `expr` as a side.
+fn conflict(expr: Expr, sources: [Size], assumptions: [Assumption]) -> Mistake? {
+  last = assumptions[sources[sources.size - 1]]
+  implied = Assumption { ..last, left: expr, relation: :above, right: whole_number(0) }
+  if impossibility(implied) is none { return none }
+
+  texts = Set.of(sources.sorted()).map(at => assumptions[at].text())
+  Mistake { row: last.row, column: none, message: "these can't all be true: {texts.join(", ")}" }
+}
+
 fn names_in(nodes: [Expr]) -> Set<Text> {
   var names = Set<Text>()
   for node in nodes {
@@ -113,7 +124,7 @@ fn names_in(nodes: [Expr]) -> Set<Text> {
   names
 }
 
-// Fails if an assumption is false in itself, since anything would follow from that.
+// Fails if the assumptions are seen to be impossible, since anything would follow from them.
 pub fn Reasons.new(assumptions: [Assumption]) -> Reasons {
   claim if succeeds {
     every world: World {
@@ -127,8 +138,11 @@ pub fn Reasons.new(assumptions: [Assumption]) -> Reasons {
 
   if not mistakes.is_empty() { fail Unreadable { mistakes } }
 
-  var all =
-    find_positives(assumptions).map((expr, sources) => Reason { expr, is_positive: true, sources })
+  positives = find_positives(assumptions)
+  conflicts = positives.filter_map((expr, sources) => conflict(expr, sources, assumptions))
+  if not conflicts.is_empty() { fail Unreadable { mistakes: conflicts } }
+
+  var all = positives.map((expr, sources) => Reason { expr, is_positive: true, sources })
   for at, each in assumptions {
     invariant every world: World {
       if world.meets_all(assumptions) {
