@@ -187,3 +187,19 @@ test "assumptions that give something both signs are refused" with scenarios {
       == refusal("-:2: these can't all be true: q > 0, q < 0")
   })
 }
+
+test "a divisor isn't called zero when it may be another that is" with scenarios {
+  input = """
+    1. a*b = 0               given
+    2. y = 1/c + 1/a + 1/b   by rearranging 1
+    """
+  expected = """
+    1. a*b = 0
+       given
+    2. y = 1/c + 1/a + 1/b
+       UNPROVEN: it divides by a*b, which is zero here
+
+    The first step that fails is line 2.
+    """
+  expect_report(input, 1, expected)
+}
