@@ -56,6 +56,7 @@ pub type Move =
   | combine
   | substitute
   | compare
+  | divide_by_either
   | cancel
   | cancel_zero
   | slip
@@ -71,6 +72,9 @@ fn Page.extend(edit self, edit rng: Rng, from: Size, move: Move, depth: Int) {
   } else if move is :compare {
     cites.push(@lines.size)
     @lines.push(PageLine { left: l, right: "{r} + {y}" })
+  } else if move is :divide_by_either {
+    cites.push(@lines.size)
+    @lines.push(PageLine { left: "{x}*{y}", right: "0" })
   } else if move is :cancel_zero {
     cites = [@lines.size]
     @lines.push(PageLine { left: "({l} - {r})*{x}", right: "({l} - {r})*{y}", cites: [from] })
@@ -92,6 +96,7 @@ fn Page.extend(edit self, edit rng: Rng, from: Size, move: Move, depth: Int) {
     :combine => ("{l}*{x} - {y}", "{r}*{y} - {x}")
     :substitute => (l.replace("a", y), r)
     :compare => (y, "0")
+    :divide_by_either => ("{l}/{x}/{y}", "{r}/{y}/{x}")
     :cancel => (l, r)
     :cancel_zero => (x, y)
     :slip => ("{l}*{y}", "{r}{pick(edit rng, [" + ", " - ", "/", "*-"])}{y}")

@@ -110,7 +110,9 @@ fn expect_true_doubt(page: Page, at: Size, doubt: Str) {
   if doubt.strip_prefix("it divides by ") is some(rest) {
     // The divisor may be one that the step canceled, and so isn't written in the line.
     is_zero = Statement("{rest.trim_suffix(", which is zero here")} = 0")
-    expect possible.all(world => is_zero.holds(world) or statement.order(world) is none)
+    for world in possible.filter(each => not is_zero.holds(each)) {
+      expect is_zero.order(world) is none and statement.order(world) is none
+    }
   } else if doubt == "it's false in itself, or contradicts the assumptions" {
     expect line.cites.is_empty() and not possible.any(world => statement.holds(world))
   } else if doubt.starts_with("no values satisfy ") {
