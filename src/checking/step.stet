@@ -26,8 +26,14 @@ pub spec fn Finding.is_right_in(self, world: World, cited: [Equation], equation:
   }
 }
 
-// A step that's being judged. `knowledge` includes the `missing` assumptions.
-type Step { knowledge: Knowledge, uses: Set<Size> = Set(), missing: List<Poly> = [] }
+// A step that's being judged. `knowledge` includes the `missing` assumptions, and `grounds`
+// doesn't.
+type Step {
+  grounds: Knowledge,
+  knowledge: Knowledge,
+  uses: Set<Size> = Set(),
+  missing: List<Poly> = [],
+}
 
 spec fn Step.fits(self, world: World, point: Point) -> Bool { @knowledge.symbols.fit(world, point) }
 
@@ -38,6 +44,26 @@ spec fn Step.is_true_in(self, world: World) -> Bool {
   every point: Point {
     if @fits(world, point) { @holds_at(point) }
   }
+}
+
+fn has_a_zero(take grounds: Knowledge, factors: [Poly]) -> Bool {
+  for factor in factors { grounds.add_nonzero(factor) }
+  grounds.equate_calls()
+  grounds.is_contradictory()
+}
+
+// `factor` is zero if the missing assumptions are true, but they may not be. So this multiplies it
+// by as many of their divisors as it takes to be sure of a zero.
+fn Step.zero_product(self, factor: Poly) -> Poly {
+  var suspects = copy @missing
+  for suspect in @missing {
+    others = suspects.filter(each => each != suspect)
+    if has_a_zero(copy @grounds, others + [copy factor]) { suspects = others }
+  }
+
+  var product = copy factor
+  for suspect in suspects { product = product.mul(suspect) }
+  product
 }
 
 // Finds a reason that a factor isn't zero, or else notes that one is missing.
@@ -67,7 +93,7 @@ fn Step.divide_by(edit self, factor: Poly) {
   if reason is some(sources) {
     @uses.extend(sources)
   } else if @knowledge.is_contradictory() {
-    fail DividesByZero { divisor: @knowledge.symbols.write(factor) }
+    fail DividesByZero { divisor: @knowledge.symbols.write(@zero_product(factor)) }
   } else {
     @missing.push(factor)
   }
@@ -109,6 +135,7 @@ fn Step.admit(edit self, equation: Equation) -> Poly {
 
   reduced = @knowledge.reduce_equation(equation)
   @knowledge.equate_calls()
+  @grounds = @knowledge  // It now has the equation's calls.
   @divide_by_all(reduced.divisor_factors())
   reduced.value.numerator
 }
@@ -196,7 +223,7 @@ pub fn judge(reasons: Reasons, cited: [Equation], equation: Equation) -> Finding
 
   if knowledge.is_contradictory() { return :unusable_citations }
 
-  var step = Step { knowledge }
+  var step = Step { grounds: knowledge, knowledge }
   (if cited.is_empty() {
     step.judge_given(equation)
   } else {

@@ -64,6 +64,7 @@ test "agreeing at many values isn't enough" {
 test "no assumption can excuse a division by zero" {
   expect judged("", "y = 1/(x - x)") == "x - x is zero"
   expect judged("", "a = b; 1 = (a - b)/(a - b)") == "a - b is zero"
+  expect judged("", "a = b; y = 1/c + 1/(a - b)") == "a - b is zero"
 }
 
 test "nothing is accepted from lines that can't be true" {
