@@ -92,6 +92,11 @@ test "a factor may be canceled between two lines" {
   expect judged("", "dT = q*R; dT = q*(a + b); R = a + b") == "needs q"
 }
 
+test "a factor may be canceled from a product that's zero" {
+  expect judged("", "h*A*(T - S) = 0; h*(T - S) = 0") == "needs A"
+  expect judged("", "q = h*A*(T - S); q = 0; h*(T - S) = 0") == "needs A"
+}
+
 test "no assumption is offered for a step that's simply wrong" {
   expect judged("", "a*x = b; a*x = -b") == "doesn't follow"
   expect judged("", "q = a*d; q = b*d; q = -a*d") == "doesn't follow"
