@@ -97,6 +97,17 @@ test "a factor may be canceled from a product that's zero" {
   expect judged("", "q = h*A*(T - S); q = 0; h*(T - S) = 0") == "needs A"
 }
 
+test "canceling needs just the factor, whatever the shape of what's left" {
+  sides: List<Text> = ["x", "x - y", "h*(x - y)", "(h + k)*(x - y)", "(x^2 - y)/L", "h*(f(x) + 1)"]
+  (left, right) = (sides[each(0..sides.size)], each("0", "z", "z*(x - y)"))
+  factor = each("a", "a - b", "g(a)")
+  (larger_left, larger_right) = ("({factor})*({left})", "({factor})*({right})")
+  for cited in ["{larger_left} = {larger_right}", "q = {larger_left}; q = {larger_right}"] {
+    expect judged("", "{cited}; {left} = {right}") == "needs {factor}"
+    expect judged("h, k > 0", "{cited}; {right} = {left}") == "needs {factor}"
+  }
+}
+
 test "no assumption is offered for a step that's simply wrong" {
   expect judged("", "a*x = b; a*x = -b") == "doesn't follow"
   expect judged("", "q = a*d; q = b*d; q = -a*d") == "doesn't follow"
