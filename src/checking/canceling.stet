@@ -1,5 +1,6 @@
 // Finds the divisions that a step made without showing them, as in going from a*x = a*y to x = y.
-import /src/algebra/factoring { factors }
+import /src/algebra/division { divide }
+import /src/algebra/factoring { factors, primitive }
 import /src/algebra/poly { Poly }
 import /src/logic/refutation { Facts }
 import /src/logic/search { is_impossible, refute }
@@ -25,6 +26,14 @@ fn rule_out_failures(facts: Facts, goal: Poly) -> List<Poly>? {
   copy assumed.nonzeros[facts.nonzeros.size..]
 }
 
+// Returns true if `goal` is a factor of an equation, or of one that substituting among them gives.
+fn is_factor_of(goal: Poly, zeros: List<Poly>) -> Bool {
+  factor = primitive(goal)
+  if zeros.any(zero => divide(zero, factor) is not none) { return true }
+  refute(Facts { zeros }) is :open(pivots)
+    and pivots.any(pivot => divide(pivot.zero, factor) is not none)
+}
+
 // Returns factors that make `goal` zero if they aren't, with none to spare. `terms` are the terms
 // of the line as it's written.
 pub fn canceled_factors(facts: Facts, goal: Poly, terms: [Poly]) -> List<Poly>? {
@@ -37,5 +46,6 @@ pub fn canceled_factors(facts: Facts, goal: Poly, terms: [Poly]) -> List<Poly>? 
   // From q = a*d and q = b*d, even q = -a*d follows if a != b, because q is then 0. That's a slip,
   // and the student isn't helped by an assumption that wipes out the term with the slip in it.
   wipes_out_term = terms.any(term => implies(facts, needed, term) and not implies(facts, [], term))
-  if goal.terms.size > 1 and wipes_out_term { none } else { needed }
+  is_slip = wipes_out_term and goal.terms.size > 1 and not is_factor_of(goal, facts.zeros)
+  if is_slip { none } else { needed }
 }
