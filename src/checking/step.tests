@@ -115,6 +115,10 @@ test "no assumption is offered for a step that's simply wrong" {
     == "doesn't follow"
 }
 
+test "no assumption is offered for a sign that's flipped inside parentheses" {
+  expect judged("k > 0", "T1 - T2 = q*L/k; T1 - T2 = q*R; T2 = (k*T1 + q*L)/k") == "doesn't follow"
+}
+
 test "a substitution reaches inside functions" {
   expect judged("", "m = a*b; y = exp(-m*x); y = exp(-a*b*x)") == "sound"
   expect judged("", "x = L; y = f(g(x), 2)^n; y = f(g(L), 2)^n") == "sound"
