@@ -119,6 +119,16 @@ test "no assumption is offered for a sign that's flipped inside parentheses" {
   expect judged("k > 0", "T1 - T2 = q*L/k; T1 - T2 = q*R; T2 = (k*T1 + q*L)/k") == "doesn't follow"
 }
 
+test "a flipped sign isn't excused, however its line is arranged" {
+  (left, right) = [("T1 - T2", "-q*a"), ("T2", "T1 + q*a"), ("T1 + q*b", "T2")][each(0..3)]
+  forms: List<Text> = ["#", "k*(#)", "(#)/k", "-(#)", "c + 2*(#)"]
+  form = forms[each(0..forms.size)].replace("#", forms[each(0..forms.size)])
+  for (one, other) in [(copy left, copy right), ("{left} - ({right})", "0")] {
+    line = "{form.replace("#", one)} = {form.replace("#", other)}"
+    expect judged("k > 0", "T1 - T2 = q*a; T1 - T2 = q*b; {line}") == "doesn't follow"
+  }
+}
+
 test "a substitution reaches inside functions" {
   expect judged("", "m = a*b; y = exp(-m*x); y = exp(-a*b*x)") == "sound"
   expect judged("", "x = L; y = f(g(x), 2)^n; y = f(g(L), 2)^n") == "sound"
