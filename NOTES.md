@@ -36,8 +36,9 @@
 - Givens may contradict each other, as `x = 0` and `x = L` do. A step that cites contradictory lines
   is unproven, unless one of them is faulty. Then it inherits that fault, and is said to be unchecked.
 - A line with a fault of its own is marked for that, even if it also cites a faulty line.
-- No assumption is offered that would only rescue a line by making one of its terms zero, unless the
-  line is just what's left of the cited ones after a factor is canceled, or reduces to one term.
+- No assumption is offered that would only rescue a line by making one of its terms zero, even one in
+  parentheses, unless the line is just what's left of the cited ones after a factor is canceled, or
+  reduces to one term.
 - The assumptions shown after "using" are enough for the step, but may be more than it needs.
 - Lines can be numbered in any order, and can only cite lines above them. A mistake in how a row is
   written is reported as FILE:ROW:COLUMN, and then nothing is checked.

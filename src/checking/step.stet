@@ -176,9 +176,7 @@ fn Step.terms_of(edit self, equation: Equation) -> List<Poly> {
     }
   }
 
-  (equation.left.addends() + equation.right.addends()).map(addend => {
-    @knowledge.reduce(addend.expr).value.numerator
-  })
+  equation.terms().map(term => @knowledge.reduce(term).value.numerator)
 }
 
 fn Step.judge_derived(edit self, equation: Equation) -> Finding {

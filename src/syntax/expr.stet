@@ -119,6 +119,12 @@ pub fn Expr.addends(self) -> List<Addend> {
   if self is :sum(addends) { addends } else { [Addend { is_negative: false, expr: self }] }
 }
 
+// Returns each different term of the two sides, and of any sum inside them.
+pub fn Equation.terms(self) -> List<Expr> {
+  sums = @nodes().filter(node => node is :sum(_)) + [@left, @right]
+  Set.of(sums.flat_map(sum => sum.addends().map(addend => addend.expr))).keys()
+}
+
 // This is the reverse of `addends`.
 pub fn sum_of(take addends: List<Addend>) -> Expr {
   if addends.is_empty() { return whole_number(0) }
