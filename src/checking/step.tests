@@ -163,6 +163,13 @@ test "a whole number can be substituted for an exponent" {
   expect judged("", "n = -1; n = 2; y = 0^n; y = r^-1") == "unusable"
 }
 
+test "an exponent can be substituted though its value is never written as one" {
+  expect judged("", "n = 2; y = 3^n; y = 9") == "sound"
+  expect judged("r > 0", "n = 2; T = C*r^(1 - n); T = C/r") == "sound r > 0"
+  expect judged("r > 0", "n = 2; q = C*r^(-n); q = C/r^2") == "sound r > 0"
+  expect judged("", "n = 2; 3^n = 10; x^2 = 5") == "unusable"
+}
+
 test "one line can rule out the roots of another" {
   expect judged("", "c^4 = 4; a^2 = c^4 - 4; a = 0") == "sound"
   expect judged("", "x^3 = z^3; (a - b)^2 = x^3 - z^3; a = b") == "sound"
