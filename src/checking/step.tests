@@ -170,6 +170,24 @@ test "an exponent can be substituted though its value is never written as one" {
   expect judged("", "n = 2; 3^n = 10; x^2 = 5") == "unusable"
 }
 
+test "a whole exponent is used, however it's arrived at and however the power is written" {
+  value = each(-5..6)
+  (fact, exponent) = [
+    ("n = {value}", "n"),
+    ("n = {1 - value}", "1 - n"),
+    ("2*n = {value}", "2*n"),
+    ("m = 3; n + m = {value}", "n + 3"),
+    ("m*n = {value}", "n*m"),
+    ("m = {value}*L", "m/L"),
+  ][each(0..6)]
+  operator = if value < 0 { "/" } else { "*" }
+  for power in ["{operator}r".repeat(value.abs()), "{operator}r^{value.abs()}"] {
+    lines = "{fact}; y = c*r^({exponent}); y = c{power}"
+    expect judged("r, L > 0", lines).starts_with("sound")
+    expect judged("r, L > 0", "{lines}*r") == "doesn't follow"
+  }
+}
+
 test "one line can rule out the roots of another" {
   expect judged("", "c^4 = 4; a^2 = c^4 - 4; a = 0") == "sound"
   expect judged("", "x^3 = z^3; (a - b)^2 = x^3 - z^3; a = b") == "sound"
