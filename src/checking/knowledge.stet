@@ -5,7 +5,7 @@ import /src/algebra/poly { Point, Poly, Symbol, are_nonzero, symbol_at }
 import /src/algebra/ratio { Ratio }
 import /src/algebra/rational { subtraction_undoes_addition }
 import /src/logic/refutation { Facts }
-import /src/logic/search { is_impossible, refute }
+import /src/logic/search { guess_value, is_impossible, refute }
 import /src/syntax/expr { Equation, Expr }
 import /src/syntax/truth { World }
 import ./reasons { Reason }
@@ -239,6 +239,22 @@ fn Knowledge.equate_with_earlier(edit self, call: Symbol) {
   }
 }
 
+// A step may cite n = 9999 and leave (a + b)^n as it is, and expanding that would only waste time.
+const largest_unwritten_exponent = 32
+
+// Returns the whole numbers that an exponent may turn out to be.
+fn Knowledge.likely_values(self, exponent: Ratio) -> List<Int> {
+  var values = copy @symbols.whole_exponents
+  if exponent.numerator.is_constant() and exponent.denominator.is_constant() { return values }
+
+  if guess_value(exponent, @facts)?.to_int() is some(guess)
+      and (guess.abs() <= largest_unwritten_exponent or values.has(-guess)) {
+    values.push_unique(guess)
+  }
+
+  values
+}
+
 // r^n is opaque only until n turns out to be a whole number.
 fn Knowledge.expand_power(edit self, power: Symbol) {
   require power < @symbols.meanings.size and @symbols.meanings[power].name == power_function
@@ -249,7 +265,7 @@ fn Knowledge.expand_power(edit self, power: Symbol) {
 
   parts = copy @symbols.meanings[power].arguments
   [base, exponent] = parts else panic("a power has two parts")
-  for whole in copy @symbols.whole_exponents {
+  for whole in @likely_values(exponent) {
     invariant identical(@symbols, old @symbols)
     invariant every world: World, point: Point {
       if (old self).is_true_at(world, point) { @facts.hold_at(point) }

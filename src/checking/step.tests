@@ -188,6 +188,12 @@ test "a whole exponent is used, however it's arrived at and however the power is
   }
 }
 
+test "a large exponent is expanded only if the step writes it" {
+  expect judged("", "n = 9999; y = (a + b + c)^n; 2*y = 2*(a + b + c)^n") == "sound"
+  expect judged("r > 0", "n = 40; y = r^(-n); y = 1/r^40") == "sound r > 0"
+  expect judged("", "n = 32; y = 2^n; y = 4294967296") == "sound"
+}
+
 test "one line can rule out the roots of another" {
   expect judged("", "c^4 = 4; a^2 = c^4 - 4; a = 0") == "sound"
   expect judged("", "x^3 = z^3; (a - b)^2 = x^3 - z^3; a = b") == "sound"

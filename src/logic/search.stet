@@ -2,7 +2,9 @@
 //
 // Solving for a symbol means dividing by its coefficient. Where that may be zero, the search tries
 // both cases, so it never divides without a reason either.
-import /src/algebra/poly { Point, Symbol }
+import /src/algebra/division { pseudo_divide }
+import /src/algebra/poly { Point, Poly, Symbol }
+import /src/algebra/ratio { Ratio }
 import ./branch { Branch, Pivot, is_plainly_nonzero, is_solved }
 import ./refutation { Facts, Refutation }
 
@@ -87,3 +89,21 @@ pub fn refute(facts: Facts) -> Outcome {
 }
 
 pub fn is_impossible(facts: Facts) -> Bool { refute(facts) is :refuted(_) }
+
+fn remainder_by(poly: Poly, pivot: Pivot) -> Ratio {
+  division = pseudo_divide(poly, pivot.zero, pivot.symbol)
+  Ratio(division.remainder, pivot.leading().pow(division.scalings))
+}
+
+// Substitutes the facts' equations into a ratio. This follows only one case of the search, so the
+// result is a guess that still has to be proved.
+pub fn guess_value(take ratio: Ratio, facts: Facts) -> Ratio? {
+  :open(pivots) = refute(facts) else return none
+  for pivot in reverse pivots {
+    bottom = remainder_by(ratio.denominator, pivot)
+    if bottom.numerator.is_zero() { return none }
+    ratio = remainder_by(ratio.numerator, pivot).mul(bottom.reciprocal())
+  }
+
+  ratio
+}
