@@ -20,6 +20,10 @@ test "a flipped sign is found wherever it is" {
     == "a flipped sign on 2*n*x: y = exp(-2*n*x)"
 }
 
+test "a flipped sign is found beside a power whose exponent is known" {
+  expect slip_in("m*L = 1; y = S + D*e^(-m*L); y = S - D/e") == "a flipped sign on D/e: y = S + D/e"
+}
+
 test "a fraction's parts are found on the wrong side of the bar" {
   expect slip_in("R*k*A = L; R = k*A/L") == "k*A/L is upside down: R = L/(k*A)"
   expect slip_in("R*k*A = L; R = L*A/k") == "multiplying by A instead of dividing: R = L/(k*A)"
