@@ -16,4 +16,16 @@ test "a sample agrees with what follows, and contradicts a slip" {
   }
 }
 
+test "a sample never contradicts the lines that it's made from" {
+  fact = each("n = 2", "n = -1", "n = 50", "n = m", "a*n = a*m", "a*n = a", "n = 1/2")
+  terms: List<Text> = ["r^n", "r^(-n)", "r^m", "f(n)", "f(m)", "f(1)", "f(r^n)", "f(1/r)"]
+  for first in terms {
+    for second in terms {
+      lines = "{fact}; y = {first}; z = {second}"
+      var sample = sample_of(lines) else continue
+      for line in lines.split(';') { expect not sample.contradicts(equation_of(line)) }
+    }
+  }
+}
+
 test "there's no sample if it would take a root" { expect sample_of("x^2 = 2") is none }
