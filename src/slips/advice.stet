@@ -49,7 +49,7 @@ fn find_slip(reasons: Reasons, cited: [Equation], equation: Equation) -> Slip? {
   }
 
   vocabulary = Vocabulary.of(cited)
-  var sample = Sample.satisfying(knowledge)
+  var sample = Sample.satisfying(knowledge, cited)
   for kind in SlipKind.all {
     for each in edits(equation, kind, vocabulary) {
       if edit sample is some(numbers) and numbers.contradicts(each.mended) { continue }

@@ -57,8 +57,9 @@ fn ratio_value(ratio: Ratio, point: [Int]) -> Int? {
 // lines don't mention are added as they're met.
 pub type Sample { values: Map<(Text, List<Int>), Int>, rng: random.Rng }
 
-// Solves the cited lines as the search did, in reverse. Returns none if that would take a root.
-pub fn Sample.satisfying(knowledge: Knowledge) -> Sample? {
+// Solves the cited lines as the search did, in reverse. Returns none if that would take a root, or
+// if the numbers don't fit.
+pub fn Sample.satisfying(knowledge: Knowledge, cited: [Equation]) -> Sample? {
   :open(pivots) = refute(knowledge.facts) else return none
   var rng = random.new(0)
   var point = knowledge.symbols.meanings.map(_ => rng.below(prime))
@@ -78,7 +79,14 @@ pub fn Sample.satisfying(knowledge: Knowledge) -> Sample? {
     values[(meaning.name, arguments)] = point[symbol]
   }
 
-  Sample { values, rng }
+  // Each call and power was solved for as a free symbol, but at these numbers two calls may have
+  // the same arguments, or an exponent may be whole.
+  var sample = Sample { values, rng }
+  for equation in cited {
+    if sample.contradicts(equation) { return none }
+  }
+
+  sample
 }
 
 fn Sample.look_up(edit self, name: Text, arguments: List<Int>) -> Int {

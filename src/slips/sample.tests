@@ -2,7 +2,8 @@ import /src/checking/reduction { Symbols }
 import /src/syntax/written { equation_of }
 
 fn sample_of(lines: Str) -> Sample? {
-  Sample.satisfying(Knowledge(Symbols(), [], lines.split(';').map(text => equation_of(text))))
+  cited = lines.split(';').map(text => equation_of(text))
+  Sample.satisfying(Knowledge(Symbols(), [], cited), cited)
 }
 
 test "a sample agrees with what follows, and contradicts a slip" {
