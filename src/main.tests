@@ -203,3 +203,10 @@ test "a divisor isn't called zero when it may be another that is" with scenarios
     """
   expect_report(input, 1, expected)
 }
+
+test "a comment doesn't hide the rows of a file whose lines end in CR" with scenarios {
+  with_tool(() => {
+    result = run_command("", input: "1. x = y given # a law\r2. y = -x by rearranging 1\r")
+    expect result.exit_code == 1 and result.stdout.ends_with("fails is line 2.\n")
+  })
+}
