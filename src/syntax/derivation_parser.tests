@@ -22,6 +22,11 @@ test "lists and chains become single comparisons" {
   expect assumptions[0].reason == "they're sizes" and assumptions[3].reason is none
 }
 
+test "a page reads the same with any of Unicode's line breaks" {
+  line_break = each("\r\n", "\r", "\u{b}", "\u{c}", "\u{85}", "\u{2028}", "\u{2029}")
+  expect parse_derivation(wall.replace("\n", line_break)) == parse_derivation(wall)
+}
+
 fn complaints(text: Str) -> Text {
   _ = parse_derivation(text) catch e {
     return e.mistakes.map(each => "{each.row}: {each.message}").join("; ")
