@@ -44,5 +44,6 @@
 - The assumptions shown after "using" are enough for the step, but may be more than it needs.
 - Lines can be numbered in any order, and can only cite lines above them. A mistake in how a row is
   written is reported as FILE:ROW:COLUMN, and then nothing is checked.
+- A row ends at any of Unicode's line breaks, including a bare CR.
 - An expression can be nested 200 deep, and a line's check can use 2 GiB of memory.
 - When a line reaches a limit, the runtime also prints where it was stopped on standard error.

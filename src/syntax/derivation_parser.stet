@@ -140,10 +140,19 @@ fn Parser.read_row(edit self, text: Str, row: Int) {
   @lines.push(line)
 }
 
+// Unicode's other line breaks end a row too, or a comment would hide the rows after it.
+const line_breaks: List<Text> = ["\r\n", "\r", "\u{b}", "\u{c}", "\u{85}", "\u{2028}", "\u{2029}"]
+
+fn with_plain_breaks(take text: Text) -> Text {
+  for line_break in line_breaks { text = text.replace(line_break, "\n") }
+  text
+}
+
 // Fails with the first mistake on every row that has one.
 pub fn parse_derivation(text: Str) -> Derivation {
   var parser = Parser {}, mistakes = List<Mistake>()
-  for index, written in text.trim_prefix("\u{feff}").lines() {
+  page = with_plain_breaks(text.trim_prefix("\u{feff}"))
+  for index, written in page.lines() {
     row = index + 1
     parser.read_row(written.cut('#').0, row) catch e {
       mistakes.push(match e {
