@@ -56,6 +56,8 @@ test "a method takes its own number of lines" {
   expect complaints("{givens} combining 1, 1")
     == "3: combining takes two lines or more: write rearranging"
   expect complaints("{givens} substituting 1") == "3: expected into"
+  expect complaints("{givens} substituting 1 into 1")
+    == "3: substituting takes two lines or more: write rearranging"
 }
 
 test "an assumption has to keep its sides apart" {
