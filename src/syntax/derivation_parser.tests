@@ -60,6 +60,15 @@ test "a method takes its own number of lines" {
     == "3: substituting takes two lines or more: write rearranging"
 }
 
+test "every method counts the different lines that it cites" {
+  (a, b, c) = (each(1, 2), each(1, 2), each(1, 2))
+  start = "1. x = y given\n2. y = z given\n3. x = z by"
+  is_one_line = a == b and b == c
+  expect (complaints("{start} rearranging {a}, {b}, {c}") == "accepted") == is_one_line
+  expect (complaints("{start} combining {a}, {b}, {c}") == "accepted") != is_one_line
+  expect (complaints("{start} substituting {a}, {b} into {c}") == "accepted") != is_one_line
+}
+
 test "an assumption has to keep its sides apart" {
   expect complaints("assume k >= 0") == "1: this allows the sides to be equal: use !=, > or <"
   expect complaints("assume a != b != c") == "1: a chain has to be all > or all <"
