@@ -93,6 +93,10 @@ fn Parser.parse_justification(self, edit input: Scanner) -> List<Size> {
     var cites = @parse_citations(edit input)
     if not input.eat_keyword("into", letters) { fail input.error("expected into") }
     cites.push_unique(@parse_citation(edit input))
+    if cites.size < 2 {
+      fail input.error("substituting takes two lines or more: write rearranging")
+    }
+
     cites
   } else if input.eat_keyword("combining", letters) {
     cites = @parse_citations(edit input)
