@@ -20,16 +20,19 @@ pub proof fn trusted_lines_follow(review: Review, at: Size, world: World) {
   claim if review.marks[at] is :valid | :given { world.defines_sides(equation, :numeric) }
 }
 
-// If I believe my givens, I can believe each valid line, however many steps led to it.
+// Says that the line is true if it's a given, and doesn't raise 0 to a negative symbolic exponent.
+spec fn is_granted(line: Line, world: World) -> Bool {
+  (if line.cites.is_empty() { world.balances(line.equation) })
+    and if world.defines_sides(line.equation, :numeric) { world.defines_sides(line.equation, :all) }
+}
+
+// If I believe the givens that a valid line rests on, I can believe it, however many steps led to
+// it. The page's other givens may contradict those, as x = L does x = 0.
 pub proof fn valid_lines_are_true(review: Review, at: Size, world: World) {
   require at < review.marks.size, review.marks[at].is_trusted()
   require world.meets_all(review.derivation.assumptions)
-  require every line in review.derivation.lines {
-    (if line.cites.is_empty() { world.balances(line.equation) })
-      // This leaves out the worlds in which a line raises 0 to a negative symbolic exponent.
-      and if world.defines_sides(line.equation, :numeric) {
-        world.defines_sides(line.equation, :all)
-      }
+  require every other, line in review.derivation.lines {
+    if other == at or rests_on(review.derivation.lines, at, other) { is_granted(line, world) }
   }
 
   decreases at

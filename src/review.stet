@@ -3,11 +3,11 @@ part promises
 
 import runtime
 import tasks
-import ./checking/marks { Mark, are_right_marks, mark_lines }
+import ./checking/marks { Mark, are_right_marks, mark_lines, rests_on }
 import ./checking/reasons { Reasons }
 import ./checking/step { Finding, judge }
 import ./slips/advice { Advice, advise }
-import ./syntax/derivation { Derivation }
+import ./syntax/derivation { Derivation, Line }
 import ./syntax/truth { World }
 
 // Each list has an item for each line.
