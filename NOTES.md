@@ -7,7 +7,8 @@
 - **Must a step use the method that it names?** Here it needn't. The method decides how many lines
   may be cited, and the step is judged by whether it follows from them.
 - **Is `x^(-n)` a division?** Here it isn't, even after `assume n > 0`, so that `e^(-m*x)` needs no
-  reason. So a line with such a power can be valid though it has no value where x is 0.
+  reason. So a line with such a power can be valid though it has no value where x is 0, and even
+  `y = 0^(-n)` can. The alternative is a reason for every such base, so `assume e > 0` on a fin's page.
 - **Should all conflicting assumptions be refused?** Here `a > b` with `b > a` isn't, and each is
   still a reason to divide by `a - b`. Refusing them all would take full reasoning about order.
 
@@ -41,6 +42,8 @@
 - No assumption is offered that would only rescue a line by making one of its terms zero, even one in
   parentheses, unless the line is just what's left of the cited ones after a factor is canceled, or
   reduces to one term.
+- If a step cancels a factor with no reason, and also has a slip or puts the result into a function,
+  it's just unproven, and neither the assumption nor the slip is named.
 - The assumptions shown after "using" are enough for the step, but may be more than it needs.
 - Lines can be numbered in any order, and can only cite lines above them. A mistake in how a row is
   written is reported as FILE:ROW:COLUMN, and then nothing is checked.

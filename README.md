@@ -81,7 +81,8 @@ and src/promises.stet has the main results.
 
 **Proved about a step,** for all exact fractions as values, and whatever the functions stand for, as
 long as the page's assumptions are met:
-- A valid line is true wherever the lines that it cites are. So it's true wherever the givens are.
+- A valid line is true wherever the lines that it cites are. So it's true wherever the givens that it
+  rests on are, whatever the page's other givens say.
 - There, a given or valid line never divides by zero, even inside a function, by a negative exponent
   such as `-2` or `-1/2`, or where the divisor would cancel.
 - The assumptions that a line is said to need are enough for it, and a correction follows from the
@@ -101,7 +102,11 @@ long as the page's assumptions are met:
 **Where the proofs stop:**
 - They don't cover irrational values, such as the x of `x^2 = 2`. The program uses only identities,
   signs and case splits, which hold for those too, but that step isn't machine-proved.
-- They don't cover values at which a line raises 0 to a negative symbolic exponent (NOTES.md).
+- They don't cover values at which a line raises 0 to a negative exponent that has a name or another
+  power in it (NOTES.md).
+- They say nothing of a page whose assumptions conflict, and not every such page is refused. Nor do
+  they say that an offered assumption can be met: with `x < 0` and `x^2 = 4`, the step to `x = 2` is
+  said to need `x + 2 != 0`.
 - They say that what's accepted is right. A program that called every line unproven would keep them.
 - They don't rule out a panic, and they rely on the claims of Stet's own libraries.
 
@@ -112,9 +117,11 @@ guesses at a slip.
 
 **Only tested:**
 - Reading the page, and printing formulas, line numbers and the rest of the report's words.
-- That right steps are found to be valid. With several nonlinear lines, the search may miss one.
-- That the assumptions shown after "using" are enough without the others, and that an assumption
-  that's offered can be met.
+- That right steps are found to be valid. With nonlinear lines, the search may miss one, such as
+  `y = 2*x` from `x^2 = 2` and `y^2 = 8` where both are positive.
+- Whether a failed step is put down to a missing assumption or to a slip.
+- That the assumptions shown after "using" are enough without the others, and that those that are
+  refused can't be met.
 - That a divisor is zero when it's said to be, which slip is named, and the limits on time and memory.
 
 The main test writes random pages of several steps, with decimals, powers and functions. It reads each
