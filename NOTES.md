@@ -34,7 +34,8 @@
 - An exponent that works out to a negative fraction is a division. One that's symbolic or opaque, as
   in `e^(-m*x)` or `x^(-2^0.5)`, isn't. `x^0` is 1.
 - A power such as `r^n` is multiplied out once the cited lines make its exponent a whole number. If
-  that's beyond ±32, one of the step's lines has to write it as an exponent, with either sign.
+  that times the number of terms in the base is beyond ±32, one of the step's lines has to write it
+  as an exponent, with either sign.
 - `pi` and `e` are ordinary symbols, and nothing checks that a function's argument is in its domain.
 - Givens may contradict each other, as `x = 0` and `x = L` do. A step that cites contradictory lines
   is unproven, unless one of them is faulty. Then it inherits that fault, and is said to be unchecked.

@@ -240,15 +240,17 @@ fn Knowledge.equate_with_earlier(edit self, call: Symbol) {
 }
 
 // A step may cite n = 9999 and leave (a + b)^n as it is, and expanding that would only waste time.
-const largest_unwritten_exponent = 32
+// So this limits an exponent that isn't written, times the number of terms in its base.
+const largest_unwritten_power = 32
 
 // Returns the whole numbers that an exponent may turn out to be.
-fn Knowledge.likely_values(self, exponent: Ratio) -> List<Int> {
+fn Knowledge.likely_values(self, base: Ratio, exponent: Ratio) -> List<Int> {
   var values = copy @symbols.whole_exponents
   if exponent.numerator.is_constant() and exponent.denominator.is_constant() { return values }
 
+  terms = max(base.numerator.terms.size, base.denominator.terms.size)
   if guess_value(exponent, @facts)?.to_int() is some(guess)
-      and (guess.abs() <= largest_unwritten_exponent or values.has(-guess)) {
+      and (guess.abs() <= largest_unwritten_power / terms or values.has(-guess)) {
     values.push_unique(guess)
   }
 
@@ -265,7 +267,7 @@ fn Knowledge.expand_power(edit self, power: Symbol) {
 
   parts = copy @symbols.meanings[power].arguments
   [base, exponent] = parts else panic("a power has two parts")
-  for whole in @likely_values(exponent) {
+  for whole in @likely_values(base, exponent) {
     invariant identical(@symbols, old @symbols)
     invariant every world: World, point: Point {
       if (old self).is_true_at(world, point) { @facts.hold_at(point) }

@@ -194,6 +194,13 @@ test "a large exponent is expanded only if the step writes it" {
   expect judged("", "n = 32; y = 2^n; y = 4294967296") == "sound"
 }
 
+test "a power that a step leaves alone is cheap, however long its base" {
+  base = List.filled_by(each(2, 3, 5, 8, 16), at => "a{at}").join(" + ")
+  for value in [4, 8, 16, 30] {
+    expect judged("", "n = {value}; y = ({base})^n; n*y = {value}*({base})^n") == "sound"
+  }
+}
+
 test "one line can rule out the roots of another" {
   expect judged("", "c^4 = 4; a^2 = c^4 - 4; a = 0") == "sound"
   expect judged("", "x^3 = z^3; (a - b)^2 = x^3 - z^3; a = b") == "sound"
