@@ -1,11 +1,6 @@
 # Notes
 
 ## Open questions about the spec
-- **What is a "recorded reason"?** Here it's an `assume` line, or what follows from those and the
-  cited lines. Words after `because` are optional, and are repeated but not judged.
-- **Does a given need a reason for what it divides by?** Here it does, like any other line.
-- **Must a step use the method that it names?** Here it needn't. The method decides how many lines
-  may be cited, and the step is judged by whether it follows from them.
 - **Is `x^(-n)` a division?** Here it isn't, even after `assume n > 0`, so that `e^(-m*x)` needs no
   reason. So a line with such a power can be valid though it has no value where x is 0, and even
   `y = 0^(-n)` can. The alternative is a reason for every such base, so `assume e > 0` on a fin's page.
@@ -22,6 +17,11 @@
 5. A correction or an assumption that I'm offered really makes the line follow.
 
 ## Other rules
+- A recorded reason is an `assume` line, or what follows from those and the cited lines. Words after
+  `because` are optional, and are repeated but not judged.
+- A given needs a reason for what it divides by, like any other line.
+- A step needn't use the method that it names. The method decides how many lines may be cited, and the
+  step is judged by whether it follows from them.
 - An assumption covers the whole page, wherever it's written.
 - An assumption that's false in itself, such as `x != x` or `1 > 2`, stops the check with exit code 2,
   as a page with no numbered lines does. So do assumptions that put something positive below zero,
