@@ -210,3 +210,69 @@ test "a comment doesn't hide the rows of a file whose lines end in CR" with scen
     expect result.exit_code == 1 and result.stdout.ends_with("fails is line 2.\n")
   })
 }
+
+test "a negative sign picks the root" with scenarios {
+  input = """
+    assume m > 0
+    assume s < 0 because it decays
+    1. s^2 = m^2 given
+    2. s = m by rearranging 1
+    3. s = -m by rearranging 1
+    """
+  expected = """
+    1. s^2 = m^2
+       given
+    2. s = m
+       UNPROVEN: it wasn't found to follow from line 1
+       likely slip: a flipped sign on m
+       this would follow: s = -m
+    3. s = -m
+       valid, using m > 0, s < 0 (it decays)
+
+    The first step that fails is line 2.
+    """
+  expect_report(input, 1, expected)
+}
+
+test "no assumption lets the wrong root pass" with scenarios {
+  input = """
+    assume m > 0
+    assume s < 0
+    assume s + m != 0
+    1. s^2 = m^2 given
+    2. s = m by rearranging 1
+    3. s = 2 given
+    """
+  expected = """
+    1. s^2 = m^2
+       UNPROVEN: it's false in itself, or contradicts the assumptions
+    2. s = m
+       inherits the fault in line 1, and can't be checked until that's mended
+    3. s = 2
+       UNPROVEN: it's false in itself, or contradicts the assumptions
+
+    The first step that fails is line 1. Also see line 3.
+    """
+  expect_report(input, 1, expected)
+}
+
+test "a sum with a negative symbol isn't zero if its terms have one sign" with scenarios {
+  input = """
+    assume k, A > 0
+    assume g < -1
+    1. y = 1/(k - A*g) given
+    2. w = 1/(k + g^2) given
+    3. z = 1/(A*g + k) given
+    """
+  expected = """
+    1. y = 1/(k - A*g)
+       given, using k > 0, A > 0, g < -1
+    2. w = 1/(k + g^2)
+       given, using k > 0, g < -1
+    3. z = 1/(A*g + k)
+       NEEDS AN ASSUMPTION: A*g + k != 0
+
+    The first step that fails is line 3.
+    """
+  expect_report(input, 1, expected)
+}
