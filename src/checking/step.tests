@@ -1,3 +1,4 @@
+import /src/model { Statement, worlds_where }
 import /src/syntax/derivation { Unreadable }
 import /src/syntax/derivation_parser { parse_derivation }
 import /src/syntax/written { equation_of }
@@ -222,4 +223,47 @@ test "every assumption that a step rests on is named, however far back it's used
 
 test "an assumption that some values meet isn't refused" {
   expect judged(each("-1/x > 0", "x - 1 != x", "x^2 < x"), "y = z") == "sound"
+}
+
+// Each gives `a` a sign, and all of them give `b` one.
+const ways_to_sign: List<Text> = [
+  "b > 0, a > 0", "b > 0, a < 0", "b < 0, 0 < a", "b < 0, 0 > a", "b > 1, a < -1",
+  "b < -1/2, a > 1", "a > b, b > 0", "a < b, b < 0", "b > 0, a < -b", "b < 0, a > -b",
+  "b < 0, a < b/2 - 1", "b < 0, a > b*b",
+]
+
+test "a sum of signed symbols can be divided by just if the model gives its terms one sign" {
+  assumed = ways_to_sign[each(0..ways_to_sign.size)]
+  world = worlds_where(assumed.split(',').map(text => Statement(text)))[0]
+  for first in ["a", "-a", "a^2", "-a^3*b"].map(text => copy text) {
+    for second in ["3", "-2", "b^2 + 1", "-b^3"].map(text => copy text) {
+      sum = "{first} + ({second})"
+      agree = Statement("({first})*({second}) > 0").holds(world)
+      expect judged(assumed, "y = 1/({sum})").starts_with(if agree { "sound" } else { "needs" })
+      expect judged(assumed, "{sum} = 0") == if agree { "impossible" } else { "sound" }
+    }
+  }
+}
+
+test "of two roots, the one with the right sign follows, and the other isn't excused" {
+  assumed = ways_to_sign[each(0..ways_to_sign.size)]
+  world = worlds_where(assumed.split(',').map(text => Statement(text)))[0]
+  root = each("2*b", "-2*b", "2", "-2", "2*b^2", "-3/b")
+  is_right = Statement("a*({root}) > 0").holds(world)
+  for cited in ["a^2 = ({root})^2", "y = a^2; y = ({root})^2", "y = a; y^2 = ({root})^2"] {
+    found = judged(assumed, "{cited}; a = {root}")
+    expect found.starts_with(if is_right { "sound" } else { "doesn't follow" })
+  }
+}
+
+test "assumptions that give something both signs are refused, in either order" {
+  assumed = ways_to_sign[each(0..ways_to_sign.size)]
+  world = worlds_where(assumed.split(',').map(text => Statement(text)))[0]
+  extra = "{each("a", "-a", "a*b", "-2/b")} {each(">", "<")} 0"
+  page = each("{assumed}, {extra}", "{extra}, {assumed}")
+  if Statement(extra).holds(world) {
+    expect judged(page, "y = z") == "sound"
+  } else {
+    expect judged(page, "y = z") fails Unreadable { .. }
+  }
 }
