@@ -24,11 +24,15 @@
   step is judged by whether it follows from them.
 - An assumption covers the whole page, wherever it's written.
 - An assumption that's false in itself, such as `x != x` or `1 > 2`, stops the check with exit code 2,
-  as a page with no numbered lines does. So do assumptions that put something positive below zero,
-  such as `q > 0` and `q < 0`.
+  as a page with no numbered lines does. So do assumptions that give something both signs, such as
+  `q > 0` with `q < 0` or with `-q > 0`.
 - What an assumption divides by isn't thereby assumed: `assume a/b != 0` is no reason to divide by b.
-- A sum needs no assumption of its own if all its terms have one sign and all its symbols are
-  positive. Other reasoning about order isn't done, so `1 + x^2` needs one, and so does `T1 - T3` if
+- Whatever is above zero or something positive is positive, and whatever is below zero or something
+  negative is negative. That something may be a product, a quotient or a one-signed sum of numbers and
+  things with signs, as in `s < -2*m`. A power has no sign unless it's assumed to, even `10^3`.
+- A symbol only gets a sign as a whole side of a comparison, so `-s > 0` gives s none.
+- A sum needs no assumption of its own if each of its symbols has a sign and all its terms then have
+  one sign. Other reasoning about order isn't done, so `1 + x^2` needs one, and so does `T1 - T3` if
   `T1 > T2` and `T2 > T3` aren't written as one chain.
 - A cited line can be the reason for a division, but a line that isn't cited can't.
 - An exponent that works out to a negative fraction is a division. One that's symbolic or opaque, as

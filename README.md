@@ -105,7 +105,7 @@ long as the page's assumptions are met:
 - They don't cover values at which a line raises 0 to a negative exponent that has a name or another
   power in it (NOTES.md).
 - They say nothing of a page whose assumptions conflict, and not every such page is refused. Nor do
-  they say that an offered assumption can be met: with `x < 0` and `x^2 = 4`, the step to `x = 2` is
+  they say that an offered assumption can be met: with `x < 1` and `x^2 = 4`, the step to `x = 2` is
   said to need `x + 2 != 0`.
 - They say that what's accepted is right. A program that called every line unproven would keep them.
 - They don't rule out a panic, and they rely on the claims of Stet's own libraries.

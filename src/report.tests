@@ -158,8 +158,16 @@ fn expect_true_advice(page: Page, at: Size, row: Str) {
   }
 }
 
+// A page may only be refused if no values meet its assumptions.
+fn printed_unless_refused(page: Page) -> Text? {
+  printed(page) catch Unreadable(_) {
+    expect worlds_where(statements(page.assumed)).is_empty()
+    return none
+  }
+}
+
 fn expect_true_report(page: Page) {
-  text = printed(page)
+  text = printed_unless_refused(page) else return
   Console.print(text)  // This is only shown if the test fails.
   entries = entries_in(text)
   expect entries.size == page.lines.size
@@ -204,12 +212,7 @@ test "any two assumptions get a true report, or are refused because no values me
     + sides.map(side => "{side} != 0")
   lines: List<PageLine> = [PageLine { left: "c", right: "1/a" }]
   for first in comparisons {
-    for second in comparisons {
-      page = Page { assumed: [first, second], lines }
-      expect_true_report(page) catch Unreadable(_) {
-        expect worlds_where(statements(page.assumed)).is_empty()
-      }
-    }
+    for second in comparisons { expect_true_report(Page { assumed: [first, second], lines }) }
   }
 }
 
@@ -219,7 +222,8 @@ test "the random pages reach each thing that a report can say" {
   var entries = List<Entry>()
   for seed in 0..150 {
     for move in [Move.divide, :cancel, :slip] {
-      entries.append(entries_in(printed(any_page(seed, [move, Move.all[seed % Move.all.size]]))))
+      page = any_page(seed, [move, Move.all[seed % Move.all.size]])
+      entries.append(entries_in(printed_unless_refused(page) else continue))
     }
   }
 

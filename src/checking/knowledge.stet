@@ -67,11 +67,16 @@ fn Knowledge.add_reason(edit self, reason: Reason) {
   value = @reduce(reason.expr).value
   @add_nonzeros(factors(value.numerator), reason.sources)
 
-  if reason.is_positive
+  if reason.sign is some(sign)
       and value.denominator == Poly.one()
       and value.numerator.symbols() is [symbol]
       and value.numerator == Poly.symbol(symbol) {
-    @facts.positives.push_unique(symbol)
+    if sign > 0 {
+      @facts.positives.push_unique(symbol)
+    } else {
+      @facts.negatives.push_unique(symbol)
+    }
+
     @sources[value.numerator] = reason.sources
   }
 }

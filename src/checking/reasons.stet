@@ -2,29 +2,36 @@
 part reasons_lemmas
 
 import /src/algebra/rational { Rational, subtraction_undoes_addition, whole }
-import /src/syntax/derivation { Assumption, Mistake, Unreadable }
+import /src/logic/refutation { Sign }
+import /src/syntax/derivation { Assumption, Mistake, Relation, Unreadable }
 import /src/syntax/expr { Addend, Equation, Expr, Factor, difference, whole_number }
 import /src/syntax/truth { World }
 import ./reduction { Symbols }
 
-// Says that `expr` isn't zero, or is even positive, because of the assumptions at `sources`.
-pub data Reason { expr: Expr, is_positive: Bool, sources: List<Size> }
+// Says that `expr` isn't zero, and has `sign` if that's known, because of the assumptions at
+// `sources`.
+pub data Reason { expr: Expr, sign: Sign?, sources: List<Size> }
 
 pub type Reasons { all: List<(Reason, Set<Text>)> }  // each with the names in it
 
 pub spec fn Reason.holds_in(self, world: World) -> Bool {
-  world.is_nonzero(@expr) and if @is_positive { world.value(@expr).is_positive() }
+  world.is_nonzero(@expr) and if @sign is some(sign) { world.value(@expr).sign() == sign }
 }
 
 pub spec fn Reasons.hold_in(self, world: World) -> Bool {
   every entry in @all { entry.0.holds_in(world) }
 }
 
-spec fn are_positive(positives: Map<Expr, List<Size>>, world: World) -> Bool {
-  every expr, _ in positives {
-    world.defines(expr, :all) and world.value(expr).is_positive()
+// A sign, and the assumptions that give it.
+data Signed { sign: Sign, sources: List<Size> }
+
+spec fn have_signs(signs: Map<Expr, Signed>, world: World) -> Bool {
+  every expr, known in signs {
+    world.is_nonzero(expr) and world.value(expr).sign() == known.sign
   }
 }
+
+spec fn is_zero_or(sign: Int, value: Rational) -> Bool { value.is_zero() or value.sign() == sign }
 
 // Returns the sides of a comparison with the larger one first, or none if it doesn't order them.
 fn larger_and_smaller(assumption: Assumption) -> (Expr, Expr)? {
@@ -45,71 +52,140 @@ fn impossibility(assumption: Assumption) -> Text? {
   if number.is_zero() or (is_ordered and number.negative) { "is false" } else { none }
 }
 
-// Returns the assumptions that show `expr` isn't negative, or none if that isn't plain to see.
-fn never_negative(expr: Expr, positives: Map<Expr, List<Size>>) -> List<Size>? {
-  claim if result is not none {
+// Returns the sign that `expr` has unless it's zero, or none if that isn't plain to see.
+fn plain_sign(expr: Expr, signs: Map<Expr, Signed>) -> Signed? {
+  claim if result is some(found) {
     every world: World {
-      if are_positive(positives, world) { not world.value(expr).is_negative() }
+      if have_signs(signs, world) { is_zero_or(found.sign, world.value(expr)) }
     }
-  } by {
-    parts_give_sign(expr, world)
   }
 
-  if positives.get(expr) is some(known) { return known }
-  is_built_from_parts = match expr {
-    :number(_) | :product(_) => true
-    :sum(addends) => addends.all(addend => not addend.is_negative)
-    :name(_) | :call(_, _) | :power(_, _) => false
+  if signs.get(expr) is some(known) { known } else { sign_from_parts(expr, signs) }
+}
+
+fn sign_from_parts(expr: Expr, signs: Map<Expr, Signed>) -> Signed? {
+  claim if result is some(found) {
+    every world: World {
+      if have_signs(signs, world) { is_zero_or(found.sign, world.value(expr)) }
+    }
   }
 
-  if not is_built_from_parts { return none }
-  var sources = Set<Size>()
-  parts = expr.parts()
-  for done, part in parts {
+  match expr {
+    :number(number) => {
+      proof powers_keep_sign(whole(10), number.exponent)
+      Signed { sign: number.digits.sign(), sources: [] }
+    }
+    :sum(addends) => sign_of_sum(addends, signs)
+    :product(factors) => sign_of_product(factors, signs)
+    :name(_) | :call(_, _) | :power(_, _) => none
+  }
+}
+
+fn sign_of_sum(addends: [Addend], signs: Map<Expr, Signed>) -> Signed? {
+  claim if result is some(found) {
+    every world: World {
+      if have_signs(signs, world) { is_zero_or(found.sign, world.sum(addends, addends.size)) }
+    }
+  }
+
+  var sign: Sign = 0, sources = Set<Size>()
+  for done, addend in addends {
     invariant every world: World {
-      if are_positive(positives, world) {
-        every each in parts[..done] { not world.value(each).is_negative() }
-      }
+      if have_signs(signs, world) { is_zero_or(sign, world.sum(addends, done)) }
     }
 
-    sources.extend(try never_negative(part, positives))
+    term = try plain_sign(addend.expr, signs)
+    added = if addend.is_negative { -term.sign } else { term.sign }
+    if sign == 0 { sign = added } else if added == -sign { return none }
+    sources.extend(term.sources)
   }
 
-  sources.keys()
+  Signed { sign, sources: sources.keys() }
 }
 
-// Whatever is above a number that isn't negative is positive, as r2 is if r2 > r1 and r1 > 0.
-fn find_positives(assumptions: [Assumption]) -> Map<Expr, List<Size>> {
+fn sign_of_product(factors: [Factor], signs: Map<Expr, Signed>) -> Signed? {
+  claim if result is some(found) {
+    every world: World {
+      if have_signs(signs, world) { is_zero_or(found.sign, world.product(factors, factors.size)) }
+    }
+  }
+
+  var sign: Sign = 1, sources = Set<Size>()
+  for done, factor in factors {
+    invariant every world: World {
+      if have_signs(signs, world) { is_zero_or(sign, world.product(factors, done)) }
+    }
+
+    part = try plain_sign(factor.expr, signs)
+    sign *= part.sign
+    sources.extend(part.sources)
+  }
+
+  Signed { sign, sources: sources.keys() }
+}
+
+// Whatever is above something that isn't negative is positive, as r2 is if r2 > r1 and r1 > 0, and
+// whatever is below something that isn't positive is negative. `at` is the assumption's position.
+fn signed_side(assumption: Assumption, at: Size, signs: Map<Expr, Signed>) -> (Expr, Signed)? {
+  claim if result is some((side, found)) {
+    every world: World {
+      if world.meets(assumption) and have_signs(signs, world) {
+        world.is_nonzero(side) and world.value(side).sign() == found.sign
+      }
+    }
+  }
+
+  (larger, smaller) = try larger_and_smaller(assumption)
+  if plain_sign(smaller, signs) is some(floor) and floor.sign >= 0 {
+    (larger, Signed { sign: 1, sources: floor.sources + [at] })
+  } else if plain_sign(larger, signs) is some(ceiling) and ceiling.sign <= 0 {
+    (smaller, Signed { sign: -1, sources: ceiling.sources + [at] })
+  } else {
+    none
+  }
+}
+
+// A side that's given both signs is kept as positive. That spreads to whatever made it negative,
+// and ends at a `conflict`.
+fn find_signs(assumptions: [Assumption]) -> Map<Expr, Signed> {
   claim every world: World {
-    if world.meets_all(assumptions) { are_positive(result, world) }
+    if world.meets_all(assumptions) { have_signs(result, world) }
   }
 
-  var positives = Map<Expr, List<Size>>()
+  var signs = Map<Expr, Signed>()
   loop {
-    known = positives.size
+    var is_settled = true
     for at, assumption in assumptions {
-      (larger, smaller) = larger_and_smaller(assumption) else continue
-      sources = never_negative(smaller, positives) else continue
-      if positives.get(larger) is some(other) and other.size <= sources.size + 1 { continue }
-      prove every world: World {
-        if world.meets(assumption) and not world.value(smaller).is_negative() {
-          world.value(larger).is_positive()
-        }
+      (side, found) = signed_side(assumption, at, signs) else continue
+      if signs.get(side) is some(known) and known.sign == found.sign {
+        if known.sources.size <= found.sources.size { continue }
+      } else {
+        is_settled = false
       }
 
-      positives[larger] = sources + [at]
+      signs[side] = found
     }
 
-    if positives.size == known { return positives }
+    if is_settled { return signs }
   }
 }
 
-// Returns the mistake in assumptions that make `expr` positive, if it's a number that isn't. That's
-// what q > 0 and 0 > q do to 0. The last of `sources` is the assumption that has `expr` as a side.
-fn conflict(expr: Expr, sources: [Size], assumptions: [Assumption]) -> Mistake? {
+// Returns the mistake in assumptions that give `expr` a sign that it can't have, as q > 0 and 0 > q
+// do to 0. The last of the sources is the assumption that has `expr` as a side.
+fn conflict(
+  expr: Expr,
+  given: Signed,
+  signs: Map<Expr, Signed>,
+  assumptions: [Assumption],
+) -> Mistake? {
+  var sources = copy given.sources
   last = assumptions[sources[sources.size - 1]]
-  implied = Assumption { ..last, left: expr, relation: :above, right: whole_number(0) }
-  if impossibility(implied) is none { return none }
+  relation: Relation = if given.sign > 0 { :above } else { :below }
+  if impossibility(Assumption { ..last, left: expr, relation, right: whole_number(0) }) is none {
+    own = try sign_from_parts(expr, signs)
+    if own.sign == given.sign { return none }
+    sources.extend(own.sources)
+  }
 
   texts = Set.of(sources.sorted()).map(at => assumptions[at].text())
   Mistake { row: last.row, column: none, message: "these can't all be true: {texts.join(", ")}" }
@@ -138,11 +214,11 @@ pub fn Reasons.new(assumptions: [Assumption]) -> Reasons {
 
   if not mistakes.is_empty() { fail Unreadable { mistakes } }
 
-  positives = find_positives(assumptions)
-  conflicts = positives.filter_map((expr, sources) => conflict(expr, sources, assumptions))
+  signs = find_signs(assumptions)
+  conflicts = signs.filter_map((expr, given) => conflict(expr, given, signs, assumptions))
   if not conflicts.is_empty() { fail Unreadable { mistakes: conflicts } }
 
-  var all = positives.map((expr, sources) => Reason { expr, is_positive: true, sources })
+  var all = signs.map((expr, known) => Reason { expr, sign: known.sign, sources: known.sources })
   for at, each in assumptions {
     invariant every world: World {
       if world.meets_all(assumptions) {
@@ -151,7 +227,7 @@ pub fn Reasons.new(assumptions: [Assumption]) -> Reasons {
     }
 
     proof sides_differ(each)
-    all.push(Reason { expr: difference(each.left, each.right), is_positive: false, sources: [at] })
+    all.push(Reason { expr: difference(each.left, each.right), sign: none, sources: [at] })
   }
 
   Reasons { all: all.map(reason => (reason, names_in(reason.expr.nodes()))) }

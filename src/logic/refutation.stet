@@ -5,12 +5,20 @@
 // trusted for those answers, however the proof was found.
 import /src/algebra/poly { Point, Poly, Symbol, Term, product_at, sum_at, symbol_at }
 
-pub data Facts { zeros: List<Poly> = [], nonzeros: List<Poly> = [], positives: List<Symbol> = [] }
+pub type Sign = Int where -1 <= it <= 1
+
+pub data Facts {
+  zeros: List<Poly> = [],
+  nonzeros: List<Poly> = [],
+  positives: List<Symbol> = [],
+  negatives: List<Symbol> = [],
+}
 
 pub spec fn Facts.hold_at(self, point: Point) -> Bool {
   (every zero in @zeros { zero.at(point).is_zero() })
     and (every nonzero in @nonzeros { not nonzero.at(point).is_zero() })
     and (every symbol in @positives { symbol_at(symbol, point).is_positive() })
+    and (every symbol in @negatives { symbol_at(symbol, point).is_negative() })
 }
 
 pub fn Facts.with_zero(self, poly: Poly) -> Facts { Facts { ..self, zeros: [poly] + @zeros } }
@@ -40,6 +48,10 @@ pub fn Facts.lists_nonzero(self, poly: Poly) -> Bool {
   @nonzeros.has(poly)
 }
 
+pub fn Facts.sign_of(self, symbol: Symbol) -> Sign? {
+  if @positives.has(symbol) { 1 } else if @negatives.has(symbol) { -1 } else { none }
+}
+
 fn Facts.term_has_sign(self, term: Term, sign: Int) -> Bool {
   claim if result {
     every point: Point {
@@ -47,18 +59,19 @@ fn Facts.term_has_sign(self, term: Term, sign: Int) -> Bool {
     }
   }
 
+  var product: Sign = 1
   for done, symbol in term.symbols {
     invariant every point: Point {
-      if @hold_at(point) { product_at(term.symbols[..done], point).is_positive() }
+      if @hold_at(point) { product_at(term.symbols[..done], point).sign() == product }
     }
 
-    if not @positives.has(symbol) { return false }
+    product *= @sign_of(symbol) else return false
   }
 
-  term.coefficient.sign() == sign
+  term.coefficient.sign() * product == sign
 }
 
-// Returns true if every term has the sign, which is 1 or -1, because all its symbols are positive.
+// Returns true if the signs of its symbols give every term this sign, which is 1 or -1.
 pub fn Facts.has_sign(self, poly: Poly, sign: Int) -> Bool {
   require sign == 1 or sign == -1
   claim if result {
@@ -139,7 +152,7 @@ fn Refutation.add_mentions(self, edit found: Set<Poly>) {
   }
 }
 
-// Returns each polynomial that the refutation takes to be zero, nonzero or positive.
+// Returns each polynomial that the refutation takes to be zero, nonzero, positive or negative.
 pub fn Refutation.mentions(self) -> Set<Poly> {
   var found = Set<Poly>()
   @add_mentions(edit found)

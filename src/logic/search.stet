@@ -12,15 +12,15 @@ pub type Outcome =
   | refuted(Refutation)
   | open(pivots: List<Pivot>)  // These led to a case with no conflict. The last one used is first.
 
-// Returns the possible pivots, easiest first. Positive symbols are kept for as long as possible,
-// since what takes their place isn't known to be positive.
+// Returns the possible pivots, easiest first. Symbols with a sign are kept for as long as
+// possible, since what takes their place isn't known to have it.
 fn pivots(facts: Facts, solved: [Symbol]) -> List<Pivot> {
   unsolved = facts.zeros.filter(zero => not is_solved(zero, solved))
   all = unsolved.flat_map(zero => zero.symbols().map(symbol => Pivot { zero, symbol }))
   all.sorted_by(
     pivot => (
       pivot.degree(),
-      facts.positives.has(pivot.symbol),
+      facts.sign_of(pivot.symbol) is not none,
       pivot.zero.terms.size,
       pivot.leading().terms.size,
     )
