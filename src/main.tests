@@ -276,3 +276,36 @@ test "a sum with a negative symbol isn't zero if its terms have one sign" with s
     """
   expect_report(input, 1, expected)
 }
+
+test "comparisons on different rows link" with scenarios {
+  input = """
+    assume T1 > T2
+    assume T3 < T2
+    assume T1 > T4
+    1. f = (T1 - T2)/(T1 - T3) given
+    2. g = 1/(T2 - T4) given
+    """
+  expected = """
+    1. f = (T1 - T2)/(T1 - T3)
+       given, using T1 > T2, T3 < T2
+    2. g = 1/(T2 - T4)
+       NEEDS AN ASSUMPTION: T2 - T4 != 0
+
+    The first step that fails is line 2.
+    """
+  expect_report(input, 1, expected)
+}
+
+test "comparisons that link into a circle or a false chain are refused" with scenarios {
+  line = "1. y = 1/(T1 - T2) given\n"
+  with_tool(() => {
+    expect run_command("", input: "assume T1 > T2\nassume T2 > T1\n{line}")
+      == refusal("-:2: these can't all be true: T1 > T2, T2 > T1")
+    expect run_command("", input: "assume T1 > T2\nassume T2 > T3\nassume T1 < T3\n{line}")
+      == refusal("-:3: these can't all be true: T1 > T2, T2 > T3, T1 < T3")
+    expect run_command("", input: "assume z > a, c > a\nassume a > b, c < b\nassume b > y\n{line}")
+      == refusal("-:2: these can't all be true: c > a, a > b, c < b")
+    expect run_command("", input: "assume 2 < a\nassume a < 1\n{line}")
+      == refusal("-:2: 2 < 1 is false, so these can't all be true: 2 < a, a < 1")
+  })
+}
