@@ -5,7 +5,7 @@ pub data PageLine { left: Text, right: Text, cites: List<Size> = [], is_right: B
 pub data Page { assumed: List<Text>, lines: List<PageLine> }
 
 // Labels run backward, so that one can't pass for a position.
-pub fn label_of(at: Int) -> Int { 20 - at }
+pub fn label_of(at: Int) -> Int { 90 - at }
 
 pub fn PageLine.equation(self) -> Text { "{@left} = {@right}" }
 

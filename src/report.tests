@@ -1,5 +1,6 @@
 // Checks random pages, reads the printed report as a student would, and holds each thing that it
 // says against the model.
+import random
 import ./model { Statement, worlds, worlds_where }
 import ./pages { Move, Page, PageLine, any_page, label_of }
 import ./review { review }
@@ -214,6 +215,41 @@ test "any two assumptions get a true report, or are refused because no values me
   for first in comparisons {
     for second in comparisons { expect_true_report(Page { assumed: [first, second], lines }) }
   }
+}
+
+// Returns the first word of each verdict, or none if the page is refused.
+fn marks_on(page: Page) -> List<Text>? {
+  text = printed(page) catch Unreadable(_) { return none }
+  entries_in(text).map(entry => copy entry.verdict.cut(' ').0.trim_suffix(","))
+}
+
+const comparable: List<Text> = [
+  "a", "b", "c", "a", "b", "c", "0", "1", "-1", "a + 1", "a + b", "b + a", "a*c", "-b", "c - c",
+  "a/b", "f(a)", "f(c)", "2^0.5",
+]
+
+test "a chain gets the same marks however it's split into rows and turned round" (seed: u32) {
+  set_time_limit(120s)
+  var rng = random.new(seed)
+  sides = List.filled_by(3 + rng.below(3), _ => copy comparable[rng.below(comparable.size)])
+  var rows = List<Text>(), lines = any_page(seed, [:divide]).lines
+  for at in 1..sides.size {
+    (larger, smaller) = (sides[at - 1], sides[at])
+    rows.push(if rng.below(2) == 0 { "{larger} > {smaller}" } else { "{smaller} < {larger}" })
+    for earlier in sides[..at] {
+      lines.push(PageLine { left: earlier, right: smaller })
+      lines.push(PageLine { left: "g(1)", right: "1/({earlier} - ({smaller}))" })
+    }
+  }
+
+  // Two sides may differ by something that lacks some of their names, as a*c and c do by a - 1.
+  for side in comparable { lines.push(PageLine { left: "a", right: side }) }
+
+  rng.shuffle(edit rows)
+  split = Page { assumed: rows, lines }
+  expect marks_on(split) == marks_on(Page { assumed: [sides.join(" > ")], lines })
+  expect marks_on(split) == marks_on(Page { assumed: [sides.reversed().join(" < ")], lines })
+  expect_true_report(split)
 }
 
 // Without this, a program that doubted every line, or gave no advice, could pass the tests above.
