@@ -4,8 +4,6 @@
 - **Is `x^(-n)` a division?** Here it isn't, even after `assume n > 0`, so that `e^(-m*x)` needs no
   reason. So a line with such a power can be valid though it has no value where x is 0, and even
   `y = 0^(-n)` can. The alternative is a reason for every such base, so `assume e > 0` on a fin's page.
-- **Should all conflicting assumptions be refused?** Here `a > b` with `b > a` isn't, and each is
-  still a reason to divide by `a - b`. Refusing them all would take full reasoning about order.
 
 ## Rules that must always hold
 1. A step that's marked valid really follows from the lines it cites and my assumptions, for all
@@ -15,6 +13,8 @@
    valid, and never blamed. The line that I'm sent to is one whose own step failed.
 4. Nothing is believed about a function, except that equal arguments give equal values.
 5. A correction or an assumption that I'm offered really makes the line follow.
+6. Splitting a chain of comparisons into separate rows, or turning a comparison round, changes no mark
+   and no exit code.
 
 ## Other rules
 - A recorded reason is an `assume` line, or what follows from those and the cited lines. Words after
@@ -32,8 +32,13 @@
   things with signs, as in `s < -2*m`. A power has no sign unless it's assumed to, even `10^3`.
 - A symbol only gets a sign as a whole side of a comparison, so `-s > 0` gives s none.
 - A sum needs no assumption of its own if each of its symbols has a sign and all its terms then have
-  one sign. Other reasoning about order isn't done, so `1 + x^2` needs one, and so does `T1 - T3` if
-  `T1 > T2` and `T2 > T3` aren't written as one chain.
+  one sign. So `1 + x^2` needs one unless x has a sign.
+- Comparisons link wherever a side of one is written just as a side of another, apart from spaces and
+  outer parentheses, and then count as one chain. `a + b` doesn't link with `b + a`, nor `1` with `1.0`.
+- "using" shows the fewest links that do the job, in page order. A chain on one row counts as a link
+  between any two of its sides, so `a > b > c` may be shown as `a > c`.
+- Links that lead round in a circle, or whose ends make a false comparison, stop the check with exit
+  code 2. One such chain is listed.
 - A cited line can be the reason for a division, but a line that isn't cited can't.
 - An exponent that works out to a negative fraction is a division. One that's symbolic or opaque, as
   in `e^(-m*x)` or `x^(-2^0.5)`, isn't. `x^0` is 1.

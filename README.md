@@ -53,6 +53,20 @@ Each row is an assumption or a numbered equation, and `#` starts a comment.
 | `by substituting 1 and 2 into 3` | justify it by two or more |
 | `by combining 1, 2, 3` | do the same |
 
+Comparisons link across rows wherever a side of one is written just as a side of another, so `T1 > T2`
+and `T3 < T2` count as `T1 > T2 > T3`. Links that lead round in a circle are refused.
+
+Order is used in just these ways:
+- The sides of a chain differ from each other.
+- Whatever is above zero or something positive is positive, and whatever is below zero or something
+  negative is negative.
+- A sum isn't zero if each of its symbols has a known sign, and all its terms then have one sign. So
+  with `m > 0` and `s < 0`, `s^2 = m^2` gives `s = -m`.
+
+Beyond that limit, conflicting assumptions may be accepted, and **an assumption that you're offered
+may be impossible to meet.** With `x < 1` and `x^2 = 4`, the step to `x = 2` is said to need
+`x + 2 != 0`.
+
 Expressions have `+ - * / ^` and parentheses, and every product needs its `*`. Names may be like `T1`,
 `θ_b`, `T∞` or `q''`. Numbers such as `0.023` and `5.67e-8` are exact fractions.
 
@@ -105,8 +119,7 @@ long as the page's assumptions are met:
 - They don't cover values at which a line raises 0 to a negative exponent that has a name or another
   power in it (NOTES.md).
 - They say nothing of a page whose assumptions conflict, and not every such page is refused. Nor do
-  they say that an offered assumption can be met: with `x < 1` and `x^2 = 4`, the step to `x = 2` is
-  said to need `x + 2 != 0`.
+  they say that an offered assumption can be met.
 - They say that what's accepted is right. A program that called every line unproven would keep them.
 - They don't rule out a panic, and they rely on the claims of Stet's own libraries.
 

@@ -116,6 +116,13 @@ pub proof fn subtraction_undoes_addition(x: Rational, y: Rational) {
   sums_regroup(x, y.neg(), y)
 }
 
+pub proof fn gaps_add(x: Rational, y: Rational, z: Rational) {
+  claim x.sub(y).add(y.sub(z)) == x.sub(z)
+
+  subtraction_undoes_addition(x, y)
+  sums_regroup(x.sub(y), y, z.neg())
+}
+
 pub proof fn products_interchange(a: Rational, b: Rational, c: Rational, d: Rational) {
   claim a.mul(b).mul(c.mul(d)) == a.mul(c).mul(b.mul(d))
 

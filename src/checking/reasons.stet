@@ -1,25 +1,36 @@
 // The recorded reasons that expressions aren't zero.
 part reasons_lemmas
 
+import /src/algebra/poly { Symbol }
 import /src/algebra/rational { Rational, subtraction_undoes_addition, whole }
 import /src/logic/refutation { Sign }
 import /src/syntax/derivation { Assumption, Mistake, Relation, Unreadable }
 import /src/syntax/expr { Addend, Equation, Expr, Factor, difference, whole_number }
 import /src/syntax/truth { World }
+import ./order { Chain, Order, larger_and_smaller }
 import ./reduction { Symbols }
 
 // Says that `expr` isn't zero, and has `sign` if that's known, because of the assumptions at
 // `sources`.
 pub data Reason { expr: Expr, sign: Sign?, sources: List<Size> }
 
-pub type Reasons { all: List<(Reason, Set<Text>)> }  // each with the names in it
+// n links make about n²/2 chains, so a step is only given those that it could use.
+pub type Reasons {
+  all: List<(Reason, Set<Text>)>,  // each with the names in it
+  order: Order,
+  sides: List<Side>,  // one for each of the order's
+}
+
+// A side of a comparison, with the names that are written in it and the symbols that are left once
+// it's reduced. It's free if it isn't a constant and has no call or power.
+data Side { names: Set<Text>, symbols: List<Symbol>, is_free: Bool }
 
 pub spec fn Reason.holds_in(self, world: World) -> Bool {
   world.is_nonzero(@expr) and if @sign is some(sign) { world.value(@expr).sign() == sign }
 }
 
 pub spec fn Reasons.hold_in(self, world: World) -> Bool {
-  every entry in @all { entry.0.holds_in(world) }
+  @order.holds_in(world) and every entry in @all { entry.0.holds_in(world) }
 }
 
 // A sign, and the assumptions that give it.
@@ -32,15 +43,6 @@ spec fn have_signs(signs: Map<Expr, Signed>, world: World) -> Bool {
 }
 
 spec fn is_zero_or(sign: Int, value: Rational) -> Bool { value.is_zero() or value.sign() == sign }
-
-// Returns the sides of a comparison with the larger one first, or none if it doesn't order them.
-fn larger_and_smaller(assumption: Assumption) -> (Expr, Expr)? {
-  match assumption.relation {
-    :differs => none
-    :above => (assumption.left, assumption.right)
-    :below => (assumption.right, assumption.left)
-  }
-}
 
 // Returns what's wrong with an assumption that no values could make true.
 fn impossibility(assumption: Assumption) -> Text? {
@@ -187,8 +189,46 @@ fn conflict(
     sources.extend(own.sources)
   }
 
-  texts = Set.of(sources.sorted()).map(at => assumptions[at].text())
-  Mistake { row: last.row, column: none, message: "these can't all be true: {texts.join(", ")}" }
+  Mistake { row: last.row, column: none, message: conflict_text(sources, assumptions) }
+}
+
+fn conflict_text(sources: [Size], assumptions: [Assumption]) -> Text {
+  "these can't all be true: {Set.of(sources.sorted()).map(at => assumptions[at].text()).join(", ")}"
+}
+
+fn last_link(chain: Chain, assumptions: [Assumption]) -> Assumption {
+  assumptions[chain.sources.max() else panic("a chain has a link")]
+}
+
+// Returns the mistake in a chain whose ends would be refused as one comparison.
+fn false_ends(chain: Chain, assumptions: [Assumption]) -> Mistake? {
+  var ends = Assumption {
+    ..last_link(chain, assumptions),
+    left: chain.larger,
+    right: chain.smaller,
+  }
+
+  if ends.relation is :below { swap(edit ends.left, edit ends.right) }
+  message =
+    "{ends.text()} {try impossibility(ends)}, so {conflict_text(chain.sources, assumptions)}"
+  Mistake { row: ends.row, column: none, message }
+}
+
+fn impossible_chain(order: Order, sides: [Side], assumptions: [Assumption]) -> Mistake? {
+  if order.circle() is some(circle) {
+    row = last_link(circle, assumptions).row
+    return Mistake { row, column: none, message: conflict_text(circle.sources, assumptions) }
+  }
+
+  for top, side in sides {
+    for bottom in order.sides_below(top) {
+      // Only sides with the same symbols can differ by a number.
+      if sides[bottom].symbols != side.symbols { continue }
+      if false_ends(order.chain(top, bottom), assumptions) is some(mistake) { return mistake }
+    }
+  }
+
+  none
 }
 
 fn names_in(nodes: [Expr]) -> Set<Text> {
@@ -198,6 +238,14 @@ fn names_in(nodes: [Expr]) -> Set<Text> {
   }
 
   names
+}
+
+fn Side.of(expr: Expr, edit numbered: Symbols) -> Side {
+  value = numbered.reduce(expr).value catch _ { panic("its assumption has been reduced") }
+  symbols = Set.of(value.numerator.symbols() + value.denominator.symbols()).keys().sorted()
+  nodes = expr.nodes()
+  is_free = not symbols.is_empty() and not nodes.any(node => node is :call(_, _) | :power(_, _))
+  Side { names: names_in(nodes), symbols, is_free }
 }
 
 // Fails if the assumptions are seen to be impossible, since anything would follow from them.
@@ -218,6 +266,13 @@ pub fn Reasons.new(assumptions: [Assumption]) -> Reasons {
   conflicts = signs.filter_map((expr, given) => conflict(expr, given, signs, assumptions))
   if not conflicts.is_empty() { fail Unreadable { mistakes: conflicts } }
 
+  order = Order(assumptions)
+  var numbered = Symbols()
+  sides = order.sides.map(side => Side.of(side, edit numbered))
+  if impossible_chain(order, sides, assumptions) is some(mistake) {
+    fail Unreadable { mistakes: [mistake] }
+  }
+
   var all = signs.map((expr, known) => Reason { expr, sign: known.sign, sources: known.sources })
   for at, each in assumptions {
     invariant every world: World {
@@ -230,7 +285,38 @@ pub fn Reasons.new(assumptions: [Assumption]) -> Reasons {
     all.push(Reason { expr: difference(each.left, each.right), sign: none, sources: [at] })
   }
 
-  Reasons { all: all.map(reason => (reason, names_in(reason.expr.nodes()))) }
+  Reasons { all: all.map(reason => (reason, names_in(reason.expr.nodes()))), order, sides }
+}
+
+// Returns the larger and smaller ends of each chain that could bear on a step with these names. A
+// chain says nothing if one end is free, and shares no name with the step or the other end.
+fn Reasons.ends_about(self, names: Set<Text>) -> List<(Int, Int)> {
+  var ends = Set<(Int, Int)>()
+  for at, near in @sides {
+    is_opaque_number = near.names.is_empty() and not near.symbols.is_empty()
+    if not is_opaque_number and not names.has_any(near.names) { continue }
+    for far in @order.sides_below(at) {
+      if @sides[far].is_tied_to(names, near) { ends.add((at, far)) }
+    }
+
+    for far in @order.sides_above(at) {
+      if @sides[far].is_tied_to(names, near) { ends.add((far, at)) }
+    }
+  }
+
+  ends.keys()
+}
+
+fn Side.is_tied_to(self, names: Set<Text>, other: Side) -> Bool {
+  not @is_free or names.has_any(@names) or other.names.has_any(@names)
+}
+
+fn reason_from(chain: Chain) -> Reason {
+  claim every world: World {
+    if chain.holds_in(world) { result.holds_in(world) }
+  }
+
+  Reason { expr: difference(chain.larger, chain.smaller), sign: none, sources: chain.sources }
 }
 
 // Returns the reasons that could bear on some equations.
@@ -242,7 +328,11 @@ pub fn Reasons.about(self, equations: [Equation]) -> List<Reason> {
   }
 
   names = names_in(equations.flat_map(equation => equation.nodes()))
-  @all.filter_map(((reason, own_names)) => {
+  var reasons = @all.filter_map(((reason, own_names)) => {
     if own_names.is_empty() or names.has_any(own_names) { reason } else { none }
   })
+
+  for (top, bottom) in @ends_about(names) { reasons.push(reason_from(@order.chain(top, bottom))) }
+
+  reasons
 }
