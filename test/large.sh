@@ -35,3 +35,10 @@ code=0
 wall - | "$PROGRAM" > out || code=$?
 test "$code" = 1
 grep -qF 'likely slip: a flipped sign on L7/(k7*A)' out
+
+# Ordering the temperatures makes 210 differences nonzero, which mustn't use up the time limit.
+code=0
+{ wall -; awk 'BEGIN { for (i = 1; i <= 20; i++) print "assume T" i - 1 " > T" i }'; } |
+  "$PROGRAM" > ordered || code=$?
+test "$code" = 1
+diff out ordered

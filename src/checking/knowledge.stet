@@ -184,9 +184,7 @@ fn Knowledge.why_equal(self, a: Ratio, b: Ratio) -> List<Size>? {
 
   // This only saves a search: the gap can't be zero unless an equation says something about it.
   gap = a.sub(b).numerator
-  if not gap.symbols().any(symbol => @facts.zeros.any(zero => zero.has_symbol(symbol))) {
-    return none
-  }
+  if not gap.symbols().any(symbol => @facts.has_equation_in(symbol)) { return none }
 
   (try @why_zero(gap)) + (try @why_nonzero(a.denominator.mul(b.denominator)))
 }

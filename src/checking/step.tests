@@ -267,3 +267,16 @@ test "assumptions that give something both signs are refused, in either order" {
     expect judged(page, "y = z") fails Unreadable { .. }
   }
 }
+
+test "a long chain is a reason for whichever of its differences a step comes to need" {
+  set_time_limit(120s)
+  chain = List.filled_by(12, at => "T{at} > T{at + 1}").join(", ")
+  total = "w = {List.filled_by(13, at => "T{at}").join(" + ")}"
+  using = "sound T3 > T4, T4 > T5"
+  expect judged(chain, "{total}; d = T3 - T5; d/d = 1") == using
+  expect judged(chain, "{total}; d = T3 - T5; d*x = d*y; x = y") == using
+  expect judged(chain, "{total}; T3^2 = T5^2; T3 = -T5") == using
+  expect judged(chain, "{total}; d = T3; d = T5; x = y") == "unusable"
+  expect judged("{chain}, T12, h, k > 0", "{total}; (h + k)*(T3 - T5) = 0; x = y") == "unusable"
+  expect judged(chain, "{total}; d = T3 + T5; d/d = 1") == "needs d"
+}

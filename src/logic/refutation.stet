@@ -27,6 +27,10 @@ pub fn Facts.with_nonzero(self, poly: Poly) -> Facts {
   Facts { ..self, nonzeros: @nonzeros + [poly] }
 }
 
+pub fn Facts.has_equation_in(self, symbol: Symbol) -> Bool {
+  @zeros.any(zero => zero.has_symbol(symbol))
+}
+
 pub data Multiple { times: Poly, zero: Poly }
 
 // An identity: the product of `nonzeros` equals the sum of `multiples`.

@@ -2,7 +2,8 @@
 //
 // Solving for a symbol means dividing by its coefficient. Where that may be zero, the search tries
 // both cases, so it never divides without a reason either.
-import /src/algebra/division { pseudo_divide }
+import /src/algebra/division { divide, pseudo_divide }
+import /src/algebra/factoring { gcd }
 import /src/algebra/poly { Point, Poly, Symbol }
 import /src/algebra/ratio { Ratio }
 import ./branch { Branch, Pivot, is_plainly_nonzero, is_solved }
@@ -74,13 +75,45 @@ fn explore(take branch: Branch, focus: Symbol?) -> Outcome {
   :refuted(branch.justify(refutation))
 }
 
+// Returns true if knowing that `nonzero` isn't zero would close or narrow the case that's open.
+fn bears_on(take nonzero: Poly, pivots: [Pivot]) -> Bool {
+  if pivots.any(pivot => divide(pivot.zero, nonzero) is not none) { return true }
+  for pivot in reverse pivots {
+    if not nonzero.has_symbol(pivot.symbol) { continue }
+    if pivot.degree() > 1 and gcd(nonzero, pivot.zero).has_symbol(pivot.symbol) { return true }
+    nonzero = pseudo_divide(nonzero, pivot.zero, pivot.symbol).remainder
+  }
+
+  nonzero.is_zero()
+}
+
+const most_differences = 50
+
+// A chain of 30 temperatures makes 435 differences nonzero, and simplifying each against the others
+// would take a minute. So if there are many, each is only brought in once an open case calls for
+// it.
+fn explore_sparingly(take facts: Facts) -> Outcome {
+  var held_back = facts.nonzeros.filter(nonzero => {
+    nonzero.terms.size == 2 and nonzero.symbols().all(symbol => facts.has_equation_in(symbol))
+  })
+
+  if held_back.size <= most_differences { return explore(Branch(facts, []), none) }
+  facts.nonzeros.retain(nonzero => not held_back.has(nonzero))
+  loop {
+    outcome = explore(Branch(copy facts, []), none)
+    :open(pivots) = outcome else return outcome
+    at = held_back.find_where(nonzero => bears_on(nonzero, pivots)) else return outcome
+    facts.nonzeros.push(held_back.remove(at))
+  }
+}
+
 // The search only proposes. No refutation leaves here without passing the check.
 pub fn refute(facts: Facts) -> Outcome {
   claim if result is :refuted(_) {
     every point: Point { not facts.hold_at(point) }
   }
 
-  outcome = explore(Branch(facts, []), none)
+  outcome = explore_sparingly(facts)
   if outcome is :refuted(refutation) and not facts.is_refuted_by(refutation) {
     panic("the search proposed a false refutation")
   }
