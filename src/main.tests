@@ -309,3 +309,91 @@ test "comparisons that link into a circle or a false chain are refused" with sce
       == refusal("-:2: 2 < 1 is false, so these can't all be true: 2 < a, a < 1")
   })
 }
+
+test "a power is a division if the signs make its exponent negative" with scenarios {
+  input = """
+    assume n, m > 0
+    assume r > 0 because it's a radius
+    1. h = C*x^(-n) given
+    2. y = 0^(-n) given
+    3. w = C*r^(-n) given
+    4. u = D*e^(-m*z) given
+    5. v = x^(1 - n) given
+    """
+  expected = """
+    1. h = C*x^(-n)
+       NEEDS AN ASSUMPTION: x != 0
+    2. y = 0^(-n)
+       UNPROVEN: it divides by 0, which is zero here
+    3. w = C*r^(-n)
+       given, using r > 0 (it's a radius)
+    4. u = D*e^(-m*z)
+       given
+    5. v = x^(1 - n)
+       given
+
+    The first step that fails is line 1. Also see line 2.
+    """
+  expect_report(input, 1, expected)
+}
+
+test "a power is a division if the cited lines make its exponent negative" with scenarios {
+  input = """
+    1. a*x = b given
+    2. n = 1 given
+    3. a = b*x^(-n) by combining 1, 2
+    """
+  expected = """
+    1. a*x = b
+       given
+    2. n = 1
+       given
+    3. a = b*x^(-n)
+       NEEDS AN ASSUMPTION: x != 0
+
+    The first step that fails is line 3.
+    """
+  expect_report(input, 1, expected)
+}
+
+test "a power's division is blamed on the first step that makes it, and only on that"
+    with scenarios {
+  input = """
+    1. a*x = b          given
+    2. n = 1            given
+    3. a = b*x^(-n)     by combining 1, 2
+    4. a = b/x          by substituting 2 into 3
+    5. c = d*x^(-n)     given
+    6. c = d/x          by substituting 2 into 5
+    7. c*x = d          by substituting 2 into 5
+    8. c*x = -d         by substituting 2 into 5
+    9. a = -b*x^(-n)    by combining 1, 2
+    """
+  expected = """
+    1. a*x = b
+       given
+    2. n = 1
+       given
+    3. a = b*x^(-n)
+       NEEDS AN ASSUMPTION: x != 0
+    4. a = b/x
+       inherits the fault in line 3
+    5. c = d*x^(-n)
+       given
+    6. c = d/x
+       NEEDS AN ASSUMPTION: x != 0
+    7. c*x = d
+       NEEDS AN ASSUMPTION: x != 0
+    8. c*x = -d
+       UNPROVEN: it wasn't found to follow from lines 2 and 5
+       likely slip: a flipped sign on d
+       this would follow: c*x = d, assuming x != 0
+    9. a = -b*x^(-n)
+       UNPROVEN: it wasn't found to follow from lines 1 and 2
+       likely slip: a flipped sign on b*x^(-n)
+       this would follow: a = b*x^(-n), assuming x != 0
+
+    The first step that fails is line 3. Also see lines 6, 7, 8 and 9.
+    """
+  expect_report(input, 1, expected)
+}
