@@ -123,6 +123,46 @@ pub fn worlds() -> List<World> {
   values.flat_map(a => values.flat_map(b => values.map(c => World { a, b, c })))
 }
 
+// The signs that assumptions give to names, and the values that cited lines give them.
+pub data Known { signs: Map<Text, Int> = Map(), fixed: Set<Text> = Set() }
+
+pub fn Known.from(statements: [Statement]) -> Known {
+  var known = Known {}
+  for statement in statements {
+    :name(name) = statement.left else continue
+    [order] = statement.signs else continue
+    if order == 0 {
+      if statement.right.is_fixed(known) { known.fixed.add(name) }
+    } else if statement.right.known_sign(known) is some(bound) and bound != -order {
+      known.signs[name] = order
+    }
+  }
+
+  known
+}
+
+fn Formula.is_fixed(self, known: Known) -> Bool {
+  match self {
+    :number(_) => true
+    :name(name) => known.fixed.has(name)
+    :apply(operator, parts) => "+-*/".contains(operator) and parts.all(part => part.is_fixed(known))
+  }
+}
+
+fn Formula.known_sign(self, known: Known) -> Int? {
+  match self {
+    :number(number) => sign(number)
+    :name(name) => known.signs.get(name)
+    :apply(operator, [left, right]) if "+-*/".contains(operator) => {
+      (x, y) = (try left.known_sign(known), try right.known_sign(known))
+      if "*/".contains(operator) { return x * y }
+      added = if operator == "-" { -y } else { y }
+      if x * added < 0 { none } else { (x + added).sign() }
+    }
+    :apply(_, _) => none
+  }
+}
+
 fn Formula.is_symbolic(self) -> Bool {
   match self {
     :number(_) => false
@@ -131,9 +171,14 @@ fn Formula.is_symbolic(self) -> Bool {
   }
 }
 
-// Returns none after a division by zero. A negative power of zero is one, but with `is_lenient` it
-// isn't if the exponent is symbolic, since NOTES.md asks no reason for that.
-fn Formula.evaluate(self, world: World, is_lenient: Bool) -> Value? {
+// NOTES.md asks no reason for the base of a power whose exponent isn't known to be negative.
+fn Known.excuses(self, exponent: Formula) -> Bool {
+  exponent.is_symbolic() and not exponent.is_fixed(self) and exponent.known_sign(self) is none
+}
+
+// Returns none after a division by zero. A negative power of zero is one, unless `known` excuses
+// it.
+fn Formula.evaluate(self, world: World, known: Known?) -> Value? {
   (operator, parts) = match self {
     :number(number) => return number
     :name(name) => return if name == "a" {
@@ -147,7 +192,7 @@ fn Formula.evaluate(self, world: World, is_lenient: Bool) -> Value? {
   }
 
   var values = List<Value>()
-  for part in parts { values.push(try part.evaluate(world, is_lenient)) }
+  for part in parts { values.push(try part.evaluate(world, known)) }
 
   // The opaque ones all differ, have zeros, aren't one-to-one and obey none of the usual rules.
   match (operator[..], values) {
@@ -156,9 +201,7 @@ fn Formula.evaluate(self, world: World, is_lenient: Bool) -> Value? {
     ("*", [x, y]) => times(x, y)
     ("/", [x, y]) => over(x, y)
     ("^", [x, y]) => {
-      if sign(x) == 0 and sign(y) < 0 and not (is_lenient and parts[1].is_symbolic()) {
-        return none
-      }
+      if sign(x) == 0 and sign(y) < 0 and known?.excuses(parts[1]) != true { return none }
 
       whole_power(x, y) else minus(times(x, x), times(value(2), y))
     }
@@ -193,12 +236,12 @@ pub fn Statement.new(text: Str) -> Statement {
 }
 
 // Returns the sign of left - right, or none if a side divides by zero.
-pub fn Statement.order(self, world: World, is_lenient: Bool = false) -> Int? {
-  sign(minus(try @left.evaluate(world, is_lenient), try @right.evaluate(world, is_lenient)))
+pub fn Statement.order(self, world: World, known: Known? = none) -> Int? {
+  sign(minus(try @left.evaluate(world, known), try @right.evaluate(world, known)))
 }
 
-pub fn Statement.holds(self, world: World, is_lenient: Bool = false) -> Bool {
-  @order(world, is_lenient) is some(order) and @signs.has(order)
+pub fn Statement.holds(self, world: World, known: Known? = none) -> Bool {
+  @order(world, known) is some(order) and @signs.has(order)
 }
 
 // Returns the worlds in which all of these are true.
@@ -213,7 +256,9 @@ test "the model reads formulas as they're read on paper" {
   ]
   expect truths.all(text => Statement(text).holds(world))
   expect ["a/c = 1", "c^-0.5 = 1", "0*f(a, 1/c) = 0"].all(
-    text => Statement(text).order(world, true) is none
+    text => Statement(text).order(world, Known {}) is none
   )
-  expect Statement("c^b = c^b").holds(world, true) and not Statement("c^b = c^b").holds(world)
+  expect Statement("c^b = c^b").holds(world, Known {}) and not Statement("c^b = c^b").holds(world)
+  known = Known.from([Statement(each("b < 0", "b < -0.5", "b = -1"))])
+  expect Statement("c^(2*b - 1) = 1").order(world, known) is none
 }

@@ -57,6 +57,7 @@ pub type Move =
   | substitute
   | compare
   | divide_by_either
+  | raise
   | cancel
   | cancel_zero
   | slip
@@ -75,6 +76,9 @@ fn Page.extend(edit self, edit rng: Rng, from: Size, move: Move, depth: Int) {
   } else if move is :divide_by_either {
     cites.push(@lines.size)
     @lines.push(PageLine { left: "{x}*{y}", right: "0" })
+  } else if move is :raise {
+    cites.push(@lines.size)
+    @lines.push(PageLine { left: "b", right: pick(edit rng, ["1", "2", "1/2", "-1"]) })
   } else if move is :cancel_zero {
     cites = [@lines.size]
     @lines.push(PageLine { left: "({l} - {r})*{x}", right: "({l} - {r})*{y}", cites: [from] })
@@ -97,6 +101,10 @@ fn Page.extend(edit self, edit rng: Rng, from: Size, move: Move, depth: Int) {
     :substitute => (l.replace("a", y), r)
     :compare => (y, "0")
     :divide_by_either => ("{l}/{x}/{y}", "{r}/{y}/{x}")
+    :raise => {
+      power = "{y}^{pick(edit rng, ["-a", "c", "(c/a)", "-b", "(b - 1)"])}"
+      ("{l} + {power}", "{power} + {r}")
+    }
     :cancel => (l, r)
     :cancel_zero => (x, y)
     :slip => ("{l}*{y}", "{r}{pick(edit rng, [" + ", " - ", "/", "*-"])}{y}")

@@ -1,7 +1,7 @@
 // Checks random pages, reads the printed report as a student would, and holds each thing that it
 // says against the model.
 import random
-import ./model { Statement, worlds, worlds_where }
+import ./model { Known, Statement, worlds, worlds_where }
 import ./pages { Move, Page, PageLine, any_page, label_of }
 import ./review { review }
 import ./syntax/derivation { Unreadable }
@@ -80,22 +80,23 @@ fn cited_by(page: Page, at: Size) -> List<Text> {
 }
 
 // Wherever the cited lines and `assumed` are true, a given has a value, and another line is true.
-fn expect_to_follow(equation: Str, cited: List<Text>, assumed: List<Text>) {
-  statement = Statement(equation)
+fn expect_to_follow(page: Page, equation: Str, cited: List<Text>, assumed: List<Text>) {
+  (statement, known) = (Statement(equation), Known.from(statements(page.assumed + cited)))
   for world in worlds_where(statements(assumed + cited)) {
-    expect statement.order(world, true) is some(order) and (cited.is_empty() or order == 0)
+    expect statement.order(world, known) is some(order) and (cited.is_empty() or order == 0)
   }
 }
 
 // A student who takes an offer, by writing this equation and assuming `needs`, has mended the step.
 fn expect_offer_to_work(page: Page, at: Size, equation: Str, needs: Str) {
   (cited, needed) = (cited_by(page, at), items_in(needs))
-  expect_to_follow(equation, cited, page.assumed + needed)
+  expect_to_follow(page, equation, cited, page.assumed + needed)
 
   // An assumption is only true where it has a value, so one that lacked it would be a trap.
+  known = Known.from(statements(page.assumed + cited))
   for world in worlds_where(statements(page.assumed + cited)) {
-    unmet = statements(needed).first_where(each => not each.holds(world, true)) else continue
-    expect unmet.order(world, true) == 0
+    unmet = statements(needed).first_where(each => not each.holds(world, known)) else continue
+    expect unmet.order(world, known) == 0
   }
 
   (left, some(right)) = equation.cut('=') else panic("it's an equation")
@@ -137,9 +138,9 @@ fn expect_true_verdict(page: Page, entries: [Entry], at: Size) {
     used = items_in(using else "")
     expect word == if cited.is_empty() { "given" } else { "valid" }
     expect used.all(each => page.assumed.has(each))
-    expect_to_follow(equation, cited, used)
+    expect_to_follow(page, equation, cited, used)
   } else if verdict == "inherits the fault in {lines_named(faults)}" {
-    expect_to_follow(equation, cited, page.assumed)
+    expect_to_follow(page, equation, cited, page.assumed)
   } else {
     expect verdict
       == "inherits the fault in {lines_named(faults)}, and can't be checked until that's mended"
