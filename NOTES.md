@@ -1,14 +1,13 @@
 # Notes
 
 ## Open questions about the spec
-- **Is `x^(-n)` a division?** Here it isn't, even after `assume n > 0`, so that `e^(-m*x)` needs no
-  reason. So a line with such a power can be valid though it has no value where x is 0, and even
-  `y = 0^(-n)` can. The alternative is a reason for every such base, so `assume e > 0` on a fin's page.
+None.
 
 ## Rules that must always hold
 1. A step that's marked valid really follows from the lines it cites and my assumptions, for all
    values. Agreeing at some values, or nearly agreeing, isn't enough.
-2. Nothing is divided by or canceled without a recorded reason that it isn't zero.
+2. Nothing is divided by or canceled without a recorded reason that it isn't zero, even by an
+   exponent that the known signs or the cited lines make negative.
 3. A correct step from a faulty line is marked only as inheriting that fault: it's never called
    valid, and never blamed. The line that I'm sent to is one whose own step failed.
 4. Nothing is believed about a function, except that equal arguments give equal values.
@@ -40,8 +39,15 @@
 - Links that lead round in a circle, or whose ends make a false comparison, stop the check with exit
   code 2. One such chain is listed.
 - A cited line can be the reason for a division, but a line that isn't cited can't.
-- An exponent that works out to a negative fraction is a division. One that's symbolic or opaque, as
-  in `e^(-m*x)` or `x^(-2^0.5)`, isn't. `x^0` is 1.
+- A power is a division by its base if its exponent works out to a negative fraction, by itself or by
+  the cited lines, or if the rule for sums gives the exponent's top and bottom opposite signs. "using"
+  shows the reason for the base alone. No other power is, so `x^(1 - n)` isn't with `n > 1`, and nor is
+  `x^(-2^0.5)`. `x^0` is 1.
+- If it takes a root to work out an exponent, as from `n^2 = 4` and `n > 0`, its value is only found if
+  it's -1, or is written as an exponent in the step, with either sign.
+- If a power was a division in its own line's step, citing that line is a reason for its base, wherever
+  the exponent is still known to be negative. If it wasn't, the reason is asked of the step that uses
+  the exponent's value, as in putting `n = 1` into the given `a = b*x^(-n)`.
 - A power such as `r^n` is multiplied out once the cited lines make its exponent a whole number. If
   that times the number of terms in the base is beyond ±32, one of the step's lines has to write it
   as an exponent, with either sign.

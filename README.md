@@ -74,6 +74,10 @@ Functions such as `ln(r2/r1)`, and powers that aren't whole, such as `Re^0.8`, a
 arguments give equal values, and nothing else is known. To use a rule about one, write it as a given
 and cite it, as examples/fin.txt does.
 
+A power divides by its base if the known signs make its exponent negative, by the rule for sums, or if
+the cited lines make it a negative number. So with `n > 0`, `x^(-n)` needs `x != 0`, as `x^(-2)` does.
+`e` is an ordinary symbol, so with `m, L > 0`, `e^(-m*L)` needs `e != 0`.
+
 ## The marks
 | Mark | Meaning |
 |-|-|
@@ -96,9 +100,11 @@ and src/promises.stet has the main results.
 **Proved about a step,** for all exact fractions as values, and whatever the functions stand for, as
 long as the page's assumptions are met:
 - A valid line is true wherever the lines that it cites are. So it's true wherever the givens that it
-  rests on are, whatever the page's other givens say.
+  rests on are, whatever the page's other givens say. That includes a step whose reason is a negative
+  sign or linked comparisons.
 - There, a given or valid line never divides by zero, even inside a function, by a negative exponent
-  such as `-2` or `-1/2`, or where the divisor would cancel.
+  such as `-2` or `-1/2`, or where the divisor would cancel. Nor does it by an exponent such as `-n`
+  that was found to be negative. Finding those is only tested.
 - The assumptions that a line is said to need are enough for it, and a correction follows from the
   cited lines and what it says that it assumes.
 - When cited lines are said to contradict each other, or a given is said to be false, no values
@@ -117,21 +123,23 @@ long as the page's assumptions are met:
 - They don't cover irrational values, such as the x of `x^2 = 2`. The program uses only identities,
   signs and case splits, which hold for those too, but that step isn't machine-proved.
 - They don't cover values at which a line raises 0 to a negative exponent that has a name or another
-  power in it (NOTES.md).
+  power in it, and that wasn't found to be negative.
 - They say nothing of a page whose assumptions conflict, and not every such page is refused. Nor do
   they say that an offered assumption can be met.
 - They say that what's accepted is right. A program that called every line unproven would keep them.
 - They don't rule out a panic, and they rely on the claims of Stet's own libraries.
 
 **Checked at run time,** where a failure would stop the program before it prints a report: each proof
-that the search finds goes through the proved check, each common factor has to divide exactly, and a
-function's arguments can only have earlier symbols. Sample values are only ever used to discard
-guesses at a slip.
+that the search finds goes through the proved check, each common factor has to divide exactly, each
+link of a chain has to start where the last one ended, and a function's arguments can only have
+earlier symbols. Sample values are only ever used to discard guesses at a slip.
 
 **Only tested:**
 - Reading the page, and printing formulas, line numbers and the rest of the report's words.
 - That right steps are found to be valid. With nonlinear lines, the search may miss one, such as
   `y = 2*x` from `x^2 = 2` and `y^2 = 8` where both are positive.
+- That every sign, link, circle and negative exponent is found, and so that splitting a chain or
+  turning a comparison round changes no mark and no exit code.
 - Whether a failed step is put down to a missing assumption or to a slip.
 - That the assumptions shown after "using" are enough without the others, and that those that are
   refused can't be met.

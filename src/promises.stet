@@ -18,6 +18,11 @@ pub proof fn trusted_lines_follow(review: Review, at: Size, world: World) {
   spec equation = review.derivation.lines[at].equation
   claim if review.marks[at] is :valid { world.balances(equation) }
   claim if review.marks[at] is :valid | :given { world.defines_sides(equation, :numeric) }
+
+  // Nor does it by a power whose exponent was found to be negative.
+  claim if review.marks[at] is :valid | :given {
+    world.defines_sides(equation, :numeric_or_in(review.divisions[at]))
+  }
 }
 
 // Says that the line is true if it's a given, and doesn't raise 0 to a negative symbolic exponent.

@@ -5,30 +5,40 @@ import runtime
 import tasks
 import ./checking/marks { Mark, are_right_marks, mark_lines, rests_on }
 import ./checking/reasons { Reasons }
-import ./checking/step { Finding, judge }
+import ./checking/step { Finding, Judgment, judge }
 import ./slips/advice { Advice, advise }
 import ./syntax/derivation { Derivation, Line }
+import ./syntax/expr { Expr }
 import ./syntax/truth { World }
 
 // Each list has an item for each line.
 pub type Review {
   pub readonly derivation: Derivation,
   pub readonly findings: List<Finding>,
+  pub readonly divisions: List<List<Expr>>,  // as in a Judgment
   pub readonly marks: List<Mark>,
   pub readonly advice: List<Advice?>,
 }
   claim @marks.size == @derivation.lines.size and @advice.size == @marks.size
   claim are_right_marks(@marks, @derivation.lines, @findings)
-  claim @findings.size == @marks.size
-  claim every at in 0..@marks.size { is_right_about(@derivation, at, @findings[at], @advice[at]) }
+  claim @findings.size == @marks.size and @divisions.size == @marks.size
+  claim every at in 0..@marks.size {
+    is_right_about(@derivation, at, @findings[at], @divisions[at], @advice[at])
+  }
 
 // Says that a line's finding, and any correction, are right wherever the assumptions are met.
-spec fn is_right_about(derivation: Derivation, at: Int, finding: Finding, advice: Advice?) -> Bool {
+spec fn is_right_about(
+  derivation: Derivation,
+  at: Int,
+  finding: Finding,
+  divisions: List<Expr>,
+  advice: Advice?,
+) -> Bool {
   line = derivation.lines.get(at) else return false
   cited = derivation.equations_at(line.cites)
   every world: World {
     if world.meets_all(derivation.assumptions) {
-      finding.is_right_in(world, cited, line.equation)
+      Judgment { finding, divisions }.is_right_in(world, cited, line.equation)
         and if advice is some(:slip(slip)) { slip.is_right_in(world, cited) }
     }
   }
@@ -62,28 +72,31 @@ pub fn review(take derivation: Derivation, time_limit: Duration) -> Review {
   claim if succeeds { result.derivation == derivation }
 
   reasons = within_limits(time_limit, () => Reasons(derivation.assumptions))
-  var findings = List<Finding>(), advice = List<Advice?>()
+  var findings = List<Finding>(), divisions = List<List<Expr>>(), advice = List<Advice?>()
   for at, line in derivation.lines {
-    invariant findings.size == at and advice.size == at
+    invariant findings.size == at and divisions.size == at and advice.size == at
     invariant every done in 0..at {
-      is_right_about(derivation, done, findings[done], advice[done])
+      is_right_about(derivation, done, findings[done], divisions[done], advice[done])
     }
 
-    finding: Finding = within_limits(
+    cited_divisions = line.cites.flat_map(cited => divisions[cited])
+    judgment = within_limits(
       time_limit,
-      () => judge(reasons, derivation.cited_by(at), line.equation),
+      () => judge(reasons, derivation.cited_by(at), line.equation, cited_divisions),
     ) catch TooCostly(_) {
-      :doubtful(:too_costly)
+      Judgment { finding: :doubtful(:too_costly) }
     }
 
+    finding = judgment.finding
     advice.push(
       within_limits(time_limit, () => advise(derivation, reasons, at, finding)) catch TooCostly(_) {
         some(:unfinished)
       }
     )
     findings.push(finding)
+    divisions.push(judgment.divisions)
   }
 
   marks = mark_lines(derivation, findings)
-  Review { derivation, findings, marks, advice }
+  Review { derivation, findings, divisions, marks, advice }
 }

@@ -2,7 +2,7 @@
 import big { Integer }
 import ./division { cofactor }
 import ./factoring { gcd, numeric_factor }
-import ./poly { Point, Poly, are_constant }
+import ./poly { Point, Poly, Symbol, are_constant }
 import ./rational {
   Rational, common_factors_cancel, products_regroup, quotients_add, quotients_invert,
   quotients_multiply, quotients_raise,
@@ -58,6 +58,13 @@ pub fn Ratio.whole(take poly: Poly) -> Ratio {
   claim every point: Point { result.has_value(poly.at(point), point) }
 
   Ratio { numerator: poly, denominator: Poly.one() }
+}
+
+pub fn Ratio.of_int(number: Int) -> Ratio { Ratio.whole(Poly.constant(Integer.from_int(number))) }
+
+// Returns each symbol once, in ascending order.
+pub fn Ratio.symbols(self) -> List<Symbol> {
+  Set.of(@numerator.symbols() + @denominator.symbols()).keys().sorted()
 }
 
 pub fn Ratio.neg(self) -> Ratio {

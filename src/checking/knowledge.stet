@@ -1,5 +1,4 @@
 // What a step may rely on: the lines that it cites, and the reasons that things aren't zero.
-import big { Integer }
 import /src/algebra/factoring { factors }
 import /src/algebra/poly { Point, Poly, Symbol, are_nonzero, symbol_at }
 import /src/algebra/ratio { Ratio }
@@ -9,11 +8,13 @@ import /src/logic/search { guess_value, is_impossible, refute }
 import /src/syntax/expr { Equation, Expr }
 import /src/syntax/truth { World }
 import ./reasons { Reason }
-import ./reduction { Meaning, Reduced, Symbols, power_function }
+import ./reduction { Divisor, Meaning, Reduced, Symbols, are_safe, power_function }
 
 pub type Knowledge {
   pub readonly symbols: Symbols,
   pub readonly facts: Facts = Facts {},
+  // of the powers that signs alone don't make divisions
+  pub readonly cited_bases: List<Divisor> = [],
   sources: Map<Poly, List<Size>> = Map(),  // the assumptions that each fact rests on, if any
 }
 
@@ -81,13 +82,67 @@ fn Knowledge.add_reason(edit self, reason: Reason) {
   }
 }
 
+fn Knowledge.is_negative_by_signs(self, ratio: Ratio) -> Bool {
+  claim if result {
+    every point: Point {
+      if @facts.hold_at(point) { ratio.at(point).is_negative() }
+    }
+  }
+
+  (@facts.has_sign(ratio.numerator, -1) and @facts.has_sign(ratio.denominator, 1))
+    or (@facts.has_sign(ratio.numerator, 1) and @facts.has_sign(ratio.denominator, -1))
+}
+
+// Says that the facts hold, and that no cited line divides by zero.
+spec fn Knowledge.is_sound_at(self, point: Point) -> Bool {
+  @facts.hold_at(point) and are_safe(@cited_bases, :all, point)
+}
+
+fn Knowledge.add_line(edit self, line: Reduced) {
+  claim identical(@symbols, old @symbols)
+  claim every point: Point {
+    if (old self).is_sound_at(point) and line.is_zero_at(point) { @is_sound_at(point) }
+  }
+
+  @add_zero(line.value.numerator)
+  for divisor in line.divisors {
+    if divisor.power is some(power) and not @is_negative_by_signs(power.exponent) {
+      @cited_bases.push(divisor)
+    } else {
+      @add_nonzeros(divisor.factors())
+    }
+  }
+}
+
+// Takes it on trust that the bases of these cited powers aren't zero, if they're divisions here.
+fn Knowledge.trust_divisions(edit self, powers: [Expr]) {
+  claim identical(@symbols, old @symbols)
+  claim every world: World, point: Point {
+    if @symbols.fit(world, point) and (old self).is_sound_at(point) { @facts.hold_at(point) }
+  }
+
+  for base in copy @cited_bases {
+    if base.power is some(power) and powers.has(power.written) and @divides_by(base) {
+      @add_nonzeros(base.factors())
+      @equate_calls()
+    }
+  }
+}
+
 spec fn are_true_in(world: World, reasons: [Reason], cited: [Equation]) -> Bool {
   world.satisfies_all(cited) and every reason in reasons { reason.holds_in(world) }
 }
 
 // A cited line is taken to be true, so what it divides by isn't zero. If it lacked a reason for
-// that, the fault is its own.
-pub fn Knowledge.new(take symbols: Symbols, reasons: [Reason], cited: [Equation]) -> Knowledge {
+// that, the fault is its own. But a line wasn't asked for a reason if its exponent is only now
+// found to be negative. `divisions` has the powers that were divisions in the cited lines' own
+// steps.
+pub fn Knowledge.new(
+  take symbols: Symbols,
+  reasons: [Reason],
+  cited: [Equation],
+  divisions: [Expr] = [],
+) -> Knowledge {
   claim every world: World {
     if are_true_in(world, reasons, cited) {
       succeeds and every point: Point {
@@ -118,11 +173,17 @@ pub fn Knowledge.new(take symbols: Symbols, reasons: [Reason], cited: [Equation]
   }
 
   for line in lines {
-    knowledge.add_zero(line.value.numerator)
-    knowledge.add_nonzeros(line.divisor_factors())
+    invariant every world: World, point: Point {
+      if knowledge.symbols.fit(world, point) and are_true_in(world, reasons, cited) {
+        knowledge.is_sound_at(point) and every each in lines { each.is_zero_at(point) }
+      }
+    }
+
+    knowledge.add_line(line)
   }
 
   knowledge.equate_calls()
+  knowledge.trust_divisions(divisions)
   knowledge
 }
 
@@ -187,6 +248,42 @@ fn Knowledge.why_equal(self, a: Ratio, b: Ratio) -> List<Size>? {
   if not gap.symbols().any(symbol => @facts.has_equation_in(symbol)) { return none }
 
   (try @why_zero(gap)) + (try @why_nonzero(a.denominator.mul(b.denominator)))
+}
+
+// Returns true if the equations make a ratio a negative number. Where substituting them doesn't
+// give a number, as with n^2 = 4, this tries the exponents that are written.
+fn Knowledge.is_negative_number(self, ratio: Ratio) -> Bool {
+  claim if result {
+    every point: Point {
+      if @facts.hold_at(point) { ratio.at(point).is_negative() }
+    }
+  }
+
+  if not ratio.symbols().any(symbol => @facts.has_equation_in(symbol)) { return false }
+
+  values: List<Ratio> = if guess_value(ratio, @facts) is some(guess)
+      and guess.symbols().is_empty() {
+    [guess]
+  } else {
+    Set.of(@symbols.whole_exponents.map(whole => -whole.abs())).map(whole => Ratio.of_int(whole))
+  }
+
+  values.any(value => value.is_negative_number() and @why_equal(ratio, value) is not none)
+}
+
+// Returns false for the base of a power whose exponent isn't known to be negative.
+pub fn Knowledge.divides_by(self, divisor: Divisor) -> Bool {
+  claim result or divisor.power is not none
+  claim if result {
+    every point: Point {
+      if @facts.hold_at(point) and divisor.is_safe(:all, point) {
+        not divisor.poly.at(point).is_zero()
+      }
+    }
+  }
+
+  power = divisor.power else return true
+  @is_negative_by_signs(power.exponent) or @is_negative_number(power.exponent)
 }
 
 fn Knowledge.why_same_arguments(self, first: Meaning, second: Meaning) -> List<Size>? {
@@ -276,8 +373,7 @@ fn Knowledge.expand_power(edit self, power: Symbol) {
       if (old self).is_true_at(world, point) { @facts.hold_at(point) }
     }
 
-    sources =
-      @why_equal(exponent, Ratio.whole(Poly.constant(Integer.from_int(whole)))) else continue
+    sources = @why_equal(exponent, Ratio.of_int(whole)) else continue
     divisor = if whole < 0 { base.numerator.mul(base.denominator) } else { base.denominator }
     if divisor.is_zero() { continue }
     defined = @why_nonzero(divisor) else continue

@@ -242,7 +242,7 @@ fn names_in(nodes: [Expr]) -> Set<Text> {
 
 fn Side.of(expr: Expr, edit numbered: Symbols) -> Side {
   value = numbered.reduce(expr).value catch _ { panic("its assumption has been reduced") }
-  symbols = Set.of(value.numerator.symbols() + value.denominator.symbols()).keys().sorted()
+  symbols = value.symbols()
   nodes = expr.nodes()
   is_free = not symbols.is_empty() and not nodes.any(node => node is :call(_, _) | :power(_, _))
   Side { names: names_in(nodes), symbols, is_free }

@@ -12,7 +12,7 @@ import /src/algebra/rational {
   Rational, powers_of_one, products_regroup, quotients_raise, subtraction_undoes_addition, whole,
 }
 import /src/syntax/expr { Addend, Equation, Expr, Factor, Number, whole_number }
-import /src/syntax/truth { World, is_numeric, whole_power }
+import /src/syntax/truth { Exponents, World, is_numeric, whole_power }
 
 // What a symbol stands for. A variable has no arguments. A function's value is opaque, so two calls
 // share a symbol only if their arguments reduce to the same ratios.
@@ -75,52 +75,68 @@ spec fn are_spelled_by(meanings: [Meaning], spellings: [Expr]) -> Bool {
   }
 }
 
+// Something that's divided by. If it's the base of a `power`, that's only so where the exponent is
+// negative.
+pub data Divisor { poly: Poly, power: Power? = none }
+
+pub data Power { written: Expr, exponent: Ratio }
+
+pub spec fn Divisor.is_safe(self, counted: Exponents, point: Point) -> Bool {
+  not @poly.at(point).is_zero()
+    or (@power is some(power)
+      and not (counted.include(power.written) and power.exponent.at(point).is_negative()))
+}
+
+pub spec fn are_safe(divisors: [Divisor], counted: Exponents, point: Point) -> Bool {
+  every divisor in divisors { divisor.is_safe(counted, point) }
+}
+
+pub fn Divisor.factors(self) -> List<Poly> {
+  claim every point: Point { are_nonzero(result, point) == not @poly.at(point).is_zero() }
+
+  if @poly.is_zero() { [@poly] } else { factoring.factors(@poly) }
+}
+
 // Says that `value` is right for an expression, and that `after` adds its divisors to `before`: if
-// none of those is zero, nothing that's written divides by zero, and the other way around.
+// those are all safe, nothing that's written divides by zero, and the other way around.
 spec fn is_reduction(
   value: Ratio,
   expr: Expr,
-  before: [Poly],
-  after: [Poly],
+  before: [Divisor],
+  after: [Divisor],
   world: World,
   point: Point,
 ) -> Bool {
   is_right = value.has_value(world.value(expr), point)
-  (if are_nonzero(after, point) {
-    are_nonzero(before, point) and world.defines(expr, :numeric) and is_right
+  (every counted: Exponents {
+    if are_safe(after, counted, point) {
+      are_safe(before, counted, point) and world.defines(expr, counted) and is_right
+    }
   })
     and (if world.defines(expr, :all) {
-      is_right and are_nonzero(after, point) == are_nonzero(before, point)
+      is_right and are_safe(after, :all, point) == are_safe(before, :all, point)
     })
 }
 
-// The expression has `value` wherever no divisor is zero. Inner divisors come before outer ones.
-pub data Reduced { value: Ratio, divisors: List<Poly> }
+// The expression has `value` wherever its divisors are safe. Inner divisors come before outer ones.
+pub data Reduced { value: Ratio, divisors: List<Divisor> }
 
 pub spec fn Reduced.stands_for(self, expr: Expr, world: World, point: Point) -> Bool {
   is_reduction(@value, expr, [], @divisors, world, point)
 }
 
 pub spec fn Reduced.is_zero_at(self, point: Point) -> Bool {
-  are_nonzero(@divisors, point) and @value.numerator.at(point).is_zero()
+  are_safe(@divisors, :all, point) and @value.numerator.at(point).is_zero()
 }
 
 // Says that the divisors are the equation's, and that the numerator is zero just where it holds.
 pub spec fn Reduced.decides(self, equation: Equation, world: World, point: Point) -> Bool {
-  if are_nonzero(@divisors, point) {
-    world.defines_sides(equation, :numeric)
-      and @value.numerator.at(point).is_zero() == world.balances(equation)
-  } else {
-    not world.defines_sides(equation, :all)
-  }
-}
-
-pub fn Reduced.divisor_factors(self) -> List<Poly> {
-  claim every point: Point { are_nonzero(result, point) == are_nonzero(@divisors, point) }
-
-  var all = List<Poly>()
-  for divisor in @divisors { all.append(factoring.factors(divisor)) }
-  all
+  (every counted: Exponents {
+    if are_safe(@divisors, counted, point) {
+      world.defines_sides(equation, counted)
+        and @value.numerator.at(point).is_zero() == world.balances(equation)
+    }
+  }) and if world.defines_sides(equation, :all) { are_safe(@divisors, :all, point) }
 }
 
 // The divisor is zero whatever its symbols stand for.
@@ -184,24 +200,30 @@ fn number_value(number: Number) -> Ratio {
   if number.exponent < 0 { Ratio(digits, scale) } else { Ratio.whole(digits.mul(scale)) }
 }
 
-// Every division comes through here, so none escapes the list, even if its divisor later cancels.
-fn invert(value: Ratio, written: Expr, edit divisors: List<Poly>) -> Ratio {
+// Every sure division comes through here, so none escapes the list, even if its divisor later
+// cancels.
+fn invert(value: Ratio, written: Expr, edit divisors: List<Divisor>) -> Ratio {
   claim fails == value.numerator.is_zero()
   claim if succeeds and value.is_constant() { result.is_constant() }
   claim if succeeds {
-    every point: Point {
-      are_nonzero(divisors, point)
-          == (are_nonzero(old divisors, point) and not value.numerator.at(point).is_zero())
+    every counted: Exponents, point: Point {
+      are_safe(divisors, counted, point)
+          == (are_safe(old divisors, counted, point) and not value.numerator.at(point).is_zero())
         and if not value.at(point).is_zero() { result.has_value(value.at(point).inverse(), point) }
     }
   }
 
   if value.numerator.is_zero() { fail DividesByZero { divisor: written } }
-  divisors.push_unique(value.numerator)
+  divisors.push_unique(Divisor { poly: value.numerator })
   value.reciprocal()
 }
 
-fn Symbols.power_value(edit self, base: Expr, exponent: Expr, edit divisors: List<Poly>) -> Ratio {
+fn Symbols.power_value(
+  edit self,
+  base: Expr,
+  exponent: Expr,
+  edit divisors: List<Divisor>,
+) -> Ratio {
   claim every world: World, point: Point {
     if @fit(world, point) {
       (old self).fit(world, point)
@@ -223,15 +245,20 @@ fn Symbols.power_value(edit self, base: Expr, exponent: Expr, edit divisors: Lis
     return raised.pow(times.abs())
   }
 
-  meaning = Meaning { name: power_function, arguments: [base_value, exponent_value] }
-  @intern(meaning, :power(base, exponent))
+  written: Expr = :power(base, exponent)
+  if not divides {
+    power = Power { written, exponent: exponent_value }
+    divisors.push_unique(Divisor { poly: base_value.numerator, power })
+  }
+
+  @intern(Meaning { name: power_function, arguments: [base_value, exponent_value] }, written)
 }
 
 fn Symbols.call_value(
   edit self,
   name: Text,
   written: List<Expr>,
-  edit divisors: List<Poly>,
+  edit divisors: List<Divisor>,
 ) -> Ratio {
   claim every world: World, point: Point {
     if @fit(world, point) {
@@ -251,13 +278,15 @@ fn Symbols.call_value(
       if @fit(world, point) {
         is_right = every at in 0..done { arguments[at].at(point) == world.value(written[at]) }
         (old self).fit(world, point)
-          and (if are_nonzero(divisors, point) {
-            are_nonzero(old divisors, point)
-              and is_right
-              and every at in 0..done { world.defines(written[at], :numeric) }
+          and (every counted: Exponents {
+            if are_safe(divisors, counted, point) {
+              are_safe(old divisors, counted, point)
+                and is_right
+                and every at in 0..done { world.defines(written[at], counted) }
+            }
           })
           and (if world.defines(:call(name, written), :all) {
-            is_right and are_nonzero(divisors, point) == are_nonzero(old divisors, point)
+            is_right and are_safe(divisors, :all, point) == are_safe(old divisors, :all, point)
           })
       }
     }
@@ -268,7 +297,7 @@ fn Symbols.call_value(
   @intern(Meaning { name, arguments }, :call(name, written))
 }
 
-fn Symbols.sum_value(edit self, addends: List<Addend>, edit divisors: List<Poly>) -> Ratio {
+fn Symbols.sum_value(edit self, addends: List<Addend>, edit divisors: List<Divisor>) -> Ratio {
   claim if succeeds and is_numeric(:sum(addends)) { result.is_constant() }
   claim every world: World, point: Point {
     if @fit(world, point) {
@@ -288,13 +317,15 @@ fn Symbols.sum_value(edit self, addends: List<Addend>, edit divisors: List<Poly>
       if @fit(world, point) {
         is_right = sum.has_value(world.sum(addends, done), point)
         (old self).fit(world, point)
-          and (if are_nonzero(divisors, point) {
-            are_nonzero(old divisors, point)
-              and is_right
-              and every at in 0..done { world.defines(addends[at].expr, :numeric) }
+          and (every counted: Exponents {
+            if are_safe(divisors, counted, point) {
+              are_safe(old divisors, counted, point)
+                and is_right
+                and every at in 0..done { world.defines(addends[at].expr, counted) }
+            }
           })
           and (if world.defines(:sum(addends), :all) {
-            is_right and are_nonzero(divisors, point) == are_nonzero(old divisors, point)
+            is_right and are_safe(divisors, :all, point) == are_safe(old divisors, :all, point)
           })
       }
     }
@@ -306,7 +337,7 @@ fn Symbols.sum_value(edit self, addends: List<Addend>, edit divisors: List<Poly>
   sum
 }
 
-fn Symbols.product_value(edit self, factors: List<Factor>, edit divisors: List<Poly>) -> Ratio {
+fn Symbols.product_value(edit self, factors: List<Factor>, edit divisors: List<Divisor>) -> Ratio {
   claim if succeeds and is_numeric(:product(factors)) { result.is_constant() }
   claim every world: World, point: Point {
     if @fit(world, point) {
@@ -326,14 +357,16 @@ fn Symbols.product_value(edit self, factors: List<Factor>, edit divisors: List<P
       if @fit(world, point) {
         is_right = product.has_value(world.product(factors, done), point)
         (old self).fit(world, point)
-          and (if are_nonzero(divisors, point) {
-            are_nonzero(old divisors, point) and is_right and every at in 0..done {
-              world.defines(factors[at].expr, :numeric)
-                and not (factors[at].divides and world.value(factors[at].expr).is_zero())
+          and (every counted: Exponents {
+            if are_safe(divisors, counted, point) {
+              are_safe(old divisors, counted, point) and is_right and every at in 0..done {
+                world.defines(factors[at].expr, counted)
+                  and not (factors[at].divides and world.value(factors[at].expr).is_zero())
+              }
             }
           })
           and (if world.defines(:product(factors), :all) {
-            is_right and are_nonzero(divisors, point) == are_nonzero(old divisors, point)
+            is_right and are_safe(divisors, :all, point) == are_safe(old divisors, :all, point)
           })
       }
     }
@@ -346,7 +379,7 @@ fn Symbols.product_value(edit self, factors: List<Factor>, edit divisors: List<P
   product
 }
 
-fn Symbols.value_of(edit self, expr: Expr, edit divisors: List<Poly>) -> Ratio {
+fn Symbols.value_of(edit self, expr: Expr, edit divisors: List<Divisor>) -> Ratio {
   claim if succeeds and is_numeric(expr) { result.is_constant() }
   claim every world: World, point: Point {
     if @fit(world, point) {
@@ -384,7 +417,7 @@ pub fn Symbols.reduce(edit self, expr: Expr) -> Reduced {
     }
   }
 
-  var divisors = List<Poly>()
+  var divisors = List<Divisor>()
   value = @value_of(expr, edit divisors)
   Reduced { value, divisors }
 }
@@ -405,7 +438,7 @@ pub fn Symbols.reduce_equation(edit self, equation: Equation) -> Reduced {
     }
   }
 
-  var divisors = List<Poly>()
+  var divisors = List<Divisor>()
   left = @value_of(equation.left, edit divisors)
   right = @value_of(equation.right, edit divisors)
   prove every point: Point {

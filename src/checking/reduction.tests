@@ -10,7 +10,7 @@ fn reduced(text: Str) -> Text {
   var symbols = Symbols()
   found = symbols.reduce(expr_of(text))
   (top, bottom) = (symbols.write(found.value.numerator), symbols.write(found.value.denominator))
-  divisors = found.divisors.map(each => symbols.write(each).text())
+  divisors = found.divisors.map(each => symbols.write(each.poly).text())
   "{top.text()} over {bottom.text()}, dividing by {divisors.join(", ")}"
 }
 

@@ -1,11 +1,11 @@
 // Judges one line against the lines that it cites, whether or not those are right.
 import /src/algebra/poly { Point, Poly, are_nonzero }
 import /src/syntax/expr { Equation, Expr }
-import /src/syntax/truth { World }
+import /src/syntax/truth { Exponents, World }
 import ./canceling { canceled_factors }
 import ./knowledge { Knowledge }
 import ./reasons { Reasons }
-import ./reduction { DividesByZero, Symbols }
+import ./reduction { DividesByZero, Divisor, Symbols, are_safe }
 
 pub type Finding =
   | sound(uses: List<Size>)  // positions in the list of assumptions
@@ -26,6 +26,21 @@ pub spec fn Finding.is_right_in(self, world: World, cited: [Equation], equation:
   }
 }
 
+// `divisions` has the line's powers whose exponents aren't numbers, but were found to be negative.
+pub data Judgment { finding: Finding, divisions: List<Expr> = [] }
+
+pub spec fn Judgment.is_right_in(
+  self,
+  world: World,
+  cited: [Equation],
+  equation: Equation,
+) -> Bool {
+  @finding.is_right_in(world, cited, equation)
+    and if @finding is :sound(_) and world.satisfies_all(cited) {
+      world.defines_sides(equation, :numeric_or_in(@divisions))
+    }
+}
+
 // A step that's being judged. `knowledge` includes the `missing` assumptions, and `grounds`
 // doesn't.
 type Step {
@@ -33,6 +48,8 @@ type Step {
   knowledge: Knowledge,
   uses: Set<Size> = Set(),
   missing: List<Poly> = [],
+  divisors: List<Divisor> = [],  // the line's own
+  pending: List<Divisor> = [],   // those that the step isn't yet known to divide by
 }
 
 spec fn Step.fits(self, world: World, point: Point) -> Bool { @knowledge.symbols.fit(world, point) }
@@ -43,6 +60,13 @@ spec fn Step.holds_at(self, point: Point) -> Bool { @knowledge.facts.hold_at(poi
 spec fn Step.is_true_in(self, world: World) -> Bool {
   every point: Point {
     if @fits(world, point) { @holds_at(point) }
+  }
+}
+
+// Says that the equation can only divide by zero in a power that's pending.
+spec fn Step.accounts_for(self, equation: Equation, world: World, point: Point) -> Bool {
+  (every divisor in @pending { divisor.power is not none }) and every counted: Exponents {
+    if are_safe(@pending, counted, point) { world.defines_sides(equation, counted) }
   }
 }
 
@@ -119,6 +143,61 @@ spec fn Step.has_divided(self, before: Step, factors: [Poly], point: Point) -> B
     }
 }
 
+// Divides by each pending divisor, except the base of a power that isn't known to be negative. One
+// division may settle another's exponent, as dividing k*n = k by k does for x^(-n).
+fn Step.divide_by_pending(edit self) {
+  claim identical(@knowledge.symbols, old @knowledge.symbols)
+  claim if succeeds {
+    every divisor in @pending { divisor.power is not none }
+  }
+
+  claim if succeeds {
+    every world: World, point: Point {
+      if @fits(world, point) { @has_settled(old self, point) }
+    }
+  }
+
+  while @pending.find_where(divisor => @knowledge.divides_by(divisor)) is some(at) {
+    invariant identical(@knowledge.symbols, old @knowledge.symbols)
+    invariant every world: World, point: Point {
+      if @fits(world, point) { @has_settled(old self, point) }
+    }
+
+    divisor = @pending.remove(at)
+    if divisor.poly.is_zero() and divisor.power?.written is some(:power(base, _)) {
+      fail DividesByZero { divisor: base }
+    }
+
+    @divide_by_all(divisor.factors())
+  }
+}
+
+// Says that what's no longer pending isn't zero, and that what's known stays true, if the missing
+// assumptions are true or all that was pending is safe.
+spec fn Step.has_settled(self, before: Step, point: Point) -> Bool {
+  (every divisor in @pending { before.pending.has(divisor) })
+    and (if are_nonzero(@missing, point) { are_nonzero(before.missing, point) })
+    and if before.holds_at(point)
+        and (are_nonzero(@missing, point) or are_safe(before.pending, :all, point)) {
+          @holds_at(point) and every divisor in before.pending {
+            @pending.has(divisor) or not divisor.poly.at(point).is_zero()
+          }
+        }
+}
+
+fn powers_of(divisors: [Divisor]) -> List<Expr> {
+  divisors.filter_map(divisor => divisor.power?.written)
+}
+
+fn Step.divisions(self) -> List<Expr> {
+  claim every divisor in @pending {
+    if divisor.power is some(power) { not result.has(power.written) }
+  }
+
+  undecided = powers_of(@pending)
+  powers_of(@divisors).filter(power => not undecided.has(power))
+}
+
 // Accounts for an equation's divisors, and returns the polynomial that's zero where it holds.
 fn Step.admit(edit self, equation: Equation) -> Poly {
   claim if succeeds {
@@ -127,7 +206,7 @@ fn Step.admit(edit self, equation: Equation) -> Poly {
           and (old self).is_true_in(world)
           and (are_nonzero(@missing, point) or world.defines_sides(equation, :all)) {
         @holds_at(point)
-          and world.defines_sides(equation, :numeric)
+          and @accounts_for(equation, world, point)
           and result.at(point).is_zero() == world.balances(equation)
       }
     }
@@ -136,7 +215,18 @@ fn Step.admit(edit self, equation: Equation) -> Poly {
   reduced = @knowledge.reduce_equation(equation)
   @knowledge.equate_calls()
   @grounds = @knowledge  // It now has the equation's calls.
-  @divide_by_all(reduced.divisor_factors())
+  @divisors = reduced.divisors
+  @pending = reduced.divisors
+  @divide_by_pending()
+  prove every world: World, point: Point, counted: Exponents {
+    if @fits(world, point)
+        and (old self).is_true_in(world)
+        and (are_nonzero(@missing, point) or world.defines_sides(equation, :all)) {
+      are_safe(@divisors, :numeric, point)
+        and if are_safe(@pending, counted, point) { are_safe(@divisors, counted, point) }
+    }
+  }
+
   reduced.value.numerator
 }
 
@@ -155,9 +245,22 @@ fn Step.finding(self) -> Finding {
   :needs(@missing.map(poly => @knowledge.symbols.write(poly)))
 }
 
+spec fn Step.is_right(
+  self,
+  finding: Finding,
+  world: World,
+  cited: [Equation],
+  equation: Equation,
+) -> Bool {
+  finding.is_right_in(world, cited, equation)
+    and if finding is :sound(_) and world.satisfies_all(cited) {
+      @accounts_for(equation, world, @knowledge.symbols.point_in(world))
+    }
+}
+
 fn Step.judge_given(edit self, equation: Equation) -> Finding {
   claim every world: World {
-    if succeeds and (old self).is_true_in(world) { result.is_right_in(world, [], equation) }
+    if succeeds and (old self).is_true_in(world) { @is_right(result, world, [], equation) }
   } by {
     prove @fits(world, @knowledge.symbols.point_in(world))
   }
@@ -179,6 +282,34 @@ fn Step.terms_of(edit self, equation: Equation) -> List<Poly> {
   equation.terms().map(term => @knowledge.reduce(term).value.numerator)
 }
 
+// Returns true if `goal` is shown to be zero, perhaps by canceling some factors.
+fn Step.derive(edit self, goal: Poly, equation: Equation) -> Bool {
+  claim if succeeds {
+    every world: World, point: Point {
+      if @fits(world, point) and are_nonzero(@missing, point) {
+        (old self).fits(world, point)
+          and are_nonzero(old @missing, point)
+          and if (old self).holds_at(point) and (old self).accounts_for(equation, world, point) {
+            @holds_at(point)
+              and @accounts_for(equation, world, point)
+              and if result { goal.at(point).is_zero() }
+          }
+      }
+    }
+  }
+
+  if @knowledge.why_zero(goal) is some(sources) {
+    @uses.extend(sources)
+    return true
+  }
+
+  terms = @terms_of(equation)
+  @divide_by_all(canceled_factors(@knowledge.facts, goal, terms) else return false)
+  @divide_by_pending()
+  @uses.extend(@knowledge.why_zero(goal) else return false)
+  true
+}
+
 fn Step.judge_derived(edit self, equation: Equation) -> Finding {
   claim if succeeds {
     result is :sound(_) | :needs(_) | :doubtful(:does_not_follow)
@@ -186,47 +317,57 @@ fn Step.judge_derived(edit self, equation: Equation) -> Finding {
 
   claim every world: World, cited: List<Equation> {
     if succeeds and (if world.satisfies_all(cited) { (old self).is_true_in(world) }) {
-      result.is_right_in(world, cited, equation)
+      @is_right(result, world, cited, equation)
     }
   } by {
     prove @fits(world, @knowledge.symbols.point_in(world))
   }
 
   goal = @admit(equation)
-  if @knowledge.why_zero(goal) is some(sources) {
-    @uses.extend(sources)
-    return @finding()
-  }
+  if @derive(goal, equation) { return @finding() }
 
-  terms = @terms_of(equation)
-  canceled = canceled_factors(@knowledge.facts, goal, terms) else return :doubtful(:does_not_follow)
-  @divide_by_all(canceled)
-  @uses.extend(@knowledge.why_zero(goal) else return :doubtful(:does_not_follow))
-  @finding()
+  // Putting n = 1 into a = b*x^(-n) divides by x, even if what's written is a*x = b.
+  known = @missing.size
+  @pending.extend(@knowledge.cited_bases)
+  @divide_by_pending()
+  if @missing.size > known and @derive(goal, equation) {
+    @finding()
+  } else {
+    :doubtful(:does_not_follow)
+  }
 }
 
-pub fn judge(reasons: Reasons, cited: [Equation], equation: Equation) -> Finding {
+// `cited_divisions` has the divisions of the cited lines' judgments.
+pub fn judge(
+  reasons: Reasons,
+  cited: [Equation],
+  equation: Equation,
+  cited_divisions: [Expr] = [],
+) -> Judgment {
   claim every world: World {
     if reasons.hold_in(world) { result.is_right_in(world, cited, equation) }
   }
 
   relevant = reasons.about(cited + [equation])
-  knowledge = Knowledge(Symbols.ordered_like(equation), relevant, cited) catch DividesByZero(_) {
-    return :unusable_citations
+  symbols = Symbols.ordered_like(equation)
+  knowledge = Knowledge(symbols, relevant, cited, cited_divisions) catch DividesByZero(_) {
+    return Judgment { finding: :unusable_citations }
   }
 
   prove every world: World {
     knowledge.symbols.fit(world, knowledge.symbols.point_in(world))
   }
 
-  if knowledge.is_contradictory() { return :unusable_citations }
+  if knowledge.is_contradictory() { return Judgment { finding: :unusable_citations } }
 
   var step = Step { grounds: knowledge, knowledge }
-  (if cited.is_empty() {
+  finding: Finding = (if cited.is_empty() {
     step.judge_given(equation)
   } else {
     step.judge_derived(equation)
   }) catch DividesByZero(e) {
     :doubtful(:divides_by_zero(e.divisor))
   }
+
+  Judgment { finding, divisions: step.divisions() }
 }

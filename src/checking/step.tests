@@ -9,7 +9,7 @@ fn judged(assumed: Str, equations: Str) -> Text {
     parse_derivation(if assumed.is_empty() { "" } else { "assume {assumed}" }).assumptions
   var cited = equations.split(';').map(text => equation_of(text))
   last = cited.pop() else panic("there's an equation")
-  match judge(Reasons(assumptions), cited, last) {
+  match judge(Reasons(assumptions), cited, last).finding {
     :sound(uses) => "sound {uses.map(at => assumptions[at].text()).join(", ")}".trim()
     :needs(nonzeros) => "needs {nonzeros.map(expr => expr.text()).sorted().join(", ")}"
     :doubtful(:divides_by_zero(divisor)) => "{divisor.text()} is zero"

@@ -28,8 +28,17 @@ pub spec fn Slip.is_right_in(self, world: World, cited: [Equation]) -> Bool {
 fn could_follow(take knowledge: Knowledge, equation: Equation) -> Bool {
   reduced = knowledge.reduce_equation(equation) catch DividesByZero(_) { return false }
   if reduced.value.numerator.is_zero() { return false }
-  for divisor in reduced.divisors { knowledge.add_nonzero(divisor) }
+  for divisor in reduced.divisors {
+    if divisor.power is none { knowledge.add_nonzero(divisor.poly) }
+  }
+
   knowledge.equate_calls()
+  for base in reduced.divisors.filter(each => each.power is not none) + knowledge.cited_bases {
+    if knowledge.facts.lists_nonzero(base.poly) or not knowledge.divides_by(base) { continue }
+    knowledge.add_nonzero(base.poly)
+    knowledge.equate_calls()
+  }
+
   knowledge.why_zero(reduced.value.numerator) is not none
 }
 
@@ -54,7 +63,7 @@ fn find_slip(reasons: Reasons, cited: [Equation], equation: Equation) -> Slip? {
     for each in edits(equation, kind, vocabulary) {
       if edit sample is some(numbers) and numbers.contradicts(each.mended) { continue }
       if not could_follow(copy knowledge, each.mended) { continue }
-      needs: List<Expr> = match judge(reasons, cited, each.mended) {
+      needs: List<Expr> = match judge(reasons, cited, each.mended).finding {
         :sound(_) => []
         :needs(nonzeros) => nonzeros
         :doubtful(_) | :unusable_citations => continue

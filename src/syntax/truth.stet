@@ -68,8 +68,14 @@ pub spec fn is_numeric(expr: Expr) -> Bool {
   }
 }
 
-// Which negative exponents count as a division. NOTES.md asks no reason for the one in e^(-m*x).
-pub spec type Exponents = all | numeric
+// Which negative exponents count as a division: all of them, or just those that are numeric or in
+// one of some powers. NOTES.md asks no reason for the one in e^(-m*x), unless it's known to be
+// negative.
+pub spec type Exponents = all | numeric | numeric_or_in(powers: List<Expr>)
+
+pub spec fn Exponents.include(self, power: Expr) -> Bool {
+  self is :all or (self is :numeric_or_in(powers) and powers.has(power))
+}
 
 // Says that nothing in the expression is a division by zero, however deep it is, and even if it
 // would cancel.
@@ -82,7 +88,7 @@ pub spec fn World.defines(self, expr: Expr, counted: Exponents) -> Bool {
       @defines(factor.expr, counted) and not (factor.divides and @value(factor.expr).is_zero())
     }
     :power(base, exponent) => {
-      divides = @value(exponent).is_negative() and (counted is :all or is_numeric(exponent))
+      divides = @value(exponent).is_negative() and (counted.include(expr) or is_numeric(exponent))
       @defines(base, counted)
         and @defines(exponent, counted)
         and not (divides and @value(base).is_zero())
