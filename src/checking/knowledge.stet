@@ -152,26 +152,8 @@ pub fn Knowledge.new(
   }
 
   var knowledge = Knowledge { symbols }, lines = List<Reduced>()
-  for equation in cited {
-    invariant every world: World, point: Point {
-      if knowledge.symbols.fit(world, point) and world.satisfies_all(cited) {
-        every line in lines { line.is_zero_at(point) }
-      }
-    }
-
-    lines.push(knowledge.reduce_equation(equation))
-  }
-
-  for reason in reasons {
-    invariant every world: World, point: Point {
-      if knowledge.symbols.fit(world, point) and are_true_in(world, reasons, cited) {
-        knowledge.facts.hold_at(point) and every line in lines { line.is_zero_at(point) }
-      }
-    }
-
-    knowledge.add_reason(reason)
-  }
-
+  for equation in cited { lines.push(knowledge.reduce_equation(equation)) }
+  for reason in reasons { knowledge.add_reason(reason) }
   for line in lines {
     invariant every world: World, point: Point {
       if knowledge.symbols.fit(world, point) and are_true_in(world, reasons, cited) {

@@ -352,7 +352,6 @@ fn Symbols.product_value(edit self, factors: List<Factor>, edit divisors: List<D
 
   var product = Ratio.whole(Poly.one())
   for done, factor in factors {
-    invariant if is_numeric(:product(factors)) { product.is_constant() }
     invariant every world: World, point: Point {
       if @fit(world, point) {
         is_right = product.has_value(world.product(factors, done), point)

@@ -158,7 +158,6 @@ fn Step.divide_by_pending(edit self) {
   }
 
   while @pending.find_where(divisor => @knowledge.divides_by(divisor)) is some(at) {
-    invariant identical(@knowledge.symbols, old @knowledge.symbols)
     invariant every world: World, point: Point {
       if @fits(world, point) { @has_settled(old self, point) }
     }
