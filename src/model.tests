@@ -173,7 +173,7 @@ fn Formula.is_symbolic(self) -> Bool {
 
 // NOTES.md asks no reason for the base of a power whose exponent isn't known to be negative.
 fn Known.excuses(self, exponent: Formula) -> Bool {
-  exponent.is_symbolic() and not exponent.is_fixed(self) and exponent.known_sign(self) is none
+  exponent.is_symbolic() and not exponent.is_fixed(self) and exponent.known_sign(self) != -1
 }
 
 // Returns none after a division by zero. A negative power of zero is one, unless `known` excuses

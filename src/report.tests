@@ -207,6 +207,11 @@ test "all that's said about a longer page is true" (
   expect_true_report(any_page(seed, [first, second, third]))
 }
 
+test "an exponent that's assumed positive needs no mention after using" {
+  expect_true_report(Page { assumed: ["a > 0"], lines: [PageLine { left: "b", right: "c^a" }] })
+  expect_true_report(any_page(4163232841, [:slip]))
+}
+
 test "any two assumptions get a true report, or are refused because no values meet them" {
   set_time_limit(120s)
   sides: List<Text> = ["a", "a*b", "0", "1", "-1", "b - b"]
