@@ -111,8 +111,10 @@ fn Step.divide_by(edit self, factor: Poly) {
   }
 
   reason = @knowledge.why_nonzero(factor)
-  @knowledge.add_nonzero(factor)
-  @knowledge.equate_calls()  // An argument that divides by the factor now has a value.
+  if not @knowledge.facts.nonzeros.has(factor) {
+    @knowledge.add_nonzero(factor)
+    @knowledge.equate_calls()  // An argument that divides by the factor now has a value.
+  }
 
   if reason is some(sources) {
     @uses.extend(sources)
