@@ -220,9 +220,12 @@ fn impossible_chain(order: Order, sides: [Side], assumptions: [Assumption]) -> M
     return Mistake { row, column: none, message: conflict_text(circle.sources, assumptions) }
   }
 
+  // Only sides with the same symbols can differ by a number.
+  var counts = Map<List<Symbol>, Int>()
+  for side in sides { counts.increment(side.symbols) }
   for top, side in sides {
+    if counts.get(side.symbols) == 1 { continue }
     for bottom in order.sides_below(top) {
-      // Only sides with the same symbols can differ by a number.
       if sides[bottom].symbols != side.symbols { continue }
       if false_ends(order.chain(top, bottom), assumptions) is some(mistake) { return mistake }
     }
