@@ -1,7 +1,8 @@
 # Notes
 
 ## Open questions about the spec
-None.
+- **Should `x > 10^3` or `x > 2 - 1` make x positive?** Here it doesn't, though `x < -10^3` makes x
+  negative. It would be a little more reasoning about order than was asked for.
 
 ## Rules that must always hold
 1. A step that's marked valid really follows from the lines it cites and my assumptions, for all
@@ -28,7 +29,7 @@ None.
 - What an assumption divides by isn't thereby assumed: `assume a/b != 0` is no reason to divide by b.
 - Whatever is above zero or something positive is positive, and whatever is below zero or something
   negative is negative. That something may be a product, a quotient or a one-signed sum of numbers and
-  things with signs, as in `s < -2*m`. A power has no sign unless it's assumed to, even `10^3`.
+  things with signs, as in `s < -2*m`. Any negative number will do, even `-10^3` or `1 - 2`.
 - A symbol only gets a sign as a whole side of a comparison, so `-s > 0` gives s none.
 - A sum needs no assumption of its own if each of its symbols has a sign and all its terms then have
   one sign. So `1 + x^2` needs one unless x has a sign.

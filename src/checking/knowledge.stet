@@ -13,7 +13,7 @@ import ./reduction { Divisor, Meaning, Reduced, Symbols, are_safe, power_functio
 pub type Knowledge {
   pub readonly symbols: Symbols,
   pub readonly facts: Facts = Facts {},
-  // of the powers that signs alone don't make divisions
+  // These are the bases of the cited powers that signs alone don't make divisions.
   pub readonly cited_bases: List<Divisor> = [],
   sources: Map<Poly, List<Size>> = Map(),  // the assumptions that each fact rests on, if any
 }

@@ -126,6 +126,21 @@ fn sign_of_product(factors: [Factor], signs: Map<Expr, Signed>) -> Signed? {
   Signed { sign, sources: sources.keys() }
 }
 
+// This works out a number whose sign isn't plain from its parts, such as 1 - 2 or -10^3.
+fn is_negative_number(expr: Expr) -> Bool {
+  claim if result {
+    every world: World {
+      if world.defines(expr, :all) { world.value(expr).is_negative() }
+    }
+  }
+
+  if expr.nodes().any(node => node is :name(_)) { return false }
+  var symbols = Symbols()
+  reduced = symbols.reduce(expr) catch _ { panic("its assumption has been reduced") }
+  prove every world: World { symbols.fit(world, symbols.point_in(world)) }
+  reduced.value.is_negative_number()
+}
+
 // Whatever is above something that isn't negative is positive, as r2 is if r2 > r1 and r1 > 0, and
 // whatever is below something that isn't positive is negative. `at` is the assumption's position.
 fn signed_side(assumption: Assumption, at: Size, signs: Map<Expr, Signed>) -> (Expr, Signed)? {
@@ -142,6 +157,8 @@ fn signed_side(assumption: Assumption, at: Size, signs: Map<Expr, Signed>) -> (E
     (larger, Signed { sign: 1, sources: floor.sources + [at] })
   } else if plain_sign(larger, signs) is some(ceiling) and ceiling.sign <= 0 {
     (smaller, Signed { sign: -1, sources: ceiling.sources + [at] })
+  } else if is_negative_number(larger) {
+    (smaller, Signed { sign: -1, sources: [at] })
   } else {
     none
   }

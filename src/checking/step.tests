@@ -227,9 +227,19 @@ test "an assumption that some values meet isn't refused" {
 
 // Each gives `a` a sign, and all of them give `b` one.
 const ways_to_sign: List<Text> = [
-  "b > 0, a > 0", "b > 0, a < 0", "b < 0, 0 < a", "b < 0, 0 > a", "b > 1, a < -1",
-  "b < -1/2, a > 1", "a > b, b > 0", "a < b, b < 0", "b > 0, a < -b", "b < 0, a > -b",
-  "b < 0, a < b/2 - 1", "b < 0, a > b*b",
+  "b > 0, a > 0",
+  "b > 0, a < 0",
+  "b < 0, 0 < a",
+  "b < 0, 0 > a",
+  "b > 1, a < -1",
+  "b < -1/2, a > 1",
+  "a > b, b > 0",
+  "a < b, b < 0",
+  "b > 0, a < -b",
+  "b < 0, a > -b",
+  "b < 0, a < b/2 - 1",
+  "b < 0, a > b*b",
+  "b < 1 - 2, a < -10^(-3)",
 ]
 
 test "a sum of signed symbols can be divided by just if the model gives its terms one sign" {
