@@ -1,8 +1,10 @@
 # Notes
 
 ## Open questions about the spec
-- **Should `x > 10^3` or `x > 2 - 1` make x positive?** Here it doesn't, though `x < -10^3` makes x
-  negative. It would be a little more reasoning about order than was asked for.
+- **Should `T1 > T2` meet the condition `T1 - T2 > 0`?** Here it doesn't, since it isn't in that form,
+  and `T1 - T2 > 0` is offered. So is `T2 - T1 > 0`, though it can't be met.
+- **Which line is "the first such" in a mark or advice?** Here it's the first that the step cites, as
+  written, and not the highest on the page. A name or a condition is the first in its clause.
 
 ## Rules that must always hold
 1. A step that's marked valid really follows from the lines it cites and my assumptions, for all
@@ -12,9 +14,13 @@
 3. A correct step from a faulty line is marked only as inheriting that fault: it's never called
    valid, and never blamed. The line that I'm sent to is one whose own step failed.
 4. Nothing is believed about a function, except that equal arguments give equal values.
-5. A correction or an assumption that I'm offered really makes the line follow.
+5. A correction or an assumption that I'm offered, added where I'm told, really makes the line follow.
 6. Splitting a chain of comparisons into separate rows, or turning a comparison round, changes no mark
    and no exit code.
+7. A valid general line follows for every value that its conditions allow, never from what's known of
+   just one.
+8. A step that uses a general line is valid only if it really follows, with the conditions met and a
+   recorded reason for every division.
 
 ## Other rules
 - A recorded reason is an `assume` line, or what follows from those and the cited lines. Words after
@@ -29,7 +35,8 @@
 - What an assumption divides by isn't thereby assumed: `assume a/b != 0` is no reason to divide by b.
 - Whatever is above zero or something positive is positive, and whatever is below zero or something
   negative is negative. That something may be a product, a quotient or a one-signed sum of numbers and
-  things with signs, as in `s < -2*m`. Any negative number will do, even `-10^3` or `1 - 2`.
+  things with signs, as in `s < -2*m`. Any number that can be worked out will do, even `10^3` or
+  `1 - 2`, but not `2^0.5`.
 - A symbol only gets a sign as a whole side of a comparison, so `-s > 0` gives s none.
 - A sum needs no assumption of its own if each of its symbols has a sign and all its terms then have
   one sign. So `1 + x^2` needs one unless x has a sign.
@@ -52,6 +59,24 @@
 - A power such as `r^n` is multiplied out once the cited lines make its exponent a whole number. If
   that times the number of terms in the base is beyond ±32, one of the step's lines has to write it
   as an exponent, with either sign.
+- A general line's names belong to it alone, and never stand for a function. Its conditions count as
+  assumptions within it, and "using" omits them.
+- A name that a citation gives no value stands for that name in the citing line. Two uses are the same
+  if their values are written alike, so `1` is the same as `1[x = x]`.
+- A use has to meet its line's conditions, and needs a reason for what its values and those conditions
+  divide by. Only assumptions, the citing line's conditions and cited ordinary lines count for that.
+- If a use makes an exponent negative by its value or its signs, as `n = -1` does in `x^n`, it needs a
+  reason for the base.
+- A condition `> 0` is met if something that reduces to the same ratio has been given that sign, or by
+  the means that find an exponent's sign. One that's unmet is offered whole, as in `2*y != 0`.
+- A condition that would conflict with the assumptions, the cited lines or another offer isn't offered.
+  The line is said to hold only where it's met, as for one that's shown false.
+- A step is unproven, with no offer, if the offer couldn't tell the line's x from the page's.
+- A general given isn't tried at any values, so `x = 1 for all x` is taken on trust.
+- A repeated name in a clause or a bracket, a condition that isn't `> 0` or `!= 0`, a value for a name
+  that isn't general, and conditions that conflict with each other or the assumptions all stop the
+  check with exit code 2.
+- "The givens make it zero" counts a general given only at the values that a sound ordinary line used.
 - `pi` and `e` are ordinary symbols, and nothing checks that a function's argument is in its domain.
 - Givens may contradict each other, as `x = 0` and `x = L` do. A step that cites contradictory lines
   is unproven, unless one of them is faulty. Then it inherits that fault, and is said to be unchecked.
