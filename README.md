@@ -59,7 +59,7 @@ and `T3 < T2` count as `T1 > T2 > T3`. Links that lead round in a circle are ref
 Order is used in just these ways:
 - The sides of a chain differ from each other.
 - Whatever is above zero or something positive is positive, and whatever is below zero or something
-  negative is negative. Write a positive bound plainly, as `1e3` and not `10^3`.
+  negative is negative.
 - A sum isn't zero if each of its symbols has a known sign, and all its terms then have one sign. So
   with `m > 0` and `s < 0`, `s^2 = m^2` gives `s = -m`.
 

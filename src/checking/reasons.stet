@@ -126,11 +126,12 @@ fn sign_of_product(factors: [Factor], signs: Map<Expr, Signed>) -> Signed? {
   Signed { sign, sources: sources.keys() }
 }
 
-// This works out a number whose sign isn't plain from its parts, such as 1 - 2 or -10^3.
-fn is_negative_number(expr: Expr) -> Bool {
+// This works out a number whose sign isn't plain from its parts, such as 1 - 2 or 10^3.
+fn is_number_with_sign(expr: Expr, sign: Sign) -> Bool {
+  require sign != 0
   claim if result {
     every world: World {
-      if world.defines(expr, :all) { world.value(expr).is_negative() }
+      if world.defines(expr, :all) { world.value(expr).sign() == sign }
     }
   }
 
@@ -138,7 +139,7 @@ fn is_negative_number(expr: Expr) -> Bool {
   var symbols = Symbols()
   reduced = symbols.reduce(expr) catch _ { panic("its assumption has been reduced") }
   prove every world: World { symbols.fit(world, symbols.point_in(world)) }
-  reduced.value.is_negative_number()
+  (if sign < 0 { reduced.value } else { reduced.value.neg() }).is_negative_number()
 }
 
 // Whatever is above something that isn't negative is positive, as r2 is if r2 > r1 and r1 > 0, and
@@ -155,9 +156,11 @@ fn signed_side(assumption: Assumption, at: Size, signs: Map<Expr, Signed>) -> (E
   (larger, smaller) = try larger_and_smaller(assumption)
   if plain_sign(smaller, signs) is some(floor) and floor.sign >= 0 {
     (larger, Signed { sign: 1, sources: floor.sources + [at] })
+  } else if is_number_with_sign(smaller, 1) {
+    (larger, Signed { sign: 1, sources: [at] })
   } else if plain_sign(larger, signs) is some(ceiling) and ceiling.sign <= 0 {
     (smaller, Signed { sign: -1, sources: ceiling.sources + [at] })
-  } else if is_negative_number(larger) {
+  } else if is_number_with_sign(larger, -1) {
     (smaller, Signed { sign: -1, sources: [at] })
   } else {
     none

@@ -44,6 +44,14 @@ test "a sum isn't zero if its terms are positive" {
   expect judged("a/b > 0, c > 0", "y = 1/(a + c)") == "needs a + c"
 }
 
+test "whatever is above a positive number is positive, however that's written" {
+  bound = each("10^3", "2 - 1", "(-2)^2/3")
+  expect judged("Re > {bound}", "f = 64/Re") == "sound Re > {bound}"
+  expect judged("Re > {bound}, Re < 0", "f = 1") fails Unreadable { .. }
+  expect judged("Re < {bound}", "f = 64/Re") == "needs Re"
+  expect judged("Re > {each("1 - 2", "-10^3", "2^0.5")}", "f = 64/Re") == "needs Re"
+}
+
 test "a cited line can be the reason" {
   expect judged("R != 0", "R = a + b; q*R = dT; q = dT/(a + b)") == "sound R != 0"
   expect judged("", "x*y = 1; y = 1/x") == "sound"
@@ -240,6 +248,7 @@ const ways_to_sign: List<Text> = [
   "b < 0, a < b/2 - 1",
   "b < 0, a > b*b",
   "b < 1 - 2, a < -10^(-3)",
+  "b > 2 - 1, 10^(-3) < a",
 ]
 
 test "a sum of signed symbols can be divided by just if the model gives its terms one sign" {
