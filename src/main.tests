@@ -397,3 +397,35 @@ test "a power's division is blamed on the first step that makes it, and only on 
     """
   expect_report(input, 1, expected)
 }
+
+test "a general line's names are its own, and a citation's stand for the citing line's"
+    with scenarios {
+  input = """
+    assume x, k > 0
+    1. y = 3*x                 given
+    2. y = 3*x for all x       by rearranging 1
+    3. g(x) = k*x for all x    given
+    4. g(x)/x = k              by rearranging 3
+    5. g(x)/k = x for all x    by rearranging 3
+    6. g(x) = k*x for all x,k  by rearranging 3
+    """
+  expected = """
+    1. y = 3*x
+       given
+    2. y = 3*x for all x
+       UNPROVEN: it wasn't found to follow from line 1
+       the x in line 1 is one value, not every value
+    3. g(x) = k*x for all x
+       given
+    4. g(x)/x = k
+       valid, using x > 0
+    5. g(x)/k = x for all x
+       valid, using k > 0
+    6. g(x) = k*x for all x, k
+       UNPROVEN: it wasn't found to follow from line 3
+       the k in line 3 is one value, not every value
+
+    The first step that fails is line 2. Also see line 6.
+    """
+  expect_report(input, 1, expected)
+}

@@ -5,9 +5,7 @@ part of review
 spec fn Review.has_true_grounds(self, at: Size, world: World) -> Bool {
   at < @marks.size
     and world.meets_all(@derivation.assumptions)
-    and every cited in @derivation.lines[at].cites {
-      world.satisfies(@derivation.lines[cited].equation)
-    }
+    and every use in @derivation.uses_of(@derivation.lines[at].cites) { world.bears_out(use) }
 }
 
 // A valid line is true wherever the lines that it cites are, and neither it nor a given divides by
@@ -44,9 +42,9 @@ pub proof fn valid_lines_are_true(review: Review, at: Size, world: World) {
   claim world.satisfies(review.derivation.lines[at].equation)
 
   prove every cited in review.derivation.lines[at].cites {
-    world.satisfies(review.derivation.lines[cited].equation)
+    world.satisfies(review.derivation.lines[cited.at].equation)
   } by {
-    valid_lines_are_true(review, cited, world)
+    valid_lines_are_true(review, cited.at, world)
   }
 
   // The cited lines are true, so this one is.

@@ -14,7 +14,7 @@ fn listed(items: [Text]) -> Text {
 }
 
 fn name_lines(positions: [Size], lines: [Line]) -> Text {
-  labels = positions.sorted().map(at => "{lines[at].label}")
+  labels = Set.of(positions.sorted()).map(at => "{lines[at].label}")
   "{if labels.size == 1 { "line" } else { "lines" }} {listed(labels)}"
 }
 
@@ -57,7 +57,7 @@ table mark_word(mark: Mark) -> Str {
 // Returns what follows the mark's word.
 fn grounds_text(review: Review, at: Size) -> Text {
   lines = review.derivation.lines
-  cited = name_lines(lines[at].cites, lines)
+  cited = name_lines(lines[at].cites.map(each => each.at), lines)
   finding = review.findings[at]
 
   if review.marks[at] is :inherits(origins) {
@@ -87,8 +87,9 @@ fn verdict_text(review: Review, at: Size) -> Text {
   "{mark_word(review.marks[at])}{grounds_text(review, at)}"
 }
 
-fn advice_rows(advice: Advice) -> List<Text> {
+fn advice_rows(advice: Advice, lines: [Line]) -> List<Text> {
   match advice {
+    :one_value(name, at) => ["the {name} in line {lines[at].label} is one value, not every value"]
     :slip(slip) => {
       proviso = if slip.needs.is_empty() { "" } else { ", assuming {nonzero_text(slip.needs)}" }
       ["likely slip: {slip.description}", "this would follow: {slip.mended.text()}{proviso}"]
@@ -127,13 +128,13 @@ fn entry_text(review: Review, at: Size) -> Text {
   require at < review.marks.size
   spec written = review.derivation.lines[at]
   claim result.starts_with(
-    "{written.label}. {written.equation.text()}\n{indent(written)}{verdict_text(review, at)}\n"
+    "{written.label}. {written.text()}\n{indent(written)}{verdict_text(review, at)}\n"
   )
 
   line = review.derivation.lines[at]
-  var text = "{line.label}. {line.equation.text()}\n{indent(line)}{verdict_text(review, at)}\n"
+  var text = "{line.label}. {line.text()}\n{indent(line)}{verdict_text(review, at)}\n"
   if review.advice[at] is some(advice) {
-    for row in advice_rows(advice) { text.add("{indent(line)}{row}\n") }
+    for row in advice_rows(advice, review.derivation.lines) { text.add("{indent(line)}{row}\n") }
   }
 
   text

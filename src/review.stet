@@ -3,13 +3,15 @@ part promises
 
 import runtime
 import tasks
+import ./checking/line { Grounds, is_right_in, judge_line }
 import ./checking/marks { Mark, are_right_marks, mark_lines, rests_on }
 import ./checking/reasons { Reasons }
-import ./checking/step { Finding, Judgment, judge }
+import ./checking/step { Finding, Judgment }
 import ./slips/advice { Advice, advise }
 import ./syntax/derivation { Derivation, Line }
 import ./syntax/expr { Expr }
 import ./syntax/truth { World }
+import ./syntax/values { put_in }
 
 // Each list has an item for each line.
 pub type Review {
@@ -35,10 +37,10 @@ spec fn is_right_about(
   advice: Advice?,
 ) -> Bool {
   line = derivation.lines.get(at) else return false
-  cited = derivation.equations_at(line.cites)
+  cited = derivation.uses_of(line.cites)
   every world: World {
     if world.meets_all(derivation.assumptions) {
-      Judgment { finding, divisions }.is_right_in(world, cited, line.equation)
+      is_right_in(Judgment { finding, divisions }, world, cited, line.equation)
         and if advice is some(:slip(slip)) { slip.is_right_in(world, cited) }
     }
   }
@@ -79,17 +81,27 @@ pub fn review(take derivation: Derivation, time_limit: Duration) -> Review {
       is_right_about(derivation, done, findings[done], divisions[done], advice[done])
     }
 
-    cited_divisions = line.cites.flat_map(cited => divisions[cited])
+    grounds = Grounds {
+      clause: line.clause,
+      cited: derivation.cited_by(at),
+      divisions: line.cites.flat_map(
+        cited => divisions[cited.at].map(power => put_in(cited.values, power))
+      ),
+    }
+
     judgment = within_limits(
       time_limit,
-      () => judge(reasons, derivation.cited_by(at), line.equation, cited_divisions),
+      () => judge_line(reasons, grounds, line.equation),
     ) catch TooCostly(_) {
       Judgment { finding: :doubtful(:too_costly) }
     }
 
     finding = judgment.finding
     advice.push(
-      within_limits(time_limit, () => advise(derivation, reasons, at, finding)) catch TooCostly(_) {
+      within_limits(
+        time_limit,
+        () => advise(derivation, reasons, at, grounds, finding),
+      ) catch TooCostly(_) {
         some(:unfinished)
       }
     )

@@ -276,6 +276,7 @@ fn Knowledge.why_same_arguments(self, first: Meaning, second: Meaning) -> List<S
   }
 
   if first.name != second.name or first.arguments.size != second.arguments.size { return none }
+  if first.position != second.position { return none }
 
   var used = List<Size>()
   for at, argument in first.arguments {

@@ -1,5 +1,5 @@
 // Turns the findings about single steps into marks, by following faults through the citations.
-import /src/syntax/derivation { Derivation, Line }
+import /src/syntax/derivation { Citation, Derivation, Line }
 import ./step { Finding }
 
 pub type Mark =
@@ -27,24 +27,25 @@ pub spec fn passes_on(cited: Int, mark: Mark, origin: Size) -> Bool {
 }
 
 // Returns the lines to blame for any faults in the cited ones.
-fn origins_of(cites: [Size], earlier: [Mark]) -> List<Size> {
-  require every cited in cites { cited < earlier.size }
+fn origins_of(cites: [Citation], earlier: [Mark]) -> List<Size> {
+  require every cited in cites { cited.at < earlier.size }
   proved require every mark in earlier { blames_rightly(mark, earlier) }
-  claim result.is_empty() == every cited in cites { earlier[cited].is_trusted() }
+  claim result.is_empty() == every cited in cites { earlier[cited.at].is_trusted() }
   claim every origin in result { origin < earlier.size and earlier[origin].is_to_blame() }
   claim every origin: Size {
-    result.has(origin) == any cited in cites { passes_on(cited, earlier[cited], origin) }
+    result.has(origin) == any cited in cites { passes_on(cited.at, earlier[cited.at], origin) }
   }
 
   var origins = List<Size>()
   for done, cited in cites {
     invariant every origin: Size {
-      origins.has(origin) == any each in cites[..done] { passes_on(each, earlier[each], origin) }
+      origins.has(origin)
+        == any each in cites[..done] { passes_on(each.at, earlier[each.at], origin) }
     }
 
-    match earlier[cited] {
+    match earlier[cited.at] {
       :given | :valid => {}
-      :needs_assumption | :unproven => origins.push(cited)
+      :needs_assumption | :unproven => origins.push(cited.at)
       :inherits(inherited) => origins.extend(inherited)
     }
   }
@@ -54,7 +55,7 @@ fn origins_of(cites: [Size], earlier: [Mark]) -> List<Size> {
   origins
 }
 
-fn mark_line(finding: Finding, cites: [Size], take origins: List<Size>) -> Mark {
+fn mark_line(finding: Finding, cites: [Citation], take origins: List<Size>) -> Mark {
   match finding {
     :needs(_) => :needs_assumption
     :doubtful(_) => :unproven
@@ -65,9 +66,14 @@ fn mark_line(finding: Finding, cites: [Size], take origins: List<Size>) -> Mark 
 }
 
 // Says when a line gets each mark, and which lines an inherited fault names.
-pub spec fn is_right_mark(mark: Mark, finding: Finding, cites: [Size], earlier: [Mark]) -> Bool {
-  if any cited in cites { cited >= earlier.size } { return false }
-  has_good_grounds = every cited in cites { earlier[cited].is_trusted() }
+pub spec fn is_right_mark(
+  mark: Mark,
+  finding: Finding,
+  cites: [Citation],
+  earlier: [Mark],
+) -> Bool {
+  if any cited in cites { cited.at >= earlier.size } { return false }
+  has_good_grounds = every cited in cites { earlier[cited.at].is_trusted() }
   match mark {
     :given => finding is :sound(_) and cites.is_empty()
     :valid => finding is :sound(_) and not cites.is_empty() and has_good_grounds
@@ -76,7 +82,7 @@ pub spec fn is_right_mark(mark: Mark, finding: Finding, cites: [Size], earlier: 
     :inherits(origins) => finding is :sound(_) | :unusable_citations
       and not has_good_grounds
       and every origin: Size {
-        origins.has(origin) == any cited in cites { passes_on(cited, earlier[cited], origin) }
+        origins.has(origin) == any cited in cites { passes_on(cited.at, earlier[cited.at], origin) }
       }
   }
 }
@@ -96,7 +102,7 @@ pub fn mark_lines(derivation: Derivation, findings: [Finding]) -> List<Mark> {
   // A line is trusted exactly when its own step is sound and all that it cites is trusted.
   claim every at, line in derivation.lines {
     result[at].is_trusted()
-      == (findings[at] is :sound(_) and every cited in line.cites { result[cited].is_trusted() })
+      == (findings[at] is :sound(_) and every cited in line.cites { result[cited.at].is_trusted() })
   }
 
   // A correct step is never blamed, and a failed one is never excused by an earlier fault.
@@ -121,7 +127,7 @@ pub spec fn rests_on(lines: [Line], at: Int, other: Int) -> Bool {
   decreases at
 
   0 <= at < lines.size and any cited in lines[at].cites {
-    cited < at and (cited == other or rests_on(lines, cited, other))
+    cited.at < at and (cited.at == other or rests_on(lines, cited.at, other))
   }
 }
 
@@ -138,10 +144,11 @@ pub proof fn named_lines_are_behind(
   decreases at
   claim rests_on(lines, at, origin)
 
-  if lines[at].cites.first_where(each => each < at and passes_on(each, marks[each], origin))
-      is some(cited) {
-    if cited != origin or not marks[cited].is_to_blame() {
-      named_lines_are_behind(marks, lines, findings, cited, origin)
+  if lines[at].cites.first_where(
+    each => each.at < at and passes_on(each.at, marks[each.at], origin)
+  ) is some(cited) {
+    if cited.at != origin or not marks[cited.at].is_to_blame() {
+      named_lines_are_behind(marks, lines, findings, cited.at, origin)
     }
   }
 }
@@ -165,8 +172,10 @@ pub proof fn no_fault_is_left_out(
   prove is_right_mark(marks[at], findings[at], lines[at].cites, marks[..at])
 
   if lines[at].cites.first_where(
-    each => each < at and (each == faulty or rests_on(lines, each, faulty))
+    each => each.at < at and (each.at == faulty or rests_on(lines, each.at, faulty))
   ) is some(cited) {
-    if cited != faulty { no_fault_is_left_out(marks, lines, findings, cited, faulty) }
+    if cited.at != faulty {
+      no_fault_is_left_out(marks, lines, findings, cited.at, faulty)
+    }
   }
 }

@@ -1,4 +1,4 @@
-import /src/syntax/derivation { Line }
+import /src/syntax/derivation { Citation, Line }
 import /src/syntax/written { equation_of }
 
 type Kind = sound | needs | doubtful | unusable
@@ -11,7 +11,12 @@ table finding_of(kind: Kind) -> Finding {
 }
 
 fn marks_of(steps: [(Kind, List<Size>)]) -> List<Mark> {
-  lines = steps.map(((_, cites)) => Line { label: 0, equation: equation_of("x = x"), cites })
+  lines = steps.map(((_, cites)) => Line {
+    label: 0,
+    equation: equation_of("x = x"),
+    cites: cites.map(at => Citation { at }),
+  })
+
   mark_lines(Derivation { assumptions: [], lines }, steps.map(((kind, _)) => finding_of(kind)))
 }
 

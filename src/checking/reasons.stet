@@ -5,7 +5,7 @@ import /src/algebra/poly { Symbol }
 import /src/algebra/rational { Rational, subtraction_undoes_addition, whole }
 import /src/logic/refutation { Sign }
 import /src/syntax/derivation { Assumption, Mistake, Relation, Unreadable }
-import /src/syntax/expr { Addend, Equation, Expr, Factor, difference, whole_number }
+import /src/syntax/expr { Addend, Equation, Expr, Factor, Variable, difference, whole_number }
 import /src/syntax/truth { World }
 import ./order { Chain, Order, larger_and_smaller }
 import ./reduction { Symbols }
@@ -257,7 +257,7 @@ fn impossible_chain(order: Order, sides: [Side], assumptions: [Assumption]) -> M
 fn names_in(nodes: [Expr]) -> Set<Text> {
   var names = Set<Text>()
   for node in nodes {
-    if node is :name(name) | :call(name, _) { names.add(name) }
+    if node is :name(Variable { name, .. }) | :call(name, _) { names.add(name) }
   }
 
   names

@@ -11,12 +11,20 @@ import /src/algebra/ratio { Ratio }
 import /src/algebra/rational {
   Rational, powers_of_one, products_regroup, quotients_raise, subtraction_undoes_addition, whole,
 }
-import /src/syntax/expr { Addend, Equation, Expr, Factor, Number, whole_number }
+import /src/syntax/expr { Addend, Equation, Expr, Factor, Number, Variable, whole_number }
 import /src/syntax/truth { Exponents, World, is_numeric, whole_power }
 
 // What a symbol stands for. A variable has no arguments. A function's value is opaque, so two calls
 // share a symbol only if their arguments reduce to the same ratios.
-pub data Meaning { name: Text, arguments: List<Ratio> = [] }
+pub data Meaning {
+  name: Text,
+  arguments: List<Ratio> = [],
+  position: Size? = none,  // as in a Variable
+}
+
+fn Meaning.of(variable: Variable) -> Meaning {
+  Meaning { name: variable.name, position: variable.position }
+}
 
 // A power whose exponent isn't a whole number is a call of this function.
 pub const power_function = "^"
@@ -41,6 +49,7 @@ spec fn Meaning.is_built_below(self, limit: Int) -> Bool {
 }
 
 pub spec fn Meaning.value(self, world: World, point: Point) -> Rational {
+  if @position is some(at) { return world.choice(at) }
   world.apply(@name, @arguments.map(argument => argument.at(point)))
 }
 
@@ -177,7 +186,7 @@ fn Symbols.intern(edit self, meaning: Meaning, spelling: Expr) -> Ratio {
 pub fn Symbols.ordered_like(equation: Equation) -> Symbols {
   var symbols = Symbols()
   for node in equation.nodes() {
-    if node is :name(name) { _ = symbols.intern(Meaning { name }, node) }
+    if node is :name(variable) { _ = symbols.intern(Meaning.of(variable), node) }
   }
 
   symbols
@@ -393,7 +402,7 @@ fn Symbols.value_of(edit self, expr: Expr, edit divisors: List<Divisor>) -> Rati
 
   match expr {
     :number(number) => number_value(number)
-    :name(name) => @intern(Meaning { name }, expr)
+    :name(variable) => @intern(Meaning.of(variable), expr)
     :call(name, arguments) => @call_value(name, arguments, edit divisors)
     :sum(addends) => @sum_value(addends, edit divisors)
     :product(factors) => @product_value(factors, edit divisors)

@@ -1,15 +1,17 @@
 // Explains why a step failed. Advice never changes a mark.
 import /src/checking/knowledge { Knowledge }
+import /src/checking/line { Grounds, judge_line }
 import /src/checking/reasons { Reasons }
 import /src/checking/reduction { DividesByZero, Symbols }
-import /src/checking/step { Finding, judge }
-import /src/syntax/derivation { Derivation }
-import /src/syntax/expr { Equation, Expr }
+import /src/checking/step { Finding }
+import /src/syntax/derivation { Derivation, Use }
+import /src/syntax/expr { Equation, Expr, page_variable }
 import /src/syntax/truth { World }
 import ./edits { SlipKind, Vocabulary, edits }
 import ./sample { Sample }
 
 pub type Advice =
+  | one_value(name: Text, line: Size)  // The step is for all of a name that this line fixes.
   | slip(Slip)
   | opaque(List<Expr>)    // The step may rest on a rule about these calls.
   | read_as_call(Text)    // This variable is also called, as in k(T1 - T2).
@@ -19,8 +21,8 @@ pub type Advice =
 // `mended` follows from the cited lines, as long as nothing in `needs` is zero.
 pub data Slip { description: Text, mended: Equation, needs: List<Expr> }
 
-pub spec fn Slip.is_right_in(self, world: World, cited: [Equation]) -> Bool {
-  world.supports(@mended, cited, @needs)
+pub spec fn Slip.is_right_in(self, world: World, cited: [Use]) -> Bool {
+  world.justifies(@mended, cited, @needs)
 }
 
 // This filter takes the equation's divisors on trust. It turns away an identity,
@@ -42,13 +44,14 @@ fn could_follow(take knowledge: Knowledge, equation: Equation) -> Bool {
   knowledge.why_zero(reduced.value.numerator) is not none
 }
 
-fn find_slip(reasons: Reasons, cited: [Equation], equation: Equation) -> Slip? {
+fn find_slip(reasons: Reasons, grounds: Grounds, equation: Equation) -> Slip? {
   claim if result is some(slip) {
     every world: World {
-      if reasons.hold_in(world) { slip.is_right_in(world, cited) }
+      if reasons.hold_in(world) { slip.is_right_in(world, grounds.cited) }
     }
   }
 
+  cited = grounds.written_out()
   knowledge = Knowledge(
     Symbols(),
     reasons.about(cited + [equation]),
@@ -57,13 +60,15 @@ fn find_slip(reasons: Reasons, cited: [Equation], equation: Equation) -> Slip? {
     panic("the cited lines were reduced when the step was judged")
   }
 
+  // A correction has to have its own reason for the base of a cited power.
+  strict = Grounds { ..grounds, divisions: [] }
   vocabulary = Vocabulary.of(cited)
   var sample = Sample.satisfying(knowledge, cited)
   for kind in SlipKind.all {
     for each in edits(equation, kind, vocabulary) {
       if edit sample is some(numbers) and numbers.contradicts(each.mended) { continue }
       if not could_follow(copy knowledge, each.mended) { continue }
-      needs: List<Expr> = match judge(reasons, cited, each.mended).finding {
+      needs: List<Expr> = match judge_line(reasons, strict, each.mended).finding {
         :sound(_) => []
         :needs(nonzeros) => nonzeros
         :doubtful(_) | :unusable_citations => continue
@@ -76,11 +81,23 @@ fn find_slip(reasons: Reasons, cited: [Equation], equation: Equation) -> Slip? {
   none
 }
 
-fn explain_gap(reasons: Reasons, cited: [Equation], equation: Equation) -> Advice? {
-  if find_slip(reasons, cited, equation) is some(slip) { return :slip(slip) }
+fn find_one_value(grounds: Grounds) -> Advice? {
+  for use in grounds.cited {
+    nodes = use.equation.nodes()
+    name = grounds.clause.names.first_where(each => nodes.has(page_variable(each))) else continue
+    return :one_value(name, use.citation.at)
+  }
+
+  none
+}
+
+fn explain_gap(reasons: Reasons, grounds: Grounds, equation: Equation) -> Advice? {
+  // This has to come first, or a correction could have both the line's x and the page's.
+  if find_one_value(grounds) is some(advice) { return advice }
+  if find_slip(reasons, grounds, equation) is some(slip) { return :slip(slip) }
 
   var symbols = Symbols()
-  for each in cited + [equation] {
+  for each in grounds.written_out() + [equation] {
     _ = symbols.reduce_equation(each) catch DividesByZero(_) {
       panic("the lines were reduced when the step was judged")
     }
@@ -88,7 +105,10 @@ fn explain_gap(reasons: Reasons, cited: [Equation], equation: Equation) -> Advic
 
   calls = symbols.spellings.filter(spelling => spelling is not :name(_))
   for call in calls {
-    if call is :call(name, [:sum(_)]) and symbols.spellings.has(:name(name)) {
+    if call is :call(name, [:sum(_)])
+        and symbols.spellings.any(
+          spelling => spelling is :name(variable) and variable.name == name
+        ) {
       return :read_as_call(name)
     }
   }
@@ -111,21 +131,23 @@ fn find_zero_by_givens(reasons: Reasons, givens: [Equation], nonzeros: [Expr]) -
   none
 }
 
-// `finding` is what was found for the line at this position.
-pub fn advise(derivation: Derivation, reasons: Reasons, at: Size, finding: Finding) -> Advice? {
+// `grounds` and `finding` are those of the line at this position.
+pub fn advise(
+  derivation: Derivation,
+  reasons: Reasons,
+  at: Size,
+  grounds: Grounds,
+  finding: Finding,
+) -> Advice? {
   require at < derivation.lines.size
   claim if result is some(:slip(slip)) {
     every world: World {
-      if reasons.hold_in(world) {
-        slip.is_right_in(world, derivation.equations_at(derivation.lines[at].cites))
-      }
+      if reasons.hold_in(world) { slip.is_right_in(world, grounds.cited) }
     }
   }
 
   match finding {
-    :doubtful(:does_not_follow) => {
-      explain_gap(reasons, derivation.cited_by(at), derivation.lines[at].equation)
-    }
+    :doubtful(:does_not_follow) => { explain_gap(reasons, grounds, derivation.lines[at].equation) }
     :needs(nonzeros) => {
       // A given that divides by zero has its own mark, and says nothing about these divisors.
       find_zero_by_givens(reasons, derivation.givens_behind(at), nonzeros) catch DividesByZero(_) {

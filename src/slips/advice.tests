@@ -1,10 +1,13 @@
+import /src/syntax/derivation { Citation, Clause }
 import /src/syntax/written { equation_of }
 
 // Looks for a slip in the last of some equations, which cites the others.
 fn slip_in(equations: Str) -> Text {
   var cited = equations.split(';').map(text => equation_of(text))
   last = cited.pop() else panic("there's an equation")
-  slip = find_slip(Reasons([]), cited, last) else return "none"
+  uses = cited.map(equation => Use { citation: Citation { at: 0 }, equation, clause: Clause {} })
+  grounds = Grounds { clause: Clause {}, cited: uses, divisions: [] }
+  slip = find_slip(Reasons([]), grounds, last) else return "none"
   "{slip.description}: {slip.mended.text()}"
 }
 

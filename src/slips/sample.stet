@@ -55,7 +55,9 @@ fn ratio_value(ratio: Ratio, point: [Int]) -> Int? {
 
 // `values` has each variable, and each call by the values of its arguments. Those that the cited
 // lines don't mention are added as they're met.
-pub type Sample { values: Map<(Text, List<Int>), Int>, rng: random.Rng }
+pub type Sample { values: Map<Unknown, Int>, rng: random.Rng }
+
+data Unknown { name: Text, arguments: List<Int> = [], position: Size? = none }
 
 // Solves the cited lines as the search did, in reverse. Returns none if that would take a root, or
 // if the numbers don't fit.
@@ -72,11 +74,11 @@ pub fn Sample.satisfying(knowledge: Knowledge, cited: [Equation]) -> Sample? {
 
   if knowledge.facts.zeros.any(zero => poly_value(zero, point) != 0) { return none }
 
-  var values = Map<(Text, List<Int>), Int>()
+  var values = Map<Unknown, Int>()
   for symbol, meaning in knowledge.symbols.meanings {
     var arguments = List<Int>()
     for argument in meaning.arguments { arguments.push(try ratio_value(argument, point)) }
-    values[(meaning.name, arguments)] = point[symbol]
+    values[Unknown { name: meaning.name, arguments, position: meaning.position }] = point[symbol]
   }
 
   // Each call and power was solved for as a free symbol, but at these numbers two calls may have
@@ -89,19 +91,19 @@ pub fn Sample.satisfying(knowledge: Knowledge, cited: [Equation]) -> Sample? {
   sample
 }
 
-fn Sample.look_up(edit self, name: Text, arguments: List<Int>) -> Int {
-  @values.get_or_insert((name, arguments), @rng.below(prime))
+fn Sample.look_up(edit self, unknown: Unknown) -> Int {
+  @values.get_or_insert(unknown, @rng.below(prime))
 }
 
 // Returns none if the expression divides by zero at this sample.
 fn Sample.value_of(edit self, expr: Expr) -> Int? {
   match expr {
     :number(number) => mul(residue(number.digits), try raise(10, number.exponent))
-    :name(name) => @look_up(name, [])
+    :name(variable) => @look_up(Unknown { name: variable.name, position: variable.position })
     :call(name, written) => {
       var arguments = List<Int>()
       for argument in written { arguments.push(try @value_of(argument)) }
-      @look_up(name, arguments)
+      @look_up(Unknown { name, arguments })
     }
     :sum(addends) => {
       var sum = 0
@@ -126,7 +128,7 @@ fn Sample.value_of(edit self, expr: Expr) -> Int? {
       exponent = try @value_of(written_exponent)
       if exponent < largest_exponent { return raise(base, exponent) }
       if negate(exponent) < largest_exponent { return raise(base, -negate(exponent)) }
-      @look_up(power_function, [base, exponent])
+      @look_up(Unknown { name: power_function, arguments: [base, exponent] })
     }
   }
 }

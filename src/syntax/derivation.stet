@@ -1,5 +1,6 @@
 // A derivation as the student wrote it.
 import ./expr { Equation, Expr }
+import ./values { put_in_sides }
 
 pub table Relation | sign: Str {
   differs          | "!="
@@ -12,35 +13,66 @@ pub data Assumption { left: Expr, relation: Relation, right: Expr, reason: Text?
 
 pub fn Assumption.text(self) -> Text { "{@left.text()} {@relation.sign} {@right.text()}" }
 
-// `label` is the student's number for the line, and `cites` holds positions in the list of lines. A
-// given cites nothing.
-pub data Line { label: Int, equation: Equation, cites: List<Size> }
+// The `for all` that follows an equation. An ordinary line's has no names.
+pub data Clause { names: List<Text> = [] }
+
+pub fn Clause.is_general(self) -> Bool { not @names.is_empty() }
+
+fn Clause.text(self) -> Text {
+  if @is_general() { " for all {@names.join(", ")}" } else { "" }
+}
+
+// `at` is a position in the list of lines, and there's a value for each of that line's names.
+pub data Citation { at: Size, values: List<Expr> = [] }
+
+// `label` is the student's number for the line. A given cites nothing.
+pub data Line { label: Int, equation: Equation, clause: Clause = Clause {}, cites: List<Citation> }
+
+pub fn Line.text(self) -> Text { "{@equation.text()}{@clause.text()}" }
+
+// A citation, with the line that it names.
+pub data Use { citation: Citation, equation: Equation, clause: Clause }
+
+pub fn Use.written_out(self) -> Equation { put_in_sides(@citation.values, @equation) }
 
 pub data Derivation { assumptions: List<Assumption>, lines: List<Line> }
   where every at, line in lines {
-    every cited in line.cites { cited < at }
+    every cited in line.cites { cited.at < at }
   }
 
-pub spec fn Derivation.equations_at(self, positions: [Size]) -> List<Equation> {
-  require every at in positions { at < @lines.size }
+pub spec fn Derivation.uses_of(self, citations: [Citation]) -> List<Use> {
+  require every citation in citations { citation.at < @lines.size }
 
-  positions.map(at => @lines[at].equation)
+  citations.map(citation => Use {
+    citation,
+    equation: @lines[citation.at].equation,
+    clause: @lines[citation.at].clause,
+  })
 }
 
-pub fn Derivation.cited_by(self, at: Size) -> List<Equation> {
+fn Derivation.use(self, citation: Citation) -> Use {
+  line = @lines[citation.at]
+  Use { citation, equation: line.equation, clause: line.clause }
+}
+
+pub fn Derivation.cited_by(self, at: Size) -> List<Use> {
   require at < @lines.size
-  claim result == @equations_at(@lines[at].cites)
+  claim result == @uses_of(@lines[at].cites)
 
-  @lines[at].cites.map(cited => @lines[cited].equation)
+  @lines[at].cites.map(citation => @use(citation))
 }
 
-// Returns the givens that a line rests on, through any number of citations.
+// Returns the ordinary givens that a line rests on, through any number of citations.
 pub fn Derivation.givens_behind(self, at: Size) -> List<Equation> {
-  var reached = Set.of(@lines[at].cites), givens = List<Equation>()
-  for earlier in reverse 0..at {
-    if not reached.has(earlier) { continue }
-    line = @lines[earlier]
-    if line.cites.is_empty() { givens.push(line.equation) } else { reached.extend(line.cites) }
+  var reached = Set.of([at]), givens = List<Equation>()
+  for later in reverse 0..=at {
+    if not reached.has(later) { continue }
+    line = @lines[later]
+    if later < at and line.cites.is_empty() and not line.clause.is_general() {
+      givens.push(line.equation)
+    }
+
+    for cited in line.cites { reached.add(cited.at) }
   }
 
   givens

@@ -1,13 +1,18 @@
 // Reads a derivation, which has an `assume` line or a numbered equation on each row.
 import scan { Scanner }
-import ./derivation { Assumption, Derivation, Line, Mistake, Relation, Unreadable }
-import ./expr { Expr }
-import ./expr_parser { digits, letters, parse_equation, parse_expr }
+import ./derivation {
+  Assumption, Citation, Clause, Derivation, Line, Mistake, Relation, Unreadable,
+}
+import ./expr { Equation, Expr, page_variable }
+import ./expr_parser { digits, eat_name, letters, parse_equation, parse_expr }
+
+// Where a line is. It has no clause if it couldn't be read.
+data Known { at: Size, clause: Clause? }
 
 type Parser {
   assumptions: List<Assumption> = [],
   lines: List<Line> = [],
-  positions: Map<Int, Size> = Map(),  // where the line with each label is
+  labeled: Map<Int, Known> = Map(),
 }
 
 fn eat_relation(edit input: Scanner) -> Relation? {
@@ -54,6 +59,24 @@ fn parse_assumptions(edit input: Scanner, row: Int) -> List<Assumption> {
   assumptions.map(assumption => Assumption { ..assumption, reason })
 }
 
+// Reads a name that isn't one of the `earlier` ones.
+fn parse_new_name(edit input: Scanner, earlier: [Text]) -> Text {
+  _ = input.skip_to_token()
+  start = input.offset()
+  name = copy eat_name(edit input) else fail input.error("expected a name")
+  if earlier.has(name) { fail input.error_at(start, "{name} is named twice") }
+  name
+}
+
+fn parse_clause(edit input: Scanner) -> Clause {
+  if not input.eat_keyword("for", letters) { return Clause {} }
+  if not input.eat_keyword("all", letters) { fail input.error("expected all") }
+
+  var names: List<Text> = [parse_new_name(edit input, [])]
+  while input.eat_token(",") { names.push(parse_new_name(edit input, names)) }
+  Clause { names }
+}
+
 // Reads 3 or (3).
 fn parse_label(edit input: Scanner) -> Int {
   is_bracketed = input.eat_token("(")
@@ -62,44 +85,49 @@ fn parse_label(edit input: Scanner) -> Int {
   label
 }
 
-fn Parser.parse_citation(self, edit input: Scanner) -> Size {
+// `own` has the citing line's names.
+fn Parser.parse_citation(self, edit input: Scanner, own: [Text]) -> Citation {
   _ = input.skip_to_token()
   start = input.offset()
   label = parse_label(edit input)
-  @positions.get(label) else fail input.error_at(start, "there's no line {label} above this one")
+  known =
+    @labeled.get(label) else fail input.error_at(start, "there's no line {label} above this one")
+  clause = known.clause else return Citation { at: known.at }
+  values = clause.names.map(name => page_variable(name).for_all(own))
+  Citation { at: known.at, values }
 }
 
-fn Parser.parse_citations(self, edit input: Scanner) -> List<Size> {
-  var cites: List<Size> = [@parse_citation(edit input)]
+fn Parser.parse_citations(self, edit input: Scanner, own: [Text]) -> List<Citation> {
+  var cites: List<Citation> = [@parse_citation(edit input, own)]
   loop {
     has_comma = input.eat_token(",")
     if not input.eat_keyword("and", letters) and not has_comma { return cites }
-    cites.push_unique(@parse_citation(edit input))
+    cites.push_unique(@parse_citation(edit input, own))
   }
 }
 
-fn Parser.parse_justification(self, edit input: Scanner) -> List<Size> {
+fn Parser.parse_justification(self, edit input: Scanner, own: [Text]) -> List<Citation> {
   if input.eat_keyword("given", letters) { return [] }
   if not input.eat_keyword("by", letters) { fail input.error("expected given or by") }
 
   if input.eat_keyword("rearranging", letters) {
-    cites = @parse_citations(edit input)
+    cites = @parse_citations(edit input, own)
     if cites.size > 1 {
       fail input.error("rearranging takes one line: write combining")
     }
 
     cites
   } else if input.eat_keyword("substituting", letters) {
-    var cites = @parse_citations(edit input)
+    var cites = @parse_citations(edit input, own)
     if not input.eat_keyword("into", letters) { fail input.error("expected into") }
-    cites.push_unique(@parse_citation(edit input))
+    cites.push_unique(@parse_citation(edit input, own))
     if cites.size < 2 {
       fail input.error("substituting takes two lines or more: write rearranging")
     }
 
     cites
   } else if input.eat_keyword("combining", letters) {
-    cites = @parse_citations(edit input)
+    cites = @parse_citations(edit input, own)
     if cites.size < 2 {
       fail input.error("combining takes two lines or more: write rearranging")
     }
@@ -111,10 +139,12 @@ fn Parser.parse_justification(self, edit input: Scanner) -> List<Size> {
 }
 
 fn Parser.parse_line(self, edit input: Scanner, label: Int) -> Line {
-  equation = parse_equation(edit input)
-  cites = @parse_justification(edit input)
+  Equation { left, right } = parse_equation(edit input)
+  clause = parse_clause(edit input)
+  cites = @parse_justification(edit input, clause.names)
   input.expect_end()
-  Line { label, equation, cites }
+  equation = Equation { left: left.for_all(clause.names), right: right.for_all(clause.names) }
+  Line { label, equation, clause, cites }
 }
 
 fn Parser.read_row(edit self, text: Str, row: Int) {
@@ -132,15 +162,15 @@ fn Parser.read_row(edit self, text: Str, row: Int) {
     fail input.error("expected a period and a space after the line's number")
   }
 
-  if @positions.has(label) { fail input.error_at(0, "there's already a line {label}") }
+  if @labeled.has(label) { fail input.error_at(0, "there's already a line {label}") }
 
   // A line with a mistake still gets its label, so that citing it isn't a second mistake.
   line = @parse_line(edit input, label) catch e {
-    @positions[label] = @lines.size
+    @labeled[label] = Known { at: @lines.size, clause: none }
     fail e
   }
 
-  @positions[label] = @lines.size
+  @labeled[label] = Known { at: @lines.size, clause: line.clause }
   @lines.push(line)
 }
 

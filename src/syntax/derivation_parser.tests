@@ -11,7 +11,7 @@ const wall = """
 
 test "citations become positions" {
   lines = parse_derivation(wall).lines
-  expect "{lines.map(line => (line.label, line.cites))}"
+  expect "{lines.map(line => (line.label, line.cites.map(cited => cited.at)))}"
     == "[(10, []), (2, []), (3, [1, 0]), (4, [2]), (5, [1, 2, 3])]"
 }
 
@@ -67,6 +67,17 @@ test "every method counts the different lines that it cites" {
   expect (complaints("{start} rearranging {a}, {b}, {c}") == "accepted") == is_one_line
   expect (complaints("{start} combining {a}, {b}, {c}") == "accepted") != is_one_line
   expect (complaints("{start} substituting {a}, {b} into {c}") == "accepted") != is_one_line
+}
+
+test "a clause names each thing once" {
+  expect complaints("1. f(x) = y for all x, y given") == "accepted"
+  expect complaints("1. f(x) = y for all x, y, x given") == "1: x is named twice"
+  expect complaints("1. f(x) = y for x given") == "1: expected all"
+  expect complaints("1. f(x) = y for all 2 given") == "1: expected a name"
+}
+
+test "the words of a clause can still be names" {
+  expect complaints("1. for = all*where + for(for) given") == "accepted"
 }
 
 test "an assumption has to keep its sides apart" {

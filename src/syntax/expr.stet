@@ -4,13 +4,17 @@ import big { Integer }
 // The value is exactly digits * 10^exponent.
 pub data Number { spelling: Text, digits: Integer, exponent: Int } where not digits.negative
 
+// A name that its line is for all values of has a `position` in that line's clause. That makes it
+// another quantity than the page's of the same name.
+pub data Variable { name: Text, position: Size? = none }
+
 pub data Addend { is_negative: Bool, expr: Expr }
 pub data Factor { divides: Bool, expr: Expr }
 
 // A negation is a sum with one addend. A product's first factor never divides.
 pub type Expr =
   | number(Number)
-  | name(Text)
+  | name(Variable)
   | call(function: Text, arguments: List<Expr>)
   | sum(List<Addend>)
   | product(List<Factor>)
@@ -71,7 +75,7 @@ fn product_text(factors: [Factor]) -> Text {
 pub fn Expr.text(self) -> Text {
   match self {
     :number(number) => number.spelling
-    :name(name) => name
+    :name(variable) => variable.name
     :call(function, arguments) => "{function}({arguments.map(each => each.text()).join(", ")})"
     :sum(addends) => sum_text(addends)
     :product(factors) => product_text(factors)
@@ -109,10 +113,24 @@ pub fn Expr.with_part(take self, at: Size, take part: Expr) -> Expr {
   self
 }
 
+// Makes each variable that has one of these names its line's own.
+pub fn Expr.for_all(take self, names: [Text]) -> Expr {
+  if self is :name(variable) {
+    return :name(Variable { ..variable, position: names.find(variable.name) })
+  }
+
+  if names.is_empty() { return self }
+  for at, part in @parts() { self = @with_part(at, part.for_all(names)) }
+  self
+}
+
 // Returns this expression and all that are inside it, from left to right.
 pub fn Expr.nodes(self) -> List<Expr> { [self] + @parts().flat_map(part => part.nodes()) }
 
 pub fn Equation.nodes(self) -> List<Expr> { @left.nodes() + @right.nodes() }
+
+// Returns the page's variable of this name.
+pub fn page_variable(name: Text) -> Expr { :name(Variable { name }) }
 
 // Returns the terms of a sum, or else the expression as the only term.
 pub fn Expr.addends(self) -> List<Addend> {

@@ -2,19 +2,19 @@
 import big { Integer }
 import scan { Scanner }
 import unicode
-import ./expr { Addend, Equation, Expr, Factor, Number, negation, sum_of }
+import ./expr { Addend, Equation, Expr, Factor, Number, Variable, negation, sum_of }
 
 pub const digits = ascii_set("0123456789")
 pub const letters = ascii_set_where(c => c is 'a'..='z' | 'A'..='Z')
 
 // These end an expression, so they can't be mistaken for a factor that lacks its `*`.
-const closing_words: List<Text> = ["given", "by", "because"]
+const closing_words: List<Text> = ["given", "by", "because", "for"]
 
 fn continues_name(c: Char) -> Bool {
   unicode.is_letter(c) or c is '0'..='9' | '_' | '\'' | '′' | '\u{2033}' | '∞' | '₀'..='₉'
 }
 
-fn eat_name(edit input: Scanner) -> Str? {
+pub fn eat_name(edit input: Scanner) -> Str? {
   _ = input.skip_to_token()
   if not unicode.is_letter(try input.peek()) { return none }
   input.eat_chars_while(continues_name)
@@ -58,7 +58,7 @@ fn parse_atom(edit input: Scanner) -> Expr {
   }
 
   name = eat_name(edit input) else return :number(parse_number(edit input))
-  if not input.eat("(") { return :name(name) }
+  if not input.eat("(") { return :name(Variable { name }) }
 
   var arguments: List<Expr> = [parse_expr(edit input)]
   while input.eat_token(",") { arguments.push(parse_expr(edit input)) }

@@ -1,19 +1,26 @@
 // What written expressions mean, in the words that the claims use. None of this runs, and it calls
 // none of the program's code, so it's what a reader has to agree with to believe those claims.
 import /src/algebra/rational { Rational, whole }
-import ./derivation { Assumption }
+import ./derivation { Assumption, Use }
 import ./expr { Addend, Equation, Expr, Factor }
 
 pub spec data Entry { name: Text, arguments: List<Rational>, value: Rational }
 
 // A value for each variable, and for each function at any arguments. Those that aren't listed are
 // 0. A claim about every world can believe nothing of a function, except that it is one.
-pub spec data World { entries: List<Entry> }
+// `chosen` has values for the own names of whichever general line is being read.
+pub spec data World { entries: List<Entry>, chosen: List<Rational> }
 
-spec fn World.look_up(self, name: Str, arguments: [Rational]) -> Rational {
+pub spec fn World.choosing(self, chosen: List<Rational>) -> World {
+  World { entries: @entries, chosen }
+}
+
+pub spec fn World.choice(self, position: Size) -> Rational { @chosen.get(position) else whole(0) }
+
+spec fn look_up(entries: [Entry], name: Str, arguments: [Rational]) -> Rational {
   opaque
 
-  entry = @entries.first_where(each => each.name == name and each.arguments == arguments)
+  entry = entries.first_where(each => each.name == name and each.arguments == arguments)
   entry?.value else whole(0)
 }
 
@@ -30,14 +37,18 @@ pub spec fn World.apply(self, name: Str, arguments: [Rational]) -> Rational {
       and not (base.is_zero() and exponent.is_negative()) {
     whole_power(base, exponent.top)
   } else {
-    @look_up(name, arguments)
+    look_up(@entries, name, arguments)
   }
 }
 
 pub spec fn World.value(self, expr: Expr) -> Rational {
   match expr {
     :number(number) => whole(number.digits.value()).mul(whole_power(whole(10), number.exponent))
-    :name(name) => @apply(name, [])
+    :name(variable) => if variable.position is some(at) {
+      @choice(at)
+    } else {
+      @apply(variable.name, [])
+    }
     :call(name, arguments) => @apply(name, arguments.map(argument => @value(argument)))
     :sum(addends) => @sum(addends, addends.size)
     :product(factors) => @product(factors, factors.size)
@@ -96,6 +107,10 @@ pub spec fn World.defines(self, expr: Expr, counted: Exponents) -> Bool {
   }
 }
 
+pub spec fn World.defines_each(self, exprs: [Expr], counted: Exponents) -> Bool {
+  every expr in exprs { @defines(expr, counted) }
+}
+
 pub spec fn World.defines_sides(self, equation: Equation, counted: Exponents) -> Bool {
   @defines(equation.left, counted) and @defines(equation.right, counted)
 }
@@ -131,10 +146,29 @@ pub spec fn World.meets_all(self, assumptions: [Assumption]) -> Bool {
   every assumption in assumptions { @meets(assumption) }
 }
 
+// The world in which a cited line is read, if the citation gives its names these values.
+pub spec fn World.at_values(self, values: [Expr]) -> World {
+  @choosing(values.map(value => @value(value)))
+}
+
 // Says that the cited lines give an equation, in this world, unless one of `nonzeros` is zero. It
 // divides by nothing that's zero, and it's true, unless it cites nothing and so is a given.
 pub spec fn World.supports(self, equation: Equation, cited: [Equation], nonzeros: [Expr]) -> Bool {
   if @satisfies_all(cited) and every nonzero in nonzeros { @is_nonzero(nonzero) } {
+    @defines_sides(equation, :numeric) and (cited.is_empty() or @balances(equation))
+  }
+}
+
+// Says that the cited line is true at the citation's values.
+pub spec fn World.bears_out(self, use: Use) -> Bool {
+  @defines_each(use.citation.values, :all)
+    and @at_values(use.citation.values).satisfies(use.equation)
+}
+
+// Says of cited lines with their values what `supports` does of equations.
+pub spec fn World.justifies(self, equation: Equation, cited: [Use], nonzeros: [Expr]) -> Bool {
+  if (every use in cited { @bears_out(use) })
+      and every nonzero in nonzeros { @is_nonzero(nonzero) } {
     @defines_sides(equation, :numeric) and (cited.is_empty() or @balances(equation))
   }
 }
