@@ -429,3 +429,90 @@ test "a general line's names are its own, and a citation's stand for the citing 
     """
   expect_report(input, 1, expected)
 }
+
+test "a wall is solved from its boundary conditions" with scenarios {
+  input = """
+    assume L > 0
+    1. T(x) = C1*x + C2 for all x given
+    2. T(0) = T1 given
+    3. T(L) = T2 given
+    4. C2 = T1 by substituting 2 into 1[x = 0]
+    5. C1 = (T2 - T1)/L by combining 1[x = L], 3, 4
+    6. T(x) = T1 + (T2 - T1)*x/L for all x by substituting 4 and 5 into 1
+    7. T(L/2) = (T1 + T2)/2 by rearranging 6[x = L/2]
+    8. T(x) = T1 - (T2 - T1)*x/L for all x by substituting 4 and 5 into 1
+    9. T(0) = T1 by rearranging 8[x = 0]
+    """
+  expected = """
+    1. T(x) = C1*x + C2 for all x
+       given
+    2. T(0) = T1
+       given
+    3. T(L) = T2
+       given
+    4. C2 = T1
+       valid
+    5. C1 = (T2 - T1)/L
+       valid, using L > 0
+    6. T(x) = T1 + (T2 - T1)*x/L for all x
+       valid, using L > 0
+    7. T(L/2) = (T1 + T2)/2
+       valid
+    8. T(x) = T1 - (T2 - T1)*x/L for all x
+       UNPROVEN: it wasn't found to follow from lines 1, 4 and 5
+       likely slip: a flipped sign on (T2 - T1)*x/L
+       this would follow: T(x) = T1 + (T2 - T1)*x/L
+    9. T(0) = T1
+       inherits the fault in line 8
+
+    The first step that fails is line 8.
+    """
+  expect_report(input, 1, expected)
+}
+
+test "a value needs a reason for what it divides by, which no general line can be" with scenarios {
+  input = """
+    assume k > 0
+    1. f(x) = 1 for all x     given
+    2. z*f(t) = 1 for all t   given
+    3. z*w = 1                given
+    4. f(0) = 1               by rearranging 1[x = 0/k]
+    5. f(0) = 1               by rearranging 1[x = 0/z]
+    6. f(0) = 1               by combining 1[x = 0/z], 2[t = 0]
+    7. f(0) = 1               by combining 1[x = 0/z], 3
+    8. f(0) = 1               by rearranging 1[x = 1/(k - k)]
+    9. f(0) = 1               by combining 2[t = 0], 2[t = 1/z], 3
+    """
+  expected = """
+    1. f(x) = 1 for all x
+       given
+    2. z*f(t) = 1 for all t
+       given
+    3. z*w = 1
+       given
+    4. f(0) = 1
+       valid, using k > 0
+    5. f(0) = 1
+       NEEDS AN ASSUMPTION: z != 0
+    6. f(0) = 1
+       NEEDS AN ASSUMPTION: z != 0
+    7. f(0) = 1
+       valid
+    8. f(0) = 1
+       UNPROVEN: it divides by k - k, which is zero here
+    9. f(0) = 1
+       UNPROVEN: it wasn't found to follow from lines 2 and 3
+       likely slip: a dropped factor w
+       this would follow: f(0) = w
+
+    The first step that fails is line 5. Also see lines 6, 8 and 9.
+    """
+  expect_report(input, 1, expected)
+}
+
+test "a value for a name that isn't general stops the check" with scenarios {
+  input = "1. T(x) = C1*x + y for all x given\n2. T(0) = 5 by rearranging 1[x = 0, y = 5]\n"
+  with_tool(() => {
+    expect run_command("", input: input) == refusal("-:2:37: line 1 isn't for all y")
+  })
+}

@@ -23,6 +23,12 @@ spec fn Knowledge.is_true_at(self, world: World, point: Point) -> Bool {
   @symbols.fit(world, point) and @facts.hold_at(point)
 }
 
+pub spec fn Knowledge.is_true_in(self, world: World) -> Bool {
+  every point: Point {
+    if @symbols.fit(world, point) { @facts.hold_at(point) }
+  }
+}
+
 pub fn Knowledge.reduce(edit self, expr: Expr) -> Reduced { @symbols.reduce(expr) }
 
 pub fn Knowledge.reduce_equation(edit self, equation: Equation) -> Reduced {

@@ -1,5 +1,8 @@
 // Judges one line against the lines that it cites, whether or not those are right.
+part demands
+
 import /src/algebra/poly { Point, Poly, are_nonzero }
+import /src/algebra/ratio { Ratio }
 import /src/syntax/expr { Equation, Expr }
 import /src/syntax/truth { Exponents, World }
 import ./canceling { canceled_factors }
@@ -57,11 +60,7 @@ spec fn Step.fits(self, world: World, point: Point) -> Bool { @knowledge.symbols
 spec fn Step.holds_at(self, point: Point) -> Bool { @knowledge.facts.hold_at(point) }
 
 // Says that all that's known is true in this world.
-spec fn Step.is_true_in(self, world: World) -> Bool {
-  every point: Point {
-    if @fits(world, point) { @holds_at(point) }
-  }
-}
+spec fn Step.is_true_in(self, world: World) -> Bool { @knowledge.is_true_in(world) }
 
 // Says that the equation can only divide by zero in a power that's pending.
 spec fn Step.accounts_for(self, equation: Equation, world: World, point: Point) -> Bool {
@@ -199,6 +198,15 @@ fn Step.divisions(self) -> List<Expr> {
   powers_of(@divisors).filter(power => not undecided.has(power))
 }
 
+// Makes the divisors of what has just been reduced the step's own, and divides by them.
+fn Step.take_on(edit self, divisors: List<Divisor>) {
+  @knowledge.equate_calls()
+  @grounds = @knowledge  // It now has any new calls.
+  @divisors = divisors
+  @pending = divisors
+  @divide_by_pending()
+}
+
 // Accounts for an equation's divisors, and returns the polynomial that's zero where it holds.
 fn Step.admit(edit self, equation: Equation) -> Poly {
   claim if succeeds {
@@ -214,11 +222,7 @@ fn Step.admit(edit self, equation: Equation) -> Poly {
   }
 
   reduced = @knowledge.reduce_equation(equation)
-  @knowledge.equate_calls()
-  @grounds = @knowledge  // It now has the equation's calls.
-  @divisors = reduced.divisors
-  @pending = reduced.divisors
-  @divide_by_pending()
+  @take_on(reduced.divisors)
   prove every world: World, point: Point, counted: Exponents {
     if @fits(world, point)
         and (old self).is_true_in(world)

@@ -23,7 +23,11 @@ fn Clause.text(self) -> Text {
 }
 
 // `at` is a position in the list of lines, and there's a value for each of that line's names.
-pub data Citation { at: Size, values: List<Expr> = [] }
+pub data Citation {
+  at: Size,
+  values: List<Expr> = [],
+  left_open: List<Text> = [],  // the names that stand for themselves, as no value was written
+}
 
 // `label` is the student's number for the line. A given cites nothing.
 pub data Line { label: Int, equation: Equation, clause: Clause = Clause {}, cites: List<Citation> }

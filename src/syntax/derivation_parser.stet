@@ -85,6 +85,25 @@ fn parse_label(edit input: Scanner) -> Int {
   label
 }
 
+// Reads any [a = b, b = 2*r] after the label of a line with this clause.
+fn parse_values(edit input: Scanner, label: Int, clause: Clause?) -> Map<Text, Expr> {
+  var values = Map<Text, Expr>()
+  if not input.eat_token("[") { return values }
+  loop {
+    name = parse_new_name(edit input, values.keys())
+    if clause is some(cited) and not cited.names.has(name) {
+      fail input.error_at(input.offset() - name.size, "line {label} isn't for all {name}")
+    }
+
+    input.expect_token("=")
+    values[name] = parse_expr(edit input)
+    if not input.eat_token(",") { break }
+  }
+
+  input.expect_token("]")
+  values
+}
+
 // `own` has the citing line's names.
 fn Parser.parse_citation(self, edit input: Scanner, own: [Text]) -> Citation {
   _ = input.skip_to_token()
@@ -92,9 +111,19 @@ fn Parser.parse_citation(self, edit input: Scanner, own: [Text]) -> Citation {
   label = parse_label(edit input)
   known =
     @labeled.get(label) else fail input.error_at(start, "there's no line {label} above this one")
-  clause = known.clause else return Citation { at: known.at }
-  values = clause.names.map(name => page_variable(name).for_all(own))
-  Citation { at: known.at, values }
+  written = parse_values(edit input, label, known.clause)
+  names = known.clause?.names else written.keys()
+  Citation {
+    at: known.at,
+    values: names.map(name => (written.get(name) else page_variable(name)).for_all(own)),
+    left_open: names.filter(name => not written.has(name)),
+  }
+}
+
+fn add_if_new(edit cites: List<Citation>, take citation: Citation) {
+  if not cites.any(each => each.at == citation.at and each.values == citation.values) {
+    cites.push(citation)
+  }
 }
 
 fn Parser.parse_citations(self, edit input: Scanner, own: [Text]) -> List<Citation> {
@@ -102,7 +131,7 @@ fn Parser.parse_citations(self, edit input: Scanner, own: [Text]) -> List<Citati
   loop {
     has_comma = input.eat_token(",")
     if not input.eat_keyword("and", letters) and not has_comma { return cites }
-    cites.push_unique(@parse_citation(edit input, own))
+    add_if_new(edit cites, @parse_citation(edit input, own))
   }
 }
 
@@ -120,7 +149,7 @@ fn Parser.parse_justification(self, edit input: Scanner, own: [Text]) -> List<Ci
   } else if input.eat_keyword("substituting", letters) {
     var cites = @parse_citations(edit input, own)
     if not input.eat_keyword("into", letters) { fail input.error("expected into") }
-    cites.push_unique(@parse_citation(edit input, own))
+    add_if_new(edit cites, @parse_citation(edit input, own))
     if cites.size < 2 {
       fail input.error("substituting takes two lines or more: write rearranging")
     }

@@ -76,6 +76,27 @@ test "a clause names each thing once" {
   expect complaints("1. f(x) = y for all 2 given") == "1: expected a name"
 }
 
+const general = "1. F(a, b) = y for all a, b given\n2. y = z given\n3. y = z by"
+
+test "a bracket gives each general name at most one value" {
+  expect complaints("{general} rearranging (1)[b = f(a, 2), a = -1]") == "accepted"
+  expect complaints("{general} rearranging 1[a = 1, a = 1]") == "3: a is named twice"
+  expect complaints("{general} rearranging 1[a = 1, y = 1]") == "3: line 1 isn't for all y"
+  expect complaints("{general} rearranging 2[a = 1]") == "3: line 2 isn't for all a"
+  expect complaints("{general} rearranging 1[]") == "3: expected a name"
+  expect complaints("1. y = for all a given\n2. y = z by rearranging 1[a = 1]").count(";") == 0
+}
+
+test "each different use counts as a cited line" {
+  expect complaints("{general} combining 1[a = 0], 1[a = L]") == "accepted"
+  expect complaints("{general} substituting 1[a = 0] into 1") == "accepted"
+  expect complaints("{general} rearranging 1[a = 0], 1[b = 0]")
+    == "3: rearranging takes one line: write combining"
+  same = each("1[a = 0, b = 1], 1[b = 1, a = (0)]", "1, 1[a = a]")
+  expect complaints("{general} combining {same}")
+    == "3: combining takes two lines or more: write rearranging"
+}
+
 test "the words of a clause can still be names" {
   expect complaints("1. for = all*where + for(for) given") == "accepted"
 }
