@@ -516,3 +516,139 @@ test "a value for a name that isn't general stops the check" with scenarios {
     expect run_command("", input: input) == refusal("-:2:37: line 1 isn't for all y")
   })
 }
+
+test "a cylinder's wall uses a rule about ln" with scenarios {
+  input = """
+    assume r1, r2 > 0 because they're radii
+    1. T(r) = C1*ln(r) + C2 for all r where r > 0 given
+    2. ln(a/b) = ln(a) - ln(b) for all a, b where a, b > 0 given
+    3. T(r1) - T(r2) = C1*(ln(r1) - ln(r2)) by combining 1[r = r1], 1[r = r2]
+    4. T(r1) - T(r2) = C1*ln(r1/r2) by substituting 2[a = r1, b = r2] into 3
+    5. T(r1) - T(r2) = C1*ln(r2/r1) by substituting 2[a = r1, b = r2] into 3
+    """
+  expected = """
+    1. T(r) = C1*ln(r) + C2 for all r where r > 0
+       given
+    2. ln(a/b) = ln(a) - ln(b) for all a, b where a > 0, b > 0
+       given
+    3. T(r1) - T(r2) = C1*(ln(r1) - ln(r2))
+       valid, using r1 > 0, r2 > 0 (they're radii)
+    4. T(r1) - T(r2) = C1*ln(r1/r2)
+       valid, using r1 > 0, r2 > 0 (they're radii)
+    5. T(r1) - T(r2) = C1*ln(r2/r1)
+       UNPROVEN: it wasn't found to follow from lines 2 and 3
+       likely slip: r2/r1 is upside down
+       this would follow: T(r1) - T(r2) = C1*ln(r1/r2)
+
+    The first step that fails is line 5.
+    """
+  expect_report(input, 1, expected)
+}
+
+test "a condition is met, offered or shown to be false" with scenarios {
+  input = """
+    assume h, P, k, A > 0
+    assume s < 0
+    1. sqrt(a)^2 = a for all a where a > 0 given
+    2. m = sqrt(h*P/(k*A)) given
+    3. m^2 = h*P/(k*A) by substituting 1[a = h*P/(k*A)] into 2
+    4. sqrt(z)^2 = z by rearranging 1[a = z]
+    5. sqrt(s)^2 = s by rearranging 1[a = s]
+    6. sqrt(0)^2 = 0 by rearranging 1[a = 0]
+    """
+  expected = """
+    1. sqrt(a)^2 = a for all a where a > 0
+       given
+    2. m = sqrt(h*P/(k*A))
+       given, using k > 0, A > 0
+    3. m^2 = h*P/(k*A)
+       valid, using h > 0, P > 0, k > 0, A > 0
+    4. sqrt(z)^2 = z
+       NEEDS AN ASSUMPTION: z > 0
+    5. sqrt(s)^2 = s
+       UNPROVEN: line 1 only holds where a > 0
+    6. sqrt(0)^2 = 0
+       UNPROVEN: line 1 only holds where a > 0
+
+    The first step that fails is line 4. Also see lines 5 and 6.
+    """
+  expect_report(input, 1, expected)
+}
+
+test "values go in all at once, and a cited line can meet a condition" with scenarios {
+  input = """
+    1. g(x) = 1/x for all x where x != 0 given
+    2. y*g(y) = 1 by rearranging 1[x = y]
+    3. F(a, b) = a - 2*b for all a, b given
+    4. F(b, a) = b - 2*a by rearranging 3[a = b, b = a]
+    5. F(0, 1) = -2 by rearranging 3[a = 0/z, b = 1]
+    6. F(a, 1) = a - 2 for all a by rearranging 3[b = 1]
+    7. y = 4 given
+    8. g(4) = 0.25 by substituting 7 into 1[x = y]
+    """
+  expected = """
+    1. g(x) = 1/x for all x where x != 0
+       given
+    2. y*g(y) = 1
+       NEEDS AN ASSUMPTION: y != 0
+    3. F(a, b) = a - 2*b for all a, b
+       given
+    4. F(b, a) = b - 2*a
+       valid
+    5. F(0, 1) = -2
+       NEEDS AN ASSUMPTION: z != 0
+    6. F(a, 1) = a - 2 for all a
+       valid
+    7. y = 4
+       given
+    8. g(4) = 0.25
+       valid
+
+    The first step that fails is line 2. Also see line 5.
+    """
+  expect_report(input, 1, expected)
+}
+
+test "a rule about exp is used at any values" with scenarios {
+  input = """
+    assume m > 0
+    assume exp(m*L) > 0
+    assume Re > 10^3
+    1. exp(a)*exp(b) = exp(a + b) for all a, b given
+    2. m*C1*exp(m*L) - m*C2*exp(-m*L) = 0 given
+    3. C1 = C2*exp(-2*m*L) by combining 2, 1[a = m*L, b = -2*m*L]
+    4. f = 64/Re given
+    """
+  expected = """
+    1. exp(a)*exp(b) = exp(a + b) for all a, b
+       given
+    2. m*C1*exp(m*L) - m*C2*exp(-m*L) = 0
+       given
+    3. C1 = C2*exp(-2*m*L)
+       valid, using m > 0, exp(m*L) > 0
+    4. f = 64/Re
+       given, using Re > 10^3
+
+    Every step is valid.
+    """
+  expect_report(input, 0, expected)
+}
+
+test "conditions that conflict stop the check, but not with what's assumed of the page's x"
+    with scenarios {
+  input = """
+    1. y = x for all x where x > 0, -x > 0   given
+    2. y = x for all x where x > 0           given
+    3. y = x for all x where k > 0           given
+    4. y = x for all x where x - x != 0      given
+    assume x, k < 0
+    """
+  expected = """
+    stepcheck: -:1: these can't all be true: x > 0, -x > 0
+    stepcheck: -:3: these can't all be true: k < 0, k > 0
+    stepcheck: -:4: x - x != 0 is false
+    """
+  with_tool(() => {
+    expect run_command("", input: input) == CommandResult { exit_code: 2, stderr: "{expected}\n" }
+  })
+}

@@ -5,7 +5,8 @@ part of review
 spec fn Review.has_true_grounds(self, at: Size, world: World) -> Bool {
   at < @marks.size
     and world.meets_all(@derivation.assumptions)
-    and every use in @derivation.uses_of(@derivation.lines[at].cites) { world.bears_out(use) }
+    and world.fulfills_all(@derivation.lines[at].clause.conditions, :all)
+    and world.grants(@derivation.uses_of(@derivation.lines[at].cites))
 }
 
 // A valid line is true wherever the lines that it cites are, and neither it nor a given divides by
@@ -56,8 +57,8 @@ pub proof fn offered_assumptions_work(review: Review, at: Size, world: World) {
   require review.has_true_grounds(at, world), review.marks[at] is :needs_assumption
 
   spec line = review.derivation.lines[at]
-  claim review.findings[at] is :needs(nonzeros)
-    and if every nonzero in nonzeros { world.is_nonzero(nonzero) } {
+  claim review.findings[at] is :needs(needs)
+    and if world.fulfills_all(needs, :all) {
       world.defines_sides(line.equation, :numeric)
         and (line.cites.is_empty() or world.balances(line.equation))
     }
@@ -66,8 +67,7 @@ pub proof fn offered_assumptions_work(review: Review, at: Size, world: World) {
 // A correction that I'm offered follows, given what it says that it assumes.
 pub proof fn offered_corrections_work(review: Review, at: Size, world: World) {
   require review.has_true_grounds(at, world), not review.derivation.lines[at].cites.is_empty()
-  claim if review.advice[at] is some(:slip(slip))
-      and every nonzero in slip.needs { world.is_nonzero(nonzero) } {
+  claim if review.advice[at] is some(:slip(slip)) and world.fulfills_all(slip.needs, :all) {
     world.defines_sides(slip.mended, :numeric) and world.balances(slip.mended)
   }
 }

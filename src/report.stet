@@ -4,8 +4,7 @@ import ./review { Review }
 import ./checking/marks { Mark }
 import ./checking/step { Doubt }
 import ./slips/advice { Advice }
-import ./syntax/derivation { Assumption, Line }
-import ./syntax/expr { Expr }
+import ./syntax/derivation { Assumption, Line, conditions_text }
 
 // Returns "a", "a and b" or "a, b and c".
 fn listed(items: [Text]) -> Text {
@@ -18,11 +17,13 @@ fn name_lines(positions: [Size], lines: [Line]) -> Text {
   "{if labels.size == 1 { "line" } else { "lines" }} {listed(labels)}"
 }
 
-// Assumptions that were recorded with the same reason share one mention of it.
+// Assumptions that were recorded with the same reason share one mention of it. The line's own
+// conditions come after the page's assumptions, and aren't mentioned.
 fn using_text(uses: [Size], assumptions: [Assumption]) -> Text {
-  if uses.is_empty() { return "" }
+  used = uses.filter(at => at < assumptions.size).map(at => assumptions[at])
+  if used.is_empty() { return "" }
 
-  groups = uses.map(at => assumptions[at]).chunks_by(each => each.reason).map(group => {
+  groups = used.chunks_by(each => each.reason).map(group => {
     facts = group.map(each => each.text()).join(", ")
     if group[0].reason is some(reason) {
       "{facts} ({printf.replace_control_chars(reason)})"
@@ -34,12 +35,12 @@ fn using_text(uses: [Size], assumptions: [Assumption]) -> Text {
   ", using {groups.join(", ")}"
 }
 
-fn nonzero_text(nonzeros: [Expr]) -> Text { nonzeros.map(expr => "{expr.text()} != 0").join(", ") }
-
-fn doubt_text(doubt: Doubt, cited: Str) -> Text {
+fn doubt_text(doubt: Doubt, cited: Str, lines: [Line]) -> Text {
   match doubt {
     :does_not_follow => "it wasn't found to follow from {cited}"
     :divides_by_zero(divisor) => "it divides by {divisor.text()}, which is zero here"
+    :breaks_condition(at, condition) =>
+      "line {lines[at].label} only holds where {conditions_text([condition])}"
     :impossible_given => "it's false in itself, or contradicts the assumptions"
     :too_costly =>
       "checking it ran out of time or memory: take smaller steps, or raise --time-limit"
@@ -67,8 +68,8 @@ fn grounds_text(review: Review, at: Size) -> Text {
 
   match finding {
     :sound(uses) => using_text(uses, review.derivation.assumptions)
-    :needs(nonzeros) => ": {nonzero_text(nonzeros)}"
-    :doubtful(doubt) => ": {doubt_text(doubt, cited)}"
+    :needs(needs) => ": {conditions_text(needs)}"
+    :doubtful(doubt) => ": {doubt_text(doubt, cited, lines)}"
     :unusable_citations => ": no values satisfy {cited} and the assumptions"
   }
 }
@@ -91,7 +92,7 @@ fn advice_rows(advice: Advice, lines: [Line]) -> List<Text> {
   match advice {
     :one_value(name, at) => ["the {name} in line {lines[at].label} is one value, not every value"]
     :slip(slip) => {
-      proviso = if slip.needs.is_empty() { "" } else { ", assuming {nonzero_text(slip.needs)}" }
+      proviso = if slip.needs.is_empty() { "" } else { ", assuming {conditions_text(slip.needs)}" }
       ["likely slip: {slip.description}", "this would follow: {slip.mended.text()}{proviso}"]
     }
     :opaque(calls) => [

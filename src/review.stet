@@ -8,7 +8,7 @@ import ./checking/marks { Mark, are_right_marks, mark_lines, rests_on }
 import ./checking/reasons { Reasons }
 import ./checking/step { Finding, Judgment }
 import ./slips/advice { Advice, advise }
-import ./syntax/derivation { Derivation, Line }
+import ./syntax/derivation { Clause, Derivation, Line, Mistake, Unreadable }
 import ./syntax/expr { Expr }
 import ./syntax/truth { World }
 import ./syntax/values { put_in }
@@ -28,7 +28,8 @@ pub type Review {
     is_right_about(@derivation, at, @findings[at], @divisions[at], @advice[at])
   }
 
-// Says that a line's finding, and any correction, are right wherever the assumptions are met.
+// Says that a line's finding, and any correction, are right wherever the assumptions and its
+// conditions are met.
 spec fn is_right_about(
   derivation: Derivation,
   at: Int,
@@ -39,7 +40,8 @@ spec fn is_right_about(
   line = derivation.lines.get(at) else return false
   cited = derivation.uses_of(line.cites)
   every world: World {
-    if world.meets_all(derivation.assumptions) {
+    if world.meets_all(derivation.assumptions)
+        and world.fulfills_all(line.clause.conditions, :all) {
       is_right_in(Judgment { finding, divisions }, world, cited, line.equation)
         and if advice is some(:slip(slip)) { slip.is_right_in(world, cited) }
     }
@@ -68,12 +70,29 @@ fn within_limits<R: Copy + Owned, E: Copy>(
   }
 }
 
+// Fails if any line's conditions conflict, since anything would follow from them. If they're too
+// costly to tell, so is the line.
+fn refuse_conflicts(reasons: Reasons, lines: [Line], time_limit: Duration) {
+  var mistakes = List<Mistake>()
+  for line in lines {
+    Clause { conditions, row, .. } = line.clause
+    if conditions.is_empty() { continue }
+    _ = within_limits(time_limit, () => reasons.assuming(conditions, row)) catch e {
+      if e is Unreadable(conflict) { mistakes.extend(conflict.mistakes) }
+    }
+  }
+
+  if not mistakes.is_empty() { fail Unreadable { mistakes } }
+}
+
 // `time_limit` is for each line's check, and again for its advice. This fails with TooCostly only
 // if the assumptions are.
 pub fn review(take derivation: Derivation, time_limit: Duration) -> Review {
   claim if succeeds { result.derivation == derivation }
 
   reasons = within_limits(time_limit, () => Reasons(derivation.assumptions))
+  refuse_conflicts(reasons, derivation.lines, time_limit)
+
   var findings = List<Finding>(), divisions = List<List<Expr>>(), advice = List<Advice?>()
   for at, line in derivation.lines {
     invariant findings.size == at and divisions.size == at and advice.size == at

@@ -27,3 +27,53 @@ pub fn judge_value(knowledge: Knowledge, value: Expr) -> Finding {
   _ = step.evaluate(value) catch DividesByZero(e) { return :doubtful(:divides_by_zero(e.divisor)) }
   step.finding()
 }
+
+// Returns none if the condition is shown to be false.
+fn Step.judge_positive(
+  edit self,
+  condition: Condition,
+  value: Ratio,
+  reasons: [Reason],
+) -> Finding? {
+  if @knowledge.why_zero(value.numerator) is not none
+      or @knowledge.why_negative(value, reasons) is not none {
+    return none
+  }
+
+  @uses.extend(@knowledge.why_negative(value.neg(), reasons) else return @lacking(condition))
+  @finding()
+}
+
+fn Step.judge_nonzero(edit self, condition: Condition, value: Ratio) -> Finding {
+  (unmet, known) = (@lacking(condition), @missing.size)
+  @divide_by_all(Divisor { poly: value.numerator }.factors())
+  if @missing.size > known { unmet } else { @finding() }
+}
+
+// The condition is offered whole, after any of its own divisors that lack a reason.
+fn Step.lacking(self, condition: Condition) -> Finding { :needs(@offers() + [condition]) }
+
+// Judges just whether a condition is met, and returns none if it's shown to be false. `reasons` are
+// those that the knowledge was made from.
+pub fn judge_condition(knowledge: Knowledge, reasons: [Reason], condition: Condition) -> Finding? {
+  claim result is none | some(:sound(_) | :needs(_))
+  claim every world: World {
+    if result is some(:sound(_))
+        and knowledge.is_true_in(world)
+        and every reason in reasons { reason.holds_in(world) } {
+      world.fulfills(condition, :numeric)
+    }
+  }
+
+  var step = Step { grounds: knowledge, knowledge }
+  {
+    value = step.evaluate(condition.expr)
+    if condition.is_positive {
+      step.judge_positive(condition, value, reasons)
+    } else {
+      step.judge_nonzero(condition, value)
+    }
+  } catch DividesByZero(_) {
+    none
+  }
+}

@@ -238,16 +238,17 @@ fn Knowledge.why_equal(self, a: Ratio, b: Ratio) -> List<Size>? {
   (try @why_zero(gap)) + (try @why_nonzero(a.denominator.mul(b.denominator)))
 }
 
-// Returns true if the equations make a ratio a negative number. Where substituting them doesn't
-// give a number, as with n^2 = 4, this tries the exponents that are written.
-fn Knowledge.is_negative_number(self, ratio: Ratio) -> Bool {
-  claim if result {
+// Returns the assumptions by which the equations make a ratio a negative number, if they do. Where
+// substituting them doesn't give a number, as with n^2 = 4, this tries the exponents that are
+// written.
+fn Knowledge.why_negative_number(self, ratio: Ratio) -> List<Size>? {
+  claim if result is not none {
     every point: Point {
       if @facts.hold_at(point) { ratio.at(point).is_negative() }
     }
   }
 
-  if not ratio.symbols().any(symbol => @facts.has_equation_in(symbol)) { return false }
+  if not ratio.symbols().any(symbol => @facts.has_equation_in(symbol)) { return none }
 
   values: List<Ratio> = if guess_value(ratio, @facts) is some(guess)
       and guess.symbols().is_empty() {
@@ -256,7 +257,33 @@ fn Knowledge.is_negative_number(self, ratio: Ratio) -> Bool {
     Set.of(@symbols.whole_exponents.map(whole => -whole.abs())).map(whole => Ratio.of_int(whole))
   }
 
-  values.any(value => value.is_negative_number() and @why_equal(ratio, value) is not none)
+  for value in values {
+    if value.is_negative_number() and @why_equal(ratio, value) is some(sources) { return sources }
+  }
+
+  none
+}
+
+// Returns the assumptions that make a ratio negative, if they say so of that very ratio, or show it
+// as they would for an exponent.
+pub fn Knowledge.why_negative(self, ratio: Ratio, reasons: [Reason]) -> List<Size>? {
+  claim if result is not none {
+    every world: World, point: Point {
+      if @is_true_at(world, point) and every reason in reasons { reason.holds_in(world) } {
+        ratio.at(point).is_negative()
+      }
+    }
+  }
+
+  var symbols = copy @symbols
+  for reason in reasons {
+    sign = reason.sign else continue
+    value = symbols.reduce(reason.expr).value catch _ { panic("it has been reduced") }
+    if ratio == if sign < 0 { value } else { value.neg() } { return reason.sources }
+  }
+
+  if not @is_negative_by_signs(ratio) { return @why_negative_number(ratio) }
+  ratio.symbols().flat_map(symbol => @sources.get(Poly.symbol(symbol)) else panic("it has a sign"))
 }
 
 // Returns false for the base of a power whose exponent isn't known to be negative.
@@ -271,7 +298,7 @@ pub fn Knowledge.divides_by(self, divisor: Divisor) -> Bool {
   }
 
   power = divisor.power else return true
-  @is_negative_by_signs(power.exponent) or @is_negative_number(power.exponent)
+  @is_negative_by_signs(power.exponent) or @why_negative_number(power.exponent) is not none
 }
 
 fn Knowledge.why_same_arguments(self, first: Meaning, second: Meaning) -> List<Size>? {

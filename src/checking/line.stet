@@ -1,17 +1,24 @@
 // Judges a line that may be general, or use general lines, as a step between written-out equations.
-import /src/syntax/derivation { Clause, Use }
+import /src/syntax/derivation { Clause, Unreadable, Use }
 import /src/syntax/expr { Equation, Expr }
 import /src/syntax/truth { World }
 import ./knowledge { Knowledge }
-import ./reasons { Reasons }
+import ./reasons { Reason, Reasons }
 import ./reduction { DividesByZero, Symbols }
-import ./step { Finding, Judgment, judge, judge_value }
+import ./step { Finding, Judgment, judge, judge_condition, judge_value }
 
 // What a line may rely on besides the assumptions. `divisions` has those of the cited lines'
 // judgments, with the values put in.
 pub data Grounds { clause: Clause, cited: List<Use>, divisions: List<Expr> }
 
 pub fn Grounds.written_out(self) -> List<Equation> { @cited.map(use => use.written_out()) }
+
+// Returns the page's reasons, with the line's conditions among them.
+pub fn Grounds.reasons_from(self, page: Reasons) -> Reasons {
+  page.assuming(@clause.conditions, @clause.row) catch Unreadable(_) {
+    panic("conflicting conditions have been refused")
+  }
+}
 
 // Says that a judgment is right about this world. Most doubts say nothing of it.
 pub spec fn is_right_in(
@@ -20,14 +27,13 @@ pub spec fn is_right_in(
   cited: [Use],
   equation: Equation,
 ) -> Bool {
-  are_true = every use in cited { world.bears_out(use) }
   match judgment.finding {
     :sound(_) => world.justifies(equation, cited, [])
-      and if are_true {
+      and if world.grants(cited) {
         world.defines_sides(equation, :numeric_or_in(judgment.divisions))
       }
-    :needs(nonzeros) => nonzeros.size > 0 and world.justifies(equation, cited, nonzeros)
-    :unusable_citations => not are_true
+    :needs(needs) => needs.size > 0 and world.justifies(equation, cited, needs)
+    :unusable_citations => not every use in cited { world.bears_out(use) }
     :doubtful(:impossible_given) => not world.satisfies(equation)
     :doubtful(_) => true
   }
@@ -37,10 +43,22 @@ pub spec fn is_right_in(
 fn both(take first: Finding, take second: Finding) -> Finding {
   match (first, second) {
     (:sound(uses), :sound(more)) => :sound(Set.of(uses + more).keys().sorted())
-    (:needs(nonzeros), :needs(more)) => :needs(Set.of(nonzeros + more).keys())
+    (:needs(needs), :needs(more)) => :needs(Set.of(needs + more).keys())
     (:doubtful(_) | :unusable_citations, _) | (:needs(_), :sound(_)) => first
     else => second
   }
+}
+
+// Judges whether one use's values meet its line's conditions.
+fn judge_conditions(knowledge: Knowledge, reasons: [Reason], use: Use) -> Finding {
+  var finding: Finding = :sound([])
+  for condition in use.clause.conditions {
+    found = judge_condition(knowledge, reasons, condition.at_values(use.citation.values))
+      else return :doubtful(:breaks_condition(use.citation.at, condition))
+    finding = both(finding, found)
+  }
+
+  finding
 }
 
 // Judges whether the general lines may be used at their values. None of them can be a reason for
@@ -50,7 +68,8 @@ fn judge_uses(reasons: Reasons, grounds: Grounds, equation: Equation) -> Finding
 
   ordinary = grounds.cited.filter(use => not use.clause.is_general()).map(use => use.written_out())
   values = grounds.cited.flat_map(use => use.citation.values)
-  relevant = reasons.about(ordinary + values.map(value => Equation { left: value, right: value }))
+  demanded = values + grounds.cited.flat_map(use => use.conditions().map(each => each.expr))
+  relevant = reasons.about(ordinary + demanded.map(expr => Equation { left: expr, right: expr }))
   symbols = Symbols.ordered_like(equation)
   knowledge = Knowledge(symbols, relevant, ordinary, grounds.divisions) catch DividesByZero(_) {
     return :unusable_citations
@@ -60,10 +79,14 @@ fn judge_uses(reasons: Reasons, grounds: Grounds, equation: Equation) -> Finding
 
   var finding: Finding = :sound([])
   for value in values { finding = both(finding, judge_value(knowledge, value)) }
+  for use in grounds.cited {
+    finding = both(finding, judge_conditions(knowledge, relevant, use))
+  }
+
   finding
 }
 
-pub fn judge_line(reasons: Reasons, grounds: Grounds, equation: Equation) -> Judgment {
+fn judge_step(reasons: Reasons, grounds: Grounds, equation: Equation) -> Judgment {
   claim every world: World {
     if reasons.hold_in(world) { is_right_in(result, world, grounds.cited, equation) }
   }
@@ -72,4 +95,15 @@ pub fn judge_line(reasons: Reasons, grounds: Grounds, equation: Equation) -> Jud
   if uses is :doubtful(_) | :unusable_citations { return Judgment { finding: uses } }
   step = judge(reasons, grounds.written_out(), equation, grounds.divisions)
   Judgment { ..step, finding: both(uses, step.finding) }
+}
+
+pub fn judge_line(reasons: Reasons, grounds: Grounds, equation: Equation) -> Judgment {
+  claim every world: World {
+    if reasons.hold_in(world) and world.fulfills_all(grounds.clause.conditions, :all) {
+      is_right_in(result, world, grounds.cited, equation)
+    }
+  }
+
+  if grounds.clause.conditions.is_empty() { return judge_step(reasons, grounds, equation) }
+  judge_step(grounds.reasons_from(reasons), grounds, equation)
 }

@@ -4,7 +4,7 @@ part reasons_lemmas
 import /src/algebra/poly { Symbol }
 import /src/algebra/rational { Rational, subtraction_undoes_addition, whole }
 import /src/logic/refutation { Sign }
-import /src/syntax/derivation { Assumption, Mistake, Relation, Unreadable }
+import /src/syntax/derivation { Assumption, Condition, Mistake, Relation, Unreadable }
 import /src/syntax/expr { Addend, Equation, Expr, Factor, Variable, difference, whole_number }
 import /src/syntax/truth { World }
 import ./order { Chain, Order, larger_and_smaller }
@@ -16,6 +16,7 @@ pub data Reason { expr: Expr, sign: Sign?, sources: List<Size> }
 
 // n links make about n²/2 chains, so a step is only given those that it could use.
 pub type Reasons {
+  assumptions: List<Assumption>,
   all: List<(Reason, Set<Text>)>,  // each with the names in it
   order: Order,
   sides: List<Side>,  // one for each of the order's
@@ -30,7 +31,9 @@ pub spec fn Reason.holds_in(self, world: World) -> Bool {
 }
 
 pub spec fn Reasons.hold_in(self, world: World) -> Bool {
-  @order.holds_in(world) and every entry in @all { entry.0.holds_in(world) }
+  world.meets_all(@assumptions)
+    and @order.holds_in(world)
+    and every entry in @all { entry.0.holds_in(world) }
 }
 
 // A sign, and the assumptions that give it.
@@ -308,7 +311,27 @@ pub fn Reasons.new(assumptions: [Assumption]) -> Reasons {
     all.push(Reason { expr: difference(each.left, each.right), sign: none, sources: [at] })
   }
 
-  Reasons { all: all.map(reason => (reason, names_in(reason.expr.nodes()))), order, sides }
+  Reasons {
+    assumptions,
+    all: all.map(reason => (reason, names_in(reason.expr.nodes()))),
+    order,
+    sides,
+  }
+}
+
+// Adds conditions as assumptions, after the others. Any mistake in them is put on `row`.
+pub fn Reasons.assuming(self, conditions: [Condition], row: Int) -> Reasons {
+  claim if succeeds {
+    every world: World {
+      if @hold_in(world) and world.fulfills_all(conditions, :all) { result.hold_in(world) }
+    }
+  }
+
+  Reasons(
+    @assumptions + conditions.map(condition => condition.assumption(row))
+  ) catch Unreadable(e) {
+    fail Unreadable { mistakes: e.mistakes.map(mistake => Mistake { ..mistake, row }) }
+  }
 }
 
 // Returns the larger and smaller ends of each chain that could bear on a step with these names. A

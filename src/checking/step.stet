@@ -3,26 +3,32 @@ part demands
 
 import /src/algebra/poly { Point, Poly, are_nonzero }
 import /src/algebra/ratio { Ratio }
+import /src/syntax/derivation { Condition }
 import /src/syntax/expr { Equation, Expr }
 import /src/syntax/truth { Exponents, World }
 import ./canceling { canceled_factors }
 import ./knowledge { Knowledge }
-import ./reasons { Reasons }
+import ./reasons { Reason, Reasons }
 import ./reduction { DividesByZero, Divisor, Symbols, are_safe }
 
 pub type Finding =
   | sound(uses: List<Size>)  // positions in the list of assumptions
-  | needs(nonzeros: List<Expr>)
+  | needs(List<Condition>)
   | doubtful(Doubt)
   | unusable_citations  // They can't all be true, so anything at all would follow from them.
 
-pub type Doubt = does_not_follow | divides_by_zero(Expr) | impossible_given | too_costly
+pub type Doubt =
+  | does_not_follow
+  | divides_by_zero(Expr)
+  | breaks_condition(line: Size, condition: Condition)  // as the cited line has it
+  | impossible_given
+  | too_costly
 
 // Says that a finding is right about this world. Most doubts say nothing of it.
 pub spec fn Finding.is_right_in(self, world: World, cited: [Equation], equation: Equation) -> Bool {
   match self {
     :sound(_) => world.supports(equation, cited, [])
-    :needs(nonzeros) => nonzeros.size > 0 and world.supports(equation, cited, nonzeros)
+    :needs(needs) => needs.size > 0 and world.supports(equation, cited, needs)
     :unusable_citations => not world.satisfies_all(cited)
     :doubtful(:impossible_given) => not world.satisfies(equation)
     :doubtful(_) => true
@@ -235,19 +241,21 @@ fn Step.admit(edit self, equation: Equation) -> Poly {
   reduced.value.numerator
 }
 
+fn Step.offers(self) -> List<Condition> {
+  @missing.map(poly => Condition { expr: @knowledge.symbols.write(poly) })
+}
+
 fn Step.finding(self) -> Finding {
   claim result is :sound(_) | :needs(_)
   claim if result is :sound(_) { @missing.is_empty() }
-  claim if result is :needs(nonzeros) {
-    nonzeros.size > 0 and every world: World, point: Point {
-      if @fits(world, point) and every nonzero in nonzeros { world.is_nonzero(nonzero) } {
-        are_nonzero(@missing, point)
-      }
+  claim if result is :needs(needs) {
+    needs.size > 0 and every world: World, point: Point {
+      if @fits(world, point) and world.fulfills_all(needs, :all) { are_nonzero(@missing, point) }
     }
   }
 
   if @missing.is_empty() { return :sound(@uses.keys().sorted()) }
-  :needs(@missing.map(poly => @knowledge.symbols.write(poly)))
+  :needs(@offers())
 }
 
 spec fn Step.is_right(

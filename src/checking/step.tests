@@ -11,10 +11,11 @@ fn judged(assumed: Str, equations: Str) -> Text {
   last = cited.pop() else panic("there's an equation")
   match judge(Reasons(assumptions), cited, last).finding {
     :sound(uses) => "sound {uses.map(at => assumptions[at].text()).join(", ")}".trim()
-    :needs(nonzeros) => "needs {nonzeros.map(expr => expr.text()).sorted().join(", ")}"
+    :needs(needs) => "needs {needs.map(each => each.expr.text()).sorted().join(", ")}"
     :doubtful(:divides_by_zero(divisor)) => "{divisor.text()} is zero"
     :doubtful(:does_not_follow) => "doesn't follow"
     :doubtful(:impossible_given) => "impossible"
+    :doubtful(:breaks_condition(_, _)) => "breaks a condition"
     :doubtful(:too_costly) => "too costly"
     :unusable_citations => "unusable"
   }

@@ -4,7 +4,7 @@ import /src/checking/line { Grounds, judge_line }
 import /src/checking/reasons { Reasons }
 import /src/checking/reduction { DividesByZero, Symbols }
 import /src/checking/step { Finding }
-import /src/syntax/derivation { Derivation, Use }
+import /src/syntax/derivation { Condition, Derivation, Use }
 import /src/syntax/expr { Equation, Expr, page_variable }
 import /src/syntax/truth { World }
 import ./edits { SlipKind, Vocabulary, edits }
@@ -18,8 +18,8 @@ pub type Advice =
   | zero_by_givens(Expr)  // The step needs this not to be zero, but it is.
   | unfinished            // The search for advice ran out of time or memory.
 
-// `mended` follows from the cited lines, as long as nothing in `needs` is zero.
-pub data Slip { description: Text, mended: Equation, needs: List<Expr> }
+// `mended` follows from the cited lines, as long as it has what it `needs`.
+pub data Slip { description: Text, mended: Equation, needs: List<Condition> }
 
 pub spec fn Slip.is_right_in(self, world: World, cited: [Use]) -> Bool {
   world.justifies(@mended, cited, @needs)
@@ -54,7 +54,7 @@ fn find_slip(reasons: Reasons, grounds: Grounds, equation: Equation) -> Slip? {
   cited = grounds.written_out()
   knowledge = Knowledge(
     Symbols(),
-    reasons.about(cited + [equation]),
+    grounds.reasons_from(reasons).about(cited + [equation]),
     cited,
   ) catch DividesByZero(_) {
     panic("the cited lines were reduced when the step was judged")
@@ -68,9 +68,9 @@ fn find_slip(reasons: Reasons, grounds: Grounds, equation: Equation) -> Slip? {
     for each in edits(equation, kind, vocabulary) {
       if edit sample is some(numbers) and numbers.contradicts(each.mended) { continue }
       if not could_follow(copy knowledge, each.mended) { continue }
-      needs: List<Expr> = match judge_line(reasons, strict, each.mended).finding {
+      needs: List<Condition> = match judge_line(reasons, strict, each.mended).finding {
         :sound(_) => []
-        :needs(nonzeros) => nonzeros
+        :needs(offers) => offers
         :doubtful(_) | :unusable_citations => continue
       }
 
@@ -83,7 +83,7 @@ fn find_slip(reasons: Reasons, grounds: Grounds, equation: Equation) -> Slip? {
 
 fn find_one_value(grounds: Grounds) -> Advice? {
   for use in grounds.cited {
-    nodes = use.equation.nodes()
+    nodes = use.equation.nodes() + use.clause.conditions.flat_map(each => each.expr.nodes())
     name = grounds.clause.names.first_where(each => nodes.has(page_variable(each))) else continue
     return :one_value(name, use.citation.at)
   }
@@ -148,7 +148,9 @@ pub fn advise(
 
   match finding {
     :doubtful(:does_not_follow) => { explain_gap(reasons, grounds, derivation.lines[at].equation) }
-    :needs(nonzeros) => {
+    :needs(needs) => {
+      nonzeros = needs.filter(each => not each.is_positive).map(each => each.expr)
+
       // A given that divides by zero has its own mark, and says nothing about these divisors.
       find_zero_by_givens(reasons, derivation.givens_behind(at), nonzeros) catch DividesByZero(_) {
         none

@@ -1,6 +1,6 @@
 // A derivation as the student wrote it.
-import ./expr { Equation, Expr }
-import ./values { put_in_sides }
+import ./expr { Equation, Expr, whole_number }
+import ./values { put_in, put_in_sides }
 
 pub table Relation | sign: Str {
   differs          | "!="
@@ -13,13 +13,33 @@ pub data Assumption { left: Expr, relation: Relation, right: Expr, reason: Text?
 
 pub fn Assumption.text(self) -> Text { "{@left.text()} {@relation.sign} {@right.text()}" }
 
+// Says that an expression is above zero, or else just that it isn't zero.
+pub data Condition { expr: Expr, is_positive: Bool = false }
+
+pub fn Condition.assumption(self, row: Int) -> Assumption {
+  relation: Relation = if @is_positive { :above } else { :differs }
+  Assumption { left: @expr, relation, right: whole_number(0), reason: none, row }
+}
+
+pub fn Condition.at_values(self, values: [Expr]) -> Condition {
+  Condition { ..self, expr: put_in(values, @expr) }
+}
+
+pub fn conditions_text(conditions: [Condition]) -> Text {
+  conditions
+    .map(each => "{each.expr.text()} {if each.is_positive { ">" } else { "!=" }} 0")
+    .join(", ")
+}
+
 // The `for all` that follows an equation. An ordinary line's has no names.
-pub data Clause { names: List<Text> = [] }
+pub data Clause { names: List<Text> = [], conditions: List<Condition> = [], row: Int = 0 }
 
 pub fn Clause.is_general(self) -> Bool { not @names.is_empty() }
 
 fn Clause.text(self) -> Text {
-  if @is_general() { " for all {@names.join(", ")}" } else { "" }
+  if not @is_general() { return "" }
+  limits = if @conditions.is_empty() { "" } else { " where {conditions_text(@conditions)}" }
+  " for all {@names.join(", ")}{limits}"
 }
 
 // `at` is a position in the list of lines, and there's a value for each of that line's names.
@@ -38,6 +58,10 @@ pub fn Line.text(self) -> Text { "{@equation.text()}{@clause.text()}" }
 pub data Use { citation: Citation, equation: Equation, clause: Clause }
 
 pub fn Use.written_out(self) -> Equation { put_in_sides(@citation.values, @equation) }
+
+pub fn Use.conditions(self) -> List<Condition> {
+  @clause.conditions.map(condition => condition.at_values(@citation.values))
+}
 
 pub data Derivation { assumptions: List<Assumption>, lines: List<Line> }
   where every at, line in lines {

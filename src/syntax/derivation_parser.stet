@@ -1,7 +1,7 @@
 // Reads a derivation, which has an `assume` line or a numbered equation on each row.
 import scan { Scanner }
 import ./derivation {
-  Assumption, Citation, Clause, Derivation, Line, Mistake, Relation, Unreadable,
+  Assumption, Citation, Clause, Condition, Derivation, Line, Mistake, Relation, Unreadable,
 }
 import ./expr { Equation, Expr, page_variable }
 import ./expr_parser { digits, eat_name, letters, parse_equation, parse_expr }
@@ -46,9 +46,14 @@ fn parse_comparisons(edit input: Scanner, row: Int) -> List<Assumption> {
   }
 }
 
+fn parse_comparison_list(edit input: Scanner, row: Int) -> List<Assumption> {
+  var comparisons = parse_comparisons(edit input, row)
+  while input.eat_token(",") { comparisons.append(parse_comparisons(edit input, row)) }
+  comparisons
+}
+
 fn parse_assumptions(edit input: Scanner, row: Int) -> List<Assumption> {
-  var assumptions = parse_comparisons(edit input, row)
-  while input.eat_token(",") { assumptions.append(parse_comparisons(edit input, row)) }
+  assumptions = parse_comparison_list(edit input, row)
   if not input.eat_keyword("because", letters) {
     input.expect_end()
     return assumptions
@@ -68,13 +73,26 @@ fn parse_new_name(edit input: Scanner, earlier: [Text]) -> Text {
   name
 }
 
-fn parse_clause(edit input: Scanner) -> Clause {
+fn parse_conditions(edit input: Scanner, names: [Text], row: Int) -> List<Condition> {
+  if not input.eat_keyword("where", letters) { return [] }
+  _ = input.skip_to_token()
+  start = input.offset()
+  parse_comparison_list(edit input, row).map(each => {
+    if each.relation is :below or not (each.right is :number(number) and number.digits.is_zero()) {
+      fail input.error_at(start, "a condition has to be > 0 or != 0, and {each.text()} isn't")
+    }
+
+    Condition { expr: each.left.for_all(names), is_positive: each.relation is :above }
+  })
+}
+
+fn parse_clause(edit input: Scanner, row: Int) -> Clause {
   if not input.eat_keyword("for", letters) { return Clause {} }
   if not input.eat_keyword("all", letters) { fail input.error("expected all") }
 
   var names: List<Text> = [parse_new_name(edit input, [])]
   while input.eat_token(",") { names.push(parse_new_name(edit input, names)) }
-  Clause { names }
+  Clause { names, conditions: parse_conditions(edit input, names, row), row }
 }
 
 // Reads 3 or (3).
@@ -167,9 +185,9 @@ fn Parser.parse_justification(self, edit input: Scanner, own: [Text]) -> List<Ci
   }
 }
 
-fn Parser.parse_line(self, edit input: Scanner, label: Int) -> Line {
+fn Parser.parse_line(self, edit input: Scanner, label: Int, row: Int) -> Line {
   Equation { left, right } = parse_equation(edit input)
-  clause = parse_clause(edit input)
+  clause = parse_clause(edit input, row)
   cites = @parse_justification(edit input, clause.names)
   input.expect_end()
   equation = Equation { left: left.for_all(clause.names), right: right.for_all(clause.names) }
@@ -194,7 +212,7 @@ fn Parser.read_row(edit self, text: Str, row: Int) {
   if @labeled.has(label) { fail input.error_at(0, "there's already a line {label}") }
 
   // A line with a mistake still gets its label, so that citing it isn't a second mistake.
-  line = @parse_line(edit input, label) catch e {
+  line = @parse_line(edit input, label, row) catch e {
     @labeled[label] = Known { at: @lines.size, clause: none }
     fail e
   }

@@ -76,6 +76,14 @@ test "a clause names each thing once" {
   expect complaints("1. f(x) = y for all 2 given") == "1: expected a name"
 }
 
+test "a condition is > 0 or != 0" {
+  line = parse_derivation("1. y = a for all a, b where a, b > 0, a - b ≠ 0 given").lines[0]
+  expect line.text() == "y = a for all a, b where a > 0, b > 0, a - b != 0"
+  condition = each("a < 0", "0 < a", "a > 1", "a != b")
+  expect complaints("1. y = a for all a where a != 0, {condition} given")
+    == "1: a condition has to be > 0 or != 0, and {condition} isn't"
+}
+
 const general = "1. F(a, b) = y for all a, b given\n2. y = z given\n3. y = z by"
 
 test "a bracket gives each general name at most one value" {

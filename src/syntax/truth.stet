@@ -1,7 +1,7 @@
 // What written expressions mean, in the words that the claims use. None of this runs, and it calls
 // none of the program's code, so it's what a reader has to agree with to believe those claims.
 import /src/algebra/rational { Rational, whole }
-import ./derivation { Assumption, Use }
+import ./derivation { Assumption, Condition, Use }
 import ./expr { Addend, Equation, Expr, Factor }
 
 pub spec data Entry { name: Text, arguments: List<Rational>, value: Rational }
@@ -146,17 +146,38 @@ pub spec fn World.meets_all(self, assumptions: [Assumption]) -> Bool {
   every assumption in assumptions { @meets(assumption) }
 }
 
+pub spec fn World.fulfills(self, condition: Condition, counted: Exponents) -> Bool {
+  value = @value(condition.expr)
+  @defines(condition.expr, counted)
+    and if condition.is_positive { value.is_positive() } else { not value.is_zero() }
+}
+
+pub spec fn World.fulfills_all(self, conditions: [Condition], counted: Exponents) -> Bool {
+  every condition in conditions { @fulfills(condition, counted) }
+}
+
 // The world in which a cited line is read, if the citation gives its names these values.
 pub spec fn World.at_values(self, values: [Expr]) -> World {
   @choosing(values.map(value => @value(value)))
 }
 
-// Says that the cited lines give an equation, in this world, unless one of `nonzeros` is zero. It
+// Says that the cited lines give an equation, in this world, if it has what that `needs`. It
 // divides by nothing that's zero, and it's true, unless it cites nothing and so is a given.
-pub spec fn World.supports(self, equation: Equation, cited: [Equation], nonzeros: [Expr]) -> Bool {
-  if @satisfies_all(cited) and every nonzero in nonzeros { @is_nonzero(nonzero) } {
+pub spec fn World.supports(
+  self,
+  equation: Equation,
+  cited: [Equation],
+  needs: [Condition],
+) -> Bool {
+  if @satisfies_all(cited) and @fulfills_all(needs, :all) {
     @defines_sides(equation, :numeric) and (cited.is_empty() or @balances(equation))
   }
+}
+
+// Says that the citation's values divide by nothing that's zero, and meet the line's conditions.
+pub spec fn World.allows(self, use: Use) -> Bool {
+  @defines_each(use.citation.values, :numeric)
+    and @at_values(use.citation.values).fulfills_all(use.clause.conditions, :numeric)
 }
 
 // Says that the cited line is true at the citation's values.
@@ -165,10 +186,19 @@ pub spec fn World.bears_out(self, use: Use) -> Bool {
     and @at_values(use.citation.values).satisfies(use.equation)
 }
 
-// Says of cited lines with their values what `supports` does of equations.
-pub spec fn World.justifies(self, equation: Equation, cited: [Use], nonzeros: [Expr]) -> Bool {
-  if (every use in cited { @bears_out(use) })
-      and every nonzero in nonzeros { @is_nonzero(nonzero) } {
-    @defines_sides(equation, :numeric) and (cited.is_empty() or @balances(equation))
+// Says that each cited line is true at its values if they're allowed. Of any that aren't, it says
+// nothing.
+pub spec fn World.grants(self, cited: [Use]) -> Bool {
+  every use in cited {
+    if @allows(use) { @bears_out(use) }
+  }
+}
+
+// This is `supports` for cited lines that may be general. It adds that each use is allowed.
+pub spec fn World.justifies(self, equation: Equation, cited: [Use], needs: [Condition]) -> Bool {
+  if @grants(cited) and @fulfills_all(needs, :all) {
+    (every use in cited { @allows(use) })
+      and @defines_sides(equation, :numeric)
+      and (cited.is_empty() or @balances(equation))
   }
 }
