@@ -652,3 +652,41 @@ test "conditions that conflict stop the check, but not with what's assumed of th
     expect run_command("", input: input) == CommandResult { exit_code: 2, stderr: "{expected}\n" }
   })
 }
+
+test "an offer about a line's own names goes in its conditions" with scenarios {
+  input = """
+    assume x > 0
+    1. f(x) = 3*x given
+    2. f(x) = 3*x for all x by rearranging 1
+    3. g(x) = 1/x for all x given
+    4. g(2) = 0.5 by rearranging 3[x = 2]
+    5. g(x) = 1/x for all x where x != 0 given
+    6. x*g(x) = 1 by rearranging 5
+    7. x*g(x) = 1 for all x by rearranging 5
+    8. x*g(x) = 1 for all x where x > 0 by rearranging 5
+    """
+  expected = """
+    1. f(x) = 3*x
+       given
+    2. f(x) = 3*x for all x
+       UNPROVEN: it wasn't found to follow from line 1
+       the x in line 1 is one value, not every value
+    3. g(x) = 1/x for all x
+       NEEDS AN ASSUMPTION: x != 0
+       add to this line's conditions: x != 0
+    4. g(2) = 0.5
+       inherits the fault in line 3
+    5. g(x) = 1/x for all x where x != 0
+       given
+    6. x*g(x) = 1
+       valid, using x > 0
+    7. x*g(x) = 1 for all x
+       NEEDS AN ASSUMPTION: x != 0
+       add to this line's conditions: x != 0
+    8. x*g(x) = 1 for all x where x > 0
+       valid
+
+    The first step that fails is line 2. Also see lines 3 and 7.
+    """
+  expect_report(input, 1, expected)
+}

@@ -4,7 +4,7 @@ import ./review { Review }
 import ./checking/marks { Mark }
 import ./checking/step { Doubt }
 import ./slips/advice { Advice }
-import ./syntax/derivation { Assumption, Line, conditions_text }
+import ./syntax/derivation { Assumption, Condition, Line, conditions_text }
 
 // Returns "a", "a and b" or "a, b and c".
 fn listed(items: [Text]) -> Text {
@@ -107,6 +107,12 @@ fn advice_rows(advice: Advice, lines: [Line]) -> List<Text> {
   }
 }
 
+// Returns the assumptions that are offered for a line, or for its correction.
+fn offers_for(review: Review, at: Size) -> List<Condition> {
+  if review.findings[at] is :needs(needs) { return needs }
+  if review.advice[at] is some(:slip(slip)) { slip.needs } else { [] }
+}
+
 fn summary_text(review: Review) -> Text {
   claim (result == "Every step is valid.") == every mark in review.marks { mark.is_trusted() }
   claim if review.marks.find_where(mark => not mark.is_trusted()) is some(at) {
@@ -136,6 +142,11 @@ fn entry_text(review: Review, at: Size) -> Text {
   var text = "{line.label}. {line.text()}\n{indent(line)}{verdict_text(review, at)}\n"
   if review.advice[at] is some(advice) {
     for row in advice_rows(advice, review.derivation.lines) { text.add("{indent(line)}{row}\n") }
+  }
+
+  own = offers_for(review, at).filter(offer => offer.has_own_names())
+  if not own.is_empty() {
+    text.add("{indent(line)}add to this line's conditions: {conditions_text(own)}\n")
   }
 
   text

@@ -1,8 +1,9 @@
 // Judges a line that may be general, or use general lines, as a step between written-out equations.
-import /src/syntax/derivation { Clause, Unreadable, Use }
+import /src/syntax/derivation { Clause, Condition, Unreadable, Use }
 import /src/syntax/expr { Equation, Expr }
 import /src/syntax/truth { World }
 import ./knowledge { Knowledge }
+import ./offers { are_ambiguous, doubt_about, merged }
 import ./reasons { Reason, Reasons }
 import ./reduction { DividesByZero, Symbols }
 import ./step { Finding, Judgment, judge, judge_condition, judge_value }
@@ -12,6 +13,8 @@ import ./step { Finding, Judgment, judge, judge_condition, judge_value }
 pub data Grounds { clause: Clause, cited: List<Use>, divisions: List<Expr> }
 
 pub fn Grounds.written_out(self) -> List<Equation> { @cited.map(use => use.written_out()) }
+
+fn Grounds.has_general_use(self) -> Bool { @cited.any(use => use.clause.is_general()) }
 
 // Returns the page's reasons, with the line's conditions among them.
 pub fn Grounds.reasons_from(self, page: Reasons) -> Reasons {
@@ -64,7 +67,7 @@ fn judge_conditions(knowledge: Knowledge, reasons: [Reason], use: Use) -> Findin
 // Judges whether the general lines may be used at their values. None of them can be a reason for
 // that, since each is only known to be true once it's settled.
 fn judge_uses(reasons: Reasons, grounds: Grounds, equation: Equation) -> Finding {
-  if not grounds.cited.any(use => use.clause.is_general()) { return :sound([]) }
+  if not grounds.has_general_use() { return :sound([]) }
 
   ordinary = grounds.cited.filter(use => not use.clause.is_general()).map(use => use.written_out())
   values = grounds.cited.flat_map(use => use.citation.values)
@@ -94,16 +97,86 @@ fn judge_step(reasons: Reasons, grounds: Grounds, equation: Equation) -> Judgmen
   uses = judge_uses(reasons, grounds, equation)
   if uses is :doubtful(_) | :unusable_citations { return Judgment { finding: uses } }
   step = judge(reasons, grounds.written_out(), equation, grounds.divisions)
+
+  // What else the step needs, and whether it follows, may change once the uses have what they need.
+  if uses is :needs(_) and step.finding is not :unusable_citations {
+    return Judgment { finding: uses }
+  }
+
   Judgment { ..step, finding: both(uses, step.finding) }
 }
 
-pub fn judge_line(reasons: Reasons, grounds: Grounds, equation: Equation) -> Judgment {
+// Judges the line as it would be if the offers were taken. If the page would then be refused, this
+// returns none.
+fn judge_assuming(
+  page: Reasons,
+  grounds: Grounds,
+  offers: [Condition],
+  equation: Equation,
+) -> Judgment? {
+  claim if result is some(judgment) {
+    every world: World {
+      if page.hold_in(world)
+          and world.fulfills_all(grounds.clause.conditions, :all)
+          and world.fulfills_all(offers, :all) {
+        is_right_in(judgment, world, grounds.cited, equation)
+      }
+    }
+  }
+
+  conditions = grounds.clause.conditions + offers
+  if conditions.is_empty() { return judge_step(page, grounds, equation) }
+  reasons = page.assuming(conditions, grounds.clause.row) catch Unreadable(_) { return none }
+  judge_step(reasons, grounds, equation)
+}
+
+// Returns the first offer that can't be taken along with those before it. The last one can't.
+fn first_conflict(
+  page: Reasons,
+  grounds: Grounds,
+  offers: [Condition],
+  equation: Equation,
+) -> Condition {
+  for count in 1..offers.size {
+    finding = judge_assuming(page, grounds, offers[..count], equation)?.finding
+    if finding is none | some(:unusable_citations) { return offers[count - 1] }
+  }
+
+  offers[offers.size - 1]
+}
+
+// An offer of z > 0 may settle more of the step, or make a new division, or conflict with what's
+// known. So offers for a use are only made once the line has been found sound with all of them.
+pub fn judge_line(page: Reasons, grounds: Grounds, equation: Equation) -> Judgment {
   claim every world: World {
-    if reasons.hold_in(world) and world.fulfills_all(grounds.clause.conditions, :all) {
+    if page.hold_in(world) and world.fulfills_all(grounds.clause.conditions, :all) {
       is_right_in(result, world, grounds.cited, equation)
     }
   }
 
-  if grounds.clause.conditions.is_empty() { return judge_step(reasons, grounds, equation) }
-  judge_step(grounds.reasons_from(reasons), grounds, equation)
+  var judgment = judge_assuming(page, grounds, [], equation)
+    else panic("conflicting conditions have been refused")
+  if judgment.finding is not :needs(_) { return judgment }
+
+  var offers = List<Condition>()
+  while judgment.finding is :needs(more) {
+    larger = merged(offers, more)
+    if larger == offers or are_ambiguous(offers + copy more, grounds.clause) {
+      return Judgment { ..judgment, finding: :doubtful(:does_not_follow) }
+    }
+
+    if not grounds.has_general_use() { return judgment }
+    offers = larger
+    judgment = judge_assuming(page, grounds, offers, equation)
+      else Judgment { finding: :unusable_citations }
+  }
+
+  finding: Finding = match judgment.finding {
+    :doubtful(doubt) => :doubtful(doubt)
+    :unusable_citations =>
+      :doubtful(doubt_about(first_conflict(page, grounds, offers, equation), grounds.cited))
+    :sound(_) | :needs(_) => :needs(offers)
+  }
+
+  Judgment { ..judgment, finding }
 }

@@ -25,6 +25,11 @@ pub fn Condition.at_values(self, values: [Expr]) -> Condition {
   Condition { ..self, expr: put_in(values, @expr) }
 }
 
+// One that has its line's own names can't be an assumption of the page.
+pub fn Condition.has_own_names(self) -> Bool {
+  @expr.nodes().any(node => node is :name(variable) and variable.position is not none)
+}
+
 pub fn conditions_text(conditions: [Condition]) -> Text {
   conditions
     .map(each => "{each.expr.text()} {if each.is_positive { ">" } else { "!=" }} 0")
