@@ -20,7 +20,7 @@ pub proof fn trusted_lines_follow(review: Review, at: Size, world: World) {
 
   // Nor does it by a power whose exponent was found to be negative.
   claim if review.marks[at] is :valid | :given {
-    world.defines_sides(equation, :numeric_or_in(review.divisions[at]))
+    world.defines_sides(equation, :numeric_or_in(review.powers[at].divisions))
   }
 }
 

@@ -3,13 +3,13 @@ part promises
 
 import runtime
 import tasks
+import ./checking/knowledge { Powers }
 import ./checking/line { Grounds, is_right_in, judge_line }
 import ./checking/marks { Mark, are_right_marks, mark_lines, rests_on }
 import ./checking/reasons { Reasons }
 import ./checking/step { Finding, Judgment }
 import ./slips/advice { Advice, advise }
-import ./syntax/derivation { Clause, Derivation, Line, Mistake, Unreadable }
-import ./syntax/expr { Expr }
+import ./syntax/derivation { Citation, Clause, Derivation, Line, Mistake, Unreadable }
 import ./syntax/truth { World }
 import ./syntax/values { put_in }
 
@@ -17,15 +17,15 @@ import ./syntax/values { put_in }
 pub type Review {
   pub readonly derivation: Derivation,
   pub readonly findings: List<Finding>,
-  pub readonly divisions: List<List<Expr>>,  // as in a Judgment
+  pub readonly powers: List<Powers>,  // as in a Judgment
   pub readonly marks: List<Mark>,
   pub readonly advice: List<Advice?>,
 }
   claim @marks.size == @derivation.lines.size and @advice.size == @marks.size
   claim are_right_marks(@marks, @derivation.lines, @findings)
-  claim @findings.size == @marks.size and @divisions.size == @marks.size
+  claim @findings.size == @marks.size and @powers.size == @marks.size
   claim every at in 0..@marks.size {
-    is_right_about(@derivation, at, @findings[at], @divisions[at], @advice[at])
+    is_right_about(@derivation, at, @findings[at], @powers[at], @advice[at])
   }
 
 // Says that a line's finding, and any correction, are right wherever the assumptions and its
@@ -34,7 +34,7 @@ spec fn is_right_about(
   derivation: Derivation,
   at: Int,
   finding: Finding,
-  divisions: List<Expr>,
+  powers: Powers,
   advice: Advice?,
 ) -> Bool {
   line = derivation.lines.get(at) else return false
@@ -42,7 +42,7 @@ spec fn is_right_about(
   every world: World {
     if world.meets_all(derivation.assumptions)
         and world.fulfills_all(line.clause.conditions, :all) {
-      is_right_in(Judgment { finding, divisions }, world, cited, line.equation)
+      is_right_in(Judgment { finding, powers }, world, cited, line.equation)
         and if advice is some(:slip(slip)) { slip.is_right_in(world, cited) }
     }
   }
@@ -85,6 +85,17 @@ fn refuse_conflicts(reasons: Reasons, lines: [Line], time_limit: Duration) {
   if not mistakes.is_empty() { fail Unreadable { mistakes } }
 }
 
+// Returns the powers of the cited lines, with the values put in.
+fn cited_powers(cites: [Citation], earlier: [Powers]) -> Powers {
+  var powers = Powers {}
+  for cited in cites {
+    powers.divisions.append(earlier[cited.at].divisions.map(each => put_in(cited.values, each)))
+    powers.undecided.append(earlier[cited.at].undecided.map(each => put_in(cited.values, each)))
+  }
+
+  powers
+}
+
 // `time_limit` is for each line's check, and again for its advice. This fails with TooCostly only
 // if the assumptions are.
 pub fn review(take derivation: Derivation, time_limit: Duration) -> Review {
@@ -93,19 +104,17 @@ pub fn review(take derivation: Derivation, time_limit: Duration) -> Review {
   reasons = within_limits(time_limit, () => Reasons(derivation.assumptions))
   refuse_conflicts(reasons, derivation.lines, time_limit)
 
-  var findings = List<Finding>(), divisions = List<List<Expr>>(), advice = List<Advice?>()
+  var findings = List<Finding>(), powers = List<Powers>(), advice = List<Advice?>()
   for at, line in derivation.lines {
-    invariant findings.size == at and divisions.size == at and advice.size == at
+    invariant findings.size == at and powers.size == at and advice.size == at
     invariant every done in 0..at {
-      is_right_about(derivation, done, findings[done], divisions[done], advice[done])
+      is_right_about(derivation, done, findings[done], powers[done], advice[done])
     }
 
     grounds = Grounds {
       clause: line.clause,
       cited: derivation.cited_by(at),
-      divisions: line.cites.flat_map(
-        cited => divisions[cited.at].map(power => put_in(cited.values, power))
-      ),
+      powers: cited_powers(line.cites, powers),
     }
 
     judgment = within_limits(
@@ -125,9 +134,9 @@ pub fn review(take derivation: Derivation, time_limit: Duration) -> Review {
       }
     )
     findings.push(finding)
-    divisions.push(judgment.divisions)
+    powers.push(judgment.powers)
   }
 
   marks = mark_lines(derivation, findings)
-  Review { derivation, findings, divisions, marks, advice }
+  Review { derivation, findings, powers, marks, advice }
 }

@@ -28,6 +28,28 @@ pub fn judge_value(knowledge: Knowledge, value: Expr) -> Finding {
   step.finding()
 }
 
+// A general line needs no reason for the base of x^n, so a use that makes n negative does. What
+// the base and the exponent divide by is the line's own affair.
+pub fn judge_power(take knowledge: Knowledge, power: Expr) -> Finding {
+  claim result is not :unusable_citations | :doubtful(:impossible_given)
+
+  :power(base, exponent) = power else panic("it's a power")
+  (bottom, top) = (
+    knowledge.reduce(base).value,
+    knowledge.reduce(exponent).value,
+  ) catch DividesByZero(_) {
+    return :sound([])
+  }
+
+  if not knowledge.is_negative_by_signs(top) { return :sound([]) }
+  var step = Step { grounds: knowledge, knowledge }
+  step.take_on([Divisor { poly: bottom.numerator }]) catch DividesByZero(e) {
+    return :doubtful(:divides_by_zero(e.divisor))
+  }
+
+  step.finding()
+}
+
 // Returns none if the condition is shown to be false.
 fn Step.judge_positive(
   edit self,

@@ -10,10 +10,14 @@ import /src/syntax/truth { World }
 import ./reasons { Reason }
 import ./reduction { Divisor, Meaning, Reduced, Symbols, are_safe, power_function }
 
+// A line's powers whose exponents aren't numbers: those that its step found to be divisions, and
+// those for which it needed no reason.
+pub data Powers { divisions: List<Expr> = [], undecided: List<Expr> = [] }
+
 pub type Knowledge {
   pub readonly symbols: Symbols,
   pub readonly facts: Facts = Facts {},
-  // These are the bases of the cited powers that signs alone don't make divisions.
+  // These are the bases of the cited powers that signs alone didn't make divisions.
   pub readonly cited_bases: List<Divisor> = [],
   sources: Map<Poly, List<Size>> = Map(),  // the assumptions that each fact rests on, if any
 }
@@ -88,7 +92,7 @@ fn Knowledge.add_reason(edit self, reason: Reason) {
   }
 }
 
-fn Knowledge.is_negative_by_signs(self, ratio: Ratio) -> Bool {
+pub fn Knowledge.is_negative_by_signs(self, ratio: Ratio) -> Bool {
   claim if result {
     every point: Point {
       if @facts.hold_at(point) { ratio.at(point).is_negative() }
@@ -104,7 +108,7 @@ spec fn Knowledge.is_sound_at(self, point: Point) -> Bool {
   @facts.hold_at(point) and are_safe(@cited_bases, :all, point)
 }
 
-fn Knowledge.add_line(edit self, line: Reduced) {
+fn Knowledge.add_line(edit self, line: Reduced, undecided: [Expr]) {
   claim identical(@symbols, old @symbols)
   claim every point: Point {
     if (old self).is_sound_at(point) and line.is_zero_at(point) { @is_sound_at(point) }
@@ -112,7 +116,8 @@ fn Knowledge.add_line(edit self, line: Reduced) {
 
   @add_zero(line.value.numerator)
   for divisor in line.divisors {
-    if divisor.power is some(power) and not @is_negative_by_signs(power.exponent) {
+    if divisor.power is some(power)
+        and (undecided.has(power.written) or not @is_negative_by_signs(power.exponent)) {
       @cited_bases.push(divisor)
     } else {
       @add_nonzeros(divisor.factors())
@@ -141,13 +146,12 @@ spec fn are_true_in(world: World, reasons: [Reason], cited: [Equation]) -> Bool 
 
 // A cited line is taken to be true, so what it divides by isn't zero. If it lacked a reason for
 // that, the fault is its own. But a line wasn't asked for a reason if its exponent is only now
-// found to be negative. `divisions` has the powers that were divisions in the cited lines' own
-// steps.
+// found to be negative. `powers` are those of the cited lines' own steps.
 pub fn Knowledge.new(
   take symbols: Symbols,
   reasons: [Reason],
   cited: [Equation],
-  divisions: [Expr] = [],
+  powers: Powers = Powers {},
 ) -> Knowledge {
   claim every world: World {
     if are_true_in(world, reasons, cited) {
@@ -167,11 +171,11 @@ pub fn Knowledge.new(
       }
     }
 
-    knowledge.add_line(line)
+    knowledge.add_line(line, powers.undecided)
   }
 
   knowledge.equate_calls()
-  knowledge.trust_divisions(divisions)
+  knowledge.trust_divisions(powers.divisions)
   knowledge
 }
 

@@ -2,15 +2,15 @@
 import /src/syntax/derivation { Clause, Condition, Unreadable, Use }
 import /src/syntax/expr { Equation, Expr }
 import /src/syntax/truth { World }
-import ./knowledge { Knowledge }
+import ./knowledge { Knowledge, Powers }
 import ./offers { are_ambiguous, doubt_about, merged }
 import ./reasons { Reason, Reasons }
 import ./reduction { DividesByZero, Symbols }
-import ./step { Finding, Judgment, judge, judge_condition, judge_value }
+import ./step { Finding, Judgment, judge, judge_condition, judge_power, judge_value }
 
-// What a line may rely on besides the assumptions. `divisions` has those of the cited lines'
+// What a line may rely on besides the assumptions. `powers` has those of the cited lines'
 // judgments, with the values put in.
-pub data Grounds { clause: Clause, cited: List<Use>, divisions: List<Expr> }
+pub data Grounds { clause: Clause, cited: List<Use>, powers: Powers }
 
 pub fn Grounds.written_out(self) -> List<Equation> { @cited.map(use => use.written_out()) }
 
@@ -33,7 +33,7 @@ pub spec fn is_right_in(
   match judgment.finding {
     :sound(_) => world.justifies(equation, cited, [])
       and if world.grants(cited) {
-        world.defines_sides(equation, :numeric_or_in(judgment.divisions))
+        world.defines_sides(equation, :numeric_or_in(judgment.powers.divisions))
       }
     :needs(needs) => needs.size > 0 and world.justifies(equation, cited, needs)
     :unusable_citations => not every use in cited { world.bears_out(use) }
@@ -71,10 +71,12 @@ fn judge_uses(reasons: Reasons, grounds: Grounds, equation: Equation) -> Finding
 
   ordinary = grounds.cited.filter(use => not use.clause.is_general()).map(use => use.written_out())
   values = grounds.cited.flat_map(use => use.citation.values)
-  demanded = values + grounds.cited.flat_map(use => use.conditions().map(each => each.expr))
+  demanded = values
+    + grounds.powers.undecided
+    + grounds.cited.flat_map(use => use.conditions().map(each => each.expr))
   relevant = reasons.about(ordinary + demanded.map(expr => Equation { left: expr, right: expr }))
   symbols = Symbols.ordered_like(equation)
-  knowledge = Knowledge(symbols, relevant, ordinary, grounds.divisions) catch DividesByZero(_) {
+  knowledge = Knowledge(symbols, relevant, ordinary, grounds.powers) catch DividesByZero(_) {
     return :unusable_citations
   }
 
@@ -84,6 +86,10 @@ fn judge_uses(reasons: Reasons, grounds: Grounds, equation: Equation) -> Finding
   for value in values { finding = both(finding, judge_value(knowledge, value)) }
   for use in grounds.cited {
     finding = both(finding, judge_conditions(knowledge, relevant, use))
+  }
+
+  for power in grounds.powers.undecided {
+    finding = both(finding, judge_power(copy knowledge, power))
   }
 
   finding
@@ -96,7 +102,7 @@ fn judge_step(reasons: Reasons, grounds: Grounds, equation: Equation) -> Judgmen
 
   uses = judge_uses(reasons, grounds, equation)
   if uses is :doubtful(_) | :unusable_citations { return Judgment { finding: uses } }
-  step = judge(reasons, grounds.written_out(), equation, grounds.divisions)
+  step = judge(reasons, grounds.written_out(), equation, grounds.powers)
 
   // What else the step needs, and whether it follows, may change once the uses have what they need.
   if uses is :needs(_) and step.finding is not :unusable_citations {

@@ -82,3 +82,38 @@ test "no offer is made that couldn't tell the line's x from the page's" {
   expect said("1. x*p = x*q given; 2. p + x = q + x for all x by rearranging 1")
     == "NEEDS AN ASSUMPTION: x != 0"
 }
+
+test "a use that makes an exponent negative needs a reason for the base" {
+  rules =
+    "assume m, r > 0; 1. f(x, n) = x^n for all x, n given; 2. g(x, n) = x^n for all x, n given"
+  exponent = each("-1", "-1/2", "-m", "t - (t + 2)")
+  for (base, verdict) in [
+    ("y", "NEEDS AN ASSUMPTION: y != 0"),
+    ("r", "valid, using r > 0"),
+    ("0", "UNPROVEN: it divides by 0, which is zero here"),
+  ] {
+    (call, values) = ("({base}, {exponent})", "[x = {base}, n = {exponent}]")
+    expect said("{rules}; 3. f{call} = g{call} by combining 1{values}, 2{values}") == verdict
+  }
+
+  expect said("{rules}; 3. f(y, m) = y^m by rearranging 1[x = y, n = m]") == "valid"
+}
+
+test "a division that the general line lacked a reason for is its own fault" {
+  rule = "assume n > 0; 1. f(x) = {each("1/x", "x^(-n)", "(1/x)^k")} for all x, k given"
+  expect said("{rule}; 2. 0*f(y) = 0 by rearranging 1[x = y, k = -1]")
+    == "inherits the fault in line 1"
+  expect said("{rule}; 2. f(0) = 0 by rearranging 1[x = 0, k = -1]")
+    == "inherits the fault in line 1, and can't be checked until that's mended"
+}
+
+test "a condition that makes a cited exponent negative doesn't make that line a reason" {
+  expect said("1. y = x^(-n) given; 2. t*y/x = t*x^(-n)/x for all t where n > 0 by rearranging 1")
+    == "NEEDS AN ASSUMPTION: x != 0"
+}
+
+test "a base is offered too if an offered condition makes its exponent negative" {
+  rule = "1. f(a, b) = 1 for all a, b where a > 0 given"
+  expect said("{rule}; 2. f(n, x^(-n)) = 1 by rearranging 1[a = n, b = x^(-n)]")
+    == "NEEDS AN ASSUMPTION: n > 0, x != 0"
+}

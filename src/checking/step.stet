@@ -7,7 +7,7 @@ import /src/syntax/derivation { Condition }
 import /src/syntax/expr { Equation, Expr }
 import /src/syntax/truth { Exponents, World }
 import ./canceling { canceled_factors }
-import ./knowledge { Knowledge }
+import ./knowledge { Knowledge, Powers }
 import ./reasons { Reason, Reasons }
 import ./reduction { DividesByZero, Divisor, Symbols, are_safe }
 
@@ -35,8 +35,7 @@ pub spec fn Finding.is_right_in(self, world: World, cited: [Equation], equation:
   }
 }
 
-// `divisions` has the line's powers whose exponents aren't numbers, but were found to be negative.
-pub data Judgment { finding: Finding, divisions: List<Expr> = [] }
+pub data Judgment { finding: Finding, powers: Powers = Powers {} }
 
 pub spec fn Judgment.is_right_in(
   self,
@@ -46,7 +45,7 @@ pub spec fn Judgment.is_right_in(
 ) -> Bool {
   @finding.is_right_in(world, cited, equation)
     and if @finding is :sound(_) and world.satisfies_all(cited) {
-      world.defines_sides(equation, :numeric_or_in(@divisions))
+      world.defines_sides(equation, :numeric_or_in(@powers.divisions))
     }
 }
 
@@ -195,13 +194,16 @@ fn powers_of(divisors: [Divisor]) -> List<Expr> {
   divisors.filter_map(divisor => divisor.power?.written)
 }
 
-fn Step.divisions(self) -> List<Expr> {
+fn Step.powers(self) -> Powers {
   claim every divisor in @pending {
-    if divisor.power is some(power) { not result.has(power.written) }
+    if divisor.power is some(power) { not result.divisions.has(power.written) }
   }
 
-  undecided = powers_of(@pending)
-  powers_of(@divisors).filter(power => not undecided.has(power))
+  (own, pending) = (powers_of(@divisors), powers_of(@pending))
+  Powers {
+    divisions: own.filter(power => not pending.has(power)),
+    undecided: own.filter(power => pending.has(power)),
+  }
 }
 
 // Makes the divisors of what has just been reduced the step's own, and divides by them.
@@ -350,12 +352,12 @@ fn Step.judge_derived(edit self, equation: Equation) -> Finding {
   }
 }
 
-// `cited_divisions` has the divisions of the cited lines' judgments.
+// `cited_powers` has the powers of the cited lines' judgments.
 pub fn judge(
   reasons: Reasons,
   cited: [Equation],
   equation: Equation,
-  cited_divisions: [Expr] = [],
+  cited_powers: Powers = Powers {},
 ) -> Judgment {
   claim every world: World {
     if reasons.hold_in(world) { result.is_right_in(world, cited, equation) }
@@ -363,7 +365,7 @@ pub fn judge(
 
   relevant = reasons.about(cited + [equation])
   symbols = Symbols.ordered_like(equation)
-  knowledge = Knowledge(symbols, relevant, cited, cited_divisions) catch DividesByZero(_) {
+  knowledge = Knowledge(symbols, relevant, cited, cited_powers) catch DividesByZero(_) {
     return Judgment { finding: :unusable_citations }
   }
 
@@ -379,8 +381,10 @@ pub fn judge(
   } else {
     step.judge_derived(equation)
   }) catch DividesByZero(e) {
-    :doubtful(:divides_by_zero(e.divisor))
+    // Some that are still pending may be divisions too.
+    powers = Powers { divisions: step.powers().divisions }
+    return Judgment { finding: :doubtful(:divides_by_zero(e.divisor)), powers }
   }
 
-  Judgment { finding, divisions: step.divisions() }
+  Judgment { finding, powers: step.powers() }
 }

@@ -1,5 +1,5 @@
 // Explains why a step failed. Advice never changes a mark.
-import /src/checking/knowledge { Knowledge }
+import /src/checking/knowledge { Knowledge, Powers }
 import /src/checking/line { Grounds, judge_line }
 import /src/checking/reasons { Reasons }
 import /src/checking/reduction { DividesByZero, Symbols }
@@ -61,7 +61,7 @@ fn find_slip(reasons: Reasons, grounds: Grounds, equation: Equation) -> Slip? {
   }
 
   // A correction has to have its own reason for the base of a cited power.
-  strict = Grounds { ..grounds, divisions: [] }
+  strict = Grounds { ..grounds, powers: Powers { undecided: grounds.powers.undecided } }
   vocabulary = Vocabulary.of(cited)
   var sample = Sample.satisfying(knowledge, cited)
   for kind in SlipKind.all {

@@ -6,7 +6,7 @@ fn slip_in(equations: Str) -> Text {
   var cited = equations.split(';').map(text => equation_of(text))
   last = cited.pop() else panic("there's an equation")
   uses = cited.map(equation => Use { citation: Citation { at: 0 }, equation, clause: Clause {} })
-  grounds = Grounds { clause: Clause {}, cited: uses, divisions: [] }
+  grounds = Grounds { clause: Clause {}, cited: uses, powers: Powers {} }
   slip = find_slip(Reasons([]), grounds, last) else return "none"
   "{slip.description}: {slip.mended.text()}"
 }
