@@ -690,3 +690,23 @@ test "an offer about a line's own names goes in its conditions" with scenarios {
     """
   expect_report(input, 1, expected)
 }
+
+test "a general line that was cited with no value is pointed out" with scenarios {
+  input = """
+    1. T(x) = C1*x + C2 for all x given
+    2. T(0) = T1 given
+    3. C2 = T1 by substituting 2 into 1
+    """
+  expected = """
+    1. T(x) = C1*x + C2 for all x
+       given
+    2. T(0) = T1
+       given
+    3. C2 = T1
+       UNPROVEN: it wasn't found to follow from lines 1 and 2
+       line 1 holds for all x: give it a value, as in 1[x = 0]
+
+    The first step that fails is line 3.
+    """
+  expect_report(input, 1, expected)
+}

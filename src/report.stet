@@ -95,6 +95,10 @@ fn advice_rows(advice: Advice, lines: [Line]) -> List<Text> {
       proviso = if slip.needs.is_empty() { "" } else { ", assuming {conditions_text(slip.needs)}" }
       ["likely slip: {slip.description}", "this would follow: {slip.mended.text()}{proviso}"]
     }
+    :no_value(name, at) => {
+      label = lines[at].label
+      ["line {label} holds for all {name}: give it a value, as in {label}[{name} = 0]"]
+    }
     :opaque(calls) => [
       "nothing is known about {listed(calls.map(call => call.text()))}",
       "if the step uses a rule about a function, write that rule as a given and cite it",

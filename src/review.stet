@@ -128,7 +128,7 @@ pub fn review(take derivation: Derivation, time_limit: Duration) -> Review {
     advice.push(
       within_limits(
         time_limit,
-        () => advise(derivation, reasons, at, grounds, finding),
+        () => advise(derivation, reasons, at, grounds, finding, findings),
       ) catch TooCostly(_) {
         some(:unfinished)
       }

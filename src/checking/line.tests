@@ -117,3 +117,23 @@ test "a base is offered too if an offered condition makes its exponent negative"
   expect said("{rule}; 2. f(n, x^(-n)) = 1 by rearranging 1[a = n, b = x^(-n)]")
     == "NEEDS AN ASSUMPTION: n > 0, x != 0"
 }
+
+test "a step that doesn't follow gets the first advice that applies" {
+  start = "1. F(a, b) = a - b + c for all a, b given; 2. G(s) = x for all s given; 3."
+  expect said("{start} F(x, c) = x + c for all x, c by combining 1[a = x, b = c], 2")
+    .ends_with("; the c in line 1 is one value, not every value")
+  expect said("{start} F(a, b) = a + b + c by rearranging 1")
+    .ends_with("; likely slip: a flipped sign on b; this would follow: F(a, b) = a - b + c")
+  expect said("{start} F(7, 8) = G(9) by combining 1[a = 7], 2")
+    .ends_with("lines 1 and 2; line 1 holds for all b: give it a value, as in 1[b = 0]")
+  expect said("{start} F(7, 8) = t^9 for all t by rearranging 1[a = 7]")
+    .contains("; nothing is known about F(7, b) and F(7, 8); ")
+}
+
+test "a general given makes a divisor zero only at values that it was rightly used at" {
+  steps = "2. f(z)*p = f(z)*q by rearranging 1[x = z]; 3. p = q by rearranging 2"
+  needs = "NEEDS AN ASSUMPTION: f(z) != 0"
+  expect said("1. f(x) = 0 for all x given; {steps}")
+    == "{needs}; but the givens make f(z) zero, so this step divides by zero"
+  expect said("1. f(x) = 0 for all x where x > 0 given; {steps}") == needs
+}

@@ -13,10 +13,11 @@ import ./sample { Sample }
 pub type Advice =
   | one_value(name: Text, line: Size)  // The step is for all of a name that this line fixes.
   | slip(Slip)
-  | opaque(List<Expr>)    // The step may rest on a rule about these calls.
-  | read_as_call(Text)    // This variable is also called, as in k(T1 - T2).
-  | zero_by_givens(Expr)  // The step needs this not to be zero, but it is.
-  | unfinished            // The search for advice ran out of time or memory.
+  | no_value(name: Text, line: Size)  // The step left this general name without a value.
+  | opaque(List<Expr>)                // The step may rest on a rule about these calls.
+  | read_as_call(Text)                // This variable is also called, as in k(T1 - T2).
+  | zero_by_givens(Expr)              // The step needs this not to be zero, but it is.
+  | unfinished                        // The search for advice ran out of time or memory.
 
 // `mended` follows from the cited lines, as long as it has what it `needs`.
 pub data Slip { description: Text, mended: Equation, needs: List<Condition> }
@@ -91,10 +92,17 @@ fn find_one_value(grounds: Grounds) -> Advice? {
   none
 }
 
+fn find_no_value(grounds: Grounds) -> Advice? {
+  if grounds.clause.is_general() { return none }
+  citation = (try grounds.cited.first_where(use => not use.citation.left_open.is_empty())).citation
+  :no_value(citation.left_open[0], citation.at)
+}
+
 fn explain_gap(reasons: Reasons, grounds: Grounds, equation: Equation) -> Advice? {
   // This has to come first, or a correction could have both the line's x and the page's.
   if find_one_value(grounds) is some(advice) { return advice }
   if find_slip(reasons, grounds, equation) is some(slip) { return :slip(slip) }
+  if find_no_value(grounds) is some(advice) { return advice }
 
   var symbols = Symbols()
   for each in grounds.written_out() + [equation] {
@@ -131,13 +139,15 @@ fn find_zero_by_givens(reasons: Reasons, givens: [Equation], nonzeros: [Expr]) -
   none
 }
 
-// `grounds` and `finding` are those of the line at this position.
+// `grounds` and `finding` are those of the line at this position, and `earlier` has the findings
+// of the lines above it.
 pub fn advise(
   derivation: Derivation,
   reasons: Reasons,
   at: Size,
   grounds: Grounds,
   finding: Finding,
+  earlier: [Finding],
 ) -> Advice? {
   require at < derivation.lines.size
   claim if result is some(:slip(slip)) {
@@ -150,11 +160,10 @@ pub fn advise(
     :doubtful(:does_not_follow) => { explain_gap(reasons, grounds, derivation.lines[at].equation) }
     :needs(needs) => {
       nonzeros = needs.filter(each => not each.is_positive).map(each => each.expr)
+      givens = derivation.givens_behind(at, line => earlier.get(line) is some(:sound(_)))
 
       // A given that divides by zero has its own mark, and says nothing about these divisors.
-      find_zero_by_givens(reasons, derivation.givens_behind(at), nonzeros) catch DividesByZero(_) {
-        none
-      }
+      find_zero_by_givens(reasons, givens, nonzeros) catch DividesByZero(_) { none }
     }
     :sound(_) | :doubtful(_) | :unusable_citations => none
   }

@@ -95,8 +95,9 @@ pub fn Derivation.cited_by(self, at: Size) -> List<Use> {
   @lines[at].cites.map(citation => @use(citation))
 }
 
-// Returns the ordinary givens that a line rests on, through any number of citations.
-pub fn Derivation.givens_behind(self, at: Size) -> List<Equation> {
+// Returns the givens that a line rests on, through any number of citations. A general one is only
+// known to hold at the values that a sound ordinary line gave it.
+pub fn Derivation.givens_behind(self, at: Size, is_sound: fn(Int) -> Bool) -> List<Equation> {
   var reached = Set.of([at]), givens = List<Equation>()
   for later in reverse 0..=at {
     if not reached.has(later) { continue }
@@ -105,7 +106,14 @@ pub fn Derivation.givens_behind(self, at: Size) -> List<Equation> {
       givens.push(line.equation)
     }
 
-    for cited in line.cites { reached.add(cited.at) }
+    for citation in line.cites {
+      reached.add(citation.at)
+      cited = @lines[citation.at]
+      is_general_given = cited.cites.is_empty() and cited.clause.is_general()
+      if is_general_given and not line.clause.is_general() and is_sound(later) {
+        givens.push(@use(citation).written_out())
+      }
+    }
   }
 
   givens
