@@ -17,13 +17,11 @@ fn name_lines(positions: [Size], lines: [Line]) -> Text {
   "{if labels.size == 1 { "line" } else { "lines" }} {listed(labels)}"
 }
 
-// Assumptions that were recorded with the same reason share one mention of it. The line's own
-// conditions come after the page's assumptions, and aren't mentioned.
+// Assumptions that were recorded with the same reason share one mention of it.
 fn using_text(uses: [Size], assumptions: [Assumption]) -> Text {
-  used = uses.filter(at => at < assumptions.size).map(at => assumptions[at])
-  if used.is_empty() { return "" }
+  if uses.is_empty() { return "" }
 
-  groups = used.chunks_by(each => each.reason).map(group => {
+  groups = uses.map(at => assumptions[at]).chunks_by(each => each.reason).map(group => {
     facts = group.map(each => each.text()).join(", ")
     if group[0].reason is some(reason) {
       "{facts} ({printf.replace_control_chars(reason)})"

@@ -77,7 +77,7 @@ fn refuse_conflicts(reasons: Reasons, lines: [Line], time_limit: Duration) {
   for line in lines {
     Clause { conditions, row, .. } = line.clause
     if conditions.is_empty() { continue }
-    _ = within_limits(time_limit, () => reasons.assuming(conditions, row)) catch e {
+    _ = within_limits(time_limit, () => reasons.assuming(conditions, [], row)) catch e {
       if e is Unreadable(conflict) { mistakes.extend(conflict.mistakes) }
     }
   }

@@ -42,3 +42,17 @@ code=0
   "$PROGRAM" > ordered || code=$?
 test "$code" = 1
 diff out ordered
+
+# Each of 5,000 general lines has a condition and an assumption, and is then used without them.
+awk 'BEGIN {
+  for (i = 1; i <= 5000; i++) {
+    print "assume k" i " > 0"
+    print 2 * i ". f(x) = 1/(x + k" i ") for all x where x > 0 given"
+    print 2 * i + 1 ". f(z)*(z + k" i ") = 1 by rearranging " 2 * i "[x = z]"
+  }
+}' > general
+code=0
+"$PROGRAM" general > out || code=$?
+test "$code" = 1
+test "$(grep -c 'given, using k[0-9]* > 0$' out)" = 5000
+test "$(grep -c 'NEEDS AN ASSUMPTION: z > 0$' out)" = 5000

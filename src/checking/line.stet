@@ -4,7 +4,7 @@ import /src/syntax/expr { Equation, Expr }
 import /src/syntax/truth { World }
 import ./knowledge { Knowledge, Powers }
 import ./offers { are_ambiguous, doubt_about, merged }
-import ./reasons { Reason, Reasons }
+import ./reasons { Reason, Reasons, Scope }
 import ./reduction { DividesByZero, Symbols }
 import ./step { Finding, Judgment, judge, judge_condition, judge_power, judge_value }
 
@@ -16,11 +16,16 @@ pub fn Grounds.written_out(self) -> List<Equation> { @cited.map(use => use.writt
 
 fn Grounds.has_general_use(self) -> Bool { @cited.any(use => use.clause.is_general()) }
 
-// Returns the page's reasons, with the line's conditions among them.
-pub fn Grounds.reasons_from(self, page: Reasons) -> Reasons {
-  page.assuming(@clause.conditions, @clause.row) catch Unreadable(_) {
-    panic("conflicting conditions have been refused")
-  }
+// Returns the values that the uses give, and their conditions with those put in.
+fn Grounds.demanded(self) -> List<Expr> {
+  @cited.flat_map(use => use.citation.values + use.conditions().map(each => each.expr))
+}
+
+// Returns the reasons within the line, where its conditions and any `offers` count as assumptions.
+// Fails if they conflict.
+pub fn Grounds.scope(self, page: Reasons, offers: [Condition], equation: Equation) -> Scope {
+  sides = (@written_out() + [equation]).flat_map(each => [each.left, each.right])
+  page.assuming(@clause.conditions + offers, sides + @demanded(), @clause.row)
 }
 
 // Says that a judgment is right about this world. Most doubts say nothing of it.
@@ -71,9 +76,7 @@ fn judge_uses(reasons: Reasons, grounds: Grounds, equation: Equation) -> Finding
 
   ordinary = grounds.cited.filter(use => not use.clause.is_general()).map(use => use.written_out())
   values = grounds.cited.flat_map(use => use.citation.values)
-  demanded = values
-    + grounds.powers.undecided
-    + grounds.cited.flat_map(use => use.conditions().map(each => each.expr))
+  demanded = grounds.demanded() + grounds.powers.undecided
   relevant = reasons.about(ordinary + demanded.map(expr => Equation { left: expr, right: expr }))
   symbols = Symbols.ordered_like(equation)
   knowledge = Knowledge(symbols, relevant, ordinary, grounds.powers) catch DividesByZero(_) {
@@ -130,10 +133,16 @@ fn judge_assuming(
     }
   }
 
-  conditions = grounds.clause.conditions + offers
-  if conditions.is_empty() { return judge_step(page, grounds, equation) }
-  reasons = page.assuming(conditions, grounds.clause.row) catch Unreadable(_) { return none }
-  judge_step(reasons, grounds, equation)
+  if grounds.clause.conditions.is_empty() and offers.is_empty() {
+    return judge_step(page, grounds, equation)
+  }
+
+  scope = grounds.scope(page, offers, equation) catch Unreadable(_) { return none }
+  judgment = judge_step(scope.reasons, grounds, equation)
+  :sound(uses) = judgment.finding else return judgment
+
+  // This leaves out the conditions, which aren't the page's.
+  Judgment { ..judgment, finding: :sound(uses.filter_map(at => scope.positions.get(at))) }
 }
 
 // Returns the first offer that can't be taken along with those before it. The last one can't.

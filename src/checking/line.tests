@@ -137,3 +137,10 @@ test "a general given makes a divisor zero only at values that it was rightly us
     == "{needs}; but the givens make f(z) zero, so this step divides by zero"
   expect said("1. f(x) = 0 for all x where x > 0 given; {steps}") == needs
 }
+
+test "a line with conditions is given the assumptions that bear on it only through others" {
+  line = "1. y = t/(x - s) for all t where t > 0 given"
+  expect said("assume w > 0, x > p, p > q, z != 0, q > s; {line}")
+    == "given, using x > p, p > q, q > s"
+  expect said("assume x > 2, 2 > p, p > q, q > 1, 1 > s; {line}").starts_with("given, using x > 2")
+}

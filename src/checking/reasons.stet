@@ -5,10 +5,11 @@ import /src/algebra/poly { Symbol }
 import /src/algebra/rational { Rational, subtraction_undoes_addition, whole }
 import /src/logic/refutation { Sign }
 import /src/syntax/derivation { Assumption, Condition, Mistake, Relation, Unreadable }
-import /src/syntax/expr { Addend, Equation, Expr, Factor, Variable, difference, whole_number }
+import /src/syntax/expr { Addend, Equation, Expr, Factor, difference, names_in, whole_number }
 import /src/syntax/truth { World }
 import ./order { Chain, Order, larger_and_smaller }
 import ./reduction { Symbols }
+import ./related { Related }
 
 // Says that `expr` isn't zero, and has `sign` if that's known, because of the assumptions at
 // `sources`.
@@ -17,6 +18,7 @@ pub data Reason { expr: Expr, sign: Sign?, sources: List<Size> }
 // n links make about n²/2 chains, so a step is only given those that it could use.
 pub type Reasons {
   assumptions: List<Assumption>,
+  related: Related,
   all: List<(Reason, Set<Text>)>,  // each with the names in it
   order: Order,
   sides: List<Side>,  // one for each of the order's
@@ -257,15 +259,6 @@ fn impossible_chain(order: Order, sides: [Side], assumptions: [Assumption]) -> M
   none
 }
 
-fn names_in(nodes: [Expr]) -> Set<Text> {
-  var names = Set<Text>()
-  for node in nodes {
-    if node is :name(Variable { name, .. }) | :call(name, _) { names.add(name) }
-  }
-
-  names
-}
-
 fn Side.of(expr: Expr, edit numbered: Symbols) -> Side {
   value = numbered.reduce(expr).value catch _ { panic("its assumption has been reduced") }
   symbols = value.symbols()
@@ -313,25 +306,33 @@ pub fn Reasons.new(assumptions: [Assumption]) -> Reasons {
 
   Reasons {
     assumptions,
+    related: Related(assumptions),
     all: all.map(reason => (reason, names_in(reason.expr.nodes()))),
     order,
     sides,
   }
 }
 
-// Adds conditions as assumptions, after the others. Any mistake in them is put on `row`.
-pub fn Reasons.assuming(self, conditions: [Condition], row: Int) -> Reasons {
+// The reasons within one line. Their sources count the page's assumptions that are at `positions`,
+// and then the conditions.
+pub data Scope { reasons: Reasons, positions: List<Size> }
+
+// Adds conditions to the assumptions that could bear on them or on `exprs`. Any mistake is put on
+// `row`.
+pub fn Reasons.assuming(self, conditions: [Condition], exprs: [Expr], row: Int) -> Scope {
   claim if succeeds {
     every world: World {
-      if @hold_in(world) and world.fulfills_all(conditions, :all) { result.hold_in(world) }
+      if @hold_in(world) and world.fulfills_all(conditions, :all) { result.reasons.hold_in(world) }
     }
   }
 
-  Reasons(
-    @assumptions + conditions.map(condition => condition.assumption(row))
-  ) catch Unreadable(e) {
+  positions = @related.to(conditions.map(condition => condition.expr) + exprs)
+  assumptions = positions.map(at => @assumptions[at]) + conditions.map(each => each.assumption(row))
+  reasons = Reasons(assumptions) catch Unreadable(e) {
     fail Unreadable { mistakes: e.mistakes.map(mistake => Mistake { ..mistake, row }) }
   }
+
+  Scope { reasons, positions }
 }
 
 // Returns the larger and smaller ends of each chain that could bear on a step with these names. A

@@ -129,6 +129,16 @@ pub fn Expr.nodes(self) -> List<Expr> { [self] + @parts().flat_map(part => part.
 
 pub fn Equation.nodes(self) -> List<Expr> { @left.nodes() + @right.nodes() }
 
+// Returns the names of the variables and functions among some nodes.
+pub fn names_in(nodes: [Expr]) -> Set<Text> {
+  var names = Set<Text>()
+  for node in nodes {
+    if node is :name(Variable { name, .. }) | :call(name, _) { names.add(name) }
+  }
+
+  names
+}
+
 // Returns the page's variable of this name.
 pub fn page_variable(name: Text) -> Expr { :name(Variable { name }) }
 
