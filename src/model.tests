@@ -118,9 +118,24 @@ pub fn Formula.bracketed(self) -> Text {
 
 pub data World { a: Value, b: Value, c: Value }
 
+fn small_values() -> List<Value> {
+  [value(-2), value(-1), value(0), value(1, 2), value(1), value(2)]
+}
+
 pub fn worlds() -> List<World> {
-  values = [value(-2), value(-1), value(0), value(1, 2), value(1), value(2)]
+  values = small_values()
   values.flat_map(a => values.flat_map(b => values.map(c => World { a, b, c })))
+}
+
+pub fn World.setting(take self, name: Str, to: Value) -> World {
+  if name == "a" { @a = to } else if name == "b" { @b = to } else { @c = to }
+  self
+}
+
+// Returns this world with every choice of values for some names.
+pub fn World.choices(self, names: [Text]) -> List<World> {
+  [name, ..] = names else return [self]
+  small_values().flat_map(each => @setting(name, each).choices(names[1..]))
 }
 
 // The signs that assumptions give to names, and the values that cited lines give them.
@@ -178,7 +193,7 @@ fn Known.excuses(self, exponent: Formula) -> Bool {
 
 // Returns none after a division by zero. A negative power of zero is one, unless `known` excuses
 // it.
-fn Formula.evaluate(self, world: World, known: Known?) -> Value? {
+pub fn Formula.evaluate(self, world: World, known: Known?) -> Value? {
   (operator, parts) = match self {
     :number(number) => return number
     :name(name) => return if name == "a" {

@@ -135,3 +135,102 @@ pub fn any_page(seed: Int, moves: [Move]) -> Page {
 
   page
 }
+
+// A line's own names and conditions, and the values that each of its uses gives the rule's names.
+pub data GeneralLine {
+  equation: Text,
+  names: List<Text> = [],
+  conditions: List<Text> = [],
+  uses: List<List<Text>> = [],
+}
+
+// A general rule, perhaps an ordinary given, and a step that cites them.
+pub data GeneralPage {
+  assumed: List<Text>,
+  rule: GeneralLine,
+  fact: Text?,
+  step: GeneralLine,
+  is_right: Bool,
+}
+
+fn GeneralLine.text(self) -> Text {
+  names = if @names.is_empty() { "" } else { " for all {@names.join(", ")}" }
+  conditions = if @conditions.is_empty() { "" } else { " where {@conditions.join(", ")}" }
+  "{@equation}{names}{conditions}"
+}
+
+pub fn GeneralPage.text(self) -> Text {
+  var cites = List<Text>()
+  for values in @step.uses {
+    var written = List<Text>()
+    for at, name in @rule.names {
+      if values[at] != name { written.push("{name} = {values[at]}") }
+    }
+
+    cites.push("{label_of(0)}{if written.is_empty() { "" } else { "[{written.join(", ")}]" }}")
+  }
+
+  if @fact is not none { cites.push("{label_of(1)}") }
+  method = if cites.size == 1 { "rearranging" } else { "combining" }
+  @assumed.map(each => "assume {each}\n").join("")
+    + "{label_of(0)}. {@rule.text()} given\n{label_of(1)}. {@fact else "0 = 0"} given\n"
+    + "{label_of(2)}. {@step.text()} by {method} {cites.join(", ")}\n"
+}
+
+fn with_values(text: Str, names: [Text], values: [Text]) -> Text {
+  text.char_list()
+    .map(char => {
+      if names.find("{char}") is some(at) { "({values[at]})" } else { "{char}" }
+    })
+    .join("")
+}
+
+fn any_conditions(edit rng: Rng) -> List<Text> {
+  List.filled_by(rng.below(3), _ => {
+    "{pick(edit rng, ["a", "a", "b", "b", "c", "a - b", "a*c", "a/b", "f(a)"])} {pick(edit rng, [">", "!="])} 0"
+  })
+}
+
+fn any_value(edit rng: Rng) -> Text {
+  if rng.below(2) == 0 { return any_expr(edit rng, 1) }
+  pick(edit rng, ["a", "b", "c", "0", "-1", "-c", "1/c", "0/b", "a - b"])
+}
+
+pub fn any_general_page(seed: Int) -> GeneralPage {
+  var rng = random.new(seed)
+  assumed = assumable.filter(_ => rng.below(4) == 0)
+  names = pick(edit rng, ["a", "b", "a b"]).words().map(name => copy name)
+  (l, r) = (any_expr(edit rng, 1), any_expr(edit rng, 1))
+  rule = GeneralLine { equation: "{l} = {r}", names, conditions: any_conditions(edit rng) }
+
+  var step = GeneralLine { equation: "" }, sides = List<(Text, Text)>()
+  for _ in 0..=rng.below(2) {
+    values = names.map(_ => any_value(edit rng))
+    sides.push((with_values(l, names, values), with_values(r, names, values)))
+    if not step.uses.any(each => each[0] == values[0]) {
+      step.uses.push(values)
+    } else {
+      _ = sides.pop()
+    }
+  }
+
+  (left, right) = (sides.map(each => each.0).join(" + "), sides.map(each => each.1).join(" + "))
+  (x, is_slip) = (any_expr(edit rng, 0), rng.below(4) == 0)
+  operator = pick(edit rng, [" + ", "*", "/"])
+  step.equation = "({left}){operator}{x} = {if is_slip { "-" } else { "" }}({right}){operator}{x}"
+  if rng.below(2) == 0 {
+    step.names = [pick(edit rng, ["a", "b"])]
+    step.conditions = any_conditions(edit rng)
+  }
+
+  fact: Text? = if rng.below(2) == 0 {
+    none
+  } else {
+    "{any_expr(edit rng, 0)} = {any_value(edit rng)}"
+  }
+
+  // A name that's the step's own isn't the one in a cited line, though the step reads as if it
+  // were.
+  mixes_names = step.names.any(name => not names.has(name) or fact?.contains(name) == true)
+  GeneralPage { assumed, rule, fact, step, is_right: not is_slip and not mixes_names }
+}
