@@ -1,5 +1,6 @@
 // What a student can rely on, drawn from the claims about a Review. Each is about one line of any
-// review, in any world that meets the page's assumptions.
+// review, in any world that meets the page's assumptions. A world also has values for a general
+// line's own names, which may be any that meet its conditions.
 part of review
 
 spec fn Review.has_true_grounds(self, at: Size, world: World) -> Bool {
@@ -24,31 +25,60 @@ pub proof fn trusted_lines_follow(review: Review, at: Size, world: World) {
   }
 }
 
-// Says that the line is true if it's a given, and doesn't raise 0 to a negative symbolic exponent.
+// Each use in a valid line meets its conditions, and its values don't divide by zero.
+pub proof fn valid_lines_meet_conditions(review: Review, at: Size, world: World) {
+  require review.has_true_grounds(at, world), review.marks[at] is :valid
+  claim every use in review.derivation.uses_of(review.derivation.lines[at].cites) {
+    world.allows(use)
+  }
+}
+
+// Says that where its conditions are met, the line is true if it's a given, and that nothing in it
+// raises 0 to a negative symbolic exponent.
 spec fn is_granted(line: Line, world: World) -> Bool {
-  (if line.cites.is_empty() { world.balances(line.equation) })
-    and if world.defines_sides(line.equation, :numeric) { world.defines_sides(line.equation, :all) }
+  if world.fulfills_all(line.clause.conditions, :numeric) {
+    world.fulfills_all(line.clause.conditions, :all)
+      and (if line.cites.is_empty() { world.balances(line.equation) })
+      and (if world.defines_sides(line.equation, :numeric) {
+        world.defines_sides(line.equation, :all)
+      })
+      and every cited in line.cites {
+        if world.defines_each(cited.values, :numeric) { world.defines_each(cited.values, :all) }
+      }
+  }
 }
 
 // If I believe the givens that a valid line rests on, I can believe it, however many steps led to
 // it. The page's other givens may contradict those, as x = L does x = 0.
-pub proof fn valid_lines_are_true(review: Review, at: Size, world: World) {
+//
+// The line's own names have the `chosen` values, which may be any that its conditions allow.
+// Assumptions and ordinary lines have no such names, so they read the same for every choice.
+pub proof fn valid_lines_are_true(review: Review, at: Size, page: World, chosen: List<Rational>) {
   require at < review.marks.size, review.marks[at].is_trusted()
-  require world.meets_all(review.derivation.assumptions)
+  require every values: List<Rational> {
+    page.choosing(values).meets_all(review.derivation.assumptions)
+  }
+
   require every other, line in review.derivation.lines {
-    if other == at or rests_on(review.derivation.lines, at, other) { is_granted(line, world) }
+    if other == at or rests_on(review.derivation.lines, at, other) {
+      every values: List<Rational> { is_granted(line, page.choosing(values)) }
+    }
   }
 
+  require page.choosing(chosen)
+    .fulfills_all(review.derivation.lines[at].clause.conditions, :numeric)
   decreases at
-  claim world.satisfies(review.derivation.lines[at].equation)
+  claim page.choosing(chosen).satisfies(review.derivation.lines[at].equation)
 
-  prove every cited in review.derivation.lines[at].cites {
-    world.satisfies(review.derivation.lines[cited.at].equation)
+  world = page.choosing(chosen)
+  prove is_granted(review.derivation.lines[at], world)
+  prove every use in review.derivation.uses_of(review.derivation.lines[at].cites) {
+    if world.allows(use) { world.bears_out(use) }
   } by {
-    valid_lines_are_true(review, cited.at, world)
+    valid_lines_are_true(review, use.citation.at, page, world.at_values(use.citation.values).chosen)
   }
 
-  // The cited lines are true, so this one is.
+  // The cited lines are true where they're used, so this one is.
   trusted_lines_follow(review, at, world)
 }
 

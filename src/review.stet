@@ -3,6 +3,7 @@ part promises
 
 import runtime
 import tasks
+import ./algebra/rational { Rational }
 import ./checking/knowledge { Powers }
 import ./checking/line { Grounds, is_right_in, judge_line }
 import ./checking/marks { Mark, are_right_marks, mark_lines, rests_on }

@@ -268,6 +268,20 @@ fn Knowledge.why_negative_number(self, ratio: Ratio) -> List<Size>? {
   none
 }
 
+// Returns true if the reason gives that very ratio a negative sign, or its opposite a positive one.
+fn Knowledge.says_negative(self, reason: Reason, ratio: Ratio) -> Bool {
+  claim if result {
+    every world: World, point: Point {
+      if @symbols.fit(world, point) and reason.holds_in(world) { ratio.at(point).is_negative() }
+    }
+  }
+
+  sign = reason.sign else return false
+  var symbols = copy @symbols
+  value = symbols.reduce(reason.expr).value catch _ { panic("it has been reduced") }
+  symbols.meanings == @symbols.meanings and ratio == if sign < 0 { value } else { value.neg() }
+}
+
 // Returns the assumptions that make a ratio negative, if they say so of that very ratio, or show it
 // as they would for an exponent.
 pub fn Knowledge.why_negative(self, ratio: Ratio, reasons: [Reason]) -> List<Size>? {
@@ -279,11 +293,8 @@ pub fn Knowledge.why_negative(self, ratio: Ratio, reasons: [Reason]) -> List<Siz
     }
   }
 
-  var symbols = copy @symbols
   for reason in reasons {
-    sign = reason.sign else continue
-    value = symbols.reduce(reason.expr).value catch _ { panic("it has been reduced") }
-    if ratio == if sign < 0 { value } else { value.neg() } { return reason.sources }
+    if @says_negative(reason, ratio) { return reason.sources }
   }
 
   if not @is_negative_by_signs(ratio) { return @why_negative_number(ratio) }

@@ -12,9 +12,28 @@ import ./step { Finding, Judgment, judge, judge_condition, judge_power, judge_va
 // judgments, with the values put in.
 pub data Grounds { clause: Clause, cited: List<Use>, powers: Powers }
 
-pub fn Grounds.written_out(self) -> List<Equation> { @cited.map(use => use.written_out()) }
+pub fn Grounds.written_out(self) -> List<Equation> {
+  claim result.size == @cited.size
+  claim every world: World {
+    if every use in @cited { world.bears_out(use) } { world.satisfies_all(result) }
+  }
 
-fn Grounds.has_general_use(self) -> Bool { @cited.any(use => use.clause.is_general()) }
+  @cited.map(use => use.written_out())
+}
+
+fn Grounds.ordinary_lines(self) -> List<Equation> {
+  claim every world: World {
+    if every use in @cited {
+      if use.is_ordinary() { world.bears_out(use) }
+    } {
+      world.satisfies_all(result)
+    }
+  }
+
+  @cited.filter(use => use.is_ordinary()).map(use => use.written_out())
+}
+
+fn Grounds.has_general_use(self) -> Bool { @cited.any(use => not use.is_ordinary()) }
 
 // Returns the values that the uses give, and their conditions with those put in.
 fn Grounds.demanded(self) -> List<Expr> {
@@ -49,6 +68,10 @@ pub spec fn is_right_in(
 
 // Returns the finding about two things that both have to hold.
 fn both(take first: Finding, take second: Finding) -> Finding {
+  claim (result is :sound(_)) == (first is :sound(_) and second is :sound(_))
+  claim if first.is_about_values() and second.is_about_values() { result.is_about_values() }
+  claim if first is :sound(_) and second is not :sound(_) { result == second }
+
   match (first, second) {
     (:sound(uses), :sound(more)) => :sound(Set.of(uses + more).keys().sorted())
     (:needs(needs), :needs(more)) => :needs(Set.of(needs + more).keys())
@@ -57,13 +80,42 @@ fn both(take first: Finding, take second: Finding) -> Finding {
   }
 }
 
-// Judges whether one use's values meet its line's conditions.
-fn judge_conditions(knowledge: Knowledge, reasons: [Reason], use: Use) -> Finding {
+fn judge_values(knowledge: Knowledge, cited: [Use]) -> Finding {
+  claim result.is_about_values()
+  claim every world: World {
+    if result is :sound(_) and knowledge.is_true_in(world) {
+      every use in cited { world.defines_each(use.citation.values, :numeric) }
+    }
+  }
+
   var finding: Finding = :sound([])
-  for condition in use.clause.conditions {
-    found = judge_condition(knowledge, reasons, condition.at_values(use.citation.values))
-      else return :doubtful(:breaks_condition(use.citation.at, condition))
-    finding = both(finding, found)
+  for use in cited {
+    for value in use.citation.values { finding = both(finding, judge_value(knowledge, value)) }
+  }
+
+  finding
+}
+
+// Judges whether each use's values meet its line's conditions.
+fn judge_conditions(knowledge: Knowledge, reasons: [Reason], cited: [Use]) -> Finding {
+  claim result.is_about_values()
+  claim every world: World {
+    if result is :sound(_)
+        and knowledge.is_true_in(world)
+        and every reason in reasons { reason.holds_in(world) } {
+      every use in cited {
+        world.at_values(use.citation.values).fulfills_all(use.clause.conditions, :numeric)
+      }
+    }
+  }
+
+  var finding: Finding = :sound([])
+  for use in cited {
+    for condition in use.clause.conditions {
+      found = judge_condition(knowledge, reasons, condition.at_values(use.citation.values))
+        else return :doubtful(:breaks_condition(use.citation.at, condition))
+      finding = both(finding, found)
+    }
   }
 
   finding
@@ -72,10 +124,20 @@ fn judge_conditions(knowledge: Knowledge, reasons: [Reason], use: Use) -> Findin
 // Judges whether the general lines may be used at their values. None of them can be a reason for
 // that, since each is only known to be true once it's settled.
 fn judge_uses(reasons: Reasons, grounds: Grounds, equation: Equation) -> Finding {
+  claim result.is_about_values() or result is :unusable_citations
+  claim grounds.has_general_use() or result is :sound(_)
+  claim every world: World {
+    if reasons.hold_in(world) and world.grants(grounds.cited) {
+      result is not :unusable_citations
+        and if result is :sound(_) {
+          every use in grounds.cited { world.allows(use) }
+        }
+    }
+  }
+
   if not grounds.has_general_use() { return :sound([]) }
 
-  ordinary = grounds.cited.filter(use => not use.clause.is_general()).map(use => use.written_out())
-  values = grounds.cited.flat_map(use => use.citation.values)
+  ordinary = grounds.ordinary_lines()
   demanded = grounds.demanded() + grounds.powers.undecided
   relevant = reasons.about(ordinary + demanded.map(expr => Equation { left: expr, right: expr }))
   symbols = Symbols.ordered_like(equation)
@@ -83,13 +145,16 @@ fn judge_uses(reasons: Reasons, grounds: Grounds, equation: Equation) -> Finding
     return :unusable_citations
   }
 
+  prove every world: World {
+    knowledge.symbols.fit(world, knowledge.symbols.point_in(world))
+  }
+
   if knowledge.is_contradictory() { return :unusable_citations }
 
-  var finding: Finding = :sound([])
-  for value in values { finding = both(finding, judge_value(knowledge, value)) }
-  for use in grounds.cited {
-    finding = both(finding, judge_conditions(knowledge, relevant, use))
-  }
+  var finding = both(
+    judge_values(knowledge, grounds.cited),
+    judge_conditions(knowledge, relevant, grounds.cited),
+  )
 
   for power in grounds.powers.undecided {
     finding = both(finding, judge_power(copy knowledge, power))
@@ -98,9 +163,16 @@ fn judge_uses(reasons: Reasons, grounds: Grounds, equation: Equation) -> Finding
   finding
 }
 
+// What a use is found to need may not be all that the step does.
+spec fn Grounds.may_need_more(self, judgment: Judgment) -> Bool {
+  judgment.finding is :needs(_) and @has_general_use()
+}
+
 fn judge_step(reasons: Reasons, grounds: Grounds, equation: Equation) -> Judgment {
   claim every world: World {
-    if reasons.hold_in(world) { is_right_in(result, world, grounds.cited, equation) }
+    if reasons.hold_in(world) and not grounds.may_need_more(result) {
+      is_right_in(result, world, grounds.cited, equation)
+    }
   }
 
   uses = judge_uses(reasons, grounds, equation)
@@ -123,7 +195,7 @@ fn judge_assuming(
   offers: [Condition],
   equation: Equation,
 ) -> Judgment? {
-  claim if result is some(judgment) {
+  claim if result is some(judgment) and not grounds.may_need_more(judgment) {
     every world: World {
       if page.hold_in(world)
           and world.fulfills_all(grounds.clause.conditions, :all)
@@ -162,6 +234,39 @@ fn first_conflict(
 
 // An offer of z > 0 may settle more of the step, or make a new division, or conflict with what's
 // known. So offers for a use are only made once the line has been found sound with all of them.
+fn try_offers(
+  page: Reasons,
+  grounds: Grounds,
+  take needs: List<Condition>,
+  equation: Equation,
+) -> Judgment {
+  claim every world: World {
+    if page.hold_in(world) and world.fulfills_all(grounds.clause.conditions, :all) {
+      is_right_in(result, world, grounds.cited, equation)
+    }
+  }
+
+  var offers = List<Condition>()
+  loop {
+    larger = merged(copy offers, needs)
+    if larger == offers or are_ambiguous(offers + copy needs, grounds.clause) {
+      return Judgment { finding: :doubtful(:does_not_follow) }
+    }
+
+    offers = larger
+    judgment = judge_assuming(page, grounds, offers, equation) else break
+    match judgment.finding {
+      :sound(_) => return Judgment { ..judgment, finding: :needs(offers) }
+      :needs(more) => needs = more
+      :doubtful(:impossible_given) | :unusable_citations => break
+      :doubtful(_) => return judgment
+    }
+  }
+
+  conflict = first_conflict(page, grounds, offers, equation)
+  Judgment { finding: :doubtful(doubt_about(conflict, grounds.cited)) }
+}
+
 pub fn judge_line(page: Reasons, grounds: Grounds, equation: Equation) -> Judgment {
   claim every world: World {
     if page.hold_in(world) and world.fulfills_all(grounds.clause.conditions, :all) {
@@ -169,29 +274,10 @@ pub fn judge_line(page: Reasons, grounds: Grounds, equation: Equation) -> Judgme
     }
   }
 
-  var judgment = judge_assuming(page, grounds, [], equation)
+  judgment = judge_assuming(page, grounds, [], equation)
     else panic("conflicting conditions have been refused")
-  if judgment.finding is not :needs(_) { return judgment }
-
-  var offers = List<Condition>()
-  while judgment.finding is :needs(more) {
-    larger = merged(offers, more)
-    if larger == offers or are_ambiguous(offers + copy more, grounds.clause) {
-      return Judgment { ..judgment, finding: :doubtful(:does_not_follow) }
-    }
-
-    if not grounds.has_general_use() { return judgment }
-    offers = larger
-    judgment = judge_assuming(page, grounds, offers, equation)
-      else Judgment { finding: :unusable_citations }
-  }
-
-  finding: Finding = match judgment.finding {
-    :doubtful(doubt) => :doubtful(doubt)
-    :unusable_citations =>
-      :doubtful(doubt_about(first_conflict(page, grounds, offers, equation), grounds.cited))
-    :sound(_) | :needs(_) => :needs(offers)
-  }
-
-  Judgment { ..judgment, finding }
+  :needs(needs) = judgment.finding else return judgment
+  if grounds.has_general_use() { return try_offers(page, grounds, needs, equation) }
+  if not are_ambiguous(needs, grounds.clause) { return judgment }
+  Judgment { ..judgment, finding: :doubtful(:does_not_follow) }
 }

@@ -12,6 +12,8 @@ fn covers(offer: Condition, other: Condition) -> Bool {
 
 // Leaves out any offer that another makes needless, as z > 0 does z != 0.
 pub fn merged(take offers: List<Condition>, more: [Condition]) -> List<Condition> {
+  claim result == old offers or not result.is_empty()
+
   for offer in more {
     if offers.any(each => covers(each, offer)) { continue }
     offers.retain(each => not covers(offer, each))
@@ -33,6 +35,8 @@ pub fn are_ambiguous(offers: [Condition], clause: Clause) -> Bool {
 
 // Says what's wrong with a step that needs an offer which can't be true.
 pub fn doubt_about(offer: Condition, cited: [Use]) -> Doubt {
+  claim result is not :impossible_given
+
   for use in cited {
     at = use.conditions().find(offer) else continue
     return :breaks_condition(use.citation.at, use.clause.conditions[at])

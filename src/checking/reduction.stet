@@ -49,7 +49,7 @@ spec fn Meaning.is_built_below(self, limit: Int) -> Bool {
 }
 
 pub spec fn Meaning.value(self, world: World, point: Point) -> Rational {
-  if @position is some(at) { return world.choice(at) }
+  if @arguments.is_empty() and @position is some(at) { return world.choice(at) }
   world.apply(@name, @arguments.map(argument => argument.at(point)))
 }
 

@@ -48,7 +48,9 @@ fn could_follow(take knowledge: Knowledge, equation: Equation) -> Bool {
 fn find_slip(reasons: Reasons, grounds: Grounds, equation: Equation) -> Slip? {
   claim if result is some(slip) {
     every world: World {
-      if reasons.hold_in(world) { slip.is_right_in(world, grounds.cited) }
+      if reasons.hold_in(world) and world.fulfills_all(grounds.clause.conditions, :all) {
+        slip.is_right_in(world, grounds.cited)
+      }
     }
   }
 
@@ -156,7 +158,9 @@ pub fn advise(
   require at < derivation.lines.size
   claim if result is some(:slip(slip)) {
     every world: World {
-      if reasons.hold_in(world) { slip.is_right_in(world, grounds.cited) }
+      if reasons.hold_in(world) and world.fulfills_all(grounds.clause.conditions, :all) {
+        slip.is_right_in(world, grounds.cited)
+      }
     }
   }
 

@@ -1,5 +1,6 @@
 // A derivation as the student wrote it.
 import ./expr { Equation, Expr, whole_number }
+import ./truth { World }
 import ./values { put_in, put_in_sides }
 
 pub table Relation | sign: Str {
@@ -22,6 +23,10 @@ pub fn Condition.assumption(self, row: Int) -> Assumption {
 }
 
 pub fn Condition.at_values(self, values: [Expr]) -> Condition {
+  claim every world: World {
+    if world.fulfills(result, :numeric) { world.at_values(values).fulfills(self, :numeric) }
+  }
+
   Condition { ..self, expr: put_in(values, @expr) }
 }
 
@@ -62,7 +67,17 @@ pub fn Line.text(self) -> Text { "{@equation.text()}{@clause.text()}" }
 // A citation, with the line that it names.
 pub data Use { citation: Citation, equation: Equation, clause: Clause }
 
-pub fn Use.written_out(self) -> Equation { put_in_sides(@citation.values, @equation) }
+pub fn Use.is_ordinary(self) -> Bool {
+  @citation.values.is_empty() and @clause.conditions.is_empty()
+}
+
+pub fn Use.written_out(self) -> Equation {
+  claim every world: World {
+    if world.bears_out(self) { world.satisfies(result) }
+  }
+
+  put_in_sides(@citation.values, @equation)
+}
 
 pub fn Use.conditions(self) -> List<Condition> {
   @clause.conditions.map(condition => condition.at_values(@citation.values))
