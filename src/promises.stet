@@ -71,7 +71,6 @@ pub proof fn valid_lines_are_true(review: Review, at: Size, page: World, chosen:
   claim page.choosing(chosen).satisfies(review.derivation.lines[at].equation)
 
   world = page.choosing(chosen)
-  prove is_granted(review.derivation.lines[at], world)
   prove every use in review.derivation.uses_of(review.derivation.lines[at].cites) {
     if world.allows(use) { world.bears_out(use) }
   } by {
