@@ -180,7 +180,7 @@ fn judge_step(reasons: Reasons, grounds: Grounds, equation: Equation) -> Judgmen
   step = judge(reasons, grounds.written_out(), equation, grounds.powers)
 
   // What else the step needs, and whether it follows, may change once the uses have what they need.
-  if uses is :needs(_) and step.finding is not :unusable_citations {
+  if uses is :needs(_) and step.finding is :sound(_) | :needs(_) | :doubtful(:does_not_follow) {
     return Judgment { finding: uses }
   }
 

@@ -144,3 +144,9 @@ test "a line with conditions is given the assumptions that bear on it only throu
     == "given, using x > p, p > q, q > s"
   expect said("assume x > 2, 2 > p, p > q, q > 1, 1 > s; {line}").starts_with("given, using x > 2")
 }
+
+test "a line that divides by zero is marked for that, whatever its uses lack" {
+  rule = "1. f(t) = 1 for all t where t - x > 0 given"
+  expect said("{rule}; 2. f(x) = 1/0 for all x by rearranging 1[t = x]")
+    == "UNPROVEN: it divides by 0, which is zero here"
+}
