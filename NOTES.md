@@ -70,12 +70,13 @@
 - A condition `> 0` is met if something that reduces to the same ratio has been given that sign, or by
   the means that find an exponent's sign. One that's unmet is offered whole, as in `2*y != 0`.
 - A condition that would conflict with the assumptions, the cited lines or another offer isn't offered.
-  The line is said to hold only where it's met, as for one that's shown false.
+  The line is said to hold only where it's met, as for one that's shown false. So it is if the
+  condition itself divides by zero at the values.
 - A step is unproven, with no offer, if the offer couldn't tell the line's x from the page's.
 - A general given isn't tried at any values, so `x = 1 for all x` is taken on trust.
 - A repeated name in a clause or a bracket, a condition that isn't `> 0` or `!= 0`, a value for a name
   that isn't general, and conditions that conflict with each other or the assumptions all stop the
-  check with exit code 2.
+  check with exit code 2. Conflicts are found just as they are among assumptions.
 - "The givens make it zero" counts a general given only at the values that a sound ordinary line used.
 - `pi` and `e` are ordinary symbols, and nothing checks that a function's argument is in its domain.
 - Givens may contradict each other, as `x = 0` and `x = L` do. A step that cites contradictory lines

@@ -6,6 +6,7 @@ heat transfer: layered walls, fins and the like.
     stet build
     tmp/main examples/wall.txt     # with no file, it reads standard input
     tmp/main examples/fin.txt      # a right one, with functions in it
+    tmp/main examples/boundaries.txt
 
 It exits with 0 if every step is valid, 1 if one isn't, 2 if the input can't be checked, and 3 if the
 report couldn't be written. The first example is this page:
@@ -52,6 +53,8 @@ Each row is an assumption or a numbered equation, and `#` starts a comment.
 | `by rearranging 1` | justify a line by one earlier line |
 | `by substituting 1 and 2 into 3` | justify it by two or more |
 | `by combining 1, 2, 3` | do the same |
+| `2. g(x) = 1/x for all x where x != 0  given` | state a line for all values. `where ...` is optional |
+| `by combining 2[x = L], 2[x = 2*L]` | use such a line at some values |
 
 Comparisons link across rows wherever a side of one is written just as a side of another, so `T1 > T2`
 and `T3 < T2` count as `T1 > T2 > T3`. Links that lead round in a circle are refused.
@@ -78,20 +81,73 @@ A power divides by its base if the known signs make its exponent negative, by th
 the cited lines make it a negative number. So with `n > 0`, `x^(-n)` needs `x != 0`, as `x^(-2)` does.
 `e` is an ordinary symbol, so with `m, L > 0`, `e^(-m*L)` needs `e != 0`.
 
+## Lines that hold for all values
+State a profile or a rule once, and use it at any values. This is examples/boundaries.txt:
+
+```text
+# The temperature in a plane wall, from its boundary conditions.
+assume L > 0 because it's a thickness
+
+1. T(x) = C1*x + C2 for all x            given
+2. T(0) = T1                             given
+3. T(L) = T2                             given
+4. C2 = T1                               by substituting 2 into 1[x = 0]
+5. C1 = (T2 - T1)/L                      by combining 1[x = L], 3, 4
+6. T(x) = T1 + (T2 - T1)*x/L for all x   by substituting 4 and 5 into 1
+7. T(L/2) = (T1 + T2)/2                  by rearranging 6[x = L/2]
+```
+
+```output
+1. T(x) = C1*x + C2 for all x
+   given
+2. T(0) = T1
+   given
+3. T(L) = T2
+   given
+4. C2 = T1
+   valid
+5. C1 = (T2 - T1)/L
+   valid, using L > 0 (it's a thickness)
+6. T(x) = T1 + (T2 - T1)*x/L for all x
+   valid, using L > 0 (it's a thickness)
+7. T(L/2) = (T1 + T2)/2
+   valid
+
+Every step is valid.
+```
+
+Any equation, given or derived, may be followed by `for all` and names, and then by `where` and
+conditions, each `> 0` or `!= 0`:
+
+    1. ln(a/b) = ln(a) - ln(b) for all a, b where a, b > 0   given
+    2. ln(r2/r1) = ln(r2) - ln(r1)                           by rearranging 1[a = r2, b = r1]
+
+- The names belong to that line alone, so an `a` elsewhere, even in an assumption, is another quantity.
+  Within the line, its conditions count as assumptions.
+- Values are any expressions, and go in all at once. A name with no value stands for that name in the
+  citing line. Each different use counts as a cited line.
+- Each use has to meet the conditions, and needs a reason for what its values divide by. Only the
+  assumptions, the citing line's conditions and cited ordinary lines count for that.
+- `!= 0` is met as for a divisor. `> 0` is met if it's assumed in that form, or shown as an exponent's
+  sign is. So `r2 - r1 > 0` isn't met by `r2 > r1`.
+- A condition that's unmet is offered as an assumption. If an offer has the line's own names, a last row
+  says to add it to that line's conditions.
+
 ## The marks
 | Mark | Meaning |
 |-|-|
 | given | It's taken on trust, and there's a reason for all that it divides by. |
 | valid | It follows from the cited lines, using the assumptions that are shown. |
-| NEEDS AN ASSUMPTION | It divides by or cancels something that may be zero, and is otherwise right. |
-| UNPROVEN | It wasn't found to follow, or it divides by zero, or it rests on a contradiction. |
+| NEEDS AN ASSUMPTION | It divides by or cancels something that may be zero, or a condition is unmet, and it's otherwise right. |
+| UNPROVEN | It wasn't found to follow, or it divides by zero, breaks a condition or rests on a contradiction. |
 | inherits | The step is right, but it rests on a line with one of those two faults. |
 
 For an unproven line, it looks for one small edit that would mend it: a flipped sign, an inverted
 fraction, a wrong symbol or number, or a dropped or extra factor or term.
 
 A line is given up on after 10 seconds, or what `--time-limit 1m` says. Most take a few milliseconds,
-and one step that combines a wall of 30 layers takes about half a second.
+and one step that combines a wall of 30 layers takes about half a second. Many calls of one function
+cost more, since each pair is compared: 15 layers that each use one `Q(k, L, a, b)` take 3 seconds.
 
 ## What's proved, and what's tested
 The proofs begin with the page as it has been read. src/syntax/truth.stet says what its lines mean,
@@ -102,13 +158,16 @@ long as the page's assumptions are met:
 - A valid line is true wherever the lines that it cites are. So it's true wherever the givens that it
   rests on are, whatever the page's other givens say. That includes a step whose reason is a negative
   sign or linked comparisons.
+- A valid general line is true in that way at every value that its conditions allow.
+- In a valid step, each use of a general line meets that line's conditions, and its values don't
+  divide by zero. The line only has to be true at those values for the step to be.
 - There, a given or valid line never divides by zero, even inside a function, by a negative exponent
   such as `-2` or `-1/2`, or where the divisor would cancel. Nor does it by an exponent such as `-n`
   that was found to be negative. Finding those is only tested.
-- The assumptions that a line is said to need are enough for it, and a correction follows from the
-  cited lines and what it says that it assumes.
-- When cited lines are said to contradict each other, or a given is said to be false, no values
-  satisfy them.
+- The assumptions that a line is said to need are enough for it and for its uses' conditions, and a
+  correction follows from the cited lines and what it says that it assumes.
+- When cited lines are said to contradict each other at the values that they were given, or a given is
+  said to be false, no values satisfy them.
 
 **Proved about the marks and the report:**
 - Each mark is given exactly when it should be, going by what was found for the line's own step and
@@ -123,9 +182,10 @@ long as the page's assumptions are met:
 - They don't cover irrational values, such as the x of `x^2 = 2`. The program uses only identities,
   signs and case splits, which hold for those too, but that step isn't machine-proved.
 - They don't cover values at which a line raises 0 to a negative exponent that has a name or another
-  power in it, and that wasn't found to be negative.
-- They say nothing of a page whose assumptions conflict, and not every such page is refused. Nor do
-  they say that an offered assumption can be met.
+  power in it, and that wasn't found to be negative. So they don't cover what rests on a general line
+  that allows such values, as `x^n` for all x and n does, beyond each single step at its own values.
+- They say nothing of a page whose assumptions conflict, or a line whose conditions do, and not every
+  such page is refused. Nor do they say that an offered assumption can be met.
 - They say that what's accepted is right. A program that called every line unproven would keep them.
 - They don't rule out a panic, and they rely on the claims of Stet's own libraries.
 
@@ -135,7 +195,11 @@ link of a chain has to start where the last one ended, and a function's argument
 earlier symbols. Sample values are only ever used to discard guesses at a slip.
 
 **Only tested:**
-- Reading the page, and printing formulas, line numbers and the rest of the report's words.
+- Reading the page, and printing formulas, line numbers and the rest of the report's words. Reading
+  includes telling a line's own x from the page's, so that nothing known of one is used for the other.
+- That an offer is put in the right place, among the assumptions or the line's conditions, that a
+  condition can't be met when it's said to be broken, and that a use which makes an exponent negative
+  is asked for a reason for the base.
 - That right steps are found to be valid. With nonlinear lines, the search may miss one, such as
   `y = 2*x` from `x^2 = 2` and `y^2 = 8` where both are positive.
 - That every sign, link, circle and negative exponent is found, and so that splitting a chain or
@@ -147,4 +211,5 @@ earlier symbols. Sample values are only ever used to discard guesses at a slip.
 
 The main test writes random pages of several steps, with decimals, powers and functions. It reads each
 printed report back, and holds every mark, assumption and correction against a model that evaluates
-the text at actual numbers. It also takes each offer, and expects the step to pass.
+the text at actual numbers. It also takes each offer, and expects the step to pass. Another does
+the same for steps from a general line, which the model evaluates at each use's values.

@@ -9,7 +9,8 @@ tail -n 1 out | grep -qx 'Every step is valid.'
 code=0
 "$PROGRAM" < "$project/examples/wall.txt" > out || code=$?
 test "$code" = 1
-sed -n '/^```output$/,/^```$/p' "$project/README.md" | sed '1d;$d' | diff - out
+"$PROGRAM" "$project/examples/boundaries.txt" >> out
+sed -n '/^```output$/,/^```$/p' "$project/README.md" | grep -v '^```' | diff - out
 
 # A report that's lost doesn't pass for a valid derivation.
 if [ -w /dev/full ]; then
