@@ -42,9 +42,20 @@ fn Grounds.demanded(self) -> List<Expr> {
 
 // Returns the reasons within the line, where its conditions and any `offers` count as assumptions.
 // Fails if they conflict.
-pub fn Grounds.scope(self, page: Reasons, offers: [Condition], equation: Equation) -> Scope {
+fn Grounds.scope(self, page: Reasons, offers: [Condition], equation: Equation) -> Scope {
   sides = (@written_out() + [equation]).flat_map(each => [each.left, each.right])
   page.assuming(@clause.conditions + offers, sides + @demanded(), @clause.row)
+}
+
+// Returns the reasons that could bear on the step, with its conditions among them.
+pub fn Grounds.reasons_about(self, page: Reasons, equation: Equation) -> List<Reason> {
+  equations = @written_out() + [equation]
+  if @clause.conditions.is_empty() { return page.about(equations) }
+  scope = @scope(page, [], equation) catch Unreadable(_) {
+    panic("conflicting conditions have been refused")
+  }
+
+  scope.reasons.about(equations)
 }
 
 // Says that a judgment is right about this world. Most doubts say nothing of it.

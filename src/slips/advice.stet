@@ -4,7 +4,7 @@ import /src/checking/line { Grounds, judge_line }
 import /src/checking/reasons { Reasons }
 import /src/checking/reduction { DividesByZero, Symbols }
 import /src/checking/step { Finding }
-import /src/syntax/derivation { Condition, Derivation, Unreadable, Use }
+import /src/syntax/derivation { Condition, Derivation, Use }
 import /src/syntax/expr { Equation, Expr, page_variable }
 import /src/syntax/truth { World }
 import ./edits { SlipKind, Vocabulary, edits }
@@ -55,13 +55,9 @@ fn find_slip(reasons: Reasons, grounds: Grounds, equation: Equation) -> Slip? {
   }
 
   cited = grounds.written_out()
-  scope = grounds.scope(reasons, [], equation) catch Unreadable(_) {
-    panic("conflicting conditions have been refused")
-  }
-
   knowledge = Knowledge(
     Symbols(),
-    scope.reasons.about(cited + [equation]),
+    grounds.reasons_about(reasons, equation),
     cited,
   ) catch DividesByZero(_) {
     panic("the cited lines were reduced when the step was judged")
