@@ -1,10 +1,12 @@
 # Notes
 
 ## Open questions about the spec
-- **Should `T1 > T2` meet the condition `T1 - T2 > 0`?** Here it doesn't, since it isn't in that form,
-  and `T1 - T2 > 0` is offered. So is `T2 - T1 > 0`, though it can't be met.
-- **Which line is "the first such" in a mark or advice?** Here it's the first that the step cites, as
-  written, and not the highest on the page. A name or a condition is the first in its clause.
+- **Is a rounded line taken at its word when it's cited?** Here it is, as a given would be, and a step
+  that follows from the written number is valid. So errors can build up, and 0.1449 can become `0.145`
+  and then `0.15`. A step that cites both `x = 0.33` and `3*x = 1` is unproven, as they contradict each
+  other. But `x = 0.33` by itself is a reason to cancel `3*x - 1`, which the exact value makes zero.
+- **Should a rounded answer that lacks an assumption be offered it?** Here it isn't. If `E = 459` takes
+  canceling A, and A has no reason, E has no one value and the line is just unproven.
 
 ## Rules that must always hold
 1. A step that's marked valid really follows from the lines it cites and my assumptions, for all
@@ -21,6 +23,7 @@
    just one.
 8. A step that uses a general line is valid only if it really follows, with the conditions met and a
    recorded reason for every division.
+9. A line is marked as rounded only if its number is the exact value, correctly rounded.
 
 ## Other rules
 - A recorded reason is an `assume` line, or what follows from those and the cited lines. Words after
@@ -68,7 +71,12 @@
 - If a use makes an exponent negative by its value or its signs, as `n = -1` does in `x^n`, it needs a
   reason for the base.
 - A condition `> 0` is met if something that reduces to the same ratio has been given that sign, or by
-  the means that find an exponent's sign. One that's unmet is offered whole, as in `2*y != 0`.
+  the means that find an exponent's sign. Failing those, it's met if it reduces to a larger side of a
+  chain minus a smaller one. It's shown false in the same ways. So `T1 > T2` meets `T1 - T2 > 0` and
+  breaks `T2 - T1 > 0`, but does neither for `2*(T1 - T2) > 0`, and gives no exponent a sign.
+- A condition that's unmet is offered whole, as in `2*y != 0`.
+- Where a mark or advice names the first line of some kind, that's the first that the step cites, as
+  written. A name or a condition is the first in its clause.
 - A condition that would conflict with the assumptions, the cited lines or another offer isn't offered.
   The line is said to hold only where it's met, as for one that's shown false. So it is if the
   condition itself divides by zero at the values.
@@ -77,7 +85,15 @@
 - A repeated name in a clause or a bracket, a condition that isn't `> 0` or `!= 0`, a value for a name
   that isn't general, and conditions that conflict with each other or the assumptions all stop the
   check with exit code 2. Conflicts are found just as they are among assumptions.
-- "The givens make it zero" counts a general given only at the values that a sound ordinary line used.
+- "The givens make it zero" counts a general given only at the values that a sound ordinary line used,
+  which may be a rounded one.
+- A line is rounded only if it would be valid with the exact value in place of its number, and "using"
+  is what that line would show. So it needs the same reasons, and has to meet the same conditions.
+- A correct rounding from a faulty line only inherits that fault.
+- A correction always follows exactly, so a slip in a rounded answer isn't named.
+- If both sides are numbers, either may be the rounded one. Parentheses round a number don't matter.
+- An exact value that's shown as a decimal is written out in full, with no power of ten.
+- Looking for an exact value has a time limit of its own. If that runs out, the line isn't rounded.
 - `pi` and `e` are ordinary symbols, and nothing checks that a function's argument is in its domain.
 - Givens may contradict each other, as `x = 0` and `x = L` do. A step that cites contradictory lines
   is unproven, unless one of them is faulty. Then it inherits that fault, and is said to be unchecked.
