@@ -60,7 +60,7 @@ Comparisons link across rows wherever a side of one is written just as a side of
 and `T3 < T2` count as `T1 > T2 > T3`. Links that lead round in a circle are refused.
 
 Order is used in just these ways:
-- The sides of a chain differ from each other.
+- The sides of a chain differ from each other, and a larger minus a smaller meets a condition `> 0`.
 - Whatever is above zero or something positive is positive, and whatever is below zero or something
   negative is negative.
 - A sum isn't zero if each of its symbols has a known sign, and all its terms then have one sign. So
@@ -129,7 +129,7 @@ conditions, each `> 0` or `!= 0`:
 - Each use has to meet the conditions, and needs a reason for what its values divide by. Only the
   assumptions, the citing line's conditions and cited ordinary lines count for that.
 - `!= 0` is met as for a divisor. `> 0` is met if it's assumed in that form, or shown as an exponent's
-  sign is. So `r2 - r1 > 0` isn't met by `r2 > r1`.
+  sign is. `r2 > r1`, written so or linked, also meets `r2 - r1 > 0`, and shows `r1 - r2 > 0` false.
 - A condition that's unmet is offered as an assumption. If an offer has the line's own names, a last row
   says to add it to that line's conditions.
 

@@ -710,3 +710,23 @@ test "a general line that was cited with no value is pointed out" with scenarios
     """
   expect_report(input, 1, expected)
 }
+
+test "an order meets a condition on its difference, and breaks the opposite one" with scenarios {
+  input = """
+    assume T1 > T2
+    1. sqrt(u^2) = u for all u where u > 0   given
+    2. sqrt((T1 - T2)^2) = T1 - T2   by rearranging 1[u = T1 - T2]
+    3. sqrt((T2 - T1)^2) = T2 - T1   by rearranging 1[u = T2 - T1]
+    """
+  expected = """
+    1. sqrt(u^2) = u for all u where u > 0
+       given
+    2. sqrt((T1 - T2)^2) = T1 - T2
+       valid, using T1 > T2
+    3. sqrt((T2 - T1)^2) = T2 - T1
+       UNPROVEN: line 1 only holds where u > 0
+
+    The first step that fails is line 3.
+    """
+  expect_report(input, 1, expected)
+}

@@ -2,7 +2,9 @@
 // says against the model.
 import random
 import ./model { Known, Statement, World, worlds, worlds_where }
-import ./pages { GeneralPage, Move, Page, PageLine, any_general_page, any_page, label_of }
+import ./pages {
+  GeneralLine, GeneralPage, Move, Page, PageLine, any_general_page, any_page, label_of,
+}
 import ./review { review }
 import ./syntax/derivation { Unreadable }
 import ./syntax/derivation_parser { parse_derivation }
@@ -388,5 +390,37 @@ test "the random general pages reach each thing that can be said of a use" {
     "add to this line's conditions",
   ] {
     expect rows.count(row => row.contains(words)) >= 5
+  }
+}
+
+test "a chain settles the condition on each of its gaps, however it's split and turned" (
+  seed: u32,
+) {
+  set_time_limit(120s)
+  var rng = random.new(seed)
+  sides = List.filled_by(3 + rng.below(2), _ => copy comparable[rng.below(comparable.size)])
+  var rows = List<Text>()
+  for at in 1..sides.size {
+    (larger, smaller) = (sides[at - 1], sides[at])
+    rows.push(if rng.below(2) == 0 { "{larger} > {smaller}" } else { "{smaller} < {larger}" })
+  }
+
+  rng.shuffle(edit rows)
+  if worlds_where(statements(rows)).is_empty() { return }
+  rule = GeneralLine { equation: "g(a) = a", names: ["a"], conditions: ["a > 0"] }
+  for first, left in sides {
+    for second, right in sides {
+      gap = "{left} - ({right})"
+      step = GeneralLine { equation: "g({gap}) = {gap}", uses: [[gap]] }
+      for assumed in [rows, [sides.join(" > ")]] {
+        page = GeneralPage { assumed: assumed + ["b != 0"], rule, fact: none, step, is_right: true }
+        verdict = (step_entry(page) else panic("some values meet the chain")).verdict
+        if first < second {
+          expect verdict.starts_with("valid")
+        } else {
+          expect verdict == "UNPROVEN: line {label_of(0)} only holds where a > 0"
+        }
+      }
+    }
   }
 }

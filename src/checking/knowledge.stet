@@ -79,6 +79,7 @@ fn Knowledge.add_reason(edit self, reason: Reason) {
   @add_nonzeros(factors(value.numerator), reason.sources)
 
   if reason.sign is some(sign)
+      and not reason.is_gap
       and value.denominator == Poly.one()
       and value.numerator.symbols() is [symbol]
       and value.numerator == Poly.symbol(symbol) {
@@ -282,8 +283,22 @@ fn Knowledge.says_negative(self, reason: Reason, ratio: Ratio) -> Bool {
   symbols.meanings == @symbols.meanings and ratio == if sign < 0 { value } else { value.neg() }
 }
 
+// Returns the fewest links by which a ratio is a smaller side minus a larger one.
+fn Knowledge.why_negative_gap(self, ratio: Ratio, reasons: [Reason]) -> List<Size>? {
+  claim if result is not none {
+    every world: World, point: Point {
+      if @symbols.fit(world, point) and every reason in reasons { reason.holds_in(world) } {
+        ratio.at(point).is_negative()
+      }
+    }
+  }
+
+  gaps = reasons.filter(reason => reason.is_gap and @says_negative(reason, ratio))
+  gaps.min_by(gap => gap.sources.size)?.sources
+}
+
 // Returns the assumptions that make a ratio negative, if they say so of that very ratio, or show it
-// as they would for an exponent.
+// as they would for an exponent, or else order two sides that differ by it.
 pub fn Knowledge.why_negative(self, ratio: Ratio, reasons: [Reason]) -> List<Size>? {
   claim if result is not none {
     every world: World, point: Point {
@@ -294,10 +309,13 @@ pub fn Knowledge.why_negative(self, ratio: Ratio, reasons: [Reason]) -> List<Siz
   }
 
   for reason in reasons {
-    if @says_negative(reason, ratio) { return reason.sources }
+    if not reason.is_gap and @says_negative(reason, ratio) { return reason.sources }
   }
 
-  if not @is_negative_by_signs(ratio) { return @why_negative_number(ratio) }
+  if not @is_negative_by_signs(ratio) {
+    return @why_negative_number(ratio) else @why_negative_gap(ratio, reasons)
+  }
+
   ratio.symbols().flat_map(symbol => @sources.get(Poly.symbol(symbol)) else panic("it has a sign"))
 }
 

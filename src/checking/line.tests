@@ -21,10 +21,42 @@ test "a condition is met if it's assumed in that form, or shown as an exponent's
   expect root_of("0 < p - q", "-q + p") == "valid, using 0 < p - q"
   expect root_of("p - q > r, r > 1", "p - q") == "valid, using p - q > r, r > 1"
   expect root_of("p > 0, q < 0, r > 0", "p - q") == "valid, using p > 0, q < 0"
-  expect root_of("p > q", "p - q") == "NEEDS AN ASSUMPTION: p - q > 0"
   expect root_of("p != 0", "p^2") == "NEEDS AN ASSUMPTION: p^2 > 0"
   expect root_of("p/q > 0", "p/q") == "NEEDS AN ASSUMPTION: q != 0"
   expect root_of(each("p - q < 0", "q - p > 0", "p < 0, q > 0"), "p - q") == broken
+}
+
+test "a comparison meets the condition on its gap, and breaks the opposite one" {
+  for (assumed, used) in [
+    ("p > q", "p > q"),
+    ("q < p", "q < p"),
+    ("p > r > q", "p > q"),
+    ("q < r, z > 0, p > r", "q < r, p > r"),
+    ("p > r, r > s, s > q, p + 1 > t, t > q + 1", "p + 1 > t, t > q + 1"),
+  ] {
+    expect root_of(assumed, "p - q") == "valid, using {used}"
+    expect root_of(assumed, "-q + p") == "valid, using {used}"
+    expect root_of(assumed, "q - p") == broken
+  }
+
+  expect root_of("p > r, r > 1", "p - 1") == "valid, using p > r, r > 1"
+  for assumed in ["p != q", "p > r, q > r", "2*p > 2*q"] {
+    expect root_of(assumed, "p - q") == "NEEDS AN ASSUMPTION: p - q > 0"
+  }
+}
+
+test "a comparison is the last reason that's tried for a condition" {
+  expect root_of("p > q, p > 0, q < 0", "p - q") == "valid, using p > 0, q < 0"
+  expect root_of("p > q, p - q > 0", "p - q") == "valid, using p - q > 0"
+}
+
+test "a gap gives no sign to a symbol or an exponent, or to a line's own name" {
+  assumed = each("p + k > k", "k < p + k", "p + k > r, r > k")
+  expect said("assume {assumed}; 1. y = 1/(p + 1) given") == "NEEDS AN ASSUMPTION: p + 1 != 0"
+  expect said("assume p > q; 1. y = x^(q - p) given") == "given"
+  expect said(
+    "assume p > q; {root}; 2. sqrt(p - q)^2 = p - q for all p by rearranging 1[a = p - q]"
+  ).starts_with("NEEDS AN ASSUMPTION: p - q > 0")
 }
 
 test "a cited ordinary line can meet a condition or break it, and a general one can't" {

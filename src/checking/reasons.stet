@@ -12,8 +12,9 @@ import ./reduction { Symbols }
 import ./related { Related }
 
 // Says that `expr` isn't zero, and has `sign` if that's known, because of the assumptions at
-// `sources`.
-pub data Reason { expr: Expr, sign: Sign?, sources: List<Size> }
+// `sources`. A gap is one side of a comparison minus another, and its sign only bears on
+// conditions.
+pub data Reason { expr: Expr, sign: Sign?, sources: List<Size>, is_gap: Bool = false }
 
 // n links make about n²/2 chains, so a step is only given those that it could use.
 pub type Reasons {
@@ -267,6 +268,22 @@ fn Side.of(expr: Expr, edit numbered: Symbols) -> Side {
   Side { names: names_in(nodes), symbols, is_free }
 }
 
+// `at` is the assumption's position.
+fn gap_in(assumption: Assumption, at: Size) -> Reason {
+  claim every world: World {
+    if world.meets(assumption) { result.holds_in(world) }
+  }
+
+  proof sides_differ(assumption)
+  sign: Sign? = match assumption.relation {
+    :differs => none
+    :above => 1
+    :below => -1
+  }
+
+  Reason { expr: difference(assumption.left, assumption.right), sign, sources: [at], is_gap: true }
+}
+
 // Fails if the assumptions are seen to be impossible, since anything would follow from them.
 pub fn Reasons.new(assumptions: [Assumption]) -> Reasons {
   claim if succeeds {
@@ -300,8 +317,7 @@ pub fn Reasons.new(assumptions: [Assumption]) -> Reasons {
       }
     }
 
-    proof sides_differ(each)
-    all.push(Reason { expr: difference(each.left, each.right), sign: none, sources: [at] })
+    all.push(gap_in(each, at))
   }
 
   Reasons {
@@ -363,7 +379,12 @@ fn reason_from(chain: Chain) -> Reason {
     if chain.holds_in(world) { result.holds_in(world) }
   }
 
-  Reason { expr: difference(chain.larger, chain.smaller), sign: none, sources: chain.sources }
+  Reason {
+    expr: difference(chain.larger, chain.smaller),
+    sign: 1,
+    sources: chain.sources,
+    is_gap: true,
+  }
 }
 
 // Returns the reasons that could bear on some equations.
