@@ -192,7 +192,7 @@ pub fn Symbols.ordered_like(equation: Equation) -> Symbols {
   symbols
 }
 
-fn number_value(number: Number) -> Ratio {
+pub fn number_value(number: Number) -> Ratio {
   claim result.is_constant()
   claim every point: Point {
     result.has_value(
