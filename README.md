@@ -7,9 +7,10 @@ heat transfer: layered walls, fins and the like.
     tmp/main examples/wall.txt     # with no file, it reads standard input
     tmp/main examples/fin.txt      # a right one, with functions in it
     tmp/main examples/boundaries.txt
+    tmp/main examples/answer.txt
 
-It exits with 0 if every step is valid, 1 if one isn't, 2 if the input can't be checked, and 3 if the
-report couldn't be written. The first example is this page:
+It exits with 0 if every step is valid or rounded, 1 if one fails, 2 if the input can't be checked, and
+3 if the report couldn't be written. The first example is this page:
 
 ```text
 # Heat flow through a wall of two layers. A sign is lost on the way.
@@ -133,11 +134,50 @@ conditions, each `> 0` or `!= 0`:
 - A condition that's unmet is offered as an assumption. If an offer has the line's own names, a last row
   says to add it to that line's conditions.
 
+## Rounded answers
+A page may end in a rounded number, as examples/answer.txt does:
+
+```text
+# Heat flow through a wall, in numbers.
+1. q*R = T1 - T2   given
+2. T1 = 125        given
+3. T2 = 20         given
+4. R = 0.115       given
+5. q = 913.04      by substituting 2, 3 and 4 into 1
+```
+
+```output
+1. q*R = T1 - T2
+   given
+2. T1 = 125
+   given
+3. T2 = 20
+   given
+4. R = 0.115
+   given
+5. q = 913.04
+   rounded from 21000/23
+
+Every step is valid, apart from rounding in line 5.
+```
+
+A derived line with no `for all` that doesn't follow exactly is rounded if:
+- One side is just a number, perhaps with a minus, that has at least two significant digits. Leading
+  zeros don't count, and trailing ones do.
+- The cited lines give the other side one exact value. If that takes a root, it may not be found.
+- That value, rounded to the last digit written, is the number. Halves round away from zero.
+
+So `913` and `9.1e2` would do too, but not `913.05`, `910` or `9e2`.
+
+Later lines may cite a rounded one, and **are judged by the number as it's written.** So cite either it
+or the lines that it came from: together they contradict each other.
+
 ## The marks
 | Mark | Meaning |
 |-|-|
 | given | It's taken on trust, and there's a reason for all that it divides by. |
 | valid | It follows from the cited lines, using the assumptions that are shown. |
+| rounded from | Its number is the exact value that's shown, correctly rounded. That isn't a failure. |
 | NEEDS AN ASSUMPTION | It divides by or cancels something that may be zero, or a condition is unmet, and it's otherwise right. |
 | UNPROVEN | It wasn't found to follow, or it divides by zero, breaks a condition or rests on a contradiction. |
 | inherits | The step is right, but it rests on a line with one of those two faults. |

@@ -48,6 +48,7 @@ fn doubt_text(doubt: Doubt, cited: Str, lines: [Line]) -> Text {
 table mark_word(mark: Mark) -> Str {
   :given            => "given"
   :valid            => "valid"
+  :rounded          => "rounded"
   :needs_assumption => "NEEDS AN ASSUMPTION"
   :unproven         => "UNPROVEN"
   :inherits(_)      => "inherits"
@@ -60,12 +61,13 @@ fn grounds_text(review: Review, at: Size) -> Text {
   finding = review.findings[at]
 
   if review.marks[at] is :inherits(origins) {
-    caveat = if finding is :sound(_) { "" } else { ", and can't be checked until that's mended" }
+    caveat = if finding.is_correct() { "" } else { ", and can't be checked until that's mended" }
     return " the fault in {name_lines(origins, lines)}{caveat}"
   }
 
   match finding {
     :sound(uses) => using_text(uses, review.derivation.assumptions)
+    :rounded(exact, uses) => " from {exact.text()}{using_text(uses, review.derivation.assumptions)}"
     :needs(needs) => ": {conditions_text(needs)}"
     :doubtful(doubt) => ": {doubt_text(doubt, cited, lines)}"
     :unusable_citations => ": no values satisfy {cited} and the assumptions"
@@ -77,6 +79,8 @@ fn verdict_text(review: Review, at: Size) -> Text {
   claim match review.marks[at] {
     :given => result.starts_with("given")
     :valid => result.starts_with("valid")
+    :rounded => review.findings[at] is :rounded(exact, _)
+      and result.starts_with("rounded from {exact.text()}")
     :needs_assumption => result.starts_with("NEEDS AN ASSUMPTION")
     :unproven => result.starts_with("UNPROVEN")
     :inherits(origins) =>
@@ -116,15 +120,22 @@ fn offers_for(review: Review, at: Size) -> List<Condition> {
 }
 
 fn summary_text(review: Review) -> Text {
-  claim (result == "Every step is valid.") == every mark in review.marks { mark.is_trusted() }
+  claim (result == "Every step is valid.") == every mark in review.marks { mark is :given | :valid }
+  claim result.starts_with("Every step is valid")
+    == every mark in review.marks { mark.is_trusted() }
   claim if review.marks.find_where(mark => not mark.is_trusted()) is some(at) {
     result.starts_with("The first step that fails is line {review.derivation.lines[at].label}.")
   }
 
   lines = review.derivation.lines
-  var blamed = List<Size>()
+  var blamed = List<Size>(), rounded = List<Size>()
   for at, mark in review.marks {
     if mark.is_to_blame() { blamed.push(at) }
+    if mark is :rounded { rounded.push(at) }
+  }
+
+  if blamed.is_empty() and not rounded.is_empty() {
+    return "Every step is valid, apart from rounding in {name_lines(rounded, lines)}."
   }
 
   [first, ..] = blamed else return "Every step is valid."

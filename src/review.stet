@@ -5,12 +5,13 @@ import runtime
 import tasks
 import ./algebra/rational { Rational }
 import ./checking/knowledge { Powers }
-import ./checking/line { Grounds, is_right_in, judge_line }
+import ./checking/line { Grounds, is_right_in, judge_line, judge_rounding }
 import ./checking/marks { Mark, are_right_marks, mark_lines, rests_on }
 import ./checking/reasons { Reasons }
 import ./checking/step { Finding, Judgment }
 import ./slips/advice { Advice, advise }
 import ./syntax/derivation { Citation, Clause, Derivation, Line, Mistake, Unreadable }
+import ./syntax/expr { Equation }
 import ./syntax/truth { World }
 import ./syntax/values { put_in }
 
@@ -97,8 +98,32 @@ fn cited_powers(cites: [Citation], earlier: [Powers]) -> Powers {
   powers
 }
 
-// `time_limit` is for each line's check, and again for its advice. This fails with TooCostly only
-// if the assumptions are.
+fn judge_within_limits(
+  reasons: Reasons,
+  grounds: Grounds,
+  equation: Equation,
+  time_limit: Duration,
+) -> Judgment {
+  judgment = within_limits(
+    time_limit,
+    () => judge_line(reasons, grounds, equation),
+  ) catch TooCostly(_) {
+    Judgment { finding: :doubtful(:too_costly) }
+  }
+
+  if judgment.finding is not :doubtful(:does_not_follow) { return judgment }
+  rounded = within_limits(
+    time_limit,
+    () => judge_rounding(reasons, grounds, equation),
+  ) catch TooCostly(_) {
+    none
+  }
+
+  rounded else judgment
+}
+
+// `time_limit` is for each line's check, and again for its rounding and for its advice. This fails
+// with TooCostly only if the assumptions are.
 pub fn review(take derivation: Derivation, time_limit: Duration) -> Review {
   claim if succeeds { result.derivation == derivation }
 
@@ -118,13 +143,7 @@ pub fn review(take derivation: Derivation, time_limit: Duration) -> Review {
       powers: cited_powers(line.cites, powers),
     }
 
-    judgment = within_limits(
-      time_limit,
-      () => judge_line(reasons, grounds, line.equation),
-    ) catch TooCostly(_) {
-      Judgment { finding: :doubtful(:too_costly) }
-    }
-
+    judgment = judge_within_limits(reasons, grounds, line.equation, time_limit)
     finding = judgment.finding
     advice.push(
       within_limits(

@@ -10,6 +10,7 @@ code=0
 "$PROGRAM" < "$project/examples/wall.txt" > out || code=$?
 test "$code" = 1
 "$PROGRAM" "$project/examples/boundaries.txt" >> out
+"$PROGRAM" "$project/examples/answer.txt" >> out
 sed -n '/^```output$/,/^```$/p' "$project/README.md" | grep -v '^```' | diff - out
 
 # A report that's lost doesn't pass for a valid derivation.

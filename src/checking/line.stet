@@ -1,11 +1,14 @@
 // Judges a line that may be general, or use general lines, as a step between written-out equations.
+import /src/algebra/ratio { Ratio }
+import /src/logic/search { guess_value }
 import /src/syntax/derivation { Clause, Condition, Unreadable, Use }
 import /src/syntax/expr { Equation, Expr }
-import /src/syntax/truth { World }
+import /src/syntax/truth { World, is_numeric }
 import ./knowledge { Knowledge, Powers }
 import ./offers { are_ambiguous, doubt_about, merged }
 import ./reasons { Reason, Reasons, Scope }
 import ./reduction { DividesByZero, Symbols }
+import ./rounding { Answer, written_exactly }
 import ./step { Finding, Judgment, judge, judge_condition, judge_power, judge_value }
 
 // What a line may rely on besides the assumptions. `powers` has those of the cited lines'
@@ -69,6 +72,13 @@ pub spec fn is_right_in(
     :sound(_) => world.justifies(equation, cited, [])
       and if world.grants(cited) {
         world.defines_sides(equation, :numeric_or_in(judgment.powers.divisions))
+      }
+    :rounded(exact, _) => is_numeric(exact)
+      and not cited.is_empty()
+      and if world.grants(cited) {
+        (every use in cited { world.allows(use) })
+          and world.defines_sides(equation, :numeric_or_in(judgment.powers.divisions))
+          and world.rounds(equation, world.value(exact))
       }
     :needs(needs) => needs.size > 0 and world.justifies(equation, cited, needs)
     :unusable_citations => not every use in cited { world.bears_out(use) }
@@ -271,6 +281,7 @@ fn try_offers(
       :needs(more) => needs = more
       :doubtful(:impossible_given) | :unusable_citations => break
       :doubtful(_) => return judgment
+      :rounded(_, _) => panic("rounding is only tried afterward")
     }
   }
 
@@ -291,4 +302,36 @@ pub fn judge_line(page: Reasons, grounds: Grounds, equation: Equation) -> Judgme
   if grounds.has_general_use() { return try_offers(page, grounds, needs, equation) }
   if not are_ambiguous(needs, grounds.clause) { return judgment }
   Judgment { ..judgment, finding: :doubtful(:does_not_follow) }
+}
+
+// Returns the number that substituting the cited lines gives for a side, which still has to be
+// proved.
+fn guess_number(page: Reasons, grounds: Grounds, equation: Equation, side: Expr) -> Ratio? {
+  (symbols, reasons) = (Symbols.ordered_like(equation), grounds.reasons_about(page, equation))
+  var knowledge = Knowledge(symbols, reasons, grounds.written_out(), grounds.powers)
+  value = knowledge.reduce(side).value
+  knowledge.equate_calls()
+  guess = try guess_value(value, knowledge.facts)
+  if guess.symbols().is_empty() { guess } else { none }
+}
+
+// Judges a line that wasn't found to follow exactly, and returns none unless it's rounded.
+pub fn judge_rounding(page: Reasons, grounds: Grounds, equation: Equation) -> Judgment? {
+  if grounds.cited.is_empty() or grounds.clause.is_general() { return none }
+  for (side, written) in [(equation.left, equation.right), (equation.right, equation.left)] {
+    answer = Answer.of(written) else continue
+    value = (guess_number(page, grounds, equation, side) catch DividesByZero(_) {
+      panic("the lines were reduced when the step was judged")
+    }) else continue
+
+    if not answer.is_rounded_from(value) { continue }
+
+    exact = written_exactly(value)
+    judgment = judge_line(page, grounds, Equation { left: side, right: exact })
+    if judgment.finding is :sound(uses) {
+      return Judgment { ..judgment, finding: :rounded(exact, uses) }
+    }
+  }
+
+  none
 }

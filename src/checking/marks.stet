@@ -5,11 +5,12 @@ import ./step { Finding }
 pub type Mark =
   | given
   | valid
+  | rounded
   | needs_assumption
   | unproven
   | inherits(origins: List<Size>)  // the positions of the lines that are to blame
 
-pub fn Mark.is_trusted(self) -> Bool { self is :given | :valid }
+pub fn Mark.is_trusted(self) -> Bool { self is :given | :valid | :rounded }
 
 pub fn Mark.is_to_blame(self) -> Bool { self is :needs_assumption | :unproven }
 
@@ -44,7 +45,7 @@ fn origins_of(cites: [Citation], earlier: [Mark]) -> List<Size> {
     }
 
     match earlier[cited.at] {
-      :given | :valid => {}
+      :given | :valid | :rounded => {}
       :needs_assumption | :unproven => origins.push(cited.at)
       :inherits(inherited) => origins.extend(inherited)
     }
@@ -59,8 +60,9 @@ fn mark_line(finding: Finding, cites: [Citation], take origins: List<Size>) -> M
   match finding {
     :needs(_) => :needs_assumption
     :doubtful(_) => :unproven
-    :sound(_) | :unusable_citations if not origins.is_empty() => :inherits(origins)
+    :sound(_) | :rounded(_, _) | :unusable_citations if not origins.is_empty() => :inherits(origins)
     :sound(_) => if cites.is_empty() { :given } else { :valid }
+    :rounded(_, _) => :rounded
     :unusable_citations => :unproven
   }
 }
@@ -77,9 +79,10 @@ pub spec fn is_right_mark(
   match mark {
     :given => finding is :sound(_) and cites.is_empty()
     :valid => finding is :sound(_) and not cites.is_empty() and has_good_grounds
+    :rounded => finding is :rounded(_, _) and has_good_grounds
     :needs_assumption => finding is :needs(_)
     :unproven => finding is :doubtful(_) or (finding is :unusable_citations and has_good_grounds)
-    :inherits(origins) => finding is :sound(_) | :unusable_citations
+    :inherits(origins) => finding is :sound(_) | :rounded(_, _) | :unusable_citations
       and not has_good_grounds
       and every origin: Size {
         origins.has(origin) == any cited in cites { passes_on(cited.at, earlier[cited.at], origin) }
@@ -99,15 +102,15 @@ pub fn mark_lines(derivation: Derivation, findings: [Finding]) -> List<Mark> {
   claim result.size == derivation.lines.size
   claim are_right_marks(result, derivation.lines, findings)
 
-  // A line is trusted exactly when its own step is sound and all that it cites is trusted.
+  // A line is trusted exactly when its own step is correct and all that it cites is trusted.
   claim every at, line in derivation.lines {
     result[at].is_trusted()
-      == (findings[at] is :sound(_) and every cited in line.cites { result[cited.at].is_trusted() })
+      == (findings[at].is_correct() and every cited in line.cites { result[cited.at].is_trusted() })
   }
 
   // A correct step is never blamed, and a failed one is never excused by an earlier fault.
   claim every at, finding in findings {
-    (if finding is :sound(_) { not result[at].is_to_blame() })
+    (if finding.is_correct() { not result[at].is_to_blame() })
       and (if finding is :needs(_) | :doubtful(_) { result[at].is_to_blame() })
   }
 

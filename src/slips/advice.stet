@@ -74,7 +74,7 @@ fn find_slip(reasons: Reasons, grounds: Grounds, equation: Equation) -> Slip? {
       needs: List<Condition> = match judge_line(reasons, strict, each.mended).finding {
         :sound(_) => []
         :needs(offers) => offers
-        :doubtful(_) | :unusable_citations => continue
+        :rounded(_, _) | :doubtful(_) | :unusable_citations => continue
       }
 
       return Slip { description: each.slip, mended: each.mended, needs }
@@ -164,11 +164,11 @@ pub fn advise(
     :doubtful(:does_not_follow) => { explain_gap(reasons, grounds, derivation.lines[at].equation) }
     :needs(needs) => {
       nonzeros = needs.filter(each => not each.is_positive).map(each => each.expr)
-      givens = derivation.givens_behind(at, line => earlier.get(line) is some(:sound(_)))
+      givens = derivation.givens_behind(at, line => earlier.get(line)?.is_correct() == true)
 
       // A given that divides by zero has its own mark, and says nothing about these divisors.
       find_zero_by_givens(reasons, givens, nonzeros) catch DividesByZero(_) { none }
     }
-    :sound(_) | :doubtful(_) | :unusable_citations => none
+    :sound(_) | :rounded(_, _) | :doubtful(_) | :unusable_citations => none
   }
 }

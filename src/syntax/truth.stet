@@ -2,7 +2,7 @@
 // none of the program's code, so it's what a reader has to agree with to believe those claims.
 import /src/algebra/rational { Rational, whole }
 import ./derivation { Assumption, Condition, Use }
-import ./expr { Addend, Equation, Expr, Factor }
+import ./expr { Addend, Equation, Expr, Factor, Number }
 
 pub spec data Entry { name: Text, arguments: List<Rational>, value: Rational }
 
@@ -117,6 +117,30 @@ pub spec fn World.defines_sides(self, equation: Equation, counted: Exponents) ->
 
 pub spec fn World.balances(self, equation: Equation) -> Bool {
   @value(equation.left) == @value(equation.right)
+}
+
+// Says that the number has at least two significant digits, and that the value is within half of
+// its last digit. A value that's halfway between two numbers belongs to the larger.
+pub spec fn rounds_to(value: Rational, number: Number) -> Bool {
+  (digits, tenth) = (number.digits.value(), whole_power(whole(10), number.exponent - 1))
+  digits >= 10
+    and not value.sub(whole(10 * digits - 5).mul(tenth)).is_negative()
+    and value.sub(whole(10 * digits + 5).mul(tenth)).is_negative()
+}
+
+// Says that a side is just a number, perhaps with a minus, and is this value correctly rounded.
+pub spec fn is_rounding(side: Expr, value: Rational) -> Bool {
+  match side {
+    :number(number) => rounds_to(value, number)
+    :sum([Addend { is_negative: true, expr: :number(number) }]) => rounds_to(value.neg(), number)
+    else => false
+  }
+}
+
+// Says that one side has the `exact` value, and that the other is its rounding.
+pub spec fn World.rounds(self, equation: Equation, exact: Rational) -> Bool {
+  (@value(equation.left) == exact and is_rounding(equation.right, exact))
+    or (@value(equation.right) == exact and is_rounding(equation.left, exact))
 }
 
 pub spec fn World.satisfies(self, equation: Equation) -> Bool {
