@@ -182,3 +182,69 @@ test "a line that divides by zero is marked for that, whatever its uses lack" {
   expect said("{rule}; 2. f(x) = 1/0 for all x by rearranging 1[t = x]")
     == "UNPROVEN: it divides by 0, which is zero here"
 }
+
+const third = "1. 3*y = 1 given"
+const not_found = "UNPROVEN: it wasn't found to follow from line 1"
+
+test "only a derived, ordinary line is rounded" {
+  expect said("{third}; 2. y = 0.33 by rearranging 1") == "rounded from 1/3"
+  expect said("{third}; 2. y = 0.33 for all t by rearranging 1") == not_found
+  expect said("1. 1/3 = 0.33 given")
+    == "UNPROVEN: it's false in itself, or contradicts the assumptions"
+}
+
+test "if both sides are numbers, either may be the rounded one" {
+  expect said("{third}; 2. {each("0.125 = 0.13", "0.13 = 0.125")} by rearranging 1")
+    == "rounded from 0.125"
+}
+
+test "a side that may have another value isn't rounded" {
+  given = each("3*y*k = k", "3*y = 1 + 1e-9*k", "9*y^2 = 1", "(3*y - 1)*(1000*y - 331) = 0")
+  expect said("1. {given} given; 2. y = 0.33 by rearranging 1") == not_found
+}
+
+test "an exact value is found through calls, powers and roots that cancel" {
+  expect said("1. 3*f(2) = 1 given; 2. x = 2 given; 3. f(x) = 0.33 by combining 1, 2")
+    == "rounded from 1/3"
+  expect said("1. r = 3 given; 2. n = 2 given; 3. r^(-n) = 0.11 by combining 1, 2")
+    == "rounded from 1/9"
+  expect said("1. x^2 = 2 given; 2. 3*y = x^2 given; 3. y = 0.67 by combining 1, 2")
+    == "rounded from 2/3"
+}
+
+test "a rounded line needs a reason for each division, and has to meet each condition" {
+  divided = "{third}; 2. y*k/k = 0.33 by rearranging 1"
+  expect said("assume k > 0; {divided}") == "rounded from 1/3, using k > 0"
+  expect said(divided) == not_found
+
+  used = "1. 3*f(a) = 1 for all a where a > 0 given; 2. f(z) = 0.33 by rearranging 1[a = z]"
+  expect said("assume z > 0; {used}") == "rounded from 1/3, using z > 0"
+  expect said("assume z < 0; {used}") == broken
+  expect said(used).starts_with(not_found)
+}
+
+test "a correct rounding from a faulty line only inherits the fault" {
+  start = "{third}; 2. 7*y = 1 by rearranging 1; 3. y = 0.14 by rearranging 2"
+  expect said(start) == "inherits the fault in line 2"
+  expect said("{start}; 4. 2*y = 0.28 by rearranging 3") == "inherits the fault in line 2"
+}
+
+test "a step from a rounded line is judged by the number that's written" {
+  start = "{third}; 2. y = 0.33 by rearranging 1; 3."
+  expect said("{start} 3*y = 0.99 by rearranging 2") == "valid"
+  expect said("{start} y/7 = 0.047 by rearranging 2") == "rounded from 33/700"
+  expect said("{start} y = 0.333 by rearranging 2").starts_with("UNPROVEN")
+  expect said("{start} {each("y = 0.33", "1 = 2")} by combining 1, 2")
+    == "UNPROVEN: no values satisfy lines 1 and 2 and the assumptions"
+}
+
+test "a correction has to follow exactly" {
+  expect said("{third}; 2. y = -0.33 by rearranging 1") == not_found
+}
+
+test "a general given makes a divisor zero at the values that a rounded line used" {
+  rounded =
+    "1. f(x) = 0 for all x given; 2. 3*y = 1 + f(z) given; 3. y = 0.33 by combining 1[x = z], 2"
+  expect said("{rounded}; 4. y/f(z) = 0.33/f(z) by rearranging 3")
+    == "NEEDS AN ASSUMPTION: f(z) != 0; but the givens make f(z) zero, so this step divides by zero"
+}
