@@ -259,6 +259,29 @@ pub fn Statement.holds(self, world: World, known: Known? = none) -> Bool {
   @order(world, known) is some(order) and @signs.has(order)
 }
 
+// Returns how many units of 10^-places a value rounds to, without its sign. A half goes up.
+pub fn Value.units(self, places: Size) -> Integer {
+  scaled = times(
+    value(sign(self)),
+    times(self, Value { ..value(1), top: Integer.from_int(10).pow(places) }),
+  )
+  raised = plus(scaled, value(1, 2))
+  (raised.top.div_rem_floor(raised.bottom) else panic("it has a value")).quotient
+}
+
+// Returns true if the text is just a number with two significant digits or more, and is this value
+// rounded to the last of them.
+pub fn Value.rounds_to(self, text: Str) -> Bool {
+  unsigned = text.trim_prefix("-")
+  (written, shift) = unsigned.cut_text("e-")
+  (whole, fraction) = written.cut('.')
+  figures = Integer.parse_decimal("{whole}{fraction else ""}") else return false
+  places = (fraction else "").size + ((shift else "0").to_int() else return false)
+  figures.decimal().size >= 2
+    and (unsigned != text) == (sign(self) < 0)
+    and @units(places) == figures
+}
+
 // Returns the worlds in which all of these are true.
 pub fn worlds_where(statements: [Statement]) -> List<World> {
   worlds().filter(world => statements.all(each => each.holds(world)))
@@ -276,4 +299,10 @@ test "the model reads formulas as they're read on paper" {
   expect Statement("c^b = c^b").holds(world, Known {}) and not Statement("c^b = c^b").holds(world)
   known = Known.from([Statement(each("b < 0", "b < -0.5", "b = -1"))])
   expect Statement("c^(2*b - 1) = 1").order(world, known) is none
+}
+
+test "the model rounds as it's done on paper" {
+  expect value(21000, 23).rounds_to(each("913.04", "913", "9130e-1"))
+  expect not value(21000, 23).rounds_to(each("913.05", "910", "-913", "913*1"))
+  expect value(1, -8).rounds_to("-0.13") and not value(1, -8).rounds_to(each("-0.12", "-0.1"))
 }

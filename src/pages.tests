@@ -136,6 +136,26 @@ pub fn any_page(seed: Int, moves: [Move]) -> Page {
   page
 }
 
+// Returns givens that fix some of the names, and a step that has one side yet to be worked out.
+pub fn any_numeric_page(seed: Int) -> Page {
+  var rng = random.new(seed)
+  var assumed = assumable.filter(_ => rng.below(12) == 0)
+  if rng.below(4) > 0 { assumed.push("a != 0") }
+  var lines = List<PageLine>(), cites = List<Size>()
+  for name in ["a", "b", "c"] {
+    if name != "a" and rng.below(5) == 0 { continue }
+    factor = if name == "a" { "2" } else { pick(edit rng, ["1", "3", "a"]) }
+    value = pick(edit rng, ["2", "1", "0.5", "-1"])
+    cites.push(lines.size)
+    lines.push(PageLine { left: "{factor}*{name}", right: "{factor}*{value}" })
+  }
+
+  depth = 1 + rng.below(2)
+  side = "{any_expr(edit rng, depth)}/{pick(edit rng, ["3", "7", "8", "16", "0.23", "-0.32"])}"
+  lines.push(PageLine { left: side, right: "", cites, is_right: false })
+  Page { assumed, lines }
+}
+
 // A line's own names and conditions, and the values that each of its uses gives the rule's names.
 pub data GeneralLine {
   equation: Text,

@@ -1,9 +1,10 @@
 // Checks random pages, reads the printed report as a student would, and holds each thing that it
 // says against the model.
 import random
-import ./model { Known, Statement, World, worlds, worlds_where }
+import ./model { Known, Statement, Value, World, worlds, worlds_where }
 import ./pages {
-  GeneralLine, GeneralPage, Move, Page, PageLine, any_general_page, any_page, label_of,
+  GeneralLine, GeneralPage, Move, Page, PageLine, any_general_page, any_numeric_page, any_page,
+  label_of,
 }
 import ./review { review }
 import ./syntax/derivation { Unreadable }
@@ -15,7 +16,7 @@ fn printed(page: Page) -> Text { report(review(parse_derivation(page.text()), 1m
 data Entry { equation: Text, verdict: Text = "", advice: List<Text> = [] }
 
 fn Entry.is_trusted(self) -> Bool {
-  @verdict.starts_with("given") or @verdict.starts_with("valid")
+  ["given", "valid", "rounded"].any(word => @verdict.starts_with(word))
 }
 
 fn Entry.is_blamed(self) -> Bool { not @is_trusted() and not @verdict.starts_with("inherits") }
@@ -126,6 +127,34 @@ fn expect_true_doubt(page: Page, at: Size, doubt: Str) {
   }
 }
 
+// Returns the side whose value is rounded on the other, if there is one.
+fn side_rounded_from(exact: Value, equation: Str) -> Text? {
+  (left, some(right)) = equation.cut_text(" = ") else panic("it's an equation")
+  if exact.rounds_to(right) { left } else if exact.rounds_to(left) { right } else { none }
+}
+
+// Returns the equation that a line is rounded from, if the cited lines give it one in some world.
+fn unrounded(equation: Str, possible: [World]) -> Text? {
+  (world, statement) = (try possible.first(), Statement(equation))
+  for side in [statement.left, statement.right] {
+    exact = side.evaluate(world, Known {}) else continue
+    return "{side_rounded_from(exact, equation) else continue} = ({exact.top})/({exact.bottom})"
+  }
+
+  none
+}
+
+fn expect_true_rounding(page: Page, at: Size, equation: Str, grounds: Str) {
+  (shown, using) = grounds.cut_text(", using ")
+  exact = Statement("{shown} = 0").left.evaluate(worlds()[0], none) else panic("it's a number")
+  side = side_rounded_from(exact, equation) else panic("{equation} isn't rounded from {shown}")
+  (cited, used) = (cited_by(page, at), items_in(using else ""))
+  expect not cited.is_empty() and used.all(each => page.assumed.has(each))
+  expect_to_follow(page, "{side} = {shown}", cited, used)
+  expect not worlds_where(statements(page.assumed + cited))
+    .any(world => Statement(equation).holds(world))
+}
+
 fn expect_true_verdict(page: Page, entries: [Entry], at: Size) {
   (equation, verdict) = (page.lines[at].equation(), entries[at].verdict)
   (cited, faults) = (cited_by(page, at), faults_behind(page, entries, at))
@@ -134,6 +163,9 @@ fn expect_true_verdict(page: Page, entries: [Entry], at: Size) {
     expect_offer_to_work(page, at, equation, needs)
   } else if verdict.strip_prefix("UNPROVEN: ") is some(doubt) {
     expect_true_doubt(page, at, doubt)
+  } else if verdict.strip_prefix("rounded from ") is some(grounds) {
+    expect faults.is_empty()
+    expect_true_rounding(page, at, entries[at].equation, grounds)
   } else if faults.is_empty() {
     // The assumptions that are named have to be enough, without the others.
     (word, using) = verdict.cut_text(", using ")
@@ -142,7 +174,9 @@ fn expect_true_verdict(page: Page, entries: [Entry], at: Size) {
     expect used.all(each => page.assumed.has(each))
     expect_to_follow(page, equation, cited, used)
   } else if verdict == "inherits the fault in {lines_named(faults)}" {
-    expect_to_follow(page, equation, cited, page.assumed)
+    possible = worlds_where(statements(page.assumed + cited))
+    exact = unrounded(entries[at].equation, possible) else equation
+    expect_to_follow(page, exact, cited, page.assumed)
   } else {
     expect verdict
       == "inherits the fault in {lines_named(faults)}, and can't be checked until that's mended"
@@ -176,17 +210,19 @@ fn expect_true_report(page: Page) {
   entries = entries_in(text)
   expect entries.size == page.lines.size
 
-  var blamed = List<Size>()
+  var blamed = List<Size>(), rounded = List<Size>()
   for at, entry in entries {
     (written, shown) = (Statement(page.lines[at].equation()), Statement(entry.equation))
     expect written == shown or worlds().all(world => written.order(world) == shown.order(world))
     expect_true_verdict(page, entries, at)
     for row in entry.advice { expect_true_advice(page, at, row) }
     if entry.is_blamed() { blamed.push(at) }
+    if entry.verdict.starts_with("rounded") { rounded.push(at) }
   }
 
   summary = match blamed {
-    [] => "Every step is valid."
+    [] if rounded.is_empty() => "Every step is valid."
+    [] => "Every step is valid, apart from rounding in {lines_named(rounded)}."
     [only] => "The first step that fails is {lines_named([only])}."
     else => "The first step that fails is {lines_named(blamed[..1])}. Also see {lines_named(blamed[1..])}."
   }
@@ -287,6 +323,51 @@ test "the random pages reach each thing that a report can say" {
     ("but the givens make", 1),
   ] {
     expect rows.count(row => row.contains(words)) >= least
+  }
+}
+
+// Ends a page in a number that's at or next to the model's rounding of the other side, and returns
+// the verdict. It has to be accepted just if it's right and the exact value would be.
+fn expect_true_answer(seed: Int) -> Text? {
+  var page = any_numeric_page(seed), rng = random.new(seed + 1)
+  last = page.lines.size - 1
+  side = copy page.lines[last].left
+  possible = worlds_where(statements(page.assumed + cited_by(page, last)))
+  exact = try Statement("{side} = 0").left.evaluate(try possible.first(), none)
+  page.lines[last].right = "({exact.top})/({exact.bottom})"
+  if_exact = copy entries_in(printed(page))[last].verdict
+
+  places = Size(1 + rng.below(4))
+  units = exact.units(places).add_int([-1, 0, 0, 0, 1][rng.below(5)]).abs()
+  is_negative = (exact.top.negative != exact.bottom.negative) != (rng.below(10) == 0)
+  number = "{if is_negative { "-" } else { "" }}{units}e-{places}"
+  is_exact = Statement("{number} = {page.lines[last].right}").holds(possible[0])
+  page.lines[last].right = number
+  if rng.below(2) == 0 {
+    page.lines[last] = PageLine { ..page.lines[last], left: number, right: side }
+  }
+
+  expect_true_report(page)
+  verdict = copy entries_in(printed(page))[last].verdict
+  if if_exact.strip_prefix("valid") is some(using) and exact.rounds_to(number) and not is_exact {
+    expect verdict.starts_with("rounded from ") and verdict.ends_with(using)
+  } else {
+    expect not verdict.starts_with("rounded")
+  }
+
+  verdict
+}
+
+test "an answer is accepted just if it's the exact value, correctly rounded" (seed: u32) {
+  set_time_limit(120s)
+  _ = expect_true_answer(seed)
+}
+
+test "the random answers reach each thing that can be said of one" {
+  set_time_limit(120s)
+  verdicts = List.filled_by(400, seed => expect_true_answer(seed)).filter_map(each => each)
+  for words in ["rounded from -", "rounded from 0.", "/", "valid", "wasn't found to follow"] {
+    expect verdicts.count(verdict => verdict.contains(words)) >= 5
   }
 }
 
