@@ -188,6 +188,8 @@ fraction, a wrong symbol or number, or a dropped or extra factor or term.
 A line is given up on after 10 seconds, or what `--time-limit 1m` says. Most take a few milliseconds,
 and one step that combines a wall of 30 layers takes about half a second. Many calls of one function
 cost more, since each pair is compared: 15 layers that each use one `Q(k, L, a, b)` take 3 seconds.
+A rounded answer costs a few times what an exact one does, and looking for its exact value gets the
+time limit again. In one step from the numbers for 20 layers, it takes under 3 seconds.
 
 ## What's proved, and what's tested
 The proofs begin with the page as it has been read. src/syntax/truth.stet says what its lines mean,
@@ -196,14 +198,17 @@ and src/promises.stet has the main results.
 **Proved about a step,** for all exact fractions as values, and whatever the functions stand for, as
 long as the page's assumptions are met:
 - A valid line is true wherever the lines that it cites are. So it's true wherever the givens that it
-  rests on are, whatever the page's other givens say. That includes a step whose reason is a negative
-  sign or linked comparisons.
+  rests on are, whatever the page's other givens say, unless it also rests on a rounded line. That
+  includes a step whose reason is a negative sign or linked comparisons.
+- Wherever the lines that a rounded line cites are true, one of its sides has the exact value that was
+  found. The other is just a number, with two significant digits or more, and is that value correctly
+  rounded. Spelling the value out is only tested.
 - A valid general line is true in that way at every value that its conditions allow.
-- In a valid step, each use of a general line meets that line's conditions, and its values don't
-  divide by zero. The line only has to be true at those values for the step to be.
-- There, a given or valid line never divides by zero, even inside a function, by a negative exponent
-  such as `-2` or `-1/2`, or where the divisor would cancel. Nor does it by an exponent such as `-n`
-  that was found to be negative. Finding those is only tested.
+- In a valid or rounded step, each use of a general line meets that line's conditions, and its values
+  don't divide by zero. The line only has to be true at those values for the step to be.
+- There, a given, valid or rounded line never divides by zero, even inside a function, by a negative
+  exponent such as `-2` or `-1/2`, or where the divisor would cancel. Nor does it by an exponent such as
+  `-n` that was found to be negative. Finding those is only tested.
 - The assumptions that a line is said to need are enough for it and for its uses' conditions, and a
   correction follows from the cited lines and what it says that it assumes.
 - When cited lines are said to contradict each other at the values that they were given, or a given is
@@ -211,12 +216,13 @@ long as the page's assumptions are met:
 
 **Proved about the marks and the report:**
 - Each mark is given exactly when it should be, going by what was found for the line's own step and
-  the marks of the lines that it cites. A sound step is never blamed, and a failed one is never
-  excused by an earlier fault.
+  the marks of the lines that it cites. A sound or correctly rounded step is never blamed, and a failed
+  one is never excused by an earlier fault.
 - An inherited fault names exactly the first failed line on each path back through the citations.
 - Each line is printed in order, with its mark's word below it. The summary says that every step is
-  valid only if each is given or valid, and otherwise names the first that isn't. Once the report is
-  written, the exit code is 0 in just that case.
+  valid only if each is given, valid or rounded, and otherwise names the first that isn't. Once the
+  report is written, the exit code is 0 in just that case. The summary is the bare `Every step is valid.`
+  only if no line is rounded.
 
 **Where the proofs stop:**
 - They don't cover irrational values, such as the x of `x^2 = 2`. The program uses only identities,
@@ -224,6 +230,8 @@ long as the page's assumptions are met:
 - They don't cover values at which a line raises 0 to a negative exponent that has a name or another
   power in it, and that wasn't found to be negative. So they don't cover what rests on a general line
   that allows such values, as `x^n` for all x and n does, beyond each single step at its own values.
+- A line that rests on a rounded one is only proved to follow from the number as it's written. Nothing
+  says how far that is from what the givens make it.
 - They say nothing of a page whose assumptions conflict, or a line whose conditions do, and not every
   such page is refused. Nor do they say that an offered assumption can be met.
 - They say that what's accepted is right. A program that called every line unproven would keep them.
@@ -242,6 +250,8 @@ earlier symbols. Sample values are only ever used to discard guesses at a slip.
   is asked for a reason for the base.
 - That right steps are found to be valid. With nonlinear lines, the search may miss one, such as
   `y = 2*x` from `x^2 = 2` and `y^2 = 8` where both are positive.
+- That right roundings are found, that a general line is never marked as rounded, and which lines the
+  summary lists as rounded.
 - That every sign, link, circle and negative exponent is found, and so that splitting a chain or
   turning a comparison round changes no mark and no exit code.
 - Whether a failed step is put down to a missing assumption or to a slip.
@@ -252,4 +262,5 @@ earlier symbols. Sample values are only ever used to discard guesses at a slip.
 The main test writes random pages of several steps, with decimals, powers and functions. It reads each
 printed report back, and holds every mark, assumption and correction against a model that evaluates
 the text at actual numbers. It also takes each offer, and expects the step to pass. Another does
-the same for steps from a general line, which the model evaluates at each use's values.
+the same for steps from a general line, which the model evaluates at each use's values. A third ends
+a page in a number at or next to the model's rounding, and expects it to pass just if it's right.

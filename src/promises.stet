@@ -25,9 +25,22 @@ pub proof fn trusted_lines_follow(review: Review, at: Size, world: World) {
   }
 }
 
-// Each use in a valid line meets its conditions, and its values don't divide by zero.
+// Wherever the lines that a rounded line cites are true, one of its sides has the value that's
+// shown, and the other is that value correctly rounded. It doesn't divide by zero there.
+pub proof fn rounded_lines_are_correct(review: Review, at: Size, world: World) {
+  require review.has_true_grounds(at, world), review.marks[at] is :rounded
+
+  spec line = review.derivation.lines[at]
+  claim review.findings[at] is :rounded(exact, _)
+    and is_numeric(exact)
+    and world.rounds(line.equation, world.value(exact))
+  claim not line.cites.is_empty()
+  claim world.defines_sides(line.equation, :numeric_or_in(review.powers[at].divisions))
+}
+
+// Each use in a valid or rounded line meets its conditions, and its values don't divide by zero.
 pub proof fn valid_lines_meet_conditions(review: Review, at: Size, world: World) {
-  require review.has_true_grounds(at, world), review.marks[at] is :valid
+  require review.has_true_grounds(at, world), review.marks[at] is :valid | :rounded
   claim every use in review.derivation.uses_of(review.derivation.lines[at].cites) {
     world.allows(use)
   }
@@ -49,7 +62,8 @@ spec fn is_granted(line: Line, world: World) -> Bool {
 }
 
 // If I believe the givens that a valid line rests on, I can believe it, however many steps led to
-// it. The page's other givens may contradict those, as x = L does x = 0.
+// it, as long as none was rounded. The page's other givens may contradict those, as x = L does
+// x = 0.
 //
 // The line's own names have the `chosen` values, which may be any that its conditions allow.
 // Assumptions and ordinary lines have no such names, so they read the same for every choice.
@@ -61,7 +75,8 @@ pub proof fn valid_lines_are_true(review: Review, at: Size, page: World, chosen:
 
   require every other, line in review.derivation.lines {
     if other == at or rests_on(review.derivation.lines, at, other) {
-      every values: List<Rational> { is_granted(line, page.choosing(values)) }
+      review.marks[other] is not :rounded
+        and every values: List<Rational> { is_granted(line, page.choosing(values)) }
     }
   }
 

@@ -12,7 +12,7 @@ import ./checking/step { Finding, Judgment }
 import ./slips/advice { Advice, advise }
 import ./syntax/derivation { Citation, Clause, Derivation, Line, Mistake, Unreadable }
 import ./syntax/expr { Equation }
-import ./syntax/truth { World }
+import ./syntax/truth { World, is_numeric }
 import ./syntax/values { put_in }
 
 // Each list has an item for each line.
@@ -104,6 +104,12 @@ fn judge_within_limits(
   equation: Equation,
   time_limit: Duration,
 ) -> Judgment {
+  claim every world: World {
+    if reasons.hold_in(world) and world.fulfills_all(grounds.clause.conditions, :all) {
+      is_right_in(result, world, grounds.cited, equation)
+    }
+  }
+
   judgment = within_limits(
     time_limit,
     () => judge_line(reasons, grounds, equation),

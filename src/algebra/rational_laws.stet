@@ -123,6 +123,13 @@ pub proof fn gaps_add(x: Rational, y: Rational, z: Rational) {
   sums_regroup(x.sub(y), y, z.neg())
 }
 
+pub proof fn gaps_reverse(x: Rational, y: Rational) {
+  claim x.sub(y).is_negative() == y.sub(x).is_positive()
+
+  gaps_add(x, y, x)
+  subtraction_undoes_addition(x, x)
+}
+
 pub proof fn products_interchange(a: Rational, b: Rational, c: Rational, d: Rational) {
   claim a.mul(b).mul(c.mul(d)) == a.mul(c).mul(b.mul(d))
 

@@ -96,7 +96,7 @@ fn both(take first: Finding, take second: Finding) -> Finding {
   match (first, second) {
     (:sound(uses), :sound(more)) => :sound(Set.of(uses + more).keys().sorted())
     (:needs(needs), :needs(more)) => :needs(Set.of(needs + more).keys())
-    (:doubtful(_) | :unusable_citations, _) | (:needs(_), :sound(_)) => first
+    (:doubtful(_) | :unusable_citations | :rounded(_, _), _) | (:needs(_), :sound(_)) => first
     else => second
   }
 }
@@ -317,6 +317,14 @@ fn guess_number(page: Reasons, grounds: Grounds, equation: Equation, side: Expr)
 
 // Judges a line that wasn't found to follow exactly, and returns none unless it's rounded.
 pub fn judge_rounding(page: Reasons, grounds: Grounds, equation: Equation) -> Judgment? {
+  claim if result is some(judgment) {
+    every world: World {
+      if page.hold_in(world) and world.fulfills_all(grounds.clause.conditions, :all) {
+        is_right_in(judgment, world, grounds.cited, equation)
+      }
+    }
+  }
+
   if grounds.cited.is_empty() or grounds.clause.is_general() { return none }
   for (side, written) in [(equation.left, equation.right), (equation.right, equation.left)] {
     answer = Answer.of(written) else continue
@@ -324,9 +332,8 @@ pub fn judge_rounding(page: Reasons, grounds: Grounds, equation: Equation) -> Ju
       panic("the lines were reduced when the step was judged")
     }) else continue
 
-    if not answer.is_rounded_from(value) { continue }
-
     exact = written_exactly(value)
+    if not answer.is_rounded_from(exact) { continue }
     judgment = judge_line(page, grounds, Equation { left: side, right: exact })
     if judgment.finding is :sound(uses) {
       return Judgment { ..judgment, finding: :rounded(exact, uses) }

@@ -2,7 +2,7 @@
 part reasons_lemmas
 
 import /src/algebra/poly { Symbol }
-import /src/algebra/rational { Rational, subtraction_undoes_addition, whole }
+import /src/algebra/rational { Rational, gaps_reverse, subtraction_undoes_addition, whole }
 import /src/logic/refutation { Sign }
 import /src/syntax/derivation { Assumption, Condition, Mistake, Relation, Unreadable }
 import /src/syntax/expr { Addend, Equation, Expr, Factor, difference, names_in, whole_number }
@@ -272,6 +272,8 @@ fn Side.of(expr: Expr, edit numbered: Symbols) -> Side {
 fn gap_in(assumption: Assumption, at: Size) -> Reason {
   claim every world: World {
     if world.meets(assumption) { result.holds_in(world) }
+  } by {
+    gaps_reverse(world.value(assumption.left), world.value(assumption.right))
   }
 
   proof sides_differ(assumption)

@@ -411,6 +411,7 @@ fn Symbols.value_of(edit self, expr: Expr, edit divisors: List<Divisor>) -> Rati
 }
 
 pub fn Symbols.reduce(edit self, expr: Expr) -> Reduced {
+  claim if succeeds and is_numeric(expr) { result.value.is_constant() }
   claim every world: World {
     if fails { not world.defines(expr, :all) }
   } by {

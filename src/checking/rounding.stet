@@ -1,23 +1,33 @@
 // Tells whether a written number is a correct rounding, and writes out the value that it's from.
 import big { Integer }
+import /src/algebra/poly { Point }
 import /src/algebra/ratio { Ratio }
+import /src/algebra/rational { Rational, whole }
 import /src/syntax/expr { Addend, Expr, Factor, Number, negation }
-import ./reduction { number_value }
+import /src/syntax/truth { World, is_numeric, is_rounding, rounds_to, whole_power }
+import ./reduction { Symbols, number_value }
 
 // A side that's just a number, perhaps with a minus, and has at least two significant digits.
-pub data Answer { is_negative: Bool, number: Number }
+pub type Answer { is_negative: Bool, number: Number }
+  claim @number.digits.value() >= 10
+
+pub spec fn Answer.stands_for(self, value: Rational) -> Bool {
+  rounds_to(if @is_negative { value.neg() } else { value }, @number)
+}
 
 pub fn Answer.of(side: Expr) -> Answer? {
-  answer = match side {
-    :number(number) => Answer { is_negative: false, number }
-    :sum([Addend { is_negative: true, expr: :number(number) }]) => Answer {
-      is_negative: true,
-      number,
-    }
+  claim every value: Rational {
+    is_rounding(side, value) == (result is some(answer) and answer.stands_for(value))
+  }
+
+  (is_negative, number) = match side {
+    :number(number) => (false, number)
+    :sum([Addend { is_negative: true, expr: :number(number) }]) => (true, number)
     else => return none
   }
 
-  if answer.number.digits.compare(Integer.from_int(10)) >= 0 { answer } else { none }
+  if number.digits.compare(Integer.from_int(10)) < 0 { return none }
+  Answer { is_negative, number }
 }
 
 fn number_of(digits: Integer) -> Number {
@@ -26,13 +36,28 @@ fn number_of(digits: Integer) -> Number {
 
 // Returns true if `value` is below the number with these digits and this power of ten.
 fn is_below(value: Ratio, digits: Integer, exponent: Int) -> Bool {
+  claim every point: Point {
+    if value.is_constant() and value.is_defined_at(point) {
+      result
+        == value.at(point)
+          .sub(whole(digits.value()).mul(whole_power(whole(10), exponent)))
+          .is_negative()
+    }
+  }
+
   value.sub(number_value(Number { spelling: "", digits, exponent })).is_negative_number()
 }
 
 // 913.04 is the rounding of each value from 913.035 up to, but not including, 913.045.
-pub fn Answer.is_rounded_from(self, value: Ratio) -> Bool {
-  require value.symbols().is_empty()
+pub fn Answer.is_rounded_from(self, exact: Expr) -> Bool {
+  proved require is_numeric(exact)
+  claim every world: World {
+    if world.defines(exact, :all) { result == @stands_for(world.value(exact)) }
+  }
 
+  var symbols = Symbols()
+  value = symbols.reduce(exact).value catch _ { panic("a denominator isn't zero") }
+  prove every world: World { symbols.fit(world, symbols.point_in(world)) }
   size = if @is_negative { value.neg() } else { value }
   (middle, exponent) = (@number.digits.mul_int(10), @number.exponent - 1)
   not is_below(size, middle.sub_int(5), exponent) and is_below(size, middle.add_int(5), exponent)
@@ -54,6 +79,9 @@ fn decimal_of(top: Integer, bottom: Integer) -> Number? {
 
 // Writes a value as a decimal if that ends, and otherwise as a fraction in lowest terms.
 pub fn written_exactly(value: Ratio) -> Expr {
+  claim is_numeric(result)
+  claim every world: World { world.defines(result, :all) }
+
   (some(top), some(bottom)) =
     (value.numerator.number(), value.denominator.number()) else panic("it has no symbols")
   size: Expr = if decimal_of(top.abs(), bottom) is some(decimal) {

@@ -1,5 +1,4 @@
 import /src/syntax/written { expr_of }
-import ./reduction { Symbols }
 
 fn value_of(text: Str) -> Ratio {
   var symbols = Symbols()
@@ -8,7 +7,7 @@ fn value_of(text: Str) -> Ratio {
 
 fn will_do(written: Str, exact: Str) -> Bool {
   answer = Answer.of(expr_of(written)) else return false
-  answer.is_rounded_from(value_of(exact))
+  answer.is_rounded_from(expr_of(exact))
 }
 
 fn shown(exact: Str) -> Text { written_exactly(value_of(exact)).text() }
