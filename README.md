@@ -202,7 +202,8 @@ long as the page's assumptions are met:
   includes a step whose reason is a negative sign or linked comparisons.
 - Wherever the lines that a rounded line cites are true, one of its sides has the exact value that was
   found. The other is just a number, with two significant digits or more, and is that value correctly
-  rounded. Spelling the value out is only tested.
+  rounded. So it has the value's sign, and no other last digit would do. Spelling the value out is
+  only tested.
 - A valid general line is true in that way at every value that its conditions allow.
 - In a valid or rounded step, each use of a general line meets that line's conditions, and its values
   don't divide by zero. The line only has to be true at those values for the step to be.

@@ -1,8 +1,12 @@
 // Tells whether a written number is a correct rounding, and writes out the value that it's from.
+part rounding_lemmas
+
 import big { Integer }
 import /src/algebra/poly { Point }
 import /src/algebra/ratio { Ratio }
-import /src/algebra/rational { Rational, whole }
+import /src/algebra/rational {
+  Rational, distributes, gaps_add, products_regroup, subtraction_undoes_addition, whole,
+}
 import /src/syntax/expr { Addend, Expr, Factor, Number, negation }
 import /src/syntax/truth { World, is_numeric, is_rounding, rounds_to, whole_power }
 import ./reduction { Symbols, number_value }
