@@ -56,3 +56,19 @@ code=0
 test "$code" = 1
 test "$(grep -c 'given, using k[0-9]* > 0$' out)" = 5000
 test "$(grep -c 'NEEDS AN ASSUMPTION: z > 0$' out)" = 5000
+
+# Each of 5,000 answers is rounded, and leads to the next.
+awk 'BEGIN {
+  print "1. x1 = 1.0 given"
+  for (i = 1; i <= 5000; i++) {
+    print 2 * i ". 3*x" i + 1 " = x" i " + 2.1 given"
+    print 2 * i + 1 ". x" i + 1 " = 1.0 by substituting " 2 * i - 1 " into " 2 * i
+  }
+}' > answers
+"$PROGRAM" answers > out
+test "$(grep -c 'rounded from 31/30$' out)" = 5000
+tail -n 1 out | grep -q '^Every step is valid, apart from rounding in lines 3, 5, .* and 10001\.$'
+
+# An exact value is shown in full, here to 10,000 places.
+printf '1. y*2^10000 = 1 given\n2. y = 5.01e-3011 by rearranging 1\n' | "$PROGRAM" > out
+test "$(sed -n 's/^ *rounded from 0\.//p' out | tr -d '\n' | wc -c)" -eq 10000
