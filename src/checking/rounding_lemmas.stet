@@ -6,6 +6,7 @@ pub proof fn rounding_keeps_the_sign(side: Expr, value: Rational, world: World) 
   require is_rounding(side, value)
   claim not value.is_zero() and world.value(side).sign() == value.sign()
 
+  // What follows any minus is positive, and so is what rounds to it.
   if side is :number(number) { only_positives_round_to(value, number) }
   if side is :sum([Addend { expr: :number(number), .. }]) {
     only_positives_round_to(value.neg(), number)
@@ -17,9 +18,6 @@ proof fn only_positives_round_to(value: Rational, number: Number) {
   claim value.is_positive() and whole_power(whole(10), number.exponent).is_positive()
 
   tens_are_positive(number.exponent)
-  tens_are_positive(number.exponent - 1)
-  tenth = whole_power(whole(10), number.exponent - 1)
-  subtraction_undoes_addition(value, whole(10 * number.digits.value() - 5).mul(tenth))
 }
 
 // Of the numbers that end at the same place, only one will do for a value, even at a half.
