@@ -130,6 +130,10 @@ fn summary_text(review: Review) -> Text {
   lines = review.derivation.lines
   var blamed = List<Size>(), rounded = List<Size>()
   for at, mark in review.marks {
+    // An inherited fault comes after its origin, so the first line that isn't trusted is to blame.
+    invariant every done in 0..(blamed.first() else at) { review.marks[done].is_trusted() }
+    invariant if blamed.first() is some(first) { first < at and review.marks[first].is_to_blame() }
+
     if mark.is_to_blame() { blamed.push(at) }
     if mark is :rounded { rounded.push(at) }
   }
