@@ -74,7 +74,8 @@
   the means that find an exponent's sign. Failing those, it's met if it reduces to a larger side of a
   chain minus a smaller one. It's shown false in the same ways. So `T1 > T2` meets `T1 - T2 > 0` and
   breaks `T2 - T1 > 0`, but does neither for `2*(T1 - T2) > 0`, and gives no exponent a sign.
-- A condition that's unmet is offered whole, as in `2*y != 0`.
+- A condition that's unmet is offered whole, as in `2*y != 0`. One that the cited lines meet but the
+  assumptions show false is broken.
 - Where a mark or advice names the first line of some kind, that's the first that the step cites, as
   written. A name or a condition is the first in its clause.
 - A condition that would conflict with the assumptions, the cited lines or another offer isn't offered.
