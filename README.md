@@ -195,47 +195,52 @@ time limit again. In one step from the numbers for 20 layers, it takes under 3 s
 The proofs begin with the page as it has been read. src/syntax/truth.stet says what its lines mean,
 and src/promises.stet has the main results.
 
-**Proved about a step,** for all exact fractions as values, and whatever the functions stand for, as
-long as the page's assumptions are met:
-- A valid line is true wherever the lines that it cites are. So it's true wherever the givens that it
-  rests on are, whatever the page's other givens say, unless it also rests on a rounded line. That
-  includes a step whose reason is a negative sign or linked comparisons.
+**Proved about a step,** for all exact fractions that meet the page's assumptions, and whatever the
+functions stand for:
+- A valid line is true wherever the lines that it cites are. A valid general line is true in that way
+  at every value that its conditions allow.
+- So a valid line is true wherever the givens that it rests on are, whatever the page's other givens
+  say. Lines that rest on a rounded line, or on some general ones, are exceptions: see below.
 - Wherever the lines that a rounded line cites are true, one of its sides has the exact value that was
   found. The other is just a number, with two significant digits or more, and is that value correctly
   rounded. So it has the value's sign, and no other last digit would do. Spelling the value out is
   only tested.
-- A valid general line is true in that way at every value that its conditions allow.
 - In a valid or rounded step, each use of a general line meets that line's conditions, and its values
-  don't divide by zero. The line only has to be true at those values for the step to be.
-- There, a given, valid or rounded line never divides by zero, even inside a function, by a negative
-  exponent such as `-2` or `-1/2`, or where the divisor would cancel. Nor does it by an exponent such as
-  `-n` that was found to be negative. Finding those is only tested.
-- The assumptions that a line is said to need are enough for it and for its uses' conditions, and a
+  don't divide by zero. The step relies on the general line at just those values.
+- A given, valid or rounded line doesn't divide by zero wherever the lines that it cites are true. That
+  covers a division inside a function, one that would cancel, and an exponent such as `-2` or `-1/2`.
+  It covers an exponent such as `-n` if that was found to be negative. Finding those is only tested.
+- The assumptions that a line is said to need are enough for it and for its uses' conditions. A
   correction follows from the cited lines and what it says that it assumes.
 - When cited lines are said to contradict each other at the values that they were given, or a given is
   said to be false, no values satisfy them.
 
 **Proved about the marks and the report:**
-- Each mark is given exactly when it should be, going by what was found for the line's own step and
-  the marks of the lines that it cites. A sound or correctly rounded step is never blamed, and a failed
-  one is never excused by an earlier fault.
-- An inherited fault names exactly the first failed line on each path back through the citations.
-- Each line is printed in order, with its mark's word below it. The summary says that every step is
-  valid only if each is given, valid or rounded, and otherwise names the first that isn't. Once the
-  report is written, the exit code is 0 in just that case. The summary is the bare `Every step is valid.`
-  only if no line is rounded.
+- Each mark follows from what was found for the line's own step, and from the marks of the lines that
+  it cites. A step that's found to follow, or to be correctly rounded, is never blamed. Finding that is
+  only tested.
+- A step that's found to fail is never excused by an earlier fault. But if its cited lines contradict
+  each other and one is faulty, it inherits that fault, right or wrong, and is said to be unchecked.
+- An inherited fault names exactly the nearest failed line on each path back through the citations.
+- Each line is printed in order, with its mark's word below it.
+- The summary says that every step is valid, and the exit code is 0, only if each line is given, valid
+  or rounded. Otherwise the summary names the first line that isn't. It's the bare
+  `Every step is valid.` only if no line is rounded.
 
 **Where the proofs stop:**
-- They don't cover irrational values, such as the x of `x^2 = 2`. The program uses only identities,
-  signs and case splits, which hold for those too, but that step isn't machine-proved.
-- They don't cover values at which a line raises 0 to a negative exponent that has a name or another
-  power in it, and that wasn't found to be negative. So they don't cover what rests on a general line
-  that allows such values, as `x^n` for all x and n does, beyond each single step at its own values.
-- A line that rests on a rounded one is only proved to follow from the number as it's written. Nothing
-  says how far that is from what the givens make it.
-- They say nothing of a page whose assumptions conflict, or a line whose conditions do, and not every
-  such page is refused. Nor do they say that an offered assumption can be met.
 - They say that what's accepted is right. A program that called every line unproven would keep them.
+- They don't cover irrational values, such as `ln(2)` or the x of `x^2 = 2`. The program uses only
+  identities, signs and case splits, which hold for those too, but that isn't machine-proved.
+- A line that rests on a rounded one is only proved to follow from the number as it's written. At the
+  exact value, it may be far off, have the wrong sign, or divide by zero.
+- They say nothing of a line if its assumptions, its conditions and the lines that it rests on can't all
+  be true. Such a page may pass, as one with `T1 > T2`, `T1 = 20` and `T2 = 125` does. Nor do they say
+  that an offered assumption can be met.
+- They don't cover 0 raised to a negative exponent that the program didn't find to be negative, as in
+  `x^(1 - n)` with `n > 1` and `x = 0`.
+- After two kinds of general line, each step is proved, but not the whole chain from the givens. One is
+  a given that defines a function, such as `T(x) = C1*x + C2 for all x`. The other allows 0 to a
+  negative exponent, as `x^n` for all x and n does.
 - They don't rule out a panic, and they rely on the claims of Stet's own libraries.
 
 **Checked at run time,** where a failure would stop the program before it prints a report: each proof
