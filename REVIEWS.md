@@ -90,3 +90,105 @@ A right page fails, or a student gets no help:
 - **The report doesn't say when rounding ran out of time.** A right answer for a pipe of 8 layers, with
   each logarithm given, got `it wasn't found to follow` and `nothing is known about ln(r1/r0), ...` after
   26 seconds. With `--time-limit 2m`, it's rounded.
+
+## 2027-01-08, a second review, at 9a81658
+The code hasn't changed since the review above, so its bugs stand. I found five more. The first lets a
+wrong step pass, because the page is misread.
+
+**What I tried**
+- About 60 pages by hand: commas, look-alike letters and other odd text; general lines whose conditions
+  are unmet; exponents that turn out negative; and signs that pass through a comparison.
+- 20 textbook steps on fins, pipes, radiation and convection, with assumptions left out and citations
+  shuffled, and about 550 single slips in 15 of them.
+- 22,000 random pages with general lines, powers and signs, of which about 16,000 got a report. Every
+  offer and correction worked when taken, and splitting a chain changed no verdict. Reversing the citations
+  changed 235 (see bug 3). One "using" list wasn't enough, on a page like bug 3's.
+- Parallel walls, ladders of resistances, calls nested 390 deep, huge exponents, and bad options.
+  Nothing panicked.
+
+### Bugs, worst first
+**1. A comma in a number splits it in two, and a wrong step is valid.**
+
+    assume k > 0
+    1. m = sqrt(4,000/k)   given
+    2. m = sqrt(4,000*k)   by rearranging 1
+
+- Right: exit code 2 at the comma, as for `m = 4,000/k`, or else line 2 is unproven. Nobody means `000`
+  as a number of its own.
+- Seen: `Every step is valid.`, and exit code 0. The only hint is a space, in `sqrt(4, 000*k)`.
+
+Assumptions are split too. With `assume -1,000 < q`, dividing by q is `valid, using 000 < q`, though q may
+be zero. With `assume 10,000 > Re`, the given `Re = 5000` is said to contradict the assumptions.
+
+**2. A right step through three gaps with radiation doesn't finish in three minutes.**
+
+    assume h1, h2, h3, r1, r2, r3 > 0
+    1. q = h1*(T0 - T1) + s*(T0^4 - T1^4)   given
+    2. r1 = s*(T0 + T1)*(T0^2 + T1^2)       given
+    3. q = h2*(T1 - T2) + s*(T1^4 - T2^4)   given
+    4. r2 = s*(T1 + T2)*(T1^2 + T2^2)       given
+    5. q = h3*(T2 - T3) + s*(T2^4 - T3^4)   given
+    6. r3 = s*(T2 + T3)*(T2^2 + T3^2)       given
+    7. T0 - T3 = q*(1/(h1 + r1) + 1/(h2 + r2) + 1/(h3 + r3))   by combining 1, 2, 3, 4, 5, 6
+
+- Right: line 7 is valid, as it just adds three resistances. It takes 0.02 seconds once
+  `assume s > 0, T0 > T1 > T2 > T3 > 0` is added, which the step doesn't need.
+- Seen: `UNPROVEN: checking it ran out of time or memory`, even with `--time-limit 3m`.
+
+**3. A recorded reason is missed if more is assumed, or if the lines are cited in another order.**
+
+    assume e1, e2, R1, R2 > 0
+    1. R1 = (1 - e1)/e1           given
+    2. R2 = (1 - e2)/e2           given
+    3. q*(R1 + 1 + R2) = dE       given
+    4. q = dE/(1/e1 + 1/e2 - 1)   by combining 1, 2, 3
+
+- Right: line 4 is valid. The cited lines make its divisor `R1 + 1 + R2`, a sum of positive terms, and
+  NOTES.md counts that as a reason. It's valid with the weaker `assume e1, e2 != 0, R1, R2 > 0`.
+- Seen: `NEEDS AN ASSUMPTION: e1*e2 - e1 - e2 != 0`.
+
+Line 4 below is said to need `z*y - y + c - 1 != 0`, but is valid `by combining 3, 2, 1`.
+
+    assume c, z, r > 0, r > p > 0, y > 0
+    1. p = 1 - z                     given
+    2. r = 1 - c                     given
+    3. q*(p*y + r) = t               given
+    4. q = t/((1 - z)*y + (1 - c))   by combining 1, 2, 3
+
+**4. What's above something positive isn't positive, if that something has a power in it.**
+
+    assume pi, r > 0, A > pi*r^2
+    1. q = Q/A   given
+    2. A = -1    given
+
+- Right: line 1 is given, and line 2 contradicts the assumptions, as they are with `A > pi*r*r`.
+  README.md says that whatever is above something positive is positive.
+- Seen: line 1 needs `A != 0`, and line 2 is accepted. Likewise, with `k > 0`, `h > 1000*k` is a reason to
+  divide by h, and `h > 10^3*k` isn't, though NOTES.md says that `10^3` will do as a number.
+
+**5. A general line that's used outside its conditions is said to contradict the other lines.**
+
+    1. Nu(R) = 3.66 for all R where 2300 - R > 0   given
+    2. Nu(Re) = 100                                given
+    3. h*D = k*Nu(Re)                              given
+    4. h*D = 3.66*k                                by combining 1[R = Re], 2, 3
+
+- Right: `line 1 only holds where 2300 - R > 0`, as NOTES.md says for a condition that would conflict with
+  the cited lines. The three givens agree, at Re = 20000 for instance.
+- Seen: `UNPROVEN: no values satisfy lines 1, 2 and 3 and the assumptions`, which sends the student to
+  look for a mistake in the givens.
+
+### More gaps for the owner to decide
+A wrong page exits with 0:
+- **A decimal comma inside a call makes two arguments.** `y = exp(0,5*x)` is valid from
+  `y = exp(-0,5*x)`. Unlike in bug 1, someone could mean two.
+- **A raised letter is part of a name.** `T(x) = C*eˣ for all x` has no x on its right, so `T(0) = T(L)`
+  is valid.
+
+A right page fails, or a student gets no help:
+- **Three common slips aren't named.** They're a layer left out, as in `q = (T1 - T4)/(L1/k1 + L3/k3)` from
+  three layers' laws; `R = L*k*A` from `R*k*A = L`; and a lost exponent, as in `Ts` for `Ts^4`.
+- **Six walls in parallel run out of time.** Adding up a room's six flows, each like
+  `q1 = (Ti - To)/(1/(h1*A1) + L1/(k1*A1) + 1/(g1*A1))`, takes about 20 seconds. Five take 0.6.
+- **Letters that look alike are different names.** After `assume µ > 0` with the micro sign, dividing by
+  the Greek `μ` needs `μ != 0`.
