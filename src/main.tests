@@ -884,3 +884,17 @@ test "an answer may be rounded from a general line" with scenarios {
     """
   expect_report(input, 0, expected)
 }
+
+test "a comma inside a number stops the check" with scenarios {
+  message =
+    "this comma splits a number: drop the comma, use a decimal point, or put a space after it"
+  with_tool(() => {
+    roots = "assume k > 0\n1. m = sqrt(4,000/k)   given\n2. m = sqrt(4,000*k)   by rearranging 1\n"
+    expect run_command("", input: roots)
+      == refusal("-:2:14: {message}\nstepcheck: -:3:14: {message}")
+    expect run_command("", input: "assume -1,000 < q\n1. y = 1/q   given\n")
+      == refusal("-:1:10: {message}")
+    expect run_command("", input: "1. exp(-0,5*x) = exp(0,5*x) given")
+      == refusal("-:1:10: {message}")
+  })
+}
