@@ -123,3 +123,49 @@ test "damaged input is read or refused, without a panic" (position: u16, inserte
   for char in chars { text.push_char(char) }
   _ = complaints(text)
 }
+
+fn mistakes_in(text: Str) -> List<Mistake> {
+  _ = parse_derivation(text) catch e { return e.mistakes }
+  []
+}
+
+// Each @ is a place for a number.
+const places_for_numbers: List<Text> = [
+  "assume @ < q, @*a, b^@ > -@, c != @ because it's so",
+  "@. @*f(@, g(-@)^@) = F(x, @)/@ given",
+  "(@) y = x for all x where @*x, x + @ > 0 given",
+  "3. y = z by combining 1[a = @, b = f(@)], 2",
+]
+
+test "a comma between the digits of a number is pointed at, wherever the number is" {
+  row = places_for_numbers[each(0..places_for_numbers.size)]
+  for at, byte in row.bytes {
+    if byte != '@' { continue }
+    is_label = at <= 1
+    for start in ["4", "0", "1.5", "2.", "1e3", "1e-3"] {
+      if is_label and start.to_int() is none { continue }
+      (before, after) = ("{row[..at].replace("@", "7")}{start}", row[at + 1..].replace("@", "7"))
+      givens = "1. F(a, b) = y for all a, b given\n2. y = z given\n"
+      expect complaints("{givens}{before}5{after}") == "accepted"
+      mistake = Mistake {
+        row: 3,
+        column: before.size + 1,
+        message: "this comma splits a number: drop the comma, use a decimal point, or put a space after it",
+      }
+
+      expect mistakes_in("{givens}{before},5{after}") == [mistake]
+    }
+  }
+}
+
+test "any other comma reads the same without a space after it" {
+  row = each(
+    "assume a, 2*b > 0, c != 0",
+    "3. F(x1, 2) = F(T_1, 2) + F((1), 2) + F(1, x) + F(1, -2) + F(1, .5) + F(1 , 2) given",
+    "3. y = z by combining 1, 2",
+    "3. y = z by substituting 2, 1[a = 0, b = 1], 1 into 2",
+    "3. y = z given # 4, 000",
+  )
+  page = "assume k > 0 because it's 4,000\n1. F(a, b) = y for all a, b given\n2. y = z given\n{row}"
+  expect parse_derivation(page.replace(", ", ",")) == parse_derivation(page)
+}
