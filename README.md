@@ -72,7 +72,9 @@ may be impossible to meet.** With `x < 1` and `x^2 = 4`, the step to `x = 2` is 
 `x + 2 != 0`.
 
 Expressions have `+ - * / ^` and parentheses, and every product needs its `*`. Names may be like `T1`,
-`θ_b`, `T∞` or `q''`. Numbers such as `0.023` and `5.67e-8` are exact fractions.
+`θ_b`, `T∞` or `q''`. Numbers such as `0.023` and `5.67e-8` are exact fractions. A comma
+straight between a number and a digit is refused, so write `4000`, `0.5` or `F(1, 2)`. Only cited lines
+may be listed as `1,2`.
 
 Functions such as `ln(r2/r1)`, and powers that aren't whole, such as `Re^0.8`, are opaque: equal
 arguments give equal values, and nothing else is known. To use a rule about one, write it as a given

@@ -4,7 +4,9 @@ import ./derivation {
   Assumption, Citation, Clause, Condition, Derivation, Line, Mistake, Relation, Unreadable,
 }
 import ./expr { Equation, Expr, page_variable }
-import ./expr_parser { digits, eat_name, letters, parse_equation, parse_expr }
+import ./expr_parser {
+  digits, eat_name, letters, parse_equation, parse_expr, refuse_splitting_comma,
+}
 
 // Where a line is. It has no clause if it couldn't be read.
 data Known { at: Size, clause: Clause? }
@@ -95,10 +97,11 @@ fn parse_clause(edit input: Scanner, row: Int) -> Clause {
   Clause { names, conditions: parse_conditions(edit input, names, row), row }
 }
 
-// Reads 3 or (3).
-fn parse_label(edit input: Scanner) -> Int {
+// Reads 3 or (3). Cited ones may be listed as 1,2.
+fn parse_label(edit input: Scanner, is_cited: Bool) -> Int {
   is_bracketed = input.eat_token("(")
   label = input.eat_word(digits).to_int() else fail input.error("expected a line's number")
+  if not is_cited { refuse_splitting_comma(input) }
   if is_bracketed { input.expect_token(")") }
   label
 }
@@ -126,7 +129,7 @@ fn parse_values(edit input: Scanner, label: Int, clause: Clause?) -> Map<Text, E
 fn Parser.parse_citation(self, edit input: Scanner, own: [Text]) -> Citation {
   _ = input.skip_to_token()
   start = input.offset()
-  label = parse_label(edit input)
+  label = parse_label(edit input, is_cited: true)
   known =
     @labeled.get(label) else fail input.error_at(start, "there's no line {label} above this one")
   written = parse_values(edit input, label, known.clause)
@@ -202,7 +205,7 @@ fn Parser.read_row(edit self, text: Str, row: Int) {
   }
 
   if first is not '(' | '0'..='9' { fail input.error("expected assume or a line's number") }
-  label = parse_label(edit input)
+  label = parse_label(edit input, is_cited: false)
 
   // Without the space, "1.5*x = y" would be line 1.
   if first != '(' and not (input.eat(". ") or input.eat(".\t")) {

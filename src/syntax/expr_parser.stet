@@ -39,6 +39,15 @@ fn parse_power_of_ten(edit input: Scanner) -> i32 {
   fail input.error_at(start, "this power of ten is too large")
 }
 
+// This comes straight after a number. In a list, 4,000 or 0,5 would otherwise be read as two.
+pub fn refuse_splitting_comma(input: Scanner) {
+  if input.rest.bytes is [',', '0'..='9', ..] {
+    fail input.error(
+      "this comma splits a number: drop the comma, use a decimal point, or put a space after it"
+    )
+  }
+}
+
 fn parse_number(edit input: Scanner) -> Number {
   start = input.offset()
   whole = input.eat_while(digits)
@@ -47,6 +56,7 @@ fn parse_number(edit input: Scanner) -> Number {
   value = Integer.parse_decimal(written, written.size)
     else fail input.error_at(start, "expected a number, a name or (")
   power = parse_power_of_ten(edit input)
+  refuse_splitting_comma(input)
   Number { spelling: input.text_since(start), digits: value, exponent: Int(power) - fraction.size }
 }
 
