@@ -898,3 +898,23 @@ test "a comma inside a number stops the check" with scenarios {
       == refusal("-:1:10: {message}")
   })
 }
+
+test "whatever is above a positive power is positive" with scenarios {
+  input = """
+    assume pi, r, k > 0, A > pi*r^2, h > 10^3*k
+    1. q = Q/A   given
+    2. R = 1/h   given
+    3. A = -1   given
+    """
+  expected = """
+    1. q = Q/A
+       given, using pi > 0, r > 0, A > pi*r^2
+    2. R = 1/h
+       given, using k > 0, h > 10^3*k
+    3. A = -1
+       UNPROVEN: it's false in itself, or contradicts the assumptions
+
+    The first step that fails is line 3.
+    """
+  expect_report(input, 1, expected)
+}
