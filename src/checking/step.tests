@@ -348,3 +348,46 @@ test "a base is asked for if another missing assumption would make its exponent 
   expect judged("", "k*n = k; x^(-n)/k = x^(-n)/k") == "needs k, x"
   expect judged("", "k*n = k; n + x^(-n) = 1 + x^(-n)") == "needs k, x"
 }
+
+// Says what some assumptions make of y's sign.
+fn sign_of_y(assumed: Str) -> Text {
+  ["z = 1/y", "y = 1", "y = -1"]
+      .map(line => copy judged(assumed, line).cut(' ').0)
+      .join(", ") catch Unreadable(_) {
+    "refused"
+  }
+}
+
+test "a whole power in a comparison counts as the product or quotient that it stands for" {
+  set_time_limit(120s)
+  (exponent, count) = [
+    ("0", 0),
+    ("1", 1),
+    ("2", 2),
+    ("3.0", 3),
+    ("-1", -1),
+    ("(1 - 3)", -2),
+    ("(-6/2)", -3),
+  ][each(0..7)]
+  bases: List<Text> = ["p", "n", "u", "10", "-2", "p - n", "p + n", "n/p", "n^3", "f(p)"]
+  places: List<Text> = [
+    "y > #", "y < #", "y > 2*#*p", "y < n/#", "# + p < y", "y < -#", "# < 0", "# > 0",
+  ]
+  for base in bases {
+    product = "(1{"{if count < 0 { "/" } else { "*" }}({base})".repeat(count.abs())})"
+    for place in places {
+      assumed = "p, f(p) > 0, n < 0, {place}"
+      expect sign_of_y(assumed.replace("#", "({base})^{exponent}"))
+        == sign_of_y(assumed.replace("#", product))
+    }
+  }
+}
+
+test "a power that isn't whole has no sign" {
+  expect judged("r, n > 0, y > r^{each("0.5", "n", "(-1/2)")}", "z = 1/y") == "needs y"
+}
+
+test "a number with a power in it needs no assumption for its sign" {
+  bound = each("10^3", "2*10^3")
+  expect judged("10 > x, 2 > x, x > 0, y > {bound}", "z = 1/y") == "sound y > {bound}"
+}
