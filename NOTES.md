@@ -37,9 +37,10 @@
   `q > 0` with `q < 0` or with `-q > 0`.
 - What an assumption divides by isn't thereby assumed: `assume a/b != 0` is no reason to divide by b.
 - Whatever is above zero or something positive is positive, and whatever is below zero or something
-  negative is negative. That something may be a product, a quotient or a one-signed sum of numbers and
-  things with signs, as in `s < -2*m`. Any number that can be worked out will do, even `10^3` or
-  `1 - 2`, but not `2^0.5`.
+  negative is negative. That something may be a product, a quotient, a whole power or a one-signed sum
+  of numbers and things with signs, as in `s < -2*m` or `A > pi*r^2`. `x^2` has no sign unless x has
+  one, just as `x*x` hasn't. As a whole side, any number that can be worked out will do, even `1 - 2`,
+  but not `2^0.5`.
 - A symbol only gets a sign as a whole side of a comparison, so `-s > 0` gives s none.
 - A sum needs no assumption of its own if each of its symbols has a sign and all its terms then have
   one sign. So `1 + x^2` needs one unless x has a sign.

@@ -63,7 +63,7 @@ and `T3 < T2` count as `T1 > T2 > T3`. Links that lead round in a circle are ref
 Order is used in just these ways:
 - The sides of a chain differ from each other, and a larger minus a smaller meets a condition `> 0`.
 - Whatever is above zero or something positive is positive, and whatever is below zero or something
-  negative is negative.
+  negative is negative. A whole power counts as the product or quotient that it stands for.
 - A sum isn't zero if each of its symbols has a known sign, and all its terms then have one sign. So
   with `m > 0` and `s < 0`, `s^2 = m^2` gives `s = -m`.
 

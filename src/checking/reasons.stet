@@ -6,7 +6,7 @@ import /src/algebra/rational { Rational, gaps_reverse, subtraction_undoes_additi
 import /src/logic/refutation { Sign }
 import /src/syntax/derivation { Assumption, Condition, Mistake, Relation, Unreadable }
 import /src/syntax/expr { Addend, Equation, Expr, Factor, difference, names_in, whole_number }
-import /src/syntax/truth { World }
+import /src/syntax/truth { World, whole_power }
 import ./order { Chain, Order, larger_and_smaller }
 import ./reduction { Symbols }
 import ./related { Related }
@@ -48,8 +48,6 @@ spec fn have_signs(signs: Map<Expr, Signed>, world: World) -> Bool {
   }
 }
 
-spec fn is_zero_or(sign: Int, value: Rational) -> Bool { value.is_zero() or value.sign() == sign }
-
 // Returns what's wrong with an assumption that no values could make true.
 fn impossibility(assumption: Assumption) -> Text? {
   (larger, smaller) = larger_and_smaller(assumption) else (assumption.left, assumption.right)
@@ -60,11 +58,13 @@ fn impossibility(assumption: Assumption) -> Text? {
   if number.is_zero() or (is_ordered and number.negative) { "is false" } else { none }
 }
 
-// Returns the sign that `expr` has unless it's zero, or none if that isn't plain to see.
+// Returns the sign of `expr`, or none if that isn't plain to see.
 fn plain_sign(expr: Expr, signs: Map<Expr, Signed>) -> Signed? {
   claim if result is some(found) {
     every world: World {
-      if have_signs(signs, world) { is_zero_or(found.sign, world.value(expr)) }
+      if have_signs(signs, world) and world.defines(expr, :all) {
+        world.value(expr).sign() == found.sign
+      }
     }
   }
 
@@ -74,32 +74,39 @@ fn plain_sign(expr: Expr, signs: Map<Expr, Signed>) -> Signed? {
 fn sign_from_parts(expr: Expr, signs: Map<Expr, Signed>) -> Signed? {
   claim if result is some(found) {
     every world: World {
-      if have_signs(signs, world) { is_zero_or(found.sign, world.value(expr)) }
+      if have_signs(signs, world) and world.defines(expr, :all) {
+        world.value(expr).sign() == found.sign
+      }
     }
   }
 
   match expr {
     :number(number) => {
-      proof powers_keep_sign(whole(10), number.exponent)
+      proof signs_of_powers(whole(10), number.exponent)
       Signed { sign: number.digits.sign(), sources: [] }
     }
     :sum(addends) => sign_of_sum(addends, signs)
     :product(factors) => sign_of_product(factors, signs)
-    :name(_) | :call(_, _) | :power(_, _) => none
+    :power(base, exponent) => sign_of_power(base, exponent, signs)
+    :name(_) | :call(_, _) => none
   }
 }
 
-fn sign_of_sum(addends: [Addend], signs: Map<Expr, Signed>) -> Signed? {
+fn sign_of_sum(addends: List<Addend>, signs: Map<Expr, Signed>) -> Signed? {
   claim if result is some(found) {
     every world: World {
-      if have_signs(signs, world) { is_zero_or(found.sign, world.sum(addends, addends.size)) }
+      if have_signs(signs, world) and world.defines(:sum(addends), :all) {
+        world.sum(addends, addends.size).sign() == found.sign
+      }
     }
   }
 
   var sign: Sign = 0, sources = Set<Size>()
   for done, addend in addends {
     invariant every world: World {
-      if have_signs(signs, world) { is_zero_or(sign, world.sum(addends, done)) }
+      if have_signs(signs, world) and world.defines(:sum(addends), :all) {
+        world.sum(addends, done).sign() == sign
+      }
     }
 
     term = try plain_sign(addend.expr, signs)
@@ -111,17 +118,21 @@ fn sign_of_sum(addends: [Addend], signs: Map<Expr, Signed>) -> Signed? {
   Signed { sign, sources: sources.keys() }
 }
 
-fn sign_of_product(factors: [Factor], signs: Map<Expr, Signed>) -> Signed? {
+fn sign_of_product(factors: List<Factor>, signs: Map<Expr, Signed>) -> Signed? {
   claim if result is some(found) {
     every world: World {
-      if have_signs(signs, world) { is_zero_or(found.sign, world.product(factors, factors.size)) }
+      if have_signs(signs, world) and world.defines(:product(factors), :all) {
+        world.product(factors, factors.size).sign() == found.sign
+      }
     }
   }
 
   var sign: Sign = 1, sources = Set<Size>()
   for done, factor in factors {
     invariant every world: World {
-      if have_signs(signs, world) { is_zero_or(sign, world.product(factors, done)) }
+      if have_signs(signs, world) and world.defines(:product(factors), :all) {
+        world.product(factors, done).sign() == sign
+      }
     }
 
     part = try plain_sign(factor.expr, signs)
@@ -132,20 +143,56 @@ fn sign_of_product(factors: [Factor], signs: Map<Expr, Signed>) -> Signed? {
   Signed { sign, sources: sources.keys() }
 }
 
-// This works out a number whose sign isn't plain from its parts, such as 1 - 2 or 10^3.
-fn is_number_with_sign(expr: Expr, sign: Sign) -> Bool {
-  require sign != 0
-  claim if result {
+// A whole power has the sign of the product or quotient that it stands for.
+fn sign_of_power(base: Expr, exponent: Expr, signs: Map<Expr, Signed>) -> Signed? {
+  claim if result is some(found) {
     every world: World {
-      if world.defines(expr, :all) { world.value(expr).sign() == sign }
+      if have_signs(signs, world) and world.defines(:power(base, exponent), :all) {
+        world.value(:power(base, exponent)).sign() == found.sign
+      }
     }
   }
 
-  if expr.nodes().any(node => node is :name(_)) { return false }
   var symbols = Symbols()
-  reduced = symbols.reduce(expr) catch _ { panic("its assumption has been reduced") }
+  reduced = symbols.reduce(exponent) catch _ { panic("its assumption has been reduced") }
   prove every world: World { symbols.fit(world, symbols.point_in(world)) }
-  (if sign < 0 { reduced.value } else { reduced.value.neg() }).is_negative_number()
+  times = try reduced.value.to_int()
+  if times == 0 { return Signed { sign: 1, sources: [] } }
+
+  part = try plain_sign(base, signs)
+  sign: Sign = if times % 2 == 0 { part.sign.abs() } else { part.sign }
+  prove every value: Rational {
+    if value.sign() == part.sign { whole_power(value, times).sign() == sign }
+  } by {
+    signs_of_powers(value, times)
+  }
+
+  Signed { ..part, sign }
+}
+
+// This works out a number whose sign isn't plain from its parts, such as 1 - 2.
+fn sign_of_number(expr: Expr) -> Signed? {
+  claim if result is some(found) {
+    every world: World {
+      if world.defines(expr, :all) { world.value(expr).sign() == found.sign }
+    }
+  }
+
+  if expr.nodes().any(node => node is :name(_)) { return none }
+  var symbols = Symbols()
+  value = symbols.reduce(expr).value catch _ { panic("its assumption has been reduced") }
+  prove every world: World { symbols.fit(world, symbols.point_in(world)) }
+  if value.is_negative_number() { return Signed { sign: -1, sources: [] } }
+  if value.neg().is_negative_number() { Signed { sign: 1, sources: [] } } else { none }
+}
+
+fn sign_of_side(side: Expr, signs: Map<Expr, Signed>) -> Signed? {
+  // Going by its parts, 2*10^3 would rest on any assumption that has 2 or 10 as a side.
+  if not signs.has(side) and side.nodes().any(node => node is :power(_, _)) {
+    sign_of_number(side) else plain_sign(side, signs)
+  } else {
+    plain_sign(side, signs) else sign_of_number(side)
+  }
 }
 
 // Whatever is above something that isn't negative is positive, as r2 is if r2 > r1 and r1 > 0, and
@@ -160,14 +207,10 @@ fn signed_side(assumption: Assumption, at: Size, signs: Map<Expr, Signed>) -> (E
   }
 
   (larger, smaller) = try larger_and_smaller(assumption)
-  if plain_sign(smaller, signs) is some(floor) and floor.sign >= 0 {
+  if sign_of_side(smaller, signs) is some(floor) and floor.sign >= 0 {
     (larger, Signed { sign: 1, sources: floor.sources + [at] })
-  } else if is_number_with_sign(smaller, 1) {
-    (larger, Signed { sign: 1, sources: [at] })
-  } else if plain_sign(larger, signs) is some(ceiling) and ceiling.sign <= 0 {
+  } else if sign_of_side(larger, signs) is some(ceiling) and ceiling.sign <= 0 {
     (smaller, Signed { sign: -1, sources: ceiling.sources + [at] })
-  } else if is_number_with_sign(larger, -1) {
-    (smaller, Signed { sign: -1, sources: [at] })
   } else {
     none
   }

@@ -1,12 +1,12 @@
 // Facts that the proofs in reasons.stet use.
 part of reasons
 
-proof fn powers_keep_sign(base: Rational, exponent: Int) {
-  require base.is_positive()
-  decreases exponent
-  claim base.pow(exponent).is_positive()
+proof fn signs_of_powers(base: Rational, exponent: Int) {
+  decreases exponent.abs()
+  claim whole_power(base, exponent).sign()
+    == if exponent == 0 { 1 } else if exponent % 2 == 0 { base.sign().abs() } else { base.sign() }
 
-  if exponent > 0 { powers_keep_sign(base, exponent - 1) }
+  if exponent != 0 { signs_of_powers(base, exponent - exponent.sign()) }
 }
 
 proof fn sides_differ(assumption: Assumption) {
