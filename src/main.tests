@@ -918,3 +918,41 @@ test "whatever is above a positive power is positive" with scenarios {
     """
   expect_report(input, 1, expected)
 }
+
+test "a slip is named beside a large number" with scenarios {
+  input = """
+    1. q = eps*s*(T^4 - Ts^4)   given
+    2. T^4 = 8.1e9   given
+    3. q = s*(8.1e9 - Ts^4)   by substituting 2 into 1
+    4. p = s*(T^4 - Ts^4)   given
+    5. p = 50000   given
+    6. Ts = 300   given
+    7. s = 5.67e-8   given
+    8. T^4 = 50000/5.67e-8   by substituting 5, 6, 7 into 4
+    """
+  expected = """
+    1. q = eps*s*(T^4 - Ts^4)
+       given
+    2. T^4 = 8.1e9
+       given
+    3. q = s*(8.1e9 - Ts^4)
+       UNPROVEN: it wasn't found to follow from lines 1 and 2
+       likely slip: a dropped factor eps
+       this would follow: q = s*(8.1e9 - Ts^4)*eps
+    4. p = s*(T^4 - Ts^4)
+       given
+    5. p = 50000
+       given
+    6. Ts = 300
+       given
+    7. s = 5.67e-8
+       given
+    8. T^4 = 50000/5.67e-8
+       UNPROVEN: it wasn't found to follow from lines 4, 5, 6 and 7
+       likely slip: a dropped term Ts^4
+       this would follow: T^4 = 50000/5.67e-8 + Ts^4
+
+    The first step that fails is line 3. Also see line 8.
+    """
+  expect_report(input, 1, expected)
+}
