@@ -1,3 +1,4 @@
+import tasks
 import /src/syntax/derivation { Citation, Clause }
 import /src/syntax/written { equation_of }
 
@@ -48,4 +49,33 @@ test "a wrong number is found" {
 test "no slip is named if no small edit would mend the line" {
   expect slip_in("{fourier}; q = k^3 + L^5") == "none"
   expect slip_in("a + b = c*c*c + 7; a = b") == "none"
+}
+
+// The first line of each takes a root, so there's no sample to discard an edit. # is a number.
+const slips_beside_numbers: List<(Text, Text)> = [
+  ("T^4 = #; q = c*s*(T^4 - S^4); q = s*(# - S^4)", "a dropped factor c"),
+  ("T^4 = #; q = s*(T^4 - S^4); q/s = #", "a dropped term S^4"),
+  ("T^4 = #; q = s*(T^4 - S^4); q = s*(# - S^3)", "3 in place of 4"),
+  ("m^2 = #; y = m^2*(a + b)^2 + c; y = #*(a + b)^2", "a dropped term c"),
+  ("m^2 = #; y = c*m^2*(R + 1)^0.5; y = #*(R + 1)^0.5", "a dropped factor c"),
+  ("m^2 = #; y = m^2*f((a - b)^(-2)) + c; y = #*f((a - b)^(-2))", "a dropped term c"),
+  ("T^4 = #; q = s*(T^4 - S^4); q = (s + S)^3 + 7*z", "none"),
+]
+
+test "a slip is named as promptly whatever the size of the numbers, and however they're written" {
+  number = each("81", "300", "2000", "50000", "8.1e9", "8.1*10^9", "300^4", "1e-8", "5.67*10^(-8)")
+  for (lines, slip) in slips_beside_numbers {
+    limits = tasks.Limits { cpu: :total(5s), memory: 64 << 20 }
+    expect tasks.isolated(limits: limits, () => slip_in(lines.replace("#", number))).cut(':').0
+      == slip
+  }
+}
+
+test "a large exponent is put right if the step's own exponents lead to it" {
+  expect slip_in("y = x^400; 2*y = 2*x^4") == "4 in place of 400: 2*y = 2*x^400"
+  expect slip_in("n = 400; y = x^n; y = x^4") == "4 in place of 400: y = x^400"
+  expect slip_in("y = x^70*x^50; y = x^70") == "a dropped factor x^50: y = x^70*x^50"
+  expect slip_in("y = x^70*z^50; z = x; y = x^70").starts_with("a dropped")
+  expect slip_in("y = x^70; y*y = x^70").starts_with("a dropped factor")
+  expect slip_in("3*y = (x^20)^3; 3*y = x^20") == "a dropped factor 3: 3*y = x^(3*20)"
 }
