@@ -92,6 +92,8 @@
 - A line is rounded only if it would be valid with the exact value in place of its number, and "using"
   is what that line would show. So it needs the same reasons, and has to meet the same conditions.
 - A correct rounding from a faulty line only inherits that fault.
+- A correction only has an exponent beyond the ±32 above if that's at most the sum of two whole
+  exponents that the step writes or works out, or is the product of two. Their signs are ignored.
 - A correction always follows exactly, so a slip in a rounded answer isn't named.
 - If both sides are numbers, either may be the rounded one. Parentheses round a number don't matter.
 - An exact value that's shown as a decimal is written out in full, with no power of ten.

@@ -392,14 +392,18 @@ fn Knowledge.equate_with_earlier(edit self, call: Symbol) {
 // So this limits an exponent that isn't written, times the number of terms in its base.
 const largest_unwritten_power = 32
 
+pub fn is_small_power(base: Ratio, exponent: Int) -> Bool {
+  terms = max(base.numerator.terms.size, base.denominator.terms.size)
+  exponent.abs() <= largest_unwritten_power / terms
+}
+
 // Returns the whole numbers that an exponent may turn out to be.
 fn Knowledge.likely_values(self, base: Ratio, exponent: Ratio) -> List<Int> {
   var values = copy @symbols.whole_exponents
   if exponent.numerator.is_constant() and exponent.denominator.is_constant() { return values }
 
-  terms = max(base.numerator.terms.size, base.denominator.terms.size)
   if guess_value(exponent, @facts)?.to_int() is some(guess)
-      and (guess.abs() <= largest_unwritten_power / terms or values.has(-guess)) {
+      and (is_small_power(base, guess) or values.has(-guess)) {
     values.push_unique(guess)
   }
 

@@ -8,6 +8,7 @@ import /src/syntax/derivation { Condition, Derivation, Use }
 import /src/syntax/expr { Equation, Expr, page_variable }
 import /src/syntax/truth { World }
 import ./edits { SlipKind, Vocabulary, edits }
+import ./exponents { StepExponents }
 import ./sample { Sample }
 
 pub type Advice =
@@ -66,10 +67,12 @@ fn find_slip(reasons: Reasons, grounds: Grounds, equation: Equation) -> Slip? {
   // A correction has to have its own reason for the base of a cited power.
   strict = Grounds { ..grounds, powers: Powers { undecided: grounds.powers.undecided } }
   vocabulary = Vocabulary.of(cited)
+  exponents = StepExponents(copy knowledge, equation)
   var sample = Sample.satisfying(knowledge, cited)
   for kind in SlipKind.all {
     for each in edits(equation, kind, vocabulary) {
       if edit sample is some(numbers) and numbers.contradicts(each.mended) { continue }
+      if not exponents.allow(each.mended) { continue }
       if not could_follow(copy knowledge, each.mended) { continue }
       needs: List<Condition> = match judge_line(reasons, strict, each.mended).finding {
         :sound(_) => []
