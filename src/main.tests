@@ -956,3 +956,42 @@ test "a slip is named beside a large number" with scenarios {
     """
   expect_report(input, 1, expected)
 }
+
+test "a divisor that the cited lines make a sum of positive terms has its reason" with scenarios {
+  input = """
+    assume e1, e2, R1, R2 > 0
+    assume c, z, r > 0, r > p > 0, y > 0
+    1. R1 = (1 - e1)/e1   given
+    2. R2 = (1 - e2)/e2   given
+    3. q*(R1 + 1 + R2) = dE   given
+    4. q = dE/(1/e1 + 1/e2 - 1)   by combining 1, 2, 3
+    5. p = 1 - z   given
+    6. r = 1 - c   given
+    7. w*(p*y + r) = t   given
+    8. w = t/((1 - z)*y + (1 - c))   by combining 5,6,7
+    9. w = t/((1 - z)*y + (1 - c))   by combining 7,6,5
+    """
+  expected = """
+    1. R1 = (1 - e1)/e1
+       given, using e1 > 0
+    2. R2 = (1 - e2)/e2
+       given, using e2 > 0
+    3. q*(R1 + 1 + R2) = dE
+       given
+    4. q = dE/(1/e1 + 1/e2 - 1)
+       valid, using e1 > 0, e2 > 0, R1 > 0, R2 > 0
+    5. p = 1 - z
+       given
+    6. r = 1 - c
+       given
+    7. w*(p*y + r) = t
+       given
+    8. w = t/((1 - z)*y + (1 - c))
+       valid, using r > 0, p > 0, y > 0
+    9. w = t/((1 - z)*y + (1 - c))
+       valid, using r > 0, p > 0, y > 0
+
+    Every step is valid.
+    """
+  expect_report(input, 0, expected)
+}
