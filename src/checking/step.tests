@@ -1,3 +1,4 @@
+import random { Rng }
 import /src/model { Statement, worlds_where }
 import /src/syntax/derivation { Unreadable }
 import /src/syntax/derivation_parser { parse_derivation }
@@ -390,4 +391,99 @@ test "a power that isn't whole has no sign" {
 test "a number with a power in it needs no assumption for its sign" {
   bound = each("10^3", "2*10^3")
   expect judged("10 > x, 2 > x, x > 0, y > {bound}", "z = 1/y") == "sound y > {bound}"
+}
+
+// A positive `value`, and the `lines` by which it's also `hidden`. `needed` gives it its sign, and
+// the `spare` names only have to differ from zero. # keeps the names of one term from another's.
+data Disguise { value: Text, hidden: Text, lines: Text, needed: Text, spare: List<Text> }
+
+const disguises: List<Disguise> = [
+  Disguise { value: "p#", hidden: "1 - a#", lines: "p# = 1 - a#", needed: "p# > 0", spare: ["a#"] },
+  Disguise { value: "p#", hidden: "p#", lines: "a# = 1 - p#", needed: "p# > 0", spare: ["a#"] },
+  Disguise {
+    value: "-n#",
+    hidden: "2 - a#",
+    lines: "a# = 2 + n#",
+    needed: "n# < 0",
+    spare: ["a#"],
+  },
+  Disguise {
+    value: "p#",
+    hidden: "1/a# - 1",
+    lines: "p# = (1 - a#)/a#",
+    needed: "p# > 0",
+    spare: ["a#"],
+  },
+  Disguise {
+    value: "p#",
+    hidden: "1 - a#^2",
+    lines: "a#^2 + p# = 1",
+    needed: "p# > 0",
+    spare: ["a#"],
+  },
+  Disguise {
+    value: "p#",
+    hidden: "a# - b#",
+    lines: "p# = a# - b#",
+    needed: "p# > 0",
+    spare: ["a#", "b#"],
+  },
+  Disguise {
+    value: "p#",
+    hidden: "1 - a#",
+    lines: "p# = 1 - b#; b# = a#",
+    needed: "p# > 0",
+    spare: ["a#", "b#"],
+  },
+  Disguise {
+    value: "p#",
+    hidden: "(1 - a#)/(a#*b#)",
+    lines: "p#*a#*b# = 1 - a#",
+    needed: "p# > 0",
+    spare: ["a#", "b#"],
+  },
+]
+
+// Returns assumptions and cited lines in any order, and a positive sum with and without disguise.
+fn any_disguised_sum(edit rng: Rng) -> (List<Text>, List<Text>, Text, Text) {
+  var assumed: List<Text> = ["k > 0"], lines = List<Text>()
+  var plain = List<Text>(), hidden = List<Text>()
+  for at in 0..2 + rng.below(2) {
+    disguise = disguises[rng.below(disguises.size)]
+    weight = ["1", "3", "k"][rng.below(3)]
+    plain.push("{weight}*({disguise.value})".replace("#", "{at}"))
+    hidden.push("{weight}*({disguise.hidden})".replace("#", "{at}"))
+    for line in disguise.lines.split(';') { lines.push(line.replace("#", "{at}")) }
+    spare = disguise.spare.map(name => "{name} {if rng.below(4) == 0 { "!=" } else { ">" }} 0")
+    for each in spare + [disguise.needed] { assumed.push(each.replace("#", "{at}")) }
+  }
+
+  last = ["0", "1", "k"][rng.below(3)]
+  (assumed, lines, "({plain.join(" + ")} + {last})", "({hidden.join(" + ")} + {last})")
+}
+
+test "a positive sum is a reason in any disguise, whatever else is assumed and in any order" (
+  seed: u32,
+) {
+  set_time_limit(120s)
+  var rng = random.new(seed)
+  var (assumed, cited, plain, hidden) = any_disguised_sum(edit rng)
+  steps: List<(Text, Text)> = [
+    ("q*{plain} = d", "q = d/{hidden}"),
+    ("q = d", "q/{hidden} = d/{hidden}"),
+    ("q*{hidden} = d*{hidden}", "q = d"),
+    ("q*{hidden} = d*{plain}", "f(q) = f(d)"),
+  ]
+  (from, line) = steps[rng.below(steps.size)]
+  cited.push(from)
+  rng.shuffle(edit assumed)
+  rng.shuffle(edit cited)
+  step = "{cited.join("; ")}; {line}"
+  Console.print("{assumed.join(", ")}: {step}")  // This is only shown if the test fails.
+  expect judged(assumed.join(", "), step).starts_with("sound")
+
+  // With a negative term, the sum may be zero.
+  if from == "q = d" {
+    expect judged(assumed.join(", "), step.replace(hidden, "({hidden} - 1.5)")).starts_with("needs")
+  }
 }
