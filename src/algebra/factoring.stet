@@ -56,7 +56,7 @@ proof fn scaling_terms_scales_their_sum(terms: [Term], scaled: [Term], scale: In
 }
 
 // Reads `poly` as a polynomial in just `symbols`, and returns its coefficients, shortest first.
-fn coefficients(poly: Poly, symbols: [Symbol]) -> List<Poly> {
+pub fn coefficients(poly: Poly, symbols: [Symbol]) -> List<Poly> {
   var groups = Map<List<Symbol>, List<Term>>()
   for term in poly.terms {
     rest = Term { ..term, symbols: term.symbols.filter(symbol => not symbols.has(symbol)) }

@@ -4,7 +4,7 @@ import /src/algebra/poly { Point, Poly, Symbol, are_nonzero, symbol_at }
 import /src/algebra/ratio { Ratio }
 import /src/algebra/rational { subtraction_undoes_addition }
 import /src/logic/refutation { Facts }
-import /src/logic/search { guess_value, is_impossible, refute }
+import /src/logic/search { Outcome, guess_value, is_impossible, open_factors, refute, refute_zero }
 import /src/syntax/expr { Equation, Expr }
 import /src/syntax/truth { World }
 import ./reasons { Reason }
@@ -188,13 +188,9 @@ pub fn Knowledge.is_contradictory(self) -> Bool {
   is_impossible(@facts)
 }
 
-// Returns the assumptions that were used to refute the facts, or none if they weren't refuted.
-fn Knowledge.sources_against(self, facts: Facts) -> List<Size>? {
-  claim if result is not none {
-    every point: Point { not facts.hold_at(point) }
-  }
-
-  :refuted(refutation) = refute(facts) else return none
+// Returns the assumptions that a refutation used, or none if there wasn't one.
+fn Knowledge.sources_of(self, outcome: Outcome) -> List<Size>? {
+  :refuted(refutation) = outcome else return none
   var used = Set<Size>()
   for poly in refutation.mentions() {
     if @sources.get(poly) is some(sources) { used.extend(sources) }
@@ -211,7 +207,7 @@ pub fn Knowledge.why_zero(self, poly: Poly) -> List<Size>? {
     }
   }
 
-  @sources_against(@facts.with_nonzero(poly))
+  @sources_of(refute(@facts.with_nonzero(poly)))
 }
 
 pub fn Knowledge.why_nonzero(self, poly: Poly) -> List<Size>? {
@@ -221,7 +217,27 @@ pub fn Knowledge.why_nonzero(self, poly: Poly) -> List<Size>? {
     }
   }
 
-  @sources_against(@facts.with_zero(poly))
+  @sources_of(refute_zero(poly, @facts))
+}
+
+// Lists the factors that there's a reason to cancel, but that the search wouldn't by itself.
+// Returns true if there are any.
+pub fn Knowledge.add_hidden_reasons(edit self) -> Bool {
+  claim identical(@symbols, old @symbols)
+  claim every world: World, point: Point {
+    if (old self).is_true_at(world, point) { @facts.hold_at(point) }
+  }
+
+  var wiser = copy self
+  for factor in open_factors(@facts) {
+    wiser.add_nonzero(factor, @why_nonzero(factor) else continue)
+  }
+
+  if wiser.facts == @facts { return false }
+  wiser.equate_calls()
+  if wiser.is_contradictory() { return false }  // Anything would follow.
+  self = wiser
+  true
 }
 
 // Returns the assumptions that were used to show that two ratios have values, and the same ones.

@@ -248,3 +248,10 @@ test "a general given makes a divisor zero at the values that a rounded line use
   expect said("{rounded}; 4. y/f(z) = 0.33/f(z) by rearranging 3")
     == "NEEDS AN ASSUMPTION: f(z) != 0; but the givens make f(z) zero, so this step divides by zero"
 }
+
+test "a slip is named in a step that cancels a disguised positive sum" {
+  sum = "(1/a + 1/b - 1)"
+  givens =
+    "assume a, b, p, r > 0; 1. p = 1/a - 1 given; 2. r = 1/b - 1 given; 3. x*{sum} = y*{sum} given"
+  expect said("{givens}; 4. x = -y by combining 1, 2, 3").ends_with("this would follow: x = y")
+}

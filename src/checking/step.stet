@@ -344,6 +344,7 @@ fn Step.judge_derived(edit self, equation: Equation) -> Finding {
 
   goal = @admit(equation)
   if @derive(goal, equation) { return @finding() }
+  if @knowledge.add_hidden_reasons() and @derive(goal, equation) { return @finding() }
 
   // Putting n = 1 into a = b*x^(-n) divides by x, even if what's written is a*x = b.
   known = @missing.size

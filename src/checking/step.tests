@@ -487,3 +487,14 @@ test "a positive sum is a reason in any disguise, whatever else is assumed and i
     expect judged(assumed.join(", "), step.replace(hidden, "({hidden} - 1.5)")).starts_with("needs")
   }
 }
+
+test "a cited sum is a reason even if it has every symbol of another cited line" {
+  lines = "p = 1 - a; r = 1 - b; q*(p/a + 1 + r/b) = d; q = d/(1/a + 1/b - 1)"
+  expect judged("a, b, p, r > 0", lines) == "sound a > 0, b > 0, p > 0, r > 0"
+}
+
+test "nothing is accepted from lines that make a disguised positive sum zero" {
+  (assumed, lines, sum) = ("a, b, p, r > 0", "p = 1/a - 1; r = 1/b - 1", "(1/a + 1/b - 1)")
+  expect judged(assumed, "{lines}; {sum} = 0; y = 7/{sum}") == "a*b - a - b is zero"
+  expect judged(assumed, "{lines}; {sum}*(a - 1) = 0; y = 7") == "doesn't follow"
+}

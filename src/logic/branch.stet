@@ -26,6 +26,8 @@ pub fn Pivot.degree(self) -> Int { @zero.degree_in(@symbol) }
 
 pub fn Pivot.leading(self) -> Poly { @zero.leading_in(@symbol) }
 
+pub fn Pivot.put_into(self, poly: Poly) -> Poly { pseudo_divide(poly, @zero, @symbol).remainder }
+
 // What's left of a polynomial without the factors that it shares with nonzero ones. The product of
 // `rest` and `nonzeros` is the polynomial multiplied by all of `extras`.
 data Stripped { rest: Poly, nonzeros: List<Poly>, extras: List<Poly> }

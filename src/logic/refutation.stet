@@ -56,7 +56,7 @@ pub fn Facts.sign_of(self, symbol: Symbol) -> Sign? {
   if @positives.has(symbol) { 1 } else if @negatives.has(symbol) { -1 } else { none }
 }
 
-fn Facts.term_has_sign(self, term: Term, sign: Int) -> Bool {
+pub fn Facts.term_has_sign(self, term: Term, sign: Int) -> Bool {
   claim if result {
     every point: Point {
       if @hold_at(point) { term.at(point).sign() == sign }

@@ -2,8 +2,10 @@
 //
 // Solving for a symbol means dividing by its coefficient. Where that may be zero, the search tries
 // both cases, so it never divides without a reason either.
+part sums
+
 import /src/algebra/division { divide, pseudo_divide }
-import /src/algebra/factoring { gcd }
+import /src/algebra/factoring { coefficients, factors, gcd }
 import /src/algebra/poly { Point, Poly, Symbol }
 import /src/algebra/ratio { Ratio }
 import ./branch { Branch, Pivot, is_plainly_nonzero, is_solved }
@@ -81,7 +83,7 @@ fn bears_on(take nonzero: Poly, pivots: [Pivot]) -> Bool {
   for pivot in reverse pivots {
     if not nonzero.has_symbol(pivot.symbol) { continue }
     if pivot.degree() > 1 and gcd(nonzero, pivot.zero).has_symbol(pivot.symbol) { return true }
-    nonzero = pseudo_divide(nonzero, pivot.zero, pivot.symbol).remainder
+    nonzero = pivot.put_into(nonzero)
   }
 
   nonzero.is_zero()
@@ -108,17 +110,62 @@ fn explore_sparingly(take facts: Facts) -> Outcome {
 }
 
 // The search only proposes. No refutation leaves here without passing the check.
-pub fn refute(facts: Facts) -> Outcome {
+fn checked(take outcome: Outcome, facts: Facts) -> Outcome {
   claim if result is :refuted(_) {
     every point: Point { not facts.hold_at(point) }
   }
 
-  outcome = explore_sparingly(facts)
   if outcome is :refuted(refutation) and not facts.is_refuted_by(refutation) {
     panic("the search proposed a false refutation")
   }
 
   outcome
+}
+
+pub fn refute(facts: Facts) -> Outcome {
+  claim if result is :refuted(_) {
+    every point: Point { not facts.hold_at(point) }
+  }
+
+  checked(explore_sparingly(facts), facts)
+}
+
+// Brings in each of some one-signed sums once an open case calls for it.
+fn explore_with_sums(facts: Facts, take outcome: Outcome, take sums: List<Poly>) -> Outcome {
+  :open(pivots) = outcome else return outcome
+  sum = sums.remove(sums.find_where(each => bears_on(each, pivots)) else return outcome)
+  wiser = facts.with_nonzero(sum)
+  :refuted(if_nonzero) =
+    explore_with_sums(wiser, explore_sparingly(wiser), sums) else return outcome
+  :refuted(:split(sum, :one_signed(sum), if_nonzero))
+}
+
+// Tries harder than `refute` to show that `poly` can't be zero.
+pub fn refute_zero(poly: Poly, facts: Facts) -> Outcome {
+  claim if result is :refuted(_) {
+    every point: Point {
+      if facts.hold_at(point) { not poly.at(point).is_zero() }
+    }
+  }
+
+  supposed = facts.with_zero(poly)
+  outcome = refute(supposed)
+  if outcome is :refuted(_) or poly.is_zero() { return outcome }
+  harder = checked(explore_with_sums(supposed, outcome, likely_sums(poly, facts)), supposed)
+
+  // If the facts also make it zero, they conflict, and anything would follow from dividing by it.
+  if harder is :refuted(_) and not is_impossible(facts.with_nonzero(poly)) {
+    harder
+  } else {
+    outcome
+  }
+}
+
+// Returns the factors of each product that the facts were found to make zero.
+pub fn open_factors(facts: Facts) -> List<Poly> {
+  :open(pivots) = refute(facts) else return []
+  products = pivots.map(pivot => factors(pivot.zero)).filter(each => each.size > 1)
+  Set.of(products.flat_map(each => each)).keys()
 }
 
 pub fn is_impossible(facts: Facts) -> Bool { refute(facts) is :refuted(_) }

@@ -56,13 +56,15 @@ fn find_slip(reasons: Reasons, grounds: Grounds, equation: Equation) -> Slip? {
   }
 
   cited = grounds.written_out()
-  knowledge = Knowledge(
+  var knowledge = Knowledge(
     Symbols(),
     grounds.reasons_about(reasons, equation),
     cited,
   ) catch DividesByZero(_) {
     panic("the cited lines were reduced when the step was judged")
   }
+
+  _ = knowledge.add_hidden_reasons()
 
   // A correction has to have its own reason for the base of a cited power.
   strict = Grounds { ..grounds, powers: Powers { undecided: grounds.powers.undecided } }
