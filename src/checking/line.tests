@@ -255,3 +255,12 @@ test "a slip is named in a step that cancels a disguised positive sum" {
     "assume a, b, p, r > 0; 1. p = 1/a - 1 given; 2. r = 1/b - 1 given; 3. x*{sum} = y*{sum} given"
   expect said("{givens}; 4. x = -y by combining 1, 2, 3").ends_with("this would follow: x = y")
 }
+
+test "citing a rounded line makes no false line valid" {
+  start = "1. T1 = 100.4 given; 2. T2 = 100.2 given; 3. T1 = 100 by rearranging 1"
+  expect said("{start}; 4. T1 - T2 = -0.2 by combining 2, 3").starts_with("UNPROVEN")
+  expect said("{start}; 4. T1 - T2 = 0.2 by combining 2, 3") == "valid"
+
+  product = "{third}; 2. y = 0.33 by rearranging 1; 3. z*(3*y - 1) = 0 given"
+  expect said("{product}; 4. z = 0 by substituting 2 into 3").starts_with("UNPROVEN")
+}
