@@ -269,6 +269,12 @@ pub fn Value.units(self, places: Size) -> Integer {
   (raised.top.div_rem_floor(raised.bottom) else panic("it has a value")).quotient
 }
 
+pub fn Value.text(self) -> Text { "({@top})/({@bottom})" }
+
+pub fn Value.rounded_text(self, places: Size) -> Text {
+  "{if sign(self) < 0 { "-" } else { "" }}{@units(places)}e-{places}"
+}
+
 // Returns true if the text is just a number with two significant digits or more, and is this value
 // rounded to the last of them.
 pub fn Value.rounds_to(self, text: Str) -> Bool {

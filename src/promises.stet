@@ -62,21 +62,20 @@ spec fn is_granted(line: Line, world: World) -> Bool {
 }
 
 // If I believe the givens that a valid line rests on, I can believe it, however many steps led to
-// it, as long as none was rounded. The page's other givens may contradict those, as x = L does
-// x = 0.
+// it, and whatever was rounded on the way. The page's other givens may contradict those, as x = L
+// does x = 0.
 //
 // The line's own names have the `chosen` values, which may be any that its conditions allow.
 // Assumptions and ordinary lines have no such names, so they read the same for every choice.
 pub proof fn valid_lines_are_true(review: Review, at: Size, page: World, chosen: List<Rational>) {
-  require at < review.marks.size, review.marks[at].is_trusted()
+  require at < review.marks.size, review.marks[at] is :given | :valid
   require every values: List<Rational> {
     page.choosing(values).meets_all(review.derivation.assumptions)
   }
 
   require every other, line in review.derivation.lines {
     if other == at or rests_on(review.derivation.lines, at, other) {
-      review.marks[other] is not :rounded
-        and every values: List<Rational> { is_granted(line, page.choosing(values)) }
+      every values: List<Rational> { is_granted(line, page.choosing(values)) }
     }
   }
 

@@ -138,7 +138,7 @@ fn unrounded(equation: Str, possible: [World]) -> Text? {
   (world, statement) = (try possible.first(), Statement(equation))
   for side in [statement.left, statement.right] {
     exact = side.evaluate(world, Known {}) else continue
-    return "{side_rounded_from(exact, equation) else continue} = ({exact.top})/({exact.bottom})"
+    return "{side_rounded_from(exact, equation) else continue} = {exact.text()}"
   }
 
   none
@@ -146,7 +146,7 @@ fn unrounded(equation: Str, possible: [World]) -> Text? {
 
 fn expect_true_rounding(page: Page, at: Size, equation: Str, grounds: Str) {
   (shown, using) = grounds.cut_text(", using ")
-  exact = Statement("{shown} = 0").left.evaluate(worlds()[0], none) else panic("it's a number")
+  exact = value_of(shown)
   side = side_rounded_from(exact, equation) else panic("{equation} isn't rounded from {shown}")
   (cited, used) = (cited_by(page, at), items_in(using else ""))
   expect not cited.is_empty() and used.all(each => page.assumed.has(each))
@@ -334,7 +334,7 @@ fn expect_true_answer(seed: Int) -> Text? {
   side = copy page.lines[last].left
   possible = worlds_where(statements(page.assumed + cited_by(page, last)))
   exact = try Statement("{side} = 0").left.evaluate(try possible.first(), none)
-  page.lines[last].right = "({exact.top})/({exact.bottom})"
+  page.lines[last].right = exact.text()
   if_exact = copy entries_in(printed(page))[last].verdict
 
   places = Size(1 + rng.below(4))
@@ -368,6 +368,96 @@ test "the random answers reach each thing that can be said of one" {
   verdicts = List.filled_by(400, seed => expect_true_answer(seed)).filter_map(each => each)
   for words in ["rounded from -", "rounded from 0.", "/", "valid", "wasn't found to follow"] {
     expect verdicts.count(verdict => verdict.contains(words)) >= 5
+  }
+}
+
+fn value_of(numbers: Str) -> Value {
+  Statement("{numbers} = 0").left.evaluate(worlds()[0], none) else panic("it has a value")
+}
+
+// A line that gives a name a `number`. The givens make that `exact`, and the number on the line
+// that it cites makes it `carried`.
+data Answer { name: Text, number: Text, exact: Value, carried: Value }
+
+fn Answer.has_value(self, value: Value) -> Bool {
+  value_of("{@number} - {value.text()}").top.is_zero()
+}
+
+// Works out a, b from a, and c from b, each by a given and then an answer. That may be exact or
+// rounded, and come from the exact value before it, or the written one, or a wrong one.
+fn any_carried_page(seed: Int) -> (Page, List<Answer>) {
+  formulas: List<Text> = ["2.5*#", "#/7", "#^2", "# - 33", "3*# - 100", "-0.3*# + 1/3", "100.4 - #"]
+  var rng = random.new(seed), lines = List<PageLine>(), answers = List<Answer>()
+  var last_exact = "{98 + rng.below(5)}/3", last_written = copy last_exact
+  for name in ["a", "b", "c"] {
+    formula = formulas[rng.below(formulas.size)]
+    sources = [copy last_exact, copy last_written, copy last_written, "1.002*({last_written})"]
+    workings = sources.map(source => formula.replace("#", "({source})"))
+    working = workings[rng.below(if rng.below(3) == 0 { 4 } else { 3 })]
+    number = if rng.below(3) == 0 {
+      copy working
+    } else {
+      value_of(working).rounded_text(Size(rng.below(4)))
+    }
+
+    given = lines.size
+    lines.push(PageLine {
+      left: name,
+      right: formula.replace("#", "({answers.last()?.name else last_exact})"),
+    })
+
+    cites: List<Size> = if given == 0 { [given] } else { [given - 1, given] }
+    var line = PageLine { left: name, right: number, cites, is_right: false }
+    if rng.below(3) == 0 { swap(edit line.left, edit line.right) }
+    lines.push(line)
+    answers.push(Answer {
+      name,
+      number,
+      exact: value_of(workings[0]),
+      carried: value_of(workings[1]),
+    })
+
+    last_exact = value_of(workings[0]).text()
+    last_written = number
+  }
+
+  (Page { assumed: [], lines }, answers)
+}
+
+test "whatever was rounded on the way, an answer is valid just if the givens make it true" (
+  seed: u32,
+) {
+  set_time_limit(120s)
+  (page, answers) = any_carried_page(seed)
+  entries = entries_in(printed(page))
+  for at, answer in answers {
+    entry = entries[2 * at + 1]
+    expect (entry.verdict == "valid") == answer.has_value(answer.exact)
+    if not entry.is_trusted() { break }
+  }
+}
+
+test "a rounding error is never a reason to divide or cancel, and never meets a condition" (
+  seed: u32,
+) {
+  set_time_limit(120s)
+  (page, answers) = any_carried_page(seed)
+  (rule, step) = (label_of(page.lines.size), label_of(page.lines.size + 1))
+  for at, answer in answers {
+    zero = "({answer.name} - {answer.exact.text()})"
+    attempts: List<(Text, Text, Text)> = [
+      ("y = 1", "y/{zero} = 1/{zero}", ""),
+      ("y*{zero} = 0", "y = 0", ""),
+      ("y = 1 for all u", "y = 1", "[u = 1/{zero}]"),
+      ("y = 1 for all u where u != 0", "y = 1", "[u = {zero}]"),
+      ("y = 1 for all u where u > 0", "y = 1", "[u = {zero}^2]"),
+    ]
+    for (given, line, values) in attempts {
+      rows =
+        "{rule}. {given} given\n{step}. {line} by combining {label_of(2 * at + 1)}, {rule}{values}"
+      entries = entries_in(report(review(parse_derivation(page.text() + rows), 1m)))
+      expect not entries[entries.size - 1].is_trusted()
+    }
   }
 }
 
