@@ -1,10 +1,6 @@
 # Notes
 
 ## Open questions about the spec
-- **Is a rounded line taken at its word when it's cited?** Here it is, as a given would be, and a step
-  that follows from the written number is valid. So errors can build up, and 0.1449 can become `0.145`
-  and then `0.15`. A step that cites both `x = 0.33` and `3*x = 1` is unproven, as they contradict each
-  other. But `x = 0.33` by itself is a reason to cancel `3*x - 1`, which the exact value makes zero.
 - **Should a rounded answer that lacks an assumption be offered it?** Here it isn't. If `E = 459` takes
   canceling A, and A has no reason, E has no one value and the line is just unproven.
 
@@ -24,6 +20,8 @@
 8. A step that uses a general line is valid only if it really follows, with the conditions met and a
    recorded reason for every division.
 9. A line is marked as rounded only if its number is the exact value, correctly rounded.
+10. A valid line is true wherever its givens are, whatever was rounded on the way.
+11. A rounding error is never the reason that something isn't zero, or that a condition is met.
 
 ## Other rules
 - A recorded reason is an `assume` line, or what follows from those and the cited lines. Words after

@@ -171,8 +171,8 @@ A derived line with no `for all` that doesn't follow exactly is rounded if:
 
 So `913` and `9.1e2` would do too, but not `913.05`, `910` or `9e2`.
 
-Later lines may cite a rounded one, and **are judged by the number as it's written.** So cite either it
-or the lines that it came from: together they contradict each other.
+**A cited rounded line stands for its exact value,** also for reasons, conditions and corrections. So
+`23*q = 21000` is valid from line 5, and 0.1449 can't become `0.145` and then `0.15`.
 
 ## The marks
 | Mark | Meaning |

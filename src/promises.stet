@@ -3,11 +3,18 @@
 // line's own names, which may be any that meet its conditions.
 part of review
 
+// A cited line that's rounded stands for its exact value.
+spec fn Review.cited_by(self, at: Size) -> List<Use> {
+  require at < @marks.size
+
+  @derivation.uses_of(@derivation.lines[at].cites, @meanings)
+}
+
 spec fn Review.has_true_grounds(self, at: Size, world: World) -> Bool {
   at < @marks.size
     and world.meets_all(@derivation.assumptions)
     and world.fulfills_all(@derivation.lines[at].clause.conditions, :all)
-    and world.grants(@derivation.uses_of(@derivation.lines[at].cites))
+    and world.grants(@cited_by(at))
 }
 
 // A valid line is true wherever the lines that it cites are, and neither it nor a given divides by
@@ -41,9 +48,7 @@ pub proof fn rounded_lines_are_correct(review: Review, at: Size, world: World) {
 // Each use in a valid or rounded line meets its conditions, and its values don't divide by zero.
 pub proof fn valid_lines_meet_conditions(review: Review, at: Size, world: World) {
   require review.has_true_grounds(at, world), review.marks[at] is :valid | :rounded
-  claim every use in review.derivation.uses_of(review.derivation.lines[at].cites) {
-    world.allows(use)
-  }
+  claim every use in review.cited_by(at) { world.allows(use) }
 }
 
 // Says that where its conditions are met, the line is true if it's a given, and that nothing in it
@@ -61,38 +66,56 @@ spec fn is_granted(line: Line, world: World) -> Bool {
   }
 }
 
-// If I believe the givens that a valid line rests on, I can believe it, however many steps led to
-// it, and whatever was rounded on the way. The page's other givens may contradict those, as x = L
-// does x = 0.
+// Says that the assumptions are true, and so are the givens that a line rests on. The page's other
+// givens may contradict those, as x = L does x = 0.
 //
 // The line's own names have the `chosen` values, which may be any that its conditions allow.
 // Assumptions and ordinary lines have no such names, so they read the same for every choice.
-pub proof fn valid_lines_are_true(review: Review, at: Size, page: World, chosen: List<Rational>) {
-  require at < review.marks.size, review.marks[at] is :given | :valid
-  require every values: List<Rational> {
-    page.choosing(values).meets_all(review.derivation.assumptions)
-  }
+spec fn Review.has_true_givens(self, at: Size, page: World, chosen: List<Rational>) -> Bool {
+  at < @marks.size
+    and (every values: List<Rational> { page.choosing(values).meets_all(@derivation.assumptions) })
+    and (every other, line in @derivation.lines {
+      if other == at or rests_on(@derivation.lines, at, other) {
+        every values: List<Rational> { is_granted(line, page.choosing(values)) }
+      }
+    })
+    and page.choosing(chosen).fulfills_all(@derivation.lines[at].clause.conditions, :numeric)
+}
 
-  require every other, line in review.derivation.lines {
-    if other == at or rests_on(review.derivation.lines, at, other) {
-      every values: List<Rational> { is_granted(line, page.choosing(values)) }
-    }
-  }
-
-  require page.choosing(chosen)
-    .fulfills_all(review.derivation.lines[at].clause.conditions, :numeric)
+// No rounding error reaches a later step. What a trusted line cites, and what it stands for, are
+// true wherever its givens are. So all that's promised above of divisions, conditions and exact
+// values holds there.
+pub proof fn rounding_errors_go_no_further(
+  review: Review,
+  at: Size,
+  page: World,
+  chosen: List<Rational>,
+) {
+  require review.has_true_givens(at, page, chosen), review.marks[at].is_trusted()
   decreases at
-  claim page.choosing(chosen).satisfies(review.derivation.lines[at].equation)
+  claim review.has_true_grounds(at, page.choosing(chosen))
+  claim page.choosing(chosen).satisfies(review.meanings[at])
 
   world = page.choosing(chosen)
-  prove every use in review.derivation.uses_of(review.derivation.lines[at].cites) {
+  prove every use in review.cited_by(at) {
     if world.allows(use) { world.bears_out(use) }
   } by {
-    valid_lines_are_true(review, use.citation.at, page, world.at_values(use.citation.values).chosen)
+    rounding_errors_go_no_further(
+      review,
+      use.citation.at,
+      page,
+      world.at_values(use.citation.values).chosen,
+    )
   }
+}
 
-  // The cited lines are true where they're used, so this one is.
-  trusted_lines_follow(review, at, world)
+// If I believe the givens that a valid line rests on, I can believe it, however many steps led to
+// it, and whatever was rounded on the way.
+pub proof fn valid_lines_are_true(review: Review, at: Size, page: World, chosen: List<Rational>) {
+  require review.has_true_givens(at, page, chosen), review.marks[at] is :given | :valid
+  claim page.choosing(chosen).satisfies(review.derivation.lines[at].equation)
+
+  rounding_errors_go_no_further(review, at, page, chosen)
 }
 
 // The assumptions that I'm told a line needs are enough.

@@ -5,12 +5,12 @@ import runtime
 import tasks
 import ./algebra/rational { Rational }
 import ./checking/knowledge { Powers }
-import ./checking/line { Grounds, is_right_in, judge_line, judge_rounding }
+import ./checking/line { Grounds, Reading, judge_line, judge_rounding }
 import ./checking/marks { Mark, are_right_marks, mark_lines, rests_on }
 import ./checking/reasons { Reasons }
 import ./checking/step { Finding, Judgment }
 import ./slips/advice { Advice, advise }
-import ./syntax/derivation { Citation, Clause, Derivation, Line, Mistake, Unreadable }
+import ./syntax/derivation { Citation, Clause, Derivation, Line, Mistake, Unreadable, Use }
 import ./syntax/expr { Equation }
 import ./syntax/truth { World, is_numeric }
 import ./syntax/values { put_in }
@@ -19,32 +19,38 @@ import ./syntax/values { put_in }
 pub type Review {
   pub readonly derivation: Derivation,
   pub readonly findings: List<Finding>,
-  pub readonly powers: List<Powers>,  // as in a Judgment
+  pub readonly powers: List<Powers>,      // as in a Judgment
+  pub readonly meanings: List<Equation>,  // as in a Reading
   pub readonly marks: List<Mark>,
   pub readonly advice: List<Advice?>,
 }
   claim @marks.size == @derivation.lines.size and @advice.size == @marks.size
   claim are_right_marks(@marks, @derivation.lines, @findings)
-  claim @findings.size == @marks.size and @powers.size == @marks.size
+  claim @findings.size == @marks.size
+    and @powers.size == @marks.size
+    and @meanings.size == @marks.size
   claim every at in 0..@marks.size {
-    is_right_about(@derivation, at, @findings[at], @powers[at], @advice[at])
+    is_right_about(@derivation, @meanings, at, @findings[at], @powers[at], @advice[at])
   }
 
-// Says that a line's finding, and any correction, are right wherever the assumptions and its
-// conditions are met.
+// Says that a line's finding and meaning, and any correction, are right wherever the assumptions
+// and its conditions are met.
 spec fn is_right_about(
   derivation: Derivation,
+  meanings: [Equation],
   at: Int,
   finding: Finding,
   powers: Powers,
   advice: Advice?,
 ) -> Bool {
   line = derivation.lines.get(at) else return false
-  cited = derivation.uses_of(line.cites)
+  meaning = meanings.get(at) else return false
+  reading = Reading { judgment: Judgment { finding, powers }, meaning }
+  cited = derivation.uses_of(line.cites, meanings)
   every world: World {
     if world.meets_all(derivation.assumptions)
         and world.fulfills_all(line.clause.conditions, :all) {
-      is_right_in(Judgment { finding, powers }, world, cited, line.equation)
+      reading.is_right_in(world, cited, line.equation)
         and if advice is some(:slip(slip)) { slip.is_right_in(world, cited) }
     }
   }
@@ -103,10 +109,10 @@ fn judge_within_limits(
   grounds: Grounds,
   equation: Equation,
   time_limit: Duration,
-) -> Judgment {
+) -> Reading {
   claim every world: World {
     if reasons.hold_in(world) and world.fulfills_all(grounds.clause.conditions, :all) {
-      is_right_in(result, world, grounds.cited, equation)
+      result.is_right_in(world, grounds.cited, equation)
     }
   }
 
@@ -117,7 +123,8 @@ fn judge_within_limits(
     Judgment { finding: :doubtful(:too_costly) }
   }
 
-  if judgment.finding is not :doubtful(:does_not_follow) { return judgment }
+  literal = Reading { judgment, meaning: equation }
+  if literal.judgment.finding is not :doubtful(:does_not_follow) { return literal }
   rounded = within_limits(
     time_limit,
     () => judge_rounding(reasons, grounds, equation),
@@ -125,7 +132,7 @@ fn judge_within_limits(
     none
   }
 
-  rounded else judgment
+  rounded else literal
 }
 
 // `time_limit` is for each line's check, and again for its rounding and for its advice. This fails
@@ -137,19 +144,23 @@ pub fn review(take derivation: Derivation, time_limit: Duration) -> Review {
   refuse_conflicts(reasons, derivation.lines, time_limit)
 
   var findings = List<Finding>(), powers = List<Powers>(), advice = List<Advice?>()
+  var meanings = List<Equation>()
   for at, line in derivation.lines {
-    invariant findings.size == at and powers.size == at and advice.size == at
+    invariant findings.size == at
+      and powers.size == at
+      and advice.size == at
+      and meanings.size == at
     invariant every done in 0..at {
-      is_right_about(derivation, done, findings[done], powers[done], advice[done])
+      is_right_about(derivation, meanings, done, findings[done], powers[done], advice[done])
     }
 
     grounds = Grounds {
       clause: line.clause,
-      cited: derivation.cited_by(at),
+      cited: derivation.cited_by(at, meanings),
       powers: cited_powers(line.cites, powers),
     }
 
-    judgment = judge_within_limits(reasons, grounds, line.equation, time_limit)
+    Reading { judgment, meaning } = judge_within_limits(reasons, grounds, line.equation, time_limit)
     finding = judgment.finding
     advice.push(
       within_limits(
@@ -161,8 +172,9 @@ pub fn review(take derivation: Derivation, time_limit: Duration) -> Review {
     )
     findings.push(finding)
     powers.push(judgment.powers)
+    meanings.push(meaning)
   }
 
   marks = mark_lines(derivation, findings)
-  Review { derivation, findings, powers, marks, advice }
+  Review { derivation, findings, powers, meanings, marks, advice }
 }

@@ -57,7 +57,7 @@ test "$code" = 1
 test "$(grep -c 'given, using k[0-9]* > 0$' out)" = 5000
 test "$(grep -c 'NEEDS AN ASSUMPTION: z > 0$' out)" = 5000
 
-# Each of 5,000 answers is rounded, and leads to the next.
+# Each of 5,000 answers is rounded, and leads to the next. The last exact value has 3^5000 below.
 awk 'BEGIN {
   print "1. x1 = 1.0 given"
   for (i = 1; i <= 5000; i++) {
@@ -66,7 +66,8 @@ awk 'BEGIN {
   }
 }' > answers
 "$PROGRAM" answers > out
-test "$(grep -c 'rounded from 31/30$' out)" = 5000
+test "$(grep -c 'rounded from [0-9]*/[0-9]*$' out)" = 5000
+test "$(sed -n 's/^ *rounded from //p' out | head -n 3 | tr '\n' ' ')" = '31/30 47/45 283/270 '
 tail -n 1 out | grep -q '^Every step is valid, apart from rounding in lines 3, 5, .* and 10001\.$'
 
 # An exact value is shown in full, here to 10,000 places.

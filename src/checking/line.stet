@@ -1,4 +1,6 @@
 // Judges a line that may be general, or use general lines, as a step between written-out equations.
+part answers
+
 import /src/algebra/ratio { Ratio }
 import /src/logic/search { guess_value }
 import /src/syntax/derivation { Clause, Condition, Unreadable, Use }
@@ -62,12 +64,7 @@ pub fn Grounds.reasons_about(self, page: Reasons, equation: Equation) -> List<Re
 }
 
 // Says that a judgment is right about this world. Most doubts say nothing of it.
-pub spec fn is_right_in(
-  judgment: Judgment,
-  world: World,
-  cited: [Use],
-  equation: Equation,
-) -> Bool {
+spec fn is_right_in(judgment: Judgment, world: World, cited: [Use], equation: Equation) -> Bool {
   match judgment.finding {
     :sound(_) => world.justifies(equation, cited, [])
       and if world.grants(cited) {
@@ -302,43 +299,4 @@ pub fn judge_line(page: Reasons, grounds: Grounds, equation: Equation) -> Judgme
   if grounds.has_general_use() { return try_offers(page, grounds, needs, equation) }
   if not are_ambiguous(needs, grounds.clause) { return judgment }
   Judgment { ..judgment, finding: :doubtful(:does_not_follow) }
-}
-
-// Returns the number that substituting the cited lines gives for a side, which still has to be
-// proved.
-fn guess_number(page: Reasons, grounds: Grounds, equation: Equation, side: Expr) -> Ratio? {
-  (symbols, reasons) = (Symbols.ordered_like(equation), grounds.reasons_about(page, equation))
-  var knowledge = Knowledge(symbols, reasons, grounds.written_out(), grounds.powers)
-  value = knowledge.reduce(side).value
-  knowledge.equate_calls()
-  guess = try guess_value(value, knowledge.facts)
-  if guess.symbols().is_empty() { guess } else { none }
-}
-
-// Judges a line that wasn't found to follow exactly, and returns none unless it's rounded.
-pub fn judge_rounding(page: Reasons, grounds: Grounds, equation: Equation) -> Judgment? {
-  claim if result is some(judgment) {
-    every world: World {
-      if page.hold_in(world) and world.fulfills_all(grounds.clause.conditions, :all) {
-        is_right_in(judgment, world, grounds.cited, equation)
-      }
-    }
-  }
-
-  if grounds.cited.is_empty() or grounds.clause.is_general() { return none }
-  for (side, written) in [(equation.left, equation.right), (equation.right, equation.left)] {
-    answer = Answer.of(written) else continue
-    value = (guess_number(page, grounds, equation, side) catch DividesByZero(_) {
-      panic("the lines were reduced when the step was judged")
-    }) else continue
-
-    exact = written_exactly(value)
-    if not answer.is_rounded_from(exact) { continue }
-    judgment = judge_line(page, grounds, Equation { left: side, right: exact })
-    if judgment.finding is :sound(uses) {
-      return Judgment { ..judgment, finding: :rounded(exact, uses) }
-    }
-  }
-
-  none
 }

@@ -226,16 +226,28 @@ test "a rounded line needs a reason for each division, and has to meet each cond
 test "a correct rounding from a faulty line only inherits the fault" {
   start = "{third}; 2. 7*y = 1 by rearranging 1; 3. y = 0.14 by rearranging 2"
   expect said(start) == "inherits the fault in line 2"
-  expect said("{start}; 4. 2*y = 0.28 by rearranging 3") == "inherits the fault in line 2"
+  expect said("{start}; 4. 2*y = 0.29 by rearranging 3") == "inherits the fault in line 2"
 }
 
-test "a step from a rounded line is judged by the number that's written" {
-  start = "{third}; 2. y = 0.33 by rearranging 1; 3."
-  expect said("{start} 3*y = 0.99 by rearranging 2") == "valid"
-  expect said("{start} y/7 = 0.047 by rearranging 2") == "rounded from 33/700"
-  expect said("{start} y = 0.333 by rearranging 2").starts_with("UNPROVEN")
-  expect said("{start} {each("y = 0.33", "1 = 2")} by combining 1, 2")
-    == "UNPROVEN: no values satisfy lines 1 and 2 and the assumptions"
+test "a step from a rounded line is judged by the exact value" {
+  start = "{third}; 2. {each("y = 0.33", "0.33 = y")} by rearranging 1; 3."
+  expect said("{start} 3*y = 0.99 by rearranging 2").starts_with("UNPROVEN")
+  expect said("{start} 6*y = 2 by rearranging 2") == "valid"
+  expect said("{start} y/7 = 0.048 by rearranging 2") == "rounded from 1/21"
+  expect said("{start} y = 0.333 by rearranging 2") == "rounded from 1/3"
+  expect said("{start} y = 0.33 by combining 1, 2") == "rounded from 1/3"
+  expect said("{start} 1 = 2 by combining 1, 2").starts_with("UNPROVEN")
+  expect said("{start} 1/(y - 0.33) = 300 by rearranging 2") == "valid"
+  expect said("{start} 6*y = -2 by rearranging 2").ends_with("this would follow: 6*y = 2")
+  expect not said("{start} y = -0.33 by rearranging 2").contains("this would follow")
+}
+
+test "a rounded number contradicts neither an assumption nor its own line" {
+  expect said(
+    "assume y < 1; 1. y = 0.998 given; 2. y = 1.0 by rearranging 1; 3. 1 - y = 0.002 by rearranging 2"
+  ) == "valid"
+  expect said("{third}; 2. 1/3 = 0.33 by rearranging 1; 3. y = 0.33 by combining 1, 2")
+    == "rounded from 1/3"
 }
 
 test "a correction has to follow exactly" {
@@ -245,7 +257,7 @@ test "a correction has to follow exactly" {
 test "a general given makes a divisor zero at the values that a rounded line used" {
   rounded =
     "1. f(x) = 0 for all x given; 2. 3*y = 1 + f(z) given; 3. y = 0.33 by combining 1[x = z], 2"
-  expect said("{rounded}; 4. y/f(z) = 0.33/f(z) by rearranging 3")
+  expect said("{rounded}; 4. 3*y/f(z) = 1/f(z) by rearranging 3")
     == "NEEDS AN ASSUMPTION: f(z) != 0; but the givens make f(z) zero, so this step divides by zero"
 }
 

@@ -64,7 +64,7 @@ pub data Line { label: Int, equation: Equation, clause: Clause = Clause {}, cite
 
 pub fn Line.text(self) -> Text { "{@equation.text()}{@clause.text()}" }
 
-// A citation, with the line that it names.
+// A citation, with what the line that it names stands for.
 pub data Use { citation: Citation, equation: Equation, clause: Clause }
 
 pub fn Use.is_ordinary(self) -> Bool {
@@ -88,26 +88,26 @@ pub data Derivation { assumptions: List<Assumption>, lines: List<Line> }
     every cited in line.cites { cited.at < at }
   }
 
-pub spec fn Derivation.uses_of(self, citations: [Citation]) -> List<Use> {
-  require every citation in citations { citation.at < @lines.size }
+// `meanings` has what each line stands for, which for a rounded one is its exact value.
+pub spec fn Derivation.uses_of(self, citations: [Citation], meanings: [Equation]) -> List<Use> {
+  require every citation in citations { citation.at < @lines.size and citation.at < meanings.size }
 
   citations.map(citation => Use {
     citation,
-    equation: @lines[citation.at].equation,
+    equation: meanings[citation.at],
     clause: @lines[citation.at].clause,
   })
 }
 
-fn Derivation.use(self, citation: Citation) -> Use {
-  line = @lines[citation.at]
-  Use { citation, equation: line.equation, clause: line.clause }
+fn Derivation.use(self, citation: Citation, meaning: Equation) -> Use {
+  Use { citation, equation: meaning, clause: @lines[citation.at].clause }
 }
 
-pub fn Derivation.cited_by(self, at: Size) -> List<Use> {
-  require at < @lines.size
-  claim result == @uses_of(@lines[at].cites)
+pub fn Derivation.cited_by(self, at: Size, meanings: [Equation]) -> List<Use> {
+  require at < @lines.size, at <= meanings.size
+  claim result == @uses_of(@lines[at].cites, meanings)
 
-  @lines[at].cites.map(citation => @use(citation))
+  @lines[at].cites.map(citation => @use(citation, meanings[citation.at]))
 }
 
 // Returns the givens that a line rests on, through any number of citations. A general one is only
@@ -126,7 +126,7 @@ pub fn Derivation.givens_behind(self, at: Size, is_sound: fn(Int) -> Bool) -> Li
       cited = @lines[citation.at]
       is_general_given = cited.cites.is_empty() and cited.clause.is_general()
       if is_general_given and not line.clause.is_general() and is_sound(later) {
-        givens.push(@use(citation).written_out())
+        givens.push(@use(citation, cited.equation).written_out())
       }
     }
   }
