@@ -174,6 +174,9 @@ So `913` and `9.1e2` would do too, but not `913.05`, `910` or `9e2`.
 **A cited rounded line stands for its exact value,** also for reasons, conditions and corrections. So
 `23*q = 21000` is valid from line 5, and 0.1449 can't become `0.145` and then `0.15`.
 
+A line that isn't found to follow, but would pass from the numbers as they're written, gets just the
+advice `likely slip: rounding too early, in line 5`. That lists each rounded line that it cites.
+
 ## The marks
 | Mark | Meaning |
 |-|-|

@@ -995,3 +995,42 @@ test "a divisor that the cited lines make a sum of positive terms has its reason
     """
   expect_report(input, 0, expected)
 }
+
+test "a line that only follows from a rounded number was rounded too early" with scenarios {
+  input = """
+    1. T1 = 100.4   given
+    2. T2 = 100.2   given
+    3. T1 = 100   by rearranging 1
+    4. T1 - T2 = -0.2   by combining 2, 3
+    5. T1 - T2 = 0.2   by combining 2, 3
+    6. z = 0.1449   given
+    7. z = 0.145   by rearranging 6
+    8. z = 0.15   by rearranging 7
+    9. z = 0.14   by rearranging 7
+    """
+  expected = """
+    1. T1 = 100.4
+       given
+    2. T2 = 100.2
+       given
+    3. T1 = 100
+       rounded from 100.4
+    4. T1 - T2 = -0.2
+       UNPROVEN: it wasn't found to follow from lines 2 and 3
+       likely slip: rounding too early, in line 3
+    5. T1 - T2 = 0.2
+       valid
+    6. z = 0.1449
+       given
+    7. z = 0.145
+       rounded from 0.1449
+    8. z = 0.15
+       UNPROVEN: it wasn't found to follow from line 7
+       likely slip: rounding too early, in line 7
+    9. z = 0.14
+       rounded from 0.1449
+
+    The first step that fails is line 4. Also see line 8.
+    """
+  expect_report(input, 1, expected)
+}

@@ -92,6 +92,7 @@ fn verdict_text(review: Review, at: Size) -> Text {
 
 fn advice_rows(advice: Advice, lines: [Line]) -> List<Text> {
   match advice {
+    :rounded_early(cited) => ["likely slip: rounding too early, in {name_lines(cited, lines)}"]
     :one_value(name, at) => ["the {name} in line {lines[at].label} is one value, not every value"]
     :slip(slip) => {
       proviso = if slip.needs.is_empty() { "" } else { ", assuming {conditions_text(slip.needs)}" }

@@ -61,3 +61,22 @@ pub fn judge_rounding(page: Reasons, grounds: Grounds, equation: Equation) -> Re
 
   none
 }
+
+// Returns the positions of the cited lines that are rounded.
+pub fn Grounds.rounded_lines(self) -> List<Size> {
+  @cited.filter_map(use => if use.rounded is none { none } else { use.citation.at })
+}
+
+// Returns true if a rounded line is cited, and the step would be valid or rounded if the cited
+// numbers were taken as they're written. Those may be false, so this proves nothing.
+pub fn passes_as_written(page: Reasons, grounds: Grounds, equation: Equation) -> Bool {
+  if grounds.rounded_lines().is_empty() { return false }
+  cited =
+    grounds.cited.map(use => Use { ..use, equation: use.rounded else use.equation, rounded: none })
+  literal = Grounds { ..grounds, cited }
+  match judge_line(page, literal, equation).finding {
+    :doubtful(:does_not_follow) => judge_rounding(page, literal, equation) is some(reading)
+      and reading.judgment.finding.is_correct()
+    finding => finding.is_correct()
+  }
+}

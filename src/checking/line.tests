@@ -276,3 +276,25 @@ test "citing a rounded line makes no false line valid" {
   product = "{third}; 2. y = 0.33 by rearranging 1; 3. z*(3*y - 1) = 0 given"
   expect said("{product}; 4. z = 0 by substituting 2 into 3").starts_with("UNPROVEN")
 }
+
+const thirds =
+  "{third}; 2. y = 0.33 by rearranging 1; 3. 3*z = 2 given; 4. z = 0.67 by rearranging 3"
+
+const too_early = "likely slip: rounding too early, in"
+
+test "rounding too early is the only advice, and lists each rounded line that's cited" {
+  expect said("{thirds}; 5. x = f(k)*y given; 6. x = 0.33*f(k) by combining 5, 4, 2")
+    == "UNPROVEN: it wasn't found to follow from lines 2, 4 and 5; {too_early} lines 2 and 4"
+  expect said("{thirds}; 5. t*y = 0.33*t for all t by rearranging 2")
+    .ends_with("line 2; {too_early} line 2")
+}
+
+test "a line that wouldn't pass from the written numbers either wasn't rounded too early" {
+  step = each(
+    "k*y = 0.34*k by rearranging 2",
+    "y/k = 0.33/k by rearranging 2",
+    "k*y = 0.33*k by combining 1, 2",
+  )
+  verdict = said("{thirds}; 5. {step}")
+  expect verdict.starts_with("UNPROVEN: it wasn't found") and not verdict.contains(too_early)
+}

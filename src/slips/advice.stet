@@ -1,6 +1,6 @@
 // Explains why a step failed. Advice never changes a mark.
 import /src/checking/knowledge { Knowledge, Powers }
-import /src/checking/line { Grounds, judge_line }
+import /src/checking/line { Grounds, judge_line, passes_as_written }
 import /src/checking/reasons { Reasons }
 import /src/checking/reduction { DividesByZero, Symbols }
 import /src/checking/step { Finding }
@@ -12,6 +12,7 @@ import ./exponents { StepExponents }
 import ./sample { Sample }
 
 pub type Advice =
+  | rounded_early(lines: List<Size>)   // The step would pass from these lines as they're written.
   | one_value(name: Text, line: Size)  // The step is for all of a name that this line fixes.
   | slip(Slip)
   | no_value(name: Text, line: Size)  // The step left this general name without a value.
@@ -106,7 +107,12 @@ fn find_no_value(grounds: Grounds) -> Advice? {
 }
 
 fn explain_gap(reasons: Reasons, grounds: Grounds, equation: Equation) -> Advice? {
-  // This has to come first, or a correction could have both the line's x and the page's.
+  if passes_as_written(reasons, grounds, equation) {
+    return :rounded_early(grounds.rounded_lines())
+  }
+
+  // This has to come before a correction, which could otherwise have both the line's x and the
+  // page's.
   if find_one_value(grounds) is some(advice) { return advice }
   if find_slip(reasons, grounds, equation) is some(slip) { return :slip(slip) }
   if find_no_value(grounds) is some(advice) { return advice }

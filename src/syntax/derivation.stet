@@ -65,7 +65,12 @@ pub data Line { label: Int, equation: Equation, clause: Clause = Clause {}, cite
 pub fn Line.text(self) -> Text { "{@equation.text()}{@clause.text()}" }
 
 // A citation, with what the line that it names stands for.
-pub data Use { citation: Citation, equation: Equation, clause: Clause }
+pub data Use {
+  citation: Citation,
+  equation: Equation,
+  clause: Clause,
+  rounded: Equation? = none,  // what the student wrote, if that's not what it stands for
+}
 
 pub fn Use.is_ordinary(self) -> Bool {
   @citation.values.is_empty() and @clause.conditions.is_empty()
@@ -96,11 +101,18 @@ pub spec fn Derivation.uses_of(self, citations: [Citation], meanings: [Equation]
     citation,
     equation: meanings[citation.at],
     clause: @lines[citation.at].clause,
+    rounded: if @lines[citation.at].equation == meanings[citation.at] {
+      none
+    } else {
+      @lines[citation.at].equation
+    },
   })
 }
 
 fn Derivation.use(self, citation: Citation, meaning: Equation) -> Use {
-  Use { citation, equation: meaning, clause: @lines[citation.at].clause }
+  line = @lines[citation.at]
+  rounded: Equation? = if line.equation == meaning { none } else { line.equation }
+  Use { citation, equation: meaning, clause: line.clause, rounded }
 }
 
 pub fn Derivation.cited_by(self, at: Size, meanings: [Equation]) -> List<Use> {
