@@ -1,6 +1,9 @@
 # Notes
 
 ## Open questions about the spec
+- **May a close line cite both a rounded line and the lines that it came from?** Here it may not. Taken
+  as written they contradict each other, so the line wouldn't pass from them. It's unproven, and isn't
+  said to be rounded too early. A valid or rounded line may cite both.
 - **Should a rounded answer that lacks an assumption be offered it?** Here it isn't. If `E = 459` takes
   canceling A, and A has no reason, E has no one value and the line is just unproven.
 
@@ -91,13 +94,14 @@
   which may be a rounded one.
 - A line is rounded only if it would be valid with the exact value in place of its number, and "using"
   is what that line would show. So it needs the same reasons, and has to meet the same conditions.
-- A correct rounding from a faulty line only inherits that fault.
+- A rounded or close step from a faulty line only inherits that fault.
 - A correction only has an exponent beyond the ±32 above if that's at most the sum of two whole
   exponents that the step writes or works out, or is the product of two. Their signs are ignored.
 - A correction always follows exactly, so a slip in a rounded answer isn't named.
 - If both sides are numbers, either may be the rounded one. Parentheses round a number don't matter.
 - An exact value that's shown as a decimal is written out in full, with no power of ten.
-- Looking for an exact value has a time limit of its own. If that runs out, the line isn't rounded.
+- Looking for an exact value has a time limit of its own. If that runs out, the line isn't rounded or
+  close.
 - `pi` and `e` are ordinary symbols, and nothing checks that a function's argument is in its domain.
 - Givens may contradict each other, as `x = 0` and `x = L` do. A step that cites contradictory lines
   is unproven, unless one of them is faulty. Then it inherits that fault, and is said to be unchecked.

@@ -9,8 +9,8 @@ heat transfer: layered walls, fins and the like.
     tmp/main examples/boundaries.txt
     tmp/main examples/answer.txt
 
-It exits with 0 if every step is valid or rounded, 1 if one fails, 2 if the input can't be checked, and
-3 if the report couldn't be written. The first example is this page:
+It exits with 0 if every step is valid, rounded or close, 1 if one fails, 2 if the input can't be
+checked, and 3 if the report couldn't be written. The first example is this page:
 
 ```text
 # Heat flow through a wall of two layers. A sign is lost on the way.
@@ -174,7 +174,20 @@ So `913` and `9.1e2` would do too, but not `913.05`, `910` or `9e2`.
 **A cited rounded line stands for its exact value,** also for reasons, conditions and corrections. So
 `23*q = 21000` is valid from line 5, and 0.1449 can't become `0.145` and then `0.15`.
 
-A line that isn't found to follow, but would pass from the numbers as they're written, gets just the
+You may still carry a rounded number forward. From `q = 913` and `Q = 2.5*q`, the line `Q = 2.5*913` is
+marked `close to 52500/23, after earlier rounding`. A derived line with no `for all` that's neither
+valid nor rounded is close if:
+- One side is made of numbers alone, such as `2282.5` or `2.5*913`. It has to work out to a fraction,
+  so `913^2` will do, but not `913^0.5` or `ln(913)`.
+- The cited lines give the other side one exact value, which the mark shows.
+- The first side is off by at most 1% of that value. Errors that build up over several steps all count
+  toward that, and a close line's last digits may be wrong.
+- It would be valid or rounded if the cited numbers were taken as written. So don't also cite the lines
+  that a rounded number came from, which contradict it as it's written.
+
+In all else a close line counts as a rounded one: in its reasons, "using", the summary, and when cited.
+
+Any other line that isn't found to follow, but would pass from the numbers as written, gets just the
 advice `likely slip: rounding too early, in line 5`. That lists each rounded line that it cites.
 
 ## The marks
@@ -183,6 +196,7 @@ advice `likely slip: rounding too early, in line 5`. That lists each rounded lin
 | given | It's taken on trust, and there's a reason for all that it divides by. |
 | valid | It follows from the cited lines, using the assumptions that are shown. |
 | rounded from | Its number is the exact value that's shown, correctly rounded. That isn't a failure. |
+| close to | It carries a rounded number forward, and is within 1% of the exact value that's shown. That isn't a failure. |
 | NEEDS AN ASSUMPTION | It divides by or cancels something that may be zero, or a condition is unmet, and it's otherwise right. |
 | UNPROVEN | It wasn't found to follow, or it divides by zero, breaks a condition or rests on a contradiction. |
 | inherits | The step is right, but it rests on a line with one of those two faults. |

@@ -1,7 +1,7 @@
 // stepcheck [FILE]
 //
-// Exits with 0 if every step is valid or rounded, 1 if one fails, 2 if the input can't be checked,
-// and 3 if the report couldn't be written.
+// Exits with 0 if every step is valid, rounded or close, 1 if one fails, 2 if the input can't be
+// checked, and 3 if the report couldn't be written.
 import cli
 import io
 import system
@@ -39,12 +39,13 @@ fn mistake_text(source: Str, mistake: Mistake) -> Text {
 }
 
 fn check(text: Str, time_limit: Duration) -> u8 {
-  // What's printed is the review's report, and only given, valid and rounded lines pass.
+  // What's printed is the review's report, and only given, valid, rounded and close lines pass.
   claim if succeeds and result <= 1 {
     any review(_, _) returned reviewed {
       reviewed.derivation == parse_derivation(text)
         and io.printed() == report(reviewed)
-        and (result == 0) == every mark in reviewed.marks { mark is :given | :valid | :rounded }
+        and (result == 0)
+          == every mark in reviewed.marks { mark is :given | :valid | :rounded | :close }
     }
   }
 

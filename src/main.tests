@@ -1034,3 +1034,40 @@ test "a line that only follows from a rounded number was rounded too early" with
     """
   expect_report(input, 1, expected)
 }
+
+test "a rounded number that's carried forward is close" with scenarios {
+  input = """
+    1. q*0.1 = 125 - T2   given
+    2. q*0.015 = T2 - 20   given
+    3. q = 913   by combining 1, 2
+    4. T2 = 33.7   by combining 1, 2, 3
+    5. Q = 2.5*q   given
+    6. Q = 2.5*913   by substituting 3 into 5
+    7. Q = 2282.5   by rearranging 6
+    8. Q = 2283   by rearranging 7
+    9. 23*Q = 52500   by rearranging 8
+    """
+  expected = """
+    1. q*0.1 = 125 - T2
+       given
+    2. q*0.015 = T2 - 20
+       given
+    3. q = 913
+       rounded from 21000/23
+    4. T2 = 33.7
+       rounded from 775/23
+    5. Q = 2.5*q
+       given
+    6. Q = 2.5*913
+       close to 52500/23, after earlier rounding
+    7. Q = 2282.5
+       close to 52500/23, after earlier rounding
+    8. Q = 2283
+       rounded from 52500/23
+    9. 23*Q = 52500
+       valid
+
+    Every step is valid, apart from rounding in lines 3, 4, 6, 7 and 8.
+    """
+  expect_report(input, 0, expected)
+}

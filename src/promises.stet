@@ -45,9 +45,21 @@ pub proof fn rounded_lines_are_correct(review: Review, at: Size, world: World) {
   claim world.defines_sides(line.equation, :numeric_or_in(review.powers[at].divisions))
 }
 
-// Each use in a valid or rounded line meets its conditions, and its values don't divide by zero.
+// The same goes for a close line, except that its other side is within 1% of the value.
+pub proof fn close_lines_are_close(review: Review, at: Size, world: World) {
+  require review.has_true_grounds(at, world), review.marks[at] is :close
+
+  spec line = review.derivation.lines[at]
+  claim review.findings[at] is :close(exact, _)
+    and is_numeric(exact)
+    and world.comes_close(line.equation, world.value(exact))
+  claim not line.cites.is_empty()
+  claim world.defines_sides(line.equation, :numeric_or_in(review.powers[at].divisions))
+}
+
+// Each use in a trusted line meets its conditions, and its values don't divide by zero.
 pub proof fn valid_lines_meet_conditions(review: Review, at: Size, world: World) {
-  require review.has_true_grounds(at, world), review.marks[at] is :valid | :rounded
+  require review.has_true_grounds(at, world), review.marks[at].is_trusted()
   claim every use in review.cited_by(at) { world.allows(use) }
 }
 

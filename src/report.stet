@@ -49,6 +49,7 @@ table mark_word(mark: Mark) -> Str {
   :given            => "given"
   :valid            => "valid"
   :rounded          => "rounded"
+  :close            => "close"
   :needs_assumption => "NEEDS AN ASSUMPTION"
   :unproven         => "UNPROVEN"
   :inherits(_)      => "inherits"
@@ -68,6 +69,8 @@ fn grounds_text(review: Review, at: Size) -> Text {
   match finding {
     :sound(uses) => using_text(uses, review.derivation.assumptions)
     :rounded(exact, uses) => " from {exact.text()}{using_text(uses, review.derivation.assumptions)}"
+    :close(exact, uses) =>
+      " to {exact.text()}, after earlier rounding{using_text(uses, review.derivation.assumptions)}"
     :needs(needs) => ": {conditions_text(needs)}"
     :doubtful(doubt) => ": {doubt_text(doubt, cited, lines)}"
     :unusable_citations => ": no values satisfy {cited} and the assumptions"
@@ -81,6 +84,8 @@ fn verdict_text(review: Review, at: Size) -> Text {
     :valid => result.starts_with("valid")
     :rounded => review.findings[at] is :rounded(exact, _)
       and result.starts_with("rounded from {exact.text()}")
+    :close => review.findings[at] is :close(exact, _)
+      and result.starts_with("close to {exact.text()}, after earlier rounding")
     :needs_assumption => result.starts_with("NEEDS AN ASSUMPTION")
     :unproven => result.starts_with("UNPROVEN")
     :inherits(origins) =>
@@ -136,7 +141,7 @@ fn summary_text(review: Review) -> Text {
     invariant if blamed.first() is some(first) { first < at and review.marks[first].is_to_blame() }
 
     if mark.is_to_blame() { blamed.push(at) }
-    if mark is :rounded { rounded.push(at) }
+    if mark is :rounded | :close { rounded.push(at) }
   }
 
   if blamed.is_empty() and not rounded.is_empty() {

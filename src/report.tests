@@ -16,7 +16,7 @@ fn printed(page: Page) -> Text { report(review(parse_derivation(page.text()), 1m
 data Entry { equation: Text, verdict: Text = "", advice: List<Text> = [] }
 
 fn Entry.is_trusted(self) -> Bool {
-  ["given", "valid", "rounded"].any(word => @verdict.starts_with(word))
+  ["given", "valid", "rounded", "close"].any(word => @verdict.starts_with(word))
 }
 
 fn Entry.is_blamed(self) -> Bool { not @is_trusted() and not @verdict.starts_with("inherits") }
@@ -379,8 +379,8 @@ fn value_of(numbers: Str) -> Value {
 // that it cites makes it `carried`.
 data Answer { name: Text, number: Text, exact: Value, carried: Value }
 
-fn Answer.has_value(self, value: Value) -> Bool {
-  value_of("{@number} - {value.text()}").top.is_zero()
+fn are_equal(numbers: Str, value: Value) -> Bool {
+  value_of("{numbers} - {value.text()}").top.is_zero()
 }
 
 // Works out a, b from a, and c from b, each by a given and then an answer. That may be exact or
@@ -424,16 +424,52 @@ fn any_carried_page(seed: Int) -> (Page, List<Answer>) {
   (Page { assumed: [], lines }, answers)
 }
 
-test "whatever was rounded on the way, an answer is valid just if the givens make it true" (
+fn Answer.passes_for(self, value: Value) -> Bool {
+  are_equal(@number, value) or value.rounds_to(@number)
+}
+
+fn Answer.is_within_a_percent(self) -> Bool {
+  exact = "({@exact.text()})"
+  not Statement("({@number} - {exact})^2 > (0.01*{exact})^2").holds(worlds()[0])
+}
+
+// Returns what's said of the answers, as far as the first that fails.
+fn expect_true_carrying(seed: Int) -> List<Entry> {
+  (page, answers) = any_carried_page(seed)
+  entries = entries_in(printed(page)).filter(entry => entry.verdict != "given")
+  for at, answer in answers {
+    Entry { verdict, advice, .. } = entries[at]
+    if are_equal(answer.number, answer.exact) {
+      expect verdict == "valid"
+    } else if answer.passes_for(answer.exact) {
+      expect verdict.strip_prefix("rounded from ") is some(shown) and are_equal(shown, answer.exact)
+    } else if answer.passes_for(answer.carried) and answer.is_within_a_percent() {
+      shown = verdict.strip_prefix("close to ")?.strip_suffix(", after earlier rounding")
+      expect shown is some(value) and are_equal(value, answer.exact)
+    } else {
+      expect verdict.starts_with("UNPROVEN: it wasn't found to follow")
+      too_early = "likely slip: rounding too early, in line {label_of(2 * at - 1)}"
+      expect (advice == [too_early]) == answer.passes_for(answer.carried)
+      return entries[..=at]
+    }
+  }
+
+  entries
+}
+
+test "whatever was rounded on the way, an answer is marked by the value that the givens make true" (
   seed: u32,
 ) {
   set_time_limit(120s)
-  (page, answers) = any_carried_page(seed)
-  entries = entries_in(printed(page))
-  for at, answer in answers {
-    entry = entries[2 * at + 1]
-    expect (entry.verdict == "valid") == answer.has_value(answer.exact)
-    if not entry.is_trusted() { break }
+  _ = expect_true_carrying(seed)
+}
+
+test "the random carried answers reach each thing that can be said of one" {
+  set_time_limit(120s)
+  entries = List.filled_by(300, seed => expect_true_carrying(seed)).flat_map(each => each)
+  rows = entries.flat_map(entry => [entry.verdict] + entry.advice)
+  for words in ["valid", "rounded from", "close to", "UNPROVEN", "rounding too early"] {
+    expect rows.count(row => row.contains(words)) >= 5
   }
 }
 

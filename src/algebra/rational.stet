@@ -87,6 +87,10 @@ pub spec fn Rational.is_positive(self) -> Bool { @top > 0 }
 
 pub spec fn Rational.is_negative(self) -> Bool { @top < 0 }
 
+pub spec fn Rational.abs(self) -> Rational {
+  if @is_negative() { @neg() } else { self }
+}
+
 pub spec fn Rational.sign(self) -> Int {
   if @is_positive() { 1 } else if @is_negative() { -1 } else { 0 }
 }

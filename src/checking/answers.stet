@@ -15,7 +15,7 @@ spec fn gives_a_value(meaning: Equation, equation: Equation, world: World) -> Bo
 // It then stands for something that follows from the cited lines.
 pub spec fn Reading.is_right_in(self, world: World, cited: [Use], equation: Equation) -> Bool {
   is_right_in(@judgment, world, cited, equation) and match @judgment.finding {
-    :rounded(exact, _) => gives_a_value(@meaning, equation, world)
+    :rounded(exact, _) | :close(exact, _) => gives_a_value(@meaning, equation, world)
       and @meaning.right == exact
       and if world.grants(cited) { world.balances(@meaning) }
     :sound(_) | :needs(_) | :doubtful(_) | :unusable_citations => @meaning == equation
@@ -33,7 +33,7 @@ fn guess_number(page: Reasons, grounds: Grounds, equation: Equation, side: Expr)
   if guess.symbols().is_empty() { guess } else { none }
 }
 
-// Judges a line that wasn't found to follow exactly, and returns none unless it's rounded.
+// Judges a line that wasn't found to follow exactly, and returns none unless it's rounded or close.
 pub fn judge_rounding(page: Reasons, grounds: Grounds, equation: Equation) -> Reading? {
   claim if result is some(reading) {
     every world: World {
@@ -45,24 +45,31 @@ pub fn judge_rounding(page: Reasons, grounds: Grounds, equation: Equation) -> Re
 
   if grounds.cited.is_empty() or grounds.clause.is_general() { return none }
   for (side, written) in [(equation.left, equation.right), (equation.right, equation.left)] {
-    answer = Answer.of(written) else continue
+    answer = Answer.of(written)
+    estimate = if grounds.rounded_lines().is_empty() { none } else { Estimate.of(written) }
+    if answer is none and estimate is none { continue }
     value = (guess_number(page, grounds, equation, side) catch DividesByZero(_) {
       panic("the lines were reduced when the step was judged")
     }) else continue
 
     exact = written_exactly(value)
-    if not answer.is_rounded_from(exact) { continue }
+    is_rounded = answer is some(number) and number.is_rounded_from(exact)
+    if not is_rounded and not (estimate is some(numbers) and numbers.is_close_to(exact)) {
+      continue
+    }
+
     meaning = Equation { left: side, right: exact }
     judgment = judge_line(page, grounds, meaning)
-    if judgment.finding is :sound(uses) {
-      return Reading { judgment: Judgment { ..judgment, finding: :rounded(exact, uses) }, meaning }
-    }
+    :sound(uses) = judgment.finding else continue
+    if not is_rounded and not passes_as_written(page, grounds, equation) { continue }
+    finding: Finding = if is_rounded { :rounded(exact, uses) } else { :close(exact, uses) }
+    return Reading { judgment: Judgment { ..judgment, finding }, meaning }
   }
 
   none
 }
 
-// Returns the positions of the cited lines that are rounded.
+// Returns the positions of the cited lines that are rounded or close.
 pub fn Grounds.rounded_lines(self) -> List<Size> {
   @cited.filter_map(use => if use.rounded is none { none } else { use.citation.at })
 }

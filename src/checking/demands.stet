@@ -3,7 +3,7 @@ part of step
 
 // Says that the finding makes no statement about the cited lines, a given or a rounding.
 pub spec fn Finding.is_about_values(self) -> Bool {
-  self is not :unusable_citations | :doubtful(:impossible_given) | :rounded(_, _)
+  self is not :unusable_citations | :doubtful(:impossible_given) | :rounded(_, _) | :close(_, _)
 }
 
 // Accounts for an expression's divisors, and returns its value.

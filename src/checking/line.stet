@@ -10,7 +10,7 @@ import ./knowledge { Knowledge, Powers }
 import ./offers { are_ambiguous, doubt_about, merged }
 import ./reasons { Reason, Reasons, Scope }
 import ./reduction { DividesByZero, Symbols }
-import ./rounding { Answer, written_exactly }
+import ./rounding { Answer, Estimate, written_exactly }
 import ./step { Finding, Judgment, judge, judge_condition, judge_power, judge_value }
 
 // What a line may rely on besides the assumptions. `powers` has those of the cited lines'
@@ -70,12 +70,16 @@ spec fn is_right_in(judgment: Judgment, world: World, cited: [Use], equation: Eq
       and if world.grants(cited) {
         world.defines_sides(equation, :numeric_or_in(judgment.powers.divisions))
       }
-    :rounded(exact, _) => is_numeric(exact)
+    :rounded(exact, _) | :close(exact, _) => is_numeric(exact)
       and not cited.is_empty()
       and if world.grants(cited) {
         (every use in cited { world.allows(use) })
           and world.defines_sides(equation, :numeric_or_in(judgment.powers.divisions))
-          and world.rounds(equation, world.value(exact))
+          and if judgment.finding is :rounded(_, _) {
+            world.rounds(equation, world.value(exact))
+          } else {
+            world.comes_close(equation, world.value(exact))
+          }
       }
     :needs(needs) => needs.size > 0 and world.justifies(equation, cited, needs)
     :unusable_citations => not every use in cited { world.bears_out(use) }
@@ -93,7 +97,8 @@ fn both(take first: Finding, take second: Finding) -> Finding {
   match (first, second) {
     (:sound(uses), :sound(more)) => :sound(Set.of(uses + more).keys().sorted())
     (:needs(needs), :needs(more)) => :needs(Set.of(needs + more).keys())
-    (:doubtful(_) | :unusable_citations | :rounded(_, _), _) | (:needs(_), :sound(_)) => first
+    (:doubtful(_) | :unusable_citations | :rounded(_, _) | :close(_, _), _)
+      | (:needs(_), :sound(_)) => first
     else => second
   }
 }
@@ -278,7 +283,7 @@ fn try_offers(
       :needs(more) => needs = more
       :doubtful(:impossible_given) | :unusable_citations => break
       :doubtful(_) => return judgment
-      :rounded(_, _) => panic("rounding is only tried afterward")
+      :rounded(_, _) | :close(_, _) => panic("rounding is only tried afterward")
     }
   }
 

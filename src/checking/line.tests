@@ -231,7 +231,7 @@ test "a correct rounding from a faulty line only inherits the fault" {
 
 test "a step from a rounded line is judged by the exact value" {
   start = "{third}; 2. {each("y = 0.33", "0.33 = y")} by rearranging 1; 3."
-  expect said("{start} 3*y = 0.99 by rearranging 2").starts_with("UNPROVEN")
+  expect said("{start} 3*y = 0.99 by rearranging 2") == "close to 1, after earlier rounding"
   expect said("{start} 6*y = 2 by rearranging 2") == "valid"
   expect said("{start} y/7 = 0.048 by rearranging 2") == "rounded from 1/21"
   expect said("{start} y = 0.333 by rearranging 2") == "rounded from 1/3"
@@ -297,4 +297,45 @@ test "a line that wouldn't pass from the written numbers either wasn't rounded t
   )
   verdict = said("{thirds}; 5. {step}")
   expect verdict.starts_with("UNPROVEN: it wasn't found") and not verdict.contains(too_early)
+}
+
+test "a close line is off by at most 1% of the exact value" {
+  sign = each("", "-")
+  for (exact, offset, is_close) in [
+    ("100.4", "60.4", true),
+    ("100.4", "60.5", false),
+    ("99.6", "59.6", true),
+    ("99.6", "59.7", false),
+  ] {
+    start = "1. y = {exact} given; 2. y = 100 by rearranging 1"
+    verdict = said("{start}; 3. {sign}(y - {offset}) = {sign}(100 - {offset}) by rearranging 2")
+    expect verdict.ends_with(
+      if is_close { "close to {sign}40, after earlier rounding" } else { "{too_early} line 2" }
+    )
+  }
+}
+
+test "a close line is ordinary, has a side of numbers alone, and would pass as written" {
+  start = "{third}; 2. y = 0.333 by rearranging 1; 3."
+  expect said("{start} {each("y^2 = 0.333^2", "0.1109 = y^2")} by rearranging 2")
+    == "close to 1/9, after earlier rounding"
+  for line in ["3*y = 0.999 for all t", "3*y = 0.999 + k - k", "3*y = 0.999 + 0*f(1)"] {
+    expect said("{start} {line} by rearranging 2").ends_with("{too_early} line 2")
+  }
+
+  for step in [
+    "3*y = 0.998 by rearranging 2",
+    "3*y = 0.999 by rearranging 1",
+    "3*y = 0.999 by combining 1, 2",
+  ] {
+    expect said("{start} {step}").starts_with("UNPROVEN: it wasn't found")
+  }
+}
+
+test "a close line counts as a rounded one in its reasons, its faults and when it's cited" {
+  steps = "2. y = 0.333 by rearranging 1; 3. k*z = 3*k*y given; 4. z = 0.999 by combining 2, 3"
+  expect said("assume k > 0; {third}; {steps}") == "close to 1, after earlier rounding, using k > 0"
+  expect said("assume k > 0; 1. 3*y/c = 1/c given; {steps}") == "inherits the fault in line 1"
+  expect said("assume k > 0; {third}; {steps}; 5. 1 - z = 0.001 by rearranging 4")
+    .ends_with("{too_early} line 4")
 }

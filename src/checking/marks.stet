@@ -6,11 +6,12 @@ pub type Mark =
   | given
   | valid
   | rounded
+  | close
   | needs_assumption
   | unproven
   | inherits(origins: List<Size>)  // the positions of the lines that are to blame
 
-pub fn Mark.is_trusted(self) -> Bool { self is :given | :valid | :rounded }
+pub fn Mark.is_trusted(self) -> Bool { self is :given | :valid | :rounded | :close }
 
 pub fn Mark.is_to_blame(self) -> Bool { self is :needs_assumption | :unproven }
 
@@ -45,7 +46,7 @@ fn origins_of(cites: [Citation], earlier: [Mark]) -> List<Size> {
     }
 
     match earlier[cited.at] {
-      :given | :valid | :rounded => {}
+      :given | :valid | :rounded | :close => {}
       :needs_assumption | :unproven => origins.push(cited.at)
       :inherits(inherited) => origins.extend(inherited)
     }
@@ -60,9 +61,11 @@ fn mark_line(finding: Finding, cites: [Citation], take origins: List<Size>) -> M
   match finding {
     :needs(_) => :needs_assumption
     :doubtful(_) => :unproven
-    :sound(_) | :rounded(_, _) | :unusable_citations if not origins.is_empty() => :inherits(origins)
+    :sound(_) | :rounded(_, _) | :close(_, _) | :unusable_citations if not origins.is_empty() =>
+      :inherits(origins)
     :sound(_) => if cites.is_empty() { :given } else { :valid }
     :rounded(_, _) => :rounded
+    :close(_, _) => :close
     :unusable_citations => :unproven
   }
 }
@@ -80,9 +83,10 @@ pub spec fn is_right_mark(
     :given => finding is :sound(_) and cites.is_empty()
     :valid => finding is :sound(_) and not cites.is_empty() and has_good_grounds
     :rounded => finding is :rounded(_, _) and has_good_grounds
+    :close => finding is :close(_, _) and has_good_grounds
     :needs_assumption => finding is :needs(_)
     :unproven => finding is :doubtful(_) or (finding is :unusable_citations and has_good_grounds)
-    :inherits(origins) => finding is :sound(_) | :rounded(_, _) | :unusable_citations
+    :inherits(origins) => finding is :sound(_) | :rounded(_, _) | :close(_, _) | :unusable_citations
       and not has_good_grounds
       and every origin: Size {
         origins.has(origin) == any cited in cites { passes_on(cited.at, earlier[cited.at], origin) }

@@ -1,4 +1,5 @@
-// Tells whether a written number is a correct rounding, and writes out the value that it's from.
+// Tells whether a written number is a correct rounding or comes close, and writes out an exact
+// value.
 part rounding_lemmas
 
 import big { Integer }
@@ -7,9 +8,9 @@ import /src/algebra/ratio { Ratio }
 import /src/algebra/rational {
   Rational, distributes, gaps_add, products_regroup, subtraction_undoes_addition, whole,
 }
-import /src/syntax/expr { Addend, Expr, Factor, Number, negation }
-import /src/syntax/truth { World, is_numeric, is_rounding, rounds_to, whole_power }
-import ./reduction { Symbols, number_value }
+import /src/syntax/expr { Addend, Expr, Factor, Number, names_in, negation }
+import /src/syntax/truth { World, is_close, is_numeric, is_rounding, rounds_to, whole_power }
+import ./reduction { DividesByZero, Symbols, number_value }
 
 // A side that's just a number, perhaps with a minus, and has at least two significant digits.
 pub type Answer { is_negative: Bool, number: Number }
@@ -65,6 +66,47 @@ pub fn Answer.is_rounded_from(self, exact: Expr) -> Bool {
   size = if @is_negative { value.neg() } else { value }
   (middle, exponent) = (@number.digits.mul_int(10), @number.exponent - 1)
   not is_below(size, middle.sub_int(5), exponent) and is_below(size, middle.add_int(5), exponent)
+}
+
+// A side that's made of numbers alone, and works out to a fraction.
+pub type Estimate { value: Ratio }
+  claim @value.is_constant()
+
+pub spec fn Estimate.has_value(self, value: Rational) -> Bool { @value.has_value(value, []) }
+
+pub fn Estimate.of(side: Expr) -> Estimate? {
+  claim if result is some(estimate) {
+    every world: World {
+      world.defines(side, :all) and estimate.has_value(world.value(side))
+    }
+  }
+
+  if not names_in(side.nodes()).is_empty() { return none }
+  var symbols = Symbols()
+  reduced = symbols.reduce(side) catch DividesByZero(_) { return none }
+  if not symbols.meanings.is_empty() { return none }
+  if not reduced.value.numerator.is_constant()
+      or not reduced.value.denominator.is_constant()
+      or not reduced.divisors.all(each => each.poly.number()?.is_zero() == false) {
+    panic("it has no symbols, and doesn't divide by zero")
+  }
+
+  prove every world: World { symbols.fit(world, []) }
+  Estimate { value: reduced.value }
+}
+
+fn size_of(number: Ratio) -> Ratio {
+  if number.is_negative_number() { number.neg() } else { number }
+}
+
+pub fn Estimate.is_close_to(self, exact: Expr) -> Bool {
+  claim every world: World, value: Rational {
+    if @has_value(value) { result == is_close(value, world.value(exact)) }
+  }
+
+  target = (Estimate.of(exact) else panic("an exact value is a fraction")).value
+  error = size_of(@value.sub(target))
+  not size_of(target).sub(Ratio.of_int(100).mul(error)).is_negative_number()
 }
 
 // Returns top/bottom as a decimal, or none if that doesn't end. If it does, bottom is made of twos

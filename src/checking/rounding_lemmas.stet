@@ -39,3 +39,16 @@ proof fn tens_are_positive(exponent: Int) {
 
   if exponent != 0 { tens_are_positive(exponent - exponent.sign()) }
 }
+
+// Nor is a lost sign passed off as close, and nothing but zero is close to zero.
+pub proof fn closeness_keeps_the_sign(value: Rational, exact: Rational) {
+  require is_close(value, exact)
+  claim value.sign() == exact.sign()
+
+  error = value.sub(exact).abs()
+  distributes(error, whole(100), whole(-1))
+  gaps_add(exact.abs(), whole(100).mul(error), error)
+  subtraction_undoes_addition(value, exact)
+  products_regroup(whole(-1), whole(-1), value.sub(exact))
+  distributes(whole(-1), exact, value.sub(exact))
+}

@@ -80,7 +80,7 @@ fn find_slip(reasons: Reasons, grounds: Grounds, equation: Equation) -> Slip? {
       needs: List<Condition> = match judge_line(reasons, strict, each.mended).finding {
         :sound(_) => []
         :needs(offers) => offers
-        :rounded(_, _) | :doubtful(_) | :unusable_citations => continue
+        :rounded(_, _) | :close(_, _) | :doubtful(_) | :unusable_citations => continue
       }
 
       return Slip { description: each.slip, mended: each.mended, needs }
@@ -180,6 +180,6 @@ pub fn advise(
       // A given that divides by zero has its own mark, and says nothing about these divisors.
       find_zero_by_givens(reasons, givens, nonzeros) catch DividesByZero(_) { none }
     }
-    :sound(_) | :rounded(_, _) | :doubtful(_) | :unusable_citations => none
+    :sound(_) | :rounded(_, _) | :close(_, _) | :doubtful(_) | :unusable_citations => none
   }
 }

@@ -143,6 +143,17 @@ pub spec fn World.rounds(self, equation: Equation, exact: Rational) -> Bool {
     or (@value(equation.right) == exact and is_rounding(equation.left, exact))
 }
 
+// Says that the value is off by at most 1% of the exact one.
+pub spec fn is_close(value: Rational, exact: Rational) -> Bool {
+  not exact.abs().sub(whole(100).mul(value.sub(exact).abs())).is_negative()
+}
+
+// Says that one side has the `exact` value, and that the other is close to it.
+pub spec fn World.comes_close(self, equation: Equation, exact: Rational) -> Bool {
+  (left, right) = (@value(equation.left), @value(equation.right))
+  (left == exact and is_close(right, exact)) or (right == exact and is_close(left, exact))
+}
+
 pub spec fn World.satisfies(self, equation: Equation) -> Bool {
   @defines_sides(equation, :all) and @balances(equation)
 }
