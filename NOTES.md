@@ -4,8 +4,6 @@
 - **May a close line cite both a rounded line and the lines that it came from?** Here it may not. Taken
   as written they contradict each other, so the line wouldn't pass from them. It's unproven, and isn't
   said to be rounded too early. A valid or rounded line may cite both.
-- **Should a rounded answer that lacks an assumption be offered it?** Here it isn't. If `E = 459` takes
-  canceling A, and A has no reason, E has no one value and the line is just unproven.
 
 ## Rules that must always hold
 1. A step that's marked valid really follows from the lines it cites and my assumptions, for all
@@ -16,6 +14,7 @@
    valid, and never blamed. The line that I'm sent to is one whose own step failed.
 4. Nothing is believed about a function, except that equal arguments give equal values.
 5. A correction or an assumption that I'm offered, added where I'm told, really makes the line follow.
+   A rounded answer is then rounded or close.
 6. Splitting a chain of comparisons into separate rows, or turning a comparison round, changes no mark
    and no exit code.
 7. A valid general line follows for every value that its conditions allow, never from what's known of
@@ -94,6 +93,8 @@
   which may be a rounded one.
 - A line is rounded only if it would be valid with the exact value in place of its number, and "using"
   is what that line would show. So it needs the same reasons, and has to meet the same conditions.
+- An answer that would be rounded or close with the assumption that it's offered already stands for its
+  exact value when it's cited, and counts as a rounded line for "rounding too early".
 - A rounded or close step from a faulty line only inherits that fault.
 - A correction only has an exponent beyond the ±32 above if that's at most the sum of two whole
   exponents that the step writes or works out, or is the product of two. Their signs are ignored.

@@ -169,7 +169,8 @@ A derived line with no `for all` that doesn't follow exactly is rounded if:
 - The cited lines give the other side one exact value. If that takes a root, it may not be found.
 - That value, rounded to the last digit written, is the number. Halves round away from zero.
 
-So `913` and `9.1e2` would do too, but not `913.05`, `910` or `9e2`.
+So `913` and `9.1e2` would do too, but not `913.05`, `910` or `9e2`. A rounded answer that only lacks
+an assumption is offered it, as the exact answer is.
 
 **A cited rounded line stands for its exact value,** also for reasons, conditions and corrections. So
 `23*q = 21000` is valid from line 5, and 0.1449 can't become `0.145` and then `0.15`.

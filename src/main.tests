@@ -1071,3 +1071,44 @@ test "a rounded number that's carried forward is close" with scenarios {
     """
   expect_report(input, 0, expected)
 }
+
+test "a rounding error is no reason, and a rounded answer is offered what it lacks" with scenarios {
+  input = """
+    1. 3*x = 1   given
+    2. x = 0.33   by rearranging 1
+    3. 3*x = 0.99   by rearranging 2
+    4. y*(3*x - 1) = 0   given
+    5. y = 0   by substituting 2 into 4
+    6. 1/(3*x - 1) = -100   by rearranging 3
+    7. sqrt(u^2) = u for all u where u > 0   given
+    8. sqrt((1 - 3*x)^2) = 1 - 3*x   by combining 2, 7[u = 1 - 3*x]
+    9. E*A = 459.27*A   given
+    10. E = 459   by rearranging 9
+    """
+  expected = """
+    1. 3*x = 1
+       given
+    2. x = 0.33
+       rounded from 1/3
+    3. 3*x = 0.99
+       close to 1, after earlier rounding
+    4. y*(3*x - 1) = 0
+       given
+    5. y = 0
+       UNPROVEN: it wasn't found to follow from lines 2 and 4
+       likely slip: rounding too early, in line 2
+    6. 1/(3*x - 1) = -100
+       UNPROVEN: it divides by 3*x - 1, which is zero here
+    7. sqrt(u^2) = u for all u where u > 0
+       given
+    8. sqrt((1 - 3*x)^2) = 1 - 3*x
+       UNPROVEN: line 7 only holds where u > 0
+    9. E*A = 459.27*A
+       given
+    10. E = 459
+        NEEDS AN ASSUMPTION: A != 0
+
+    The first step that fails is line 5. Also see lines 6, 8 and 10.
+    """
+  expect_report(input, 1, expected)
+}

@@ -144,7 +144,7 @@ pub fn any_numeric_page(seed: Int) -> Page {
   var lines = List<PageLine>(), cites = List<Size>()
   for name in ["a", "b", "c"] {
     if name != "a" and rng.below(5) == 0 { continue }
-    factor = if name == "a" { "2" } else { pick(edit rng, ["1", "3", "a"]) }
+    factor = if name == "a" { "2" } else { pick(edit rng, ["1", "3", "a", "f(3)"]) }
     value = pick(edit rng, ["2", "1", "0.5", "-1"])
     cites.push(lines.size)
     lines.push(PageLine { left: "{factor}*{name}", right: "{factor}*{value}" })

@@ -130,15 +130,20 @@ pub proof fn valid_lines_are_true(review: Review, at: Size, page: World, chosen:
   rounding_errors_go_no_further(review, at, page, chosen)
 }
 
-// The assumptions that I'm told a line needs are enough.
+// The assumptions that I'm told a line needs are enough. With them it's true, or else is correctly
+// rounded or close.
 pub proof fn offered_assumptions_work(review: Review, at: Size, world: World) {
   require review.has_true_grounds(at, world), review.marks[at] is :needs_assumption
 
   spec line = review.derivation.lines[at]
+  spec exact = world.value(review.meanings[at].right)
   claim review.findings[at] is :needs(needs)
     and if world.fulfills_all(needs, :all) {
       world.defines_sides(line.equation, :numeric)
-        and (line.cites.is_empty() or world.balances(line.equation))
+        and (line.cites.is_empty() or world.balances(review.meanings[at]))
+        and (review.meanings[at] == line.equation
+          or world.rounds(line.equation, exact)
+          or world.comes_close(line.equation, exact))
     }
 }
 

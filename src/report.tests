@@ -91,9 +91,10 @@ fn expect_to_follow(page: Page, equation: Str, cited: List<Text>, assumed: List<
 }
 
 // A student who takes an offer, by writing this equation and assuming `needs`, has mended the step.
-fn expect_offer_to_work(page: Page, at: Size, equation: Str, needs: Str) {
+// What follows is `exact`, which only differs from the equation if that's a rounded answer.
+fn expect_offer_to_work(page: Page, at: Size, equation: Str, exact: Str, needs: Str) {
   (cited, needed) = (cited_by(page, at), items_in(needs))
-  expect_to_follow(page, equation, cited, page.assumed + needed)
+  expect_to_follow(page, exact, cited, page.assumed + needed)
 
   // An assumption is only true where it has a value, so one that lacked it would be a trap.
   known = Known.from(statements(page.assumed + cited))
@@ -135,10 +136,11 @@ fn side_rounded_from(exact: Value, equation: Str) -> Text? {
 
 // Returns the equation that a line is rounded from, if the cited lines give it one in some world.
 fn unrounded(equation: Str, possible: [World]) -> Text? {
-  (world, statement) = (try possible.first(), Statement(equation))
-  for side in [statement.left, statement.right] {
-    exact = side.evaluate(world, Known {}) else continue
-    return "{side_rounded_from(exact, equation) else continue} = {exact.text()}"
+  world = try possible.first()
+  (left, some(right)) = equation.cut_text(" = ") else panic("it's an equation")
+  for (side, number) in [(left, right), (right, left)] {
+    exact = Statement("{side} = 0").left.evaluate(world, Known {}) else continue
+    if exact.rounds_to(number) { return "{side} = {exact.text()}" }
   }
 
   none
@@ -160,7 +162,9 @@ fn expect_true_verdict(page: Page, entries: [Entry], at: Size) {
   (cited, faults) = (cited_by(page, at), faults_behind(page, entries, at))
   if verdict.strip_prefix("NEEDS AN ASSUMPTION: ") is some(needs) {
     expect not needs.is_empty()
-    expect_offer_to_work(page, at, equation, needs)
+    possible = worlds_where(statements(page.assumed + cited + items_in(needs)))
+    exact = unrounded(entries[at].equation, possible) else equation
+    expect_offer_to_work(page, at, equation, exact, needs)
   } else if verdict.strip_prefix("UNPROVEN: ") is some(doubt) {
     expect_true_doubt(page, at, doubt)
   } else if verdict.strip_prefix("rounded from ") is some(grounds) {
@@ -187,7 +191,7 @@ fn expect_true_verdict(page: Page, entries: [Entry], at: Size) {
 fn expect_true_advice(page: Page, at: Size, row: Str) {
   if row.strip_prefix("this would follow: ") is some(offer) {
     (equation, needs) = offer.cut_text(", assuming ")
-    expect_offer_to_work(page, at, equation, needs else "")
+    expect_offer_to_work(page, at, equation, equation, needs else "")
   } else if row.strip_prefix("but the givens make ") is some(rest) {
     is_zero = Statement("{rest.cut_text(" zero, so").0} = 0")
     for world in worlds_where(statements(page.assumed + givens_behind(page, at))) {
@@ -355,6 +359,8 @@ fn expect_true_answer(seed: Int) -> Text? {
     expect not verdict.starts_with("rounded")
   }
 
+  if if_exact.starts_with("NEEDS") and exact.rounds_to(number) { expect verdict == if_exact }
+
   verdict
 }
 
@@ -366,7 +372,14 @@ test "an answer is accepted just if it's the exact value, correctly rounded" (se
 test "the random answers reach each thing that can be said of one" {
   set_time_limit(120s)
   verdicts = List.filled_by(400, seed => expect_true_answer(seed)).filter_map(each => each)
-  for words in ["rounded from -", "rounded from 0.", "/", "valid", "wasn't found to follow"] {
+  for words in [
+    "rounded from -",
+    "rounded from 0.",
+    "/",
+    "valid",
+    "NEEDS",
+    "wasn't found to follow",
+  ] {
     expect verdicts.count(verdict => verdict.contains(words)) >= 5
   }
 }

@@ -11,29 +11,64 @@ spec fn gives_a_value(meaning: Equation, equation: Equation, world: World) -> Bo
     and world.defines(meaning.right, :all)
 }
 
-// Says that the judgment is right, and that a line stands for what's written unless it's rounded.
-// It then stands for something that follows from the cited lines.
-pub spec fn Reading.is_right_in(self, world: World, cited: [Use], equation: Equation) -> Bool {
-  is_right_in(@judgment, world, cited, equation) and match @judgment.finding {
-    :rounded(exact, _) | :close(exact, _) => gives_a_value(@meaning, equation, world)
-      and @meaning.right == exact
-      and if world.grants(cited) { world.balances(@meaning) }
-    :sound(_) | :needs(_) | :doubtful(_) | :unusable_citations => @meaning == equation
+// Says that wherever `meaning` is true, the equation is a correct rounding of it or comes close.
+spec fn is_rounded_to(meaning: Equation, equation: Equation, world: World) -> Bool {
+  exact = world.value(meaning.right)
+  if world.balances(meaning) and world.defines(meaning.left, :numeric) {
+    world.defines_sides(equation, :numeric)
+      and (world.rounds(equation, exact) or world.comes_close(equation, exact))
   }
 }
 
-// Returns the number that substituting the cited lines gives for a side, which still has to be
-// proved.
-fn guess_number(page: Reasons, grounds: Grounds, equation: Equation, side: Expr) -> Ratio? {
-  (symbols, reasons) = (Symbols.ordered_like(equation), grounds.reasons_about(page, equation))
-  var knowledge = Knowledge(symbols, reasons, grounds.written_out(), grounds.powers)
-  value = knowledge.reduce(side).value
-  knowledge.equate_calls()
-  guess = try guess_value(value, knowledge.facts)
-  if guess.symbols().is_empty() { guess } else { none }
+// Says that the judgment is right, and that a line stands for what's written unless it's rounded or
+// close, or would be with what it needs. It then stands for what does follow from the cited lines.
+pub spec fn Reading.is_right_in(self, world: World, cited: [Use], equation: Equation) -> Bool {
+  match @judgment.finding {
+    :rounded(exact, _) | :close(exact, _) => is_right_in(@judgment, world, cited, equation)
+      and gives_a_value(@meaning, equation, world)
+      and @meaning.right == exact
+      and if world.grants(cited) { world.balances(@meaning) }
+    :needs(_) => is_right_in(@judgment, world, cited, @meaning)
+      and (@meaning == equation
+        or (not cited.is_empty()
+          and gives_a_value(@meaning, equation, world)
+          and is_rounded_to(@meaning, equation, world)))
+    :sound(_) | :doubtful(_) | :unusable_citations =>
+      is_right_in(@judgment, world, cited, equation) and @meaning == equation
+  }
 }
 
-// Judges a line that wasn't found to follow exactly, and returns none unless it's rounded or close.
+// Returns a number that `fits`, and that substituting the cited lines gives for a side. That still
+// has to be proved, and may need an assumption.
+fn guess_number(
+  page: Reasons,
+  grounds: Grounds,
+  equation: Equation,
+  side: Expr,
+  fits: fn(Ratio) -> Bool,
+) -> Ratio? {
+  (symbols, reasons) = (Symbols.ordered_like(equation), grounds.reasons_about(page, equation))
+  var knowledge = Knowledge(symbols, reasons, grounds.written_out(), grounds.powers)
+  reduced = knowledge.reduce(side)
+  knowledge.equate_calls()
+  if guess_value(reduced.value, knowledge.facts) is some(guess) and fits(guess) { return guess }
+
+  knowledge.take_on_trust(reduced.divisors)
+  guess_by_canceling(reduced.value, knowledge.facts, fits)
+}
+
+type Fit = rounded | close
+
+// `answer` and `estimate` are the ways in which a written side may stand for a value.
+fn fit_of(answer: Answer?, estimate: Estimate?, exact: Expr) -> Fit? {
+  proved require is_numeric(exact)
+
+  if answer is some(number) and number.is_rounded_from(exact) { return :rounded }
+  if estimate is some(numbers) and numbers.is_close_to(exact) { :close } else { none }
+}
+
+// Judges a line that wasn't found to follow exactly, and returns none unless it's rounded or close,
+// or only lacks an assumption for that.
 pub fn judge_rounding(page: Reasons, grounds: Grounds, equation: Equation) -> Reading? {
   claim if result is some(reading) {
     every world: World {
@@ -48,21 +83,25 @@ pub fn judge_rounding(page: Reasons, grounds: Grounds, equation: Equation) -> Re
     answer = Answer.of(written)
     estimate = if grounds.rounded_lines().is_empty() { none } else { Estimate.of(written) }
     if answer is none and estimate is none { continue }
-    value = (guess_number(page, grounds, equation, side) catch DividesByZero(_) {
+    value = (guess_number(page, grounds, equation, side, guess => {
+      guess.symbols().is_empty() and fit_of(answer, estimate, written_exactly(guess)) is not none
+    }) catch DividesByZero(_) {
       panic("the lines were reduced when the step was judged")
     }) else continue
 
     exact = written_exactly(value)
-    is_rounded = answer is some(number) and number.is_rounded_from(exact)
-    if not is_rounded and not (estimate is some(numbers) and numbers.is_close_to(exact)) {
-      continue
-    }
-
+    fit = fit_of(answer, estimate, exact) else panic("the guess fits")
     meaning = Equation { left: side, right: exact }
     judgment = judge_line(page, grounds, meaning)
-    :sound(uses) = judgment.finding else continue
-    if not is_rounded and not passes_as_written(page, grounds, equation) { continue }
-    finding: Finding = if is_rounded { :rounded(exact, uses) } else { :close(exact, uses) }
+    finding: Finding = match (fit, judgment.finding) {
+      (:rounded, :sound(uses)) => :rounded(exact, uses)
+      (:rounded, :needs(needs)) => :needs(needs)
+      (:close, :sound(uses)) if passes_as_written(page, grounds, equation) => :close(exact, uses)
+      (:close, :needs(needs)) if would_pass_as_written(page, grounds, needs, equation) =>
+        :needs(needs)
+      else => continue
+    }
+
     return Reading { judgment: Judgment { ..judgment, finding }, meaning }
   }
 
@@ -86,4 +125,15 @@ pub fn passes_as_written(page: Reasons, grounds: Grounds, equation: Equation) ->
       and reading.judgment.finding.is_correct()
     finding => finding.is_correct()
   }
+}
+
+// Says the same of the step once the offers are taken.
+fn would_pass_as_written(
+  page: Reasons,
+  grounds: Grounds,
+  offers: [Condition],
+  equation: Equation,
+) -> Bool {
+  scope = grounds.scope(page, offers, equation) catch Unreadable(_) { return false }
+  passes_as_written(scope.reasons, grounds, equation)
 }

@@ -2,11 +2,17 @@
 import /src/algebra/division { divide }
 import /src/algebra/factoring { factors, primitive }
 import /src/algebra/poly { Poly }
+import /src/algebra/ratio { Ratio }
 import /src/logic/refutation { Facts }
-import /src/logic/search { is_impossible, refute }
+import /src/logic/search { guess_value, is_impossible, open_factors, refute }
 
 fn implies(facts: Facts, nonzeros: [Poly], goal: Poly) -> Bool {
   is_impossible(Facts { ..facts, nonzeros: facts.nonzeros + nonzeros + [goal] })
+}
+
+fn simplest_to_assume(suspects: [Poly], facts: Facts) -> Poly? {
+  simplest_first = suspects.sorted_by(each => (each.terms.size, each.terms[0].symbols.size))
+  simplest_first.first_where(each => not facts.nonzeros.has(each) and not implies(facts, [], each))
 }
 
 // Each case in which the goal fails has something that's zero. This assumes that the simplest such
@@ -15,12 +21,7 @@ fn rule_out_failures(facts: Facts, goal: Poly) -> List<Poly>? {
   var assumed = copy facts
   while refute(assumed.with_nonzero(goal)) is :open(pivots) {
     suspects = Set.of(pivots.flat_map(pivot => factors(pivot.zero))).keys()
-    simplest_first = suspects.sorted_by(each => (each.terms.size, each.terms[0].symbols.size))
-    factor = try simplest_first.first_where(each => {
-      not assumed.nonzeros.has(each) and not implies(assumed, [], each)
-    })
-
-    assumed.nonzeros.push(factor)
+    assumed.nonzeros.push(try simplest_to_assume(suspects, assumed))
   }
 
   copy assumed.nonzeros[facts.nonzeros.size..]
@@ -48,4 +49,19 @@ pub fn canceled_factors(facts: Facts, goal: Poly, terms: [Poly]) -> List<Poly>? 
   wipes_out_term = terms.any(term => implies(facts, needed, term) and not implies(facts, [], term))
   is_slip = wipes_out_term and goal.terms.size > 1 and not is_factor_of(goal, facts.zeros)
   if is_slip { none } else { needed }
+}
+
+// Guesses a number that `fits`, and that the facts give a ratio, perhaps once some factors are
+// canceled. Any factor may be the one that's left instead, so each is also tried as zero.
+pub fn guess_by_canceling(ratio: Ratio, take facts: Facts, fits: fn(Ratio) -> Bool) -> Ratio? {
+  while simplest_to_assume(open_factors(facts), facts) is some(factor) {
+    if guess_value(copy ratio, facts.with_zero(factor)) is some(guess) and fits(guess) {
+      return guess
+    }
+
+    facts.nonzeros.push(factor)
+  }
+
+  last = try guess_value(ratio, facts)
+  if fits(last) { last } else { none }
 }

@@ -141,6 +141,20 @@ fn Knowledge.trust_divisions(edit self, powers: [Expr]) {
   }
 }
 
+// Supposes that a step has a reason for all that it divides by. This is only for making guesses.
+pub fn Knowledge.take_on_trust(edit self, divisors: [Divisor]) {
+  for divisor in divisors {
+    if divisor.power is none { @add_nonzero(divisor.poly) }
+  }
+
+  @equate_calls()
+  for base in divisors.filter(each => each.power is not none) + @cited_bases {
+    if @facts.lists_nonzero(base.poly) or not @divides_by(base) { continue }
+    @add_nonzero(base.poly)
+    @equate_calls()
+  }
+}
+
 spec fn are_true_in(world: World, reasons: [Reason], cited: [Equation]) -> Bool {
   world.satisfies_all(cited) and every reason in reasons { reason.holds_in(world) }
 }

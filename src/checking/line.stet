@@ -6,6 +6,7 @@ import /src/logic/search { guess_value }
 import /src/syntax/derivation { Clause, Condition, Unreadable, Use }
 import /src/syntax/expr { Equation, Expr }
 import /src/syntax/truth { World, is_numeric }
+import ./canceling { guess_by_canceling }
 import ./knowledge { Knowledge, Powers }
 import ./offers { are_ambiguous, doubt_about, merged }
 import ./reasons { Reason, Reasons, Scope }

@@ -199,8 +199,9 @@ test "if both sides are numbers, either may be the rounded one" {
 }
 
 test "a side that may have another value isn't rounded" {
-  given = each("3*y*k = k", "3*y = 1 + 1e-9*k", "9*y^2 = 1", "(3*y - 1)*(1000*y - 331) = 0")
+  given = each("3*y = 1 + 1e-9*k", "9*y^2 = 1", "(3*y - 1)*(1000*y - 331) = 0")
   expect said("1. {given} given; 2. y = 0.33 by rearranging 1") == not_found
+  expect said("1. 3*y*k = k given; 2. y = 0.33 by rearranging 1") == "NEEDS AN ASSUMPTION: k != 0"
 }
 
 test "an exact value is found through calls, powers and roots that cancel" {
@@ -215,12 +216,12 @@ test "an exact value is found through calls, powers and roots that cancel" {
 test "a rounded line needs a reason for each division, and has to meet each condition" {
   divided = "{third}; 2. y*k/k = 0.33 by rearranging 1"
   expect said("assume k > 0; {divided}") == "rounded from 1/3, using k > 0"
-  expect said(divided) == not_found
+  expect said(divided) == "NEEDS AN ASSUMPTION: k != 0"
 
   used = "1. 3*f(a) = 1 for all a where a > 0 given; 2. f(z) = 0.33 by rearranging 1[a = z]"
   expect said("assume z > 0; {used}") == "rounded from 1/3, using z > 0"
   expect said("assume z < 0; {used}") == broken
-  expect said(used).starts_with(not_found)
+  expect said(used) == "NEEDS AN ASSUMPTION: z > 0"
 }
 
 test "a correct rounding from a faulty line only inherits the fault" {
@@ -338,4 +339,46 @@ test "a close line counts as a rounded one in its reasons, its faults and when i
   expect said("assume k > 0; 1. 3*y/c = 1/c given; {steps}") == "inherits the fault in line 1"
   expect said("assume k > 0; {third}; {steps}; 5. 1 - z = 0.001 by rearranging 4")
     .ends_with("{too_early} line 4")
+}
+
+// Two givens and a side that they make 1/3, if # isn't zero.
+const ways_to_a_third: List<(Text, Text, Text)> = [
+  ("3*y*# = #", "z = 1", "y"),
+  ("q = 3*y*#", "q = #", "y"),
+  ("x*# = 2*#", "6*y = x", "y"),
+  ("x*k = 2*k", "6*y*# = x*#", "y"),
+  ("3*q = #", "z = 1", "q/#"),
+  ("x*# = z", "3*f(x) = 1", "f(z/#)"),
+  ("3*y = #*#^(-n)", "n = 1", "y"),
+]
+
+test "a rounded answer is offered just what the exact one is, and then passes" {
+  set_time_limit(120s)
+  assumed = each("w > 0", "y > 0", "x, y, q > 0")
+  factor = each("a", "(a*b)", "(a - b)", "(a + b + c)", "(a*(b^4 - c^4))", "g(a)")
+  for (first, second, side) in ways_to_a_third {
+    page = "assume {assumed}; 1. {first} given; 2. {second} given; 3. {side} = @ by combining 1, 2".replace(
+      "#",
+      factor,
+    )
+    exact = said(page.replace("@", "1/3"))
+    expect said(page.replace("@", "0.34")).starts_with("UNPROVEN")
+    expect said(page.replace("@", "0.33")) == exact.replace("valid", "rounded from 1/3")
+    if exact.starts_with("valid") { continue }
+    expect exact.strip_prefix("NEEDS AN ASSUMPTION: ") is some(needs)
+      and said("assume {needs}; {page.replace("@", "0.33")}").starts_with("rounded from 1/3")
+  }
+}
+
+test "a close answer is offered what it lacks, but only if it would then pass" {
+  start = "{third}; 2. y = 0.333 by rearranging 1; 3. k*z = 3*k*y given"
+  expect said("{start}; 4. z = 0.999 by combining 2, 3") == "NEEDS AN ASSUMPTION: k != 0"
+  expect said("{start}; 4. z = 0.998 by combining 2, 3").starts_with("UNPROVEN")
+}
+
+test "a rounded answer that lacks an assumption also stands for its exact value" {
+  start = "1. 3*y*k = k given; 2. y = 0.33 by rearranging 1; 3."
+  expect said("{start} 3*y = {each("1", "0.99")} by rearranging 2")
+    == "inherits the fault in line 2"
+  expect said("{start} k*y = 0.33*k by rearranging 2").ends_with("{too_early} line 2")
 }

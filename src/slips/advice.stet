@@ -33,17 +33,7 @@ pub spec fn Slip.is_right_in(self, world: World, cited: [Use]) -> Bool {
 fn could_follow(take knowledge: Knowledge, equation: Equation) -> Bool {
   reduced = knowledge.reduce_equation(equation) catch DividesByZero(_) { return false }
   if reduced.value.numerator.is_zero() { return false }
-  for divisor in reduced.divisors {
-    if divisor.power is none { knowledge.add_nonzero(divisor.poly) }
-  }
-
-  knowledge.equate_calls()
-  for base in reduced.divisors.filter(each => each.power is not none) + knowledge.cited_bases {
-    if knowledge.facts.lists_nonzero(base.poly) or not knowledge.divides_by(base) { continue }
-    knowledge.add_nonzero(base.poly)
-    knowledge.equate_calls()
-  }
-
+  knowledge.take_on_trust(reduced.divisors)
   knowledge.why_zero(reduced.value.numerator) is not none
 }
 
