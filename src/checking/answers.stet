@@ -57,14 +57,68 @@ fn guess_number(
   guess_by_canceling(reduced.value, knowledge.facts, fits)
 }
 
+// The ways in which a written side may stand for an exact value.
 type Fit = rounded | close
 
-// `answer` and `estimate` are the ways in which a written side may stand for a value.
-fn fit_of(answer: Answer?, estimate: Estimate?, exact: Expr) -> Fit? {
-  proved require is_numeric(exact)
+fn Fit.suits(self, written: Expr) -> Bool {
+  match self {
+    :rounded => Answer.of(written) is not none
+    :close => Estimate.of(written) is not none
+  }
+}
 
-  if answer is some(number) and number.is_rounded_from(exact) { return :rounded }
-  if estimate is some(numbers) and numbers.is_close_to(exact) { :close } else { none }
+fn Fit.accepts(self, written: Expr, exact: Expr) -> Bool {
+  proved require is_numeric(exact)
+  claim every world: World {
+    if result and world.defines(exact, :all) {
+      (every counted: Exponents { world.defines(written, counted) }) and match self {
+        :rounded => is_rounding(written, world.value(exact))
+        :close => is_close(world.value(written), world.value(exact))
+      }
+    }
+  }
+
+  match self {
+    :rounded => Answer.of(written) is some(answer) and answer.is_rounded_from(exact)
+    :close => Estimate.of(written) is some(estimate) and estimate.is_close_to(exact)
+  }
+}
+
+// Returns none unless the cited lines give one side a value that the other fits, or would with some
+// assumptions.
+fn judge_fit(page: Reasons, grounds: Grounds, equation: Equation, fit: Fit) -> Reading? {
+  claim if result is some(reading) {
+    every world: World {
+      if page.hold_in(world) and world.fulfills_all(grounds.clause.conditions, :all) {
+        reading.is_right_in(world, grounds.cited, equation)
+      }
+    }
+  }
+
+  if grounds.cited.is_empty() or grounds.clause.is_general() { return none }
+  for (side, written) in [(equation.left, equation.right), (equation.right, equation.left)] {
+    if not fit.suits(written) { continue }
+    value = (guess_number(page, grounds, equation, side, guess => {
+      guess.symbols().is_empty() and fit.accepts(written, written_exactly(guess))
+    }) catch DividesByZero(_) {
+      panic("the lines were reduced when the step was judged")
+    }) else continue
+
+    exact = written_exactly(value)
+    if not fit.accepts(written, exact) { panic("the guess fits") }
+    meaning = Equation { left: side, right: exact }
+    judgment = judge_line(page, grounds, meaning)
+    finding: Finding = match (judgment.finding, fit) {
+      (:sound(uses), :rounded) => :rounded(exact, uses)
+      (:sound(uses), :close) => :close(exact, uses)
+      (:needs(_), _) => judgment.finding
+      else => continue
+    }
+
+    return Reading { judgment: Judgment { ..judgment, finding }, meaning }
+  }
+
+  none
 }
 
 // Judges a line that wasn't found to follow exactly, and returns none unless it's rounded or close,
@@ -78,34 +132,18 @@ pub fn judge_rounding(page: Reasons, grounds: Grounds, equation: Equation) -> Re
     }
   }
 
-  if grounds.cited.is_empty() or grounds.clause.is_general() { return none }
-  for (side, written) in [(equation.left, equation.right), (equation.right, equation.left)] {
-    answer = Answer.of(written)
-    estimate = if grounds.rounded_lines().is_empty() { none } else { Estimate.of(written) }
-    if answer is none and estimate is none { continue }
-    value = (guess_number(page, grounds, equation, side, guess => {
-      guess.symbols().is_empty() and fit_of(answer, estimate, written_exactly(guess)) is not none
-    }) catch DividesByZero(_) {
-      panic("the lines were reduced when the step was judged")
-    }) else continue
+  rounded = judge_fit(page, grounds, equation, :rounded)
+  if rounded is not none or grounds.rounded_lines().is_empty() { return rounded }
 
-    exact = written_exactly(value)
-    fit = fit_of(answer, estimate, exact) else panic("the guess fits")
-    meaning = Equation { left: side, right: exact }
-    judgment = judge_line(page, grounds, meaning)
-    finding: Finding = match (fit, judgment.finding) {
-      (:rounded, :sound(uses)) => :rounded(exact, uses)
-      (:rounded, :needs(needs)) => :needs(needs)
-      (:close, :sound(uses)) if passes_as_written(page, grounds, equation) => :close(exact, uses)
-      (:close, :needs(needs)) if would_pass_as_written(page, grounds, needs, equation) =>
-        :needs(needs)
-      else => continue
-    }
-
-    return Reading { judgment: Judgment { ..judgment, finding }, meaning }
+  close = try judge_fit(page, grounds, equation, :close)
+  passes = if close.judgment.finding is :needs(offers) {
+    scope = grounds.scope(page, offers, equation) catch Unreadable(_) { return none }
+    passes_as_written(scope.reasons, grounds, equation)
+  } else {
+    passes_as_written(page, grounds, equation)
   }
 
-  none
+  if passes { close } else { none }
 }
 
 // Returns the positions of the cited lines that are rounded or close.
@@ -121,19 +159,8 @@ pub fn passes_as_written(page: Reasons, grounds: Grounds, equation: Equation) ->
     grounds.cited.map(use => Use { ..use, equation: use.rounded else use.equation, rounded: none })
   literal = Grounds { ..grounds, cited }
   match judge_line(page, literal, equation).finding {
-    :doubtful(:does_not_follow) => judge_rounding(page, literal, equation) is some(reading)
+    :doubtful(:does_not_follow) => judge_fit(page, literal, equation, :rounded) is some(reading)
       and reading.judgment.finding.is_correct()
     finding => finding.is_correct()
   }
-}
-
-// Says the same of the step once the offers are taken.
-fn would_pass_as_written(
-  page: Reasons,
-  grounds: Grounds,
-  offers: [Condition],
-  equation: Equation,
-) -> Bool {
-  scope = grounds.scope(page, offers, equation) catch Unreadable(_) { return false }
-  passes_as_written(scope.reasons, grounds, equation)
 }

@@ -5,7 +5,7 @@ import /src/algebra/ratio { Ratio }
 import /src/logic/search { guess_value }
 import /src/syntax/derivation { Clause, Condition, Unreadable, Use }
 import /src/syntax/expr { Equation, Expr }
-import /src/syntax/truth { World, is_numeric }
+import /src/syntax/truth { Exponents, World, is_close, is_numeric, is_rounding }
 import ./canceling { guess_by_canceling }
 import ./knowledge { Knowledge, Powers }
 import ./offers { are_ambiguous, doubt_about, merged }

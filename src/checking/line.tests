@@ -196,6 +196,8 @@ test "only a derived, ordinary line is rounded" {
 test "if both sides are numbers, either may be the rounded one" {
   expect said("{third}; 2. {each("0.125 = 0.13", "0.13 = 0.125")} by rearranging 1")
     == "rounded from 0.125"
+  expect said("{third}; 2. y = 0.33 by rearranging 1; 3. 0.13 = 0.1299 by rearranging 2")
+    == "rounded from 0.1299"
 }
 
 test "a side that may have another value isn't rounded" {
