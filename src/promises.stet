@@ -78,56 +78,55 @@ spec fn is_granted(line: Line, world: World) -> Bool {
   }
 }
 
-// Says that the assumptions are true, and so are the givens that a line rests on. The page's other
-// givens may contradict those, as x = L does x = 0.
+// If I believe the givens that a valid line rests on, I can believe it, however many steps led to
+// it, and whatever was rounded on the way. The page's other givens may contradict those, as x = L
+// does x = 0.
 //
 // The line's own names have the `chosen` values, which may be any that its conditions allow.
 // Assumptions and ordinary lines have no such names, so they read the same for every choice.
-spec fn Review.has_true_givens(self, at: Size, page: World, chosen: List<Rational>) -> Bool {
-  at < @marks.size
-    and (every values: List<Rational> { page.choosing(values).meets_all(@derivation.assumptions) })
-    and (every other, line in @derivation.lines {
-      if other == at or rests_on(@derivation.lines, at, other) {
-        every values: List<Rational> { is_granted(line, page.choosing(values)) }
-      }
-    })
-    and page.choosing(chosen).fulfills_all(@derivation.lines[at].clause.conditions, :numeric)
-}
+pub proof fn valid_lines_are_true(review: Review, at: Size, page: World, chosen: List<Rational>) {
+  require at < review.marks.size, review.marks[at].is_trusted()
+  require every values: List<Rational> {
+    page.choosing(values).meets_all(review.derivation.assumptions)
+  }
 
-// No rounding error reaches a later step. What a trusted line cites, and what it stands for, are
-// true wherever its givens are. So all that's promised above of divisions, conditions and exact
-// values holds there.
-pub proof fn rounding_errors_go_no_further(
-  review: Review,
-  at: Size,
-  page: World,
-  chosen: List<Rational>,
-) {
-  require review.has_true_givens(at, page, chosen), review.marks[at].is_trusted()
+  require every other, line in review.derivation.lines {
+    if other == at or rests_on(review.derivation.lines, at, other) {
+      every values: List<Rational> { is_granted(line, page.choosing(values)) }
+    }
+  }
+
+  require page.choosing(chosen)
+    .fulfills_all(review.derivation.lines[at].clause.conditions, :numeric)
   decreases at
-  claim review.has_true_grounds(at, page.choosing(chosen))
+  claim if review.marks[at] is :given | :valid {
+    page.choosing(chosen).satisfies(review.derivation.lines[at].equation)
+  }
+
+  // A rounded or close line's exact value is the one that the givens make it.
   claim page.choosing(chosen).satisfies(review.meanings[at])
+
+  // What's promised above holds wherever the givens do. So a rounding error is never why a divisor
+  // isn't zero, or why a condition is met.
+  claim review.has_true_grounds(at, page.choosing(chosen))
 
   world = page.choosing(chosen)
   prove every use in review.cited_by(at) {
     if world.allows(use) { world.bears_out(use) }
   } by {
-    rounding_errors_go_no_further(
-      review,
-      use.citation.at,
-      page,
-      world.at_values(use.citation.values).chosen,
-    )
+    valid_lines_are_true(review, use.citation.at, page, world.at_values(use.citation.values).chosen)
   }
+
+  // The cited lines are true where they're used, so this one is.
+  trusted_lines_follow(review, at, world)
+  meanings_follow(review, at, world)
 }
 
-// If I believe the givens that a valid line rests on, I can believe it, however many steps led to
-// it, and whatever was rounded on the way.
-pub proof fn valid_lines_are_true(review: Review, at: Size, page: World, chosen: List<Rational>) {
-  require review.has_true_givens(at, page, chosen), review.marks[at] is :given | :valid
-  claim page.choosing(chosen).satisfies(review.derivation.lines[at].equation)
-
-  rounding_errors_go_no_further(review, at, page, chosen)
+proof fn meanings_follow(review: Review, at: Size, world: World) {
+  require review.has_true_grounds(at, world), review.marks[at].is_trusted()
+  require is_granted(review.derivation.lines[at], world)
+  require world.fulfills_all(review.derivation.lines[at].clause.conditions, :numeric)
+  claim world.satisfies(review.meanings[at])
 }
 
 // The assumptions that I'm told a line needs are enough. With them it's true, or else is correctly

@@ -124,6 +124,7 @@ fn judge_within_limits(
   }
 
   literal = Reading { judgment, meaning: equation }
+  prove literal.judgment.finding is not :rounded(_, _) | :close(_, _)
   if literal.judgment.finding is not :doubtful(:does_not_follow) { return literal }
   rounded = within_limits(
     time_limit,
@@ -172,6 +173,11 @@ pub fn review(take derivation: Derivation, time_limit: Duration) -> Review {
     )
     findings.push(finding)
     powers.push(judgment.powers)
+    prove every done in 0..=at {
+      derivation.uses_of(derivation.lines[done].cites, meanings + [meaning])
+        == derivation.uses_of(derivation.lines[done].cites, meanings)
+    }
+
     meanings.push(meaning)
   }
 

@@ -27,7 +27,9 @@ pub spec fn Reading.is_right_in(self, world: World, cited: [Use], equation: Equa
     :rounded(exact, _) | :close(exact, _) => is_right_in(@judgment, world, cited, equation)
       and gives_a_value(@meaning, equation, world)
       and @meaning.right == exact
-      and if world.grants(cited) { world.balances(@meaning) }
+      and if world.grants(cited) {
+        world.defines_sides(equation, :numeric) and world.balances(@meaning)
+      }
     :needs(_) => is_right_in(@judgment, world, cited, @meaning)
       and (@meaning == equation
         or (not cited.is_empty()

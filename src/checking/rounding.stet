@@ -9,7 +9,9 @@ import /src/algebra/rational {
   Rational, distributes, gaps_add, products_regroup, subtraction_undoes_addition, whole,
 }
 import /src/syntax/expr { Addend, Expr, Factor, Number, names_in, negation }
-import /src/syntax/truth { World, is_close, is_numeric, is_rounding, rounds_to, whole_power }
+import /src/syntax/truth {
+  Exponents, World, is_close, is_numeric, is_rounding, rounds_to, whole_power,
+}
 import ./reduction { DividesByZero, Symbols, number_value }
 
 // A side that's just a number, perhaps with a minus, and has at least two significant digits.
@@ -77,7 +79,8 @@ pub spec fn Estimate.has_value(self, value: Rational) -> Bool { @value.has_value
 pub fn Estimate.of(side: Expr) -> Estimate? {
   claim if result is some(estimate) {
     every world: World {
-      world.defines(side, :all) and estimate.has_value(world.value(side))
+      estimate.has_value(world.value(side))
+        and every counted: Exponents { world.defines(side, counted) }
     }
   }
 
@@ -96,6 +99,10 @@ pub fn Estimate.of(side: Expr) -> Estimate? {
 }
 
 fn size_of(number: Ratio) -> Ratio {
+  claim if number.is_constant() and number.is_defined_at([]) {
+    result.is_constant() and result.has_value(number.at([]).abs(), [])
+  }
+
   if number.is_negative_number() { number.neg() } else { number }
 }
 
@@ -105,8 +112,21 @@ pub fn Estimate.is_close_to(self, exact: Expr) -> Bool {
   }
 
   target = (Estimate.of(exact) else panic("an exact value is a fraction")).value
-  error = size_of(@value.sub(target))
-  not size_of(target).sub(Ratio.of_int(100).mul(error)).is_negative_number()
+  gap = @value.sub(target)
+  prove gap.is_constant()
+  hundred = Ratio.of_int(100)
+  prove hundred.is_constant() and hundred.has_value(whole(100), [])
+  margin = size_of(target).sub(hundred.mul(size_of(gap)))
+  prove margin.is_constant()
+  prove if @value.is_defined_at([]) and target.is_defined_at([]) {
+    margin.at([]).is_negative() != is_close(@value.at([]), target.at([]))
+  }
+
+  prove every world: World {
+    world.defines(exact, :all) and target.has_value(world.value(exact), [])
+  }
+
+  not margin.is_negative_number()
 }
 
 // Returns top/bottom as a decimal, or none if that doesn't end. If it does, bottom is made of twos
