@@ -65,7 +65,8 @@ Order is used in just these ways:
 - Whatever is above zero or something positive is positive, and whatever is below zero or something
   negative is negative. A whole power counts as the product or quotient that it stands for.
 - A sum isn't zero if each of its symbols has a known sign, and all its terms then have one sign. So
-  with `m > 0` and `s < 0`, `s^2 = m^2` gives `s = -m`.
+  with `m > 0` and `s < 0`, `s^2 = m^2` gives `s = -m`. Nor is a divisor that the cited lines make
+  such a sum.
 
 Beyond that limit, conflicting assumptions may be accepted, and **an assumption that you're offered
 may be impossible to meet.** With `x < 1` and `x^2 = 4`, the step to `x = 2` is said to need
@@ -216,43 +217,46 @@ The proofs begin with the page as it has been read. src/syntax/truth.stet says w
 and src/promises.stet has the main results.
 
 **Proved about a step,** for all exact fractions that meet the page's assumptions, and whatever the
-functions stand for:
+functions stand for. A cited line that's rounded or close is read with its exact value.
 - A valid line is true wherever the lines that it cites are. A valid general line is true in that way
   at every value that its conditions allow.
-- So a valid line is true wherever the givens that it rests on are, whatever the page's other givens
-  say. Lines that rest on a rounded line, or on some general ones, are exceptions: see below.
+- So a valid line is true wherever the givens that it rests on are, whatever was rounded on the way
+  and whatever the page's other givens say. All that follows about a valid, rounded or close line holds
+  there too, so a rounding error is never why a divisor isn't zero or a condition is met. Lines that
+  rest on some general ones are exceptions: see below.
 - Wherever the lines that a rounded line cites are true, one of its sides has the exact value that was
   found. The other is just a number, with two significant digits or more, and is that value correctly
   rounded. So it has the value's sign, and no other last digit would do. Spelling the value out is
   only tested.
-- In a valid or rounded step, each use of a general line meets that line's conditions, and its values
-  don't divide by zero. The step relies on the general line at just those values.
-- A given, valid or rounded line doesn't divide by zero wherever the lines that it cites are true. That
+- One side of a close line has its exact value in the same way. The other is within 1% of that, and so
+  has its sign.
+- In a valid, rounded or close step, each use of a general line meets that line's conditions, and its
+  values don't divide by zero. The step relies on the general line at just those values.
+- Such a line, or a given, doesn't divide by zero wherever the lines that it cites are true. That
   covers a division inside a function, one that would cancel, and an exponent such as `-2` or `-1/2`.
   It covers an exponent such as `-n` if that was found to be negative. Finding those is only tested.
-- The assumptions that a line is said to need are enough for it and for its uses' conditions. A
-  correction follows from the cited lines and what it says that it assumes.
+- The assumptions that a line is said to need are enough for its uses' conditions, and to make it
+  true, correctly rounded or within 1%. A correction follows exactly from the cited lines and what it
+  says that it assumes.
 - When cited lines are said to contradict each other at the values that they were given, or a given is
   said to be false, no values satisfy them.
 
 **Proved about the marks and the report:**
 - Each mark follows from what was found for the line's own step, and from the marks of the lines that
-  it cites. A step that's found to follow, or to be correctly rounded, is never blamed. Finding that is
+  it cites. A step that's found to follow, or to be rounded or close, is never blamed. Finding that is
   only tested.
 - A step that's found to fail is never excused by an earlier fault. But if its cited lines contradict
   each other and one is faulty, it inherits that fault, right or wrong, and is said to be unchecked.
 - An inherited fault names exactly the nearest failed line on each path back through the citations.
 - Each line is printed in order, with its mark's word below it.
-- The summary says that every step is valid, and the exit code is 0, only if each line is given, valid
-  or rounded. Otherwise the summary names the first line that isn't. It's the bare
-  `Every step is valid.` only if no line is rounded.
+- The summary says that every step is valid, and the exit code is 0, only if each line is given, valid,
+  rounded or close. Otherwise the summary names the first line that isn't. It's the bare
+  `Every step is valid.` only if no line is rounded or close.
 
 **Where the proofs stop:**
 - They say that what's accepted is right. A program that called every line unproven would keep them.
 - They don't cover irrational values, such as `ln(2)` or the x of `x^2 = 2`. The program uses only
   identities, signs and case splits, which hold for those too, but that isn't machine-proved.
-- A line that rests on a rounded one is only proved to follow from the number as it's written. At the
-  exact value, it may be far off, have the wrong sign, or divide by zero.
 - They say nothing of a line if its assumptions, its conditions and the lines that it rests on can't all
   be true. Such a page may pass, as one with `T1 > T2`, `T1 = 20` and `T2 = 125` does. Nor do they say
   that an offered assumption can be met.
@@ -278,8 +282,11 @@ earlier symbols. Sample values are only ever used to discard guesses at a slip.
   `y = 2*x` from `x^2 = 2` and `y^2 = 8` where both are positive.
 - That right roundings are found, that a general line is never marked as rounded, and which lines the
   summary lists as rounded.
+- That a close line has a side of numbers alone and would pass from the numbers as written, that such
+  lines are found, and which lines are said to be rounded too early.
 - That every sign, link, circle and negative exponent is found, and so that splitting a chain or
   turning a comparison round changes no mark and no exit code.
+- That a reason is found where the cited lines make a divisor a sum with terms of one sign.
 - Whether a failed step is put down to a missing assumption or to a slip.
 - That the assumptions shown after "using" are enough without the others, and that those that are
   refused can't be met.
@@ -289,4 +296,5 @@ The main test writes random pages of several steps, with decimals, powers and fu
 printed report back, and holds every mark, assumption and correction against a model that evaluates
 the text at actual numbers. It also takes each offer, and expects the step to pass. Another does
 the same for steps from a general line, which the model evaluates at each use's values. A third ends
-a page in a number at or next to the model's rounding, and expects it to pass just if it's right.
+a page in a number at or next to the model's rounding, and expects it to pass just if it's right. A fourth
+carries such numbers through three steps, and expects the mark that the exact values call for.
