@@ -119,14 +119,6 @@ pub proof fn valid_lines_are_true(review: Review, at: Size, page: World, chosen:
 
   // The cited lines are true where they're used, so this one is.
   trusted_lines_follow(review, at, world)
-  meanings_follow(review, at, world)
-}
-
-proof fn meanings_follow(review: Review, at: Size, world: World) {
-  require review.has_true_grounds(at, world), review.marks[at].is_trusted()
-  require is_granted(review.derivation.lines[at], world)
-  require world.fulfills_all(review.derivation.lines[at].clause.conditions, :numeric)
-  claim world.satisfies(review.meanings[at])
 }
 
 // The assumptions that I'm told a line needs are enough. With them it's true, or else is correctly

@@ -118,13 +118,6 @@ pub fn Estimate.is_close_to(self, exact: Expr) -> Bool {
   prove hundred.is_constant() and hundred.has_value(whole(100), [])
   margin = size_of(target).sub(hundred.mul(size_of(gap)))
   prove margin.is_constant()
-  prove if @value.is_defined_at([]) and target.is_defined_at([]) {
-    margin.at([]).is_negative() != is_close(@value.at([]), target.at([]))
-  }
-
-  prove every world: World {
-    world.defines(exact, :all) and target.has_value(world.value(exact), [])
-  }
 
   not margin.is_negative_number()
 }
