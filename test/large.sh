@@ -70,6 +70,19 @@ test "$(grep -c 'rounded from [0-9]*/[0-9]*$' out)" = 5000
 test "$(sed -n 's/^ *rounded from //p' out | head -n 3 | tr '\n' ' ')" = '31/30 47/45 283/270 '
 tail -n 1 out | grep -q '^Every step is valid, apart from rounding in lines 3, 5, .* and 10001\.$'
 
+# A rounded number is carried through 5,000 steps, and the exact value is still there at the end.
+awk 'BEGIN {
+  print "1. 3*x1 = 4 given\n3. x1 = 1.33 by rearranging 1"
+  for (i = 2; i <= 5001; i++) {
+    print 2 * i ". x" i " = x" i - 1 " + 1 given"
+    print 2 * i + 1 ". x" i " = " i " + 0.33 by substituting " 2 * i - 1 " into " 2 * i
+  }
+  print "2. 3*x5001 = 15004 by rearranging 10003"
+}' > carried
+"$PROGRAM" carried > out
+test "$(grep -c 'close to [0-9]*/3, after earlier rounding$' out)" = 5000
+tail -n 3 out | grep -qx '   valid'
+
 # An exact value is shown in full, here to 10,000 places.
 printf '1. y*2^10000 = 1 given\n2. y = 5.01e-3011 by rearranging 1\n' | "$PROGRAM" > out
 test "$(sed -n 's/^ *rounded from 0\.//p' out | tr -d '\n' | wc -c)" -eq 10000
