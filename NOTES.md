@@ -43,9 +43,10 @@
   but not `2^0.5`.
 - A symbol only gets a sign as a whole side of a comparison, so `-s > 0` gives s none.
 - A sum needs no assumption of its own if each of its symbols has a sign and all its terms then have
-  one sign. So `1 + x^2` needs one unless x has a sign. Nor does a divisor that the cited lines make
-  such a sum. If none of them has that sum as a factor, and it takes only part of a substitution, as
-  `a - a^2` does to become `a*p` by `p = 1 - a`, it may be missed.
+  one sign. So `1 + x^2` needs one unless x has a sign.
+- A divisor that the cited lines make such a sum needs no assumption either. That may be missed if the
+  sum isn't in a cited line and a symbol has to be replaced in just some places, as when `p = 1 - a`
+  makes `a - a^2 + 1` into `a*p + 1`.
 - Comparisons link wherever a side of one is written just as a side of another, apart from spaces and
   outer parentheses, and then count as one chain. `a + b` doesn't link with `b + a`, nor `1` with `1.0`.
 - "using" shows the fewest links that do the job, in page order. A chain on one row counts as a link
