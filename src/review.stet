@@ -56,6 +56,18 @@ spec fn is_right_about(
   }
 }
 
+proof fn later_meanings_change_nothing(
+  derivation: Derivation,
+  meanings: [Equation],
+  later: Equation,
+  at: Int,
+) {
+  require 0 <= at < derivation.lines.size, at <= meanings.size
+
+  spec cites = derivation.lines[at].cites
+  claim derivation.uses_of(cites, meanings + [later]) == derivation.uses_of(cites, meanings)
+}
+
 pub fn Review.is_clean(self) -> Bool { @marks.all(mark => mark.is_trusted()) }
 
 // A short line such as (a + b + c)^9999 can take any amount of work, and mustn't hold up the rest.
@@ -173,11 +185,21 @@ pub fn review(take derivation: Derivation, time_limit: Duration) -> Review {
     )
     findings.push(finding)
     powers.push(judgment.powers)
-    prove every done in 0..=at {
-      derivation.uses_of(derivation.lines[done].cites, meanings + [meaning])
-        == derivation.uses_of(derivation.lines[done].cites, meanings)
+    prove every done in 0..at {
+      is_right_about(
+        derivation,
+        meanings + [meaning],
+        done,
+        findings[done],
+        powers[done],
+        advice[done],
+      )
+    } by {
+      later_meanings_change_nothing(derivation, meanings, meaning, done)
     }
 
+    proof later_meanings_change_nothing(derivation, meanings, meaning, at)
+    prove is_right_about(derivation, meanings + [meaning], at, findings[at], powers[at], advice[at])
     meanings.push(meaning)
   }
 
