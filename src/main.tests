@@ -1112,3 +1112,170 @@ test "a rounding error is no reason, and a rounded answer is offered what it lac
     """
   expect_report(input, 1, expected)
 }
+
+test "canceling a factor that the givens make zero is pointed out" with scenarios {
+  input = """
+    1. a = b   given
+    2. a^2 - b^2 = a*b - b^2   by rearranging 1
+    3. a + b = b   by rearranging 2
+    """
+  expected = """
+    1. a = b
+       given
+    2. a^2 - b^2 = a*b - b^2
+       valid
+    3. a + b = b
+       NEEDS AN ASSUMPTION: a - b != 0
+       but the givens make a - b zero, so this step divides by zero
+
+    The first step that fails is line 3.
+    """
+  expect_report(input, 1, expected)
+}
+
+test "a missing star and a missing rule each get their own advice" with scenarios {
+  input = """
+    1. q = h*(T1 - T2)   given
+    2. 2*q = 2*h(T1 - T2)   by rearranging 1
+    3. y = ln(a*b)   given
+    4. y = ln(a) + ln(b)   by rearranging 3
+    """
+  expected = """
+    1. q = h*(T1 - T2)
+       given
+    2. 2*q = 2*h(T1 - T2)
+       UNPROVEN: it wasn't found to follow from line 1
+       h(...) is read as a function: to multiply, write h*(...)
+    3. y = ln(a*b)
+       given
+    4. y = ln(a) + ln(b)
+       UNPROVEN: it wasn't found to follow from line 3
+       nothing is known about ln(a*b), ln(a) and ln(b)
+       if the step uses a rule about a function, write that rule as a given and cite it
+
+    The first step that fails is line 2. Also see line 4.
+    """
+  expect_report(input, 1, expected)
+}
+
+test "a step from two slips inherits both" with scenarios {
+  input = """
+    assume k > 0
+    1. R*k*A = L   given
+    2. R = L*A/k   by rearranging 1
+    3. y = k1*a + k2*b   given
+    4. y - k1*a = k1*b   by rearranging 3
+    5. R + y = L*A/k + k1*(a + b)   by combining 2, 4
+    """
+  expected = """
+    1. R*k*A = L
+       given
+    2. R = L*A/k
+       UNPROVEN: it wasn't found to follow from line 1
+       likely slip: multiplying by A instead of dividing
+       this would follow: R = L/(k*A), assuming A != 0
+    3. y = k1*a + k2*b
+       given
+    4. y - k1*a = k1*b
+       UNPROVEN: it wasn't found to follow from line 3
+       likely slip: k1 in place of k2
+       this would follow: y - k1*a = k2*b
+    5. R + y = L*A/k + k1*(a + b)
+       inherits the fault in lines 2 and 4
+
+    The first step that fails is line 2. Also see line 4.
+    """
+  expect_report(input, 1, expected)
+}
+
+test "givens may contradict each other, unless a step cites both" with scenarios {
+  input = """
+    1. x = 0   given
+    2. x = L   given
+    3. L = 0   by combining 1, 2
+    4. x/L = 1   by rearranging 2
+    assume L > 0
+    """
+  expected = """
+    1. x = 0
+       given
+    2. x = L
+       given
+    3. L = 0
+       UNPROVEN: no values satisfy lines 1 and 2 and the assumptions
+    4. x/L = 1
+       valid, using L > 0
+
+    The first step that fails is line 3.
+    """
+  expect_report(input, 1, expected)
+}
+
+test "two rounded numbers may be carried forward together" with scenarios {
+  input = """
+    assume A > 0
+    1. 3*R1 = 1   given
+    2. 7*R2 = 1   given
+    3. R1 = 0.333   by rearranging 1
+    4. R2 = 0.143   by rearranging 2
+    5. R*A = (R1 + R2)*A   given
+    6. R = 0.333 + 0.143   by substituting 3 and 4 into 5
+    7. q*(R1 + R2) = 0.476*q   by combining 4, 3
+    8. 21*R = 10   by rearranging 6
+    """
+  expected = """
+    1. 3*R1 = 1
+       given
+    2. 7*R2 = 1
+       given
+    3. R1 = 0.333
+       rounded from 1/3
+    4. R2 = 0.143
+       rounded from 1/7
+    5. R*A = (R1 + R2)*A
+       given
+    6. R = 0.333 + 0.143
+       close to 10/21, after earlier rounding, using A > 0
+    7. q*(R1 + R2) = 0.476*q
+       UNPROVEN: it wasn't found to follow from lines 3 and 4
+       likely slip: rounding too early, in lines 3 and 4
+    8. 21*R = 10
+       valid
+
+    The first step that fails is line 7.
+    """
+  expect_report(input, 1, expected)
+}
+
+test "a file may use a textbook's symbols, and number its lines in any order" with scenarios {
+  input = """
+    # Cooling at a surface.
+    assume h ≠ 0 because the air moves
+
+    (20) q'' = h·(T − T∞)   given  # Newton's law
+    (5) θ = T - T∞   given
+    (7) θ = q''/h   by substituting (5) into (20)
+    """
+  expected = """
+    20. q'' = h*(T - T∞)
+        given
+    5. θ = T - T∞
+       given
+    7. θ = q''/h
+       valid, using h != 0 (the air moves)
+
+    Every step is valid.
+    """
+  with_tool(() => {
+    write_file("film.txt", "{input}\n")
+    expect run_command("film.txt") == CommandResult { exit_code: 0, stdout: "{expected}\n" }
+  })
+}
+
+test "a comment counts as a row when a mistake is located" with scenarios {
+  with_tool(() => {
+    write_file("page.txt", "# A product needs its star.\n1. y = 2x   given\n")
+    expect run_command("page.txt")
+      == refusal("page.txt:2:9: expected an operator: write * to multiply")
+  })
+}
