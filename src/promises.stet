@@ -7,7 +7,13 @@ part of review
 spec fn Review.cited_by(self, at: Size) -> List<Use> {
   require at < @marks.size
 
-  @derivation.uses_of(@derivation.lines[at].cites, @meanings)
+  uses_after(@derivation, @readings[..at])
+}
+
+spec fn Review.exact_form(self, at: Size) -> Equation {
+  require at < @marks.size
+
+  @readings[at].exact_form(@derivation.lines[at].equation)
 }
 
 spec fn Review.has_true_grounds(self, at: Size, world: World) -> Bool {
@@ -28,7 +34,7 @@ pub proof fn trusted_lines_follow(review: Review, at: Size, world: World) {
 
   // Nor does it by a power whose exponent was found to be negative.
   claim if review.marks[at] is :valid | :given {
-    world.defines_sides(equation, :numeric_or_in(review.powers[at].divisions))
+    world.defines_sides(equation, :numeric_or_in(review.readings[at].judgment.powers.divisions))
   }
 }
 
@@ -38,11 +44,14 @@ pub proof fn rounded_lines_are_correct(review: Review, at: Size, world: World) {
   require review.has_true_grounds(at, world), review.marks[at] is :rounded
 
   spec line = review.derivation.lines[at]
-  claim review.findings[at] is :rounded(exact, _)
+  claim review.readings[at].rounding?.exact is some(exact)
     and is_numeric(exact)
     and world.rounds(line.equation, world.value(exact))
   claim not line.cites.is_empty()
-  claim world.defines_sides(line.equation, :numeric_or_in(review.powers[at].divisions))
+  claim world.defines_sides(
+    line.equation,
+    :numeric_or_in(review.readings[at].judgment.powers.divisions),
+  )
 }
 
 // The same goes for a close line, except that its other side is within 1% of the value.
@@ -50,11 +59,14 @@ pub proof fn close_lines_are_close(review: Review, at: Size, world: World) {
   require review.has_true_grounds(at, world), review.marks[at] is :close
 
   spec line = review.derivation.lines[at]
-  claim review.findings[at] is :close(exact, _)
+  claim review.readings[at].rounding?.exact is some(exact)
     and is_numeric(exact)
     and world.comes_close(line.equation, world.value(exact))
   claim not line.cites.is_empty()
-  claim world.defines_sides(line.equation, :numeric_or_in(review.powers[at].divisions))
+  claim world.defines_sides(
+    line.equation,
+    :numeric_or_in(review.readings[at].judgment.powers.divisions),
+  )
 }
 
 // Each use in a trusted line meets its conditions, and its values don't divide by zero.
@@ -104,7 +116,7 @@ pub proof fn valid_lines_are_true(review: Review, at: Size, page: World, chosen:
   }
 
   // A rounded or close line's exact value is the one that the givens make it.
-  claim page.choosing(chosen).satisfies(review.meanings[at])
+  claim page.choosing(chosen).satisfies(review.exact_form(at))
 
   // What's promised above holds wherever the givens do. So a rounding error is never why a divisor
   // isn't zero, or why a condition is met.
@@ -127,12 +139,12 @@ pub proof fn offered_assumptions_work(review: Review, at: Size, world: World) {
   require review.has_true_grounds(at, world), review.marks[at] is :needs_assumption
 
   spec line = review.derivation.lines[at]
-  spec exact = world.value(review.meanings[at].right)
-  claim review.findings[at] is :needs(needs)
+  spec exact = world.value(review.exact_form(at).right)
+  claim review.readings[at].judgment.finding is :needs(needs)
     and if world.fulfills_all(needs, :all) {
       world.defines_sides(line.equation, :numeric)
-        and (line.cites.is_empty() or world.balances(review.meanings[at]))
-        and (review.meanings[at] == line.equation
+        and (line.cites.is_empty() or world.balances(review.exact_form(at)))
+        and (review.exact_form(at) == line.equation
           or world.rounds(line.equation, exact)
           or world.comes_close(line.equation, exact))
     }

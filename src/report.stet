@@ -2,6 +2,7 @@
 import printf
 import ./review { Review }
 import ./checking/marks { Mark }
+import ./checking/reading { Reading, Rounding }
 import ./checking/step { Doubt }
 import ./slips/advice { Advice }
 import ./syntax/derivation { Assumption, Condition, Line, conditions_text }
@@ -55,22 +56,32 @@ table mark_word(mark: Mark) -> Str {
   :inherits(_)      => "inherits"
 }
 
+fn exact_text(rounding: Rounding?) -> Text {
+  some(Rounding { exact, accuracy, .. }) = rounding else return ""
+  match accuracy {
+    :rounded => " from {exact.text()}"
+    :close => " to {exact.text()}, after earlier rounding"
+  }
+}
+
 // Returns what follows the mark's word.
 fn grounds_text(review: Review, at: Size) -> Text {
   lines = review.derivation.lines
   cited = name_lines(lines[at].cites.map(each => each.at), lines)
-  finding = review.findings[at]
+  Reading { judgment, rounding } = review.readings[at]
 
   if review.marks[at] is :inherits(origins) {
-    caveat = if finding.is_correct() { "" } else { ", and can't be checked until that's mended" }
+    caveat = if judgment.finding.is_correct() {
+      ""
+    } else {
+      ", and can't be checked until that's mended"
+    }
+
     return " the fault in {name_lines(origins, lines)}{caveat}"
   }
 
-  match finding {
-    :sound(uses) => using_text(uses, review.derivation.assumptions)
-    :rounded(exact, uses) => " from {exact.text()}{using_text(uses, review.derivation.assumptions)}"
-    :close(exact, uses) =>
-      " to {exact.text()}, after earlier rounding{using_text(uses, review.derivation.assumptions)}"
+  match judgment.finding {
+    :sound(uses) => exact_text(rounding) + using_text(uses, review.derivation.assumptions)
     :needs(needs) => ": {conditions_text(needs)}"
     :doubtful(doubt) => ": {doubt_text(doubt, cited, lines)}"
     :unusable_citations => ": no values satisfy {cited} and the assumptions"
@@ -82,10 +93,10 @@ fn verdict_text(review: Review, at: Size) -> Text {
   claim match review.marks[at] {
     :given => result.starts_with("given")
     :valid => result.starts_with("valid")
-    :rounded => review.findings[at] is :rounded(exact, _)
-      and result.starts_with("rounded from {exact.text()}")
-    :close => review.findings[at] is :close(exact, _)
-      and result.starts_with("close to {exact.text()}, after earlier rounding")
+    :rounded => review.readings[at].rounding is some(rounding)
+      and result.starts_with("rounded from {rounding.exact.text()}")
+    :close => review.readings[at].rounding is some(rounding)
+      and result.starts_with("close to {rounding.exact.text()}, after earlier rounding")
     :needs_assumption => result.starts_with("NEEDS AN ASSUMPTION")
     :unproven => result.starts_with("UNPROVEN")
     :inherits(origins) =>
@@ -121,7 +132,7 @@ fn advice_rows(advice: Advice, lines: [Line]) -> List<Text> {
 
 // Returns the assumptions that are offered for a line, or for its correction.
 fn offers_for(review: Review, at: Size) -> List<Condition> {
-  if review.findings[at] is :needs(needs) { return needs }
+  if review.readings[at].judgment.finding is :needs(needs) { return needs }
   if review.advice[at] is some(:slip(slip)) { slip.needs } else { [] }
 }
 

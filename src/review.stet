@@ -4,11 +4,13 @@ part promises
 import runtime
 import tasks
 import ./algebra/rational { Rational }
+import ./checking/answers { judge_rounding }
 import ./checking/knowledge { Powers }
-import ./checking/line { Grounds, Reading, judge_line, judge_rounding }
+import ./checking/line { Grounds, judge_line }
 import ./checking/marks { Mark, are_right_marks, mark_lines, rests_on }
+import ./checking/reading { Reading }
 import ./checking/reasons { Reasons }
-import ./checking/step { Finding, Judgment }
+import ./checking/step { Judgment }
 import ./slips/advice { Advice, advise }
 import ./syntax/derivation { Citation, Clause, Derivation, Line, Mistake, Unreadable, Use }
 import ./syntax/expr { Equation }
@@ -18,35 +20,42 @@ import ./syntax/values { put_in }
 // Each list has an item for each line.
 pub type Review {
   pub readonly derivation: Derivation,
-  pub readonly findings: List<Finding>,
-  pub readonly powers: List<Powers>,      // as in a Judgment
-  pub readonly meanings: List<Equation>,  // as in a Reading
+  pub readonly readings: List<Reading>,
   pub readonly marks: List<Mark>,
   pub readonly advice: List<Advice?>,
 }
   claim @marks.size == @derivation.lines.size and @advice.size == @marks.size
-  claim are_right_marks(@marks, @derivation.lines, @findings)
-  claim @findings.size == @marks.size
-    and @powers.size == @marks.size
-    and @meanings.size == @marks.size
+  claim are_right_marks(@marks, @derivation.lines, @readings)
+  claim @readings.size == @marks.size
   claim every at in 0..@marks.size {
-    is_right_about(@derivation, @meanings, at, @findings[at], @powers[at], @advice[at])
+    is_right_about(@derivation, @readings[..at], @readings[at], @advice[at])
   }
 
-// Says that a line's finding and meaning, and any correction, are right wherever the assumptions
-// and its conditions are met.
+// Returns the citations of the line that follows the `earlier` ones, with what each stands for.
+spec fn uses_after(derivation: Derivation, earlier: [Reading]) -> List<Use> {
+  require earlier.size < derivation.lines.size
+
+  derivation.lines[earlier.size].cites.map(citation => {
+    (line, reading) = (derivation.lines[citation.at], earlier[citation.at])
+    Use {
+      citation,
+      equation: reading.exact_form(line.equation),
+      clause: line.clause,
+      rounded: if reading.rounding is none { none } else { line.equation },
+    }
+  })
+}
+
+// Says that the reading of the line after the `earlier` ones, and any correction, are right
+// wherever the assumptions and its conditions are met.
 spec fn is_right_about(
   derivation: Derivation,
-  meanings: [Equation],
-  at: Int,
-  finding: Finding,
-  powers: Powers,
+  earlier: [Reading],
+  reading: Reading,
   advice: Advice?,
 ) -> Bool {
-  line = derivation.lines.get(at) else return false
-  meaning = meanings.get(at) else return false
-  reading = Reading { judgment: Judgment { finding, powers }, meaning }
-  cited = derivation.uses_of(line.cites, meanings)
+  line = derivation.lines.get(earlier.size) else return false
+  cited = uses_after(derivation, earlier)
   every world: World {
     if world.meets_all(derivation.assumptions)
         and world.fulfills_all(line.clause.conditions, :all) {
@@ -54,18 +63,6 @@ spec fn is_right_about(
         and if advice is some(:slip(slip)) { slip.is_right_in(world, cited) }
     }
   }
-}
-
-proof fn later_meanings_change_nothing(
-  derivation: Derivation,
-  meanings: [Equation],
-  later: Equation,
-  at: Int,
-) {
-  require 0 <= at < derivation.lines.size, at <= meanings.size
-
-  spec cites = derivation.lines[at].cites
-  claim derivation.uses_of(cites, meanings + [later]) == derivation.uses_of(cites, meanings)
 }
 
 pub fn Review.is_clean(self) -> Bool { @marks.all(mark => mark.is_trusted()) }
@@ -106,14 +103,25 @@ fn refuse_conflicts(reasons: Reasons, lines: [Line], time_limit: Duration) {
 }
 
 // Returns the powers of the cited lines, with the values put in.
-fn cited_powers(cites: [Citation], earlier: [Powers]) -> Powers {
+fn cited_powers(cites: [Citation], earlier: [Reading]) -> Powers {
   var powers = Powers {}
   for cited in cites {
-    powers.divisions.append(earlier[cited.at].divisions.map(each => put_in(cited.values, each)))
-    powers.undecided.append(earlier[cited.at].undecided.map(each => put_in(cited.values, each)))
+    Powers { divisions, undecided } = earlier[cited.at].judgment.powers
+    powers.divisions.append(divisions.map(each => put_in(cited.values, each)))
+    powers.undecided.append(undecided.map(each => put_in(cited.values, each)))
   }
 
   powers
+}
+
+// Returns what the line that follows the `earlier` ones may rely on.
+fn grounds_after(derivation: Derivation, earlier: [Reading]) -> Grounds {
+  require earlier.size < derivation.lines.size
+  claim result.cited == uses_after(derivation, earlier)
+
+  Line { clause, cites, .. } = derivation.lines[earlier.size]
+  cited = cites.map(each => derivation.use(each, earlier[each.at].rounding?.equation()))
+  Grounds { clause, cited, powers: cited_powers(cites, earlier) }
 }
 
 fn judge_within_limits(
@@ -135,8 +143,7 @@ fn judge_within_limits(
     Judgment { finding: :doubtful(:too_costly) }
   }
 
-  literal = Reading { judgment, meaning: equation }
-  prove literal.judgment.finding is not :rounded(_, _) | :close(_, _)
+  literal = Reading { judgment }
   if literal.judgment.finding is not :doubtful(:does_not_follow) { return literal }
   rounded = within_limits(
     time_limit,
@@ -156,53 +163,27 @@ pub fn review(take derivation: Derivation, time_limit: Duration) -> Review {
   reasons = within_limits(time_limit, () => Reasons(derivation.assumptions))
   refuse_conflicts(reasons, derivation.lines, time_limit)
 
-  var findings = List<Finding>(), powers = List<Powers>(), advice = List<Advice?>()
-  var meanings = List<Equation>()
+  var readings = List<Reading>(), advice = List<Advice?>()
   for at, line in derivation.lines {
-    invariant findings.size == at
-      and powers.size == at
-      and advice.size == at
-      and meanings.size == at
+    invariant readings.size == at and advice.size == at
     invariant every done in 0..at {
-      is_right_about(derivation, meanings, done, findings[done], powers[done], advice[done])
+      is_right_about(derivation, readings[..done], readings[done], advice[done])
     }
 
-    grounds = Grounds {
-      clause: line.clause,
-      cited: derivation.cited_by(at, meanings),
-      powers: cited_powers(line.cites, powers),
-    }
-
-    Reading { judgment, meaning } = judge_within_limits(reasons, grounds, line.equation, time_limit)
-    finding = judgment.finding
+    grounds = grounds_after(derivation, readings)
+    reading = judge_within_limits(reasons, grounds, line.equation, time_limit)
     advice.push(
-      within_limits(
-        time_limit,
-        () => advise(derivation, reasons, at, grounds, finding, findings),
-      ) catch TooCostly(_) {
+      within_limits(time_limit, () => {
+        advise(derivation, reasons, at, grounds, reading.judgment.finding, above => {
+          readings[above].judgment.finding.is_correct()
+        })
+      }) catch TooCostly(_) {
         some(:unfinished)
       }
     )
-    findings.push(finding)
-    powers.push(judgment.powers)
-    prove every done in 0..at {
-      is_right_about(
-        derivation,
-        meanings + [meaning],
-        done,
-        findings[done],
-        powers[done],
-        advice[done],
-      )
-    } by {
-      later_meanings_change_nothing(derivation, meanings, meaning, done)
-    }
-
-    proof later_meanings_change_nothing(derivation, meanings, meaning, at)
-    prove is_right_about(derivation, meanings + [meaning], at, findings[at], powers[at], advice[at])
-    meanings.push(meaning)
+    readings.push(reading)
   }
 
-  marks = mark_lines(derivation, findings)
-  Review { derivation, findings, powers, meanings, marks, advice }
+  marks = mark_lines(derivation, readings)
+  Review { derivation, readings, marks, advice }
 }

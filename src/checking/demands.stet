@@ -1,9 +1,9 @@
 // Judges what a use of a general line demands of its values.
 part of step
 
-// Says that the finding makes no statement about the cited lines, a given or a rounding.
+// Says that the finding makes no statement about the cited lines or a given.
 pub spec fn Finding.is_about_values(self) -> Bool {
-  self is not :unusable_citations | :doubtful(:impossible_given) | :rounded(_, _) | :close(_, _)
+  self is not :unusable_citations | :doubtful(:impossible_given)
 }
 
 // Accounts for an expression's divisors, and returns its value.

@@ -1,17 +1,11 @@
 // Judges a line that may be general, or use general lines, as a step between written-out equations.
-part answers
-
-import /src/algebra/ratio { Ratio }
-import /src/logic/search { guess_value }
 import /src/syntax/derivation { Clause, Condition, Unreadable, Use }
 import /src/syntax/expr { Equation, Expr }
-import /src/syntax/truth { Exponents, World, is_close, is_numeric, is_rounding }
-import ./canceling { guess_by_canceling }
+import /src/syntax/truth { World }
 import ./knowledge { Knowledge, Powers }
 import ./offers { are_ambiguous, doubt_about, merged }
 import ./reasons { Reason, Reasons, Scope }
 import ./reduction { DividesByZero, Symbols }
-import ./rounding { Answer, Estimate, written_exactly }
 import ./step { Finding, Judgment, judge, judge_condition, judge_power, judge_value }
 
 // What a line may rely on besides the assumptions. `powers` has those of the cited lines'
@@ -41,6 +35,12 @@ fn Grounds.ordinary_lines(self) -> List<Equation> {
 
 fn Grounds.has_general_use(self) -> Bool { @cited.any(use => not use.is_ordinary()) }
 
+// Returns the positions of the cited lines that stand for an exact value: those that are rounded or
+// close, and the answers that would be if they had the assumptions that they lack.
+pub fn Grounds.rounded_lines(self) -> List<Size> {
+  @cited.filter_map(use => if use.rounded is none { none } else { use.citation.at })
+}
+
 // Returns the values that the uses give, and their conditions with those put in.
 fn Grounds.demanded(self) -> List<Expr> {
   @cited.flat_map(use => use.citation.values + use.conditions().map(each => each.expr))
@@ -48,7 +48,7 @@ fn Grounds.demanded(self) -> List<Expr> {
 
 // Returns the reasons within the line, where its conditions and any `offers` count as assumptions.
 // Fails if they conflict.
-fn Grounds.scope(self, page: Reasons, offers: [Condition], equation: Equation) -> Scope {
+pub fn Grounds.scope(self, page: Reasons, offers: [Condition], equation: Equation) -> Scope {
   sides = (@written_out() + [equation]).flat_map(each => [each.left, each.right])
   page.assuming(@clause.conditions + offers, sides + @demanded(), @clause.row)
 }
@@ -65,22 +65,16 @@ pub fn Grounds.reasons_about(self, page: Reasons, equation: Equation) -> List<Re
 }
 
 // Says that a judgment is right about this world. Most doubts say nothing of it.
-spec fn is_right_in(judgment: Judgment, world: World, cited: [Use], equation: Equation) -> Bool {
+pub spec fn is_right_in(
+  judgment: Judgment,
+  world: World,
+  cited: [Use],
+  equation: Equation,
+) -> Bool {
   match judgment.finding {
     :sound(_) => world.justifies(equation, cited, [])
       and if world.grants(cited) {
         world.defines_sides(equation, :numeric_or_in(judgment.powers.divisions))
-      }
-    :rounded(exact, _) | :close(exact, _) => is_numeric(exact)
-      and not cited.is_empty()
-      and if world.grants(cited) {
-        (every use in cited { world.allows(use) })
-          and world.defines_sides(equation, :numeric_or_in(judgment.powers.divisions))
-          and if judgment.finding is :rounded(_, _) {
-            world.rounds(equation, world.value(exact))
-          } else {
-            world.comes_close(equation, world.value(exact))
-          }
       }
     :needs(needs) => needs.size > 0 and world.justifies(equation, cited, needs)
     :unusable_citations => not every use in cited { world.bears_out(use) }
@@ -98,8 +92,7 @@ fn both(take first: Finding, take second: Finding) -> Finding {
   match (first, second) {
     (:sound(uses), :sound(more)) => :sound(Set.of(uses + more).keys().sorted())
     (:needs(needs), :needs(more)) => :needs(Set.of(needs + more).keys())
-    (:doubtful(_) | :unusable_citations | :rounded(_, _) | :close(_, _), _)
-      | (:needs(_), :sound(_)) => first
+    (:doubtful(_) | :unusable_citations, _) | (:needs(_), :sound(_)) => first
     else => second
   }
 }
@@ -284,7 +277,6 @@ fn try_offers(
       :needs(more) => needs = more
       :doubtful(:impossible_given) | :unusable_citations => break
       :doubtful(_) => return judgment
-      :rounded(_, _) | :close(_, _) => panic("rounding is only tried afterward")
     }
   }
 

@@ -1,6 +1,6 @@
-// Turns the findings about single steps into marks, by following faults through the citations.
+// Turns the readings of single steps into marks, by following faults through the citations.
 import /src/syntax/derivation { Citation, Derivation, Line }
-import ./step { Finding }
+import ./reading { Reading }
 
 pub type Mark =
   | given
@@ -57,36 +57,39 @@ fn origins_of(cites: [Citation], earlier: [Mark]) -> List<Size> {
   origins
 }
 
-fn mark_line(finding: Finding, cites: [Citation], take origins: List<Size>) -> Mark {
-  match finding {
+fn mark_line(reading: Reading, cites: [Citation], take origins: List<Size>) -> Mark {
+  match reading.judgment.finding {
     :needs(_) => :needs_assumption
     :doubtful(_) => :unproven
-    :sound(_) | :rounded(_, _) | :close(_, _) | :unusable_citations if not origins.is_empty() =>
-      :inherits(origins)
-    :sound(_) => if cites.is_empty() { :given } else { :valid }
-    :rounded(_, _) => :rounded
-    :close(_, _) => :close
+    :sound(_) | :unusable_citations if not origins.is_empty() => :inherits(origins)
     :unusable_citations => :unproven
+    :sound(_) => match reading.rounding?.accuracy {
+      none => if cites.is_empty() { :given } else { :valid }
+      some(:rounded) => :rounded
+      some(:close) => :close
+    }
   }
 }
 
 // Says when a line gets each mark, and which lines an inherited fault names.
 pub spec fn is_right_mark(
   mark: Mark,
-  finding: Finding,
+  reading: Reading,
   cites: [Citation],
   earlier: [Mark],
 ) -> Bool {
   if any cited in cites { cited.at >= earlier.size } { return false }
   has_good_grounds = every cited in cites { earlier[cited.at].is_trusted() }
+  (finding, accuracy) = (reading.judgment.finding, reading.rounding?.accuracy)
   match mark {
-    :given => finding is :sound(_) and cites.is_empty()
-    :valid => finding is :sound(_) and not cites.is_empty() and has_good_grounds
-    :rounded => finding is :rounded(_, _) and has_good_grounds
-    :close => finding is :close(_, _) and has_good_grounds
+    :given => finding is :sound(_) and accuracy is none and cites.is_empty()
+    :valid =>
+      finding is :sound(_) and accuracy is none and not cites.is_empty() and has_good_grounds
+    :rounded => finding is :sound(_) and accuracy is some(:rounded) and has_good_grounds
+    :close => finding is :sound(_) and accuracy is some(:close) and has_good_grounds
     :needs_assumption => finding is :needs(_)
     :unproven => finding is :doubtful(_) or (finding is :unusable_citations and has_good_grounds)
-    :inherits(origins) => finding is :sound(_) | :rounded(_, _) | :close(_, _) | :unusable_citations
+    :inherits(origins) => finding is :sound(_) | :unusable_citations
       and not has_good_grounds
       and every origin: Size {
         origins.has(origin) == any cited in cites { passes_on(cited.at, earlier[cited.at], origin) }
@@ -94,26 +97,27 @@ pub spec fn is_right_mark(
   }
 }
 
-pub spec fn are_right_marks(marks: [Mark], lines: [Line], findings: [Finding]) -> Bool {
-  marks.size <= lines.size and marks.size <= findings.size and every at, mark in marks {
-    is_right_mark(mark, findings[at], lines[at].cites, marks[..at])
+pub spec fn are_right_marks(marks: [Mark], lines: [Line], readings: [Reading]) -> Bool {
+  marks.size <= lines.size and marks.size <= readings.size and every at, mark in marks {
+    is_right_mark(mark, readings[at], lines[at].cites, marks[..at])
   }
 }
 
-// `findings` has one finding for each line.
-pub fn mark_lines(derivation: Derivation, findings: [Finding]) -> List<Mark> {
-  require findings.size == derivation.lines.size
+pub fn mark_lines(derivation: Derivation, readings: [Reading]) -> List<Mark> {
+  require readings.size == derivation.lines.size
   claim result.size == derivation.lines.size
-  claim are_right_marks(result, derivation.lines, findings)
+  claim are_right_marks(result, derivation.lines, readings)
 
   // A line is trusted exactly when its own step is correct and all that it cites is trusted.
   claim every at, line in derivation.lines {
     result[at].is_trusted()
-      == (findings[at].is_correct() and every cited in line.cites { result[cited.at].is_trusted() })
+      == (readings[at].judgment.finding.is_correct()
+        and every cited in line.cites { result[cited.at].is_trusted() })
   }
 
   // A correct step is never blamed, and a failed one is never excused by an earlier fault.
-  claim every at, finding in findings {
+  claim every at, reading in readings {
+    finding = reading.judgment.finding
     (if finding.is_correct() { not result[at].is_to_blame() })
       and (if finding is :needs(_) | :doubtful(_) { result[at].is_to_blame() })
   }
@@ -123,7 +127,7 @@ pub fn mark_lines(derivation: Derivation, findings: [Finding]) -> List<Mark> {
 
   var marks = List<Mark>()
   for at, line in derivation.lines {
-    marks.push(mark_line(findings[at], line.cites, origins_of(line.cites, marks)))
+    marks.push(mark_line(readings[at], line.cites, origins_of(line.cites, marks)))
   }
 
   marks
@@ -142,11 +146,11 @@ pub spec fn rests_on(lines: [Line], at: Int, other: Int) -> Bool {
 pub proof fn named_lines_are_behind(
   marks: [Mark],
   lines: [Line],
-  findings: [Finding],
+  readings: [Reading],
   at: Size,
   origin: Size,
 ) {
-  require are_right_marks(marks, lines, findings), at < marks.size
+  require are_right_marks(marks, lines, readings), at < marks.size
   require marks[at] is :inherits(origins) and origins.has(origin)
   decreases at
   claim rests_on(lines, at, origin)
@@ -155,7 +159,7 @@ pub proof fn named_lines_are_behind(
     each => each.at < at and passes_on(each.at, marks[each.at], origin)
   ) is some(cited) {
     if cited.at != origin or not marks[cited.at].is_to_blame() {
-      named_lines_are_behind(marks, lines, findings, cited.at, origin)
+      named_lines_are_behind(marks, lines, readings, cited.at, origin)
     }
   }
 }
@@ -165,24 +169,24 @@ pub proof fn named_lines_are_behind(
 pub proof fn no_fault_is_left_out(
   marks: [Mark],
   lines: [Line],
-  findings: [Finding],
+  readings: [Reading],
   at: Size,
   faulty: Size,
 ) {
-  require are_right_marks(marks, lines, findings), faulty < marks.size, at < marks.size
+  require are_right_marks(marks, lines, readings), faulty < marks.size, at < marks.size
   require rests_on(lines, at, faulty), marks[faulty].is_to_blame()
   decreases at
   claim marks[at].is_to_blame()
     or (marks[at] is :inherits(origins)
       and any origin in origins { origin == faulty or rests_on(lines, origin, faulty) })
 
-  prove is_right_mark(marks[at], findings[at], lines[at].cites, marks[..at])
+  prove is_right_mark(marks[at], readings[at], lines[at].cites, marks[..at])
 
   if lines[at].cites.first_where(
     each => each.at < at and (each.at == faulty or rests_on(lines, each.at, faulty))
   ) is some(cited) {
     if cited.at != faulty {
-      no_fault_is_left_out(marks, lines, findings, cited.at, faulty)
+      no_fault_is_left_out(marks, lines, readings, cited.at, faulty)
     }
   }
 }

@@ -1,5 +1,6 @@
 import /src/syntax/derivation { Citation, Line }
 import /src/syntax/written { equation_of }
+import ./step { Finding, Judgment }
 
 type Kind = sound | needs | doubtful | unusable
 
@@ -17,7 +18,8 @@ fn marks_of(steps: [(Kind, List<Size>)]) -> List<Mark> {
     cites: cites.map(at => Citation { at }),
   })
 
-  mark_lines(Derivation { assumptions: [], lines }, steps.map(((kind, _)) => finding_of(kind)))
+  readings = steps.map(((kind, _)) => Reading { judgment: Judgment { finding: finding_of(kind) } })
+  mark_lines(Derivation { assumptions: [], lines }, readings)
 }
 
 test "a fault is inherited along the citations, and nowhere else" {

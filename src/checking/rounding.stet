@@ -15,14 +15,14 @@ import /src/syntax/truth {
 import ./reduction { DividesByZero, Symbols, number_value }
 
 // A side that's just a number, perhaps with a minus, and has at least two significant digits.
-pub type Answer { is_negative: Bool, number: Number }
+type Answer { is_negative: Bool, number: Number }
   claim @number.digits.value() >= 10
 
-pub spec fn Answer.stands_for(self, value: Rational) -> Bool {
+spec fn Answer.stands_for(self, value: Rational) -> Bool {
   rounds_to(if @is_negative { value.neg() } else { value }, @number)
 }
 
-pub fn Answer.of(side: Expr) -> Answer? {
+fn Answer.of(side: Expr) -> Answer? {
   claim every value: Rational {
     is_rounding(side, value) == (result is some(answer) and answer.stands_for(value))
   }
@@ -56,7 +56,7 @@ fn is_below(value: Ratio, digits: Integer, exponent: Int) -> Bool {
 }
 
 // 913.04 is the rounding of each value from 913.035 up to, but not including, 913.045.
-pub fn Answer.is_rounded_from(self, exact: Expr) -> Bool {
+fn Answer.is_rounded_from(self, exact: Expr) -> Bool {
   proved require is_numeric(exact)
   claim every world: World {
     if world.defines(exact, :all) { result == @stands_for(world.value(exact)) }
@@ -71,12 +71,12 @@ pub fn Answer.is_rounded_from(self, exact: Expr) -> Bool {
 }
 
 // A side that's made of numbers alone, and works out to a fraction.
-pub type Estimate { value: Ratio }
+type Estimate { value: Ratio }
   claim @value.is_constant()
 
-pub spec fn Estimate.has_value(self, value: Rational) -> Bool { @value.has_value(value, []) }
+spec fn Estimate.has_value(self, value: Rational) -> Bool { @value.has_value(value, []) }
 
-pub fn Estimate.of(side: Expr) -> Estimate? {
+fn Estimate.of(side: Expr) -> Estimate? {
   claim if result is some(estimate) {
     every world: World {
       estimate.has_value(world.value(side))
@@ -106,7 +106,7 @@ fn size_of(number: Ratio) -> Ratio {
   if number.is_negative_number() { number.neg() } else { number }
 }
 
-pub fn Estimate.is_close_to(self, exact: Expr) -> Bool {
+fn Estimate.is_close_to(self, exact: Expr) -> Bool {
   claim every world: World, value: Rational {
     if @has_value(value) { result == is_close(value, world.value(exact)) }
   }
@@ -120,6 +120,33 @@ pub fn Estimate.is_close_to(self, exact: Expr) -> Bool {
   prove margin.is_constant()
 
   not margin.is_negative_number()
+}
+
+// The ways in which a written side may stand for an exact value.
+pub type Accuracy = rounded | close
+
+pub fn Accuracy.suits(self, written: Expr) -> Bool {
+  match self {
+    :rounded => Answer.of(written) is not none
+    :close => Estimate.of(written) is not none
+  }
+}
+
+pub fn Accuracy.accepts(self, written: Expr, exact: Expr) -> Bool {
+  proved require is_numeric(exact)
+  claim every world: World {
+    if result and world.defines(exact, :all) {
+      (every counted: Exponents { world.defines(written, counted) }) and match self {
+        :rounded => is_rounding(written, world.value(exact))
+        :close => is_close(world.value(written), world.value(exact))
+      }
+    }
+  }
+
+  match self {
+    :rounded => Answer.of(written) is some(answer) and answer.is_rounded_from(exact)
+    :close => Estimate.of(written) is some(estimate) and estimate.is_close_to(exact)
+  }
 }
 
 // Returns top/bottom as a decimal, or none if that doesn't end. If it does, bottom is made of twos

@@ -13,13 +13,11 @@ import ./reduction { DividesByZero, Divisor, Symbols, are_safe }
 
 pub type Finding =
   | sound(uses: List<Size>)  // positions in the list of assumptions
-  | rounded(exact: Expr, uses: List<Size>)  // It would be sound with `exact` for its number.
-  | close(exact: Expr, uses: List<Size>)  // So would this, whose numbers carry an earlier rounding.
   | needs(List<Condition>)
   | doubtful(Doubt)
   | unusable_citations  // They can't all be true, so anything at all would follow from them.
 
-pub fn Finding.is_correct(self) -> Bool { self is :sound(_) | :rounded(_, _) | :close(_, _) }
+pub fn Finding.is_correct(self) -> Bool { self is :sound(_) }
 
 pub type Doubt =
   | does_not_follow
@@ -32,7 +30,6 @@ pub type Doubt =
 pub spec fn Finding.is_right_in(self, world: World, cited: [Equation], equation: Equation) -> Bool {
   match self {
     :sound(_) => world.supports(equation, cited, [])
-    :rounded(_, _) | :close(_, _) => false  // Only a whole line is found to be rounded.
     :needs(needs) => needs.size > 0 and world.supports(equation, cited, needs)
     :unusable_citations => not world.satisfies_all(cited)
     :doubtful(:impossible_given) => not world.satisfies(equation)

@@ -12,7 +12,6 @@ fn judged(assumed: Str, equations: Str) -> Text {
   last = cited.pop() else panic("there's an equation")
   match judge(Reasons(assumptions), cited, last).finding {
     :sound(uses) => "sound {uses.map(at => assumptions[at].text()).join(", ")}".trim()
-    :rounded(_, _) | :close(_, _) => "rounded"
     :needs(needs) => "needs {needs.map(each => each.expr.text()).sorted().join(", ")}"
     :doubtful(:divides_by_zero(divisor)) => "{divisor.text()} is zero"
     :doubtful(:does_not_follow) => "doesn't follow"

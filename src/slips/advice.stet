@@ -1,6 +1,7 @@
 // Explains why a step failed. Advice never changes a mark.
+import /src/checking/answers { passes_as_written }
 import /src/checking/knowledge { Knowledge, Powers }
-import /src/checking/line { Grounds, judge_line, passes_as_written }
+import /src/checking/line { Grounds, judge_line }
 import /src/checking/reasons { Reasons }
 import /src/checking/reduction { DividesByZero, Symbols }
 import /src/checking/step { Finding }
@@ -70,7 +71,7 @@ fn find_slip(reasons: Reasons, grounds: Grounds, equation: Equation) -> Slip? {
       needs: List<Condition> = match judge_line(reasons, strict, each.mended).finding {
         :sound(_) => []
         :needs(offers) => offers
-        :rounded(_, _) | :close(_, _) | :doubtful(_) | :unusable_citations => continue
+        :doubtful(_) | :unusable_citations => continue
       }
 
       return Slip { description: each.slip, mended: each.mended, needs }
@@ -142,15 +143,15 @@ fn find_zero_by_givens(reasons: Reasons, givens: [Equation], nonzeros: [Expr]) -
   none
 }
 
-// `grounds` and `finding` are those of the line at this position, and `earlier` has the findings
-// of the lines above it.
+// `grounds` and `finding` are those of the line at this position, and `is_sound` tells whether the
+// step of a line above it is.
 pub fn advise(
   derivation: Derivation,
   reasons: Reasons,
   at: Size,
   grounds: Grounds,
   finding: Finding,
-  earlier: [Finding],
+  is_sound: fn(Int) -> Bool,
 ) -> Advice? {
   require at < derivation.lines.size
   claim if result is some(:slip(slip)) {
@@ -165,11 +166,11 @@ pub fn advise(
     :doubtful(:does_not_follow) => { explain_gap(reasons, grounds, derivation.lines[at].equation) }
     :needs(needs) => {
       nonzeros = needs.filter(each => not each.is_positive).map(each => each.expr)
-      givens = derivation.givens_behind(at, line => earlier.get(line)?.is_correct() == true)
+      givens = derivation.givens_behind(at, line => line < at and is_sound(line))
 
       // A given that divides by zero has its own mark, and says nothing about these divisors.
       find_zero_by_givens(reasons, givens, nonzeros) catch DividesByZero(_) { none }
     }
-    :sound(_) | :rounded(_, _) | :close(_, _) | :doubtful(_) | :unusable_citations => none
+    :sound(_) | :doubtful(_) | :unusable_citations => none
   }
 }

@@ -93,33 +93,11 @@ pub data Derivation { assumptions: List<Assumption>, lines: List<Line> }
     every cited in line.cites { cited.at < at }
   }
 
-// `meanings` has what each line stands for, which for a rounded one is its exact value.
-pub spec fn Derivation.uses_of(self, citations: [Citation], meanings: [Equation]) -> List<Use> {
-  require every citation in citations { citation.at < @lines.size and citation.at < meanings.size }
-
-  citations.map(citation => Use {
-    citation,
-    equation: meanings[citation.at],
-    clause: @lines[citation.at].clause,
-    rounded: if @lines[citation.at].equation == meanings[citation.at] {
-      none
-    } else {
-      @lines[citation.at].equation
-    },
-  })
-}
-
-fn Derivation.use(self, citation: Citation, meaning: Equation) -> Use {
-  line = @lines[citation.at]
-  rounded: Equation? = if line.equation == meaning { none } else { line.equation }
-  Use { citation, equation: meaning, clause: line.clause, rounded }
-}
-
-pub fn Derivation.cited_by(self, at: Size, meanings: [Equation]) -> List<Use> {
-  require at < @lines.size, at <= meanings.size
-  claim result == @uses_of(@lines[at].cites, meanings)
-
-  @lines[at].cites.map(citation => @use(citation, meanings[citation.at]))
+// `exact` is what the cited line stands for, if that's not what's written.
+pub fn Derivation.use(self, citation: Citation, exact: Equation? = none) -> Use {
+  Line { equation, clause, .. } = @lines[citation.at]
+  rounded: Equation? = if exact is none { none } else { equation }
+  Use { citation, equation: exact else equation, clause, rounded }
 }
 
 // Returns the givens that a line rests on, through any number of citations. A general one is only
@@ -138,7 +116,7 @@ pub fn Derivation.givens_behind(self, at: Size, is_sound: fn(Int) -> Bool) -> Li
       cited = @lines[citation.at]
       is_general_given = cited.cites.is_empty() and cited.clause.is_general()
       if is_general_given and not line.clause.is_general() and is_sound(later) {
-        givens.push(@use(citation, cited.equation).written_out())
+        givens.push(@use(citation).written_out())
       }
     }
   }
