@@ -7,13 +7,20 @@ part of review
 spec fn Review.cited_by(self, at: Size) -> List<Use> {
   require at < @marks.size
 
-  uses_after(@derivation, @readings[..at])
+  uses_after(@derivation, @results[..at])
 }
 
 spec fn Review.exact_form(self, at: Size) -> Equation {
   require at < @marks.size
 
-  @readings[at].exact_form(@derivation.lines[at].equation)
+  @results[at].reading.exact_form(@derivation.lines[at].equation)
+}
+
+// Returns the line's powers whose exponents were found to be negative.
+spec fn Review.divisions_in(self, at: Size) -> List<Expr> {
+  require at < @marks.size
+
+  @results[at].reading.judgment.powers.divisions
 }
 
 spec fn Review.has_true_grounds(self, at: Size, world: World) -> Bool {
@@ -34,7 +41,7 @@ pub proof fn trusted_lines_follow(review: Review, at: Size, world: World) {
 
   // Nor does it by a power whose exponent was found to be negative.
   claim if review.marks[at] is :valid | :given {
-    world.defines_sides(equation, :numeric_or_in(review.readings[at].judgment.powers.divisions))
+    world.defines_sides(equation, :numeric_or_in(review.divisions_in(at)))
   }
 }
 
@@ -44,14 +51,11 @@ pub proof fn rounded_lines_are_correct(review: Review, at: Size, world: World) {
   require review.has_true_grounds(at, world), review.marks[at] is :rounded
 
   spec line = review.derivation.lines[at]
-  claim review.readings[at].rounding?.exact is some(exact)
+  claim review.results[at].reading.rounding?.exact is some(exact)
     and is_numeric(exact)
     and world.rounds(line.equation, world.value(exact))
   claim not line.cites.is_empty()
-  claim world.defines_sides(
-    line.equation,
-    :numeric_or_in(review.readings[at].judgment.powers.divisions),
-  )
+  claim world.defines_sides(line.equation, :numeric_or_in(review.divisions_in(at)))
 }
 
 // The same goes for a close line, except that its other side is within 1% of the value.
@@ -59,14 +63,11 @@ pub proof fn close_lines_are_close(review: Review, at: Size, world: World) {
   require review.has_true_grounds(at, world), review.marks[at] is :close
 
   spec line = review.derivation.lines[at]
-  claim review.readings[at].rounding?.exact is some(exact)
+  claim review.results[at].reading.rounding?.exact is some(exact)
     and is_numeric(exact)
     and world.comes_close(line.equation, world.value(exact))
   claim not line.cites.is_empty()
-  claim world.defines_sides(
-    line.equation,
-    :numeric_or_in(review.readings[at].judgment.powers.divisions),
-  )
+  claim world.defines_sides(line.equation, :numeric_or_in(review.divisions_in(at)))
 }
 
 // Each use in a trusted line meets its conditions, and its values don't divide by zero.
@@ -140,7 +141,7 @@ pub proof fn offered_assumptions_work(review: Review, at: Size, world: World) {
 
   spec line = review.derivation.lines[at]
   spec exact = world.value(review.exact_form(at).right)
-  claim review.readings[at].judgment.finding is :needs(needs)
+  claim review.results[at].finding() is :needs(needs)
     and if world.fulfills_all(needs, :all) {
       world.defines_sides(line.equation, :numeric)
         and (line.cites.is_empty() or world.balances(review.exact_form(at)))
@@ -153,7 +154,7 @@ pub proof fn offered_assumptions_work(review: Review, at: Size, world: World) {
 // A correction that I'm offered follows, given what it says that it assumes.
 pub proof fn offered_corrections_work(review: Review, at: Size, world: World) {
   require review.has_true_grounds(at, world), not review.derivation.lines[at].cites.is_empty()
-  claim if review.advice[at] is some(:slip(slip)) and world.fulfills_all(slip.needs, :all) {
+  claim if review.results[at].advice is some(:slip(slip)) and world.fulfills_all(slip.needs, :all) {
     world.defines_sides(slip.mended, :numeric) and world.balances(slip.mended)
   }
 }

@@ -68,7 +68,7 @@ fn exact_text(rounding: Rounding?) -> Text {
 fn grounds_text(review: Review, at: Size) -> Text {
   lines = review.derivation.lines
   cited = name_lines(lines[at].cites.map(each => each.at), lines)
-  Reading { judgment, rounding } = review.readings[at]
+  Reading { judgment, rounding } = review.results[at].reading
 
   if review.marks[at] is :inherits(origins) {
     caveat = if judgment.finding.is_correct() {
@@ -93,9 +93,9 @@ fn verdict_text(review: Review, at: Size) -> Text {
   claim match review.marks[at] {
     :given => result.starts_with("given")
     :valid => result.starts_with("valid")
-    :rounded => review.readings[at].rounding is some(rounding)
+    :rounded => review.results[at].reading.rounding is some(rounding)
       and result.starts_with("rounded from {rounding.exact.text()}")
-    :close => review.readings[at].rounding is some(rounding)
+    :close => review.results[at].reading.rounding is some(rounding)
       and result.starts_with("close to {rounding.exact.text()}, after earlier rounding")
     :needs_assumption => result.starts_with("NEEDS AN ASSUMPTION")
     :unproven => result.starts_with("UNPROVEN")
@@ -132,8 +132,8 @@ fn advice_rows(advice: Advice, lines: [Line]) -> List<Text> {
 
 // Returns the assumptions that are offered for a line, or for its correction.
 fn offers_for(review: Review, at: Size) -> List<Condition> {
-  if review.readings[at].judgment.finding is :needs(needs) { return needs }
-  if review.advice[at] is some(:slip(slip)) { slip.needs } else { [] }
+  if review.results[at].finding() is :needs(needs) { return needs }
+  if review.results[at].advice is some(:slip(slip)) { slip.needs } else { [] }
 }
 
 fn summary_text(review: Review) -> Text {
@@ -174,7 +174,7 @@ fn entry_text(review: Review, at: Size) -> Text {
 
   line = review.derivation.lines[at]
   var text = "{line.label}. {line.text()}\n{indent(line)}{verdict_text(review, at)}\n"
-  if review.advice[at] is some(advice) {
+  if review.results[at].advice is some(advice) {
     for row in advice_rows(advice, review.derivation.lines) { text.add("{indent(line)}{row}\n") }
   }
 

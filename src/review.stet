@@ -10,33 +10,51 @@ import ./checking/line { Grounds, judge_line }
 import ./checking/marks { Mark, are_right_marks, mark_lines, rests_on }
 import ./checking/reading { Reading }
 import ./checking/reasons { Reasons }
-import ./checking/step { Judgment }
+import ./checking/step { Finding, Judgment }
 import ./slips/advice { Advice, advise }
 import ./syntax/derivation { Citation, Clause, Derivation, Line, Mistake, Unreadable, Use }
-import ./syntax/expr { Equation }
+import ./syntax/expr { Equation, Expr }
 import ./syntax/truth { World, is_numeric }
 import ./syntax/values { put_in }
 
-// Each list has an item for each line.
+// What's found about a line's own step. Its mark also depends on the faults in those that it cites.
+pub data LineResult { reading: Reading, advice: Advice? }
+
+pub fn LineResult.finding(self) -> read Finding { @reading.judgment.finding }
+
 pub type Review {
   pub readonly derivation: Derivation,
-  pub readonly readings: List<Reading>,
+  pub readonly results: List<LineResult>,
   pub readonly marks: List<Mark>,
-  pub readonly advice: List<Advice?>,
 }
-  claim @marks.size == @derivation.lines.size and @advice.size == @marks.size
-  claim are_right_marks(@marks, @derivation.lines, @readings)
-  claim @readings.size == @marks.size
-  claim every at in 0..@marks.size {
-    is_right_about(@derivation, @readings[..at], @readings[at], @advice[at])
+  claim @marks.size == @derivation.lines.size and @results.size == @marks.size
+  claim are_right_results(@results, @derivation)
+  claim are_right_marks(@marks, @derivation.lines, @results.map(each => each.reading))
+
+spec fn are_right_results(results: [LineResult], derivation: Derivation) -> Bool {
+  every at, each in results { each.is_right_after(derivation, results[..at]) }
+}
+
+// Says that the reading of the line that follows the `earlier` ones, and any correction, are right
+// wherever the assumptions and its conditions are met.
+spec fn LineResult.is_right_after(self, derivation: Derivation, earlier: [LineResult]) -> Bool {
+  line = derivation.lines.get(earlier.size) else return false
+  cited = uses_after(derivation, earlier)
+  every world: World {
+    if world.meets_all(derivation.assumptions)
+        and world.fulfills_all(line.clause.conditions, :all) {
+      @reading.is_right_in(world, cited, line.equation)
+        and if @advice is some(:slip(slip)) { slip.is_right_in(world, cited) }
+    }
   }
+}
 
 // Returns the citations of the line that follows the `earlier` ones, with what each stands for.
-spec fn uses_after(derivation: Derivation, earlier: [Reading]) -> List<Use> {
+spec fn uses_after(derivation: Derivation, earlier: [LineResult]) -> List<Use> {
   require earlier.size < derivation.lines.size
 
   derivation.lines[earlier.size].cites.map(citation => {
-    (line, reading) = (derivation.lines[citation.at], earlier[citation.at])
+    (line, reading) = (derivation.lines[citation.at], earlier[citation.at].reading)
     Use {
       citation,
       equation: reading.exact_form(line.equation),
@@ -44,25 +62,6 @@ spec fn uses_after(derivation: Derivation, earlier: [Reading]) -> List<Use> {
       rounded: if reading.rounding is none { none } else { line.equation },
     }
   })
-}
-
-// Says that the reading of the line after the `earlier` ones, and any correction, are right
-// wherever the assumptions and its conditions are met.
-spec fn is_right_about(
-  derivation: Derivation,
-  earlier: [Reading],
-  reading: Reading,
-  advice: Advice?,
-) -> Bool {
-  line = derivation.lines.get(earlier.size) else return false
-  cited = uses_after(derivation, earlier)
-  every world: World {
-    if world.meets_all(derivation.assumptions)
-        and world.fulfills_all(line.clause.conditions, :all) {
-      reading.is_right_in(world, cited, line.equation)
-        and if advice is some(:slip(slip)) { slip.is_right_in(world, cited) }
-    }
-  }
 }
 
 pub fn Review.is_clean(self) -> Bool { @marks.all(mark => mark.is_trusted()) }
@@ -103,10 +102,10 @@ fn refuse_conflicts(reasons: Reasons, lines: [Line], time_limit: Duration) {
 }
 
 // Returns the powers of the cited lines, with the values put in.
-fn cited_powers(cites: [Citation], earlier: [Reading]) -> Powers {
+fn cited_powers(cites: [Citation], earlier: [LineResult]) -> Powers {
   var powers = Powers {}
   for cited in cites {
-    Powers { divisions, undecided } = earlier[cited.at].judgment.powers
+    Powers { divisions, undecided } = earlier[cited.at].reading.judgment.powers
     powers.divisions.append(divisions.map(each => put_in(cited.values, each)))
     powers.undecided.append(undecided.map(each => put_in(cited.values, each)))
   }
@@ -115,12 +114,12 @@ fn cited_powers(cites: [Citation], earlier: [Reading]) -> Powers {
 }
 
 // Returns what the line that follows the `earlier` ones may rely on.
-fn grounds_after(derivation: Derivation, earlier: [Reading]) -> Grounds {
+fn grounds_after(derivation: Derivation, earlier: [LineResult]) -> Grounds {
   require earlier.size < derivation.lines.size
   claim result.cited == uses_after(derivation, earlier)
 
   Line { clause, cites, .. } = derivation.lines[earlier.size]
-  cited = cites.map(each => derivation.use(each, earlier[each.at].rounding?.equation()))
+  cited = cites.map(each => derivation.use(each, earlier[each.at].reading.rounding?.equation()))
   Grounds { clause, cited, powers: cited_powers(cites, earlier) }
 }
 
@@ -155,6 +154,31 @@ fn judge_within_limits(
   rounded else literal
 }
 
+fn check_next_line(
+  derivation: Derivation,
+  reasons: Reasons,
+  earlier: [LineResult],
+  time_limit: Duration,
+) -> LineResult {
+  require earlier.size < derivation.lines.size
+  proved require every world: World {
+    if world.meets_all(derivation.assumptions) { reasons.hold_in(world) }
+  }
+
+  claim result.is_right_after(derivation, earlier)
+
+  (at, grounds) = (earlier.size, grounds_after(derivation, earlier))
+  reading = judge_within_limits(reasons, grounds, derivation.lines[at].equation, time_limit)
+  finding = reading.judgment.finding
+  advice = within_limits(time_limit, () => {
+    advise(derivation, reasons, at, grounds, finding, line => earlier[line].finding().is_correct())
+  }) catch TooCostly(_) {
+    some(:unfinished)
+  }
+
+  LineResult { reading, advice }
+}
+
 // `time_limit` is for each line's check, and again for its rounding and for its advice. This fails
 // with TooCostly only if the assumptions are.
 pub fn review(take derivation: Derivation, time_limit: Duration) -> Review {
@@ -163,27 +187,13 @@ pub fn review(take derivation: Derivation, time_limit: Duration) -> Review {
   reasons = within_limits(time_limit, () => Reasons(derivation.assumptions))
   refuse_conflicts(reasons, derivation.lines, time_limit)
 
-  var readings = List<Reading>(), advice = List<Advice?>()
-  for at, line in derivation.lines {
-    invariant readings.size == at and advice.size == at
-    invariant every done in 0..at {
-      is_right_about(derivation, readings[..done], readings[done], advice[done])
-    }
+  var results = List<LineResult>()
+  for at in 0..derivation.lines.size {
+    invariant results.size == at and are_right_results(results, derivation)
 
-    grounds = grounds_after(derivation, readings)
-    reading = judge_within_limits(reasons, grounds, line.equation, time_limit)
-    advice.push(
-      within_limits(time_limit, () => {
-        advise(derivation, reasons, at, grounds, reading.judgment.finding, above => {
-          readings[above].judgment.finding.is_correct()
-        })
-      }) catch TooCostly(_) {
-        some(:unfinished)
-      }
-    )
-    readings.push(reading)
+    results.push(check_next_line(derivation, reasons, results, time_limit))
   }
 
-  marks = mark_lines(derivation, readings)
-  Review { derivation, readings, marks, advice }
+  marks = mark_lines(derivation, results.map(each => each.reading))
+  Review { derivation, results, marks }
 }
