@@ -97,41 +97,41 @@ spec fn is_granted(line: Line, world: World) -> Bool {
 //
 // The line's own names have the `chosen` values, which may be any that its conditions allow.
 // Assumptions and ordinary lines have no such names, so they read the same for every choice.
-pub proof fn valid_lines_are_true(review: Review, at: Size, page: World, chosen: List<Rational>) {
+pub proof fn valid_lines_are_true(review: Review, at: Size, world: World, chosen: List<Rational>) {
   require at < review.marks.size, review.marks[at].is_trusted()
   require every values: List<Rational> {
-    page.choosing(values).meets_all(review.derivation.assumptions)
+    world.choosing(values).meets_all(review.derivation.assumptions)
   }
 
   require every other, line in review.derivation.lines {
     if other == at or rests_on(review.derivation.lines, at, other) {
-      every values: List<Rational> { is_granted(line, page.choosing(values)) }
+      every values: List<Rational> { is_granted(line, world.choosing(values)) }
     }
   }
 
-  require page.choosing(chosen)
+  require world.choosing(chosen)
     .fulfills_all(review.derivation.lines[at].clause.conditions, :numeric)
   decreases at
   claim if review.marks[at] is :given | :valid {
-    page.choosing(chosen).satisfies(review.derivation.lines[at].equation)
+    world.choosing(chosen).satisfies(review.derivation.lines[at].equation)
   }
 
   // A rounded or close line's exact value is the one that the givens make it.
-  claim page.choosing(chosen).satisfies(review.exact_form(at))
+  claim world.choosing(chosen).satisfies(review.exact_form(at))
 
   // What's promised above holds wherever the givens do. So a rounding error is never why a divisor
   // isn't zero, or why a condition is met.
-  claim review.has_true_grounds(at, page.choosing(chosen))
+  claim review.has_true_grounds(at, world.choosing(chosen))
 
-  world = page.choosing(chosen)
+  here = world.choosing(chosen)
   prove every use in review.cited_by(at) {
-    if world.allows(use) { world.bears_out(use) }
+    if here.allows(use) { here.bears_out(use) }
   } by {
-    valid_lines_are_true(review, use.citation.at, page, world.at_values(use.citation.values).chosen)
+    valid_lines_are_true(review, use.citation.at, world, here.at_values(use.citation.values).chosen)
   }
 
   // The cited lines are true where they're used, so this one is.
-  trusted_lines_follow(review, at, world)
+  trusted_lines_follow(review, at, here)
 }
 
 // The assumptions that I'm told a line needs are enough. With them it's true, or else is correctly

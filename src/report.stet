@@ -19,10 +19,10 @@ fn name_lines(positions: [Size], lines: [Line]) -> Text {
 }
 
 // Assumptions that were recorded with the same reason share one mention of it.
-fn using_text(uses: [Size], assumptions: [Assumption]) -> Text {
-  if uses.is_empty() { return "" }
+fn using_text(sources: [Size], assumptions: [Assumption]) -> Text {
+  if sources.is_empty() { return "" }
 
-  groups = uses.map(at => assumptions[at]).chunks_by(each => each.reason).map(group => {
+  groups = sources.map(at => assumptions[at]).chunks_by(each => each.reason).map(group => {
     facts = group.map(each => each.text()).join(", ")
     if group[0].reason is some(reason) {
       "{facts} ({printf.replace_control_chars(reason)})"
@@ -65,7 +65,7 @@ fn exact_text(rounding: Rounding?) -> Text {
 }
 
 // Returns what follows the mark's word.
-fn grounds_text(review: Review, at: Size) -> Text {
+fn details_text(review: Review, at: Size) -> Text {
   lines = review.derivation.lines
   cited = name_lines(lines[at].cites.map(each => each.at), lines)
   Reading { judgment, rounding } = review.results[at].reading
@@ -81,7 +81,7 @@ fn grounds_text(review: Review, at: Size) -> Text {
   }
 
   match judgment.finding {
-    :sound(uses) => exact_text(rounding) + using_text(uses, review.derivation.assumptions)
+    :sound(sources) => exact_text(rounding) + using_text(sources, review.derivation.assumptions)
     :needs(needs) => ": {conditions_text(needs)}"
     :doubtful(doubt) => ": {doubt_text(doubt, cited, lines)}"
     :unusable_citations => ": no values satisfy {cited} and the assumptions"
@@ -103,7 +103,7 @@ fn verdict_text(review: Review, at: Size) -> Text {
       result.starts_with("inherits the fault in {name_lines(origins, review.derivation.lines)}")
   }
 
-  "{mark_word(review.marks[at])}{grounds_text(review, at)}"
+  "{mark_word(review.marks[at])}{details_text(review, at)}"
 }
 
 fn advice_rows(advice: Advice, lines: [Line]) -> List<Text> {

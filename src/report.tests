@@ -146,8 +146,8 @@ fn unrounded(equation: Str, possible: [World]) -> Text? {
   none
 }
 
-fn expect_true_rounding(page: Page, at: Size, equation: Str, grounds: Str) {
-  (shown, using) = grounds.cut_text(", using ")
+fn expect_true_rounding(page: Page, at: Size, equation: Str, details: Str) {
+  (shown, using) = details.cut_text(", using ")
   exact = value_of(shown)
   side = side_rounded_from(exact, equation) else panic("{equation} isn't rounded from {shown}")
   (cited, used) = (cited_by(page, at), items_in(using else ""))
@@ -167,9 +167,9 @@ fn expect_true_verdict(page: Page, entries: [Entry], at: Size) {
     expect_offer_to_work(page, at, equation, exact, needs)
   } else if verdict.strip_prefix("UNPROVEN: ") is some(doubt) {
     expect_true_doubt(page, at, doubt)
-  } else if verdict.strip_prefix("rounded from ") is some(grounds) {
+  } else if verdict.strip_prefix("rounded from ") is some(details) {
     expect faults.is_empty()
-    expect_true_rounding(page, at, entries[at].equation, grounds)
+    expect_true_rounding(page, at, entries[at].equation, details)
   } else if faults.is_empty() {
     // The assumptions that are named have to be enough, without the others.
     (word, using) = verdict.cut_text(", using ")

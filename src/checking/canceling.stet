@@ -51,11 +51,11 @@ pub fn canceled_factors(facts: Facts, goal: Poly, terms: [Poly]) -> List<Poly>? 
   if is_slip { none } else { needed }
 }
 
-// Guesses a number that `fits`, and that the facts give a ratio, perhaps once some factors are
+// Guesses a number that `is_wanted`, and that the facts give a ratio, perhaps once some factors are
 // canceled. Any factor may be the one that's left instead, so each is also tried as zero.
-pub fn guess_by_canceling(ratio: Ratio, take facts: Facts, fits: fn(Ratio) -> Bool) -> Ratio? {
+pub fn guess_by_canceling(ratio: Ratio, take facts: Facts, is_wanted: fn(Ratio) -> Bool) -> Ratio? {
   while simplest_to_assume(open_factors(facts), facts) is some(factor) {
-    if guess_value(copy ratio, facts.with_zero(factor)) is some(guess) and fits(guess) {
+    if guess_value(copy ratio, facts.with_zero(factor)) is some(guess) and is_wanted(guess) {
       return guess
     }
 
@@ -63,5 +63,5 @@ pub fn guess_by_canceling(ratio: Ratio, take facts: Facts, fits: fn(Ratio) -> Bo
   }
 
   last = try guess_value(ratio, facts)
-  if fits(last) { last } else { none }
+  if is_wanted(last) { last } else { none }
 }

@@ -30,7 +30,7 @@ pub fn judge_value(knowledge: Knowledge, value: Expr) -> Finding {
     if result is :sound(_) and knowledge.is_true_in(world) { world.defines(value, :numeric) }
   }
 
-  var step = Step { grounds: knowledge, knowledge }
+  var step = Step { recorded: knowledge, knowledge }
   _ = step.evaluate(value) catch DividesByZero(e) { return :doubtful(:divides_by_zero(e.divisor)) }
   prove every world: World { step.fits(world, step.knowledge.symbols.point_in(world)) }
   step.finding()
@@ -42,16 +42,16 @@ pub fn judge_power(take knowledge: Knowledge, power: Expr) -> Finding {
   claim result.is_about_values()
 
   :power(base, exponent) = power else panic("it's a power")
-  (bottom, top) = (
+  (base_value, exponent_value) = (
     knowledge.reduce(base).value,
     knowledge.reduce(exponent).value,
   ) catch DividesByZero(_) {
     return :sound([])
   }
 
-  if not knowledge.is_negative_by_signs(top) { return :sound([]) }
-  var step = Step { grounds: knowledge, knowledge }
-  step.take_on([Divisor { poly: bottom.numerator }]) catch DividesByZero(e) {
+  if not knowledge.is_negative_by_signs(exponent_value) { return :sound([]) }
+  var step = Step { recorded: knowledge, knowledge }
+  step.take_on([Divisor { poly: base_value.numerator }]) catch DividesByZero(e) {
     return :doubtful(:divides_by_zero(e.divisor))
   }
 
@@ -82,7 +82,7 @@ fn Step.judge_positive(
     return none
   }
 
-  @uses.extend(@knowledge.why_negative(value.neg(), reasons) else return @lacking(condition))
+  @sources.extend(@knowledge.why_negative(value.neg(), reasons) else return @lacking(condition))
   @finding()
 }
 
@@ -117,7 +117,7 @@ pub fn judge_condition(knowledge: Knowledge, reasons: [Reason], condition: Condi
     }
   }
 
-  var step = Step { grounds: knowledge, knowledge }
+  var step = Step { recorded: knowledge, knowledge }
   {
     value = step.evaluate(condition.expr)
     prove every world: World { step.fits(world, step.knowledge.symbols.point_in(world)) }

@@ -48,24 +48,25 @@ fn Grounds.demanded(self) -> List<Expr> {
 
 // Returns the reasons within the line, where its conditions and any `offers` count as assumptions.
 // Fails if they conflict.
-pub fn Grounds.scope(self, page: Reasons, offers: [Condition], equation: Equation) -> Scope {
+pub fn Grounds.scope(self, reasons: Reasons, offers: [Condition], equation: Equation) -> Scope {
   sides = (@written_out() + [equation]).flat_map(each => [each.left, each.right])
-  page.assuming(@clause.conditions + offers, sides + @demanded(), @clause.row)
+  reasons.assuming(@clause.conditions + offers, sides + @demanded(), @clause.row)
 }
 
 // Returns the reasons that could bear on the step, with its conditions among them.
-pub fn Grounds.reasons_about(self, page: Reasons, equation: Equation) -> List<Reason> {
+pub fn Grounds.reasons_about(self, reasons: Reasons, equation: Equation) -> List<Reason> {
   equations = @written_out() + [equation]
-  if @clause.conditions.is_empty() { return page.about(equations) }
-  scope = @scope(page, [], equation) catch Unreadable(_) {
+  if @clause.conditions.is_empty() { return reasons.about(equations) }
+  scope = @scope(reasons, [], equation) catch Unreadable(_) {
     panic("conflicting conditions have been refused")
   }
 
   scope.reasons.about(equations)
 }
 
-// Says that a judgment is right about this world. Most doubts say nothing of it.
-pub spec fn is_right_in(
+// Says that a line's judgment is right in this world, where the cited lines may be general. Most
+// doubts say nothing of it.
+pub spec fn is_right_about_line(
   judgment: Judgment,
   world: World,
   cited: [Use],
@@ -90,7 +91,7 @@ fn both(take first: Finding, take second: Finding) -> Finding {
   claim if first is :sound(_) and second is not :sound(_) { result == second }
 
   match (first, second) {
-    (:sound(uses), :sound(more)) => :sound(Set.of(uses + more).keys().sorted())
+    (:sound(sources), :sound(more)) => :sound(Set.of(sources + more).keys().sorted())
     (:needs(needs), :needs(more)) => :needs(Set.of(needs + more).keys())
     (:doubtful(_) | :unusable_citations, _) | (:needs(_), :sound(_)) => first
     else => second
@@ -188,61 +189,61 @@ spec fn Grounds.may_need_more(self, judgment: Judgment) -> Bool {
 fn judge_step(reasons: Reasons, grounds: Grounds, equation: Equation) -> Judgment {
   claim every world: World {
     if reasons.hold_in(world) and not grounds.may_need_more(result) {
-      is_right_in(result, world, grounds.cited, equation)
+      is_right_about_line(result, world, grounds.cited, equation)
     }
   }
 
-  uses = judge_uses(reasons, grounds, equation)
-  if uses is :doubtful(_) | :unusable_citations { return Judgment { finding: uses } }
+  demands = judge_uses(reasons, grounds, equation)
+  if demands is :doubtful(_) | :unusable_citations { return Judgment { finding: demands } }
   step = judge(reasons, grounds.written_out(), equation, grounds.powers)
 
   // What else the step needs, and whether it follows, may change once the uses have what they need.
-  if uses is :needs(_) and step.finding is :sound(_) | :needs(_) | :doubtful(:does_not_follow) {
-    return Judgment { finding: uses }
+  if demands is :needs(_) and step.finding is :sound(_) | :needs(_) | :doubtful(:does_not_follow) {
+    return Judgment { finding: demands }
   }
 
-  Judgment { ..step, finding: both(uses, step.finding) }
+  Judgment { ..step, finding: both(demands, step.finding) }
 }
 
 // Judges the line as it would be if the offers were taken. If the page would then be refused, this
 // returns none.
 fn judge_assuming(
-  page: Reasons,
+  reasons: Reasons,
   grounds: Grounds,
   offers: [Condition],
   equation: Equation,
 ) -> Judgment? {
   claim if result is some(judgment) and not grounds.may_need_more(judgment) {
     every world: World {
-      if page.hold_in(world)
+      if reasons.hold_in(world)
           and world.fulfills_all(grounds.clause.conditions, :all)
           and world.fulfills_all(offers, :all) {
-        is_right_in(judgment, world, grounds.cited, equation)
+        is_right_about_line(judgment, world, grounds.cited, equation)
       }
     }
   }
 
   if grounds.clause.conditions.is_empty() and offers.is_empty() {
-    return judge_step(page, grounds, equation)
+    return judge_step(reasons, grounds, equation)
   }
 
-  scope = grounds.scope(page, offers, equation) catch Unreadable(_) { return none }
+  scope = grounds.scope(reasons, offers, equation) catch Unreadable(_) { return none }
   judgment = judge_step(scope.reasons, grounds, equation)
-  :sound(uses) = judgment.finding else return judgment
+  :sound(sources) = judgment.finding else return judgment
 
   // This leaves out the conditions, which aren't the page's.
-  Judgment { ..judgment, finding: :sound(uses.filter_map(at => scope.positions.get(at))) }
+  Judgment { ..judgment, finding: :sound(sources.filter_map(at => scope.positions.get(at))) }
 }
 
 // Returns the first offer that can't be taken along with those before it. The last one can't.
 fn first_conflict(
-  page: Reasons,
+  reasons: Reasons,
   grounds: Grounds,
   offers: [Condition],
   equation: Equation,
 ) -> Condition {
   for count in 1..offers.size {
-    finding = judge_assuming(page, grounds, offers[..count], equation)?.finding
+    finding = judge_assuming(reasons, grounds, offers[..count], equation)?.finding
     if finding is none | some(:unusable_citations) { return offers[count - 1] }
   }
 
@@ -252,14 +253,14 @@ fn first_conflict(
 // An offer of z > 0 may settle more of the step, or make a new division, or conflict with what's
 // known. So offers for a use are only made once the line has been found sound with all of them.
 fn try_offers(
-  page: Reasons,
+  reasons: Reasons,
   grounds: Grounds,
   take needs: List<Condition>,
   equation: Equation,
 ) -> Judgment {
   claim every world: World {
-    if page.hold_in(world) and world.fulfills_all(grounds.clause.conditions, :all) {
-      is_right_in(result, world, grounds.cited, equation)
+    if reasons.hold_in(world) and world.fulfills_all(grounds.clause.conditions, :all) {
+      is_right_about_line(result, world, grounds.cited, equation)
     }
   }
 
@@ -271,7 +272,7 @@ fn try_offers(
     }
 
     offers = larger
-    judgment = judge_assuming(page, grounds, offers, equation) else break
+    judgment = judge_assuming(reasons, grounds, offers, equation) else break
     match judgment.finding {
       :sound(_) => return Judgment { ..judgment, finding: :needs(offers) }
       :needs(more) => needs = more
@@ -280,21 +281,21 @@ fn try_offers(
     }
   }
 
-  conflict = first_conflict(page, grounds, offers, equation)
+  conflict = first_conflict(reasons, grounds, offers, equation)
   Judgment { finding: :doubtful(doubt_about(conflict, grounds.cited)) }
 }
 
-pub fn judge_line(page: Reasons, grounds: Grounds, equation: Equation) -> Judgment {
+pub fn judge_line(reasons: Reasons, grounds: Grounds, equation: Equation) -> Judgment {
   claim every world: World {
-    if page.hold_in(world) and world.fulfills_all(grounds.clause.conditions, :all) {
-      is_right_in(result, world, grounds.cited, equation)
+    if reasons.hold_in(world) and world.fulfills_all(grounds.clause.conditions, :all) {
+      is_right_about_line(result, world, grounds.cited, equation)
     }
   }
 
-  judgment = judge_assuming(page, grounds, [], equation)
+  judgment = judge_assuming(reasons, grounds, [], equation)
     else panic("conflicting conditions have been refused")
   :needs(needs) = judgment.finding else return judgment
-  if grounds.has_general_use() { return try_offers(page, grounds, needs, equation) }
+  if grounds.has_general_use() { return try_offers(reasons, grounds, needs, equation) }
   if not are_ambiguous(needs, grounds.clause) { return judgment }
   Judgment { ..judgment, finding: :doubtful(:does_not_follow) }
 }

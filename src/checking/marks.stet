@@ -79,18 +79,17 @@ pub spec fn is_right_mark(
   earlier: [Mark],
 ) -> Bool {
   if any cited in cites { cited.at >= earlier.size } { return false }
-  has_good_grounds = every cited in cites { earlier[cited.at].is_trusted() }
+  cites_no_fault = every cited in cites { earlier[cited.at].is_trusted() }
   (finding, accuracy) = (reading.judgment.finding, reading.rounding?.accuracy)
   match mark {
     :given => finding is :sound(_) and accuracy is none and cites.is_empty()
-    :valid =>
-      finding is :sound(_) and accuracy is none and not cites.is_empty() and has_good_grounds
-    :rounded => finding is :sound(_) and accuracy is some(:rounded) and has_good_grounds
-    :close => finding is :sound(_) and accuracy is some(:close) and has_good_grounds
+    :valid => finding is :sound(_) and accuracy is none and not cites.is_empty() and cites_no_fault
+    :rounded => finding is :sound(_) and accuracy is some(:rounded) and cites_no_fault
+    :close => finding is :sound(_) and accuracy is some(:close) and cites_no_fault
     :needs_assumption => finding is :needs(_)
-    :unproven => finding is :doubtful(_) or (finding is :unusable_citations and has_good_grounds)
+    :unproven => finding is :doubtful(_) or (finding is :unusable_citations and cites_no_fault)
     :inherits(origins) => finding is :sound(_) | :unusable_citations
-      and not has_good_grounds
+      and not cites_no_fault
       and every origin: Size {
         origins.has(origin) == any cited in cites { passes_on(cited.at, earlier[cited.at], origin) }
       }

@@ -55,10 +55,10 @@ pub fn Order.new(assumptions: [Assumption]) -> Order {
   var positions = Map<Expr, Int>(), links = Map<(Int, Int), Chain>()
   for at, assumption in assumptions {
     (larger, smaller) = larger_and_smaller(assumption) else continue
-    top = positions.get_or_insert(larger, positions.size)
-    bottom = positions.get_or_insert(smaller, positions.size)
-    if not links.has((top, bottom)) {
-      links[(top, bottom)] = Chain { larger, smaller, sources: [at] }
+    upper = positions.get_or_insert(larger, positions.size)
+    lower = positions.get_or_insert(smaller, positions.size)
+    if not links.has((upper, lower)) {
+      links[(upper, lower)] = Chain { larger, smaller, sources: [at] }
     }
   }
 
@@ -75,17 +75,17 @@ fn beyond(links: Graph, side: Int) -> List<Int> {
   links.reachable([side])[1..].map(each => Int(each))
 }
 
-fn Order.link(self, top: Int, bottom: Int) -> read Chain {
-  @links.get((top, bottom)) else panic("each edge is a link")
+fn Order.link(self, upper: Int, lower: Int) -> read Chain {
+  @links.get((upper, lower)) else panic("each edge is a link")
 }
 
-// Returns a chain with the fewest links. `bottom` has to be below `top`.
-pub fn Order.chain(self, top: Int, bottom: Int) -> Chain {
+// Returns a chain with the fewest links. `lower` has to be below `upper`.
+pub fn Order.chain(self, upper: Int, lower: Int) -> Chain {
   claim every world: World {
     if @holds_in(world) { result.holds_in(world) }
   }
 
-  path = @downward.shortest_path(top, side => side == bottom) else panic("the sides are linked")
+  path = @downward.shortest_path(upper, side => side == lower) else panic("the sides are linked")
   var chain = copy @link(path[0], path[1])
   for at in 2..path.size { chain.extend(@link(path[at - 1], path[at])) }
   chain

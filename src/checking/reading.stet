@@ -2,7 +2,7 @@
 import /src/syntax/derivation { Use }
 import /src/syntax/expr { Equation, Expr }
 import /src/syntax/truth { Exponents, World, is_numeric }
-import ./line { is_right_in }
+import ./line { is_right_about_line }
 import ./rounding { Accuracy }
 import ./step { Judgment }
 
@@ -41,7 +41,7 @@ spec fn Rounding.explains(self, written: Equation, world: World) -> Bool {
 // Says that the judgment is right, and that a line stands for what's written unless it's rounded or
 // close, or would be with what it needs.
 pub spec fn Reading.is_right_in(self, world: World, cited: [Use], written: Equation) -> Bool {
-  is_right_in(@judgment, world, cited, @exact_form(written))
+  is_right_about_line(@judgment, world, cited, @exact_form(written))
     and if @rounding is some(rounding) {
       @judgment.finding is :sound(_) | :needs(_)
         and not cited.is_empty()

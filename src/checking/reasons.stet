@@ -292,11 +292,11 @@ fn impossible_chain(order: Order, sides: [Side], assumptions: [Assumption]) -> M
   // Only sides with the same symbols can differ by a number.
   var counts = Map<List<Symbol>, Int>()
   for side in sides { counts.increment(side.symbols) }
-  for top, side in sides {
+  for upper, side in sides {
     if counts.get(side.symbols) == 1 { continue }
-    for bottom in order.sides_below(top) {
-      if sides[bottom].symbols != side.symbols { continue }
-      if false_ends(order.chain(top, bottom), assumptions) is some(mistake) { return mistake }
+    for lower in order.sides_below(upper) {
+      if sides[lower].symbols != side.symbols { continue }
+      if false_ends(order.chain(upper, lower), assumptions) is some(mistake) { return mistake }
     }
   }
 
@@ -445,7 +445,7 @@ pub fn Reasons.about(self, equations: [Equation]) -> List<Reason> {
     if own_names.is_empty() or names.has_any(own_names) { reason } else { none }
   })
 
-  for (top, bottom) in @ends_about(names) { reasons.push(reason_from(@order.chain(top, bottom))) }
+  for (upper, lower) in @ends_about(names) { reasons.push(reason_from(@order.chain(upper, lower))) }
 
   reasons
 }

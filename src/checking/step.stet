@@ -12,7 +12,7 @@ import ./reasons { Reason, Reasons }
 import ./reduction { DividesByZero, Divisor, Symbols, are_safe }
 
 pub type Finding =
-  | sound(uses: List<Size>)  // positions in the list of assumptions
+  | sound(sources: List<Size>)  // positions in the list of assumptions
   | needs(List<Condition>)
   | doubtful(Doubt)
   | unusable_citations  // They can't all be true, so anything at all would follow from them.
@@ -26,8 +26,14 @@ pub type Doubt =
   | impossible_given
   | too_costly
 
-// Says that a finding is right about this world. Most doubts say nothing of it.
-pub spec fn Finding.is_right_in(self, world: World, cited: [Equation], equation: Equation) -> Bool {
+// Says that a finding about a step between written-out equations is right in this world. Most
+// doubts say nothing of it.
+pub spec fn Finding.is_right_about_step(
+  self,
+  world: World,
+  cited: [Equation],
+  equation: Equation,
+) -> Bool {
   match self {
     :sound(_) => world.supports(equation, cited, [])
     :needs(needs) => needs.size > 0 and world.supports(equation, cited, needs)
@@ -39,24 +45,25 @@ pub spec fn Finding.is_right_in(self, world: World, cited: [Equation], equation:
 
 pub data Judgment { finding: Finding, powers: Powers = Powers {} }
 
-pub spec fn Judgment.is_right_in(
+// This adds that a sound step has a reason for each power that's listed as a division.
+pub spec fn Judgment.is_right_about_step(
   self,
   world: World,
   cited: [Equation],
   equation: Equation,
 ) -> Bool {
-  @finding.is_right_in(world, cited, equation)
+  @finding.is_right_about_step(world, cited, equation)
     and if @finding is :sound(_) and world.satisfies_all(cited) {
       world.defines_sides(equation, :numeric_or_in(@powers.divisions))
     }
 }
 
-// A step that's being judged. `knowledge` includes the `missing` assumptions, and `grounds`
+// A step that's being judged. `knowledge` includes the `missing` assumptions, and `recorded`
 // doesn't.
 type Step {
-  grounds: Knowledge,
+  recorded: Knowledge,
   knowledge: Knowledge,
-  uses: Set<Size> = Set(),
+  sources: Set<Size> = Set(),
   missing: List<Poly> = [],
   divisors: List<Divisor> = [],  // the line's own
   pending: List<Divisor> = [],   // those that the step isn't yet known to divide by
@@ -76,10 +83,10 @@ spec fn Step.accounts_for(self, equation: Equation, world: World, point: Point) 
   }
 }
 
-fn has_a_zero(take grounds: Knowledge, factors: [Poly]) -> Bool {
-  for factor in factors { grounds.add_nonzero(factor) }
-  grounds.equate_calls()
-  grounds.is_contradictory()
+fn has_a_zero(take knowledge: Knowledge, factors: [Poly]) -> Bool {
+  for factor in factors { knowledge.add_nonzero(factor) }
+  knowledge.equate_calls()
+  knowledge.is_contradictory()
 }
 
 // `factor` is zero if the missing assumptions are true, but they may not be. So this multiplies it
@@ -88,7 +95,7 @@ fn Step.zero_product(self, factor: Poly) -> Poly {
   var suspects = copy @missing
   for suspect in @missing {
     others = suspects.filter(each => each != suspect)
-    if has_a_zero(copy @grounds, others + [copy factor]) { suspects = others }
+    if has_a_zero(copy @recorded, others + [copy factor]) { suspects = others }
   }
 
   var product = copy factor
@@ -123,7 +130,7 @@ fn Step.divide_by(edit self, factor: Poly) {
   }
 
   if reason is some(sources) {
-    @uses.extend(sources)
+    @sources.extend(sources)
   } else if @knowledge.is_contradictory() {
     fail DividesByZero { divisor: @knowledge.symbols.write(@zero_product(factor)) }
   } else {
@@ -211,7 +218,7 @@ fn Step.powers(self) -> Powers {
 // Makes the divisors of what has just been reduced the step's own, and divides by them.
 fn Step.take_on(edit self, divisors: List<Divisor>) {
   @knowledge.equate_calls()
-  @grounds = @knowledge  // It now has any new calls.
+  @recorded = @knowledge  // It now has any new calls.
   @divisors = divisors
   @pending = divisors
   @divide_by_pending()
@@ -258,7 +265,7 @@ fn Step.finding(self) -> Finding {
     }
   }
 
-  if @missing.is_empty() { return :sound(@uses.keys().sorted()) }
+  if @missing.is_empty() { return :sound(@sources.keys().sorted()) }
   :needs(@offers())
 }
 
@@ -269,7 +276,7 @@ spec fn Step.is_right(
   cited: [Equation],
   equation: Equation,
 ) -> Bool {
-  finding.is_right_in(world, cited, equation)
+  finding.is_right_about_step(world, cited, equation)
     and if finding is :sound(_) and world.satisfies_all(cited) {
       @accounts_for(equation, world, @knowledge.symbols.point_in(world))
     }
@@ -316,14 +323,14 @@ fn Step.derive(edit self, goal: Poly, equation: Equation) -> Bool {
   }
 
   if @knowledge.why_zero(goal) is some(sources) {
-    @uses.extend(sources)
+    @sources.extend(sources)
     return true
   }
 
   terms = @terms_of(equation)
   @divide_by_all(canceled_factors(@knowledge.facts, goal, terms) else return false)
   @divide_by_pending()
-  @uses.extend(@knowledge.why_zero(goal) else return false)
+  @sources.extend(@knowledge.why_zero(goal) else return false)
   true
 }
 
@@ -363,7 +370,7 @@ pub fn judge(
   cited_powers: Powers = Powers {},
 ) -> Judgment {
   claim every world: World {
-    if reasons.hold_in(world) { result.is_right_in(world, cited, equation) }
+    if reasons.hold_in(world) { result.is_right_about_step(world, cited, equation) }
   }
 
   relevant = reasons.about(cited + [equation])
@@ -378,7 +385,7 @@ pub fn judge(
 
   if knowledge.is_contradictory() { return Judgment { finding: :unusable_citations } }
 
-  var step = Step { grounds: knowledge, knowledge }
+  var step = Step { recorded: knowledge, knowledge }
   finding: Finding = (if cited.is_empty() {
     step.judge_given(equation)
   } else {

@@ -11,7 +11,7 @@ fn judged(assumed: Str, equations: Str) -> Text {
   var cited = equations.split(';').map(text => equation_of(text))
   last = cited.pop() else panic("there's an equation")
   match judge(Reasons(assumptions), cited, last).finding {
-    :sound(uses) => "sound {uses.map(at => assumptions[at].text()).join(", ")}".trim()
+    :sound(sources) => "sound {sources.map(at => assumptions[at].text()).join(", ")}".trim()
     :needs(needs) => "needs {needs.map(each => each.expr.text()).sorted().join(", ")}"
     :doubtful(:divides_by_zero(divisor)) => "{divisor.text()} is zero"
     :doubtful(:does_not_follow) => "doesn't follow"

@@ -36,15 +36,15 @@ pub fn StepExponents.allow(self, mended: Equation) -> Bool {
   // Inner powers come first, since reducing the parts of an outer one multiplies them out.
   for node in reverse mended.nodes() {
     :power(base, exponent) = node else continue
-    (bottom, top) = (
+    (base_value, exponent_value) = (
       symbols.reduce(base).value,
       symbols.reduce(exponent).value,
     ) catch DividesByZero(_) {
       return false
     }
 
-    times = top.to_int() else continue
-    if not is_small_power(bottom, times) and not @lead_to(times.abs()) { return false }
+    times = exponent_value.to_int() else continue
+    if not is_small_power(base_value, times) and not @lead_to(times.abs()) { return false }
   }
 
   true
