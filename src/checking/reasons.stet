@@ -1,16 +1,17 @@
-// The recorded reasons that expressions aren't zero.
+// The recorded reasons that expressions aren't zero, and which of them a step is given.
 part reasons_lemmas
 
 import /src/algebra/poly { Symbol }
 import /src/algebra/rational { gaps_reverse, subtraction_undoes_addition }
 import /src/logic/refutation { Sign }
-import /src/syntax/derivation { Assumption, Condition, Mistake, Relation, Unreadable }
-import /src/syntax/expr { Equation, Expr, difference, names_in, whole_number }
+import /src/syntax/derivation { Assumption, Condition, Mistake, Unreadable }
+import /src/syntax/expr { Equation, Expr, difference, names_in }
 import /src/syntax/truth { World }
-import ./order { Chain, Order, larger_and_smaller }
+import ./conflicts { refuse_conflicting_signs, refuse_false_assumptions, refuse_false_chains }
+import ./order { Chain, Order }
 import ./reduction { Symbols }
 import ./related { Related }
-import ./signs/assumed { Signed, find_signs, sign_from_parts }
+import ./signs/assumed { find_signs }
 
 // Says that `expr` isn't zero, and has `sign` if that's known, because of the assumptions at
 // `sources`. A gap is one side of a comparison minus another, and its sign only bears on
@@ -38,78 +39,6 @@ pub spec fn Reasons.hold_in(self, world: World) -> Bool {
   world.meets_all(@assumptions)
     and @order.holds_in(world)
     and every entry in @all { entry.0.holds_in(world) }
-}
-
-// Returns what's wrong with an assumption that no values could make true.
-fn impossibility(assumption: Assumption) -> Text? {
-  (larger, smaller) = larger_and_smaller(assumption) else (assumption.left, assumption.right)
-  var symbols = Symbols()
-  gap = symbols.reduce(difference(larger, smaller)).value catch _ { return "divides by zero" }
-  number = try gap.numerator.number()
-  is_ordered = assumption.relation is not :differs and gap.denominator.is_constant()
-  if number.is_zero() or (is_ordered and number.negative) { "is false" } else { none }
-}
-
-// Returns the mistake in assumptions that give `expr` a sign that it can't have, as q > 0 and 0 > q
-// do to 0. The last of the sources is the assumption that has `expr` as a side.
-fn conflict(
-  expr: Expr,
-  given: Signed,
-  signs: Map<Expr, Signed>,
-  assumptions: [Assumption],
-) -> Mistake? {
-  var sources = copy given.sources
-  last = assumptions[sources[sources.size - 1]]
-  relation: Relation = if given.sign > 0 { :above } else { :below }
-  if impossibility(Assumption { ..last, left: expr, relation, right: whole_number(0) }) is none {
-    own = try sign_from_parts(expr, signs)
-    if own.sign == given.sign { return none }
-    sources.extend(own.sources)
-  }
-
-  Mistake { row: last.row, column: none, message: conflict_text(sources, assumptions) }
-}
-
-fn conflict_text(sources: [Size], assumptions: [Assumption]) -> Text {
-  "these can't all be true: {Set.of(sources.sorted()).map(at => assumptions[at].text()).join(", ")}"
-}
-
-fn last_link(chain: Chain, assumptions: [Assumption]) -> Assumption {
-  assumptions[chain.sources.max() else panic("a chain has a link")]
-}
-
-// Returns the mistake in a chain whose ends would be refused as one comparison.
-fn false_ends(chain: Chain, assumptions: [Assumption]) -> Mistake? {
-  var ends = Assumption {
-    ..last_link(chain, assumptions),
-    left: chain.larger,
-    right: chain.smaller,
-  }
-
-  if ends.relation is :below { swap(edit ends.left, edit ends.right) }
-  message =
-    "{ends.text()} {try impossibility(ends)}, so {conflict_text(chain.sources, assumptions)}"
-  Mistake { row: ends.row, column: none, message }
-}
-
-fn impossible_chain(order: Order, sides: [Side], assumptions: [Assumption]) -> Mistake? {
-  if order.circle() is some(circle) {
-    row = last_link(circle, assumptions).row
-    return Mistake { row, column: none, message: conflict_text(circle.sources, assumptions) }
-  }
-
-  // Only sides with the same symbols can differ by a number.
-  var counts = Map<List<Symbol>, Int>()
-  for side in sides { counts.increment(side.symbols) }
-  for upper, side in sides {
-    if counts.get(side.symbols) == 1 { continue }
-    for lower in order.sides_below(upper) {
-      if sides[lower].symbols != side.symbols { continue }
-      if false_ends(order.chain(upper, lower), assumptions) is some(mistake) { return mistake }
-    }
-  }
-
-  none
 }
 
 fn Side.of(expr: Expr, edit numbered: Symbols) -> Side {
@@ -146,22 +75,14 @@ pub fn Reasons.new(assumptions: [Assumption]) -> Reasons {
     }
   }
 
-  mistakes = assumptions.filter_map(each => {
-    Mistake { row: each.row, column: none, message: "{each.text()} {try impossibility(each)}" }
-  })
-
-  if not mistakes.is_empty() { fail Unreadable { mistakes } }
-
+  refuse_false_assumptions(assumptions)
   signs = find_signs(assumptions)
-  conflicts = signs.filter_map((expr, given) => conflict(expr, given, signs, assumptions))
-  if not conflicts.is_empty() { fail Unreadable { mistakes: conflicts } }
+  refuse_conflicting_signs(signs, assumptions)
 
   order = Order(assumptions)
   var numbered = Symbols()
   sides = order.sides.map(side => Side.of(side, edit numbered))
-  if impossible_chain(order, sides, assumptions) is some(mistake) {
-    fail Unreadable { mistakes: [mistake] }
-  }
+  refuse_false_chains(order, sides.map(side => side.symbols), assumptions)
 
   var all = signs.map((expr, known) => Reason { expr, sign: known.sign, sources: known.sources })
   for at, each in assumptions {
