@@ -1,5 +1,5 @@
 // What a step may rely on: the lines that it cites, and the reasons that things aren't zero.
-part signs/shown
+part calls, powers, signs/shown
 
 import /src/algebra/factoring { factors }
 import /src/algebra/poly { Point, Poly, Symbol, are_nonzero, symbol_at }
@@ -251,32 +251,6 @@ fn Knowledge.why_equal(self, a: Ratio, b: Ratio) -> List<Size>? {
   (try @why_zero(gap)) + (try @why_nonzero(a.denominator.mul(b.denominator)))
 }
 
-fn Knowledge.why_same_arguments(self, first: Meaning, second: Meaning) -> List<Size>? {
-  claim if result is not none {
-    every world: World, point: Point {
-      if @facts.hold_at(point) { first.value(world, point) == second.value(world, point) }
-    }
-  }
-
-  if first.name != second.name or first.arguments.size != second.arguments.size { return none }
-  if first.position != second.position { return none }
-
-  var used = List<Size>()
-  for at, argument in first.arguments {
-    invariant every point: Point {
-      if @facts.hold_at(point) {
-        every i in 0..at {
-          first.arguments[i].at(point) == second.arguments[i].at(point)
-        }
-      }
-    }
-
-    used.append(try @why_equal(argument, second.arguments[at]))
-  }
-
-  used
-}
-
 fn Knowledge.add_equality(edit self, symbol: Symbol, value: Ratio, sources: [Size]) {
   claim identical(@symbols, old @symbols)
   claim every point: Point {
@@ -291,87 +265,4 @@ fn Knowledge.add_equality(edit self, symbol: Symbol, value: Ratio, sources: [Siz
   if @facts.zeros.has(equality) { return }
   @add_zero(equality)
   @sources[equality] = sources
-}
-
-fn Knowledge.equate_with_earlier(edit self, call: Symbol) {
-  claim identical(@symbols, old @symbols)
-  claim every world: World, point: Point {
-    if (old self).is_true_at(world, point) { @facts.hold_at(point) }
-  }
-
-  for earlier in 0..call {
-    sources = @why_same_arguments(@symbols.meanings[earlier], @symbols.meanings[call]) else continue
-    @add_equality(call, Ratio.whole(Poly.symbol(earlier)), sources)
-  }
-}
-
-// A step may cite n = 9999 and leave (a + b)^n as it is, and expanding that would only waste time.
-// So this limits an exponent that isn't written, times the number of terms in its base.
-const largest_unwritten_power = 32
-
-pub fn is_small_power(base: Ratio, exponent: Int) -> Bool {
-  terms = max(base.numerator.terms.size, base.denominator.terms.size)
-  exponent.abs() <= largest_unwritten_power / terms
-}
-
-// Returns the whole numbers that an exponent may turn out to be.
-fn Knowledge.likely_values(self, base: Ratio, exponent: Ratio) -> List<Int> {
-  var values = copy @symbols.whole_exponents
-  if exponent.numerator.is_constant() and exponent.denominator.is_constant() { return values }
-
-  if guess_value(exponent, @facts)?.to_int() is some(guess)
-      and (is_small_power(base, guess) or values.has(-guess)) {
-    values.push_unique(guess)
-  }
-
-  values
-}
-
-// r^n is opaque only until n turns out to be a whole number.
-fn Knowledge.expand_power(edit self, power: Symbol) {
-  require power < @symbols.meanings.size and @symbols.meanings[power].name == power_function
-  claim identical(@symbols, old @symbols)
-  claim every world: World, point: Point {
-    if (old self).is_true_at(world, point) { @facts.hold_at(point) }
-  }
-
-  parts = copy @symbols.meanings[power].arguments
-  [base, exponent] = parts else panic("a power has two parts")
-  for whole in @likely_values(base, exponent) {
-    invariant identical(@symbols, old @symbols)
-    invariant every world: World, point: Point {
-      if (old self).is_true_at(world, point) { @facts.hold_at(point) }
-    }
-
-    sources = @why_equal(exponent, Ratio.of_int(whole)) else continue
-    divisor = if whole < 0 { base.numerator.mul(base.denominator) } else { base.denominator }
-    if divisor.is_zero() { continue }
-    defined = @why_nonzero(divisor) else continue
-    value = if whole < 0 { base.reciprocal().pow(-whole) } else { base.pow(whole) }
-    @add_equality(power, value, sources + defined)
-  }
-}
-
-// Adds the one thing that's known about functions: equal arguments give equal values. That's what
-// lets a substitution reach inside a call.
-pub fn Knowledge.equate_calls(edit self) {
-  claim identical(@symbols, old @symbols)
-  claim every world: World, point: Point {
-    if (old self).is_true_at(world, point) { @facts.hold_at(point) }
-  }
-
-  loop {
-    invariant every world: World, point: Point {
-      if (old self).is_true_at(world, point) { @facts.hold_at(point) }
-    }
-
-    known = @facts.zeros.size
-    for symbol in 0..@symbols.meanings.size {
-      if @symbols.meanings[symbol].arguments.is_empty() { continue }
-      @equate_with_earlier(symbol)
-      if @symbols.meanings[symbol].name == power_function { @expand_power(symbol) }
-    }
-
-    if @facts.zeros.size == known { return }
-  }
 }
