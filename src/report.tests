@@ -6,11 +6,10 @@ import ./pages {
   GeneralLine, GeneralPage, Move, Page, PageLine, any_general_page, any_numeric_page, any_page,
   label_of,
 }
-import ./review { review }
+import ./printed { report_on }
 import ./syntax/derivation { Unreadable }
-import ./syntax/derivation_parser { parse_derivation }
 
-fn printed(page: Page) -> Text { report(review(parse_derivation(page.text()), 1m)) }
+fn printed(page: Page) -> Text { report_on(page.text()) }
 
 // What's printed about one line.
 data Entry { equation: Text, verdict: Text = "", advice: List<Text> = [] }
@@ -504,7 +503,7 @@ test "a rounding error is never a reason to divide or cancel, and never meets a 
     for (given, line, values) in attempts {
       rows =
         "{rule}. {given} given\n{step}. {line} by combining {label_of(2 * at + 1)}, {rule}{values}"
-      entries = entries_in(report(review(parse_derivation(page.text() + rows), 1m)))
+      entries = entries_in(report_on(page.text() + rows))
       expect not entries[entries.size - 1].is_trusted()
     }
   }
@@ -512,7 +511,7 @@ test "a rounding error is never a reason to divide or cancel, and never meets a 
 
 // Returns what's printed about the step, or none if the page is refused.
 fn step_entry(page: GeneralPage) -> Entry? {
-  text = report(review(parse_derivation(page.text()), 1m)) catch Unreadable(_) { return none }
+  text = report_on(page.text()) catch Unreadable(_) { return none }
   Console.print("{page.text()}{text}")  // This is only shown if the test fails.
   entries_in(text)[2]
 }

@@ -1,4 +1,5 @@
 import tasks
+import /src/printed { said }
 import /src/syntax/derivation { Citation, Clause }
 import /src/syntax/written { equation_of }
 
@@ -78,4 +79,38 @@ test "a large exponent is put right if the step's own exponents lead to it" {
   expect slip_in("y = x^70*z^50; z = x; y = x^70").starts_with("a dropped")
   expect slip_in("y = x^70; y*y = x^70").starts_with("a dropped factor")
   expect slip_in("3*y = (x^20)^3; 3*y = x^20") == "a dropped factor 3: 3*y = x^(3*20)"
+}
+
+test "a slip is named in a step that cancels a disguised positive sum" {
+  sum = "(1/a + 1/b - 1)"
+  givens =
+    "assume a, b, p, r > 0; 1. p = 1/a - 1 given; 2. r = 1/b - 1 given; 3. x*{sum} = y*{sum} given"
+  expect said("{givens}; 4. x = -y by combining 1, 2, 3").ends_with("this would follow: x = y")
+}
+
+test "a step that doesn't follow gets the first advice that applies" {
+  start = "1. F(a, b) = a - b + c for all a, b given; 2. G(s) = x for all s given; 3."
+  expect said("{start} F(x, c) = x + c for all x, c by combining 1[a = x, b = c], 2")
+    .ends_with("; the c in line 1 is one value, not every value")
+  expect said("{start} F(a, b) = a + b + c by rearranging 1")
+    .ends_with("; likely slip: a flipped sign on b; this would follow: F(a, b) = a - b + c")
+  expect said("{start} F(7, 8) = G(9) by combining 1[a = 7], 2")
+    .ends_with("lines 1 and 2; line 1 holds for all b: give it a value, as in 1[b = 0]")
+  expect said("{start} F(7, 8) = t^9 for all t by rearranging 1[a = 7]")
+    .contains("; nothing is known about F(7, b) and F(7, 8); ")
+}
+
+test "a general given makes a divisor zero only at values that it was rightly used at" {
+  steps = "2. f(z)*p = f(z)*q by rearranging 1[x = z]; 3. p = q by rearranging 2"
+  needs = "NEEDS AN ASSUMPTION: f(z) != 0"
+  expect said("1. f(x) = 0 for all x given; {steps}")
+    == "{needs}; but the givens make f(z) zero, so this step divides by zero"
+  expect said("1. f(x) = 0 for all x where x > 0 given; {steps}") == needs
+}
+
+test "a general given makes a divisor zero at the values that a rounded line used" {
+  rounded =
+    "1. f(x) = 0 for all x given; 2. 3*y = 1 + f(z) given; 3. y = 0.33 by combining 1[x = z], 2"
+  expect said("{rounded}; 4. 3*y/f(z) = 1/f(z) by rearranging 3")
+    == "NEEDS AN ASSUMPTION: f(z) != 0; but the givens make f(z) zero, so this step divides by zero"
 }

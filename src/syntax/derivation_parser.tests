@@ -27,12 +27,15 @@ test "a page reads the same with any of Unicode's line breaks" {
   expect parse_derivation(wall.replace("\n", line_break)) == parse_derivation(wall)
 }
 
-fn complaints(text: Str) -> Text {
-  _ = parse_derivation(text) catch e {
-    return e.mistakes.map(each => "{each.row}: {each.message}").join("; ")
-  }
+// Returns none if the page is accepted.
+fn mistakes_in(text: Str) -> List<Mistake>? {
+  _ = parse_derivation(text) catch e { return e.mistakes }
+  none
+}
 
-  "accepted"
+fn complaints(text: Str) -> Text {
+  mistakes = mistakes_in(text) else return "accepted"
+  mistakes.map(each => "{each.row}: {each.message}").join("; ")
 }
 
 test "a line can only cite one that's above it" {
@@ -124,11 +127,6 @@ test "damaged input is read or refused, without a panic" (position: u16, inserte
   _ = complaints(text)
 }
 
-fn mistakes_in(text: Str) -> List<Mistake> {
-  _ = parse_derivation(text) catch e { return e.mistakes }
-  []
-}
-
 // Each @ is a place for a number.
 const places_for_numbers: List<Text> = [
   "assume @ < q, @*a, b^@ > -@, c != @ because it's so",
@@ -153,7 +151,7 @@ test "a comma between the digits of a number is pointed at, wherever the number 
         message: "this comma splits a number: drop the comma, use a decimal point, or put a space after it",
       }
 
-      expect mistakes_in("{givens}{before},5{after}") == [mistake]
+      expect mistakes_in("{givens}{before},5{after}") is some([only]) and only == mistake
     }
   }
 }
