@@ -288,6 +288,11 @@ pub fn Value.rounds_to(self, text: Str) -> Bool {
     and @units(places) == figures
 }
 
+// Returns the value of a formula that has no names.
+pub fn value_of(numbers: Str) -> Value {
+  Statement("{numbers} = 0").left.evaluate(worlds()[0], none) else panic("it has a value")
+}
+
 // Returns the worlds in which all of these are true.
 pub fn worlds_where(statements: [Statement]) -> List<World> {
   worlds().filter(world => statements.all(each => each.holds(world)))

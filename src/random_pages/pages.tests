@@ -1,5 +1,6 @@
 // Random pages, as a student might write them.
 import random { Rng }
+import /src/model { Value, value_of }
 
 pub data PageLine { left: Text, right: Text, cites: List<Size> = [], is_right: Bool = true }
 pub data Page { assumed: List<Text>, lines: List<PageLine> }
@@ -156,6 +157,51 @@ pub fn any_numeric_page(seed: Int) -> Page {
   Page { assumed, lines }
 }
 
+// A line that gives a name a `number`. The givens make that `exact`, and the number on the line
+// that it cites makes it `carried`.
+pub data CarriedAnswer { name: Text, number: Text, exact: Value, carried: Value }
+
+// Works out a, b from a, and c from b, each by a given and then an answer. That may be exact or
+// rounded, and come from the exact value before it, or the written one, or a wrong one.
+pub fn any_carried_page(seed: Int) -> (Page, List<CarriedAnswer>) {
+  formulas: List<Text> = ["2.5*#", "#/7", "#^2", "# - 33", "3*# - 100", "-0.3*# + 1/3", "100.4 - #"]
+  var rng = random.new(seed), lines = List<PageLine>(), answers = List<CarriedAnswer>()
+  var last_exact = "{98 + rng.below(5)}/3", last_written = copy last_exact
+  for name in ["a", "b", "c"] {
+    formula = formulas[rng.below(formulas.size)]
+    sources = [copy last_exact, copy last_written, copy last_written, "1.002*({last_written})"]
+    workings = sources.map(source => formula.replace("#", "({source})"))
+    working = workings[rng.below(if rng.below(3) == 0 { 4 } else { 3 })]
+    number = if rng.below(3) == 0 {
+      copy working
+    } else {
+      value_of(working).rounded_text(Size(rng.below(4)))
+    }
+
+    given = lines.size
+    lines.push(PageLine {
+      left: name,
+      right: formula.replace("#", "({answers.last()?.name else last_exact})"),
+    })
+
+    cites: List<Size> = if given == 0 { [given] } else { [given - 1, given] }
+    var line = PageLine { left: name, right: number, cites, is_right: false }
+    if rng.below(3) == 0 { swap(edit line.left, edit line.right) }
+    lines.push(line)
+    answers.push(CarriedAnswer {
+      name,
+      number,
+      exact: value_of(workings[0]),
+      carried: value_of(workings[1]),
+    })
+
+    last_exact = value_of(workings[0]).text()
+    last_written = number
+  }
+
+  (Page { assumed: [], lines }, answers)
+}
+
 // A line's own names and conditions, and the values that each of its uses gives the rule's names.
 pub data GeneralLine {
   equation: Text,
@@ -253,4 +299,26 @@ pub fn any_general_page(seed: Int) -> GeneralPage {
   // were.
   mixes_names = step.names.any(name => not names.has(name) or fact?.contains(name) == true)
   GeneralPage { assumed, rule, fact, step, is_right: not is_slip and not mixes_names }
+}
+
+pub const comparable: List<Text> = [
+  "a", "b", "c", "a", "b", "c", "0", "1", "-1", "a + 1", "a + b", "b + a", "a*c", "-b", "c - c",
+  "a/b", "f(a)", "f(c)", "2^0.5",
+]
+
+// Returns the sides of a chain, from the largest to the smallest.
+pub fn any_sides(edit rng: Rng, most: Int) -> List<Text> {
+  List.filled_by(3 + rng.below(most - 2), _ => copy comparable[rng.below(comparable.size)])
+}
+
+// Splits a chain into its links, in any order, and with each either way round.
+pub fn any_links(edit rng: Rng, sides: [Text]) -> List<Text> {
+  var links = List<Text>()
+  for at in 1..sides.size {
+    (larger, smaller) = (sides[at - 1], sides[at])
+    links.push(if rng.below(2) == 0 { "{larger} > {smaller}" } else { "{smaller} < {larger}" })
+  }
+
+  rng.shuffle(edit links)
+  links
 }
