@@ -192,21 +192,19 @@ pub fn Symbols.ordered_like(equation: Equation) -> Symbols {
   symbols
 }
 
-pub fn number_value(number: Number) -> Ratio {
+// Returns digits * 10^exponent.
+pub fn decimal_value(digits: Integer, exponent: Int) -> Ratio {
   claim result.is_constant()
   claim every point: Point {
-    result.has_value(
-      whole(number.digits.value()).mul(whole_power(whole(10), number.exponent)),
-      point,
-    )
+    result.has_value(whole(digits.value()).mul(whole_power(whole(10), exponent)), point)
   } by {
-    quotients_raise(whole(1), whole(10), -number.exponent)
-    powers_of_one(-number.exponent)
+    quotients_raise(whole(1), whole(10), -exponent)
+    powers_of_one(-exponent)
   }
 
-  digits = Poly.constant(number.digits)
-  scale = Poly.constant(Integer.from_int(10)).pow(number.exponent.abs())
-  if number.exponent < 0 { Ratio(digits, scale) } else { Ratio.whole(digits.mul(scale)) }
+  top = Poly.constant(digits)
+  scale = Poly.constant(Integer.from_int(10)).pow(exponent.abs())
+  if exponent < 0 { Ratio(top, scale) } else { Ratio.whole(top.mul(scale)) }
 }
 
 // Every sure division comes through here, so none escapes the list, even if its divisor later
@@ -401,7 +399,7 @@ fn Symbols.value_of(edit self, expr: Expr, edit divisors: List<Divisor>) -> Rati
   }
 
   match expr {
-    :number(number) => number_value(number)
+    :number(number) => decimal_value(number.digits, number.exponent)
     :name(variable) => @intern(Meaning.of(variable), expr)
     :call(name, arguments) => @call_value(name, arguments, edit divisors)
     :sum(addends) => @sum_value(addends, edit divisors)

@@ -3,16 +3,15 @@
 part rounding_lemmas
 
 import big { Integer }
-import /src/algebra/poly { Point }
 import /src/algebra/ratio { Ratio }
 import /src/algebra/rational {
   Rational, distributes, gaps_add, products_regroup, subtraction_undoes_addition, whole,
 }
-import /src/syntax/expr { Addend, Expr, Factor, Number, names_in, negation }
+import /src/syntax/expr { Addend, Expr, Factor, Number, negation }
 import /src/syntax/truth {
   Exponents, World, is_close, is_numeric, is_rounding, rounds_to, whole_power,
 }
-import ./reduction { DividesByZero, Symbols, number_value }
+import ./constant { Constant }
 
 // A side that's just a number, perhaps with a minus, and has at least two significant digits.
 type Answer { is_negative: Bool, number: Number }
@@ -37,89 +36,20 @@ fn Answer.of(side: Expr) -> Answer? {
   Answer { is_negative, number }
 }
 
-fn number_of(digits: Integer) -> Number {
-  Number { spelling: digits.decimal(), digits, exponent: 0 }
-}
-
-// Returns true if `value` is below the number with these digits and this power of ten.
-fn is_below(value: Ratio, digits: Integer, exponent: Int) -> Bool {
-  claim every point: Point {
-    if value.is_constant() and value.is_defined_at(point) {
-      result
-        == value.at(point)
-          .sub(whole(digits.value()).mul(whole_power(whole(10), exponent)))
-          .is_negative()
-    }
-  }
-
-  value.sub(number_value(Number { spelling: "", digits, exponent })).is_negative_number()
-}
-
 // 913.04 is the rounding of each value from 913.035 up to, but not including, 913.045.
-fn Answer.is_rounded_from(self, exact: Expr) -> Bool {
-  proved require is_numeric(exact)
-  claim every world: World {
-    if world.defines(exact, :all) { result == @stands_for(world.value(exact)) }
-  }
+fn Answer.is_rounded_from(self, exact: Constant) -> Bool {
+  claim result == @stands_for(exact.value())
 
-  var symbols = Symbols()
-  value = symbols.reduce(exact).value catch _ { panic("a denominator isn't zero") }
-  prove every world: World { symbols.fit(world, symbols.point_in(world)) }
-  size = if @is_negative { value.neg() } else { value }
+  size = if @is_negative { exact.neg() } else { exact }
   (middle, exponent) = (@number.digits.mul_int(10), @number.exponent - 1)
-  not is_below(size, middle.sub_int(5), exponent) and is_below(size, middle.add_int(5), exponent)
+  not size.is_below(Constant.decimal(middle.sub_int(5), exponent))
+    and size.is_below(Constant.decimal(middle.add_int(5), exponent))
 }
 
-// A side that's made of numbers alone, and works out to a fraction.
-type Estimate { value: Ratio }
-  claim @value.is_constant()
+fn is_within_a_percent(estimate: Constant, exact: Constant) -> Bool {
+  claim result == is_close(estimate.value(), exact.value())
 
-spec fn Estimate.has_value(self, value: Rational) -> Bool { @value.has_value(value, []) }
-
-fn Estimate.of(side: Expr) -> Estimate? {
-  claim if result is some(estimate) {
-    every world: World {
-      estimate.has_value(world.value(side))
-        and every counted: Exponents { world.defines(side, counted) }
-    }
-  }
-
-  if not names_in(side.nodes()).is_empty() { return none }
-  var symbols = Symbols()
-  reduced = symbols.reduce(side) catch DividesByZero(_) { return none }
-  if not symbols.meanings.is_empty() { return none }
-  if not reduced.value.numerator.is_constant()
-      or not reduced.value.denominator.is_constant()
-      or not reduced.divisors.all(each => each.poly.number()?.is_zero() == false) {
-    panic("it has no symbols, and doesn't divide by zero")
-  }
-
-  prove every world: World { symbols.fit(world, []) }
-  Estimate { value: reduced.value }
-}
-
-fn size_of(number: Ratio) -> Ratio {
-  claim if number.is_constant() and number.is_defined_at([]) {
-    result.is_constant() and result.has_value(number.at([]).abs(), [])
-  }
-
-  if number.is_negative_number() { number.neg() } else { number }
-}
-
-fn Estimate.is_close_to(self, exact: Expr) -> Bool {
-  claim every world: World, value: Rational {
-    if @has_value(value) { result == is_close(value, world.value(exact)) }
-  }
-
-  target = (Estimate.of(exact) else panic("an exact value is a fraction")).value
-  gap = @value.sub(target)
-  prove gap.is_constant()
-  hundred = Ratio.of_int(100)
-  prove hundred.is_constant() and hundred.has_value(whole(100), [])
-  margin = size_of(target).sub(hundred.mul(size_of(gap)))
-  prove margin.is_constant()
-
-  not margin.is_negative_number()
+  not exact.abs().is_below(estimate.sub(exact).abs().times(100))
 }
 
 // The ways in which a written side may stand for an exact value.
@@ -128,12 +58,11 @@ pub type Accuracy = rounded | close
 pub fn Accuracy.suits(self, written: Expr) -> Bool {
   match self {
     :rounded => Answer.of(written) is not none
-    :close => Estimate.of(written) is not none
+    :close => Constant.of_numbers(written) is not none
   }
 }
 
 pub fn Accuracy.accepts(self, written: Expr, exact: Expr) -> Bool {
-  proved require is_numeric(exact)
   claim every world: World {
     if result and world.defines(exact, :all) {
       (every counted: Exponents { world.defines(written, counted) }) and match self {
@@ -143,9 +72,11 @@ pub fn Accuracy.accepts(self, written: Expr, exact: Expr) -> Bool {
     }
   }
 
+  value = Constant.of(exact) else panic("an exact value is a fraction")
   match self {
-    :rounded => Answer.of(written) is some(answer) and answer.is_rounded_from(exact)
-    :close => Estimate.of(written) is some(estimate) and estimate.is_close_to(exact)
+    :rounded => Answer.of(written) is some(answer) and answer.is_rounded_from(value)
+    :close =>
+      Constant.of_numbers(written) is some(estimate) and is_within_a_percent(estimate, value)
   }
 }
 
@@ -161,6 +92,10 @@ fn decimal_of(top: Integer, bottom: Integer) -> Number? {
   point = padded.size - places
   spelling = "{padded[..point]}.{padded[point..]}".without_trailing_zeros()
   Number { spelling, digits: division.quotient, exponent: -places }
+}
+
+fn number_of(digits: Integer) -> Number {
+  Number { spelling: digits.decimal(), digits, exponent: 0 }
 }
 
 // Writes a value as a decimal if that ends, and otherwise as a fraction in lowest terms.

@@ -1,4 +1,5 @@
 import /src/syntax/written { expr_of }
+import ./reduction { Symbols }
 
 fn value_of(text: Str) -> Ratio {
   var symbols = Symbols()
@@ -7,7 +8,7 @@ fn value_of(text: Str) -> Ratio {
 
 fn will_do(written: Str, exact: Str) -> Bool {
   answer = Answer.of(expr_of(written)) else return false
-  answer.is_rounded_from(expr_of(exact))
+  answer.is_rounded_from(Constant.of(expr_of(exact)) else panic("it's a fraction"))
 }
 
 fn shown(exact: Str) -> Text { written_exactly(value_of(exact)).text() }

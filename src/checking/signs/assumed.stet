@@ -1,7 +1,7 @@
 // The signs that the assumptions give to the sides of their comparisons, as those are written.
 import /src/algebra/rational { Rational, whole }
+import /src/checking/constant { Constant }
 import /src/checking/order { larger_and_smaller }
-import /src/checking/reduction { Symbols }
 import /src/logic/refutation { Sign }
 import /src/syntax/derivation { Assumption }
 import /src/syntax/expr { Addend, Expr, Factor }
@@ -111,10 +111,7 @@ fn sign_of_power(base: Expr, exponent: Expr, signs: Map<Expr, Signed>) -> Signed
     }
   }
 
-  var symbols = Symbols()
-  reduced = symbols.reduce(exponent) catch _ { panic("its assumption has been reduced") }
-  prove every world: World { symbols.fit(world, symbols.point_in(world)) }
-  times = try reduced.value.to_int()
+  times = try Constant.of(exponent)?.to_int()
   if times == 0 { return Signed { sign: 1, sources: [] } }
 
   part = try plain_sign(base, signs)
@@ -137,11 +134,9 @@ fn sign_of_number(expr: Expr) -> Signed? {
   }
 
   if expr.nodes().any(node => node is :name(_)) { return none }
-  var symbols = Symbols()
-  value = symbols.reduce(expr).value catch _ { panic("its assumption has been reduced") }
-  prove every world: World { symbols.fit(world, symbols.point_in(world)) }
-  if value.is_negative_number() { return Signed { sign: -1, sources: [] } }
-  if value.neg().is_negative_number() { Signed { sign: 1, sources: [] } } else { none }
+  value = try Constant.of(expr)
+  if value.is_negative() { return Signed { sign: -1, sources: [] } }
+  if value.neg().is_negative() { Signed { sign: 1, sources: [] } } else { none }
 }
 
 fn sign_of_side(side: Expr, signs: Map<Expr, Signed>) -> Signed? {
