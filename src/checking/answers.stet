@@ -99,10 +99,8 @@ pub fn passes_as_written(reasons: Reasons, grounds: Grounds, equation: Equation)
   cited =
     grounds.cited.map(use => Use { ..use, equation: use.rounded else use.equation, rounded: none })
   literal = Grounds { ..grounds, cited }
-  match judge_line(reasons, literal, equation).finding {
-    :doubtful(:does_not_follow) => judge_answer(reasons, literal, equation, :rounded)
-        is some(reading)
-      and reading.judgment.finding.is_correct()
-    finding => finding.is_correct()
-  }
+  finding = judge_line(reasons, literal, equation).finding
+  if finding is not :doubtful(:does_not_follow) { return finding.is_correct() }
+  rounded = judge_answer(reasons, literal, equation, :rounded) else return false
+  rounded.judgment.finding.is_correct()
 }

@@ -143,8 +143,8 @@ fn find_zero_by_givens(reasons: Reasons, givens: [Equation], nonzeros: [Expr]) -
   none
 }
 
-// `grounds` and `finding` are those of the line at this position, and `is_sound` tells whether the
-// step of a line above it is.
+// `grounds` and `finding` are those of the line at this position, and `is_sound` tells which of
+// the lines above it have a sound step.
 pub fn advise(
   derivation: Derivation,
   reasons: Reasons,
