@@ -30,7 +30,8 @@
 ### Steps and marks
 - A step needn't use the method that it names. The method decides how many lines may be cited, and the
   step is judged by whether it follows from them.
-- Givens may contradict each other, as `x = 0` and `x = L` do. Only a step that cites both suffers.
+- Givens may contradict each other, as `x = 0` and `x = L` do. A step that cites contradictory lines
+  is unproven, unless one of them is faulty.
 - The assumptions shown after "using" are enough for the step, but may be more than it needs. Of a
   chain, they're the fewest links that do the job, in page order. A chain on one row counts as a link
   between any two of its sides, so `a > b > c` may be shown as `a > c`.
@@ -77,9 +78,9 @@ Order is used only in these ways, and to meet a general line's conditions.
 ### General lines
 - A general line's names never stand for a function. Its conditions count as assumptions within it, and
   "using" omits them.
-- A citation's values go in all at once, and a name with no value stands for that name in the citing
-  line. Each different use counts as a cited line. Two uses are the same if their values are written
-  alike, so `1` is the same as `1[x = x]`.
+- A citation's values are any expressions, and go in all at once. A name with no value stands for that
+  name in the citing line. Each different use counts as a cited line. Two uses are the same if their
+  values are written alike, so `1` is the same as `1[x = x]`.
 - A use needs a reason for what its values and its line's conditions divide by. Only assumptions, the
   citing line's conditions and cited ordinary lines count for that, or for meeting the conditions.
 - A condition `!= 0` is met as for a divisor. A condition `> 0` is met if something that reduces to the
@@ -103,8 +104,8 @@ Order is used only in these ways, and to meet a general line's conditions.
 - A rounded side is just a number, perhaps with a minus or in parentheses. Leading zeros aren't
   significant digits, and trailing ones are. Halves round away from zero. If both sides are numbers,
   either may be the rounded one.
-- A close side has to work out to a fraction, so `913^2` will do, but not `913^0.5` or `ln(913)`. Errors
-  that build up over several steps all count toward its 1%.
+- A close side is made of numbers alone, and has to work out to a fraction, so `913^2` will do, but not
+  `913^0.5` or `ln(913)`. Errors that build up over several steps all count toward its 1%.
 - A line is close only if it would be valid or rounded with the cited numbers taken as written. Any other
   line that would pass in that way, but isn't found to follow, gets just the advice that it was rounded
   too early, which lists each rounded line that it cites. A line that cites both a rounded line and

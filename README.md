@@ -1,16 +1,12 @@
 # stepcheck
 
-Checks a written algebraic derivation line by line, and says where it went wrong. It was made for
-heat transfer: layered walls, fins and the like.
+One lost sign spoils a page of algebra. stepcheck reads your derivation, checks each line against the
+lines that it cites, and tells you which step went wrong. It was made for heat transfer students, who
+derive formulas for layered walls and fins. It works in exact fractions, and wants a reason that each
+divisor isn't zero.
 
-    stet build
-    tmp/main examples/wall.txt     # with no file, it reads standard input
-    tmp/main examples/fin.txt      # a right one, with functions in it
-    tmp/main examples/boundaries.txt
-    tmp/main examples/answer.txt
-
-It exits with 0 if every step is valid, rounded or close, 1 if one fails, 2 if the input can't be
-checked, and 3 if the report couldn't be written. The first example is this page:
+## Check a page
+Write your assumptions and your numbered equations in a text file. This one is examples/wall.txt:
 
 ```text
 # Heat flow through a wall of two layers. A sign is lost on the way.
@@ -23,6 +19,16 @@ assume k1, k2, L1, L2, A > 0 because they're sizes
 5. T1 - T3 = q*(L1/(k1*A) - L2/(k2*A))     by combining 3, 4
 6. (T1 - T2)/q = L1/(k1*A)                 by rearranging 3
 ```
+
+Build the program once, and then give it the file. With no file, it reads standard input.
+
+```sh
+stet build
+tmp/main examples/wall.txt
+```
+
+It prints each line with a mark below it. Here line 4 has lost a sign, line 5 only inherits that fault,
+and line 6 divides by something that may be zero.
 
 ```output
 1. q = k1*A*(T1 - T2)/L1
@@ -43,8 +49,26 @@ assume k1, k2, L1, L2, A > 0 because they're sizes
 The first step that fails is line 4. Also see line 6.
 ```
 
-## Writing a derivation
-Each row is an assumption or a numbered equation, and `#` starts a comment.
+| Mark | Meaning |
+|-|-|
+| given | The line is taken on trust, and there's a reason for all that it divides by. |
+| valid | It follows from the cited lines, using the assumptions that are shown. |
+| rounded from | Its number is the exact value that's shown, correctly rounded. |
+| close to | It carries a rounded number forward, and is within 1% of the exact value that's shown. |
+| NEEDS AN ASSUMPTION | It divides by or cancels something that may be zero, or a condition is unmet, and it's otherwise right. |
+| UNPROVEN | It wasn't found to follow, or it divides by zero, breaks a condition or rests on a contradiction. |
+| inherits | The step is right, but it rests on a line with one of those two faults. |
+
+For an unproven line, the program looks for one small edit that would mend it: a flipped sign, an
+inverted fraction, a wrong symbol or number, or a dropped or extra factor or term.
+
+It exits with 0 if every step is valid, rounded or close, 1 if one fails, 2 if the input can't be
+checked, and 3 if the report couldn't be written. A row that it can't read is reported as
+FILE:ROW:COLUMN, and then nothing is checked.
+
+## Write your own
+Each row is an assumption or a numbered equation, and `#` starts a comment. An assumption covers the
+whole page. You can number the lines in any order, but a line can only cite those above it.
 
 | Write | To |
 |-|-|
@@ -52,199 +76,57 @@ Each row is an assumption or a numbered equation, and `#` starts a comment.
 | `assume r2 > r1 > 0` | order several things, all with `>` or all with `<` |
 | `1. q = h*A*dT  given` | state a law, a definition or a condition. `(1)` works too |
 | `by rearranging 1` | justify a line by one earlier line |
-| `by substituting 1 and 2 into 3` | justify it by two or more |
-| `by combining 1, 2, 3` | do the same |
+| `by substituting 1 and 2 into 3`, or `by combining 1, 2, 3` | justify it by two or more |
 | `2. g(x) = 1/x for all x where x != 0  given` | state a line for all values. `where ...` is optional |
 | `by combining 2[x = L], 2[x = 2*L]` | use such a line at some values |
 
-Comparisons link across rows wherever a side of one is written just as a side of another, so `T1 > T2`
-and `T3 < T2` count as `T1 > T2 > T3`. Links that lead round in a circle are refused.
-
-Order is used in just these ways:
-- The sides of a chain differ from each other, and a larger minus a smaller meets a condition `> 0`.
-- Whatever is above zero or something positive is positive, and whatever is below zero or something
-  negative is negative. A whole power counts as the product or quotient that it stands for.
-- A sum isn't zero if each of its symbols has a known sign, and all its terms then have one sign. So
-  with `m > 0` and `s < 0`, `s^2 = m^2` gives `s = -m`. Nor is a divisor that the cited lines make
-  such a sum.
-
-Beyond that limit, conflicting assumptions may be accepted, and **an assumption that you're offered
-may be impossible to meet.** With `x < 1` and `x^2 = 4`, the step to `x = 2` is said to need
-`x + 2 != 0`.
-
 Expressions have `+ - * / ^` and parentheses, and every product needs its `*`. Names may be like `T1`,
-`θ_b`, `T∞` or `q''`. Numbers such as `0.023` and `5.67e-8` are exact fractions. A comma
-straight between a number and a digit is refused, so write `4000`, `0.5` or `F(1, 2)`. Only cited lines
-may be listed as `1,2`.
+`θ_b`, `T∞` or `q''`. Write numbers without commas, as in `4000`, `0.023` and `5.67e-8`.
 
-Functions such as `ln(r2/r1)`, and powers that aren't whole, such as `Re^0.8`, are opaque: equal
-arguments give equal values, and nothing else is known. To use a rule about one, write it as a given
-and cite it, as examples/fin.txt does.
+All that's known about a function such as `ln(r2/r1)`, or a power that isn't whole such as `Re^0.8`, is
+that equal arguments give equal values. To use a rule about one, write it as a given and cite it, as
+examples/fin.txt does.
 
-A power divides by its base if the known signs make its exponent negative, by the rule for sums, or if
-the cited lines make it a negative number. So with `n > 0`, `x^(-n)` needs `x != 0`, as `x^(-2)` does.
-`e` is an ordinary symbol, so with `m, L > 0`, `e^(-m*L)` needs `e != 0`.
+**A general line** states a profile or a rule once, for use at any values. Its names belong to that line
+alone, and each use has to meet its conditions, which are `> 0` or `!= 0`. examples/boundaries.txt finds
+a wall's temperature in this way, and this is a rule about `ln`:
 
-## Lines that hold for all values
-State a profile or a rule once, and use it at any values. This is examples/boundaries.txt:
-
-```text
-# The temperature in a plane wall, from its boundary conditions.
-assume L > 0 because it's a thickness
-
-1. T(x) = C1*x + C2 for all x            given
-2. T(0) = T1                             given
-3. T(L) = T2                             given
-4. C2 = T1                               by substituting 2 into 1[x = 0]
-5. C1 = (T2 - T1)/L                      by combining 1[x = L], 3, 4
-6. T(x) = T1 + (T2 - T1)*x/L for all x   by substituting 4 and 5 into 1
-7. T(L/2) = (T1 + T2)/2                  by rearranging 6[x = L/2]
-```
-
-```output
-1. T(x) = C1*x + C2 for all x
-   given
-2. T(0) = T1
-   given
-3. T(L) = T2
-   given
-4. C2 = T1
-   valid
-5. C1 = (T2 - T1)/L
-   valid, using L > 0 (it's a thickness)
-6. T(x) = T1 + (T2 - T1)*x/L for all x
-   valid, using L > 0 (it's a thickness)
-7. T(L/2) = (T1 + T2)/2
-   valid
-
-Every step is valid.
-```
-
-Any equation, given or derived, may be followed by `for all` and names, and then by `where` and
-conditions, each `> 0` or `!= 0`:
-
+    assume r2 > r1 > 0
     1. ln(a/b) = ln(a) - ln(b) for all a, b where a, b > 0   given
     2. ln(r2/r1) = ln(r2) - ln(r1)                           by rearranging 1[a = r2, b = r1]
 
-- The names belong to that line alone, so an `a` elsewhere, even in an assumption, is another quantity.
-  Within the line, its conditions count as assumptions.
-- Values are any expressions, and go in all at once. A name with no value stands for that name in the
-  citing line. Each different use counts as a cited line.
-- Each use has to meet the conditions, and needs a reason for what its values divide by. Only the
-  assumptions, the citing line's conditions and cited ordinary lines count for that.
-- `!= 0` is met as for a divisor. `> 0` is met if it's assumed in that form, or shown as an exponent's
-  sign is. `r2 > r1`, written so or linked, also meets `r2 - r1 > 0`, and shows `r1 - r2 > 0` false.
-- A condition that's unmet is offered as an assumption. If an offer has the line's own names, a last row
-  says to add it to that line's conditions.
+**An answer may be rounded** to two significant digits or more. In examples/answer.txt, `q = 913.04` is
+marked `rounded from 21000/23`. `913` and `9.1e2` would do too, but not `913.05`, `910` or `9e2`. When
+you cite a rounded line, it stands for its exact value. You may still carry the rounded number forward:
+from `q = 913` and `Q = 2.5*q`, the line `Q = 2.5*913` is marked `close to 52500/23`.
 
-## Rounded answers
-A page may end in a rounded number, as examples/answer.txt does:
+NOTES.md has the finer rules about signs, powers, conditions and rounding.
 
-```text
-# Heat flow through a wall, in numbers.
-1. q*R = T1 - T2   given
-2. T1 = 125        given
-3. T2 = 20         given
-4. R = 0.115       given
-5. q = 913.04      by substituting 2, 3 and 4 into 1
-```
+## What's proved, and what's only tested
+Stet's compiler proves the following of every page that has been read. src/syntax/truth.stet says what a
+line means, and src/promises.stet has the main results.
 
-```output
-1. q*R = T1 - T2
-   given
-2. T1 = 125
-   given
-3. T2 = 20
-   given
-4. R = 0.115
-   given
-5. q = 913.04
-   rounded from 21000/23
-
-Every step is valid, apart from rounding in line 5.
-```
-
-A derived line with no `for all` that doesn't follow exactly is rounded if:
-- One side is just a number, perhaps with a minus, that has at least two significant digits. Leading
-  zeros don't count, and trailing ones do.
-- The cited lines give the other side one exact value. If that takes a root, it may not be found.
-- That value, rounded to the last digit written, is the number. Halves round away from zero.
-
-So `913` and `9.1e2` would do too, but not `913.05`, `910` or `9e2`. A rounded answer that only lacks
-an assumption is offered it, as the exact answer is.
-
-**A cited rounded line stands for its exact value,** also for reasons, conditions and corrections. So
-`23*q = 21000` is valid from line 5, and 0.1449 can't become `0.145` and then `0.15`.
-
-You may still carry a rounded number forward. From `q = 913` and `Q = 2.5*q`, the line `Q = 2.5*913` is
-marked `close to 52500/23, after earlier rounding`. A derived line with no `for all` that's neither
-valid nor rounded is close if:
-- One side is made of numbers alone, such as `2282.5` or `2.5*913`. It has to work out to a fraction,
-  so `913^2` will do, but not `913^0.5` or `ln(913)`.
-- The cited lines give the other side one exact value, which the mark shows.
-- The first side is off by at most 1% of that value. Errors that build up over several steps all count
-  toward that, and a close line's last digits may be wrong.
-- It would be valid or rounded if the cited numbers were taken as written. So don't also cite the lines
-  that a rounded number came from, which contradict it as it's written.
-
-In all else a close line counts as a rounded one: in its reasons, "using", the summary, and when cited.
-
-Any other line that isn't found to follow, but would pass from the numbers as written, gets just the
-advice `likely slip: rounding too early, in line 5`. That lists each rounded line that it cites.
-
-## The marks
-| Mark | Meaning |
-|-|-|
-| given | It's taken on trust, and there's a reason for all that it divides by. |
-| valid | It follows from the cited lines, using the assumptions that are shown. |
-| rounded from | Its number is the exact value that's shown, correctly rounded. That isn't a failure. |
-| close to | It carries a rounded number forward, and is within 1% of the exact value that's shown. That isn't a failure. |
-| NEEDS AN ASSUMPTION | It divides by or cancels something that may be zero, or a condition is unmet, and it's otherwise right. |
-| UNPROVEN | It wasn't found to follow, or it divides by zero, breaks a condition or rests on a contradiction. |
-| inherits | The step is right, but it rests on a line with one of those two faults. |
-
-For an unproven line, it looks for one small edit that would mend it: a flipped sign, an inverted
-fraction, a wrong symbol or number, or a dropped or extra factor or term.
-
-A line is given up on after 10 seconds, or what `--time-limit 1m` says. Most take a few milliseconds,
-and one step that combines a wall of 30 layers takes about half a second. Many calls of one function
-cost more, since each pair is compared: 15 layers that each use one `Q(k, L, a, b)` take 3 seconds.
-A rounded answer costs a few times what an exact one does, and looking for its exact value gets the
-time limit again. In one step from the numbers for 20 layers, it takes under 3 seconds.
-
-## What's proved, and what's tested
-The proofs begin with the page as it has been read. src/syntax/truth.stet says what its lines mean,
-and src/promises.stet has the main results.
-
-**Proved about a step,** for all exact fractions that meet the page's assumptions, and whatever the
-functions stand for. A cited line that's rounded or close is read with its exact value.
-- A valid line is true wherever the lines that it cites are. A valid general line is true in that way
-  at every value that its conditions allow.
-- So a valid line is true wherever the givens that it rests on are, whatever was rounded on the way
-  and whatever the page's other givens say. All that follows about a valid, rounded or close line holds
-  there too, so a rounding error is never why a divisor isn't zero or a condition is met. Lines that
-  rest on some general ones are exceptions: see below.
-- Wherever the lines that a rounded line cites are true, one of its sides has the exact value that was
-  found. The other is just a number, with two significant digits or more, and is that value correctly
-  rounded. So it has the value's sign, and no other last digit would do. Spelling the value out is
-  only tested.
-- One side of a close line has its exact value in the same way. The other is within 1% of that, and so
-  has its sign.
-- In a valid, rounded or close step, each use of a general line meets that line's conditions, and its
-  values don't divide by zero. The step relies on the general line at just those values.
-- Such a line, or a given, doesn't divide by zero wherever the lines that it cites are true. That
-  covers a division inside a function, one that would cancel, and an exponent such as `-2` or `-1/2`.
-  It covers an exponent such as `-n` if that was found to be negative. Finding those is only tested.
-- The assumptions that a line is said to need are enough for its uses' conditions, and to make it
-  true, correctly rounded or within 1%. A correction follows exactly from the cited lines and what it
-  says that it assumes.
+**These are proved about a step,** for all exact fractions that meet the page's assumptions and make the
+cited lines true, whatever the functions stand for. A cited line that's rounded or close is read with its
+exact value.
+- A valid line is true. A valid general line is true at every value that its conditions allow.
+- One side of a rounded line has the exact value that was found, and the other is that value correctly
+  rounded, to two significant digits or more. It has the value's sign, and no other last digit would do.
+- One side of a close line has its exact value. The other is within 1% of that, and so has its sign.
+- In those three kinds of step, each use of a general line meets that line's conditions, and its values
+  don't divide by zero. The step relies on the general line at just those values.
+- Neither such a line nor a given divides by zero, even inside a function, where it would cancel, or by
+  an exponent such as `-1/2`. That covers an exponent such as `-n` if it was found to be negative.
+- All of the above also holds wherever the givens that a line rests on are true, whatever was rounded on
+  the way and whatever the page's other givens say. Two kinds of general line are exceptions: see below.
+- The assumptions that a line is said to need are enough for its uses' conditions, and to make it true,
+  correctly rounded or within 1%. A correction follows exactly, given what it says that it assumes.
 - When cited lines are said to contradict each other at the values that they were given, or a given is
   said to be false, no values satisfy them.
 
-**Proved about the marks and the report:**
-- Each mark follows from what was found for the line's own step, and from the marks of the lines that
-  it cites. A step that's found to follow, or to be rounded or close, is never blamed. Finding that is
-  only tested.
+**These are proved about the marks and the report.**
+- Each mark follows from what was found for the line's own step, and from the marks of the lines that it
+  cites. A step that's found to follow, or to be rounded or close, is never blamed.
 - A step that's found to fail is never excused by an earlier fault. But if its cited lines contradict
   each other and one is faulty, it inherits that fault, right or wrong, and is said to be unchecked.
 - An inherited fault names exactly the nearest failed line on each path back through the citations.
@@ -253,48 +135,65 @@ functions stand for. A cited line that's rounded or close is read with its exact
   rounded or close. Otherwise the summary names the first line that isn't. It's the bare
   `Every step is valid.` only if no line is rounded or close.
 
-**Where the proofs stop:**
-- They say that what's accepted is right. A program that called every line unproven would keep them.
-- They don't cover irrational values, such as `ln(2)` or the x of `x^2 = 2`. The program uses only
-  identities, signs and case splits, which hold for those too, but that isn't machine-proved.
-- They say nothing of a line if its assumptions, its conditions and the lines that it rests on can't all
-  be true. Such a page may pass, as one with `T1 > T2`, `T1 = 20` and `T2 = 125` does. Nor do they say
-  that an offered assumption can be met.
-- They don't cover 0 raised to a negative exponent that the program didn't find to be negative, as in
-  `x^(1 - n)` with `n > 1` and `x = 0`.
-- After two kinds of general line, each step is proved, but not the whole chain from the givens. One is
-  a given that defines a function, such as `T(x) = C1*x + C2 for all x`. The other allows 0 to a
-  negative exponent, as `x^n` for all x and n does.
-- They don't rule out a panic, and they rely on the claims of Stet's own libraries.
+**The proofs leave some things out.** They don't cover irrational values, such as `ln(2)`, though the
+program uses only identities, signs and case splits, which hold for those too. After a given that defines
+a function, as `T(x) = C1*x + C2 for all x` does, or a line that allows 0 to a negative exponent, as `x^n`
+for all x and n does, each step is proved, but not the whole chain from the givens. They don't rule out a
+crash, and they rely on the claims of Stet's own libraries.
 
-**Checked at run time,** where a failure would stop the program before it prints a report: each proof
-that the search finds goes through the proved check, each common factor has to divide exactly, each
-link of a chain has to start where the last one ended, and a function's arguments can only have
-earlier symbols. Sample values are only ever used to discard guesses at a slip.
+**Four things are checked on every run,** and a failure would stop the program before it prints a report.
+Each proof that the search finds goes through the proved check, each common factor has to divide exactly,
+each link of a chain has to start where the last one ended, and a function's arguments can only have
+earlier symbols.
 
-**Only tested:**
-- Reading the page, and printing formulas, line numbers and the rest of the report's words. Reading
-  includes telling a line's own x from the page's, so that nothing known of one is used for the other.
-- That an offer is put in the right place, among the assumptions or the line's conditions, that a
-  condition can't be met when it's said to be broken, and that a use which makes an exponent negative
-  is asked for a reason for the base.
-- That right steps are found to be valid. With nonlinear lines, the search may miss one, such as
-  `y = 2*x` from `x^2 = 2` and `y^2 = 8` where both are positive.
-- That right roundings are found, that a general line is never marked as rounded, and which lines the
-  summary lists as rounded.
-- That a close line has a side of numbers alone and would pass from the numbers as written, that such
-  lines are found, and which lines are said to be rounded too early.
-- That every sign, link, circle and negative exponent is found, and so that splitting a chain or
-  turning a comparison round changes no mark and no exit code.
-- That a reason is found where the cited lines make a divisor a sum with terms of one sign.
-- Whether a failed step is put down to a missing assumption or to a slip.
-- That the assumptions shown after "using" are enough without the others, and that those that are
-  refused can't be met.
-- That a divisor is zero when it's said to be, which slip is named, and the limits on time and memory.
+**The rest is only tested.** The proofs say that what's accepted is right, so a program that called every
+line unproven would keep them. The tests show, on examples and on random pages, that:
+- A page is read correctly, with a line's own x kept apart from the page's, and the report's formulas,
+  exact values, line numbers and other words are right.
+- Right steps, roundings and close lines are found, as are signs, links, circles, negative exponents and
+  sums with terms of one sign. Splitting a chain or turning a comparison round changes no mark.
+- A general line is never rounded, a close line has a side of numbers alone and would pass from the
+  numbers as written, and a use that makes an exponent negative is asked for a reason for the base.
+- A failed step gets the right explanation and advice, and an offer is put in the right place. A divisor
+  is zero, or a condition is broken, when the report says so, apart from the limits below.
+- The assumptions shown after "using" are enough, those that are refused can't be met, and the limits on
+  time and memory are kept.
 
-The main test writes random pages of several steps, with decimals, powers and functions. It reads each
-printed report back, and holds every mark, assumption and correction against a model that evaluates
-the text at actual numbers. It also takes each offer, and expects the step to pass. Another does
-the same for steps from a general line, which the model evaluates at each use's values. A third ends
-a page in a number at or next to the model's rounding, and expects it to pass just if it's right. A fourth
-carries such numbers through three steps, and expects the mark that the exact values call for.
+The tests on random pages read each report back, and hold it against a separate model that evaluates the
+text at actual numbers. They also take each offer, and expect the step to pass.
+
+## Known limits
+**A wrong page can pass in these ways.**
+- Givens are taken on trust, and a general one isn't tried at any values, so `x = 1 for all x` is accepted.
+- Not every conflict among assumptions, conditions and givens is noticed. `T1 > T2` is accepted with
+  `T1 = 20` and `T2 = 125`, and the proofs say nothing of a line that rests on such a conflict.
+- An assumption that you're offered may be impossible to meet. With `x < 1` and `x^2 = 4`, the step to
+  `x = 2` is said to need `x + 2 != 0`.
+- Nothing checks that a function's argument is in its domain, so `ln(0)` is accepted. So is 0 to an
+  exponent that isn't found to be negative, as in `x^(1 - n)` with `n > 1` and `x = 0`.
+
+**A name may not mean what you expect.**
+- `eˣ` is one name, so write `e^x` or `exp(x)`. The micro sign `µ` isn't the Greek `μ`.
+- `pi` and `e` are ordinary symbols. So with `m, L > 0`, `e^(-m*L)` needs `e != 0`.
+
+**A right step can fail.**
+- With nonlinear lines, the search may miss a step, such as `y = 2*x` from `x^2 = 2` and `y^2 = 8` where
+  both are positive. It may also miss a rounded answer's exact value if that takes a root.
+- If it takes a root to work out an exponent, as from `n^2 = 4` and `n > 0`, its value is only found if
+  it's -1, or is written as an exponent in the step, with either sign.
+- That a divisor is a sum with terms of one sign may be missed if the sum isn't in a cited line and a
+  symbol has to be replaced in just some places, as when `p = 1 - a` makes `a - a^2 + 1` into `a*p + 1`.
+- A line is given up on at 2 GiB of memory, or after 10 seconds, which `--time-limit 1m` raises. Most
+  take a few milliseconds, and one step that combines 30 layers takes about half a second. Rounding costs
+  a few times as much. So do many calls of one function: 15 layers that each use `Q(k, L, a, b)` take 3
+  seconds.
+- Some right steps run out of time, such as one through three gaps with radiation, or a rounded answer for
+  20 layers with ordered temperatures. Try smaller steps.
+
+**An explanation can be wrong or missing.**
+- "The givens make it zero" may be said when only a faulty line does, by meeting a general given's
+  condition.
+- A general line that's used outside its conditions may be said to contradict the other cited lines.
+- A correction always follows exactly, so a slip in a rounded answer isn't named.
+- If a step cancels a factor with no reason, and also has a slip or puts the result into a function, it's
+  just unproven, and neither the assumption nor the slip is named.
