@@ -63,8 +63,6 @@ pub proof fn laws_of_products(x: Rational, y: Rational) {
   claim if x.is_zero() { x.mul(y) == whole(0) }
   claim x.mul(y).is_positive()
     == ((x.is_positive() and y.is_positive()) or (x.is_negative() and y.is_negative()))
-
-  if x.is_zero() { zero_is_unique(x.mul(y)) }
 }
 
 pub proof fn laws_of_inverses(x: Rational) {

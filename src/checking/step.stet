@@ -173,6 +173,7 @@ fn Step.divide_by_pending(edit self) {
   }
 
   while @pending.find_where(divisor => @knowledge.divides_by(divisor)) is some(at) {
+    // Each divisor that has left the list has a reason, or else is noted as missing one.
     invariant every world: World, point: Point {
       if @fits(world, point) { @has_settled(old self, point) }
     }
